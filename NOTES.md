@@ -1,0 +1,18 @@
+# Notes
+
+## Open questions
+- **Is a cross-linked letter that lost nothing "damaged"?** The spec wants cross-linked letters
+  reported, and every completed save read back. So both letters of a cross-link are reported as
+  damaged, and one whose text is still whole can still be read.
+- **What if neither table is sound?** The spec doesn't say. Refusing to mount would lock away every
+  letter, so the mount takes each sector from whichever table has it sound.
+
+## Rules that must always hold
+1. Wherever the disk is ejected, the letter that I was saving comes back entirely old or entirely
+   new.
+2. Every save that finished reads back as I wrote it, until I replace or delete it. No other save,
+   delete, mount or ejection touches it.
+3. After a mount, the two tables agree, and each cluster is free or belongs to exactly one letter,
+   so no space is lost for good.
+4. I'm told about every cross-linked letter, and I'm never handed a damaged text as if it were whole.
+5. Mounting takes time in proportion to the disk's size, however tangled the disk is.
