@@ -1,0 +1,9 @@
+// Why a call was refused or didn't finish.
+pub table Problem | message: Str {
+  ejected         | "the disk is out of the drive"
+  bad_image       | "the image isn't a whole number of sectors, from 7 of them to 4 GiB"
+}
+
+pub Problem is Shown {
+  fn text(self) -> Text { @message }
+}
