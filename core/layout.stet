@@ -1,0 +1,84 @@
+// Where everything is on a disk. The layout follows from the disk's size alone:
+//
+//     label | first table | second table | directory | clusters | spare sectors | label
+
+import ./disk { SectorCount, sector_size }
+
+pub const sectors_per_cluster = 2
+pub const cluster_size = sectors_per_cluster * sector_size
+pub const links_per_sector = 63
+pub const entries_per_sector = 8
+
+// The number of a data cluster.
+pub type Cluster = u32
+
+// The position of an entry in the directory.
+pub type Slot = u32
+
+// This is what fits on the largest disk.
+const max_clusters = 3_889_472
+
+pub type ClusterCount = Int where 1 <= it <= max_clusters
+
+pub type Twin = first | second
+
+pub data Layout { sector_count: SectorCount, cluster_count: ClusterCount }
+  where sectors_for(cluster_count) <= sector_count
+
+// Returns the size of the smallest disk that has this many clusters.
+pub fn sectors_for(cluster_count: ClusterCount) -> SectorCount {
+  2
+    + 2 * cluster_count.ceil_div(links_per_sector)
+    + cluster_count.ceil_div(entries_per_sector)
+    + cluster_count * sectors_per_cluster
+}
+
+// Returns the layout with as many clusters as fit.
+pub fn Layout.of(sector_count: SectorCount) -> Layout {
+  claim result.sector_count == sector_count
+
+  // 504 clusters take 1,008 sectors, 16 in the tables and 63 in the directory. Rounding those up to
+  // whole sectors can leave room for one or two fewer than this.
+  var cluster_count = min((sector_count - 2) * 504 / 1087, max_clusters)
+  while sectors_for(cluster_count) > sector_count { cluster_count -= 1 }
+  Layout { sector_count, cluster_count }
+}
+
+// The number of sectors in each table.
+pub fn Layout.table_size(self) -> Size { @cluster_count.ceil_div(links_per_sector) }
+
+// The directory has a slot for each cluster, so only empty letters can fill it before the disk.
+pub fn Layout.directory_size(self) -> Size { @cluster_count.ceil_div(entries_per_sector) }
+
+pub fn Layout.slot_count(self) -> Size { @directory_size() * entries_per_sector }
+
+pub fn Layout.label_sector(self, twin: Twin) -> Size {
+  match twin {
+    :first => 0
+    :second => @sector_count - 1
+  }
+}
+
+pub fn Layout.table_sector(self, twin: Twin, index: Size) -> Size {
+  require index < @table_size()
+
+  match twin {
+    :first => 1 + index
+    :second => 1 + @table_size() + index
+  }
+}
+
+pub fn Layout.directory_sector(self, index: Size) -> Size {
+  require index < @directory_size()
+
+  1 + 2 * @table_size() + index
+}
+
+pub fn Layout.data_sector(self, cluster: Cluster, part: Size) -> Size {
+  require cluster < @cluster_count, part < sectors_per_cluster
+
+  1 + 2 * @table_size() + @directory_size() + Int(cluster) * sectors_per_cluster + part
+}
+
+// The number of clusters that a text of this size fills.
+pub fn clusters_for(size: Size) -> Size { size.ceil_div(cluster_size) }
