@@ -1,0 +1,109 @@
+// The allocation table as it's stored. It has a link for each cluster, and the disk has two copies.
+//
+// A sector holds 63 links of eight bytes: the owner's slot, and then the next cluster. Each sector
+// has a checksum of its own, so a save only rewrites the sectors whose links it changes.
+
+import ./disk { Disk, Sector, blank_sector }
+import ./layout { Cluster, Layout, Slot, Twin, links_per_sector }
+import ./seal { is_sealed, seal }
+
+const link_size = 8
+
+// As an owner this marks a free cluster, and as the next cluster it marks the end of a chain.
+const nothing: u32 = 0xffff_ffff
+
+// A cluster that's in use. It names its owner so that, if two chains ever run together, the sweep
+// can tell whose text is really there. A free cluster's link is none.
+pub data Link { owner: Slot, next: Cluster? }
+
+// Returns the sector at this index of a table.
+pub fn encode_sector(links: [Link?], index: Size) -> Sector {
+  first = index * links_per_sector
+  var sector = blank_sector
+  for offset, link in links[first..min(first + links_per_sector, links.size)] {
+    sector.store_le32(offset * link_size, link?.owner else nothing)
+    sector.store_le32(offset * link_size + 4, link?.next else nothing)
+  }
+
+  seal(edit sector, u32(index))
+  sector
+}
+
+// Fills in the links that the sector at this index of a table holds.
+fn decode_sector(sector: Sector, index: Size, edit links: [Link?]) {
+  first = index * links_per_sector
+  for cluster in first..min(first + links_per_sector, links.size) {
+    owner = sector.load_le32((cluster - first) * link_size)
+    next = sector.load_le32((cluster - first) * link_size + 4)
+    links[cluster] = if owner == nothing {
+      none
+    } else {
+      Link { owner, next: if next == nothing { none } else { next } }
+    }
+  }
+}
+
+fn is_sector_sound(disk: Disk, layout: Layout, twin: Twin, index: Size) -> Bool {
+  is_sealed(disk.sectors[layout.table_sector(twin, index)], u32(index))
+}
+
+fn is_sound(disk: Disk, layout: Layout, twin: Twin) -> Bool {
+  for index in 0..layout.table_size() {
+    if not is_sector_sound(disk, layout, twin, index) { return false }
+  }
+
+  true
+}
+
+// The table that a mount went by. If neither was sound, it was pieced together from both.
+pub type TableChoice = first | second | pieced_together
+
+// The order in which the tables are trusted, and in which they're repaired.
+table trust_order(choice: TableChoice) -> [Twin; 2] {
+  :first or :pieced_together => [:first, :second]
+  :second                    => [:second, :first]
+}
+
+pub fn choose(disk: Disk, layout: Layout) -> TableChoice {
+  if is_sound(disk, layout, :first) { return :first }
+  if is_sound(disk, layout, :second) { :second } else { :pieced_together }
+}
+
+// Reads the links. Those of a sector that's unsound in both tables are lost, and come back as free.
+pub fn load(disk: Disk, layout: Layout, choice: TableChoice) -> List<Link?> {
+  var links = List<Link?>.filled(layout.cluster_count, none)
+  for index in 0..layout.table_size() {
+    for twin in trust_order(choice) {
+      if is_sector_sound(disk, layout, twin, index) {
+        decode_sector(disk.sectors[layout.table_sector(twin, index)], index, edit links)
+        break
+      }
+    }
+  }
+
+  links
+}
+
+// Writes these sectors of one table.
+pub fn store(edit disk: Disk, layout: Layout, twin: Twin, links: [Link?], indexes: [Size]) {
+  for index in indexes {
+    disk.write(layout.table_sector(twin, index), encode_sector(links, index))
+  }
+}
+
+// Makes both tables hold these links, writing only the sectors that differ.
+pub fn repair(edit disk: Disk, layout: Layout, choice: TableChoice, links: [Link?]) {
+  for twin in trust_order(choice) {
+    var stale = List<Size>()
+    for index in 0..layout.table_size() {
+      if disk.sectors[layout.table_sector(twin, index)] != encode_sector(links, index) {
+        stale.push(index)
+      }
+    }
+
+    // The unsound sectors go last. Otherwise an ejection could leave a table that was rejected
+    // looking sound, and the next mount would trust what's still wrong in it.
+    stale.sort_by(index => not is_sector_sound(disk, layout, twin, index))
+    store(edit disk, layout, twin, links, stale)
+  }
+}
