@@ -1,0 +1,120 @@
+// The directory as it's stored. An entry never crosses a sector, so one write switches it.
+//
+//     offset  0  the name's size, or 0 in a vacant slot
+//             1  the name, padded with zeros
+//            47  the damage that a mount found, or 0
+//            48  the first cluster
+//            52  the text's size
+//            56  the text's checksum
+//            60  the entry's own checksum
+
+import ./disk { Disk, Sector, blank_sector }
+import ./layout { Cluster, Layout, Slot, entries_per_sector }
+import ./seal { is_sealed, seal }
+
+pub const max_name_size = 46
+
+const entry_size = 64
+const name_at = 1
+const damage_at = 47
+const first_at = 48
+const size_at = 52
+const checksum_at = 56
+const no_cluster: u32 = 0xffff_ffff
+
+pub type Name = Text where 1 <= it.size <= max_name_size
+
+// What a mount found wrong with a letter's chain.
+pub type Damage =
+  // It shared a cluster with another letter's chain.
+  | cross_linked
+  // It was too short or too long, looped, or led to a cluster that wasn't the letter's.
+  | broken_chain
+
+pub data Entry { name: Name, first: Cluster?, size: u32, checksum: u32, damage: Damage? = none }
+
+pub type Contents = vacant | letter(Entry) | unreadable
+
+type Record = [u8; entry_size]
+
+table damage_code(damage: Damage?) -> u8 {
+  none                => 0
+  some(:cross_linked) => 1
+  some(:broken_chain) => 2
+}
+
+// A vacant slot is sealed too, so that a wiped sector isn't mistaken for eight vacant slots.
+fn encode(entry: Entry?, slot: Slot) -> Record {
+  var record: Record = [0; entry_size]
+  if entry is some(letter) {
+    record[0] = u8(letter.name.size)
+    record[name_at..name_at + letter.name.size].copy_from(letter.name.bytes)
+    record[damage_at] = damage_code(letter.damage)
+    record.store_le32(first_at, letter.first else no_cluster)
+    record.store_le32(size_at, letter.size)
+    record.store_le32(checksum_at, letter.checksum)
+  }
+
+  seal(edit record, slot)
+  record
+}
+
+fn decode(record: [u8], slot: Slot) -> Contents {
+  require record.size == entry_size
+
+  if not is_sealed(record, slot) { return :unreadable }
+  name_size = Int(record[0])
+  if name_size == 0 { return :vacant }
+  if name_size > max_name_size { return :unreadable }
+  name = record[name_at..name_at + name_size].utf8() else return :unreadable
+  damage: Damage? = match record[damage_at] {
+    0 => none
+    1 => :cross_linked
+    2 => :broken_chain
+    else => return :unreadable
+  }
+
+  first = record.load_le32(first_at)
+  :letter(Entry {
+    name,
+    first: if first == no_cluster { none } else { first },
+    size: record.load_le32(size_at),
+    checksum: record.load_le32(checksum_at),
+    damage,
+  })
+}
+
+fn sector_of(layout: Layout, slot: Slot) -> Size {
+  layout.directory_sector(Int(slot) / entries_per_sector)
+}
+
+fn offset_of(slot: Slot) -> Size { Int(slot) % entries_per_sector * entry_size }
+
+fn place(edit sector: Sector, slot: Slot, entry: Entry?) {
+  at = offset_of(slot)
+  sector[at..at + entry_size].copy_from(encode(entry, slot))
+}
+
+pub fn load(disk: Disk, layout: Layout, slot: Slot) -> Contents {
+  at = offset_of(slot)
+  decode(disk.sectors[sector_of(layout, slot)][at..at + entry_size], slot)
+}
+
+// Puts an entry in a slot, or makes the slot vacant, in a single write.
+pub fn store(edit disk: Disk, layout: Layout, slot: Slot, entry: Entry?) {
+  number = sector_of(layout, slot)
+  var sector = copy disk.sectors[number]
+  place(edit sector, slot, entry)
+  disk.write(number, sector)
+}
+
+pub fn store_all_vacant(edit disk: Disk, layout: Layout) {
+  for index in 0..layout.directory_size() {
+    var sector = blank_sector
+    for offset in 0..entries_per_sector {
+      place(edit sector, u32(index * entries_per_sector + offset), none)
+    }
+
+    disk.write(layout.directory_sector(index), sector)
+  }
+}

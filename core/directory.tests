@@ -1,0 +1,43 @@
+const aunt = Entry { name: "Tante Zoë", first: 3, size: 2000, checksum: 0xfeed }
+
+test "an entry reads back as it was written" (entry: Entry, slot: Slot) {
+  // The highest number isn't a cluster on any disk, and is stored to mean that there's none.
+  first = if entry.first == no_cluster { none } else { entry.first }
+  expect decode(encode(entry, slot), slot) == :letter(Entry { ..entry, first })
+}
+
+test "the longest name doesn't run into the fields after it" {
+  entry = Entry { ..aunt, name: "z".repeat(max_name_size), damage: :broken_chain }
+  expect decode(encode(entry, 0), 0) == :letter(entry)
+}
+
+test "a change to any byte makes an entry unreadable" {
+  var record = encode(each(some(aunt), none), 5)
+  record[each(0..entry_size)] ^= 0x10
+  expect decode(record, 5) == :unreadable
+}
+
+test "an entry that's wiped or in the wrong slot is unreadable" {
+  expect decode([0; entry_size], 0) == :unreadable
+  expect decode(encode(aunt, 5), 6) == :unreadable
+}
+
+test "nonsense is unreadable even under a good checksum" {
+  (at, byte) = each((0, 47), (name_at, 0xff), (damage_at, 3))
+  var record = encode(aunt, 5)
+  record[at] = u8(byte)
+  seal(edit record, 5)
+  expect decode(record, 5) == :unreadable
+}
+
+test "storing an entry takes one write, and leaves the other slots alone" {
+  layout = Layout.of(40)
+  slot = u32(each(0..layout.slot_count()))
+  var disk = Disk.blank(40)
+  store_all_vacant(edit disk, layout)
+  disk.eject_after(1)
+  store(edit disk, layout, slot, aunt)
+  for other in 0..layout.slot_count() {
+    expect load(disk, layout, u32(other)) == if other == slot { :letter(aunt) } else { :vacant }
+  }
+}
