@@ -4,9 +4,68 @@
 pub module
 
 import ./core/disk
+import ./core/fat
+import ./core/layout
+import ./core/mount
 import ./core/problem
+import ./core/volume { Volume }
 
-pub type SectorCount = disk.SectorCount
-
+pub type ClusterCount = layout.ClusterCount
 pub type Disk = disk.Disk
+pub type MountReport = mount.MountReport
 pub type Problem = problem.Problem
+pub type SectorCount = disk.SectorCount
+pub type TableChoice = fat.TableChoice
+
+pub const sector_size = disk.sector_size
+pub const cluster_size = layout.cluster_size
+
+// Returns the size of the smallest disk that has this many clusters.
+pub fn sectors_for(cluster_count: ClusterCount) -> SectorCount { layout.sectors_for(cluster_count) }
+
+// A drive with a disk in it. It owns the disk, so nothing can change that behind a mount's back.
+pub type Drive { pub readonly disk: Disk, volume: Volume? }
+
+// Puts a disk in a new drive. It has yet to be mounted.
+pub fn Drive.new(take disk: Disk) -> Drive {
+  var drive = Drive { disk, volume: none }
+  drive.reinsert()
+  drive
+}
+
+// Erases every letter, and leaves the disk ready to be mounted.
+pub fn Drive.format(edit self) fails Problem {
+  @volume = none
+  mount.format(edit @disk)
+}
+
+// Picks a sound table and repairs its twin. It's safe to eject the disk meanwhile.
+pub fn Drive.mount(edit self) -> MountReport fails Problem {
+  if @disk.is_ejected() { fail :ejected }
+  @volume = none
+  (volume, report) = mount.mount(edit @disk)
+  @volume = volume
+  report
+}
+
+// Pulls the disk out now. Every call then fails with :ejected, until it's reinserted.
+pub fn Drive.eject(edit self) { @disk.eject() }
+
+// Lets this many more sectors be written, and pulls the disk out just before the next one.
+pub fn Drive.eject_after(edit self, writes: Size) { @disk.eject_after(writes) }
+
+// Pushes the disk back in, and calls off any ejection that's still to come. It has to be mounted
+// again.
+pub fn Drive.reinsert(edit self) {
+  @disk.reinsert()
+  @volume = none
+}
+
+// The number of clusters that no letter holds.
+pub fn Drive.free_clusters(self) -> Size fails Problem { @mounted().chains.free_count() }
+
+// An ejection can leave the volume ahead of the disk, so it's never used after one.
+fn Drive.mounted(self) -> read Volume fails Problem {
+  if @disk.is_ejected() { fail :ejected }
+  @volume else fail :not_mounted
+}

@@ -44,16 +44,16 @@ pub fn Disk.image(self) -> List<u8> {
 pub fn Disk.is_ejected(self) -> Bool { @latch is :open }
 
 // Lets this many more writes through, and ejects the disk just before the one after them.
-internal fn Disk.eject_after(edit self, writes: Size) {
+pub fn Disk.eject_after(edit self, writes: Size) {
   if not @is_ejected() { @latch = :opens_after(writes) }
 }
 
-internal fn Disk.eject(edit self) { @latch = :open }
+pub fn Disk.eject(edit self) { @latch = :open }
 
 // Pushes the disk back in, and calls off any ejection that's still to come.
-internal fn Disk.reinsert(edit self) { @latch = :shut }
+pub fn Disk.reinsert(edit self) { @latch = :shut }
 
-internal fn Disk.write(edit self, number: Size, sector: Sector) fails Problem {
+pub fn Disk.write(edit self, number: Size, sector: Sector) fails Problem {
   require number < @sectors.size
 
   // A sector is written whole or not at all, and no other sector changes.

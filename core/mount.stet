@@ -1,0 +1,67 @@
+// Formatting a disk, and mounting one.
+import ./chains { Chains }
+import ./directory
+import ./disk { Disk }
+import ./fat { Link, TableChoice }
+import ./label
+import ./layout { Layout, Slot }
+import ./problem { Problem }
+import ./volume { Filed, Volume }
+
+// What a mount found. All of it has been dealt with.
+pub data MountReport {
+  // The table that was trusted.
+  table_used: TableChoice = :first,
+  // Directory slots that were unreadable or repeated a name. Any letter in one is gone.
+  lost_entries: Size = 0,
+}
+
+// The label is erased first and written last, so a half-formatted disk can't be mounted.
+pub fn format(edit disk: Disk) {
+  layout = Layout.of(disk.sectors.size)
+  label.erase(edit disk, layout)
+  fat.repair(edit disk, layout, :first, List<Link?>.filled(layout.cluster_count, none))
+  directory.store_all_vacant(edit disk, layout)
+  label.restore(edit disk, layout)
+}
+
+pub fn mount(edit disk: Disk) -> (Volume, MountReport) {
+  layout = Layout.of(disk.sectors.size)
+  if not label.is_present(disk, layout) { fail Problem.unformatted }
+
+  table_used = fat.choose(disk, layout)
+  links = fat.load(disk, layout, table_used)
+  Scan { letters, vacant_slots, lost_slots } = scan_directory(disk, layout)
+
+  for slot in lost_slots { directory.store(edit disk, layout, slot, none) }
+  fat.repair(edit disk, layout, table_used, links)
+  label.restore(edit disk, layout)
+
+  volume = Volume { layout, chains: Chains.new(links), letters, vacant_slots }
+  (volume, MountReport { table_used, lost_entries: lost_slots.size })
+}
+
+// The lost slots are among the vacant ones, though they've yet to be cleared on the disk.
+type Scan { letters: Map<Text, Filed>, vacant_slots: List<Slot>, lost_slots: List<Slot> }
+
+fn scan_directory(disk: Disk, layout: Layout) -> Scan {
+  var scan = Scan { letters: Map(), vacant_slots: [], lost_slots: [] }
+  for number in 0..layout.slot_count() {
+    slot = u32(number)
+    match directory.load(disk, layout, slot) {
+      :letter(entry) if not scan.letters.has(entry.name) => scan.letters[entry.name] = Filed {
+        slot,
+        entry,
+      }
+      :letter(_) | :unreadable => {
+        scan.lost_slots.push(slot)
+        scan.vacant_slots.push(slot)
+      }
+      :vacant => scan.vacant_slots.push(slot)
+    }
+  }
+
+  // Slots are taken from the end, and the lowest should go first.
+  scan.vacant_slots.reverse()
+  scan
+}

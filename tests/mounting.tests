@@ -1,0 +1,60 @@
+import typewriter { Disk, Drive, MountReport }
+import ./helpers { mounted_drive, with_wiped }
+
+// A disk of ten clusters has its labels in sectors 0 and 25, its tables in 1 and 2, and its
+// directory in 3 and 4.
+
+test "a freshly formatted disk is all free, and mounts without a write" {
+  var drive = Drive.new(Disk.blank(2880))
+  drive.format()
+  drive.eject_after(0)
+  expect drive.mount() == MountReport {}
+  expect drive.free_clusters() == 1333
+}
+
+test "a disk that was never formatted is refused, and left alone" {
+  var drive = Drive.new(Disk.blank(26))
+  expect drive.mount() fails :unformatted
+  expect drive.disk.write_count == 0
+}
+
+test "an image that has lost its end is refused" {
+  var drive = Drive.new(Disk.of_image(mounted_drive(10).disk.image()[..20 * 512]))
+  expect drive.mount() fails :unformatted
+}
+
+test "a disk can only be used while it's in the drive and mounted" {
+  var drive = mounted_drive(10)
+  drive.eject()
+  expect drive.free_clusters() fails :ejected
+  expect drive.mount() fails :ejected
+  expect drive.format() fails :ejected
+
+  drive.reinsert()
+  expect drive.free_clusters() fails :not_mounted
+  _ = drive.mount()
+  expect drive.free_clusters() == 10
+}
+
+test "a mount restores a wiped label, table or directory sector" {
+  (number, report) = each(
+    (0, MountReport {}),
+    (25, MountReport {}),
+    (1, MountReport { table_used: :second }),
+    (2, MountReport {}),
+    (4, MountReport { lost_entries: 8 }),
+  )
+
+  healthy = mounted_drive(10)
+  var drive = with_wiped(healthy, [number])
+  expect drive.mount() == report
+  expect drive.disk.sectors == healthy.disk.sectors
+}
+
+test "a half-formatted disk can't be mounted" {
+  var drive = Drive.new(Disk.blank(26))
+  drive.eject_after(each(0..7))
+  expect drive.format() fails :ejected
+  drive.reinsert()
+  expect drive.mount() fails :unformatted
+}
