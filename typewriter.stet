@@ -3,6 +3,7 @@
 
 pub module
 
+import ./core/directory
 import ./core/disk
 import ./core/fat
 import ./core/layout
@@ -11,7 +12,9 @@ import ./core/problem
 import ./core/volume { Volume }
 
 pub type ClusterCount = layout.ClusterCount
+pub type Damage = directory.Damage
 pub type Disk = disk.Disk
+pub type Listing = volume.Listing
 pub type MountReport = mount.MountReport
 pub type Problem = problem.Problem
 pub type SectorCount = disk.SectorCount
@@ -19,6 +22,7 @@ pub type TableChoice = fat.TableChoice
 
 pub const sector_size = disk.sector_size
 pub const cluster_size = layout.cluster_size
+pub const max_name_size = directory.max_name_size
 
 // Returns the size of the smallest disk that has this many clusters.
 pub fn sectors_for(cluster_count: ClusterCount) -> SectorCount { layout.sectors_for(cluster_count) }
@@ -43,10 +47,25 @@ pub fn Drive.format(edit self) fails Problem {
 pub fn Drive.mount(edit self) -> MountReport fails Problem {
   if @disk.is_ejected() { fail :ejected }
   @volume = none
-  (volume, report) = mount.mount(edit @disk)
-  @volume = volume
+  (mounted, report) = mount.mount(edit @disk)
+  @volume = mounted
   report
 }
+
+// Saves a letter, in place of any that has this name. The new text has to fit beside the old one.
+// If it fails with :ejected, the letter is entirely old or entirely new. Any other failure changes
+// nothing.
+pub fn Drive.save(edit self, name: Str, text: [u8]) fails Problem {
+  if @disk.is_ejected() { fail :ejected }
+  edit mounted = @volume else fail :not_mounted
+  mounted.save(edit @disk, name, text)
+}
+
+// Returns a letter's text, or fails with :damaged if that isn't as it was saved.
+pub fn Drive.read(self, name: Str) -> List<u8> fails Problem { @mounted().read(@disk, name) }
+
+// Lists the letters, in the order of their names' bytes.
+pub fn Drive.list(self) -> List<Listing> fails Problem { @mounted().list() }
 
 // Pulls the disk out now. Every call then fails with :ejected, until it's reinserted.
 pub fn Drive.eject(edit self) { @disk.eject() }

@@ -84,6 +84,14 @@ pub fn load(disk: Disk, layout: Layout, choice: TableChoice) -> List<Link?> {
   links
 }
 
+// Returns the indexes of the table sectors that hold these clusters' links, each once.
+pub fn indexes_of(clusters: [Cluster]) -> List<Size> {
+  var indexes = clusters.map(cluster => Size(Int(cluster) / links_per_sector))
+  indexes.sort()
+  indexes.dedup()
+  indexes
+}
+
 // Writes these sectors of one table.
 pub fn store(edit disk: Disk, layout: Layout, twin: Twin, links: [Link?], indexes: [Size]) {
   for index in indexes {

@@ -1,7 +1,18 @@
 // A mounted disk's letters and free space.
+//
+// Every change keeps one thing true between any two writes: each entry in the directory leads to a
+// chain that's whole in both tables, and to its text. So a chain is recorded before its entry is
+// written, and is freed only once its entry is gone. The worst that an ejection can leave is a
+// chain with no entry, which the next mount reclaims.
+
+import crc
 import ./chains { Chains }
-import ./directory { Entry }
-import ./layout { Layout, Slot }
+import ./directory { Damage, Entry, Name }
+import ./disk { Disk }
+import ./fat
+import ./layout { Cluster, Layout, Slot, clusters_for }
+import ./problem { Problem }
+import ./texts
 
 // An entry, and where it is in the directory.
 pub data Filed { slot: Slot, entry: Entry }
@@ -11,4 +22,62 @@ pub data Volume {
   chains: Chains,
   letters: Map<Text, Filed>,
   vacant_slots: List<Slot>,
+}
+
+// A letter's name, its size in bytes when it was saved, and any damage that a mount has found.
+pub data Listing { name: Text, size: Size, damage: Damage? = none }
+
+pub fn Volume.save(edit self, edit disk: Disk, name: Str, text: [u8]) fails Problem {
+  valid_name = Name.of(name) else fail :bad_name
+  if clusters_for(text.size) > @chains.free_count() { fail :disk_full }
+  replaced = copy @letters.get(name)
+  slot = replaced?.slot else @vacant_slots.pop() else fail :directory_full
+
+  chain = @chains.allocate(slot, clusters_for(text.size))
+  texts.store(edit disk, @layout, chain, text)
+  @record(edit disk, chain)
+
+  // This one write turns the old letter into the new one.
+  entry = Entry {
+    name: valid_name,
+    first: chain.first(),
+    size: u32(text.size),
+    checksum: crc.crc32(0, text),
+  }
+
+  directory.store(edit disk, @layout, slot, entry)
+  @letters[name] = Filed { slot, entry }
+
+  if replaced is some(earlier) { @release(edit disk, earlier.entry) }
+}
+
+pub fn Volume.read(self, disk: Disk, name: Str) -> List<u8> fails Problem {
+  Filed { entry, .. } = @letters.get(name) else fail :not_found
+  text = texts.load(disk, @layout, @chains.follow(entry.first), entry.size)
+  if text.size != entry.size or crc.crc32(0, text) != entry.checksum { fail :damaged }
+  text
+}
+
+pub fn Volume.list(self) -> List<Listing> {
+  var listings = @letters.map((name, filed) => Listing {
+    name,
+    size: filed.entry.size,
+    damage: filed.entry.damage,
+  })
+
+  listings.sort_by(listing => listing.name[..])
+  listings
+}
+
+// Frees the chain of an entry that's no longer in the directory.
+fn Volume.release(edit self, edit disk: Disk, entry: Entry) {
+  chain = @chains.release(entry.first)
+  @record(edit disk, chain)
+}
+
+// Writes these clusters' links to the first table, and then to the second.
+fn Volume.record(self, edit disk: Disk, clusters: [Cluster]) {
+  indexes = fat.indexes_of(clusters)
+  fat.store(edit disk, @layout, :first, @chains.links, indexes)
+  fat.store(edit disk, @layout, :second, @chains.links, indexes)
 }

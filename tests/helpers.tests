@@ -1,4 +1,4 @@
-import typewriter { Disk, Drive, sector_size, sectors_for }
+import typewriter { Disk, Drive, MountReport, sector_size, sectors_for }
 
 pub fn mounted_drive(cluster_count: Int) -> Drive {
   var drive = Drive.new(Disk.blank(sectors_for(cluster_count)))
@@ -15,4 +15,15 @@ pub fn with_wiped(drive: Drive, numbers: [Int]) -> Drive {
   }
 
   Drive.new(Disk.of_image(image))
+}
+
+// Texts with different seeds differ in every byte, and no two sectors of a short text are alike.
+pub fn sample_text(size: Size, seed: Int = 0) -> List<u8> {
+  List.filled_by(size, at => u8((at + seed) % 251))
+}
+
+// Pushes the disk back in and mounts it, so that nothing is remembered but what's on the disk.
+pub fn remount(edit drive: Drive) -> MountReport {
+  drive.reinsert()
+  drive.mount()
 }
