@@ -61,6 +61,13 @@ pub fn Drive.save(edit self, name: Str, text: [u8]) fails Problem {
   mounted.save(edit @disk, name, text)
 }
 
+// Deletes a letter. If it fails with :ejected, the letter is either whole or gone.
+pub fn Drive.delete(edit self, name: Str) fails Problem {
+  if @disk.is_ejected() { fail :ejected }
+  edit mounted = @volume else fail :not_mounted
+  mounted.delete(edit @disk, name)
+}
+
 // Returns a letter's text, or fails with :damaged if that isn't as it was saved.
 pub fn Drive.read(self, name: Str) -> List<u8> fails Problem { @mounted().read(@disk, name) }
 

@@ -51,6 +51,13 @@ pub fn Volume.save(edit self, edit disk: Disk, name: Str, text: [u8]) fails Prob
   if replaced is some(earlier) { @release(edit disk, earlier.entry) }
 }
 
+pub fn Volume.delete(edit self, edit disk: Disk, name: Str) fails Problem {
+  Filed { slot, entry } = @letters.swap_remove(name) else fail :not_found
+  directory.store(edit disk, @layout, slot, none)
+  @vacant_slots.push(slot)
+  @release(edit disk, entry)
+}
+
 pub fn Volume.read(self, disk: Disk, name: Str) -> List<u8> fails Problem {
   Filed { entry, .. } = @letters.get(name) else fail :not_found
   text = texts.load(disk, @layout, @chains.follow(entry.first), entry.size)

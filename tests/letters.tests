@@ -52,6 +52,26 @@ test "a full directory refuses a new name, but not an old one" {
   drive.save("empty 3", "text")
 }
 
+test "deleting from a full disk makes room" {
+  var drive = mounted_drive(10)
+  drive.save("aunt", sample_text(10 * 1024))
+  drive.delete("aunt")
+  if each(false, true) { expect remount(edit drive) == MountReport {} }
+  expect drive.read("aunt") fails :not_found
+  expect drive.delete("aunt") fails :not_found
+  drive.save("bank", sample_text(10 * 1024))
+}
+
+test "a deleted letter's directory slot is used again" {
+  var drive = mounted_drive(8)
+  for number in 0..20 {
+    drive.save("note {number}", "text")
+    drive.delete("note {number}")
+  }
+
+  expect drive.list().is_empty() and drive.free_clusters() == 8
+}
+
 test "a text that has decayed on the disk is never passed off as whole" {
   var healthy = mounted_drive(10)
   healthy.save("aunt", sample_text(2000))

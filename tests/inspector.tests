@@ -1,0 +1,86 @@
+// Reads a disk's bytes in the slow and obvious way. It's written from the layout in README.md, and
+// shares no code with the package.
+import crc
+import typewriter { Disk }
+
+// Stands for no owner, or no cluster.
+pub const nothing = 0xffff_ffff
+
+pub data RawEntry { slot: Int, name: Text, first: Int }
+pub data Inspector { disk: Disk, cluster_count: Int }
+
+pub fn Inspector.table_size(self) -> Int { @cluster_count.ceil_div(63) }
+
+// The first table is twin 0, and the second is twin 1.
+pub fn Inspector.table_sector(self, twin: Int, cluster: Int) -> Int {
+  1 + twin * @table_size() + cluster / 63
+}
+
+pub fn Inspector.directory_sector(self, slot: Int) -> Int { 1 + 2 * @table_size() + slot / 8 }
+
+pub fn Inspector.owner(self, cluster: Int) -> Int {
+  @disk.sectors[@table_sector(0, cluster)].load_le32(cluster % 63 * 8)
+}
+
+pub fn Inspector.next(self, cluster: Int) -> Int {
+  @disk.sectors[@table_sector(0, cluster)].load_le32(cluster % 63 * 8 + 4)
+}
+
+pub fn Inspector.entries(self) -> List<RawEntry> {
+  var entries = List<RawEntry>()
+  for slot in 0..@cluster_count.round_up(8) {
+    record = @disk.sectors[@directory_sector(slot)][slot % 8 * 64..][..64]
+    if record[0] > 0 {
+      name = record[1..][..record[0]].utf8_lossy()
+      entries.push(RawEntry { slot, name, first: record.load_le32(48) })
+    }
+  }
+
+  entries
+}
+
+// The clusters in use that can be reached from this one, up to the first that repeats.
+pub fn Inspector.reachable(self, first: Int) -> List<Int> {
+  var chain = List<Int>(), cluster = first
+  while cluster < @cluster_count and @owner(cluster) != nothing and not chain.has(cluster) {
+    chain.push(cluster)
+    cluster = @next(cluster)
+  }
+
+  chain
+}
+
+// Returns what's wrong with the disk, judged as a mount has to leave it.
+pub fn Inspector.faults(self) -> List<Text> {
+  var faults = List<Text>()
+  for index in 0..@table_size() {
+    sector = @disk.sectors[1 + index]
+    if sector != @disk.sectors[1 + @table_size() + index] { faults.push("twins differ at {index}") }
+    if sector.load_le32(508) != crc.crc32(u32(index), sector[..508]) {
+      faults.push("bad checksum at {index}")
+    }
+  }
+
+  var holders = List.filled(@cluster_count, 0)
+  for entry in @entries() {
+    chain = @reachable(entry.first)
+    end = if chain.last() is some(last) { @next(last) } else { entry.first }
+    if end != nothing { faults.push("{entry.name} doesn't end properly") }
+    for cluster in chain {
+      holders[cluster] += 1
+      if @owner(cluster) != entry.slot { faults.push("cluster {cluster} names the wrong owner") }
+    }
+  }
+
+  for cluster, count in holders {
+    if @owner(cluster) != nothing and count != 1 {
+      faults.push("cluster {cluster} belongs to {count} letters")
+    }
+  }
+
+  faults
+}
+
+pub fn faults_of(disk: Disk, cluster_count: Int) -> List<Text> {
+  Inspector { disk, cluster_count }.faults()
+}
