@@ -43,7 +43,8 @@ pub fn Drive.format(edit self) fails Problem {
   mount.format(edit @disk)
 }
 
-// Picks a sound table and repairs its twin. It's safe to eject the disk meanwhile.
+// Picks a sound table, repairs its twin and sweeps the chains. It's safe to eject the disk
+// meanwhile.
 pub fn Drive.mount(edit self) -> MountReport fails Problem {
   if @disk.is_ejected() { fail :ejected }
   @volume = none

@@ -4,14 +4,17 @@ import ./directory
 import ./disk { Disk }
 import ./fat { Link, TableChoice }
 import ./label
-import ./layout { Layout, Slot }
+import ./layout { Layout, Slot, clusters_for }
 import ./problem { Problem }
+import ./sweep { Head, Swept, sweep }
 import ./volume { Filed, Volume }
 
 // What a mount found. All of it has been dealt with.
 pub data MountReport {
   // The table that was trusted.
   table_used: TableChoice = :first,
+  // Clusters that were marked as in use but that no letter kept. They're free now.
+  reclaimed_clusters: Size = 0,
   // Directory slots that were unreadable or repeated a name. Any letter in one is gone.
   lost_entries: Size = 0,
 }
@@ -30,16 +33,28 @@ pub fn mount(edit disk: Disk) -> (Volume, MountReport) {
   if not label.is_present(disk, layout) { fail Problem.unformatted }
 
   table_used = fat.choose(disk, layout)
-  links = fat.load(disk, layout, table_used)
+  found = fat.load(disk, layout, table_used)
   Scan { letters, vacant_slots, lost_slots } = scan_directory(disk, layout)
+  Swept { links, .. } = sweep(found, letters.map((_, filed) => head_of(filed)))
 
   for slot in lost_slots { directory.store(edit disk, layout, slot, none) }
   fat.repair(edit disk, layout, table_used, links)
   label.restore(edit disk, layout)
 
-  volume = Volume { layout, chains: Chains.new(links), letters, vacant_slots }
-  (volume, MountReport { table_used, lost_entries: lost_slots.size })
+  report = MountReport {
+    table_used,
+    reclaimed_clusters: used_count(found) - used_count(links),
+    lost_entries: lost_slots.size,
+  }
+
+  (Volume { layout, chains: Chains.new(links), letters, vacant_slots }, report)
 }
+
+fn head_of(filed: Filed) -> Head {
+  Head { owner: filed.slot, first: filed.entry.first, length: clusters_for(filed.entry.size) }
+}
+
+fn used_count(links: [Link?]) -> Size { links.count(link => link is not none) }
 
 // The lost slots are among the vacant ones, though they've yet to be cleared on the disk.
 type Scan { letters: Map<Text, Filed>, vacant_slots: List<Slot>, lost_slots: List<Slot> }

@@ -8,7 +8,8 @@ const cluster_count = 70
 
 type Name = aunt | bank | cousin
 type TextSize = Int where 0 <= it <= 40_000
-type Step = save(Name, TextSize) | delete(Name) | remount
+type Writes = Int where 0 <= it <= 90
+type Step = save(Name, TextSize) | delete(Name) | remount | eject_after(Writes)
 type Steps = List<Step> where it.size <= 20
 type Letters = Map<Text, List<u8>>
 
@@ -22,28 +23,39 @@ fn holds(drive: Drive, letters: Letters) -> Bool {
     and drive.free_clusters() == room_left(letters)
 }
 
-test "the drive behaves like a Map of letters" (steps: Steps) {
+test "the drive behaves like a Map of letters, wherever it's ejected" (steps: Steps) {
   var drive = mounted_drive(cluster_count), letters = Letters()
   for number, step in steps {
-    match step {
-      :save(name, size) => {
-        text = sample_text(size, seed: number)
-        if size <= room_left(letters) * 1024 {
-          drive.save(name.name, text)
-          letters[name.name] = text
-        } else {
-          expect drive.save(name.name, text) fails :disk_full
-        }
-      }
-      :delete(name) => if letters.swap_remove(name.name) is none {
-        expect drive.delete(name.name) fails :not_found
-      } else {
-        drive.delete(name.name)
-      }
-      :remount => expect remount(edit drive) == MountReport {}
+    earlier = copy letters
+    take_step(edit drive, edit letters, step, seed: number) catch :ejected {
+      drive.reinsert()
+      expect drive.mount().lost_entries == 0
+      if holds(drive, earlier) { letters = earlier }
     }
 
     expect holds(drive, letters)
     expect faults_of(drive.disk, cluster_count) == []
+  }
+}
+
+// The Map is changed first, so after an ejection it has what the step was meant to leave.
+fn take_step(edit drive: Drive, edit letters: Letters, step: Step, seed: Int) {
+  match step {
+    :save(name, size) => {
+      text = sample_text(size, seed)
+      if size <= room_left(letters) * 1024 {
+        letters[name.name] = text
+        drive.save(name.name, text)
+      } else {
+        expect drive.save(name.name, text) fails :disk_full
+      }
+    }
+    :delete(name) => if letters.swap_remove(name.name) is none {
+      expect drive.delete(name.name) fails :not_found
+    } else {
+      drive.delete(name.name)
+    }
+    :remount => expect remount(edit drive) == MountReport {}
+    :eject_after(writes) => drive.eject_after(writes)
   }
 }
