@@ -72,6 +72,10 @@ pub fn Drive.delete(edit self, name: Str) fails Problem {
 // Returns a letter's text, or fails with :damaged if that isn't as it was saved.
 pub fn Drive.read(self, name: Str) -> List<u8> fails Problem { @mounted().read(@disk, name) }
 
+// Returns what's left of a letter, without checking it. Its end may be missing, and parts may be
+// wrong.
+pub fn Drive.salvage(self, name: Str) -> List<u8> fails Problem { @mounted().salvage(@disk, name) }
+
 // Lists the letters, in the order of their names' bytes.
 pub fn Drive.list(self) -> List<Listing> fails Problem { @mounted().list() }
 

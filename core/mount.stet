@@ -7,14 +7,17 @@ import ./label
 import ./layout { Layout, Slot, clusters_for }
 import ./problem { Problem }
 import ./sweep { Head, Swept, sweep }
-import ./volume { Filed, Volume }
+import ./volume { Filed, Listing, Volume }
 
-// What a mount found. All of it has been dealt with.
+// What a mount found.
 pub data MountReport {
   // The table that was trusted.
   table_used: TableChoice = :first,
   // Clusters that were marked as in use but that no letter kept. They're free now.
   reclaimed_clusters: Size = 0,
+  // The letters whose chains this mount or an earlier one found damaged, in the order of their
+  // names.
+  damaged: List<Listing> = [],
   // Directory slots that were unreadable or repeated a name. Any letter in one is gone.
   lost_entries: Size = 0,
 }
@@ -34,20 +37,37 @@ pub fn mount(edit disk: Disk) -> (Volume, MountReport) {
 
   table_used = fat.choose(disk, layout)
   found = fat.load(disk, layout, table_used)
-  Scan { letters, vacant_slots, lost_slots } = scan_directory(disk, layout)
-  Swept { links, .. } = sweep(found, letters.map((_, filed) => head_of(filed)))
+  var scan = scan_directory(disk, layout)
+  Swept { links, kept } = sweep(found, scan.letters.map((_, filed) => head_of(filed)))
 
-  for slot in lost_slots { directory.store(edit disk, layout, slot, none) }
+  // Each repair wipes out the signs of some damage, so all of it is noted in the directory first.
+  // If the disk is ejected, the next mount then comes to the same conclusions.
+  for at, verdict in kept {
+    edit filed = scan.letters.value_at(at)
+    if filed.entry.damage is none and not verdict.is_whole {
+      filed.entry.damage = :broken_chain
+      directory.store(edit disk, layout, filed.slot, filed.entry)
+    }
+  }
+
+  // An entry that keeps no cluster mustn't go on pointing at one.
+  for at, verdict in kept {
+    edit filed = scan.letters.value_at(at)
+    if filed.entry.first != verdict.chain.first() {
+      filed.entry.first = none
+      directory.store(edit disk, layout, filed.slot, filed.entry)
+    }
+  }
+
+  for slot in scan.lost_slots { directory.store(edit disk, layout, slot, none) }
   fat.repair(edit disk, layout, table_used, links)
   label.restore(edit disk, layout)
 
-  report = MountReport {
-    table_used,
-    reclaimed_clusters: used_count(found) - used_count(links),
-    lost_entries: lost_slots.size,
-  }
-
-  (Volume { layout, chains: Chains.new(links), letters, vacant_slots }, report)
+  reclaimed_clusters = used_count(found) - used_count(links)
+  Scan { letters, vacant_slots, lost_slots } = take scan
+  volume = Volume { layout, chains: Chains.new(links), letters, vacant_slots }
+  damaged = volume.list().filter(letter => letter.damage is not none)
+  (volume, MountReport { table_used, reclaimed_clusters, damaged, lost_entries: lost_slots.size })
 }
 
 fn head_of(filed: Filed) -> Head {

@@ -7,18 +7,21 @@ import ./layout { Cluster, Slot }
 // What the directory says about a letter's chain.
 pub data Head { owner: Slot, first: Cluster?, length: Size }
 
-// The new table, and for each head, the clusters that it keeps.
-pub data Swept { links: List<Link?>, chains: List<List<Cluster>> }
+// The clusters that a letter keeps. It's whole if they're just the chain that the entry describes.
+pub data Kept { chain: List<Cluster>, is_whole: Bool }
+
+// The new table, and what each head keeps.
+pub data Swept { links: List<Link?>, kept: List<Kept> }
 
 pub fn sweep(found: [Link?], heads: [Head]) -> Swept {
-  var links = List<Link?>.filled(found.size, none), chains = List<List<Cluster>>()
-  for head in heads { chains.push(keep_chain(found, head, edit links)) }
-  Swept { links, chains }
+  var links = List<Link?>.filled(found.size, none), kept = List<Kept>()
+  for head in heads { kept.push(keep_chain(found, head, edit links)) }
+  Swept { links, kept }
 }
 
-// Copies a chain from the table that was found to the new one, and returns its clusters. It stops
-// before a cluster that's off the disk, free, another letter's, already kept or one too many.
-fn keep_chain(found: [Link?], head: Head, edit links: [Link?]) -> List<Cluster> {
+// Copies a chain from the table that was found to the new one. It stops before a cluster that's
+// off the disk, free, another letter's, already kept or one too many.
+fn keep_chain(found: [Link?], head: Head, edit links: [Link?]) -> Kept {
   require links.size == found.size
 
   var chain = List<Cluster>(), next = head.first
@@ -32,5 +35,6 @@ fn keep_chain(found: [Link?], head: Head, edit links: [Link?]) -> List<Cluster> 
     next = link.next
   }
 
-  chain
+  is_whole = chain.size == head.length and next is none
+  Kept { chain, is_whole }
 }

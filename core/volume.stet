@@ -60,9 +60,18 @@ pub fn Volume.delete(edit self, edit disk: Disk, name: Str) fails Problem {
 
 pub fn Volume.read(self, disk: Disk, name: Str) -> List<u8> fails Problem {
   Filed { entry, .. } = @letters.get(name) else fail :not_found
-  text = texts.load(disk, @layout, @chains.follow(entry.first), entry.size)
+  text = @text_of(disk, entry)
   if text.size != entry.size or crc.crc32(0, text) != entry.checksum { fail :damaged }
   text
+}
+
+pub fn Volume.salvage(self, disk: Disk, name: Str) -> List<u8> fails Problem {
+  Filed { entry, .. } = @letters.get(name) else fail :not_found
+  @text_of(disk, entry)
+}
+
+fn Volume.text_of(self, disk: Disk, entry: Entry) -> List<u8> {
+  texts.load(disk, @layout, @chains.follow(entry.first), entry.size)
 }
 
 pub fn Volume.list(self) -> List<Listing> {

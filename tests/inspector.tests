@@ -1,5 +1,5 @@
-// Reads a disk's bytes in the slow and obvious way. It's written from the layout in README.md, and
-// shares no code with the package.
+// Reads a disk's bytes in the slow and obvious way, and forges them. It's written from the layout
+// in README.md, and shares no code with the package.
 import crc
 import typewriter { Disk }
 
@@ -83,4 +83,30 @@ pub fn Inspector.faults(self) -> List<Text> {
 
 pub fn faults_of(disk: Disk, cluster_count: Int) -> List<Text> {
   Inspector { disk, cluster_count }.faults()
+}
+
+// A forgery has a good checksum, and a forged link is in both tables, so only the sweep can tell.
+pub fn Inspector.forge_next(edit self, cluster: Int, next: Int) { @forge_link(cluster, 4, next) }
+
+pub fn Inspector.forge_owner(edit self, cluster: Int, owner: Int) { @forge_link(cluster, 0, owner) }
+
+fn Inspector.forge_link(edit self, cluster: Int, offset: Int, value: Int) {
+  for twin in 0..2 {
+    var sector = copy @disk.sectors[@table_sector(twin, cluster)]
+    sector.store_le32(cluster % 63 * 8 + offset, u32(value))
+    sector.store_le32(508, crc.crc32(u32(cluster / 63), sector[..508]))
+    @disk.write(@table_sector(twin, cluster), sector)
+  }
+}
+
+pub fn Inspector.forge_first(edit self, slot: Int, first: Int) {
+  @forge_entry(slot, 48, u32(first).le_bytes())
+}
+
+pub fn Inspector.forge_entry(edit self, slot: Int, offset: Int, bytes: [u8]) {
+  var sector = copy @disk.sectors[@directory_sector(slot)]
+  at = slot % 8 * 64
+  sector[at + offset..][..bytes.size].copy_from(bytes)
+  sector.store_le32(at + 60, crc.crc32(u32(slot), sector[at..at + 60]))
+  @disk.write(@directory_sector(slot), sector)
 }
