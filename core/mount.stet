@@ -1,12 +1,12 @@
 // Formatting a disk, and mounting one.
 import ./chains { Chains }
-import ./directory
+import ./directory { Damage }
 import ./disk { Disk }
 import ./fat { Link, TableChoice }
 import ./label
 import ./layout { Layout, Slot, clusters_for }
 import ./problem { Problem }
-import ./sweep { Head, Swept, sweep }
+import ./sweep { Head, Swept, find_cross_links, sweep }
 import ./volume { Filed, Listing, Volume }
 
 // What a mount found.
@@ -38,14 +38,17 @@ pub fn mount(edit disk: Disk) -> (Volume, MountReport) {
   table_used = fat.choose(disk, layout)
   found = fat.load(disk, layout, table_used)
   var scan = scan_directory(disk, layout)
-  Swept { links, kept } = sweep(found, scan.letters.map((_, filed) => head_of(filed)))
+  heads = scan.letters.map((_, filed) => head_of(filed))
+  is_crossed = find_cross_links(found, heads)
+  Swept { links, kept } = sweep(found, heads)
 
   // Each repair wipes out the signs of some damage, so all of it is noted in the directory first.
   // If the disk is ejected, the next mount then comes to the same conclusions.
   for at, verdict in kept {
     edit filed = scan.letters.value_at(at)
-    if filed.entry.damage is none and not verdict.is_whole {
-      filed.entry.damage = :broken_chain
+    damage = diagnose(is_crossed[at], verdict.is_whole, filed.entry.damage)
+    if filed.entry.damage != damage {
+      filed.entry.damage = damage
       directory.store(edit disk, layout, filed.slot, filed.entry)
     }
   }
@@ -68,6 +71,12 @@ pub fn mount(edit disk: Disk) -> (Volume, MountReport) {
   volume = Volume { layout, chains: Chains.new(links), letters, vacant_slots }
   damaged = volume.list().filter(letter => letter.damage is not none)
   (volume, MountReport { table_used, reclaimed_clusters, damaged, lost_entries: lost_slots.size })
+}
+
+// A note from an earlier mount stays, as the repair has since hidden what it was about.
+fn diagnose(is_crossed: Bool, is_whole: Bool, noted: Damage?) -> Damage? {
+  if is_crossed { return :cross_linked }
+  if noted is none and not is_whole { :broken_chain } else { noted }
 }
 
 fn head_of(filed: Filed) -> Head {

@@ -38,3 +38,30 @@ fn keep_chain(found: [Link?], head: Head, edit links: [Link?]) -> Kept {
   is_whole = chain.size == head.length and next is none
   Kept { chain, is_whole }
 }
+
+// Says for each head whether its chain shares a cluster with another's.
+//
+// A walk stops at the first cluster that has been visited, since the rest of the way has been too.
+// It only marks that cluster's visitor, but any other letter further on has already met that one.
+pub fn find_cross_links(found: [Link?], heads: [Head]) -> List<Bool> {
+  var is_crossed = List.filled(heads.size, false), visitors = List<Size?>.filled(found.size, none)
+  for walker, head in heads {
+    var next = head.first
+    while next is some(cluster) and cluster < found.size {
+      link = found[cluster] else break
+      if visitors[cluster] is some(visitor) {
+        if visitor != walker {
+          is_crossed[visitor] = true
+          is_crossed[walker] = true
+        }
+
+        break
+      }
+
+      visitors[cluster] = walker
+      next = link.next
+    }
+  }
+
+  is_crossed
+}

@@ -18,6 +18,32 @@ fn three_letters() -> Inspector {
 
 fn damaged(name: Str, damage: Damage) -> Listing { Listing { name, size: 4000, damage } }
 
+test "both letters of a cross-link are reported, and the one whose text is there keeps it" {
+  (intruder, victim) = each((0, 1), (1, 0))
+  var forger = three_letters()
+  forger.forge_next(intruder * 4 + 1, victim * 4 + each(0..4))
+  var drive = Drive.new(forger.disk)
+  both: List<Listing> = [damaged("aunt", :cross_linked), damaged("bank", :cross_linked)]
+  expect drive.mount() == MountReport { reclaimed_clusters: 2, damaged: both }
+
+  expect faults_of(drive.disk, cluster_count) == []
+  expect drive.read(names[intruder]) fails :damaged
+  expect drive.salvage(names[intruder]) == text_of(intruder)[..2048]
+  expect drive.read(names[victim]) == text_of(victim) and drive.read("cousin") == text_of(2)
+  expect remount(edit drive) == MountReport { damaged: both }
+}
+
+test "deleting a letter that started in another's chain doesn't harm the other" {
+  var forger = three_letters()
+  forger.forge_first(0, 4)
+  var drive = Drive.new(forger.disk)
+  expect drive.mount().damaged == [damaged("aunt", :cross_linked), damaged("bank", :cross_linked)]
+
+  drive.delete("aunt")
+  drive.save("draft", sample_text(drive.free_clusters() * 1024))
+  expect drive.read("bank") == text_of(1)
+}
+
 test "a broken chain is cut where it goes wrong, and its start can be salvaged" {
   var forger = three_letters()
 
