@@ -14,18 +14,77 @@ pub data Kept { chain: List<Cluster>, is_whole: Bool }
 pub data Swept { links: List<Link?>, kept: List<Kept> }
 
 pub fn sweep(found: [Link?], heads: [Head]) -> Swept {
+  require found.size <= 1 << 32
+
+  claim never panics
+  claim terminates
+  claim result.links.size == found.size and result.kept.size == heads.size
+
+  // Each letter keeps the start of its own chain, which the new table links up and ends.
+  claim every at, kept in result.kept {
+    is_start_of(found, heads[at], kept.chain)
+      and is_linked(result.links, heads[at].owner, kept.chain)
+  }
+
+  // Each cluster is free or belongs to exactly one letter.
+  claim every cluster in 0..found.size {
+    result.links[cluster] is none or any kept in result.kept { kept.chain.has(u32(cluster)) }
+  }
+
+  claim are_disjoint(result.kept)
+
+  // A chain is only cut where it goes wrong.
+  claim if have_distinct_owners(heads) {
+    every at, kept in result.kept { goes_no_further(found, heads[at], kept) }
+  }
+
   var links = List<Link?>.filled(found.size, none), kept = List<Kept>()
-  for head in heads { kept.push(keep_chain(found, head, edit links)) }
+  for done, head in heads {
+    invariant links.size == found.size and kept.size == done
+    invariant every at, each in kept {
+      is_start_of(found, heads[at], each.chain) and is_linked(links, heads[at].owner, each.chain)
+    }
+
+    invariant every cluster in 0..found.size {
+      links[cluster] is none or any each in kept { each.chain.has(u32(cluster)) }
+    }
+
+    invariant are_disjoint(kept)
+    invariant if have_distinct_owners(heads) {
+      every at, each in kept { goes_no_further(found, heads[at], each) }
+    }
+
+    kept.push(keep_chain(found, head, edit links))
+  }
+
   Swept { links, kept }
 }
 
 // Copies a chain from the table that was found to the new one. It stops before a cluster that's
 // off the disk, free, another letter's, already kept or one too many.
 fn keep_chain(found: [Link?], head: Head, edit links: [Link?]) -> Kept {
-  require links.size == found.size
+  require links.size == found.size, found.size <= 1 << 32
+
+  claim is_start_of(found, head, result.chain) and is_linked(links, head.owner, result.chain)
+  claim every cluster in result.chain { (old links)[cluster] is none }
+  claim if is_untouched(found, old links, head.owner) { goes_no_further(found, head, result) }
+
+  claim every cluster in 0..links.size {
+    links[cluster] == (old links)[cluster] or result.chain.has(u32(cluster))
+  }
 
   var chain = List<Cluster>(), next = head.first
   while chain.size < head.length and next is some(cluster) and cluster < found.size {
+    invariant is_start_of(found, head, chain) and is_linked(links, head.owner, chain)
+    invariant next == next_after(found, head, chain)
+    invariant every each in chain { (old links)[each] is none }
+    invariant every each in 0..links.size {
+      links[each] == (old links)[each] or chain.has(u32(each))
+    }
+
+    invariant are_distinct(chain)
+    decreases head.length - chain.size
+
     link = found[cluster] else break
     if link.owner != head.owner or links[cluster] is not none { break }
 
@@ -44,10 +103,21 @@ fn keep_chain(found: [Link?], head: Head, edit links: [Link?]) -> Kept {
 // A walk stops at the first cluster that has been visited, since the rest of the way has been too.
 // It only marks that cluster's visitor, but any other letter further on has already met that one.
 pub fn find_cross_links(found: [Link?], heads: [Head]) -> List<Bool> {
+  claim never panics
+  claim terminates
+
   var is_crossed = List.filled(heads.size, false), visitors = List<Size?>.filled(found.size, none)
   for walker, head in heads {
+    invariant every visitor in visitors { visitor is none or visitor is some(v) and v < heads.size }
+
     var next = head.first
     while next is some(cluster) and cluster < found.size {
+      invariant every visitor in visitors {
+        visitor is none or visitor is some(v) and v < heads.size
+      }
+
+      decreases visitors.count(visitor => visitor is none)
+
       link = found[cluster] else break
       if visitors[cluster] is some(visitor) {
         if visitor != walker {
@@ -64,4 +134,86 @@ pub fn find_cross_links(found: [Link?], heads: [Head]) -> List<Bool> {
   }
 
   is_crossed
+}
+
+// However tangled the other chains are, a letter whose own chain is sound keeps all of it.
+pub proof fn sound_chain_is_kept(found: [Link?], heads: [Head], at: Size, chain: [Cluster]) {
+  require found.size <= 1 << 32, at < heads.size, have_distinct_owners(heads)
+  require chain.first() == heads[at].first, chain.size == heads[at].length
+  require is_linked(found, heads[at].owner, chain), are_distinct(chain)
+  claim sweep(found, heads).kept[at].chain == chain and sweep(found, heads).kept[at].is_whole
+
+  kept_chain = sweep(found, heads).kept[at].chain
+  starts_agree(found, heads[at], kept_chain, chain, kept_chain.size)
+}
+
+proof fn starts_agree(links: [Link?], head: Head, a: [Cluster], b: [Cluster], count: Int) {
+  require is_start_of(links, head, a),
+    is_start_of(links, head, b),
+    0 <= count <= min(a.size, b.size)
+  claim every at in 0..count { a[at] == b[at] }
+
+  if count > 0 { starts_agree(links, head, a, b, count - 1) }
+}
+
+// The claims above are written in these terms.
+
+// Whether the table leads from the head through these clusters, which all name it as their owner.
+spec fn is_start_of(links: [Link?], head: Head, chain: [Cluster]) -> Bool {
+  chain.size <= head.length
+    and (chain.size == 0 or head.first == chain[0])
+    and every at, cluster in chain {
+      cluster < links.size
+        and links[cluster] is some(link)
+        and link.owner == head.owner
+        and (at + 1 == chain.size or link.next == chain[at + 1])
+    }
+}
+
+// Whether each of these clusters leads to the next, and the last ends the chain.
+spec fn is_linked(links: [Link?], owner: Slot, chain: [Cluster]) -> Bool {
+  every at, cluster in chain {
+    cluster < links.size and links[cluster] == Link { owner, next: chain.get(at + 1) }
+  }
+}
+
+spec fn next_after(links: [Link?], head: Head, chain: [Cluster]) -> Cluster? {
+  last = chain.last() else return head.first
+  if last < links.size { links[last]?.next } else { none }
+}
+
+spec fn goes_no_further(links: [Link?], head: Head, kept: Kept) -> Bool {
+  next = next_after(links, head, kept.chain)
+    else return kept.is_whole == (kept.chain.size == head.length)
+  not kept.is_whole
+    and (kept.chain.size == head.length
+      or next >= links.size
+      or links[next]?.owner != head.owner
+      or kept.chain.has(next))
+}
+
+// Whether none of this owner's clusters is in the new table yet.
+spec fn is_untouched(found: [Link?], links: [Link?], owner: Slot) -> Bool {
+  links.size == found.size
+    and every cluster, link in found { link?.owner != owner or links[cluster] is none }
+}
+
+spec fn have_distinct_owners(heads: [Head]) -> Bool {
+  every i in 0..heads.size {
+    every j in 0..i { heads[i].owner != heads[j].owner }
+  }
+}
+
+spec fn are_distinct(chain: [Cluster]) -> Bool {
+  every i in 0..chain.size {
+    every j in 0..i { chain[i] != chain[j] }
+  }
+}
+
+spec fn are_disjoint(kept: [Kept]) -> Bool {
+  every i in 0..kept.size {
+    every j in 0..i {
+      every cluster in kept[i].chain { not kept[j].chain.has(cluster) }
+    }
+  }
 }
