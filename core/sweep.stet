@@ -1,6 +1,7 @@
 // The mount's sweep, which decides which clusters each letter keeps. It builds a new table from the
 // chains that the directory leads to, so whatever it doesn't reach is free. No cluster is kept
 // twice, so its time is in proportion to the number of clusters and letters.
+import cost
 import ./fat { Link }
 import ./layout { Cluster, Slot }
 
@@ -17,7 +18,7 @@ pub fn sweep(found: [Link?], heads: [Head]) -> Swept {
   require found.size <= 1 << 32
 
   claim never panics
-  claim terminates
+  claim cost.steps() <= 8 * (found.size + heads.size) + 100
   claim result.links.size == found.size and result.kept.size == heads.size
 
   // Each letter keeps the start of its own chain, which the new table links up and ends.
@@ -50,6 +51,7 @@ pub fn sweep(found: [Link?], heads: [Head]) -> Swept {
     }
 
     invariant are_disjoint(kept)
+    invariant cost.steps() + 4 * links.count(link => link is none) <= 8 * (found.size + done) + 100
     invariant if have_distinct_owners(heads) {
       every at, each in kept { goes_no_further(found, heads[at], each) }
     }
@@ -66,6 +68,9 @@ fn keep_chain(found: [Link?], head: Head, edit links: [Link?]) -> Kept {
   require links.size == found.size, found.size <= 1 << 32
 
   claim is_start_of(found, head, result.chain) and is_linked(links, head.owner, result.chain)
+  claim cost.steps() <= 4 * result.chain.size + 4
+  claim links.count(link => link is none)
+    == (old links).count(link => link is none) - result.chain.size
   claim every cluster in result.chain { (old links)[cluster] is none }
   claim if is_untouched(found, old links, head.owner) { goes_no_further(found, head, result) }
 
@@ -83,6 +88,9 @@ fn keep_chain(found: [Link?], head: Head, edit links: [Link?]) -> Kept {
     }
 
     invariant are_distinct(chain)
+    invariant cost.steps() <= 4 * chain.size
+    invariant links.count(link => link is none)
+      == (old links).count(link => link is none) - chain.size
     decreases head.length - chain.size
 
     link = found[cluster] else break
@@ -104,11 +112,14 @@ fn keep_chain(found: [Link?], head: Head, edit links: [Link?]) -> Kept {
 // It only marks that cluster's visitor, but any other letter further on has already met that one.
 pub fn find_cross_links(found: [Link?], heads: [Head]) -> List<Bool> {
   claim never panics
-  claim terminates
+  claim cost.steps() <= 8 * (found.size + heads.size) + 100
 
   var is_crossed = List.filled(heads.size, false), visitors = List<Size?>.filled(found.size, none)
   for walker, head in heads {
     invariant every visitor in visitors { visitor is none or visitor is some(v) and v < heads.size }
+
+    invariant cost.steps() + visitors.count(visitor => visitor is none)
+      <= 8 * found.size + 4 * (heads.size + walker) + 100
 
     var next = head.first
     while next is some(cluster) and cluster < found.size {
@@ -116,6 +127,8 @@ pub fn find_cross_links(found: [Link?], heads: [Head]) -> List<Bool> {
         visitor is none or visitor is some(v) and v < heads.size
       }
 
+      invariant cost.steps() + visitors.count(visitor => visitor is none)
+        <= 8 * found.size + 4 * (heads.size + walker) + 101
       decreases visitors.count(visitor => visitor is none)
 
       link = found[cluster] else break
