@@ -77,3 +77,8 @@ pub fn Disk.write(edit self, number: Size, sector: Sector) fails Problem {
   @sectors[number] = sector
   @write_count += 1
 }
+
+// Whether this range of sectors is as it was.
+pub spec fn Disk.matches(self, earlier: Disk, from: Int, to: Int) -> Bool {
+  every number in from..to { @sectors.get(number) == earlier.sectors.get(number) }
+}

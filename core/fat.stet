@@ -94,7 +94,11 @@ pub fn indexes_of(clusters: [Cluster]) -> List<Size> {
 
 // Writes these sectors of one table.
 pub fn store(edit disk: Disk, layout: Layout, twin: Twin, links: [Link?], indexes: [Size]) {
+  claim disk.matches(old disk, layout.directory_start(), layout.sector_count)
+
   for index in indexes {
+    invariant disk.matches(old disk, layout.directory_start(), layout.sector_count)
+
     disk.write(layout.table_sector(twin, index), encode_sector(links, index))
   }
 }

@@ -52,6 +52,10 @@ pub fn Layout.directory_size(self) -> Size { @cluster_count.ceil_div(entries_per
 
 pub fn Layout.slot_count(self) -> Size { @directory_size() * entries_per_sector }
 
+pub fn Layout.directory_start(self) -> Size { 1 + 2 * @table_size() }
+
+pub fn Layout.data_start(self) -> Size { @directory_start() + @directory_size() }
+
 pub fn Layout.label_sector(self, twin: Twin) -> Size {
   match twin {
     :first => 0
@@ -71,13 +75,13 @@ pub fn Layout.table_sector(self, twin: Twin, index: Size) -> Size {
 pub fn Layout.directory_sector(self, index: Size) -> Size {
   require index < @directory_size()
 
-  1 + 2 * @table_size() + index
+  @directory_start() + index
 }
 
 pub fn Layout.data_sector(self, cluster: Cluster, part: Size) -> Size {
   require cluster < @cluster_count, part < sectors_per_cluster
 
-  1 + 2 * @table_size() + @directory_size() + Int(cluster) * sectors_per_cluster + part
+  @data_start() + Int(cluster) * sectors_per_cluster + part
 }
 
 // The number of clusters that a text of this size fills.

@@ -2,6 +2,7 @@
 // chains that the directory leads to, so whatever it doesn't reach is free. No cluster is kept
 // twice, so its time is in proportion to the number of clusters and letters.
 import cost
+import ./chains { are_distinct }
 import ./fat { Link }
 import ./layout { Cluster, Slot }
 
@@ -214,12 +215,6 @@ spec fn is_untouched(found: [Link?], links: [Link?], owner: Slot) -> Bool {
 spec fn have_distinct_owners(heads: [Head]) -> Bool {
   every i in 0..heads.size {
     every j in 0..i { heads[i].owner != heads[j].owner }
-  }
-}
-
-spec fn are_distinct(chain: [Cluster]) -> Bool {
-  every i in 0..chain.size {
-    every j in 0..i { chain[i] != chain[j] }
   }
 }
 

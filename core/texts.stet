@@ -10,7 +10,15 @@ fn sector_at(layout: Layout, chain: [Cluster], offset: Size) -> Size {
 pub fn store(edit disk: Disk, layout: Layout, chain: [Cluster], text: [u8]) {
   require chain.size == clusters_for(text.size)
 
+  claim every cluster in 0..layout.cluster_count {
+    chain.has(u32(cluster)) or is_cluster_unchanged(layout, old disk, disk, cluster)
+  }
+
   for offset in 0..text.size by sector_size {
+    invariant every cluster in 0..layout.cluster_count {
+      chain.has(u32(cluster)) or is_cluster_unchanged(layout, old disk, disk, cluster)
+    }
+
     piece = text[offset..].first_items(sector_size)
     var sector = blank_sector
     sector[..piece.size].copy_from(piece)
@@ -28,4 +36,9 @@ pub fn load(disk: Disk, layout: Layout, chain: [Cluster], size: Size) -> List<u8
   }
 
   text
+}
+
+pub spec fn is_cluster_unchanged(layout: Layout, earlier: Disk, later: Disk, cluster: Int) -> Bool {
+  start = layout.data_start() + cluster * sectors_per_cluster
+  later.matches(earlier, start, start + sectors_per_cluster)
 }

@@ -12,7 +12,7 @@ import ./disk { Disk }
 import ./fat
 import ./layout { Cluster, Layout, Slot, clusters_for }
 import ./problem { Problem }
-import ./texts
+import ./texts { is_cluster_unchanged }
 
 // An entry, and where it is in the directory.
 pub data Filed { slot: Slot, entry: Entry }
@@ -28,6 +28,23 @@ pub data Volume {
 pub data Listing { name: Text, size: Size, damage: Damage? = none }
 
 pub fn Volume.save(edit self, edit disk: Disk, name: Str, text: [u8]) fails Problem {
+  // The text goes first, then one table, then the other, and then the entry.
+  claim before fat.store(_, _, twin, _, _) {
+    texts.store returned _ and (twin == :first or fat.store(twin: :first) returned _)
+  }
+
+  claim before directory.store(_, _, _, _) { fat.store(twin: :second) returned _ }
+  claim if succeeds { directory.store returned _ }
+
+  // The old chain isn't freed while the directory still leads to it.
+  claim before Chains.release(_, _) { directory.store returned _ }
+
+  // However it ends, it hasn't written over a cluster that was in use.
+  claim every cluster in 0..min(old @chains.links.size, old @layout.cluster_count) {
+    (old @chains).links[cluster] is none
+      or is_cluster_unchanged(old @layout, old disk, disk, cluster)
+  }
+
   valid_name = Name.of(name) else fail :bad_name
   if clusters_for(text.size) > @chains.free_count() { fail :disk_full }
   replaced = copy @letters.get(name)
@@ -52,6 +69,9 @@ pub fn Volume.save(edit self, edit disk: Disk, name: Str, text: [u8]) fails Prob
 }
 
 pub fn Volume.delete(edit self, edit disk: Disk, name: Str) fails Problem {
+  claim before Chains.release(_, _) { directory.store returned _ }
+  claim disk.matches(old disk, old @layout.data_start(), old @layout.sector_count)
+
   Filed { slot, entry } = @letters.swap_remove(name) else fail :not_found
   directory.store(edit disk, @layout, slot, none)
   @vacant_slots.push(slot)
