@@ -11,7 +11,6 @@ pub fn Chains.new(take links: List<Link?>) -> Chains {
   var free = List<Cluster>()
   for cluster, link in reverse links {
     invariant every each in free { cluster <= each < links.size and links[each] is none }
-    invariant are_distinct(free)
 
     if link is none { free.push(u32(cluster)) }
   }

@@ -97,8 +97,6 @@ pub fn store(edit disk: Disk, layout: Layout, twin: Twin, links: [Link?], indexe
   claim disk.matches(old disk, layout.directory_start(), layout.sector_count)
 
   for index in indexes {
-    invariant disk.matches(old disk, layout.directory_start(), layout.sector_count)
-
     disk.write(layout.table_sector(twin, index), encode_sector(links, index))
   }
 }

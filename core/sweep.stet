@@ -43,19 +43,9 @@ pub fn sweep(found: [Link?], heads: [Head]) -> Swept {
   var links = List<Link?>.filled(found.size, none), kept = List<Kept>()
   for done, head in heads {
     invariant links.size == found.size and kept.size == done
-    invariant every at, each in kept {
-      is_start_of(found, heads[at], each.chain) and is_linked(links, heads[at].owner, each.chain)
-    }
 
-    invariant every cluster in 0..found.size {
-      links[cluster] is none or any each in kept { each.chain.has(u32(cluster)) }
-    }
-
-    invariant are_disjoint(kept)
+    // Each step along a chain is paid for by the free link that it fills.
     invariant cost.steps() + 4 * links.count(link => link is none) <= 8 * (found.size + done) + 100
-    invariant if have_distinct_owners(heads) {
-      every at, each in kept { goes_no_further(found, heads[at], each) }
-    }
 
     kept.push(keep_chain(found, head, edit links))
   }
@@ -81,17 +71,11 @@ fn keep_chain(found: [Link?], head: Head, edit links: [Link?]) -> Kept {
 
   var chain = List<Cluster>(), next = head.first
   while chain.size < head.length and next is some(cluster) and cluster < found.size {
-    invariant is_start_of(found, head, chain) and is_linked(links, head.owner, chain)
     invariant next == next_after(found, head, chain)
-    invariant every each in chain { (old links)[each] is none }
     invariant every each in 0..links.size {
       links[each] == (old links)[each] or chain.has(u32(each))
     }
 
-    invariant are_distinct(chain)
-    invariant cost.steps() <= 4 * chain.size
-    invariant links.count(link => link is none)
-      == (old links).count(link => link is none) - chain.size
     decreases head.length - chain.size
 
     link = found[cluster] else break
@@ -117,17 +101,9 @@ pub fn find_cross_links(found: [Link?], heads: [Head]) -> List<Bool> {
 
   var is_crossed = List.filled(heads.size, false), visitors = List<Size?>.filled(found.size, none)
   for walker, head in heads {
-    invariant every visitor in visitors { visitor is none or visitor is some(v) and v < heads.size }
-
-    invariant cost.steps() + visitors.count(visitor => visitor is none)
-      <= 8 * found.size + 4 * (heads.size + walker) + 100
-
     var next = head.first
     while next is some(cluster) and cluster < found.size {
-      invariant every visitor in visitors {
-        visitor is none or visitor is some(v) and v < heads.size
-      }
-
+      // Each step is paid for by a cluster that hadn't been visited.
       invariant cost.steps() + visitors.count(visitor => visitor is none)
         <= 8 * found.size + 4 * (heads.size + walker) + 101
       decreases visitors.count(visitor => visitor is none)

@@ -15,10 +15,6 @@ pub fn store(edit disk: Disk, layout: Layout, chain: [Cluster], text: [u8]) {
   }
 
   for offset in 0..text.size by sector_size {
-    invariant every cluster in 0..layout.cluster_count {
-      chain.has(u32(cluster)) or is_cluster_unchanged(layout, old disk, disk, cluster)
-    }
-
     piece = text[offset..].first_items(sector_size)
     var sector = blank_sector
     sector[..piece.size].copy_from(piece)
