@@ -1,4 +1,4 @@
-import typewriter { Listing, MountReport }
+import typewriter { Listing, MountReport, Problem, max_name_size }
 import ./helpers { mounted_drive, remount, sample_text, with_wiped }
 
 test "a letter reads back as it was saved, before and after a remount" {
@@ -36,6 +36,8 @@ test "a name has from 1 to 46 bytes" {
   expect drive.list().size == 1 and drive.free_clusters() == 9
 }
 
+expect "{Problem.bad_name}" == "a letter's name has to be from 1 to {max_name_size} bytes long"
+
 test "a letter that doesn't fit beside its old text is refused, and nothing is written" {
   var drive = mounted_drive(10)
   drive.save("aunt", sample_text(6 * 1024))
@@ -58,6 +60,7 @@ test "deleting from a full disk makes room" {
   drive.delete("aunt")
   if each(false, true) { expect remount(edit drive) == MountReport {} }
   expect drive.read("aunt") fails :not_found
+  expect drive.salvage("aunt") fails :not_found
   expect drive.delete("aunt") fails :not_found
   drive.save("bank", sample_text(10 * 1024))
 }
