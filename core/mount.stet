@@ -69,7 +69,7 @@ pub fn mount(edit disk: Disk) -> (Volume, MountReport) {
   reclaimed_clusters = used_count(found) - used_count(links)
   Scan { letters, vacant_slots, lost_slots } = take scan
   volume = Volume { layout, chains: Chains.new(links), letters, vacant_slots }
-  damaged = volume.list().filter(letter => letter.damage is not none)
+  damaged = volume.list_damaged()
   (volume, MountReport { table_used, reclaimed_clusters, damaged, lost_entries: lost_slots.size })
 }
 

@@ -94,12 +94,18 @@ fn Volume.text_of(self, disk: Disk, entry: Entry) -> List<u8> {
   texts.load(disk, @layout, @chains.follow(entry.first), entry.size)
 }
 
-pub fn Volume.list(self) -> List<Listing> {
-  var listings = @letters.map((name, filed) => Listing {
-    name,
-    size: filed.entry.size,
-    damage: filed.entry.damage,
-  })
+pub fn Volume.list(self) -> List<Listing> { @list_where(_ => true) }
+
+pub fn Volume.list_damaged(self) -> List<Listing> { @list_where(entry => entry.damage is not none) }
+
+fn Volume.list_where(self, is_wanted: fn(Entry) -> Bool) -> List<Listing> {
+  var listings = List<Listing>()
+  for name, filed in @letters {
+    entry = filed.entry
+    if is_wanted(entry) {
+      listings.push(Listing { name, size: entry.size, damage: entry.damage })
+    }
+  }
 
   listings.sort_by(listing => listing.name[..])
   listings
