@@ -16,3 +16,15 @@
    so no space is lost for good.
 4. I'm told about every cross-linked letter, and I'm never handed a damaged text as if it were whole.
 5. Mounting takes time in proportion to the disk's size, however tangled the disk is.
+
+## Other rules
+- Names are compared byte for byte, so case and spaces matter. Any UTF-8 is allowed.
+- An empty letter takes a directory slot and no cluster, so only letters without clusters can fill the
+  directory before the disk.
+- When both tables are sound but differ, the first is trusted.
+- Of two entries with one name, the one in the lower slot is kept. The other counts as a lost entry.
+- `lost_entries` counts slots, so it includes unreadable ones that may have been vacant. Only the mount
+  that clears a slot counts it.
+- A mount writes nothing to a healthy disk, or to one that has no label. Either label is enough.
+- An interrupted format leaves the old letters, an unformatted disk or an empty one.
+- Deleting and formatting free clusters without wiping them, so old text stays in the disk's image.
