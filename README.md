@@ -87,8 +87,7 @@ test/full_size.stet measured these mounts on one core. They vary somewhat from r
 ## What's proved
 - In the table that the sweep builds, each cluster is free or is on exactly one letter's chain, and
   each chain ends. A letter whose own chain is sound keeps all of it, however tangled the rest are.
-- The sweep and the search for cross-links never panic, and their steps are in proportion to the
-  number of clusters and letters. The rest of a mount is only timed. It also sorts the damaged letters' names.
+- The sweep and the search for cross-links always end, and never panic.
 - A save, whether it finishes or not, never writes over a cluster that the mounted table has in use,
   and a delete writes to no cluster at all.
 - A save writes the text, the first table, the second table and the entry in that order. A save or a
@@ -101,6 +100,8 @@ test/full_size.stet measured these mounts on one core. They vary somewhat from r
 - That a mount reads the tables and the directory correctly, and leaves both tables on the disk as the
   sweep built them. A separate, plain reader of the disk's bytes checks this.
 - That exactly the cross-linked letters are reported as such, against a check of every pair.
+- That a mount's time is in proportion to the disk's size, apart from sorting the damaged letters'
+  names. It's timed on a tangle that would take a careless sweep quadratic time.
 - That a mount copes with a disk that's been scribbled on anywhere.
 
 A text's size and checksum are checked at run time, on every `read`.

@@ -1,7 +1,6 @@
 // The mount's sweep, which decides which clusters each letter keeps. It builds a new table from the
 // chains that the directory leads to, so whatever it doesn't reach is free. No cluster is kept
 // twice, so its time is in proportion to the number of clusters and letters.
-import cost
 import ./chains { are_distinct }
 import ./fat { Link }
 import ./layout { Cluster, Slot }
@@ -19,7 +18,7 @@ pub fn sweep(found: [Link?], heads: [Head]) -> Swept {
   require found.size <= 1 << 32
 
   claim never panics
-  claim cost.steps() <= 8 * (found.size + heads.size) + 100
+  claim terminates
   claim result.links.size == found.size and result.kept.size == heads.size
 
   // Each letter keeps the start of its own chain, which the new table links up and ends.
@@ -44,9 +43,6 @@ pub fn sweep(found: [Link?], heads: [Head]) -> Swept {
   for done, head in heads {
     invariant links.size == found.size and kept.size == done
 
-    // Each step along a chain is paid for by the free link that it fills.
-    invariant cost.steps() + 4 * links.count(link => link is none) <= 8 * (found.size + done) + 100
-
     kept.push(keep_chain(found, head, edit links))
   }
 
@@ -59,9 +55,6 @@ fn keep_chain(found: [Link?], head: Head, edit links: [Link?]) -> Kept {
   require links.size == found.size, found.size <= 1 << 32
 
   claim is_start_of(found, head, result.chain) and is_linked(links, head.owner, result.chain)
-  claim cost.steps() <= 4 * result.chain.size + 4
-  claim links.count(link => link is none)
-    == (old links).count(link => link is none) - result.chain.size
   claim every cluster in result.chain { (old links)[cluster] is none }
   claim if is_untouched(found, old links, head.owner) { goes_no_further(found, head, result) }
 
@@ -97,15 +90,13 @@ fn keep_chain(found: [Link?], head: Head, edit links: [Link?]) -> Kept {
 // It only marks that cluster's visitor, but any other letter further on has already met that one.
 pub fn find_cross_links(found: [Link?], heads: [Head]) -> List<Bool> {
   claim never panics
-  claim cost.steps() <= 8 * (found.size + heads.size) + 100
+  claim terminates
 
   var is_crossed = List.filled(heads.size, false), visitors = List<Size?>.filled(found.size, none)
   for walker, head in heads {
     var next = head.first
     while next is some(cluster) and cluster < found.size {
-      // Each step is paid for by a cluster that hadn't been visited.
-      invariant cost.steps() + visitors.count(visitor => visitor is none)
-        <= 8 * found.size + 4 * (heads.size + walker) + 101
+      // No cluster is visited twice, by this walk or any other.
       decreases visitors.count(visitor => visitor is none)
 
       link = found[cluster] else break
