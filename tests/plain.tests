@@ -1,0 +1,321 @@
+// The whole file system, written in the slow and obvious way. The package has to give the same
+// answers and make the same writes in the same order, so this shares nothing with it but the Disk.
+import crc
+import typewriter { Damage, Disk, Listing, MountReport, Problem, TableChoice }
+
+const nothing = 0xffff_ffff
+
+type Sector = [u8; 512]
+data Link { owner: Int = nothing, next: Int = nothing }
+data Entry { name: Text, first: Int, size: Int, checksum: u32, damage: Damage? = none }
+
+// `free` and `vacant` are stacks of clusters and of slots.
+pub type PlainDrive {
+  pub disk: Disk,
+  cluster_count: Int,
+  is_mounted: Bool = false,
+  links: List<Link> = [],
+  entries: List<Entry?> = [],
+  free: List<Int> = [],
+  vacant: List<Int> = [],
+}
+
+pub fn PlainDrive.new(take disk: Disk, cluster_count: Int) -> PlainDrive {
+  var drive = PlainDrive { disk, cluster_count }
+  drive.reinsert()
+  drive
+}
+
+pub fn PlainDrive.reinsert(edit self) {
+  @disk.reinsert()
+  @is_mounted = false
+}
+
+pub fn PlainDrive.format(edit self) fails Problem {
+  @is_mounted = false
+  for number in @label_sectors() { @disk.write(number, [0; 512]) }
+  @links = List.filled(@cluster_count, Link {})
+  @repair_tables([0, 1])
+  for first in 0..@slot_count() by 8 {
+    var sector: Sector = [0; 512]
+    for slot in first..first + 8 { sector[slot % 8 * 64..][..64].copy_from(encode(none, slot)) }
+    @disk.write(@entry_sector(first), sector)
+  }
+
+  @restore_labels()
+}
+
+pub fn PlainDrive.save(edit self, name: Str, text: [u8]) fails Problem {
+  @check_mounted()
+  if not (1 <= name.size <= 46) { fail :bad_name }
+  if text.size > @free.size * 1024 { fail :disk_full }
+  slot = @find(name) else @vacant.pop() else fail :directory_full
+  replaced = @entries[slot]?.first else nothing
+
+  chain = @free.split_off(@free.size - text.size.ceil_div(1024)).reversed()
+  for at, cluster in chain {
+    @links[cluster] = Link { owner: slot, next: chain.get(at + 1) else nothing }
+  }
+
+  for at, piece in text.chunks(512) {
+    var sector: Sector = [0; 512]
+    sector[..piece.size].copy_from(piece)
+    @disk.write(@data_sector(chain[at / 2]) + at % 2, sector)
+  }
+
+  @write_links(chain)
+  first = chain.first() else nothing
+  @write_entry(slot, Entry { name, first, size: text.size, checksum: crc.crc32(0, text) })
+  @release(replaced)
+}
+
+pub fn PlainDrive.delete(edit self, name: Str) fails Problem {
+  first = @entry_of(name).first
+  slot = @find(name) else fail :not_found
+  @write_entry(slot, none)
+  @vacant.push(slot)
+  @release(first)
+}
+
+pub fn PlainDrive.salvage(self, name: Str) -> List<u8> fails Problem {
+  entry = @entry_of(name)
+  var text = List<u8>()
+  for cluster in @reachable(entry.first) {
+    for part in 0..2 { text.extend(@disk.sectors[@data_sector(cluster) + part]) }
+  }
+
+  text.truncate(entry.size)
+  text
+}
+
+pub fn PlainDrive.read(self, name: Str) -> List<u8> fails Problem {
+  entry = @entry_of(name)
+  text = @salvage(name)
+  if text.size != entry.size or crc.crc32(0, text) != entry.checksum { fail :damaged }
+  text
+}
+
+pub fn PlainDrive.list(self) -> List<Listing> fails Problem {
+  @check_mounted()
+  @entries
+    .filter_map(entry => entry.map(e => Listing { name: e.name, size: e.size, damage: e.damage }))
+    .sorted_by(listing => listing.name[..])
+}
+
+pub fn PlainDrive.free_clusters(self) -> Size fails Problem {
+  @check_mounted()
+  @free.size
+}
+
+pub fn PlainDrive.mount(edit self) -> MountReport fails Problem {
+  if @disk.is_ejected() { fail :ejected }
+  @is_mounted = false
+  if not @label_sectors().any(number => @disk.sectors[number] == @label()) { fail :unformatted }
+
+  table_used: TableChoice = if @is_table_sound(0) {
+    :first
+  } else if @is_table_sound(1) {
+    :second
+  } else {
+    :pieced_together
+  }
+
+  twins = if table_used == :second { [1, 0] } else { [0, 1] }
+  @links = List.filled_by(@cluster_count, cluster => @read_link(twins, cluster))
+  lost_slots = @read_entries()
+
+  reach = @entries.map(entry => @reachable(entry?.first else nothing))
+  var swept = List.filled(@cluster_count, Link {}), emptied = List<Int>()
+  for slot, found in copy @entries {
+    entry = found else continue
+    length = entry.size.ceil_div(1024)
+    own = reach[slot].find_where(cluster => @links[cluster].owner != slot) else reach[slot].size
+    chain = reach[slot][..min(own, length)]
+    for at, cluster in chain {
+      swept[cluster] = Link { owner: slot, next: chain.get(at + 1) else nothing }
+    }
+
+    end = if chain.last() is some(last) { @links[last].next } else { entry.first }
+    var damage = entry.damage
+    if damage is none and (chain.size < length or end != nothing) { damage = :broken_chain }
+    for other, clusters in reach {
+      if other != slot and clusters.any(cluster => reach[slot].has(cluster)) {
+        damage = :cross_linked
+      }
+    }
+
+    if damage != entry.damage { @write_entry(slot, Entry { ..entry, damage }) }
+    if chain.is_empty() and entry.first != nothing { emptied.push(slot) }
+  }
+
+  for slot in emptied {
+    @write_entry(slot, @entries[slot].map(entry => Entry { ..entry, first: nothing }))
+  }
+
+  for slot in lost_slots { @write_entry(slot, none) }
+  reclaimed_clusters =
+    @links.count(link => link.owner != nothing) - swept.count(link => link.owner != nothing)
+  @links = swept
+  @repair_tables(twins)
+  @restore_labels()
+
+  @free =
+    numbers_below(@cluster_count).filter(cluster => @links[cluster].owner == nothing).reversed()
+  @vacant = numbers_below(@slot_count()).filter(slot => @entries[slot] is none).reversed()
+  @is_mounted = true
+  damaged = @list().filter(listing => listing.damage is not none)
+  MountReport { table_used, reclaimed_clusters, damaged, lost_entries: lost_slots.size }
+}
+
+fn numbers_below(count: Int) -> List<Int> { List.filled_by(count, number => number) }
+
+fn PlainDrive.check_mounted(self) fails Problem {
+  if @disk.is_ejected() { fail :ejected }
+  if not @is_mounted { fail :not_mounted }
+}
+
+fn PlainDrive.table_size(self) -> Int { @cluster_count.ceil_div(63) }
+fn PlainDrive.slot_count(self) -> Int { @cluster_count.round_up(8) }
+fn PlainDrive.table_sector(self, twin: Int, index: Int) -> Int { 1 + twin * @table_size() + index }
+fn PlainDrive.entry_sector(self, slot: Int) -> Int { 1 + 2 * @table_size() + slot / 8 }
+fn PlainDrive.data_sector(self, cluster: Int) -> Int { @entry_sector(@slot_count()) + 2 * cluster }
+fn PlainDrive.label_sectors(self) -> [Int; 2] { [0, @disk.sectors.size - 1] }
+
+fn PlainDrive.label(self) -> Sector {
+  var sector: Sector = [0; 512]
+  sector[..17].copy_from("TYPEWRITER DISK 1")
+  sector.store_le32(32, u32(@disk.sectors.size))
+  sector
+}
+
+fn PlainDrive.restore_labels(edit self) {
+  for number in @label_sectors() {
+    if @disk.sectors[number] != @label() { @disk.write(number, @label()) }
+  }
+}
+
+// The clusters in use that can be reached from this one, up to the first that repeats.
+fn PlainDrive.reachable(self, first: Int) -> List<Int> {
+  var chain = List<Int>(), cluster = first
+  while cluster < @cluster_count and @links[cluster].owner != nothing and not chain.has(cluster) {
+    chain.push(cluster)
+    cluster = @links[cluster].next
+  }
+
+  chain
+}
+
+fn PlainDrive.release(edit self, first: Int) {
+  chain = @reachable(first)
+  for cluster in chain { @links[cluster] = Link {} }
+  @free.extend(chain.reversed())
+  @write_links(chain)
+}
+
+fn PlainDrive.is_sound(self, twin: Int, index: Int) -> Bool {
+  sector = @disk.sectors[@table_sector(twin, index)]
+  sector.load_le32(508) == crc.crc32(u32(index), sector[..508])
+}
+
+fn PlainDrive.is_table_sound(self, twin: Int) -> Bool {
+  numbers_below(@table_size()).all(index => @is_sound(twin, index))
+}
+
+fn PlainDrive.read_link(self, twins: [Int], cluster: Int) -> Link {
+  twin = twins.first_where(twin => @is_sound(twin, cluster / 63)) else return Link {}
+  bytes = @disk.sectors[@table_sector(twin, cluster / 63)][cluster % 63 * 8..]
+  Link { owner: bytes.load_le32(0), next: bytes.load_le32(4) }
+}
+
+fn PlainDrive.encode_links(self, index: Int) -> Sector {
+  var sector: Sector = [0; 512]
+  for at, link in @links[index * 63..].first_items(63) {
+    sector.store_le32(at * 8, u32(link.owner))
+    sector.store_le32(at * 8 + 4, u32(link.next))
+  }
+
+  sector.store_le32(508, crc.crc32(u32(index), sector[..508]))
+  sector
+}
+
+fn PlainDrive.write_links(edit self, chain: [Int]) {
+  for twin in 0..2 {
+    for index in 0..@table_size() {
+      if chain.any(cluster => cluster / 63 == index) {
+        @disk.write(@table_sector(twin, index), @encode_links(index))
+      }
+    }
+  }
+}
+
+fn PlainDrive.repair_tables(edit self, twins: [Int]) {
+  for twin in twins {
+    for is_sound in [true, false] {
+      for index in 0..@table_size() {
+        number = @table_sector(twin, index)
+        if @is_sound(twin, index) == is_sound and @disk.sectors[number] != @encode_links(index) {
+          @disk.write(number, @encode_links(index))
+        }
+      }
+    }
+  }
+}
+
+fn PlainDrive.find(self, name: Str) -> Int? { @entries.find_where(entry => entry?.name == name) }
+
+fn PlainDrive.entry_of(self, name: Str) -> Entry fails Problem {
+  @check_mounted()
+  @entries[@find(name) else fail :not_found] else fail :not_found
+}
+
+const damages: [Damage?; 3] = [none, :cross_linked, :broken_chain]
+
+fn encode(entry: Entry?, slot: Int) -> [u8; 64] {
+  var record = [u8(0); 64]
+  if entry is some(letter) {
+    record[0] = u8(letter.name.size)
+    record[1..][..letter.name.size].copy_from(letter.name)
+    record[47] = u8(damages.find(letter.damage) else panic("every damage has a code"))
+    record.store_le32(48, u32(letter.first))
+    record.store_le32(52, u32(letter.size))
+    record.store_le32(56, letter.checksum)
+  }
+
+  record.store_le32(60, crc.crc32(u32(slot), record[..60]))
+  record
+}
+
+fn PlainDrive.write_entry(edit self, slot: Int, take entry: Entry?) {
+  var sector = copy @disk.sectors[@entry_sector(slot)]
+  sector[slot % 8 * 64..][..64].copy_from(encode(entry, slot))
+  @disk.write(@entry_sector(slot), sector)
+  @entries[slot] = entry
+}
+
+// Returns the slots that are unreadable or repeat a name.
+fn PlainDrive.read_entries(edit self) -> List<Int> {
+  var lost_slots = List<Int>()
+  @entries = List<Entry?>.filled(@slot_count(), none)
+  for slot in 0..@slot_count() {
+    record = copy @disk.sectors[@entry_sector(slot)][slot % 8 * 64..][..64]
+    is_sealed = record.load_le32(60) == crc.crc32(u32(slot), record[..60])
+    if is_sealed and record[0] == 0 { continue }
+    if is_sealed
+        and record[0] <= 46
+        and record[47] <= 2
+        and record[1..][..record[0]].utf8() is some(name)
+        and @find(name) is none {
+      @entries[slot] = Entry {
+        name,
+        first: record.load_le32(48),
+        size: record.load_le32(52),
+        checksum: record.load_le32(56),
+        damage: damages[record[47]],
+      }
+    } else {
+      lost_slots.push(slot)
+    }
+  }
+
+  lost_slots
+}
