@@ -93,7 +93,7 @@ pub fn Drive.reinsert(edit self) {
 }
 
 // The number of clusters that no letter holds.
-pub fn Drive.free_clusters(self) -> Size fails Problem { @mounted().chains.free_count() }
+pub fn Drive.free_clusters(self) -> Size fails Problem { @mounted().chains.free.size }
 
 // An ejection can leave the volume ahead of the disk, so it's never used after one.
 fn Drive.mounted(self) -> read Volume fails Problem {

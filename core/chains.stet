@@ -1,67 +1,54 @@
-// The allocation table in memory. Each call takes time in proportion to the chain that it's about.
+// A mounted disk's free clusters. Each call takes time in proportion to the chain that it's about.
+import ./disk { Disk }
 import ./fat { Link }
-import ./layout { Cluster, Slot }
+import ./layout { Cluster, Layout }
+import ./links { Hop }
 
-// `free` is a stack of the clusters that have no link.
-pub type Chains { pub readonly links: List<Link?>, free: List<Cluster> }
-  claim every cluster in @free { cluster < @links.size and @links[cluster] is none }
-  claim are_distinct(@free)
+// `free` is a stack of the clusters that have no link. `chain` is the one that was last allocated
+// or released, and `hops` is the same in the table's order. Those two are kept to reuse their
+// memory.
+pub type Chains {
+  pub readonly free: List<Cluster>,
+  pub readonly chain: List<Cluster> = [],
+  pub readonly hops: List<Hop> = [],
+}
 
-pub fn Chains.new(take links: List<Link?>) -> Chains {
+pub fn Chains.new(found: [Link?]) -> Chains {
   var free = List<Cluster>()
-  for cluster, link in reverse links {
-    invariant every each in free { cluster <= each < links.size and links[each] is none }
-
+  for cluster, link in reverse found {
     if link is none { free.push(u32(cluster)) }
   }
 
-  Chains { links, free }
+  Chains { free }
 }
 
-pub fn Chains.free_count(self) -> Size { @free.size }
+// Makes a chain of free clusters. It has yet to be recorded in the tables.
+pub fn Chains.allocate(edit self, count: Size) {
+  require count <= @free.size
 
-// Links free clusters into a new chain, and returns them in order.
-pub fn Chains.allocate(edit self, owner: Slot, count: Size) -> List<Cluster> {
-  require count <= @free_count()
+  tested claim @chain.size == count
+  tested claim every cluster in @chain { (old @free).has(cluster) }
 
-  claim result.size == count and @links.size == old @links.size
-  claim every cluster in result { cluster < @links.size and (old @links)[cluster] is none }
-
-  var chain = @free.split_off(@free.size - count)
-  chain.reverse()
-  for at, cluster in chain { @links[cluster] = Link { owner, next: chain.get(at + 1) } }
-  chain
+  rest = @free.size - count
+  @chain.clear()
+  for cluster in reverse @free[rest..] { @chain.push(cluster) }
+  @free.truncate(rest)
+  links.sort_hops(@chain, edit @hops)
 }
 
-// Returns the clusters of the chain that starts here. The sweep has made sure that it ends.
-pub fn Chains.follow(self, first: Cluster?) -> List<Cluster> {
-  var chain = List<Cluster>(), next = first
+// Frees the chain that starts here, which the sweep has made sure ends. That has yet to be
+// recorded.
+pub fn Chains.release(edit self, disk: Disk, layout: Layout, first: Cluster?) {
+  @chain.clear()
+  var next = first
   while next is some(cluster) {
-    link = @links[cluster] else panic("a swept chain never leads to a free cluster")
-    chain.push(cluster)
-    next = link.next
+    next = links.next_after(disk, layout, cluster)
+    links.prefetch(disk, layout, cluster)
+    @chain.push(cluster)
   }
 
-  chain
-}
-
-// Frees the chain that starts here, and returns its clusters.
-pub fn Chains.release(edit self, first: Cluster?) -> List<Cluster> {
-  var chain = List<Cluster>(), next = first
-  while next is some(cluster) {
-    invariant every each in chain {
-      each < @links.size and @links[each] is none and not @free.has(each)
-    }
-
-    invariant are_distinct(chain)
-
-    link = @links[cluster].take() else panic("a swept chain never leads to a free cluster")
-    chain.push(cluster)
-    next = link.next
-  }
-
-  for cluster in reverse chain { @free.push(cluster) }
-  chain
+  for cluster in reverse @chain { @free.push(cluster) }
+  links.sort_hops(@chain, edit @hops)
 }
 
 pub spec fn are_distinct(clusters: [Cluster]) -> Bool {

@@ -102,10 +102,7 @@ pub fn load(disk: Disk, layout: Layout, slot: Slot) -> Contents {
 
 // Puts an entry in a slot, or makes the slot vacant, in a single write.
 pub fn store(edit disk: Disk, layout: Layout, slot: Slot, entry: Entry?) {
-  number = sector_of(layout, slot)
-  var sector = copy disk.sectors[number]
-  place(edit sector, slot, entry)
-  disk.write(number, sector)
+  disk.rewrite(sector_of(layout, slot), (edit sector) => place(edit sector, slot, entry))
 }
 
 pub fn store_all_vacant(edit disk: Disk, layout: Layout) {

@@ -65,6 +65,11 @@ pub fn Disk.write(edit self, number: Size, sector: Sector) fails Problem {
 
   claim fails == @is_ejected()
 
+  @rewrite(number, (edit stored) => { stored = sector })
+}
+
+// One write, which changes the sector where it lies, to save copying it out and back.
+internal inline fn Disk.rewrite(edit self, number: Size, change: fn(edit Sector)) fails Problem {
   match @latch {
     :shut => {}
     :opens_after(writes) if writes > 0 => @latch = :opens_after(writes - 1)
@@ -74,7 +79,7 @@ pub fn Disk.write(edit self, number: Size, sector: Sector) fails Problem {
     }
   }
 
-  @sectors[number] = sector
+  change(edit @sectors[number])
   @write_count += 1
 }
 

@@ -7,10 +7,10 @@ import ./disk { Disk, Sector, blank_sector }
 import ./layout { Cluster, Layout, Slot, Twin, links_per_sector }
 import ./seal { is_sealed, seal }
 
-const link_size = 8
+pub const link_size = 8
 
 // As an owner this marks a free cluster, and as the next cluster it marks the end of a chain.
-const nothing: u32 = 0xffff_ffff
+pub const nothing: u32 = 0xffff_ffff
 
 // A cluster that's in use. It names its owner so that, if two chains ever run together, the sweep
 // can tell whose text is really there. A free cluster's link is none.
@@ -82,14 +82,6 @@ pub fn load(disk: Disk, layout: Layout, choice: TableChoice) -> List<Link?> {
   }
 
   links
-}
-
-// Returns the indexes of the table sectors that hold these clusters' links, each once.
-pub fn indexes_of(clusters: [Cluster]) -> List<Size> {
-  var indexes = clusters.map(cluster => Size(Int(cluster) / links_per_sector))
-  indexes.sort()
-  indexes.dedup()
-  indexes
 }
 
 // Writes these sectors of one table.

@@ -1,7 +1,9 @@
 // The checksum that ends each table sector and each directory entry.
 import crc
+import ./disk { Sector, sector_size }
 
 pub const seal_size = 4
+pub const sector_seal_at = sector_size - seal_size
 
 // The checksum starts from the record's position, so a record in the wrong place isn't sound.
 fn checksum(record: [u8], position: u32) -> u32 {
@@ -21,3 +23,5 @@ pub fn is_sealed(record: [u8], position: u32) -> Bool {
 
   record.load_le32(record.size - seal_size) == checksum(record, position)
 }
+
+pub fn seal_sector(edit sector: Sector, position: u32) { seal(edit sector, position) }

@@ -9,7 +9,7 @@ import crc
 import ./chains { Chains }
 import ./directory { Damage, Entry, Name }
 import ./disk { Disk }
-import ./fat
+import ./links
 import ./layout { Cluster, Layout, Slot, clusters_for }
 import ./problem { Problem }
 import ./texts { is_cluster_unchanged }
@@ -29,35 +29,35 @@ pub data Listing { name: Text, size: Size, damage: Damage? = none }
 
 pub fn Volume.save(edit self, edit disk: Disk, name: Str, text: [u8]) fails Problem {
   // The text goes first, then one table, then the other, and then the entry.
-  claim before fat.store(_, _, twin, _, _) {
-    texts.store returned _ and (twin == :first or fat.store(twin: :first) returned _)
+  claim before links.store(_, _, twin, _, _) {
+    texts.store returned _ and (twin == :first or links.store(twin: :first) returned _)
   }
 
-  claim before directory.store(_, _, _, _) { fat.store(twin: :second) returned _ }
+  claim before directory.store(_, _, _, _) { links.store(twin: :second) returned _ }
   claim if succeeds { directory.store returned _ }
 
   // The old chain isn't freed while the directory still leads to it.
-  claim before Chains.release(_, _) { directory.store returned _ }
+  claim before Chains.release(_, _, _, _) { directory.store returned _ }
 
-  // However it ends, it hasn't written over a cluster that was in use.
-  claim every cluster in 0..min(old @chains.links.size, old @layout.cluster_count) {
-    (old @chains).links[cluster] is none
+  // However it ends, it has only written to clusters that were free.
+  tested claim every cluster in 0..old @layout.cluster_count {
+    (old @chains).free.has(u32(cluster))
       or is_cluster_unchanged(old @layout, old disk, disk, cluster)
   }
 
   valid_name = Name.of(name) else fail :bad_name
-  if clusters_for(text.size) > @chains.free_count() { fail :disk_full }
+  if clusters_for(text.size) > @chains.free.size { fail :disk_full }
   replaced = copy @letters.get(name)
   slot = replaced?.slot else @vacant_slots.pop() else fail :directory_full
 
-  chain = @chains.allocate(slot, clusters_for(text.size))
-  texts.store(edit disk, @layout, chain, text)
-  @record(edit disk, chain)
+  @chains.allocate(clusters_for(text.size))
+  texts.store(edit disk, @layout, @chains.chain, text)
+  @record(edit disk, slot)
 
   // This one write turns the old letter into the new one.
   entry = Entry {
     name: valid_name,
-    first: chain.first(),
+    first: @chains.chain.first(),
     size: u32(text.size),
     checksum: crc.crc32(0, text),
   }
@@ -69,8 +69,8 @@ pub fn Volume.save(edit self, edit disk: Disk, name: Str, text: [u8]) fails Prob
 }
 
 pub fn Volume.delete(edit self, edit disk: Disk, name: Str) fails Problem {
-  claim before Chains.release(_, _) { directory.store returned _ }
-  claim disk.matches(old disk, old @layout.data_start(), old @layout.sector_count)
+  claim before Chains.release(_, _, _, _) { directory.store returned _ }
+  tested claim disk.matches(old disk, old @layout.data_start(), old @layout.sector_count)
 
   Filed { slot, entry } = @letters.swap_remove(name) else fail :not_found
   directory.store(edit disk, @layout, slot, none)
@@ -80,18 +80,14 @@ pub fn Volume.delete(edit self, edit disk: Disk, name: Str) fails Problem {
 
 pub fn Volume.read(self, disk: Disk, name: Str) -> List<u8> fails Problem {
   Filed { entry, .. } = @letters.get(name) else fail :not_found
-  text = @text_of(disk, entry)
+  text = texts.load(disk, @layout, entry)
   if text.size != entry.size or crc.crc32(0, text) != entry.checksum { fail :damaged }
   text
 }
 
 pub fn Volume.salvage(self, disk: Disk, name: Str) -> List<u8> fails Problem {
   Filed { entry, .. } = @letters.get(name) else fail :not_found
-  @text_of(disk, entry)
-}
-
-fn Volume.text_of(self, disk: Disk, entry: Entry) -> List<u8> {
-  texts.load(disk, @layout, @chains.follow(entry.first), entry.size)
+  texts.load(disk, @layout, entry)
 }
 
 pub fn Volume.list(self) -> List<Listing> { @list_where(_ => true) }
@@ -113,13 +109,12 @@ fn Volume.list_where(self, is_wanted: fn(Entry) -> Bool) -> List<Listing> {
 
 // Frees the chain of an entry that's no longer in the directory.
 fn Volume.release(edit self, edit disk: Disk, entry: Entry) {
-  chain = @chains.release(entry.first)
-  @record(edit disk, chain)
+  @chains.release(disk, @layout, entry.first)
+  @record(edit disk, none)
 }
 
-// Writes these clusters' links to the first table, and then to the second.
-fn Volume.record(self, edit disk: Disk, clusters: [Cluster]) {
-  indexes = fat.indexes_of(clusters)
-  fat.store(edit disk, @layout, :first, @chains.links, indexes)
-  fat.store(edit disk, @layout, :second, @chains.links, indexes)
+// Writes the latest chain's links to the first table, and then to the second.
+fn Volume.record(self, edit disk: Disk, owner: Slot?) {
+  links.store(edit disk, @layout, :first, owner, @chains.hops)
+  links.store(edit disk, @layout, :second, owner, @chains.hops)
 }
