@@ -77,7 +77,7 @@ pub fn Drive.read(self, name: Str) -> List<u8> fails Problem { @mounted().read(@
 pub fn Drive.salvage(self, name: Str) -> List<u8> fails Problem { @mounted().salvage(@disk, name) }
 
 // Lists the letters, in the order of their names' bytes.
-pub fn Drive.list(self) -> List<Listing> fails Problem { @mounted().list() }
+pub fn Drive.list(self) -> List<Listing> fails Problem { @mounted().list(@disk) }
 
 // Pulls the disk out now. Every call then fails with :ejected, until it's reinserted.
 pub fn Drive.eject(edit self) { @disk.eject() }

@@ -15,14 +15,12 @@ import ./seal { is_sealed, seal }
 pub const max_name_size = 46
 
 const entry_size = 64
-const name_at = 1
+const name_start = 1
 const damage_at = 47
 const first_at = 48
 const size_at = 52
 const checksum_at = 56
 const no_cluster: u32 = 0xffff_ffff
-
-pub type Name = Text where 1 <= it.size <= max_name_size
 
 // What a mount found wrong with a letter's chain.
 pub type Damage =
@@ -31,7 +29,8 @@ pub type Damage =
   // It was too short or too long, looped, or led to a cluster that wasn't the letter's.
   | broken_chain
 
-pub data Entry { name: Name, first: Cluster?, size: u32, checksum: u32, damage: Damage? = none }
+// The name is UTF-8. It's borrowed, from the caller or from the disk.
+pub data Entry { name: [u8], first: Cluster?, size: u32, checksum: u32, damage: Damage? = none }
 
 pub type Contents = vacant | letter(Entry) | unreadable
 
@@ -48,7 +47,7 @@ fn encode(entry: Entry?, slot: Slot) -> Record {
   var record: Record = [0; entry_size]
   if entry is some(letter) {
     record[0] = u8(letter.name.size)
-    record[name_at..name_at + letter.name.size].copy_from(letter.name.bytes)
+    record[name_start..name_start + letter.name.size].copy_from(letter.name)
     record[damage_at] = damage_code(letter.damage)
     record.store_le32(first_at, letter.first else no_cluster)
     record.store_le32(size_at, letter.size)
@@ -63,25 +62,26 @@ fn decode(record: [u8], slot: Slot) -> Contents {
   require record.size == entry_size
 
   if not is_sealed(record, slot) { return :unreadable }
-  name_size = Int(record[0])
-  if name_size == 0 { return :vacant }
-  if name_size > max_name_size { return :unreadable }
-  name = record[name_at..name_at + name_size].utf8() else return :unreadable
-  damage: Damage? = match record[damage_at] {
-    0 => none
-    1 => :cross_linked
-    2 => :broken_chain
-    else => return :unreadable
-  }
+  if record[0] == 0 { return :vacant }
+  if record[0] > max_name_size or record[damage_at] > 2 { return :unreadable }
+  if name_in(record).utf8() is none { :unreadable } else { :letter(entry_in(record)) }
+}
 
+inline fn name_in(record: [u8]) -> [u8] { record[name_start..name_start + Int(record[0])] }
+
+inline fn entry_in(record: [u8]) -> Entry {
   first = record.load_le32(first_at)
-  :letter(Entry {
-    name,
+  Entry {
+    name: name_in(record),
     first: if first == no_cluster { none } else { first },
     size: record.load_le32(size_at),
     checksum: record.load_le32(checksum_at),
-    damage,
-  })
+    damage: match record[damage_at] {
+      0 => none
+      1 => :cross_linked
+      else => :broken_chain
+    },
+  }
 }
 
 fn sector_of(layout: Layout, slot: Slot) -> Size {
@@ -95,14 +95,37 @@ fn place(edit sector: Sector, slot: Slot, entry: Entry?) {
   sector[at..at + entry_size].copy_from(encode(entry, slot))
 }
 
-pub fn load(disk: Disk, layout: Layout, slot: Slot) -> Contents {
-  at = offset_of(slot)
-  decode(disk.sectors[sector_of(layout, slot)][at..at + entry_size], slot)
+inline fn record_at(disk: Disk, layout: Layout, slot: Slot) -> [u8] {
+  disk.sectors[sector_of(layout, slot)][offset_of(slot)..][..entry_size]
+}
+
+// Reads a slot that may hold anything.
+pub fn check(disk: Disk, layout: Layout, slot: Slot) -> Contents {
+  decode(record_at(disk, layout, slot), slot)
+}
+
+// Reads an entry that has passed `check`, or that this drive wrote.
+pub inline fn load(disk: Disk, layout: Layout, slot: Slot) -> Entry {
+  entry_in(record_at(disk, layout, slot))
+}
+
+pub inline fn name_at(disk: Disk, layout: Layout, slot: Slot) -> [u8] {
+  name_in(record_at(disk, layout, slot))
+}
+
+pub inline fn prefetch(disk: Disk, layout: Layout, slot: Slot) {
+  record_at(disk, layout, slot).prefetch(0)
 }
 
 // Puts an entry in a slot, or makes the slot vacant, in a single write.
 pub fn store(edit disk: Disk, layout: Layout, slot: Slot, entry: Entry?) {
   disk.rewrite(sector_of(layout, slot), (edit sector) => place(edit sector, slot, entry))
+}
+
+// Rewrites an entry with the first cluster and the damage that a mount has settled on.
+pub fn amend(edit disk: Disk, layout: Layout, slot: Slot, first: Cluster?, damage: Damage?) {
+  record = copy record_at(disk, layout, slot)
+  store(edit disk, layout, slot, Entry { ..entry_in(record), first, damage })
 }
 
 pub fn store_all_vacant(edit disk: Disk, layout: Layout) {

@@ -1,13 +1,20 @@
 const aunt = Entry { name: "Tante Zoë", first: 3, size: 2000, checksum: 0xfeed }
 
-test "an entry reads back as it was written" (entry: Entry, slot: Slot) {
+type Name = Text where 1 <= it.size <= max_name_size
+data Fields { name: Name, first: Cluster?, size: u32, checksum: u32, damage: Damage? }
+
+test "an entry reads back as it was written" (fields: Fields, slot: Slot) {
+  Fields { name, size, checksum, damage, .. } = fields
+  entry = Entry { name, first: fields.first, size, checksum, damage }
+
   // The highest number isn't a cluster on any disk, and is stored to mean that there's none.
   first = if entry.first == no_cluster { none } else { entry.first }
   expect decode(encode(entry, slot), slot) == :letter(Entry { ..entry, first })
 }
 
 test "the longest name doesn't run into the fields after it" {
-  entry = Entry { ..aunt, name: "z".repeat(max_name_size), damage: :broken_chain }
+  name = "z".repeat(max_name_size)
+  entry = Entry { ..aunt, name, damage: :broken_chain }
   expect decode(encode(entry, 0), 0) == :letter(entry)
 }
 
@@ -23,7 +30,7 @@ test "an entry that's wiped or in the wrong slot is unreadable" {
 }
 
 test "nonsense is unreadable even under a good checksum" {
-  (at, byte) = each((0, 47), (name_at, 0xff), (damage_at, 3))
+  (at, byte) = each((0, 47), (name_start, 0xff), (damage_at, 3))
   var record = encode(aunt, 5)
   record[at] = u8(byte)
   seal(edit record, 5)
@@ -38,6 +45,6 @@ test "storing an entry takes one write, and leaves the other slots alone" {
   disk.eject_after(1)
   store(edit disk, layout, slot, aunt)
   for other in 0..layout.slot_count() {
-    expect load(disk, layout, u32(other)) == if other == slot { :letter(aunt) } else { :vacant }
+    expect check(disk, layout, u32(other)) == if other == slot { :letter(aunt) } else { :vacant }
   }
 }

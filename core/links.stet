@@ -24,6 +24,10 @@ pub fn next_after(disk: Disk, layout: Layout, cluster: Cluster) -> Cluster? {
   if next == nothing { none } else { next }
 }
 
+pub inline fn prefetch_next(disk: Disk, layout: Layout, cluster: Cluster) {
+  disk.sectors[layout.table_sector(:first, index_of(cluster))].prefetch(offset_of(cluster))
+}
+
 // Starts to fetch what `store` will touch for this cluster.
 pub inline fn prefetch(disk: Disk, layout: Layout, cluster: Cluster) {
   disk.sectors.prefetch(layout.table_sector(:first, index_of(cluster)))

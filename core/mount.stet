@@ -1,4 +1,5 @@
 // Formatting a disk, and mounting one.
+import ./catalog
 import ./chains { Chains }
 import ./directory { Damage }
 import ./disk { Disk }
@@ -7,7 +8,7 @@ import ./label
 import ./layout { Layout, Slot, clusters_for }
 import ./problem { Problem }
 import ./sweep { Head, Swept, find_cross_links, sweep }
-import ./volume { Filed, Listing, Volume }
+import ./volume { Listing, Volume, list_damaged }
 
 // What a mount found.
 pub data MountReport {
@@ -37,39 +38,37 @@ pub fn mount(edit disk: Disk) -> (Volume, MountReport) {
 
   table_used = fat.choose(disk, layout)
   found = fat.load(disk, layout, table_used)
-  var scan = scan_directory(disk, layout)
-  heads = scan.letters.map((_, filed) => head_of(filed))
+  (letters, lost_slots) = catalog.scan(disk, layout)
+  slots = letters.slots()
+  heads = slots.map(slot => head_of(disk, layout, slot))
   is_crossed = find_cross_links(found, heads)
   Swept { links, kept } = sweep(found, heads)
 
   // Each repair wipes out the signs of some damage, so all of it is noted in the directory first.
   // If the disk is ejected, the next mount then comes to the same conclusions.
-  for at, verdict in kept {
-    edit filed = scan.letters.value_at(at)
-    damage = diagnose(is_crossed[at], verdict.is_whole, filed.entry.damage)
-    if filed.entry.damage != damage {
-      filed.entry.damage = damage
-      directory.store(edit disk, layout, filed.slot, filed.entry)
+  for at, slot in slots {
+    noted = directory.load(disk, layout, slot).damage
+    damage = diagnose(is_crossed[at], kept[at].is_whole, noted)
+    if damage != noted {
+      directory.amend(edit disk, layout, slot, heads[at].first, damage)
     }
   }
 
   // An entry that keeps no cluster mustn't go on pointing at one.
-  for at, verdict in kept {
-    edit filed = scan.letters.value_at(at)
-    if filed.entry.first != verdict.chain.first() {
-      filed.entry.first = none
-      directory.store(edit disk, layout, filed.slot, filed.entry)
+  for at, slot in slots {
+    if heads[at].first != kept[at].chain.first() {
+      noted = directory.load(disk, layout, slot).damage
+      directory.amend(edit disk, layout, slot, none, noted)
     }
   }
 
-  for slot in scan.lost_slots { directory.store(edit disk, layout, slot, none) }
+  for slot in lost_slots { directory.store(edit disk, layout, slot, none) }
   fat.repair(edit disk, layout, table_used, links)
   label.restore(edit disk, layout)
 
   reclaimed_clusters = used_count(found) - used_count(links)
-  Scan { letters, vacant_slots, lost_slots } = take scan
-  volume = Volume { layout, chains: Chains.new(links), letters, vacant_slots }
-  damaged = volume.list_damaged()
+  damaged = list_damaged(disk, layout, slots)
+  volume = Volume { layout, chains: Chains.new(links), catalog: letters }
   (volume, MountReport { table_used, reclaimed_clusters, damaged, lost_entries: lost_slots.size })
 }
 
@@ -79,33 +78,9 @@ fn diagnose(is_crossed: Bool, is_whole: Bool, noted: Damage?) -> Damage? {
   if noted is none and not is_whole { :broken_chain } else { noted }
 }
 
-fn head_of(filed: Filed) -> Head {
-  Head { owner: filed.slot, first: filed.entry.first, length: clusters_for(filed.entry.size) }
+fn head_of(disk: Disk, layout: Layout, slot: Slot) -> Head {
+  entry = directory.load(disk, layout, slot)
+  Head { owner: slot, first: entry.first, length: clusters_for(entry.size) }
 }
 
 fn used_count(links: [Link?]) -> Size { links.count(link => link is not none) }
-
-// The lost slots are among the vacant ones, though they've yet to be cleared on the disk.
-type Scan { letters: Map<Text, Filed>, vacant_slots: List<Slot>, lost_slots: List<Slot> }
-
-fn scan_directory(disk: Disk, layout: Layout) -> Scan {
-  var scan = Scan { letters: Map(), vacant_slots: [], lost_slots: [] }
-  for number in 0..layout.slot_count() {
-    slot = u32(number)
-    match directory.load(disk, layout, slot) {
-      :letter(entry) if not scan.letters.has(entry.name) => scan.letters[entry.name] = Filed {
-        slot,
-        entry,
-      }
-      :letter(_) | :unreadable => {
-        scan.lost_slots.push(slot)
-        scan.vacant_slots.push(slot)
-      }
-      :vacant => scan.vacant_slots.push(slot)
-    }
-  }
-
-  // Slots are taken from the end, and the lowest should go first.
-  scan.vacant_slots.reverse()
-  scan
-}

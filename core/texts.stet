@@ -14,6 +14,12 @@ inline fn prefetch(disk: Disk, layout: Layout, cluster: Cluster?, size: Int) {
   if size > sector_size { disk.sectors.prefetch(number + 1) }
 }
 
+// Starts to fetch what `load` reads first.
+pub inline fn prefetch_start(disk: Disk, layout: Layout, first: Cluster) {
+  links.prefetch_next(disk, layout, first)
+  prefetch(disk, layout, first, cluster_size)
+}
+
 pub simd fn store(edit disk: Disk, layout: Layout, chain: [Cluster], text: [u8]) {
   require chain.size == clusters_for(text.size)
 
@@ -47,7 +53,6 @@ inline fn store_sector(edit disk: Disk, number: Size, text: [u8]) {
 pub simd fn load(disk: Disk, layout: Layout, entry: Entry) -> List<u8> {
   size = Int(entry.size)
   var text = List<u8>(), next = entry.first
-  prefetch(disk, layout, next, size)
 
   // A damaged letter's size may be far more than its chain holds.
   if entry.damage is none { text.reserve_exact(size) }

@@ -6,23 +6,17 @@
 // chain with no entry, which the next mount reclaims.
 
 import crc
+import ./catalog { Catalog }
 import ./chains { Chains }
-import ./directory { Damage, Entry, Name }
+import ./directory { Damage, Entry, max_name_size }
 import ./disk { Disk }
 import ./links
 import ./layout { Cluster, Layout, Slot, clusters_for }
+import ./names { Key }
 import ./problem { Problem }
 import ./texts { is_cluster_unchanged }
 
-// An entry, and where it is in the directory.
-pub data Filed { slot: Slot, entry: Entry }
-
-pub data Volume {
-  layout: Layout,
-  chains: Chains,
-  letters: Map<Text, Filed>,
-  vacant_slots: List<Slot>,
-}
+pub data Volume { layout: Layout, chains: Chains, catalog: Catalog }
 
 // A letter's name, its size in bytes when it was saved, and any damage that a mount has found.
 pub data Listing { name: Text, size: Size, damage: Damage? = none }
@@ -45,71 +39,100 @@ pub fn Volume.save(edit self, edit disk: Disk, name: Str, text: [u8]) fails Prob
       or is_cluster_unchanged(old @layout, old disk, disk, cluster)
   }
 
-  valid_name = Name.of(name) else fail :bad_name
+  if not (1 <= name.size <= max_name_size) { fail :bad_name }
   if clusters_for(text.size) > @chains.free.size { fail :disk_full }
-  replaced = copy @letters.get(name)
-  slot = replaced?.slot else @vacant_slots.pop() else fail :directory_full
+  key = Key.of(name)
+  @catalog.names.prefetch(key)
+  checksum = crc.crc32(0, text)
+  found = @find(disk, key)
+  slot = found else @catalog.next_vacant(@layout) else fail :directory_full
+  replaced = if found is none { none } else { directory.load(disk, @layout, slot).first }
 
   @chains.allocate(clusters_for(text.size))
   texts.store(edit disk, @layout, @chains.chain, text)
   @record(edit disk, slot)
 
   // This one write turns the old letter into the new one.
-  entry = Entry {
-    name: valid_name,
-    first: @chains.chain.first(),
-    size: u32(text.size),
-    checksum: crc.crc32(0, text),
+  first = @chains.chain.first()
+  directory.store(edit disk, @layout, slot, Entry { name, first, size: u32(text.size), checksum })
+  if found is none {
+    @catalog.add(disk, @layout, key, first)
+  } else {
+    @catalog.update(key, slot, first)
   }
 
-  directory.store(edit disk, @layout, slot, entry)
-  @letters[name] = Filed { slot, entry }
-
-  if replaced is some(earlier) { @release(edit disk, earlier.entry) }
+  @release(edit disk, replaced)
 }
 
 pub fn Volume.delete(edit self, edit disk: Disk, name: Str) fails Problem {
   claim before Chains.release(_, _, _, _) { directory.store returned _ }
   tested claim disk.matches(old disk, old @layout.data_start(), old @layout.sector_count)
 
-  Filed { slot, entry } = @letters.swap_remove(name) else fail :not_found
+  key = Key.of(name)
+  slot = @find(disk, key) else fail :not_found
+  first = directory.load(disk, @layout, slot).first
   directory.store(edit disk, @layout, slot, none)
-  @vacant_slots.push(slot)
-  @release(edit disk, entry)
+  @catalog.remove(key, slot)
+  @release(edit disk, first)
 }
 
 pub fn Volume.read(self, disk: Disk, name: Str) -> List<u8> fails Problem {
-  Filed { entry, .. } = @letters.get(name) else fail :not_found
+  entry = @entry_of(disk, name)
   text = texts.load(disk, @layout, entry)
   if text.size != entry.size or crc.crc32(0, text) != entry.checksum { fail :damaged }
   text
 }
 
 pub fn Volume.salvage(self, disk: Disk, name: Str) -> List<u8> fails Problem {
-  Filed { entry, .. } = @letters.get(name) else fail :not_found
-  texts.load(disk, @layout, entry)
+  texts.load(disk, @layout, @entry_of(disk, name))
 }
 
-pub fn Volume.list(self) -> List<Listing> { @list_where(_ => true) }
-
-pub fn Volume.list_damaged(self) -> List<Listing> { @list_where(entry => entry.damage is not none) }
-
-fn Volume.list_where(self, is_wanted: fn(Entry) -> Bool) -> List<Listing> {
-  var listings = List<Listing>()
-  for name, filed in @letters {
-    entry = filed.entry
-    if is_wanted(entry) {
-      listings.push(Listing { name, size: entry.size, damage: entry.damage })
-    }
+fn Volume.find(self, disk: Disk, key: Key) -> Slot? {
+  if @catalog.names.guess(@layout, key) is some((slot, first)) {
+    directory.prefetch(disk, @layout, slot)
+    links.prefetch(disk, @layout, first)
   }
 
+  @catalog.names.find(disk, @layout, key)
+}
+
+// The text's start is fetched at the same time as the entry.
+fn Volume.entry_of(self, disk: Disk, name: Str) -> Entry fails Problem {
+  key = Key.of(name)
+  if @catalog.names.guess(@layout, key) is some((slot, first)) {
+    directory.prefetch(disk, @layout, slot)
+    texts.prefetch_start(disk, @layout, first)
+  }
+
+  directory.load(disk, @layout, @catalog.names.find(disk, @layout, key) else fail :not_found)
+}
+
+pub fn Volume.list(self, disk: Disk) -> List<Listing> {
+  list_sorted(disk, @layout, @catalog.slots())
+}
+
+pub fn list_damaged(disk: Disk, layout: Layout, slots: [Slot]) -> List<Listing> {
+  list_sorted(
+    disk,
+    layout,
+    slots.filter(slot => directory.load(disk, layout, slot).damage is not none),
+  )
+}
+
+fn list_sorted(disk: Disk, layout: Layout, slots: [Slot]) -> List<Listing> {
+  var listings = slots.map(slot => listing_of(directory.load(disk, layout, slot)))
   listings.sort_by(listing => listing.name[..])
   listings
 }
 
+fn listing_of(entry: Entry) -> Listing {
+  name = entry.name.utf8() else panic("a name is checked before it's filed")
+  Listing { name, size: entry.size, damage: entry.damage }
+}
+
 // Frees the chain of an entry that's no longer in the directory.
-fn Volume.release(edit self, edit disk: Disk, entry: Entry) {
-  @chains.release(disk, @layout, entry.first)
+fn Volume.release(edit self, edit disk: Disk, first: Cluster?) {
+  @chains.release(disk, @layout, first)
   @record(edit disk, none)
 }
 

@@ -83,6 +83,17 @@ test "an entry that pointed at a free cluster doesn't get the letter that's save
   expect drive.read("draft") == sample_text(9000)
 }
 
+test "a letter that started off the disk is empty, and can be saved again" {
+  var forger = three_letters()
+  forger.forge_first(2, each(cluster_count, 1 << 22, nothing - 1))
+  var drive = Drive.new(forger.disk)
+  expect drive.mount().damaged == [damaged("cousin", :broken_chain)]
+  expect drive.salvage("cousin") == []
+
+  drive.save("cousin", text_of(2))
+  expect drive.read("cousin") == text_of(2) and faults_of(drive.disk, cluster_count) == []
+}
+
 test "a letter is reported until it's saved again or deleted" {
   var forger = three_letters()
   forger.forge_next(5, nothing)
