@@ -3,6 +3,7 @@
 
 pub module
 
+import ./core/catalog { Catalog }
 import ./core/directory
 import ./core/disk
 import ./core/fat
@@ -28,7 +29,10 @@ pub const max_name_size = directory.max_name_size
 pub fn sectors_for(cluster_count: ClusterCount) -> SectorCount { layout.sectors_for(cluster_count) }
 
 // A drive with a disk in it. It owns the disk, so nothing can change that behind a mount's back.
-pub type Drive { pub readonly disk: Disk, volume: Volume? }
+//
+// For the same reason, the directory only has to be checked once. `catalog` keeps what's known of
+// it from an unmount until the next mount.
+pub type Drive { pub readonly disk: Disk, volume: Volume?, catalog: Catalog? = none }
 
 // Puts a disk in a new drive. It has yet to be mounted.
 pub fn Drive.new(take disk: Disk) -> Drive {
@@ -40,6 +44,7 @@ pub fn Drive.new(take disk: Disk) -> Drive {
 // Erases every letter, and leaves the disk ready to be mounted.
 pub fn Drive.format(edit self) fails Problem {
   @volume = none
+  @catalog = none
   mount.format(edit @disk)
 }
 
@@ -47,8 +52,8 @@ pub fn Drive.format(edit self) fails Problem {
 // meanwhile.
 pub fn Drive.mount(edit self) -> MountReport fails Problem {
   if @disk.is_ejected() { fail :ejected }
-  @volume = none
-  (mounted, report) = mount.mount(edit @disk)
+  @unmount()
+  (mounted, report) = mount.mount(edit @disk, @catalog.take())
   @volume = mounted
   report
 }
@@ -89,13 +94,17 @@ pub fn Drive.eject_after(edit self, writes: Size) { @disk.eject_after(writes) }
 // again.
 pub fn Drive.reinsert(edit self) {
   @disk.reinsert()
-  @volume = none
+  @unmount()
+}
+
+fn Drive.unmount(edit self) {
+  if @volume.take() is some(mounted) { @catalog = mounted.catalog }
 }
 
 // The number of clusters that no letter holds.
 pub fn Drive.free_clusters(self) -> Size fails Problem { @mounted().chains.free.size }
 
-// An ejection can leave the volume ahead of the disk, so it's never used after one.
+// An ejection can leave the volume's chains ahead of the disk, so it's never used after one.
 fn Drive.mounted(self) -> read Volume fails Problem {
   if @disk.is_ejected() { fail :ejected }
   @volume else fail :not_mounted

@@ -15,10 +15,10 @@ pub type Catalog {
   vacant: List<Slot> = [],
 }
 
-// Checks every entry. It also returns the slots that are unreadable or repeat a name, which count
-// as vacant, though they've yet to be cleared on the disk.
-pub fn scan(disk: Disk, layout: Layout) -> (Catalog, List<Slot>) {
-  var catalog = Catalog { names: Names.new(0) }, lost_slots = List<Slot>()
+// Checks every entry, and lists the slots that are unreadable or repeat a name. Those count as
+// vacant, though they've yet to be cleared on the disk.
+pub fn scan(disk: Disk, layout: Layout, edit lost_slots: List<Slot>) -> Catalog {
+  var catalog = Catalog { names: Names.new(0) }
   for number in 0..layout.slot_count() {
     slot = u32(number)
     match directory.check(disk, layout, slot) {
@@ -35,12 +35,11 @@ pub fn scan(disk: Disk, layout: Layout) -> (Catalog, List<Slot>) {
     }
   }
 
-  catalog.restack()
-  (catalog, lost_slots)
+  catalog
 }
 
 // Slots are taken from the end of the stack, and after a mount the lowest goes first.
-fn Catalog.restack(edit self) {
+pub fn Catalog.restack(edit self) {
   @vacant.clear()
   for slot, is_filed in reverse @is_filed {
     if not is_filed { @vacant.push(u32(slot)) }

@@ -1,5 +1,5 @@
 // Formatting a disk, and mounting one.
-import ./catalog
+import ./catalog { Catalog }
 import ./chains { Chains }
 import ./directory { Damage }
 import ./disk { Disk }
@@ -32,13 +32,16 @@ pub fn format(edit disk: Disk) {
   label.restore(edit disk, layout)
 }
 
-pub fn mount(edit disk: Disk) -> (Volume, MountReport) {
+// `known` is the catalog from this drive's last mount of the disk, if that mount finished.
+pub fn mount(edit disk: Disk, take known: Catalog?) -> (Volume, MountReport) {
   layout = Layout.of(disk.sectors.size)
   if not label.is_present(disk, layout) { fail Problem.unformatted }
 
   table_used = fat.choose(disk, layout)
   found = fat.load(disk, layout, table_used)
-  (letters, lost_slots) = catalog.scan(disk, layout)
+  var lost_slots = List<Slot>()
+  var letters = known else catalog.scan(disk, layout, edit lost_slots)
+  letters.restack()
   slots = letters.slots()
   heads = slots.map(slot => head_of(disk, layout, slot))
   is_crossed = find_cross_links(found, heads)

@@ -22,8 +22,14 @@ pub fn sample_text(size: Size, seed: Int = 0) -> List<u8> {
   List.filled_by(size, at => u8((at + seed) % 251))
 }
 
-// Pushes the disk back in and mounts it, so that nothing is remembered but what's on the disk.
+// Pushes the disk back in and mounts it. A new drive, which knows nothing but what's on the disk,
+// has to make the same of it.
 pub fn remount(edit drive: Drive) -> MountReport {
+  var stranger = Drive.new(drive.disk)
   drive.reinsert()
-  drive.mount()
+  report = drive.mount()
+  expect stranger.mount() == report and stranger.disk.sectors == drive.disk.sectors
+  expect stranger.list() == drive.list()
+  expect drive.list().all(letter => stranger.salvage(letter.name) == drive.salvage(letter.name))
+  report
 }
