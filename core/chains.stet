@@ -13,13 +13,16 @@ pub type Chains {
   pub readonly hops: List<Hop> = [],
 }
 
-pub fn Chains.new(found: [Link?]) -> Chains {
+// The free clusters come highest first, so that the lowest are used first.
+pub fn Chains.new(take free: List<Cluster>) -> Chains { Chains { free } }
+
+pub fn free_clusters_of(found: [Link?]) -> List<Cluster> {
   var free = List<Cluster>()
   for cluster, link in reverse found {
     if link is none { free.push(u32(cluster)) }
   }
 
-  Chains { free }
+  free
 }
 
 // Makes a chain of free clusters. It has yet to be recorded in the tables.

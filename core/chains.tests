@@ -9,7 +9,7 @@ type Bench { disk: Disk, chains: Chains }
 fn Bench.new(found: [Link?]) -> Bench {
   var disk = Disk.blank(seventy.sector_count)
   fat.repair(edit disk, seventy, :first, found)
-  Bench { disk, chains: Chains.new(found) }
+  Bench { disk, chains: Chains.new(free_clusters_of(found)) }
 }
 
 fn Bench.record(edit self, owner: u32?) -> List<Cluster> {

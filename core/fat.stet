@@ -5,7 +5,7 @@
 
 import ./disk { Disk, Sector, blank_sector }
 import ./layout { Cluster, Layout, Slot, Twin, links_per_sector }
-import ./seal { is_sealed, seal }
+import ./seal { is_sector_sealed, seal_sector }
 
 pub const link_size = 8
 
@@ -25,7 +25,7 @@ pub fn encode_sector(links: [Link?], index: Size) -> Sector {
     sector.store_le32(offset * link_size + 4, link?.next else nothing)
   }
 
-  seal(edit sector, u32(index))
+  seal_sector(edit sector, u32(index))
   sector
 }
 
@@ -44,7 +44,7 @@ fn decode_sector(sector: Sector, index: Size, edit links: [Link?]) {
 }
 
 fn is_sector_sound(disk: Disk, layout: Layout, twin: Twin, index: Size) -> Bool {
-  is_sealed(disk.sectors[layout.table_sector(twin, index)], u32(index))
+  is_sector_sealed(disk.sectors[layout.table_sector(twin, index)], u32(index))
 }
 
 fn is_sound(disk: Disk, layout: Layout, twin: Twin) -> Bool {
@@ -84,28 +84,32 @@ pub fn load(disk: Disk, layout: Layout, choice: TableChoice) -> List<Link?> {
   links
 }
 
-// Writes these sectors of one table.
-pub fn store(edit disk: Disk, layout: Layout, twin: Twin, links: [Link?], indexes: [Size]) {
-  claim disk.matches(old disk, layout.directory_start(), layout.sector_count)
-
-  for index in indexes {
-    disk.write(layout.table_sector(twin, index), encode_sector(links, index))
-  }
-}
-
 // Makes both tables hold these links, writing only the sectors that differ.
 pub fn repair(edit disk: Disk, layout: Layout, choice: TableChoice, links: [Link?]) {
-  for twin in trust_order(choice) {
-    var stale = List<Size>()
-    for index in 0..layout.table_size() {
-      if disk.sectors[layout.table_sector(twin, index)] != encode_sector(links, index) {
-        stale.push(index)
-      }
+  var stale = List<(Size, Sector)>()
+  for index in 0..layout.table_size() {
+    sector = encode_sector(links, index)
+    if Twin.all.any(twin => disk.sectors[layout.table_sector(twin, index)] != sector) {
+      stale.push((index, sector))
     }
+  }
 
+  restore(edit disk, layout, choice, stale)
+}
+
+// Makes both tables hold these sectors at these indexes, writing only those that differ.
+pub fn restore(edit disk: Disk, layout: Layout, choice: TableChoice, sectors: [(Size, Sector)]) {
+  for twin in trust_order(choice) {
     // The unsound sectors go last. Otherwise an ejection could leave a table that was rejected
     // looking sound, and the next mount would trust what's still wrong in it.
-    stale.sort_by(index => not is_sector_sound(disk, layout, twin, index))
-    store(edit disk, layout, twin, links, stale)
+    for is_sound_pass in [true, false] {
+      for (index, sector) in sectors {
+        number = layout.table_sector(twin, index)
+        if disk.sectors[number] != sector
+            and is_sector_sound(disk, layout, twin, index) == is_sound_pass {
+          disk.write(number, sector)
+        }
+      }
+    }
   }
 }

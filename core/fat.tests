@@ -13,8 +13,11 @@ fn sample_links(owner: Slot) -> List<Link?> {
 
 fn disk_with(first: [Link?], second: [Link?]) -> Disk {
   var disk = Disk.blank(three_sectors.sector_count)
-  store(edit disk, three_sectors, :first, first, [0, 1, 2])
-  store(edit disk, three_sectors, :second, second, [0, 1, 2])
+  for index in 0..3 {
+    disk.write(three_sectors.table_sector(:first, index), encode_sector(first, index))
+    disk.write(three_sectors.table_sector(:second, index), encode_sector(second, index))
+  }
+
   disk
 }
 

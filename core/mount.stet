@@ -1,12 +1,13 @@
 // Formatting a disk, and mounting one.
 import ./catalog { Catalog }
-import ./chains { Chains }
+import ./chains { Chains, free_clusters_of }
 import ./directory { Damage }
 import ./disk { Disk }
 import ./fat { Link, TableChoice }
 import ./label
-import ./layout { Layout, Slot, clusters_for }
+import ./layout { Cluster, Layout, Slot, clusters_for }
 import ./problem { Problem }
+import ./quick_sweep
 import ./sweep { Head, Swept, find_cross_links, sweep }
 import ./volume { Listing, Volume, list_damaged }
 
@@ -37,12 +38,41 @@ pub fn mount(edit disk: Disk, take known: Catalog?) -> (Volume, MountReport) {
   layout = Layout.of(disk.sectors.size)
   if not label.is_present(disk, layout) { fail Problem.unformatted }
 
-  table_used = fat.choose(disk, layout)
-  found = fat.load(disk, layout, table_used)
   var lost_slots = List<Slot>()
   var letters = known else catalog.scan(disk, layout, edit lost_slots)
   letters.restack()
   slots = letters.slots()
+  (free, report) = if lost_slots.is_empty()
+      and quick_sweep.sweep(disk, layout, slots) is some(found) {
+    reclaim(edit disk, layout, found)
+  } else {
+    mend(edit disk, layout, slots, lost_slots)
+  }
+
+  label.restore(edit disk, layout)
+  (Volume { layout, chains: Chains.new(free), catalog: letters }, report)
+}
+
+// Finishes the mount of a disk whose letters are all whole, and returns its free clusters.
+fn reclaim(
+  edit disk: Disk,
+  layout: Layout,
+  take found: quick_sweep.Found,
+) -> (List<Cluster>, MountReport) {
+  fat.restore(edit disk, layout, :first, found.stale)
+  damaged = list_damaged(disk, layout, found.damaged)
+  (found.free, MountReport { reclaimed_clusters: found.lost_count, damaged })
+}
+
+// Sweeps and repairs a disk in any state, and returns its free clusters.
+fn mend(
+  edit disk: Disk,
+  layout: Layout,
+  slots: [Slot],
+  lost_slots: [Slot],
+) -> (List<Cluster>, MountReport) {
+  table_used = fat.choose(disk, layout)
+  found = fat.load(disk, layout, table_used)
   heads = slots.map(slot => head_of(disk, layout, slot))
   is_crossed = find_cross_links(found, heads)
   Swept { links, kept } = sweep(found, heads)
@@ -67,12 +97,13 @@ pub fn mount(edit disk: Disk, take known: Catalog?) -> (Volume, MountReport) {
 
   for slot in lost_slots { directory.store(edit disk, layout, slot, none) }
   fat.repair(edit disk, layout, table_used, links)
-  label.restore(edit disk, layout)
 
   reclaimed_clusters = used_count(found) - used_count(links)
   damaged = list_damaged(disk, layout, slots)
-  volume = Volume { layout, chains: Chains.new(links), catalog: letters }
-  (volume, MountReport { table_used, reclaimed_clusters, damaged, lost_entries: lost_slots.size })
+  (
+    free_clusters_of(links),
+    MountReport { table_used, reclaimed_clusters, damaged, lost_entries: lost_slots.size },
+  )
 }
 
 // A note from an earlier mount stays, as the repair has since hidden what it was about.

@@ -5,6 +5,10 @@ import ./disk { Sector, sector_size }
 pub const seal_size = 4
 pub const sector_seal_at = sector_size - seal_size
 
+// The CRC-32 of any bytes followed by their own CRC-32. A whole sector is quicker to check than
+// most of one, since the CRC takes its bytes in large blocks.
+const residue: u32 = 0x2144_df1c
+
 // The checksum starts from the record's position, so a record in the wrong place isn't sound.
 fn checksum(record: [u8], position: u32) -> u32 {
   require record.size >= seal_size
@@ -25,3 +29,7 @@ pub fn is_sealed(record: [u8], position: u32) -> Bool {
 }
 
 pub fn seal_sector(edit sector: Sector, position: u32) { seal(edit sector, position) }
+
+pub fn is_sector_sealed(sector: Sector, position: u32) -> Bool {
+  crc.crc32(position, sector) == residue
+}

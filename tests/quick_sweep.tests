@@ -1,0 +1,63 @@
+// The quick sweep may always give up without changing an answer, so these check that it doesn't
+// when it needn't, and that it does when it must.
+import typewriter { Disk, Drive, MountReport }
+import ../core/catalog
+import ../core/layout { Layout }
+import ../core/quick_sweep { Found }
+import ./helpers { mounted_drive, remount, sample_text }
+import ./inspector { Inspector, faults_of, nothing }
+
+const cluster_count = 700
+
+// There are more letters than one batch. Letter n has slot n, and clusters 2n and 2n + 1.
+fn many_letters() -> Drive {
+  var drive = mounted_drive(cluster_count)
+  text = sample_text(1025)
+  for letter in 0..300 { drive.save("{letter}", text) }
+  drive
+}
+
+fn swept(disk: Disk) -> Found? {
+  layout = Layout.of(disk.sectors.size)
+  var lost_slots = List<u32>()
+  quick_sweep.sweep(disk, layout, catalog.scan(disk, layout, edit lost_slots).slots())
+}
+
+test "no ejection leaves a disk that needs the general sweep" {
+  start = many_letters()
+
+  // The text takes one write, the new chain two, the entry one, and the old chain four.
+  for writes, lost_count in [0, 0, 1, 1, 2, 1, 0, 0] {
+    var drive = copy start
+    drive.eject_after(writes)
+    expect drive.save("31", "text") fails :ejected
+    expect swept(drive.disk)?.lost_count == lost_count
+    expect remount(edit drive) == MountReport { reclaimed_clusters: lost_count }
+    expect faults_of(drive.disk, cluster_count) == []
+  }
+}
+
+test "a chain that isn't whole is noticed in any batch" {
+  healthy = many_letters().disk
+  for letter in [0, 255, 256, 299] {
+    for (cluster, next) in [(0, nothing), (0, 2 * letter), (0, cluster_count), (1, 650)] {
+      var forger = Inspector { disk: healthy, cluster_count }
+      forger.forge_next(2 * letter + cluster, next)
+      expect swept(forger.disk) is none
+    }
+
+    var forger = Inspector { disk: healthy, cluster_count }
+    forger.forge_owner(2 * letter + 1, letter + 1)
+    expect swept(forger.disk) is none
+  }
+}
+
+test "stray bytes in a free link or past the last link are cleared, and reclaim nothing" {
+  healthy = many_letters().disk
+  var forger = Inspector { disk: healthy, cluster_count }
+  forger.forge_next(each(650, cluster_count - 1, cluster_count, 755), 5)
+  expect swept(forger.disk)?.stale.size == 1
+
+  var drive = Drive.new(forger.disk)
+  expect remount(edit drive) == MountReport {} and drive.disk.sectors == healthy.sectors
+}
