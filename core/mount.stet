@@ -40,8 +40,7 @@ pub fn mount(edit disk: Disk, take known: Catalog?) -> (Volume, MountReport) {
 
   var lost_slots = List<Slot>()
   var letters = known else catalog.scan(disk, layout, edit lost_slots)
-  letters.restack()
-  slots = letters.slots()
+  slots = letters.reset(disk, layout)
   (free, report) = if lost_slots.is_empty()
       and quick_sweep.sweep(disk, layout, slots) is some(found) {
     reclaim(edit disk, layout, found)

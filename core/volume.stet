@@ -108,19 +108,16 @@ fn Volume.entry_of(self, disk: Disk, name: Str) -> Entry fails Problem {
 }
 
 pub fn Volume.list(self, disk: Disk) -> List<Listing> {
-  list_sorted(disk, @layout, @catalog.slots())
+  @catalog.sorted_slots(disk, @layout).map(slot => listing_of(directory.load(disk, @layout, slot)))
 }
 
 pub fn list_damaged(disk: Disk, layout: Layout, slots: [Slot]) -> List<Listing> {
-  list_sorted(
-    disk,
-    layout,
-    slots.filter(slot => directory.load(disk, layout, slot).damage is not none),
-  )
-}
+  var listings = List<Listing>()
+  for slot in slots {
+    entry = directory.load(disk, layout, slot)
+    if entry.damage is not none { listings.push(listing_of(entry)) }
+  }
 
-fn list_sorted(disk: Disk, layout: Layout, slots: [Slot]) -> List<Listing> {
-  var listings = slots.map(slot => listing_of(directory.load(disk, layout, slot)))
   listings.sort_by(listing => listing.name[..])
   listings
 }

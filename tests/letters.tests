@@ -84,3 +84,22 @@ test "a text that has decayed on the disk is never passed off as whole" {
   _ = drive.mount()
   expect drive.read("aunt") fails :damaged
 }
+
+test "letters stay in order as they come and go, however many mounts have sorted them" {
+  var drive = mounted_drive(200), names = Set<Text>()
+  for round in 0..40 {
+    for step in 0..5 {
+      name = "{(round * 5 + step) * 37 % 101}"
+      if names.add(name) {
+        drive.save(name, "")
+      } else {
+        names.swap_remove(name)
+        drive.delete(name)
+      }
+    }
+
+    expect drive.list().map(letter => letter.name) == names.keys().sorted()
+    for _ in 0..round % 7 { _ = drive.mount() }
+    expect drive.list().map(letter => letter.name) == names.keys().sorted()
+  }
+}
