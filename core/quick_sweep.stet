@@ -5,22 +5,18 @@
 // A chain that ends after the right number of links can't have looped, and one whose links all name
 // its letter can't share a cluster with another such chain. So there are no cross-links to look
 // for.
-import masks
 import ./directory
 import ./disk { Disk, Sector }
 import ./fat { link_size, nothing }
-import ./layout { Cluster, Layout, Slot, clusters_for, links_per_sector }
+import ./layout { Cluster, ClusterCount, Layout, Slot, clusters_for, links_per_sector }
 import ./seal { is_sector_sealed, seal_sector, sector_seal_at }
 
-// This many chains are walked side by side, so that no step waits for the one before it.
-const batch_size = 256
+// Chains of one length are walked side by side, this many at a time, so that no step waits for the
+// one before it. Those that are longer than `longest_grouped` are walked alone.
+const group_size = 32
+const longest_grouped = 32
 
-// A table sector has room for 64 links, and its last place holds zeros and the checksum.
-const places = 64
 const free_link = ~u64(0)
-
-// For each table sector, a 1 for each link that's on a letter's chain.
-type Marks = List<[u8; places]>
 
 pub data Found {
   // The clusters that no letter holds, highest first.
@@ -41,23 +37,31 @@ pub fn sweep(disk: Disk, layout: Layout, slots: [Slot]) -> Found? {
     if not is_sector_sealed(sector, u32(index)) { return none }
   }
 
-  var found = Found {}, marks = Marks.filled(table.size, [0; places])
-  var unheld = layout.cluster_count
-  for batch in slots.chunks(batch_size) {
-    var walkers = Walkers {}
-    for at, slot in batch {
-      if batch.get(at + 16) is some(later) { directory.prefetch(disk, layout, later) }
-      entry = directory.load(disk, layout, slot)
-      if entry.damage is not none { found.damaged.push(slot) }
-      length = clusters_for(entry.size)
+  // `marks` has a bit for each link that's on a letter's chain.
+  var found = Found {}, marks = List.filled(table.size, u64(0))
+  var unheld = layout.cluster_count, groups = [Group {}; longest_grouped + 1]
+  for at, slot in slots {
+    if slots.get(at + 32) is some(later) { directory.prefetch(disk, layout, later) }
+    entry = directory.load(disk, layout, slot)
+    if entry.damage is not none { found.damaged.push(slot) }
+    length = clusters_for(entry.size)
 
-      // Counting the clusters off keeps the walks linear, whatever sizes the entries give.
-      if length > unheld or (length == 0) != (entry.first is none) { return none }
-      unheld -= length
-      if entry.first is some(first) { walkers.add(slot, first, length) }
+    // Counting the clusters off keeps the walks linear, whatever sizes the entries give.
+    if length > unheld or (length == 0) != (entry.first is none) { return none }
+    unheld -= length
+    first = entry.first else continue
+
+    // There's no group for a length of 0, so that one takes each long chain by itself.
+    is_long = length > longest_grouped
+    edit group = groups[if is_long { 0 } else { length }]
+    group.add(slot, first)
+    if is_long or group.count == group_size {
+      if not group.walk(length, table, layout.cluster_count, edit marks) { return none }
     }
+  }
 
-    if not walk(table, layout.cluster_count, edit walkers, edit marks) { return none }
+  for length, edit group in groups {
+    if not group.walk(length, table, layout.cluster_count, edit marks) { return none }
   }
 
   found.free.reserve_exact(unheld)
@@ -65,55 +69,53 @@ pub fn sweep(disk: Disk, layout: Layout, slots: [Slot]) -> Found? {
   found
 }
 
-// A walker's link is the last that it read, with the owner in the low half and the next cluster in
+// For each chain, the last link that was read: its owner in the low half, and the next cluster in
 // the high.
-type Walkers {
-  links: [u64; batch_size] = [0; batch_size],
-  steps_left: [u32; batch_size] = [0; batch_size],
-  count: Int = 0,
-} where 0 <= count <= batch_size
+type Group { links: [u64; group_size] = [0; group_size], count: Int = 0 }
+  where 0 <= count <= group_size
 
-fn Walkers.add(edit self, owner: Slot, first: Cluster, length: Size) {
+fn Group.add(edit self, owner: Slot, first: Cluster) {
   @links[@count] = u64(first) << 32 | u64(owner)
-  @steps_left[@count] = u32(length)
   @count += 1
 }
 
-// Walks each chain to its end and marks its links. Returns false if one isn't whole.
-simd fn walk(
+// Marks the links of the group's chains, and empties it. Returns whether they were all whole.
+simd fn Group.walk(
+  edit self,
+  length: Size,
   table: [Sector],
-  cluster_count: Size,
-  edit walkers: Walkers,
-  edit marks: [[u8; places]],
+  cluster_count: ClusterCount,
+  edit marks: [u64],
 ) -> Bool {
   require cluster_count <= table.size * links_per_sector, marks.size == table.size
 
-  var count = walkers.count
-  while count > 0 {
-    var going_on = 0
-    for at in 0..count {
-      previous = walkers.links[at]
-      cluster = u32(previous >> 32)
+  count = replace(edit @count, 0)
+  var changes: u64 = 0
+  for _ in 0..length {
+    for edit link in @links[..count] {
+      cluster = Int(link >> 32)
       if cluster >= cluster_count { return false }
-      index = cluster / links_per_sector
-      place = Int(cluster +% index) % places
-      link = table[index].load_le64(place * link_size)
-      marks[index][place] = 1
 
-      steps_left = walkers.steps_left[at] - 1
-      if u32.wrap(link) != u32.wrap(previous) or (steps_left == 0) != (link >> 32 == nothing) {
-        return false
-      }
-
-      walkers.links[going_on] = link
-      walkers.steps_left[going_on] = steps_left
-      going_on += Int(steps_left != 0)
+      // A sector has 64 places for its 63 links, so each one before this adds 1 to the place.
+      index = table_index(cluster)
+      place = (cluster + index) & 63
+      marks[index] |= u64(1) << place
+      next = table[index].load_le64(place * link_size)
+      changes |= link ^ next
+      link = next
     }
-
-    count = going_on
   }
 
-  true
+  u32.wrap(changes) == 0 and @links[..count].all(link => link >> 32 == nothing)
+}
+
+// The compiler's own division takes a slower multiplication, as it allows for any number.
+inline fn table_index(cluster: Int) -> Size {
+  require 0 <= cluster < 1 << 22
+
+  tested claim result == cluster / links_per_sector
+
+  (cluster * 0x208_2083) >> 31
 }
 
 // Goes through both tables for the free clusters, and for the sectors that need repair.
@@ -121,14 +123,14 @@ simd fn collect(
   table: [Sector],
   twin: [Sector],
   cluster_count: Size,
-  marks: [[u8; places]],
+  marks: [u64],
   edit found: Found,
 ) {
   for index, sector in reverse table {
     twin.prefetch(index - 2)
     first = index * links_per_sector
     link_count = min(cluster_count - first, links_per_sector)
-    unmarked = masks.bitmask_x64(place => marks[index][place] == 0) & ((u64(1) << link_count) - 1)
+    unmarked = ~marks[index] & ((u64(1) << link_count) - 1)
 
     var rest = unmarked, stray: u64 = 0
     while rest != 0 {

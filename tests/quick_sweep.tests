@@ -9,7 +9,8 @@ import ./inspector { Inspector, faults_of, nothing }
 
 const cluster_count = 700
 
-// There are more letters than one batch. Letter n has slot n, and clusters 2n and 2n + 1.
+// The letters fill several groups, and part of another. Letter n has slot n, and clusters 2n and
+// 2n + 1.
 fn many_letters() -> Drive {
   var drive = mounted_drive(cluster_count)
   text = sample_text(1025)
@@ -37,7 +38,7 @@ test "no ejection leaves a disk that needs the general sweep" {
   }
 }
 
-test "a chain that isn't whole is noticed in any batch" {
+test "a chain that isn't whole is noticed in any group" {
   healthy = many_letters().disk
   for letter in [0, 255, 256, 299] {
     for (cluster, next) in [(0, nothing), (0, 2 * letter), (0, cluster_count), (1, 650)] {
@@ -50,6 +51,17 @@ test "a chain that isn't whole is noticed in any batch" {
     forger.forge_owner(2 * letter + 1, letter + 1)
     expect swept(forger.disk) is none
   }
+}
+
+test "a chain is checked whether or not it's short enough for a group" {
+  length = each(32, 33)
+  var drive = mounted_drive(cluster_count)
+  for name in ["aunt", "bank"] { drive.save(name, sample_text(length * 1024)) }
+  expect swept(drive.disk)?.free.size == cluster_count - 2 * length
+
+  var forger = Inspector { disk: drive.disk, cluster_count }
+  forger.forge_next(each(length - 2, length - 1, 2 * length - 1), length)
+  expect swept(forger.disk) is none
 }
 
 test "stray bytes in a free link or past the last link are cleared, and reclaim nothing" {
