@@ -28,7 +28,36 @@ pub fn is_sealed(record: [u8], position: u32) -> Bool {
   record.load_le32(record.size - seal_size) == checksum(record, position)
 }
 
-pub fn seal_sector(edit sector: Sector, position: u32) { seal(edit sector, position) }
+// The CRC is taken over the whole sector, with zeros for its seal, and then wound back over those.
+pub fn seal_sector(edit sector: Sector, position: u32) {
+  sector.store_le32(sector_seal_at, 0)
+  register = ~crc.crc32(position, sector)
+  var earlier: u32 = 0
+  for at in 0..seal_size { earlier ^= rewinds[at][register >> (8 * at) & 0xff] }
+  sector.store_le32(sector_seal_at, ~earlier)
+}
+
+// What each byte of the CRC's register adds to what the register was four zero bytes earlier.
+const rewinds = rewind_tables()
+const polynomial: u32 = 0xedb8_8320
+
+fn rewind_tables() -> [[u32; 256]; seal_size] {
+  var tables = [[u32(0); 256]; seal_size]
+  for at, edit table in tables {
+    for byte, edit register in table {
+      register = u32(byte) << (8 * at)
+      for _ in 0..32 {
+        register = if register >> 31 == 1 {
+          (register ^ polynomial) <<% 1 | 1
+        } else {
+          register << 1
+        }
+      }
+    }
+  }
+
+  tables
+}
 
 pub fn is_sector_sealed(sector: Sector, position: u32) -> Bool {
   crc.crc32(position, sector) == residue

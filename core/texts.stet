@@ -8,7 +8,7 @@ import ./layout { Cluster, Layout, cluster_size, clusters_for, sectors_per_clust
 import ./links
 
 // Starts to fetch the sectors of a cluster that the next `size` bytes of a text reach.
-inline fn prefetch(disk: Disk, layout: Layout, cluster: Cluster?, size: Int) {
+pub inline fn prefetch(disk: Disk, layout: Layout, cluster: Cluster?, size: Int) {
   number = layout.data_sector(cluster else return, 0)
   disk.sectors.prefetch(number)
   if size > sector_size { disk.sectors.prefetch(number + 1) }

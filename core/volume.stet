@@ -11,7 +11,7 @@ import ./chains { Chains }
 import ./directory { Damage, Entry, max_name_size }
 import ./disk { Disk }
 import ./links
-import ./layout { Cluster, Layout, Slot, clusters_for }
+import ./layout { Cluster, Layout, Slot, cluster_size, clusters_for }
 import ./names { Key }
 import ./problem { Problem }
 import ./texts { is_cluster_unchanged }
@@ -43,6 +43,7 @@ pub fn Volume.save(edit self, edit disk: Disk, name: Str, text: [u8]) fails Prob
   if clusters_for(text.size) > @chains.free.size { fail :disk_full }
   key = Key.of(name)
   @catalog.names.prefetch(key)
+  @prefetch_free(disk, 3)
   checksum = crc.crc32(0, text)
   found = @find(disk, key)
   slot = found else @catalog.next_vacant(@layout) else fail :directory_full
@@ -62,6 +63,7 @@ pub fn Volume.save(edit self, edit disk: Disk, name: Str, text: [u8]) fails Prob
   }
 
   @release(edit disk, replaced)
+  @prefetch_free(disk, 0)
 }
 
 pub fn Volume.delete(edit self, edit disk: Disk, name: Str) fails Problem {
@@ -79,6 +81,7 @@ pub fn Volume.delete(edit self, edit disk: Disk, name: Str) fails Problem {
 pub fn Volume.read(self, disk: Disk, name: Str) -> List<u8> fails Problem {
   entry = @entry_of(disk, name)
   text = texts.load(disk, @layout, entry)
+  @prefetch_free(disk, 2)
   if text.size != entry.size or crc.crc32(0, text) != entry.checksum { fail :damaged }
   text
 }
@@ -90,7 +93,8 @@ pub fn Volume.salvage(self, disk: Disk, name: Str) -> List<u8> fails Problem {
 fn Volume.find(self, disk: Disk, key: Key) -> Slot? {
   if @catalog.names.guess(@layout, key) is some((slot, first)) {
     directory.prefetch(disk, @layout, slot)
-    links.prefetch(disk, @layout, first)
+    links.prefetch_next(disk, @layout, first)
+    @prefetch_free(disk, 4)
   }
 
   @catalog.names.find(disk, @layout, key)
@@ -99,6 +103,8 @@ fn Volume.find(self, disk: Disk, key: Key) -> Slot? {
 // The text's start is fetched at the same time as the entry.
 fn Volume.entry_of(self, disk: Disk, name: Str) -> Entry fails Problem {
   key = Key.of(name)
+  @catalog.names.prefetch(key)
+  @prefetch_free(disk, 1)
   if @catalog.names.guess(@layout, key) is some((slot, first)) {
     directory.prefetch(disk, @layout, slot)
     texts.prefetch_start(disk, @layout, first)
@@ -137,4 +143,10 @@ fn Volume.release(edit self, edit disk: Disk, first: Cluster?) {
 fn Volume.record(self, edit disk: Disk, owner: Slot?) {
   links.store(edit disk, @layout, :first, owner, @chains.hops)
   links.store(edit disk, @layout, :second, owner, @chains.hops)
+}
+
+// Starts to fetch the cluster at this place in the next chain to be allocated. It's called, with a
+// different place each time, wherever memory would otherwise be idle or fetching a single line.
+inline fn Volume.prefetch_free(self, disk: Disk, place: Size) {
+  texts.prefetch(disk, @layout, @chains.free.get(@chains.free.size - 1 - place), cluster_size)
 }
