@@ -18,9 +18,12 @@ pub data Link { owner: Slot, next: Cluster? }
 
 // Returns the sector at this index of a table.
 pub fn encode_sector(links: [Link?], index: Size) -> Sector {
-  first = index * links_per_sector
+  encode_links(links[index * links_per_sector..].first_items(links_per_sector), index)
+}
+
+fn encode_links(links: [Link?], index: Size) -> Sector {
   var sector = blank_sector
-  for offset, link in links[first..min(first + links_per_sector, links.size)] {
+  for offset, link in links {
     sector.store_le32(offset * link_size, link?.owner else nothing)
     sector.store_le32(offset * link_size + 4, link?.next else nothing)
   }
@@ -86,24 +89,43 @@ pub fn load(disk: Disk, layout: Layout, choice: TableChoice) -> List<Link?> {
 
 // Makes both tables hold these links, writing only the sectors that differ.
 pub fn repair(edit disk: Disk, layout: Layout, choice: TableChoice, links: [Link?]) {
-  var stale = List<(Size, Sector)>()
+  var stale = List<Size>()
   for index in 0..layout.table_size() {
     sector = encode_sector(links, index)
     if Twin.all.any(twin => disk.sectors[layout.table_sector(twin, index)] != sector) {
-      stale.push((index, sector))
+      stale.push(index)
     }
   }
 
-  restore(edit disk, layout, choice, stale)
+  restore(edit disk, layout, choice, stale.size, at => (stale[at], encode_sector(links, stale[at])))
 }
 
-// Makes both tables hold these sectors at these indexes, writing only those that differ.
-pub fn restore(edit disk: Disk, layout: Layout, choice: TableChoice, sectors: [(Size, Sector)]) {
+// Makes every cluster free in both tables.
+pub fn clear(edit disk: Disk, layout: Layout) {
+  free_links = List<Link?>.filled(min(layout.cluster_count, links_per_sector), none)
+  restore(edit disk, layout, :first, layout.table_size(), index => {
+    (
+      index,
+      encode_links(free_links.first_items(layout.cluster_count - index * links_per_sector), index),
+    )
+  })
+}
+
+// Makes both tables hold `count` sectors, writing only those that differ. `wanted` gives each with
+// its index, in order.
+pub fn restore(
+  edit disk: Disk,
+  layout: Layout,
+  choice: TableChoice,
+  count: Size,
+  wanted: fn(Size) -> (Size, Sector),
+) {
   for twin in trust_order(choice) {
     // The unsound sectors go last. Otherwise an ejection could leave a table that was rejected
     // looking sound, and the next mount would trust what's still wrong in it.
     for is_sound_pass in [true, false] {
-      for (index, sector) in sectors {
+      for at in 0..count {
+        (index, sector) = wanted(at)
         number = layout.table_sector(twin, index)
         if disk.sectors[number] != sector
             and is_sector_sound(disk, layout, twin, index) == is_sound_pass {

@@ -28,7 +28,7 @@ pub data MountReport {
 pub fn format(edit disk: Disk) {
   layout = Layout.of(disk.sectors.size)
   label.erase(edit disk, layout)
-  fat.repair(edit disk, layout, :first, List<Link?>.filled(layout.cluster_count, none))
+  fat.clear(edit disk, layout)
   directory.store_all_vacant(edit disk, layout)
   label.restore(edit disk, layout)
 }
@@ -58,7 +58,7 @@ fn reclaim(
   layout: Layout,
   take found: quick_sweep.Found,
 ) -> (List<Cluster>, MountReport) {
-  fat.restore(edit disk, layout, :first, found.stale)
+  fat.restore(edit disk, layout, :first, found.stale.size, at => found.stale[at])
   damaged = list_damaged(disk, layout, found.damaged)
   (found.free, MountReport { reclaimed_clusters: found.lost_count, damaged })
 }
