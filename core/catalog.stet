@@ -10,18 +10,21 @@ import ./names { Key, Names }
 const max_log = 22
 
 // A letter is placed once its slot is in `order`. That's put off until a mount, so a save never
-// sorts.
-type State = vacant | unplaced | placed
+// sorts. A slot that's dropped is vacant, but is still in `newcomers`.
+type State = vacant | dropped | new | placed
+
+fn State.is_filed(self) -> Bool { self is :new | :placed }
 
 // `states` stops after the highest slot that has been used, and `vacant` is a stack of the vacant
-// slots below that. `order` has the placed slots by name, among others that have since been
-// vacated.
+// slots below that. `order` has the placed slots by name, and `newcomers` has the new ones. Both
+// also have slots whose letters have since been deleted, until `prune` takes those out.
 pub type Catalog {
   pub readonly names: Names,
   letter_count: Size = 0,
   states: List<State> = [],
   vacant: List<Slot> = [],
   order: List<Slot> = [],
+  newcomers: List<Slot> = [],
 }
 
 // Checks every entry, and lists the slots that are unreadable or repeat a name. Those count as
@@ -44,45 +47,63 @@ pub fn scan(disk: Disk, layout: Layout, edit lost_slots: List<Slot>) -> Catalog 
     }
   }
 
+  for slot, state in reverse catalog.states {
+    if state == :vacant { catalog.vacant.push(u32(slot)) }
+  }
+
   catalog
 }
 
-// Readies the catalog for another mount, and returns the slots that hold letters, lowest first.
-pub fn Catalog.reset(edit self, disk: Disk, layout: Layout) -> List<Slot> {
+// Readies the catalog for another mount.
+pub fn Catalog.reset(edit self, disk: Disk, layout: Layout) {
   // Slots are taken from the end of the stack, and after a mount the lowest goes first.
-  @vacant = @slots_where(state => state == :vacant)
-  @vacant.reverse()
+  @vacant.sort_by_int(slot => -Int(slot))
 
   // Placing a name takes a logarithm's work, so a mount only places enough to stay linear.
-  unplaced = @slots_where(state => state == :unplaced)
-  placing = unplaced.first_items(@letter_count / max_log + 1)
-  @order = @order_with(disk, layout, placing)
+  @prune()
+  if @newcomers.is_empty() { return }
+  placing = @newcomers.split_off(max(@newcomers.size - @letter_count / max_log - 1, 0))
+  @order = merge(disk, layout, @order, placing)
   for slot in placing { @states[slot] = :placed }
-
-  @slots()
 }
 
 // The slots that hold letters, lowest first.
-pub fn Catalog.slots(self) -> List<Slot> { @slots_where(state => state != :vacant) }
-
-// The slots that hold letters, in the order of their names' bytes.
-pub fn Catalog.sorted_slots(self, disk: Disk, layout: Layout) -> List<Slot> {
-  @order_with(disk, layout, @slots_where(state => state == :unplaced))
-}
-
-inline fn Catalog.slots_where(self, is_wanted: fn(State) -> Bool) -> List<Slot> {
+pub fn Catalog.slots(self) -> List<Slot> {
   var slots = List<Slot>()
+  slots.reserve_exact(@letter_count)
   for slot, state in @states {
-    if is_wanted(state) { slots.push(u32(slot)) }
+    if state.is_filed() { slots.push(u32(slot)) }
   }
 
   slots
 }
 
-// Returns the placed slots and these others, by name.
-fn Catalog.order_with(self, disk: Disk, layout: Layout, others: [Slot]) -> List<Slot> {
+// Calls `use` with the slots that hold letters, in the order of their names' bytes.
+pub fn Catalog.with_sorted<T: Owned>(self, disk: Disk, layout: Layout, use: fn([Slot]) -> T) -> T {
+  if @stale_count() == 0 {
+    if @newcomers.is_empty() { return use(@order) }
+    return use(merge(disk, layout, @order, @newcomers))
+  }
+
   placed = @order.filter(slot => @states[slot] == :placed)
-  var order = List<Slot>(), rest = placed[..]
+  use(merge(disk, layout, placed, @newcomers.filter(slot => @states[slot] == :new)))
+}
+
+fn Catalog.stale_count(self) -> Size { @order.size + @newcomers.size - @letter_count }
+
+fn Catalog.prune(edit self) {
+  if @stale_count() == 0 { return }
+  @order.retain(slot => @states[slot] == :placed)
+  for slot in @newcomers {
+    if @states[slot] == :dropped { @states[slot] = :vacant }
+  }
+
+  @newcomers.retain(slot => @states[slot] == :new)
+}
+
+// Returns all of these slots by name. The placed ones are in that order already.
+fn merge(disk: Disk, layout: Layout, placed: [Slot], others: [Slot]) -> List<Slot> {
+  var order = List<Slot>(), rest = placed
   order.reserve_exact(placed.size + others.size)
   for slot in others.sorted_by(slot => directory.name_at(disk, layout, slot)) {
     name = directory.name_at(disk, layout, slot)
@@ -116,16 +137,18 @@ pub fn Catalog.update(edit self, key: Key, slot: Slot, first: Cluster?) {
 // Notes that a letter's entry has been cleared.
 pub fn Catalog.remove(edit self, key: Key, slot: Slot) {
   @names.remove(key, slot)
-  @states[slot] = :vacant
+  @states[slot] = if @states[slot] == :new { :dropped } else { :vacant }
   @vacant.push(slot)
   @letter_count -= 1
+  if @stale_count() > @letter_count { @prune() }
 }
 
 fn Catalog.file(edit self, disk: Disk, layout: Layout, key: Key, slot: Slot, first: Cluster?) {
   if @letter_count == @names.room() { @grow(disk, layout) }
   @names.add(key, slot, first)
   @states.grow_to(Int(slot) + 1, :vacant)
-  @states[slot] = :unplaced
+  if @states[slot] != :dropped { @newcomers.push(slot) }
+  @states[slot] = :new
   @letter_count += 1
 }
 

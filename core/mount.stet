@@ -40,7 +40,8 @@ pub fn mount(edit disk: Disk, take known: Catalog?) -> (Volume, MountReport) {
 
   var lost_slots = List<Slot>()
   var letters = known else catalog.scan(disk, layout, edit lost_slots)
-  slots = letters.reset(disk, layout)
+  letters.reset(disk, layout)
+  slots = letters.slots()
   (free, report) = if lost_slots.is_empty()
       and quick_sweep.sweep(disk, layout, slots) is some(found) {
     reclaim(edit disk, layout, found)

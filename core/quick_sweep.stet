@@ -39,7 +39,7 @@ pub fn sweep(disk: Disk, layout: Layout, slots: [Slot]) -> Found? {
 
   // `marks` has a bit for each link that's on a letter's chain.
   var found = Found {}, marks = List.filled(table.size, u64(0))
-  var unheld = layout.cluster_count, groups = [Group {}; longest_grouped + 1]
+  var unheld = layout.cluster_count, groups = List<Group>()
   for at, slot in slots {
     if slots.get(at + 32) is some(later) { directory.prefetch(disk, layout, later) }
     entry = directory.load(disk, layout, slot)
@@ -53,7 +53,9 @@ pub fn sweep(disk: Disk, layout: Layout, slots: [Slot]) -> Found? {
 
     // There's no group for a length of 0, so that one takes each long chain by itself.
     is_long = length > longest_grouped
-    edit group = groups[if is_long { 0 } else { length }]
+    number = if is_long { 0 } else { length }
+    if number >= groups.size { groups.grow_to(number + 1, Group {}) }
+    edit group = groups[number]
     group.add(slot, first)
     if is_long or group.count == group_size {
       if not group.walk(length, table, layout.cluster_count, edit marks) { return none }

@@ -114,7 +114,9 @@ fn Volume.entry_of(self, disk: Disk, name: Str) -> Entry fails Problem {
 }
 
 pub fn Volume.list(self, disk: Disk) -> List<Listing> {
-  @catalog.sorted_slots(disk, @layout).map(slot => listing_of(directory.load(disk, @layout, slot)))
+  @catalog.with_sorted(disk, @layout, slots => {
+    slots.map(slot => listing_of(directory.load(disk, @layout, slot)))
+  })
 }
 
 pub fn list_damaged(disk: Disk, layout: Layout, slots: [Slot]) -> List<Listing> {
