@@ -29,8 +29,8 @@ pub fn free_clusters_of(found: [Link?]) -> List<Cluster> {
 pub fn Chains.allocate(edit self, count: Size) {
   require count <= @free.size
 
-  tested claim @chain.size == count
-  tested claim every cluster in @chain { (old @free).has(cluster) }
+  claim @chain.size == count
+  claim every cluster in @chain { (old @free).has(cluster) }
 
   rest = @free.size - count
   @chain.clear()

@@ -59,7 +59,7 @@ pub simd fn sort_hops(chain: [Cluster], edit hops: List<Hop>) {
 // Links these clusters for their owner, or frees them if there's none, with one write for each
 // sector. The second table takes its checksums from the first, so that has to be written first.
 pub fn store(edit disk: Disk, layout: Layout, twin: Twin, owner: Slot?, hops: [Hop]) {
-  tested claim disk.matches(old disk, layout.directory_start(), layout.sector_count)
+  claim disk.matches(old disk, layout.directory_start(), layout.sector_count)
 
   var at: Size = 0
   while at < hops.size {

@@ -42,8 +42,8 @@ pub fn mount(edit disk: Disk, take known: Catalog?) -> (Volume, MountReport) {
   var letters = known else catalog.scan(disk, layout, edit lost_slots)
   letters.reset(disk, layout)
   slots = letters.slots()
-  (free, report) = if lost_slots.is_empty()
-      and quick_sweep.sweep(disk, layout, slots) is some(found) {
+  swept = if lost_slots.is_empty() { quick_sweep.sweep(disk, layout, slots) } else { none }
+  (free, report) = if take swept is some(found) {
     reclaim(edit disk, layout, found)
   } else {
     mend(edit disk, layout, slots, lost_slots)

@@ -115,7 +115,7 @@ simd fn Group.walk(
 inline fn table_index(cluster: Int) -> Size {
   require 0 <= cluster < 1 << 22
 
-  tested claim result == cluster / links_per_sector
+  claim result == cluster / links_per_sector
 
   (cluster * 0x208_2083) >> 31
 }

@@ -23,7 +23,7 @@ pub inline fn prefetch_start(disk: Disk, layout: Layout, first: Cluster) {
 pub simd fn store(edit disk: Disk, layout: Layout, chain: [Cluster], text: [u8]) {
   require chain.size == clusters_for(text.size)
 
-  tested claim every cluster in 0..layout.cluster_count {
+  claim every cluster in 0..layout.cluster_count {
     chain.has(u32(cluster)) or is_cluster_unchanged(layout, old disk, disk, cluster)
   }
 

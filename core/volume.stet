@@ -34,7 +34,7 @@ pub fn Volume.save(edit self, edit disk: Disk, name: Str, text: [u8]) fails Prob
   claim before Chains.release(_, _, _, _) { directory.store returned _ }
 
   // However it ends, it has only written to clusters that were free.
-  tested claim every cluster in 0..old @layout.cluster_count {
+  claim every cluster in 0..old @layout.cluster_count {
     (old @chains).free.has(u32(cluster))
       or is_cluster_unchanged(old @layout, old disk, disk, cluster)
   }
@@ -68,7 +68,7 @@ pub fn Volume.save(edit self, edit disk: Disk, name: Str, text: [u8]) fails Prob
 
 pub fn Volume.delete(edit self, edit disk: Disk, name: Str) fails Problem {
   claim before Chains.release(_, _, _, _) { directory.store returned _ }
-  tested claim disk.matches(old disk, old @layout.data_start(), old @layout.sector_count)
+  claim disk.matches(old disk, old @layout.data_start(), old @layout.sector_count)
 
   key = Key.of(name)
   slot = @find(disk, key) else fail :not_found
