@@ -40,7 +40,12 @@ fn full_disk(cluster_count: ClusterCount) {
 
   drive.eject_after(26)
   drive.save("last", text_of(0, 12)) catch :ejected {}
+  var stranger = Drive.new(drive.disk)
   report = timed_mount(edit drive, cluster_count, "full")
+  check(
+    timed_mount(edit stranger, cluster_count, "full, in a new drive") == report,
+    "both drives agree",
+  )
   check(report == MountReport { reclaimed_clusters: 12 }, "the unfinished letter is reclaimed")
   for letter in 0..letter_count {
     check(drive.read("letter {letter}") == text_of(letter, 12), "every letter reads back")
