@@ -28,3 +28,6 @@
 - A mount writes nothing to a healthy disk, or to one that has no label. Either label is enough.
 - An interrupted format leaves the old letters, an unformatted disk or an empty one.
 - Deleting and formatting free clusters without wiping them, so old text stays in the disk's image.
+- A save takes the clusters that were freed last, and a new letter the slot that was vacated last. After
+  a mount, the lowest go first. This decides how many writes a save makes, and so where `eject_after`
+  falls in it.

@@ -76,29 +76,53 @@ A letter is reported by every mount, and marked in `list`, until it's saved agai
 what's left of one, save what `salvage` returns.
 
 ## Speed
-test/full_size.stet measured these mounts on one core. They vary somewhat from run to run.
+test/life.stet runs the working life of a disk of 60,000 clusters: 6,000 letters, 200,000 saves and
+as many reads, and 1,000 ejections, each followed by a mount and a list. To time it, run
+`stet build test/life.stet -o tmp/life && tmp/life`. These times are from one core of a shared
+machine, and vary by a fifth from run to run.
 
-| Clusters | A full disk, ejected mid-save | Every letter cross-linked into one long chain |
-|-:|-|-|
-| 60,000 | 3 ms, for 4,999 letters | 10 ms, for 30,001 letters |
-| 600,000 | 29 ms, for 49,999 | 122 ms, for 300,001 |
-| 3,889,472, the most | 228 ms, for 324,121 | 915 ms, for 1,944,737 |
+| | Saves and reads | Mounts | Lists | In all | Peak memory |
+|-|-|-|-|-|-|
+| Before tuning | 2.4 s | 3.8 s | 0.51 s | 6.7 s | 70.6 MB |
+| Now | 0.95 s | 0.23 s | 0.19 s | 1.4 s | 66.6 MB |
+
+The disk itself is 64.7 MB of that. Saves and reads mostly wait for its clusters to come from memory.
+- Links and entries are read and changed where they lie on the disk. Beside it, a drive keeps only its
+  free clusters and an index of the names.
+- Every mount checks the tables and walks every chain. If the first table is sound and every chain is
+  whole, as after any ejection, a quick sweep does that. Any other disk gets the general sweep.
+- A drive checks the directory's entries at its first mount, and keeps its index across ejections. It
+  owns the disk, so only its own writes can change them. A disk in a new drive is checked afresh.
+
+test/full_size.stet measured these mounts.
+
+| Clusters | A full disk, ejected mid-save | The same, in a new drive | Every letter cross-linked into one long chain |
+|-:|-|-|-|
+| 60,000 | 0.3 ms, for 4,999 letters | 1.4 ms | 10 ms, for 30,001 letters |
+| 600,000 | 3 ms, for 49,999 | 15 ms | 170 ms, for 300,001 |
+| 3,889,472, the most | 25 ms, for 324,121 | 145 ms | 1.1 s, for 1,944,737 |
 
 ## What's proved
-- In the table that the sweep builds, each cluster is free or is on exactly one letter's chain, and
-  each chain ends. A letter whose own chain is sound keeps all of it, however tangled the rest are.
-- The sweep and the search for cross-links always end, and never panic.
-- A save, whether it finishes or not, never writes over a cluster that the mounted table has in use,
-  and a delete writes to no cluster at all.
+- In the table that the general sweep builds, each cluster is free or is on exactly one letter's
+  chain, and each chain ends. A letter whose own chain is sound keeps all of it, however tangled the
+  rest are. The quick sweep, which most mounts get, is only tested.
+- The general sweep and the search for cross-links always end, and never panic.
+- A save, whether it finishes or not, writes only to clusters on the drive's list of free ones, and a
+  delete writes to no cluster at all. That no letter holds a cluster on that list is only tested.
 - A save writes the text, the first table, the second table and the entry in that order. A save or a
   delete frees a chain only after it has written the entry. What they write there is only tested.
-- The simulated disk writes a sector whole or not at all.
+- `Disk.write` writes a sector whole or not at all. Saves and deletes pass the same latch, and then
+  change the sector in place, which is only tested.
 
 ## What's only tested
+- That every answer, and every byte of the disk, is what a plain version of the file system gives. The
+  two run side by side in random sessions, with ejections and damage. test/life.stet also checks its
+  answers and its disk against those from before the tuning.
 - That a letter comes back entirely old or entirely new, and finished saves read back. The tests eject
   at every write of sample saves, deletes, formats and mounts, and compare random sessions with a Map.
 - That a mount reads the tables and the directory correctly, and leaves both tables on the disk as the
   sweep built them. A separate, plain reader of the disk's bytes checks this.
+- That a drive which has kept its index mounts a disk just as a new drive does.
 - That exactly the cross-linked letters are reported as such, against a check of every pair.
 - That a mount's time is in proportion to the disk's size, apart from sorting the damaged letters'
   names. It's timed on a tangle that would take a careless sweep quadratic time.
