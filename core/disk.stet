@@ -70,6 +70,11 @@ pub fn Disk.write(edit self, number: Size, sector: Sector) fails Problem {
 
 // One write, which changes the sector where it lies, to save copying it out and back.
 internal inline fn Disk.rewrite(edit self, number: Size, change: fn(edit Sector)) fails Problem {
+  // The change is made whole or not at all, and no other sector changes.
+  claim @differs_only_in(old self, number, number + 1)
+  claim if fails { @sectors == old @sectors }
+  claim fails == @is_ejected()
+
   match @latch {
     :shut => {}
     :opens_after(writes) if writes > 0 => @latch = :opens_after(writes - 1)
@@ -81,6 +86,20 @@ internal inline fn Disk.rewrite(edit self, number: Size, change: fn(edit Sector)
 
   change(edit @sectors[number])
   @write_count += 1
+}
+
+// Whether it's in the drive, with no ejection to come.
+pub spec fn Disk.stays_in(self) -> Bool { @latch is :shut }
+
+// Whether every sector outside this range is as it was. Writes never bring on an ejection that
+// wasn't set up, and never undo one.
+pub spec fn Disk.differs_only_in(self, earlier: Disk, from: Int, to: Int) -> Bool {
+  @sectors.size == earlier.sectors.size
+    and @stays_in() == earlier.stays_in()
+    and (@is_ejected() or not earlier.is_ejected())
+    and every number in 0..@sectors.size {
+      from <= number < to or @sectors[number] == earlier.sectors[number]
+    }
 }
 
 // Whether this range of sectors is as it was.
