@@ -8,9 +8,12 @@
 //            56  the text's checksum
 //            60  the entry's own checksum
 
+part proofs/directory
+
 import ./disk { Disk, Sector, blank_sector }
-import ./layout { Cluster, Layout, Slot, entries_per_sector }
-import ./seal { is_sealed, seal }
+import ./layout { Cluster, Layout, Slot, entries_per_sector, write_stays_in_area }
+import ./problem { Problem }
+import ./seal { has_seal, is_sealed, seal }
 
 pub const max_name_size = 46
 
@@ -31,6 +34,7 @@ pub type Damage =
 
 // The name is UTF-8. It's borrowed, from the caller or from the disk.
 pub data Entry { name: [u8], first: Cluster?, size: u32, checksum: u32, damage: Damage? = none }
+  where 1 <= name.size <= max_name_size
 
 pub type Contents = vacant | letter(Entry) | unreadable
 
@@ -44,6 +48,8 @@ table damage_code(damage: Damage?) -> u8 {
 
 // A vacant slot is sealed too, so that a wiped sector isn't mistaken for eight vacant slots.
 fn encode(entry: Entry?, slot: Slot) -> Record {
+  claim if is_storable(entry) { contents_in(result, slot) == contents_for(entry) }
+
   var record: Record = [0; entry_size]
   if entry is some(letter) {
     record[0] = u8(letter.name.size)
@@ -55,11 +61,20 @@ fn encode(entry: Entry?, slot: Slot) -> Record {
   }
 
   seal(edit record, slot)
+  proof if entry is some(letter) {
+    prove record[1..1 + letter.name.size] == letter.name
+    prove record.load_le32(48) == (letter.first else no_cluster)
+    prove record.load_le32(52) == letter.size
+    prove record.load_le32(56) == letter.checksum
+  }
+
   record
 }
 
 fn decode(record: [u8], slot: Slot) -> Contents {
   require record.size == entry_size
+
+  claim result == contents_in(record, slot)
 
   if not is_sealed(record, slot) { return :unreadable }
   if record[0] == 0 { return :vacant }
@@ -91,8 +106,15 @@ fn sector_of(layout: Layout, slot: Slot) -> Size {
 fn offset_of(slot: Slot) -> Size { Int(slot) % entries_per_sector * entry_size }
 
 fn place(edit sector: Sector, slot: Slot, entry: Entry?) {
+  claim if is_storable(entry) {
+    contents_in(record_in(sector, slot), slot) == contents_for(entry)
+  }
+
+  claim every at in 0..512 { at / 64 == slot % 8 or sector[at] == (old sector)[at] }
+
   at = offset_of(slot)
   sector[at..at + entry_size].copy_from(encode(entry, slot))
+  prove record_in(sector, slot) == encode(entry, slot)
 }
 
 inline fn record_at(disk: Disk, layout: Layout, slot: Slot) -> [u8] {
@@ -101,15 +123,29 @@ inline fn record_at(disk: Disk, layout: Layout, slot: Slot) -> [u8] {
 
 // Reads a slot that may hold anything.
 pub fn check(disk: Disk, layout: Layout, slot: Slot) -> Contents {
+  proved require layout.fits(disk), slot < layout.slot_count()
+  claim result == contents_on(disk, layout)[slot]
+
+  proof record_is_read(disk, layout, slot)
   decode(record_at(disk, layout, slot), slot)
 }
 
 // Reads an entry that has passed `check`, or that this drive wrote.
 pub inline fn load(disk: Disk, layout: Layout, slot: Slot) -> Entry {
+  proved require layout.fits(disk), has_letter(contents_on(disk, layout), slot)
+  claim never panics
+  claim contents_on(disk, layout)[slot] == :letter(result)
+
+  proof record_is_read(disk, layout, slot)
   entry_in(record_at(disk, layout, slot))
 }
 
 pub inline fn name_at(disk: Disk, layout: Layout, slot: Slot) -> [u8] {
+  claim if layout.fits(disk) and entry_at(contents_on(disk, layout), slot) is some(entry) {
+    result == entry.name
+  }
+
+  proof if layout.fits(disk) and slot < layout.slot_count() { record_is_read(disk, layout, slot) }
   name_in(record_at(disk, layout, slot))
 }
 
@@ -118,12 +154,41 @@ pub inline fn prefetch(disk: Disk, layout: Layout, slot: Slot) {
 }
 
 // Puts an entry in a slot, or makes the slot vacant, in a single write.
-pub fn store(edit disk: Disk, layout: Layout, slot: Slot, entry: Entry?) {
+pub fn store(edit disk: Disk, layout: Layout, slot: Slot, entry: Entry?) fails Problem {
+  proved require layout.fits(disk), slot < layout.slot_count(), is_storable(entry)
+  claim layout.changes_only(old disk, disk, :directory)
+  claim if fails { disk.sectors == old disk.sectors and fails :ejected }
+  claim fails == disk.is_ejected()
+
+  // The slot holds the entry, and every other slot is as it was.
+  claim if succeeds {
+    contents_on(disk, layout)
+      == contents_on(old disk, layout).with_item_at(slot, contents_for(entry))
+  }
+
   disk.rewrite(sector_of(layout, slot), (edit sector) => place(edit sector, slot, entry))
+  proof write_stays_in_area(layout, old disk, disk, :directory, slot / 8)
+  proof one_record_changes(
+    layout.sectors_in(old disk, :directory),
+    layout.sectors_in(disk, :directory),
+    slot,
+  )
 }
 
 // Rewrites an entry with the first cluster and the damage that a mount has settled on.
-pub fn amend(edit disk: Disk, layout: Layout, slot: Slot, first: Cluster?, damage: Damage?) {
+pub fn amend(edit disk: Disk, layout: Layout, slot: Slot, first: Cluster?, damage: Damage?)
+    fails Problem {
+  spec was = contents_on(old disk, layout)
+
+  proved require layout.fits(disk), has_letter(was, slot), first != no_cluster
+  claim layout.changes_only(old disk, disk, :directory)
+  claim if fails { disk.sectors == old disk.sectors and fails :ejected }
+  claim fails == disk.is_ejected()
+  claim if succeeds and entry_at(was, slot) is some(entry) {
+    contents_on(disk, layout) == was.with_item_at(slot, :letter(Entry { ..entry, first, damage }))
+  }
+
+  proof record_is_read(disk, layout, slot)
   record = copy record_at(disk, layout, slot)
   store(edit disk, layout, slot, Entry { ..entry_in(record), first, damage })
 }
@@ -137,4 +202,73 @@ pub fn store_all_vacant(edit disk: Disk, layout: Layout) {
 
     disk.write(layout.directory_sector(index), sector)
   }
+}
+
+// The claims about the directory are written in these terms.
+
+// What each slot holds.
+pub spec fn contents_on(disk: Disk, layout: Layout) -> [Contents] {
+  contents_of(layout.sectors_in(disk, :directory))
+}
+
+spec fn contents_of(sectors: [Sector]) -> [Contents] {
+  opaque
+
+  claim result.size == sectors.size * 8
+  claim every contents in result {
+    if contents is :letter(entry) { is_storable(entry) }
+  }
+
+  range_list(0, sectors.size * 8).map(slot => contents_in(record_in(sectors[slot / 8], slot), slot))
+}
+
+spec fn record_in(sector: Sector, slot: Int) -> [u8] {
+  require slot >= 0
+
+  sector[slot % 8 * 64..slot % 8 * 64 + 64]
+}
+
+// This follows the layout in README.md, and shares nothing with `decode`.
+spec fn contents_in(record: [u8], slot: Int) -> Contents {
+  opaque
+
+  claim if result is :letter(entry) { is_storable(entry) }
+
+  if record.size != 64 or not (0 <= slot < 1 << 32) or not has_seal(record, u32(slot)) {
+    return :unreadable
+  }
+
+  if record[0] == 0 { return :vacant }
+  if record[0] > 46 or record[47] > 2 or not is_utf8(record[1..1 + record[0]]) {
+    return :unreadable
+  }
+
+  :letter(Entry {
+    name: record[1..1 + record[0]],
+    first: if record.load_le32(48) == 0xffff_ffff { none } else { record.load_le32(48) },
+    size: record.load_le32(52),
+    checksum: record.load_le32(56),
+    damage: match record[47] {
+      0 => none
+      1 => :cross_linked
+      else => :broken_chain
+    },
+  })
+}
+
+pub spec fn contents_for(entry: Entry?) -> Contents {
+  if entry is some(letter) { :letter(letter) } else { :vacant }
+}
+
+pub spec fn is_storable(entry: Entry?) -> Bool {
+  letter = entry else return true
+  is_utf8(letter.name) and letter.first != no_cluster
+}
+
+pub spec fn entry_at(contents: [Contents], slot: Int) -> Entry? {
+  if 0 <= slot < contents.size and contents[slot] is :letter(entry) { entry } else { none }
+}
+
+pub spec fn has_letter(contents: [Contents], slot: Int) -> Bool {
+  entry_at(contents, slot) is not none
 }

@@ -91,15 +91,18 @@ internal inline fn Disk.rewrite(edit self, number: Size, change: fn(edit Sector)
 // Whether it's in the drive, with no ejection to come.
 pub spec fn Disk.stays_in(self) -> Bool { @latch is :shut }
 
-// Whether every sector outside this range is as it was. Writes never bring on an ejection that
-// wasn't set up, and never undo one.
-pub spec fn Disk.differs_only_in(self, earlier: Disk, from: Int, to: Int) -> Bool {
+// Writes never bring on an ejection that wasn't set up, and never undo one.
+pub spec fn Disk.follows(self, earlier: Disk) -> Bool {
   @sectors.size == earlier.sectors.size
     and @stays_in() == earlier.stays_in()
     and (@is_ejected() or not earlier.is_ejected())
-    and every number in 0..@sectors.size {
-      from <= number < to or @sectors[number] == earlier.sectors[number]
-    }
+}
+
+// Whether every sector outside this range is as it was.
+pub spec fn Disk.differs_only_in(self, earlier: Disk, from: Int, to: Int) -> Bool {
+  @follows(earlier) and every number in 0..@sectors.size {
+    from <= number < to or @sectors[number] == earlier.sectors[number]
+  }
 }
 
 // Whether this range of sectors is as it was.

@@ -2,7 +2,7 @@
 //
 //     label | first table | second table | directory | clusters | spare sectors | label
 
-import ./disk { SectorCount, sector_size }
+import ./disk { Disk, Sector, SectorCount, sector_size }
 
 pub const sectors_per_cluster = 2
 pub const cluster_size = sectors_per_cluster * sector_size
@@ -86,3 +86,74 @@ pub fn Layout.data_sector(self, cluster: Cluster, part: Size) -> Size {
 
 // The number of clusters that a text of this size fills.
 pub fn clusters_for(size: Size) -> Size { size.ceil_div(cluster_size) }
+
+// The claims about a disk's contents are written in these terms.
+
+pub spec type Area = first_label | table(Twin) | directory | clusters | second_label
+
+pub spec fn Layout.fits(self, disk: Disk) -> Bool { @sector_count == disk.sectors.size }
+
+pub spec fn Layout.start_of(self, area: Area) -> Int {
+  match area {
+    :first_label => 0
+    :table(:first) => 1
+    :table(:second) => 1 + @table_size()
+    :directory => @directory_start()
+    :clusters => @data_start()
+    :second_label => @sector_count - 1
+  }
+}
+
+pub spec fn Layout.size_of(self, area: Area) -> Int {
+  match area {
+    :first_label | :second_label => 1
+    :table(_) => @table_size()
+    :directory => @directory_size()
+    :clusters => @cluster_count * sectors_per_cluster
+  }
+}
+
+pub spec fn Layout.sectors_in(self, disk: Disk, area: Area) -> [Sector] {
+  @cut_out(disk.sectors, area)
+}
+
+spec fn Layout.cut_out(self, sectors: [Sector], area: Area) -> [Sector] {
+  opaque
+
+  claim result.size == @size_of(area)
+  claim if sectors.size == @sector_count {
+    every at in 0..result.size { result[at] == sectors[@start_of(area) + at] }
+  }
+
+  if sectors.size != @sector_count {
+    return range_list(0, @size_of(area)).map(_ => disk.blank_sector)
+  }
+
+  sectors[@start_of(area)..@start_of(area) + @size_of(area)]
+}
+
+pub spec fn Layout.is_unchanged(self, earlier: Disk, later: Disk, area: Area) -> Bool {
+  @sectors_in(later, area) == @sectors_in(earlier, area)
+}
+
+pub spec fn Layout.changes_only(self, earlier: Disk, later: Disk, area: Area) -> Bool {
+  later.follows(earlier)
+    and (area == :first_label or @is_unchanged(earlier, later, :first_label))
+    and (area == :table(:first) or @is_unchanged(earlier, later, :table(:first)))
+    and (area == :table(:second) or @is_unchanged(earlier, later, :table(:second)))
+    and (area == :directory or @is_unchanged(earlier, later, :directory))
+    and (area == :clusters or @is_unchanged(earlier, later, :clusters))
+    and (area == :second_label or @is_unchanged(earlier, later, :second_label))
+}
+
+// The areas don't overlap, so a write to one leaves the others alone.
+pub proof fn write_stays_in_area(layout: Layout, earlier: Disk, later: Disk, area: Area, at: Int) {
+  spec number = layout.start_of(area) + at
+
+  require layout.fits(earlier), 0 <= at < layout.size_of(area)
+  require later.differs_only_in(earlier, number, number + 1)
+
+  claim layout.changes_only(earlier, later, area)
+  claim layout.sectors_in(later, area)
+    == layout.sectors_in(earlier, area).with_item_at(at, later.sectors[number])
+}
