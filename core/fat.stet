@@ -3,9 +3,11 @@
 // A sector holds 63 links of eight bytes: the owner's slot, and then the next cluster. Each sector
 // has a checksum of its own, so a save only rewrites the sectors whose links it changes.
 
+part proofs/fat
+
 import ./disk { Disk, Sector, blank_sector }
 import ./layout { Cluster, Layout, Slot, Twin, links_per_sector }
-import ./seal { is_sector_sealed, seal_sector }
+import ./seal { is_sector_sealed, is_sound_sector, seal_sector }
 
 pub const link_size = 8
 
@@ -134,4 +136,53 @@ pub fn restore(
       }
     }
   }
+}
+
+// The claims about the tables are written in these terms.
+
+pub spec fn table_on(disk: Disk, layout: Layout, twin: Twin) -> [Sector] {
+  layout.sectors_in(disk, :table(twin))
+}
+
+// Each cluster's link in the first table, which is the one that a mounted drive reads.
+pub spec fn links_on(disk: Disk, layout: Layout) -> [Link?] {
+  links_of(table_on(disk, layout, :first), layout.cluster_count)
+}
+
+pub spec fn links_of(table: [Sector], count: Int) -> [Link?] {
+  opaque
+
+  require 0 <= count <= table.size * 63
+  claim result.size == count
+  claim every cluster in 0..count { result[cluster] == link_of(word_at(table, cluster)) }
+
+  range_list(0, count).map(cluster => link_of(word_at(table, cluster)))
+}
+
+pub spec fn word_at(table: [Sector], cluster: Int) -> u64 {
+  require 0 <= cluster < table.size * 63
+
+  word_in(table[cluster / 63], cluster % 63)
+}
+
+pub spec fn word_in(sector: Sector, place: Int) -> u64 {
+  opaque
+
+  require 0 <= place < 63
+
+  sector.load_le64(place * 8)
+}
+
+pub spec fn link_of(word: u64) -> Link? {
+  (owner, next) = (u32.wrap(word), u32(word >> 32))
+  if owner == nothing { return none }
+  Link { owner, next: if next == nothing { none } else { next } }
+}
+
+pub spec fn is_sound_table(table: [Sector]) -> Bool {
+  every index in 0..table.size { is_sound_sector(table[index], u32.wrap(index)) }
+}
+
+pub spec fn tables_agree(disk: Disk, layout: Layout) -> Bool {
+  table_on(disk, layout, :first) == table_on(disk, layout, :second)
 }
