@@ -13,8 +13,7 @@ fn Bench.new(found: [Link?]) -> Bench {
 }
 
 fn Bench.record(edit self, owner: u32?) -> List<Cluster> {
-  links.store(edit @disk, seventy, :first, owner, @chains.hops)
-  links.store(edit @disk, seventy, :second, owner, @chains.hops)
+  links.record(edit @disk, seventy, owner, @chains)
   expect fat.choose(@disk, seventy) == :first and @disk.sectors[1..3] == @disk.sectors[3..5]
   @chains.chain
 }

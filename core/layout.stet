@@ -146,6 +146,14 @@ pub spec fn Layout.changes_only(self, earlier: Disk, later: Disk, area: Area) ->
     and (area == :second_label or @is_unchanged(earlier, later, :second_label))
 }
 
+pub spec fn Layout.changes_only_tables(self, earlier: Disk, later: Disk) -> Bool {
+  later.follows(earlier)
+    and @is_unchanged(earlier, later, :first_label)
+    and @is_unchanged(earlier, later, :directory)
+    and @is_unchanged(earlier, later, :clusters)
+    and @is_unchanged(earlier, later, :second_label)
+}
+
 // The areas don't overlap, so a write to one leaves the others alone.
 pub proof fn write_stays_in_area(layout: Layout, earlier: Disk, later: Disk, area: Area, at: Int) {
   spec number = layout.start_of(area) + at

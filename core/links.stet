@@ -1,10 +1,11 @@
 // Reads and changes a mounted disk's links where they lie. The tables aren't copied into memory.
 part proofs/links
 
-import ./chains { are_distinct }
+import ./chains { Chains, are_distinct, is_chain, is_on }
 import ./disk { Disk, Sector }
 import ./fat {
-  Link, is_sound_table, link_size, links_on, nothing, table_on, tables_agree, word_at, word_in,
+  Link, is_sound_table, link_size, links_of, links_on, nothing, table_on, tables_agree, word_at,
+  word_in,
 }
 import ./layout { Cluster, Layout, Slot, Twin, links_per_sector, write_stays_in_area }
 import ./problem { Problem }
@@ -85,9 +86,58 @@ pub simd fn sort_hops(chain: [Cluster], edit hops: List<Hop>) {
   }
 }
 
+// Writes a chain's links to the first table and then to the second, or frees them if it has no
+// owner.
+pub fn record(edit disk: Disk, layout: Layout, owner: Slot?, latest: Chains) fails Problem {
+  spec was = links_on(old disk, layout)
+  spec chain = latest.chain
+
+  proved require layout.fits(disk),
+    owner != nothing,
+    are_distinct(chain),
+    are_hops_of(chain, latest.hops)
+  proved require every cluster in chain { cluster < layout.cluster_count }
+  proved require is_sound_table(table_on(disk, layout, :first)), tables_agree(disk, layout)
+  claim layout.changes_only_tables(old disk, disk)
+  claim if fails { fails :ejected and disk.is_ejected() }
+  claim is_sound_table(table_on(disk, layout, :first))
+  claim every cluster in 0..was.size {
+    is_on(chain, cluster) or links_on(disk, layout)[cluster] == was[cluster]
+  } by {
+    others_are_kept(
+      table_on(old disk, layout, :first),
+      table_on(disk, layout, :first),
+      chain,
+      latest.hops,
+    )
+  }
+
+  claim if succeeds {
+    tables_agree(disk, layout) and is_recorded(links_on(disk, layout), owner, chain)
+  }
+
+  proof hops_are_usable(chain, latest.hops, layout.cluster_count)
+  store(edit disk, layout, :first, owner, latest.hops)
+  store(edit disk, layout, :second, owner, latest.hops)
+  proof twins_agree(
+    table_on(old disk, layout, :first),
+    table_on(disk, layout, :first),
+    table_on(disk, layout, :second),
+    owner,
+    latest.hops,
+  )
+  proof chain_is_recorded(
+    table_on(disk, layout, :first),
+    layout.cluster_count,
+    owner,
+    chain,
+    latest.hops,
+  )
+}
+
 // Links these clusters for their owner, or frees them if there's none, with one write for each
 // sector. The second table takes its checksums from the first, so that has to be written first.
-pub fn store(edit disk: Disk, layout: Layout, twin: Twin, owner: Slot?, hops: [Hop]) fails Problem {
+fn store(edit disk: Disk, layout: Layout, twin: Twin, owner: Slot?, hops: [Hop]) fails Problem {
   spec was = table_on(old disk, layout, twin)
 
   proved require layout.fits(disk), are_usable(hops, layout.cluster_count)
@@ -205,7 +255,12 @@ inline fn put_run(edit sector: Sector, owner: Slot?, hops: [Hop], from: Size) ->
 
 // The claims above are written in these terms.
 
-pub spec fn source_of(hop: Hop) -> Int { hop >> 32 }
+pub spec fn is_recorded(table: [Link?], owner: Slot?, chain: [Cluster]) -> Bool {
+  if owner is some(slot) { return is_chain(table, slot, chain.first(), chain) }
+  every cluster in chain { cluster < table.size and table[cluster] is none }
+}
+
+spec fn source_of(hop: Hop) -> Int { hop >> 32 }
 
 spec fn hop_for(chain: [Cluster], at: Int) -> Hop {
   opaque
@@ -230,7 +285,7 @@ spec fn have_one_source_each(hops: [Hop]) -> Bool {
   }
 }
 
-pub spec fn are_usable(hops: [Hop], cluster_count: Int) -> Bool {
+spec fn are_usable(hops: [Hop], cluster_count: Int) -> Bool {
   have_one_source_each(hops) and every hop in hops { source_of(hop) < cluster_count }
 }
 
@@ -245,7 +300,7 @@ spec fn word_for(owner: Slot?, hop: Hop) -> u64 {
 }
 
 // Whether the table has the links for the first `count` hops.
-pub spec fn has_hops(table: [Sector], owner: Slot?, hops: [Hop], count: Int) -> Bool {
+spec fn has_hops(table: [Sector], owner: Slot?, hops: [Hop], count: Int) -> Bool {
   opaque
   count <= hops.size and every at in 0..count {
     source_of(hops[at]) < table.size * 63
@@ -254,7 +309,7 @@ pub spec fn has_hops(table: [Sector], owner: Slot?, hops: [Hop], count: Int) -> 
 }
 
 // Whether the sectors of the first `count` hops have the checksums that they have in `first`.
-pub spec fn has_seals(table: [Sector], first: [Sector], hops: [Hop], count: Int) -> Bool {
+spec fn has_seals(table: [Sector], first: [Sector], hops: [Hop], count: Int) -> Bool {
   opaque
   count <= hops.size and table.size == first.size and every at in 0..count {
     index = source_of(hops[at]) / 63
@@ -263,7 +318,7 @@ pub spec fn has_seals(table: [Sector], first: [Sector], hops: [Hop], count: Int)
 }
 
 // Whether only the hops' links have changed, and the checksums of their sectors.
-pub spec fn keeps_others(was: [Sector], now: [Sector], hops: [Hop]) -> Bool {
+spec fn keeps_others(was: [Sector], now: [Sector], hops: [Hop]) -> Bool {
   opaque
   now.size == was.size
     and (every cluster in 0..was.size * 63 {

@@ -51,7 +51,7 @@ pub fn Volume.save(edit self, edit disk: Disk, name: Str, text: [u8]) fails Prob
 
   @chains.allocate(clusters_for(text.size))
   texts.store(edit disk, @layout, @chains.chain, text)
-  @record(edit disk, slot)
+  links.record(edit disk, @layout, slot, @chains)
 
   // This one write turns the old letter into the new one.
   first = @chains.chain.first()
@@ -138,13 +138,7 @@ fn listing_of(entry: Entry) -> Listing {
 // Frees the chain of an entry that's no longer in the directory.
 fn Volume.release(edit self, edit disk: Disk, first: Cluster?) {
   @chains.release(disk, @layout, first)
-  @record(edit disk, none)
-}
-
-// Writes the latest chain's links to the first table, and then to the second.
-fn Volume.record(self, edit disk: Disk, owner: Slot?) {
-  links.store(edit disk, @layout, :first, owner, @chains.hops)
-  links.store(edit disk, @layout, :second, owner, @chains.hops)
+  links.record(edit disk, @layout, none, @chains)
 }
 
 // Starts to fetch the cluster at this place in the next chain to be allocated. It's called, with a

@@ -96,3 +96,50 @@ proof fn one_sector_is_stored(
       or any at in from..to { source_of(hops[at]) == cluster }
   }
 }
+
+proof fn hops_are_usable(chain: [Cluster], hops: [Hop], count: Int) {
+  require are_distinct(chain), are_hops_of(chain, hops), every cluster in chain { cluster < count }
+  claim are_usable(hops, count)
+}
+
+proof fn others_are_kept(was: [Sector], now: [Sector], chain: [Cluster], hops: [Hop]) {
+  require keeps_others(was, now, hops), are_hops_of(chain, hops)
+  claim now.size == was.size and every cluster in 0..was.size * 63 {
+    is_on(chain, cluster) or word_at(now, cluster) == word_at(was, cluster)
+  }
+}
+
+proof fn chain_is_recorded(
+  table: [Sector],
+  count: Int,
+  owner: Slot?,
+  chain: [Cluster],
+  hops: [Hop],
+) {
+  require 0 <= count <= min(table.size * 63, nothing), every cluster in chain { cluster < count }
+  require owner != nothing, are_hops_of(chain, hops), has_hops(table, owner, hops, hops.size)
+  claim is_recorded(links_of(table, count), owner, chain)
+
+  prove every at, cluster in chain {
+    word_at(table, cluster) == word_for(owner, hop_for(chain, at))
+  }
+}
+
+proof fn twins_agree(was: [Sector], first: [Sector], second: [Sector], owner: Slot?, hops: [Hop]) {
+  require keeps_others(was, first, hops), has_hops(first, owner, hops, hops.size)
+  require keeps_others(was, second, hops), has_hops(second, owner, hops, hops.size)
+  require has_seals(second, first, hops, hops.size)
+  claim first == second
+
+  prove first.size == was.size and second.size == was.size
+  prove every cluster in 0..was.size * 63 { word_at(first, cluster) == word_at(second, cluster) }
+  prove every index in 0..was.size { first[index] == second[index] } by {
+    prove every place in 0..63 {
+      word_in(first[index], place) == word_in(second[index], place)
+    } by {
+      prove word_at(first, index * 63 + place) == word_at(second, index * 63 + place)
+    }
+
+    fat.words_make_sector(first[index], second[index])
+  }
+}
