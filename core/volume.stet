@@ -14,7 +14,7 @@ import ./links
 import ./layout { Cluster, Layout, Slot, cluster_size, clusters_for }
 import ./names { Key }
 import ./problem { Problem }
-import ./texts { is_cluster_unchanged }
+import ./texts { data_on, is_cluster_unchanged }
 
 pub data Volume { layout: Layout, chains: Chains, catalog: Catalog }
 
@@ -36,7 +36,7 @@ pub fn Volume.save(edit self, edit disk: Disk, name: Str, text: [u8]) fails Prob
   // However it ends, it has only written to clusters that were free.
   claim every cluster in 0..old @layout.cluster_count {
     (old @chains).free.has(u32(cluster))
-      or is_cluster_unchanged(old @layout, old disk, disk, cluster)
+      or is_cluster_unchanged(data_on(old disk, old @layout), data_on(disk, old @layout), cluster)
   }
 
   if not (1 <= name.size <= max_name_size) { fail :bad_name }
