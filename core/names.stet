@@ -2,8 +2,10 @@
 //
 // A lookup reads one bucket, which is one cache line. A name whose bucket is full goes in a Map, so
 // names that were made to collide cost no more than a Map would.
+part proofs/names
+
 import masks
-import ./directory
+import ./directory { Contents, contents_on, entry_at }
 import ./disk { Disk }
 import ./fat { nothing }
 import ./layout { Cluster, Layout, Slot }
@@ -18,10 +20,19 @@ const field_mask: u64 = (1 << field_bits) - 1
 type Cell = u64
 type Bucket = [Cell; bucket_size]
 
-pub type Names { buckets: List<Bucket>, crowded: Map<List<u8>, Slot> }
+// `filed` is what the table stands for: the name that each slot was added under.
+pub type Names {
+  buckets: List<Bucket>,
+  crowded: Map<List<u8>, Slot>,
+  pub readonly filed: ProofOnly<Filed> = proof_only(Filed()),
+}
+
+pub type Filed = SpecMap<Slot, List<u8>>
 
 // Makes an empty table that has room for at least this many names.
 pub fn Names.new(room: Size) -> Names {
+  claim result.is_valid() and every slot: Slot { not result.filed.has(slot) }
+
   bucket_count = 1 << u64(room * 2 / bucket_size).bit_width()
   Names { buckets: List.filled(bucket_count, [0; bucket_size]), crowded: Map() }
 }
@@ -44,6 +55,15 @@ inline fn word_of(name: [u8], number: Int) -> u64 { name.load_le64(min(number * 
 fn mix(word: u64, multiplier: u64) -> u64 { word.mul_high(multiplier) ^ (word *% multiplier) }
 
 pub fn Key.of(name: [u8]) -> Key {
+  claim result.name == name and result.is_right()
+
+  Key { name, hash: hash_of(name) }
+}
+
+inline fn hash_of(name: [u8]) -> u64 {
+  claim never panics
+  claim terminates
+
   var sum = u64(name.size)
   if name.size < 8 {
     sum +%= mix(name.load_le64_padded(), multipliers[0])
@@ -51,30 +71,60 @@ pub fn Key.of(name: [u8]) -> Key {
     for number in 0..6 { sum +%= mix(word_of(name, number), multipliers[number]) }
   }
 
-  Key { name, hash: mix(sum, multipliers[5]) }
+  mix(sum, multipliers[5])
 }
 
 fn are_same(a: [u8], b: [u8]) -> Bool {
+  claim result == (a == b)
+
   if a.size != b.size or not (8 <= a.size <= 48) { return a == b }
   var difference: u64 = 0
-  for number in 0..6 { difference |= word_of(a, number) ^ word_of(b, number) }
+  for number in 0..6 {
+    invariant (difference == 0) == every done in 0..number { word_of(a, done) == word_of(b, done) }
+
+    difference |= word_of(a, number) ^ word_of(b, number)
+  }
+
+  proof words_cover_name(a, b)
   difference == 0
 }
 
-fn Key.tag(self) -> u64 { @hash >> (2 * field_bits) | 1 }
+fn Key.tag(self) -> u64 {
+  claim result == tag_for(@hash)
+
+  @hash >> (2 * field_bits) | 1
+}
 
 fn Key.cell(self, slot: Slot, first: Cluster?) -> Cell {
+  claim if slot < 1 << field_bits { tag_in(result) == tag_for(@hash) and slot_in(result) == slot }
+
   @tag() << (2 * field_bits) | (u64(first else nothing) & field_mask) << field_bits | u64(slot)
 }
 
 fn slot_in(cell: Cell) -> Slot { u32(cell & field_mask) }
 
-fn Names.home(self, key: Key) -> Size { Int(key.hash & u64(@buckets.size - 1)) }
+fn Names.home(self, key: Key) -> Size {
+  claim result == home_of(key.hash, @buckets.size)
+
+  Int(key.hash & u64(@buckets.size - 1))
+}
 
 // Has a bit for each cell of the bucket that has this tag.
 inline fn cells_tagged(bucket: Bucket, tag: u64) -> u64 {
+  claim every at in 0..64 {
+    has_bit(result, at) == (at < bucket_size and tag_in(bucket[at]) == tag)
+  }
+
   var mask: u64 = 0
-  for at in 0..bucket_size { mask |= u64(bucket[at] >> (2 * field_bits) == tag) << at }
+  for at in 0..bucket_size {
+    invariant every bit in 0..64 {
+      has_bit(mask, bit) == (bit < at and tag_in(bucket[bit]) == tag)
+    }
+
+    proof set_bit_if(mask, at, tag_in(bucket[at]) == tag)
+    mask |= u64(bucket[at] >> (2 * field_bits) == tag) << at
+  }
+
   mask
 }
 
@@ -94,9 +144,31 @@ pub fn Names.guess(self, layout: Layout, key: Key) -> (Slot, Cluster)? {
 }
 
 pub fn Names.find(self, disk: Disk, layout: Layout, key: Key) -> Slot? {
+  proved require @is_valid(),
+    key.is_right(),
+    layout.fits(disk),
+    are_in(@filed, contents_on(disk, layout))
+  claim terminates
+  claim if result is some(slot) {
+    @filed.get(slot) == key.name
+  } else {
+    not has_name(@filed, key.name)
+  }
+
+  proof zero_has_no_bits()
   bucket = @buckets[@home(key)]
   var mask = cells_tagged(bucket, key.tag())
   while mask != 0 {
+    invariant every at in 0..64 {
+      if has_bit(mask, at) { at < bucket_size and tag_in(bucket[at]) != 0 }
+    }
+
+    invariant every at in 0..bucket_size {
+      has_bit(mask, at) or tag_in(bucket[at]) == 0 or @filed.get(slot_in(bucket[at])) != key.name
+    }
+
+    decreases mask
+
     slot = slot_in(bucket[masks.first_set_bit(mask)])
     if are_same(directory.name_at(disk, layout, slot), key.name) { return slot }
     mask = masks.clear_first_set_bit(mask)
@@ -107,6 +179,10 @@ pub fn Names.find(self, disk: Disk, layout: Layout, key: Key) -> Slot? {
 
 // Adds a name that isn't in the table.
 pub fn Names.add(edit self, key: Key, slot: Slot, first: Cluster?) {
+  proved require @is_valid(), key.is_right(), key.name.size <= 46, slot < 1 << field_bits
+  proved require not @filed.has(slot), not has_name(@filed, key.name)
+  claim @is_valid() and @filed == (old @filed).with_entry(slot, key.name)
+
   home = @home(key)
   empty = cells_tagged(@buckets[home], 0)
   if empty == 0 {
@@ -114,22 +190,61 @@ pub fn Names.add(edit self, key: Key, slot: Slot, first: Cluster?) {
   } else {
     @buckets[home][masks.first_set_bit(empty)] = key.cell(slot, first)
   }
+
+  @filed = proof_only(@filed.with_entry(slot, key.name))
 }
 
 // Updates what `guess` says of a name that's in the table.
 pub fn Names.set_first(edit self, key: Key, slot: Slot, first: Cluster?) {
+  proved require @is_valid(), key.is_right(), @filed.get(slot) == key.name
+  claim @is_valid() and @filed == old @filed
+
   _ = @replace_cell(key, slot, key.cell(slot, first))
 }
 
 pub fn Names.remove(edit self, key: Key, slot: Slot) {
+  proved require @is_valid(), key.is_right(), @filed.get(slot) == key.name
+  claim @is_valid() and @filed == (old @filed).without(slot)
+
   if not @replace_cell(key, slot, 0) { @crowded.swap_remove(key.name) }
+  @filed = proof_only(@filed.without(slot))
 }
 
 fn Names.replace_cell(edit self, key: Key, slot: Slot, new_cell: Cell) -> Bool {
+  spec number = home_of(key.hash, old @buckets.size)
+  spec was = (old @buckets)[number]
+
+  proved require @buckets.size > 0
+  claim identical(@crowded, old @crowded) and identical(@filed, old @filed)
+  claim if result {
+    any at in 0..bucket_size {
+      is_cell_for(was[at], key.hash, slot)
+        and @buckets.size == old @buckets.size
+        and (every other in 0..@buckets.size {
+          other == number or @buckets[other] == (old @buckets)[other]
+        })
+        and every other in 0..bucket_size {
+          @buckets[number][other] == if other == at { new_cell } else { was[other] }
+        }
+    }
+  } else {
+    @buckets == old @buckets and every cell in was { not is_cell_for(cell, key.hash, slot) }
+  }
+
+  proof zero_has_no_bits()
   home = @home(key)
   edit bucket = @buckets[home]
   var mask = cells_tagged(bucket, key.tag())
   while mask != 0 {
+    invariant bucket == was
+    invariant every at in 0..64 {
+      if has_bit(mask, at) { at < bucket_size and tag_in(was[at]) == tag_for(key.hash) }
+    }
+
+    invariant every at in 0..bucket_size {
+      has_bit(mask, at) or not is_cell_for(was[at], key.hash, slot)
+    }
+
     edit cell = bucket[masks.first_set_bit(mask)]
     if slot_in(cell) == slot {
       cell = new_cell
@@ -140,4 +255,66 @@ fn Names.replace_cell(edit self, key: Key, slot: Slot, new_cell: Cell) -> Bool {
   }
 
   false
+}
+
+// The claims above are written in these terms.
+
+pub spec fn has_name(filed: Filed, name: [u8]) -> Bool {
+  any slot: Slot { filed.get(slot) == name }
+}
+
+// Whether each of these slots holds a letter of the name that it's filed under.
+pub spec fn are_in(filed: Filed, contents: [Contents]) -> Bool {
+  every slot: Slot {
+    if filed.get(slot) is some(name) {
+      entry_at(contents, slot) is some(entry) and entry.name == name
+    }
+  }
+}
+
+pub spec fn have_one_slot_each(filed: Filed) -> Bool {
+  every one: Slot {
+    every other: Slot {
+      one == other or not filed.has(one) or filed.get(one) != filed.get(other)
+    }
+  }
+}
+
+// A name that's too long to be filed is never found, whatever its hash.
+pub spec fn Key.is_right(self) -> Bool { @name.size > 46 or @hash == hash_for(@name) }
+
+// Whether each filed name has one cell in its bucket or is crowded out, and there's nothing else.
+pub spec fn Names.is_valid(self) -> Bool {
+  opaque
+
+  claim if result { have_one_slot_each(@filed) }
+
+  @buckets.size > 0
+    and have_one_slot_each(@filed)
+    and (every number, bucket in @buckets {
+      every at in 0..bucket_size {
+        tag_in(bucket[at]) == 0
+          or (@filed.get(slot_in(bucket[at])) is some(name)
+            and tag_in(bucket[at]) == tag_for(hash_for(name))
+            and number == home_of(hash_for(name), @buckets.size)
+            and not @crowded.has(name)
+            and every other in 0..bucket_size {
+              other == at
+                or tag_in(bucket[other]) == 0
+                or slot_in(bucket[other]) != slot_in(bucket[at])
+            })
+      }
+    })
+    and (every name: List<u8> {
+      if @crowded.get(name) is some(slot) { @filed.get(slot) == name }
+    })
+    and every slot: Slot {
+      if @filed.get(slot) is some(name) {
+        name.size <= 46
+          and slot < 1 << field_bits
+          and (@crowded.has(name) or any at in 0..bucket_size {
+            is_cell_for(@buckets[home_of(hash_for(name), @buckets.size)][at], hash_for(name), slot)
+          })
+      }
+    }
 }
