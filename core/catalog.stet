@@ -1,10 +1,13 @@
 // Which directory slots hold letters, and how to find one by its name. The entries themselves stay
 // on the disk. It's only told of a change once that has been written, so it's never ahead of the
 // disk.
-import ./directory
+part proofs/catalog
+
+import ./chains { are_distinct, is_on }
+import ./directory { Contents, contents_on, entry_at }
 import ./disk { Disk }
 import ./layout { Cluster, Layout, Slot }
-import ./names { Key, Names }
+import ./names { Filed, Key, Names, are_in, has_name }
 
 // No directory has more than 2 to this power of slots.
 const max_log = 22
@@ -30,8 +33,18 @@ pub type Catalog {
 // Checks every entry, and lists the slots that are unreadable or repeat a name. Those count as
 // vacant, though they've yet to be cleared on the disk.
 pub fn scan(disk: Disk, layout: Layout, edit lost_slots: List<Slot>) -> Catalog {
+  spec contents = contents_on(disk, layout)
+
+  proved require layout.fits(disk), lost_slots.is_empty()
+  claim result.is_ready(contents.size) and are_in(result.names.filed, contents)
+  claim are_lost(lost_slots, result.names.filed, contents, contents.size)
+
   var catalog = Catalog { names: Names.new(0) }
   for number in 0..layout.slot_count() {
+    invariant catalog.is_valid() and catalog.vacant.is_empty() and catalog.states.size <= number
+    invariant are_in(catalog.names.filed, contents)
+    invariant are_lost(lost_slots, catalog.names.filed, contents, number)
+
     slot = u32(number)
     match directory.check(disk, layout, slot) {
       :letter(entry) => {
@@ -47,8 +60,19 @@ pub fn scan(disk: Disk, layout: Layout, edit lost_slots: List<Slot>) -> Catalog 
     }
   }
 
+  spec scanned = catalog
   for slot, state in reverse catalog.states {
-    if state == :vacant { catalog.vacant.push(u32(slot)) }
+    invariant identical(catalog, Catalog { ..scanned, vacant: catalog.vacant })
+      and are_distinct(catalog.vacant)
+    invariant every each in catalog.vacant {
+      slot <= each < catalog.states.size and not catalog.states[each].is_filed()
+    }
+
+    invariant every each in slot..catalog.states.size {
+      catalog.states[each].is_filed() or is_on(catalog.vacant, each)
+    }
+
+    if not state.is_filed() { catalog.vacant.push(u32(slot)) }
   }
 
   catalog
@@ -56,22 +80,47 @@ pub fn scan(disk: Disk, layout: Layout, edit lost_slots: List<Slot>) -> Catalog 
 
 // Readies the catalog for another mount.
 pub fn Catalog.reset(edit self, disk: Disk, layout: Layout) {
+  proved require @is_ready(layout.slot_count())
+  claim @is_ready(layout.slot_count()) and identical(@names, old @names)
+
   // Slots are taken from the end of the stack, and after a mount the lowest goes first.
   @vacant.sort_by_int(slot => -Int(slot))
+  proof reordering_keeps_slots(@vacant, old @vacant)
 
   // Placing a name takes a logarithm's work, so a mount only places enough to stay linear.
   @prune()
   if @newcomers.is_empty() { return }
+  spec pruned = self
   placing = @newcomers.split_off(max(@newcomers.size - @letter_count / max_log - 1, 0))
   @order = merge(disk, layout, @order, placing)
-  for slot in placing { @states[slot] = :placed }
+  prove every slot in pruned.newcomers { is_on(@newcomers, slot) or is_on(placing, slot) }
+  for at, slot in placing {
+    invariant @states.size == pruned.states.size
+      and @states.count(state => state.is_filed()) == @letter_count
+    invariant every each in 0..@states.size {
+      @states[each] == pruned.states[each] or (@states[each] == :placed and is_on(placing, each))
+    }
+
+    invariant every done in 0..at { @states[placing[done]] == :placed }
+
+    @states[slot] = :placed
+  }
 }
 
 // The slots that hold letters, lowest first.
 pub fn Catalog.slots(self) -> List<Slot> {
+  claim if @states.size <= 1 << max_log {
+    are_distinct(result) and every slot: Slot { is_on(result, slot) == @is_filed(slot) }
+  }
+
+  claim if @is_valid() { are_slots_of(result, @names.filed) }
+
   var slots = List<Slot>()
   slots.reserve_exact(@letter_count)
   for slot, state in @states {
+    invariant are_distinct(slots) and every each in slots { each < slot and @is_filed(each) }
+    invariant every each in 0..slot { not @is_filed(each) or is_on(slots, each) }
+
     if state.is_filed() { slots.push(u32(slot)) }
   }
 
@@ -80,6 +129,7 @@ pub fn Catalog.slots(self) -> List<Slot> {
 
 // Calls `use` with the slots that hold letters, in the order of their names' bytes.
 pub fn Catalog.with_sorted<T: Owned>(self, disk: Disk, layout: Layout, use: fn([Slot]) -> T) -> T {
+  proof lists_have_letters(self)
   if @stale_count() == 0 {
     if @newcomers.is_empty() { return use(@order) }
     return use(merge(disk, layout, @order, @newcomers))
@@ -92,9 +142,25 @@ pub fn Catalog.with_sorted<T: Owned>(self, disk: Disk, layout: Layout, use: fn([
 fn Catalog.stale_count(self) -> Size { @order.size + @newcomers.size - @letter_count }
 
 fn Catalog.prune(edit self) {
+  proved require @is_valid()
+  claim @is_valid() and @has_only_letters_listed()
+  claim identical(@names, old @names)
+    and @vacant == old @vacant
+    and @states.size == old @states.size
+
+  proof lists_have_letters(self)
   if @stale_count() == 0 { return }
   @order.retain(slot => @states[slot] == :placed)
-  for slot in @newcomers {
+  for at, slot in @newcomers {
+    invariant @states.size == old @states.size
+      and @states.count(state => state.is_filed()) == @letter_count
+    invariant every each in 0..@states.size {
+      @states[each] == (old @states)[each]
+        or (@states[each] == :vacant and (old @states)[each] == :dropped)
+    }
+
+    invariant every done in 0..at { @states[@newcomers[done]] != :dropped }
+
     if @states[slot] == :dropped { @states[slot] = :vacant }
   }
 
@@ -103,9 +169,17 @@ fn Catalog.prune(edit self) {
 
 // Returns all of these slots by name. The placed ones are in that order already.
 fn merge(disk: Disk, layout: Layout, placed: [Slot], others: [Slot]) -> List<Slot> {
+  claim every slot: Slot {
+    is_on(result, slot) == (is_on(placed, slot) or is_on(others, slot))
+  }
+
   var order = List<Slot>(), rest = placed
   order.reserve_exact(placed.size + others.size)
-  for slot in others.sorted_by(slot => directory.name_at(disk, layout, slot)) {
+  by_name = others.sorted_by(slot => directory.name_at(disk, layout, slot))
+  proof reordering_keeps_slots(by_name, others)
+  for at, slot in by_name {
+    invariant is_permutation(order + rest, placed + by_name[..at])
+
     name = directory.name_at(disk, layout, slot)
     earlier = rest.partition_point(each => directory.name_at(disk, layout, each) < name)
     order.extend(rest[..earlier])
@@ -114,28 +188,48 @@ fn merge(disk: Disk, layout: Layout, placed: [Slot], others: [Slot]) -> List<Slo
   }
 
   order.extend(rest)
+  proof reordering_keeps_slots(order, placed + by_name)
   order
 }
 
 // The slot that the next new letter gets, or none if the directory is full.
 pub fn Catalog.next_vacant(self, layout: Layout) -> Slot? {
+  proved require @is_ready(layout.slot_count())
+  claim if result is some(slot) {
+    slot < layout.slot_count() and not @names.filed.has(slot)
+  } else {
+    every slot in 0..layout.slot_count() { @names.filed.has(u32(slot)) }
+  }
+
   if @vacant.last() is some(slot) { return slot }
   if @states.size < layout.slot_count() { u32(@states.size) } else { none }
 }
 
 // Notes a new letter, whose entry has been written to the next vacant slot.
 pub fn Catalog.add(edit self, disk: Disk, layout: Layout, key: Key, first: Cluster?) {
+  proved require layout.fits(disk), @is_ready(layout.slot_count()), @next_vacant(layout) is not none
+  proved require are_in(@names.filed, contents_on(disk, layout)), is_new(key, @names.filed)
+  claim @is_ready(layout.slot_count())
+  claim (old self).next_vacant(layout) is some(taken)
+    and is_added(old @names.filed, @names.filed, taken, key.name)
+
   slot = @vacant.pop() else u32(@states.size)
   @file(disk, layout, key, slot, first)
 }
 
 // Notes that a letter's entry now leads to another chain.
 pub fn Catalog.update(edit self, key: Key, slot: Slot, first: Cluster?) {
+  proved require @is_valid(), key.is_right(), @names.filed.get(slot) == key.name
+  claim @names.filed == old @names.filed and @takes_over_from(old self)
+
   @names.set_first(key, slot, first)
 }
 
 // Notes that a letter's entry has been cleared.
 pub fn Catalog.remove(edit self, key: Key, slot: Slot) {
+  proved require @is_valid(), key.is_right(), @names.filed.get(slot) == key.name
+  claim @names.filed == (old @names.filed).without(slot) and @takes_over_from(old self)
+
   @names.remove(key, slot)
   @states[slot] = if @states[slot] == :new { :dropped } else { :vacant }
   @vacant.push(slot)
@@ -144,6 +238,14 @@ pub fn Catalog.remove(edit self, key: Key, slot: Slot) {
 }
 
 fn Catalog.file(edit self, disk: Disk, layout: Layout, key: Key, slot: Slot, first: Cluster?) {
+  proved require layout.fits(disk), @is_valid(), are_in(@names.filed, contents_on(disk, layout))
+  proved require is_new(key, @names.filed),
+    slot < layout.slot_count(),
+    not @names.filed.has(slot),
+    not is_on(@vacant, slot)
+  claim @is_valid() and is_added(old @names.filed, @names.filed, slot, key.name)
+  claim @vacant == old @vacant and @states.size == max(old @states.size, slot + 1)
+
   if @letter_count == @names.room() { @grow(disk, layout) }
   @names.add(key, slot, first)
   @states.grow_to(Int(slot) + 1, :vacant)
@@ -153,9 +255,109 @@ fn Catalog.file(edit self, disk: Disk, layout: Layout, key: Key, slot: Slot, fir
 }
 
 fn Catalog.grow(edit self, disk: Disk, layout: Layout) {
+  proved require layout.fits(disk), @is_valid(), are_in(@names.filed, contents_on(disk, layout))
+  claim @is_valid() and identical(self, Catalog { ..old self, names: @names })
+  claim every slot: Slot { @names.filed.get(slot) == (old @names.filed).get(slot) }
+
+  slots = @slots()
   @names = Names.new(@letter_count + 1)
-  for slot in @slots() {
+  for at, slot in slots {
+    invariant @names.is_valid()
+    invariant every done in 0..at { @names.filed.has(slots[done]) }
+    invariant every later in at..slots.size { not @names.filed.has(slots[later]) }
+    invariant every each: Slot {
+      not @names.filed.has(each) or @names.filed.get(each) == (old @names.filed).get(each)
+    }
+
     entry = directory.load(disk, layout, slot)
     @names.add(Key.of(entry.name), slot, entry.first)
   }
+}
+
+// The claims above are written in these terms.
+
+// Whether it has every letter in the directory under its name, and every other slot is vacant.
+pub spec fn Catalog.agrees_with(self, contents: [Contents]) -> Bool {
+  @is_ready(contents.size) and are_in(@names.filed, contents) and every slot in 0..contents.size {
+    @names.filed.has(u32.wrap(slot)) or contents[slot] is :vacant
+  }
+}
+
+// Whether it's valid for a directory of this size, and can hand out each slot that isn't filed.
+pub spec fn Catalog.is_ready(self, slot_count: Int) -> Bool {
+  opaque
+
+  claim if result { @is_valid() }
+
+  @is_valid()
+    and @states.size <= slot_count
+    and every slot in 0..@states.size { @is_filed(slot) or is_on(@vacant, slot) }
+}
+
+pub spec fn Catalog.takes_over_from(self, earlier: Catalog) -> Bool {
+  every slot_count: Size {
+    if earlier.is_ready(slot_count) { @is_ready(slot_count) }
+  }
+}
+
+// Whether its fields agree with each other.
+pub spec fn Catalog.is_valid(self) -> Bool {
+  opaque
+
+  claim if result {
+    @names.is_valid() and every slot: Slot { @names.filed.has(slot) == @is_filed(slot) }
+  }
+
+  @names.is_valid()
+    and @states.size <= 1 << max_log
+    and (every slot: Slot { @names.filed.has(slot) == @is_filed(slot) })
+    and @letter_count == @states.count(state => state.is_filed())
+    and are_distinct(@vacant)
+    and (every slot in @vacant { slot < @states.size and not @is_filed(slot) })
+    and (every slot in @order { slot < @states.size })
+    and (every slot in @newcomers { slot < @states.size })
+    and every slot, state in @states {
+      match state {
+        :vacant => true
+        :dropped | :new => is_on(@newcomers, slot)
+        :placed => is_on(@order, slot)
+      }
+    }
+}
+
+spec fn Catalog.is_filed(self, slot: Int) -> Bool {
+  0 <= slot < @states.size and @states[slot].is_filed()
+}
+
+spec fn Catalog.has_only_letters_listed(self) -> Bool {
+  (every slot in @order { @is_filed(slot) }) and every slot in @newcomers { @is_filed(slot) }
+}
+
+pub spec fn are_slots_of(slots: [Slot], filed: Filed) -> Bool {
+  are_distinct(slots) and every slot: Slot { is_on(slots, slot) == filed.has(slot) }
+}
+
+// Whether, of the first `count` slots, these are the ones that are neither filed nor vacant. Each
+// is unreadable, or repeats the name of a lower slot that's filed.
+pub spec fn are_lost(lost: [Slot], filed: Filed, contents: [Contents], count: Int) -> Bool {
+  count <= contents.size
+    and (every slot in 0..count {
+      filed.has(u32.wrap(slot)) or contents[slot] is :vacant or is_on(lost, slot)
+    })
+    and every slot in lost {
+      slot < count and not filed.has(slot) and match contents[slot] {
+        :vacant => false
+        :unreadable => true
+        :letter(entry) => any lower: Slot { lower < slot and filed.get(lower) == entry.name }
+      }
+    }
+}
+
+pub spec fn is_new(key: Key, filed: Filed) -> Bool {
+  key.is_right() and key.name.size <= 46 and not has_name(filed, key.name)
+}
+
+pub spec fn is_added(earlier: Filed, later: Filed, slot: Slot, name: [u8]) -> Bool {
+  later.get(slot) == name
+    and every other: Slot { other == slot or later.get(other) == earlier.get(other) }
 }

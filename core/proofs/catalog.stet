@@ -1,0 +1,39 @@
+// Why the catalog's lists of slots can be trusted.
+part of catalog
+
+proof fn reordering_keeps_slots(one: [Slot], other: [Slot]) {
+  require is_permutation(one, other)
+  claim are_distinct(one) == are_distinct(other)
+  claim every slot: Slot { is_on(one, slot) == is_on(other, slot) }
+
+  permutation_distinct(one, other, slot => slot)
+  permutation_has_same_items(one, other)
+}
+
+// Every letter is in one of the lists. So if they have no more slots than there are letters, they
+// have no room for anything else.
+proof fn lists_have_letters(catalog: Catalog) {
+  claim if catalog.is_valid()
+      and catalog.order.size + catalog.newcomers.size == catalog.letter_count {
+    catalog.has_only_letters_listed()
+  } by {
+    filed = filed_below(catalog.states, catalog.states.size)
+    listed = catalog.order + catalog.newcomers
+    prove every slot in filed { is_on(catalog.order, slot) or is_on(catalog.newcomers, slot) }
+    prove every slot in filed { listed.has(slot) }
+    pigeonhole(filed, slot => slot, listed)
+    prove every slot in listed { catalog.is_filed(slot) }
+    prove every at, slot in catalog.order { listed[at] == slot }
+    prove every at, slot in catalog.newcomers { listed[catalog.order.size + at] == slot }
+  }
+}
+
+spec fn filed_below(states: [State], count: Int) -> [Slot] {
+  require 0 <= count <= states.size <= 1 << max_log
+  claim result.size == states[..count].count(state => state.is_filed()) and are_distinct(result)
+  claim every slot in result { slot < count and states[slot].is_filed() }
+
+  if count == 0 { return [] }
+  lower = filed_below(states, count - 1)
+  if states[count - 1].is_filed() { lower + [u32(count - 1)] } else { lower }
+}
