@@ -6,7 +6,8 @@
 part proofs/fat
 
 import ./disk { Disk, Sector, blank_sector }
-import ./layout { Cluster, Layout, Slot, Twin, links_per_sector }
+import ./layout { Cluster, Layout, Slot, Twin, links_per_sector, write_stays_in_area }
+import ./problem { Problem }
 import ./seal { is_sector_sealed, is_sound_sector, seal_sector }
 
 pub const link_size = 8
@@ -20,24 +21,67 @@ pub data Link { owner: Slot, next: Cluster? }
 
 // Returns the sector at this index of a table.
 pub fn encode_sector(links: [Link?], index: Size) -> Sector {
+  require index * links_per_sector <= links.size <= 1 << 32
+
+  claim never panics
+  claim terminates
+  claim if are_storable(links) { encodes(result, index, links) }
+
   encode_links(links[index * links_per_sector..].first_items(links_per_sector), index)
 }
 
 fn encode_links(links: [Link?], index: Size) -> Sector {
-  var sector = blank_sector
-  for offset, link in links {
-    sector.store_le32(offset * link_size, link?.owner else nothing)
-    sector.store_le32(offset * link_size + 4, link?.next else nothing)
+  require links.size <= links_per_sector, index < 1 << 32
+
+  claim never panics
+  claim terminates
+  claim is_sound_sector(result, u32(index))
+  claim if are_storable(links) {
+    every place, link in links { link_of(word_in(result, place)) == link }
   }
 
+  var sector = blank_sector
+  for offset, link in links {
+    invariant if are_storable(links) {
+      every place in 0..offset { link_of(word_in(sector, place)) == links[place] }
+    }
+
+    spec earlier = sector
+    sector.store_le32(offset * link_size, link?.owner else nothing)
+    sector.store_le32(offset * link_size + 4, link?.next else nothing)
+    proof one_word_changes(earlier, sector, offset)
+    proof word_has_halves(sector, offset)
+  }
+
+  spec unsealed = sector
   seal_sector(edit sector, u32(index))
+  proof words_are_kept(unsealed, sector)
   sector
 }
 
 // Fills in the links that the sector at this index of a table holds.
 fn decode_sector(sector: Sector, index: Size, edit links: [Link?]) {
+  claim every cluster in 0..links.size {
+    links[cluster]
+      == if cluster / 63 == index {
+        link_of(word_in(sector, cluster % 63))
+      } else {
+        (old links)[cluster]
+      }
+  }
+
   first = index * links_per_sector
   for cluster in first..min(first + links_per_sector, links.size) {
+    invariant every each in 0..links.size {
+      links[each]
+        == if first <= each < cluster {
+          link_of(word_in(sector, each % 63))
+        } else {
+          (old links)[each]
+        }
+    }
+
+    proof word_has_halves(sector, cluster - first)
     owner = sector.load_le32((cluster - first) * link_size)
     next = sector.load_le32((cluster - first) * link_size + 4)
     links[cluster] = if owner == nothing {
@@ -49,10 +93,18 @@ fn decode_sector(sector: Sector, index: Size, edit links: [Link?]) {
 }
 
 fn is_sector_sound(disk: Disk, layout: Layout, twin: Twin, index: Size) -> Bool {
+  require index < layout.table_size()
+
+  claim if layout.fits(disk) {
+    result == is_sound_sector(table_on(disk, layout, twin)[index], u32(index))
+  }
+
   is_sector_sealed(disk.sectors[layout.table_sector(twin, index)], u32(index))
 }
 
 fn is_sound(disk: Disk, layout: Layout, twin: Twin) -> Bool {
+  claim if layout.fits(disk) { result == is_sound_table(table_on(disk, layout, twin)) }
+
   for index in 0..layout.table_size() {
     if not is_sector_sound(disk, layout, twin, index) { return false }
   }
@@ -70,19 +122,42 @@ table trust_order(choice: TableChoice) -> [Twin; 2] {
 }
 
 pub fn choose(disk: Disk, layout: Layout) -> TableChoice {
+  proved require layout.fits(disk)
+  claim result
+    == if is_sound_table(table_on(disk, layout, :first)) {
+      :first
+    } else if is_sound_table(table_on(disk, layout, :second)) {
+      :second
+    } else {
+      TableChoice.pieced_together
+    }
+
   if is_sound(disk, layout, :first) { return :first }
   if is_sound(disk, layout, :second) { :second } else { :pieced_together }
 }
 
 // Reads the links. Those of a sector that's unsound in both tables are lost, and come back as free.
 pub fn load(disk: Disk, layout: Layout, choice: TableChoice) -> List<Link?> {
+  spec trusted = table_on(disk, layout, if choice == :second { :second } else { :first })
+
+  proved require layout.fits(disk)
+  claim result.size == layout.cluster_count
+  claim if is_sound_table(trusted) { result == links_of(trusted, layout.cluster_count) }
+
   var links = List<Link?>.filled(layout.cluster_count, none)
   for index in 0..layout.table_size() {
-    for twin in trust_order(choice) {
-      if is_sector_sound(disk, layout, twin, index) {
-        decode_sector(disk.sectors[layout.table_sector(twin, index)], index, edit links)
-        break
+    invariant links.size == layout.cluster_count
+    invariant if is_sound_table(trusted) {
+      every cluster in 0..min(index * 63, links.size) {
+        links[cluster] == link_of(word_at(trusted, cluster))
       }
+    }
+
+    [favorite, other] = trust_order(choice)
+    if is_sector_sound(disk, layout, favorite, index) {
+      decode_sector(disk.sectors[layout.table_sector(favorite, index)], index, edit links)
+    } else if is_sector_sound(disk, layout, other, index) {
+      decode_sector(disk.sectors[layout.table_sector(other, index)], index, edit links)
     }
   }
 
@@ -90,22 +165,52 @@ pub fn load(disk: Disk, layout: Layout, choice: TableChoice) -> List<Link?> {
 }
 
 // Makes both tables hold these links, writing only the sectors that differ.
-pub fn repair(edit disk: Disk, layout: Layout, choice: TableChoice, links: [Link?]) {
+pub fn repair(edit disk: Disk, layout: Layout, choice: TableChoice, links: [Link?]) fails Problem {
+  proved require layout.fits(disk), links.size == layout.cluster_count, are_storable(links)
+  claim moves_toward(links, layout, old disk, disk)
+  claim if succeeds {
+    tables_hold(links, disk, layout)
+  } else {
+    fails :ejected and disk.is_ejected()
+  }
+
   var stale = List<Size>()
   for index in 0..layout.table_size() {
+    invariant every at in 0..stale.size {
+      stale[at] < index and every earlier in 0..at { stale[earlier] < stale[at] }
+    }
+
+    invariant every done in 0..index {
+      is_settled(disk, layout, done, links) or any each in stale { each == done }
+    }
+
     sector = encode_sector(links, index)
-    if Twin.all.any(twin => disk.sectors[layout.table_sector(twin, index)] != sector) {
+    if disk.sectors[layout.table_sector(:first, index)] != sector
+        or disk.sectors[layout.table_sector(:second, index)] != sector {
       stale.push(index)
     }
   }
 
-  restore(edit disk, layout, choice, stale.size, at => (stale[at], encode_sector(links, stale[at])))
+  restore(
+    edit disk,
+    layout,
+    choice,
+    proof_only(links),
+    stale.size,
+    at => (stale[at], encode_sector(links, stale[at])),
+  )
 }
 
 // Makes every cluster free in both tables.
-pub fn clear(edit disk: Disk, layout: Layout) {
+pub fn clear(edit disk: Disk, layout: Layout) fails Problem {
+  spec all_free = range_list(0, layout.cluster_count).map(_ => no_link)
+
+  proved require layout.fits(disk)
+  claim layout.changes_only_tables(old disk, disk)
+  claim if succeeds { tables_hold(all_free, disk, layout) }
+
   free_links = List<Link?>.filled(min(layout.cluster_count, links_per_sector), none)
-  restore(edit disk, layout, :first, layout.table_size(), index => {
+  restore(edit disk, layout, :first, proof_only(all_free), layout.table_size(), index => {
     (
       index,
       encode_links(free_links.first_items(layout.cluster_count - index * links_per_sector), index),
@@ -113,29 +218,108 @@ pub fn clear(edit disk: Disk, layout: Layout) {
   })
 }
 
-// Makes both tables hold `count` sectors, writing only those that differ. `wanted` gives each with
-// its index, in order.
+// Makes both tables hold `links`, by way of `count` sectors, writing only those that differ.
+// `wanted` gives each with its index, in order.
 pub fn restore(
   edit disk: Disk,
   layout: Layout,
   choice: TableChoice,
+  links: ProofOnly<List<Link?>>,
   count: Size,
   wanted: fn(Size) -> (Size, Sector),
-) {
-  for twin in trust_order(choice) {
-    // The unsound sectors go last. Otherwise an ejection could leave a table that was rejected
-    // looking sound, and the next mount would trust what's still wrong in it.
-    for is_sound_pass in [true, false] {
-      for at in 0..count {
-        (index, sector) = wanted(at)
-        number = layout.table_sector(twin, index)
-        if disk.sectors[number] != sector
-            and is_sector_sound(disk, layout, twin, index) == is_sound_pass {
-          disk.write(number, sector)
-        }
+) fails Problem {
+  proved require layout.fits(disk), links.size == layout.cluster_count
+  proved require every at in 0..count {
+    wanted(at).0 < layout.table_size() and encodes(wanted(at).1, wanted(at).0, links)
+  }
+
+  proved require every at in 0..count {
+    every earlier in 0..at { wanted(earlier).0 < wanted(at).0 }
+  }
+
+  proved require every index in 0..layout.table_size() {
+    is_settled(disk, layout, index, links) or any at in 0..count { wanted(at).0 == index }
+  }
+
+  claim moves_toward(links, layout, old disk, disk)
+  claim if succeeds {
+    tables_hold(links, disk, layout)
+  } else {
+    fails :ejected and disk.is_ejected()
+  }
+
+  [favorite, other] = trust_order(choice)
+  restore_twin(edit disk, layout, favorite, count, wanted)
+  restore_twin(edit disk, layout, other, count, wanted)
+  prove every index in 0..layout.table_size() { is_settled(disk, layout, index, links) }
+}
+
+inline fn restore_twin(
+  edit disk: Disk,
+  layout: Layout,
+  twin: Twin,
+  count: Size,
+  wanted: fn(Size) -> (Size, Sector),
+) fails Problem {
+  spec was = table_on(old disk, layout, twin)
+
+  proved require layout.fits(disk), every at in 0..count { wanted(at).0 < layout.table_size() }
+  proved require every at in 0..count {
+    every earlier in 0..at { wanted(earlier).0 < wanted(at).0 }
+  }
+
+  claim layout.changes_only(old disk, disk, :table(twin))
+  claim every index, sector in table_on(disk, layout, twin) {
+    sector == was[index] or any at in 0..count { wanted(at) == (index, sector) }
+  }
+
+  claim if succeeds {
+    every at in 0..count { table_on(disk, layout, twin)[wanted(at).0] == wanted(at).1 }
+  } else {
+    fails :ejected and disk.is_ejected()
+  }
+
+  // The unsound sectors go last. Otherwise an ejection could leave a table that was rejected
+  // looking sound, and the next mount would trust what's still wrong in it.
+  for pass in 0..2 {
+    invariant layout.changes_only(old disk, disk, :table(twin))
+    invariant every index, sector in table_on(disk, layout, twin) {
+      sector == was[index] or any at in 0..count { wanted(at) == (index, sector) }
+    }
+
+    invariant every at in 0..count { has_had(pass, table_on(disk, layout, twin), wanted(at)) }
+
+    for at in 0..count {
+      invariant layout.changes_only(old disk, disk, :table(twin))
+      invariant every index, sector in table_on(disk, layout, twin) {
+        sector == was[index] or any each in 0..count { wanted(each) == (index, sector) }
+      }
+
+      invariant every each in 0..count {
+        has_had(if each < at { pass + 1 } else { pass }, table_on(disk, layout, twin), wanted(each))
+      }
+
+      (index, sector) = wanted(at)
+      if disk.sectors[layout.table_sector(twin, index)] != sector
+          and is_sector_sound(disk, layout, twin, index) == (pass == 0) {
+        write_sector(edit disk, layout, twin, index, sector)
       }
     }
   }
+}
+
+fn write_sector(edit disk: Disk, layout: Layout, twin: Twin, index: Size, sector: Sector)
+    fails Problem {
+  proved require layout.fits(disk), index < layout.table_size()
+  claim layout.changes_only(old disk, disk, :table(twin))
+  claim if succeeds {
+    table_on(disk, layout, twin) == table_on(old disk, layout, twin).with_item_at(index, sector)
+  } else {
+    fails :ejected and disk.is_ejected() and disk.sectors == old disk.sectors
+  }
+
+  disk.write(layout.table_sector(twin, index), sector)
+  proof write_stays_in_area(layout, old disk, disk, :table(twin), index)
 }
 
 // The claims about the tables are written in these terms.
@@ -185,4 +369,44 @@ pub spec fn is_sound_table(table: [Sector]) -> Bool {
 
 pub spec fn tables_agree(disk: Disk, layout: Layout) -> Bool {
   table_on(disk, layout, :first) == table_on(disk, layout, :second)
+}
+
+// Whether both tables are sound, are the same byte for byte, and have just these links.
+pub spec fn tables_hold(links: [Link?], disk: Disk, layout: Layout) -> Bool {
+  is_sound_table(table_on(disk, layout, :first))
+    and tables_agree(disk, layout)
+    and links_on(disk, layout) == links
+}
+
+// Whether only the tables have changed, a sound first table is still sound, and each link in it is
+// either as it was or as it's meant to be.
+pub spec fn moves_toward(links: [Link?], layout: Layout, earlier: Disk, later: Disk) -> Bool {
+  layout.changes_only_tables(earlier, later)
+    and (is_sound_table(table_on(later, layout, :first))
+      or not is_sound_table(table_on(earlier, layout, :first)))
+    and links.size == layout.cluster_count
+    and every cluster, link in links_on(later, layout) {
+      link == links[cluster] or link == links_on(earlier, layout)[cluster]
+    }
+}
+
+// Whether the sector is sound at this index of a table, and has its share of the links.
+pub spec fn encodes(sector: Sector, index: Int, links: [Link?]) -> Bool {
+  opaque
+  is_sound_sector(sector, u32.wrap(index)) and every cluster in 0..links.size {
+    cluster / 63 != index or link_of(word_in(sector, cluster % 63)) == links[cluster]
+  }
+}
+
+// Whether the sectors at this index of the tables need no repair.
+pub spec fn is_settled(disk: Disk, layout: Layout, index: Int, links: [Link?]) -> Bool {
+  require 0 <= index < layout.table_size()
+
+  sector = table_on(disk, layout, :first)[index]
+  sector == table_on(disk, layout, :second)[index] and encodes(sector, index, links)
+}
+
+// Whether no link has the number that's stored to mean none.
+pub spec fn are_storable(links: [Link?]) -> Bool {
+  every link in links { link?.owner != nothing and link?.next != nothing }
 }

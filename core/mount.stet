@@ -59,7 +59,7 @@ fn reclaim(
   layout: Layout,
   take found: quick_sweep.Found,
 ) -> (List<Cluster>, MountReport) {
-  fat.restore(edit disk, layout, :first, found.stale.size, at => found.stale[at])
+  fat.restore(edit disk, layout, :first, proof_only([]), found.stale.size, at => found.stale_at(at))
   damaged = list_damaged(disk, layout, found.damaged)
   (found.free, MountReport { reclaimed_clusters: found.lost_count, damaged })
 }

@@ -29,6 +29,8 @@ pub data Found {
   stale: List<(Size, Sector)> = [],
 }
 
+pub fn Found.stale_at(self, at: Size) -> (Size, Sector) { @stale[at] }
+
 pub fn sweep(disk: Disk, layout: Layout, slots: [Slot]) -> Found? {
   table = disk.sectors[layout.table_sector(:first, 0)..][..layout.table_size()]
   twin = disk.sectors[layout.table_sector(:second, 0)..][..layout.table_size()]

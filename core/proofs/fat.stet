@@ -50,3 +50,14 @@ pub proof fn words_are_kept(earlier: Sector, later: Sector) {
     word_is_kept(earlier, later, place)
   }
 }
+
+const no_link: Link? = none
+
+// After one pass a sector is as it's wanted or is unsound, and after two it's as it's wanted.
+spec fn has_had(passes: Int, table: [Sector], wanted: (Size, Sector)) -> Bool {
+  (index, sector) = wanted
+  index < table.size
+    and (passes == 0
+      or table[index] == sector
+      or (passes == 1 and not is_sound_sector(table[index], u32.wrap(index))))
+}
