@@ -8,6 +8,7 @@ import ./label
 import ./layout { Cluster, Layout, Slot, clusters_for }
 import ./problem { Problem }
 import ./quick_sweep
+import ./rules
 import ./sweep { Head, Swept, find_cross_links, sweep }
 import ./volume { Listing, Volume, list_damaged }
 
@@ -59,7 +60,14 @@ fn reclaim(
   layout: Layout,
   take found: quick_sweep.Found,
 ) -> (List<Cluster>, MountReport) {
-  fat.restore(edit disk, layout, :first, proof_only([]), found.stale.size, at => found.stale_at(at))
+  fat.restore(
+    edit disk,
+    layout,
+    :first,
+    proof_only(rules.state_on(disk, layout).held_links()),
+    found.stale.size,
+    at => found.stale_at(at),
+  )
   damaged = list_damaged(disk, layout, found.damaged)
   (found.free, MountReport { reclaimed_clusters: found.lost_count, damaged })
 }

@@ -1,0 +1,77 @@
+// The rules in NOTES.md, in the terms that the claims use. None of this is compiled. It's about the
+// bytes on the disk alone, and not about anything that a drive remembers.
+part proofs/rules
+
+import ./chains { chain_from, is_chain, is_on }
+import ./directory { Contents, Entry, contents_on, entry_at }
+import ./disk { Disk, Sector }
+import ./fat { Link, links_on }
+import ./layout { Cluster, Layout }
+import ./texts { data_on, is_cluster_unchanged, text_in }
+
+// What a disk says: each cluster's link, each slot's contents, and the clusters' sectors.
+pub spec data State { links: [Link?], contents: [Contents], sectors: [Sector] }
+
+pub spec fn state_on(disk: Disk, layout: Layout) -> State {
+  State {
+    links: links_on(disk, layout),
+    contents: contents_on(disk, layout),
+    sectors: data_on(disk, layout),
+  }
+}
+
+// The clusters that the letter in this slot leads to.
+pub spec fn State.chain_of(self, slot: Int) -> [Cluster] {
+  entry = entry_at(@contents, slot) else return []
+  chain_from(@links, entry.first)
+}
+
+// Whether any letter in this slot has a chain that names it, ends, and isn't too long for it.
+pub spec fn State.has_own_chain(self, slot: Int) -> Bool {
+  opaque
+  entry = entry_at(@contents, slot) else return true
+  is_chain(@links, slot, entry.first, @chain_of(slot)) and @chain_of(slot).size <= length_of(entry)
+}
+
+pub spec fn length_of(entry: Entry) -> Int { (entry.size + 1023) / 1024 }
+
+pub spec fn State.have_own_chains(self) -> Bool {
+  every slot in 0..@contents.size { @has_own_chain(slot) }
+}
+
+// Whether the cluster is on the chain of the letter that its link names.
+pub spec fn State.is_held(self, cluster: Int) -> Bool {
+  0 <= cluster < @links.size
+    and @links[cluster] is some(link)
+    and is_on(@chain_of(link.owner), cluster)
+}
+
+// Whether each letter has a chain of its own, and every other cluster is free.
+pub spec fn State.is_tidy(self) -> Bool {
+  @have_own_chains() and every cluster, link in @links { link is none or @is_held(cluster) }
+}
+
+// The table with every cluster freed that no letter holds.
+pub spec fn State.held_links(self) -> [Link?] {
+  opaque
+
+  claim result.size == @links.size
+  claim every cluster, link in result {
+    link == if @is_held(cluster) { @links[cluster] } else { none }
+  }
+
+  range_list(0, @links.size).map(cluster => if @is_held(cluster) { @links[cluster] } else { none })
+}
+
+// Rule 3 follows from that.
+pub proof fn each_cluster_is_free_or_has_one_letter(state: State, cluster: Int) {
+  require state.is_tidy(), 0 <= cluster < state.links.size
+  claim every slot in 0..state.contents.size {
+    is_on(state.chain_of(slot), cluster)
+      == (state.links[cluster] is some(link) and link.owner == slot)
+  } by {
+    prove state.has_own_chain(slot)
+  }
+
+  claim if state.links[cluster] is some(link) { entry_at(state.contents, link.owner) is not none }
+}
