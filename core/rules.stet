@@ -2,11 +2,12 @@
 // bytes on the disk alone, and not about anything that a drive remembers.
 part proofs/rules
 
+import crc { crc32_of }
 import ./chains { chain_from, is_chain, is_on }
 import ./directory { Contents, Entry, contents_on, entry_at }
 import ./disk { Disk, Sector }
 import ./fat { Link, links_on }
-import ./layout { Cluster, Layout }
+import ./layout { Cluster, Layout, Slot }
 import ./texts { data_on, is_cluster_unchanged, text_in }
 
 // What a disk says: each cluster's link, each slot's contents, and the clusters' sectors.
@@ -63,7 +64,60 @@ pub spec fn State.held_links(self) -> [Link?] {
   range_list(0, @links.size).map(cluster => if @is_held(cluster) { @links[cluster] } else { none })
 }
 
-// Rule 3 follows from that.
+// What there is under a name.
+pub spec type Lookup = missing | whole([u8]) | damaged
+
+pub spec fn State.look_up(self, name: [u8]) -> Lookup {
+  opaque
+  slot = slot_named(@contents, name) else return :missing
+  if @text_of(slot) is some(text) { :whole(text) } else { :damaged }
+}
+
+// The lowest slot that has a letter of this name.
+pub spec fn slot_named(contents: [Contents], name: [u8]) -> Int? {
+  opaque
+
+  claim if result is some(slot) {
+    is_named(contents, slot, name)
+      and every lower in 0..slot { not is_named(contents, lower, name) }
+  } else {
+    every slot in 0..contents.size { not is_named(contents, slot, name) }
+  }
+
+  contents.find_where(each => each is :letter(entry) and entry.name == name)
+}
+
+pub spec fn is_named(contents: [Contents], slot: Int, name: [u8]) -> Bool {
+  entry_at(contents, slot) is some(entry) and entry.name == name
+}
+
+// The text of the letter in this slot, if all of it is there and has the right checksum.
+pub spec fn State.text_of(self, slot: Int) -> [u8]? {
+  opaque
+  entry = entry_at(@contents, slot) else return none
+  if not @has_own_chain(slot) or @chain_of(slot).size != length_of(entry) { return none }
+  text = text_in(@sectors, @chain_of(slot), entry.size)
+  if crc32_of(0, text) == entry.checksum { text } else { none }
+}
+
+// Whether each whole letter has the text that it had, and no letter has appeared.
+pub spec fn State.keeps_letters_of(self, earlier: State) -> Bool {
+  every name: List<u8> {
+    earlier.look_up(name) is :damaged or @look_up(name) == earlier.look_up(name)
+  }
+}
+
+// Whether every other name has just what it had, even if that's a damaged letter.
+pub spec fn State.differs_only_under(self, earlier: State, name: [u8]) -> Bool {
+  every other: List<u8> { other == name or @look_up(other) == earlier.look_up(other) }
+}
+
+pub spec fn State.has_same_letters_as(self, earlier: State) -> Bool {
+  every name: List<u8> { @look_up(name) == earlier.look_up(name) }
+}
+
+// In a tidy state, a cluster is on the chain of the letter that its link names, and on no other. A
+// free one is on none.
 pub proof fn each_cluster_is_free_or_has_one_letter(state: State, cluster: Int) {
   require state.is_tidy(), 0 <= cluster < state.links.size
   claim every slot in 0..state.contents.size {

@@ -1,2 +1,141 @@
 // Why a change to the disk leaves the letters that it doesn't touch as they were.
 part of rules
+
+// Whether two entries differ in their note of damage, if at all.
+pub spec fn are_alike(one: Entry?, other: Entry?) -> Bool {
+  one is some(a)
+    and other is some(b)
+    and a.name == b.name
+    and a.first == b.first
+    and a.size == b.size
+    and a.checksum == b.checksum
+}
+
+pub spec fn is_cluster_kept(earlier: State, later: State, cluster: Int) -> Bool {
+  later.links.get(cluster) == earlier.links.get(cluster)
+    and is_cluster_unchanged(earlier.sectors, later.sectors, cluster)
+}
+
+// A letter depends on its own entry and its own clusters alone.
+pub proof fn letter_is_kept(earlier: State, later: State, slot: Int) {
+  require earlier.has_own_chain(slot),
+    are_alike(entry_at(earlier.contents, slot), entry_at(later.contents, slot))
+  require every cluster in earlier.chain_of(slot) { is_cluster_kept(earlier, later, cluster) }
+  claim later.chain_of(slot) == earlier.chain_of(slot) and later.has_own_chain(slot)
+  claim later.text_of(slot) == earlier.text_of(slot)
+
+  if entry_at(earlier.contents, slot) is some(entry) {
+    prove is_chain(earlier.links, slot, entry.first, earlier.chain_of(slot))
+    prove is_chain(later.links, slot, entry.first, earlier.chain_of(slot))
+    chains.path_is_followed(later.links, entry.first, earlier.chain_of(slot))
+    texts.text_is_kept(earlier.sectors, later.sectors, earlier.chain_of(slot), entry.size)
+  }
+}
+
+// What a mount may change.
+
+// Whether the slot has the first letter of some name.
+pub spec fn is_foremost(contents: [Contents], slot: Int) -> Bool {
+  entry_at(contents, slot) is some(entry) and slot_named(contents, entry.name) == slot
+}
+
+// Whether the first letter of each name has kept that name, and its entry too if it was whole. Any
+// other slot is as it was or has been cleared.
+pub spec fn spares_entries(earlier: State, contents: [Contents]) -> Bool {
+  contents.size == earlier.contents.size and every slot in 0..contents.size {
+    if is_foremost(earlier.contents, slot) {
+      entry_at(contents, slot)?.name == entry_at(earlier.contents, slot)?.name
+        and (earlier.text_of(slot) is none
+          or are_alike(entry_at(earlier.contents, slot), entry_at(contents, slot)))
+    } else {
+      contents[slot] == earlier.contents[slot] or contents[slot] is :vacant
+    }
+  }
+}
+
+// Whether the first letter of each name has kept its links, if it was whole.
+pub spec fn spares_links(earlier: State, links: [Link?]) -> Bool {
+  every slot in 0..earlier.contents.size {
+    if is_foremost(earlier.contents, slot) and earlier.text_of(slot) is not none {
+      every cluster in earlier.chain_of(slot) { links.get(cluster) == earlier.links.get(cluster) }
+    }
+  }
+}
+
+pub proof fn spared_letters_are_kept(earlier: State, later: State) {
+  claim if spares_entries(earlier, later.contents)
+      and spares_links(earlier, later.links)
+      and later.sectors == earlier.sectors {
+    later.keeps_letters_of(earlier)
+  } by {
+    prove every name: List<u8> {
+      earlier.look_up(name) is :damaged or later.look_up(name) == earlier.look_up(name)
+    } by {
+      prove every slot in 0..later.contents.size {
+        is_named(earlier.contents, slot, name) or not is_named(later.contents, slot, name)
+      }
+
+      if slot_named(earlier.contents, name) is some(slot) {
+        prove is_foremost(earlier.contents, slot) and is_named(later.contents, slot, name)
+        prove slot_named(later.contents, name) == slot
+        if earlier.text_of(slot) is not none { letter_is_kept(earlier, later, slot) }
+      } else {
+        prove slot_named(later.contents, name) is none
+      }
+    }
+  }
+}
+
+// What a save or a delete may change.
+
+// Whether each letter outside this slot has kept its entry and its clusters.
+pub spec fn spares_others(earlier: State, later: State, slot: Int) -> Bool {
+  later.contents.size == earlier.contents.size
+    and later.links.size == earlier.links.size
+    and (every other in 0..earlier.contents.size {
+      other == slot or later.contents[other] == earlier.contents[other]
+    })
+    and every cluster in 0..earlier.links.size {
+      not earlier.is_held(cluster)
+        or earlier.links[cluster]?.owner == slot
+        or is_cluster_kept(earlier, later, cluster)
+    }
+}
+
+pub proof fn other_letters_are_kept(earlier: State, later: State, slot: Int) {
+  require earlier.have_own_chains(), spares_others(earlier, later, slot)
+  claim every other: Int {
+    other == slot
+      or (later.has_own_chain(other)
+        and later.chain_of(other) == earlier.chain_of(other)
+        and later.text_of(other) == earlier.text_of(other))
+  } by {
+    if other != slot and entry_at(earlier.contents, other) is not none {
+      prove earlier.has_own_chain(other)
+      prove every cluster in earlier.chain_of(other) {
+        earlier.is_held(cluster) and earlier.links[cluster]?.owner == other
+      }
+
+      letter_is_kept(earlier, later, other)
+    }
+  }
+}
+
+// No letter depends on the clusters that none holds.
+pub proof fn unheld_clusters_are_unseen(earlier: State, later: State) {
+  require earlier.have_own_chains(),
+    spares_others(earlier, later, -1),
+    earlier.contents.size <= 1 << 32
+  claim later.have_own_chains() and later.has_same_letters_as(earlier)
+  claim every slot: Slot { later.chain_of(slot) == earlier.chain_of(slot) }
+  claim every cluster in 0..earlier.links.size {
+    later.is_held(cluster) == earlier.is_held(cluster)
+  } by {
+    if later.links[cluster] is some(link) and later.is_held(cluster) {
+      prove earlier.has_own_chain(link.owner) and is_on(earlier.chain_of(link.owner), cluster)
+    }
+  }
+
+  other_letters_are_kept(earlier, later, -1)
+  prove later.contents == earlier.contents
+}
