@@ -1,12 +1,15 @@
 // The label says that a disk has been formatted, so that a mount never "repairs" anything else.
 // It's kept in the first sector and the last, and either copy is enough.
 import ./disk { Disk, Sector, blank_sector }
-import ./layout { Layout, Twin }
+import ./layout { Area, Layout, Twin, write_stays_in_area }
+import ./problem { Problem }
 
 const signature = "TYPEWRITER DISK 1"
 
 // The disk's size is in the label because the whole layout depends on it.
 fn encode(layout: Layout) -> Sector {
+  claim never panics
+
   var sector = blank_sector
   sector[..signature.size].copy_from(signature.bytes)
   sector.store_le32(32, u32(layout.sector_count))
@@ -18,16 +21,43 @@ fn has_copy(disk: Disk, layout: Layout, twin: Twin) -> Bool {
 }
 
 pub fn is_present(disk: Disk, layout: Layout) -> Bool {
+  claim if layout.fits(disk) { result == is_labeled(disk, layout) }
+
   has_copy(disk, layout, :first) or has_copy(disk, layout, :second)
 }
 
 // Writes each copy that's missing.
-pub fn restore(edit disk: Disk, layout: Layout) {
-  for twin in Twin.all {
-    if not has_copy(disk, layout, twin) { disk.write(layout.label_sector(twin), encode(layout)) }
+pub fn restore(edit disk: Disk, layout: Layout) fails Problem {
+  proved require layout.fits(disk)
+  claim layout.changes_only_labels(old disk, disk)
+  claim if fails { fails :ejected and disk.is_ejected() }
+  claim if succeeds or is_labeled(old disk, layout) { is_labeled(disk, layout) }
+
+  restore_copy(edit disk, layout, :first)
+  restore_copy(edit disk, layout, :second)
+}
+
+fn restore_copy(edit disk: Disk, layout: Layout, twin: Twin) fails Problem {
+  spec area = if twin == :first { Area.first_label } else { Area.second_label }
+
+  proved require layout.fits(disk)
+  claim layout.changes_only(old disk, disk, area)
+  claim if succeeds {
+    is_labeled(disk, layout)
+  } else {
+    fails :ejected and disk.is_ejected() and disk.sectors == old disk.sectors
   }
+
+  if has_copy(disk, layout, twin) { return }
+  disk.write(layout.label_sector(twin), encode(layout))
+  proof write_stays_in_area(layout, old disk, disk, area, 0)
 }
 
 pub fn erase(edit disk: Disk, layout: Layout) {
   for twin in Twin.all { disk.write(layout.label_sector(twin), blank_sector) }
+}
+
+pub spec fn is_labeled(disk: Disk, layout: Layout) -> Bool {
+  layout.sectors_in(disk, :first_label)[0] == encode(layout)
+    or layout.sectors_in(disk, :second_label)[0] == encode(layout)
 }

@@ -35,6 +35,8 @@ pub fn sectors_for(cluster_count: ClusterCount) -> SectorCount {
 
 // Returns the layout with as many clusters as fit.
 pub fn Layout.of(sector_count: SectorCount) -> Layout {
+  claim never panics
+  claim terminates
   claim result.sector_count == sector_count
 
   // 504 clusters take 1,008 sectors, 16 in the tables and 63 in the directory. Rounding those up to
@@ -92,6 +94,12 @@ pub fn clusters_for(size: Size) -> Size { size.ceil_div(cluster_size) }
 pub spec type Area = first_label | table(Twin) | directory | clusters | second_label
 
 pub spec fn Layout.fits(self, disk: Disk) -> Bool { @sector_count == disk.sectors.size }
+
+pub spec fn layout_of(disk: Disk) -> Layout {
+  claim result.fits(disk)
+
+  Layout.of(disk.sectors.size)
+}
 
 pub spec fn Layout.start_of(self, area: Area) -> Int {
   match area {
@@ -151,6 +159,20 @@ pub spec fn Layout.changes_only_tables(self, earlier: Disk, later: Disk) -> Bool
     and @is_unchanged(earlier, later, :first_label)
     and @is_unchanged(earlier, later, :directory)
     and @is_unchanged(earlier, later, :clusters)
+    and @is_unchanged(earlier, later, :second_label)
+}
+
+pub spec fn Layout.changes_only_labels(self, earlier: Disk, later: Disk) -> Bool {
+  later.follows(earlier)
+    and @is_unchanged(earlier, later, :table(:first))
+    and @is_unchanged(earlier, later, :table(:second))
+    and @is_unchanged(earlier, later, :directory)
+    and @is_unchanged(earlier, later, :clusters)
+}
+
+pub spec fn Layout.keeps_labels(self, earlier: Disk, later: Disk) -> Bool {
+  later.follows(earlier)
+    and @is_unchanged(earlier, later, :first_label)
     and @is_unchanged(earlier, later, :second_label)
 }
 

@@ -1,15 +1,21 @@
 // Formatting a disk, and mounting one.
-import ./catalog { Catalog }
-import ./chains { Chains, free_clusters_of }
-import ./directory { Damage }
+part proofs/mount
+
+import ./catalog { Catalog, are_lost, are_slots_of }
+import ./chains { Chains, are_distinct, free_clusters_of, is_chain, is_free_list, is_on }
+import ./directory { Contents, Damage, contents_on, entry_at, has_letter }
 import ./disk { Disk }
-import ./fat { Link, TableChoice }
-import ./label
-import ./layout { Cluster, Layout, Slot, clusters_for }
+import ./fat { Link, TableChoice, are_storable, links_on, table_on }
+import ./label { is_labeled }
+import ./layout { Cluster, Layout, Slot, clusters_for, layout_of }
+import ./names { Filed, are_in, have_one_slot_each }
 import ./problem { Problem }
 import ./quick_sweep
-import ./rules
-import ./sweep { Head, Swept, find_cross_links, sweep }
+import ./rules {
+  State, has_sound_table, is_foremost, is_in_order, length_of, spares_entries, spares_links,
+  state_on, trusted_state,
+}
+import ./sweep { Head, Kept, Swept, find_cross_links, sound_chain_is_kept, sweep }
 import ./volume { Listing, Volume, list_damaged }
 
 // What a mount found.
@@ -35,7 +41,32 @@ pub fn format(edit disk: Disk) {
 }
 
 // `known` is the catalog from this drive's last mount of the disk, if that mount finished.
-pub fn mount(edit disk: Disk, take known: Catalog?) -> (Volume, MountReport) {
+pub fn mount(edit disk: Disk, take known: Catalog?) -> (Volume, MountReport) fails Problem {
+  spec shape = layout_of(old disk)
+
+  proved require if known is some(letters) {
+    letters.agrees_with(contents_on(disk, layout_of(disk)))
+  }
+
+  claim disk.follows(old disk) and is_labeled(disk, shape) == is_labeled(old disk, shape)
+  claim if is_labeled(old disk, shape) {
+    succeeds or (fails :ejected and disk.is_ejected())
+  } else {
+    fails :unformatted and disk == old disk
+  }
+
+  claim if succeeds { result.0.layout == shape and result.0.is_mounted_on(disk) }
+
+  // No whole letter is touched, even if the mount is ejected. If the first table has decayed, that
+  // holds of a mount that finishes.
+  claim if has_sound_table(old disk, shape, :first)
+      or (succeeds and has_sound_table(old disk, shape, :second)) {
+    has_sound_table(disk, shape, :first)
+      and state_on(disk, shape).keeps_letters_of(trusted_state(old disk, shape))
+  } by {
+    rules.spared_letters_are_kept(trusted_state(old disk, shape), state_on(disk, shape))
+  }
+
   layout = Layout.of(disk.sectors.size)
   if not label.is_present(disk, layout) { fail Problem.unformatted }
 
@@ -43,6 +74,7 @@ pub fn mount(edit disk: Disk, take known: Catalog?) -> (Volume, MountReport) {
   var letters = known else catalog.scan(disk, layout, edit lost_slots)
   letters.reset(disk, layout)
   slots = letters.slots()
+  proof scan_sorts_out_slots(contents_on(disk, layout), letters.names.filed, slots, lost_slots)
   swept = if lost_slots.is_empty() { quick_sweep.sweep(disk, layout, slots) } else { none }
   (free, report) = if take swept is some(found) {
     reclaim(edit disk, layout, found)
@@ -50,6 +82,12 @@ pub fn mount(edit disk: Disk, take known: Catalog?) -> (Volume, MountReport) {
     mend(edit disk, layout, slots, lost_slots)
   }
 
+  proof catalog_still_agrees(
+    contents_on(old disk, layout),
+    contents_on(disk, layout),
+    letters.names.filed,
+    slots,
+  )
   label.restore(edit disk, layout)
   (Volume { layout, chains: Chains.new(free), catalog: letters }, report)
 }
@@ -59,15 +97,27 @@ fn reclaim(
   edit disk: Disk,
   layout: Layout,
   take found: quick_sweep.Found,
-) -> (List<Cluster>, MountReport) {
+) -> (List<Cluster>, MountReport) fails Problem {
+  spec earlier = state_on(old disk, layout)
+
+  proved require layout.fits(disk), found.is_right_for(disk, layout)
+  claim layout.changes_only_tables(old disk, disk) and spares(earlier, disk, layout)
+  claim if succeeds {
+    is_in_order(disk, layout, result.0)
+  } else {
+    fails :ejected and disk.is_ejected()
+  }
+
+  proof held_links_spare_letters(earlier)
   fat.restore(
     edit disk,
     layout,
     :first,
-    proof_only(rules.state_on(disk, layout).held_links()),
+    proof_only(earlier.held_links()),
     found.stale.size,
     at => found.stale_at(at),
   )
+  proof held_links_are_tidy(earlier, state_on(disk, layout))
   damaged = list_damaged(disk, layout, found.damaged)
   (found.free, MountReport { reclaimed_clusters: found.lost_count, damaged })
 }
@@ -78,33 +128,36 @@ fn mend(
   layout: Layout,
   slots: [Slot],
   lost_slots: [Slot],
-) -> (List<Cluster>, MountReport) {
+) -> (List<Cluster>, MountReport) fails Problem {
+  spec was = contents_on(old disk, layout)
+
+  proved require layout.fits(disk), are_sorted_out(was, slots, lost_slots)
+  claim layout.keeps_labels(old disk, disk)
+  claim if has_sound_table(old disk, layout, :first)
+      or (succeeds and has_sound_table(old disk, layout, :second)) {
+    spares(trusted_state(old disk, layout), disk, layout)
+  }
+
+  claim if succeeds {
+    is_in_order(disk, layout, result.0) and keeps_only(slots, was, contents_on(disk, layout))
+  } else {
+    fails :ejected and disk.is_ejected()
+  }
+
   table_used = fat.choose(disk, layout)
   found = fat.load(disk, layout, table_used)
-  heads = slots.map(slot => head_of(disk, layout, slot))
+  heads = heads_of(disk, layout, slots)
   is_crossed = find_cross_links(found, heads)
   Swept { links, kept } = sweep(found, heads)
+  spec earlier = State { ..state_on(disk, layout), links: found }
+  proof sweep_makes_plan(earlier, slots, lost_slots, heads)
+  proof amendments_spare_letters(earlier, slots, lost_slots, kept, links)
 
   // Each repair wipes out the signs of some damage, so all of it is noted in the directory first.
   // If the disk is ejected, the next mount then comes to the same conclusions.
-  for at, slot in slots {
-    noted = directory.load(disk, layout, slot).damage
-    damage = diagnose(is_crossed[at], kept[at].is_whole, noted)
-    if damage != noted {
-      directory.amend(edit disk, layout, slot, heads[at].first, damage)
-    }
-  }
-
-  // An entry that keeps no cluster mustn't go on pointing at one.
-  for at, slot in slots {
-    if heads[at].first != kept[at].chain.first() {
-      noted = directory.load(disk, layout, slot).damage
-      directory.amend(edit disk, layout, slot, none, noted)
-    }
-  }
-
-  for slot in lost_slots { directory.store(edit disk, layout, slot, none) }
+  amend_directory(edit disk, layout, slots, lost_slots, is_crossed, kept)
   fat.repair(edit disk, layout, table_used, links)
+  proof plan_is_tidy(earlier, state_on(disk, layout), slots, lost_slots, kept)
 
   reclaimed_clusters = used_count(found) - used_count(links)
   damaged = list_damaged(disk, layout, slots)
@@ -114,15 +167,116 @@ fn mend(
   )
 }
 
+fn amend_directory(
+  edit disk: Disk,
+  layout: Layout,
+  slots: [Slot],
+  lost_slots: [Slot],
+  is_crossed: [Bool],
+  kept: [Kept],
+) fails Problem {
+  spec was = contents_on(old disk, layout)
+
+  proved require layout.fits(disk), are_sorted_out(was, slots, lost_slots), kept.size == slots.size
+  claim layout.changes_only(old disk, disk, :directory)
+    and is_amended(was, contents_on(disk, layout), slots, lost_slots, kept)
+  claim if succeeds {
+    are_cut_off(contents_on(disk, layout), slots, kept, slots.size)
+      and every slot in lost_slots { contents_on(disk, layout)[slot] is :vacant }
+  } else {
+    fails :ejected and disk.is_ejected()
+  }
+
+  note_damage(edit disk, layout, slots, is_crossed, kept)
+  cut_off(edit disk, layout, slots, kept)
+  clear_slots(edit disk, layout, lost_slots)
+}
+
+fn note_damage(edit disk: Disk, layout: Layout, slots: [Slot], is_crossed: [Bool], kept: [Kept])
+    fails Problem {
+  spec was = contents_on(old disk, layout)
+
+  proved require layout.fits(disk), every slot in slots { has_letter(was, slot) }
+  claim layout.changes_only(old disk, disk, :directory)
+    and is_amended(was, contents_on(disk, layout), slots, [], [])
+  claim if fails { fails :ejected and disk.is_ejected() }
+
+  for at, slot in slots {
+    invariant layout.changes_only(old disk, disk, :directory)
+      and is_amended(was, contents_on(disk, layout), slots, [], [])
+
+    entry = directory.load(disk, layout, slot)
+    damage = diagnose(is_crossed[at], kept[at].is_whole, entry.damage)
+    if damage != entry.damage {
+      directory.amend(edit disk, layout, slot, entry.first, damage)
+    }
+  }
+}
+
+// An entry that keeps no cluster mustn't go on pointing at one.
+fn cut_off(edit disk: Disk, layout: Layout, slots: [Slot], kept: [Kept]) fails Problem {
+  spec was = contents_on(old disk, layout)
+
+  proved require layout.fits(disk),
+    are_distinct(slots),
+    kept.size == slots.size,
+    every slot in slots { has_letter(was, slot) }
+  claim layout.changes_only(old disk, disk, :directory)
+    and is_amended(was, contents_on(disk, layout), slots, [], kept)
+  claim if succeeds {
+    are_cut_off(contents_on(disk, layout), slots, kept, slots.size)
+  } else {
+    fails :ejected and disk.is_ejected()
+  }
+
+  for at, slot in slots {
+    invariant layout.changes_only(old disk, disk, :directory)
+      and is_amended(was, contents_on(disk, layout), slots, [], kept)
+    invariant are_cut_off(contents_on(disk, layout), slots, kept, at)
+
+    if not kept[at].chain.is_empty() { continue }
+    entry = directory.load(disk, layout, slot)
+    if entry.first is not none { directory.amend(edit disk, layout, slot, none, entry.damage) }
+  }
+}
+
+fn clear_slots(edit disk: Disk, layout: Layout, slots: [Slot]) fails Problem {
+  spec was = contents_on(old disk, layout)
+
+  proved require layout.fits(disk), every slot in slots { slot < was.size }
+  claim layout.changes_only(old disk, disk, :directory)
+    and is_amended(was, contents_on(disk, layout), [], slots, [])
+  claim if succeeds {
+    every slot in slots { contents_on(disk, layout)[slot] is :vacant }
+  } else {
+    fails :ejected and disk.is_ejected()
+  }
+
+  for at, slot in slots {
+    invariant layout.changes_only(old disk, disk, :directory)
+      and is_amended(was, contents_on(disk, layout), [], slots, [])
+    invariant every done in 0..at { contents_on(disk, layout)[slots[done]] is :vacant }
+
+    directory.store(edit disk, layout, slot, none)
+  }
+}
+
 // A note from an earlier mount stays, as the repair has since hidden what it was about.
 fn diagnose(is_crossed: Bool, is_whole: Bool, noted: Damage?) -> Damage? {
   if is_crossed { return :cross_linked }
   if noted is none and not is_whole { :broken_chain } else { noted }
 }
 
-fn head_of(disk: Disk, layout: Layout, slot: Slot) -> Head {
-  entry = directory.load(disk, layout, slot)
-  Head { owner: slot, first: entry.first, length: clusters_for(entry.size) }
+fn heads_of(disk: Disk, layout: Layout, slots: [Slot]) -> List<Head> {
+  spec contents = contents_on(disk, layout)
+
+  proved require layout.fits(disk), every slot in slots { has_letter(contents, slot) }
+  claim are_heads_of(contents, slots, result)
+
+  slots.map(slot => {
+    entry = directory.load(disk, layout, slot)
+    Head { owner: slot, first: entry.first, length: clusters_for(entry.size) }
+  })
 }
 
 fn used_count(links: [Link?]) -> Size { links.count(link => link is not none) }

@@ -44,22 +44,7 @@ pub fn sweep(disk: Disk, layout: Layout, slots: [Slot]) -> Found? {
   claim never panics
   claim terminates
 
-  // It only accepts a sound table in which each letter has a chain of its own.
-  claim if result is not none {
-    is_sound_table(table_on(disk, layout, :first)) and state.have_own_chains()
-  }
-
-  // Just the clusters on those chains are kept, both in the free list and in the repaired tables.
-  claim if result is some(swept) {
-    is_free_list(swept.free, state.held_links())
-      and are_repairs(
-        swept.stale,
-        table_on(disk, layout, :first),
-        table_on(disk, layout, :second),
-        state.held_links(),
-      )
-      and every slot in swept.damaged { has_letter(state.contents, slot) }
-  }
+  claim if result is some(swept) { swept.is_right_for(disk, layout) }
 
   table = disk.sectors[layout.table_sector(:first, 0)..][..layout.table_size()]
   twin = disk.sectors[layout.table_sector(:second, 0)..][..layout.table_size()]
@@ -397,6 +382,22 @@ fn Found.note_stale(edit self, index: Size, sector: Sector, link_count: Size, un
 }
 
 // The sweep's own claims are written in these terms.
+
+// Whether the first table is sound, each letter has a chain of its own, and just the clusters on
+// those chains are kept, both by the free list and by the repairs.
+pub spec fn Found.is_right_for(self, disk: Disk, layout: Layout) -> Bool {
+  state = state_on(disk, layout)
+  is_sound_table(table_on(disk, layout, :first))
+    and state.have_own_chains()
+    and is_free_list(@free, state.held_links())
+    and are_repairs(
+      @stale,
+      table_on(disk, layout, :first),
+      table_on(disk, layout, :second),
+      state.held_links(),
+    )
+    and every slot in @damaged { has_letter(state.contents, slot) }
+}
 
 // Whether these are the slots that hold letters.
 pub spec fn are_letters(slots: [Slot], state: State) -> Bool {

@@ -3,11 +3,11 @@
 part proofs/rules
 
 import crc { crc32_of }
-import ./chains { chain_from, is_chain, is_on }
+import ./chains { chain_from, is_chain, is_free_list, is_on }
 import ./directory { Contents, Entry, contents_on, entry_at }
 import ./disk { Disk, Sector }
-import ./fat { Link, links_on }
-import ./layout { Cluster, Layout, Slot }
+import ./fat { Link, is_sound_table, links_of, links_on, table_on, tables_agree }
+import ./layout { Cluster, Layout, Slot, Twin }
 import ./texts { data_on, is_cluster_unchanged, text_in }
 
 // What a disk says: each cluster's link, each slot's contents, and the clusters' sectors.
@@ -19,6 +19,26 @@ pub spec fn state_on(disk: Disk, layout: Layout) -> State {
     contents: contents_on(disk, layout),
     sectors: data_on(disk, layout),
   }
+}
+
+pub spec fn has_sound_table(disk: Disk, layout: Layout, twin: Twin) -> Bool {
+  is_sound_table(table_on(disk, layout, twin))
+}
+
+// What the disk says by its first table, or by its second if the first isn't sound.
+pub spec fn trusted_state(disk: Disk, layout: Layout) -> State {
+  state = state_on(disk, layout)
+  if has_sound_table(disk, layout, :first) { return state }
+  State { ..state, links: links_of(table_on(disk, layout, :second), layout.cluster_count) }
+}
+
+// How a mount leaves a disk. The tables are sound and agree, each cluster is free or belongs to one
+// letter, and the list has each free one once.
+pub spec fn is_in_order(disk: Disk, layout: Layout, free: [Cluster]) -> Bool {
+  has_sound_table(disk, layout, :first)
+    and tables_agree(disk, layout)
+    and state_on(disk, layout).is_tidy()
+    and is_free_list(free, links_on(disk, layout))
 }
 
 // The clusters that the letter in this slot leads to.

@@ -8,12 +8,13 @@
 import crc
 import ./catalog { Catalog }
 import ./chains { Chains }
-import ./directory { Damage, Entry, max_name_size }
+import ./directory { Damage, Entry, contents_on, has_letter, max_name_size }
 import ./disk { Disk }
 import ./links
 import ./layout { Cluster, Layout, Slot, cluster_size, clusters_for }
 import ./names { Key }
 import ./problem { Problem }
+import ./rules { is_in_order }
 import ./texts { data_on, is_cluster_unchanged }
 
 pub data Volume { layout: Layout, chains: Chains, catalog: Catalog }
@@ -120,6 +121,9 @@ pub fn Volume.list(self, disk: Disk) -> List<Listing> {
 }
 
 pub fn list_damaged(disk: Disk, layout: Layout, slots: [Slot]) -> List<Listing> {
+  proved require layout.fits(disk),
+    every slot in slots { has_letter(contents_on(disk, layout), slot) }
+
   var listings = List<Listing>()
   for slot in slots {
     entry = directory.load(disk, layout, slot)
@@ -145,4 +149,13 @@ fn Volume.release(edit self, edit disk: Disk, first: Cluster?) {
 // different place each time, wherever memory would otherwise be idle or fetching a single line.
 inline fn Volume.prefetch_free(self, disk: Disk, place: Size) {
   texts.prefetch(disk, @layout, @chains.free.get(@chains.free.size - 1 - place), cluster_size)
+}
+
+// Whether its catalog agrees with the disk's directory. That holds even after an ejection.
+pub spec fn Volume.knows(self, disk: Disk) -> Bool {
+  @layout.fits(disk) and @catalog.agrees_with(contents_on(disk, @layout))
+}
+
+pub spec fn Volume.is_mounted_on(self, disk: Disk) -> Bool {
+  @knows(disk) and is_in_order(disk, @layout, @chains.free)
 }

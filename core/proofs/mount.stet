@@ -1,0 +1,206 @@
+// How the scan, the sweeps and the repairs add up to a mount.
+part of mount
+
+// Whether the first table is sound, and the whole letters of that earlier state are untouched.
+spec fn spares(earlier: State, disk: Disk, layout: Layout) -> Bool {
+  now = state_on(disk, layout)
+  has_sound_table(disk, layout, :first)
+    and now.sectors == earlier.sectors
+    and spares_entries(earlier, now.contents)
+    and spares_links(earlier, now.links)
+}
+
+// Whether `slots` has the first letter of each name, once, and `lost` has all else that isn't
+// vacant.
+spec fn are_sorted_out(contents: [Contents], slots: [Slot], lost: [Slot]) -> Bool {
+  are_distinct(slots)
+    and (every slot in slots { is_foremost(contents, slot) })
+    and (every slot in lost { slot < contents.size and not is_foremost(contents, slot) })
+    and every slot in 0..contents.size {
+      is_on(slots, slot) or is_on(lost, slot) or contents[slot] is :vacant
+    }
+}
+
+proof fn scan_sorts_out_slots(contents: [Contents], filed: Filed, slots: [Slot], lost: [Slot]) {
+  require contents.size <= 1 << 32, have_one_slot_each(filed), are_in(filed, contents)
+  require are_slots_of(slots, filed), are_lost(lost, filed, contents, contents.size)
+  claim are_sorted_out(contents, slots, lost)
+
+  prove every slot in lost { not is_foremost(contents, slot) } by {
+    prove every lower: Slot {
+      if filed.get(lower) is some(name) { rules.is_named(contents, lower, name) }
+    }
+  }
+
+  prove every slot in slots { is_foremost(contents, slot) } by {
+    prove filed.has(slot)
+    if filed.get(slot) is some(name) {
+      prove rules.is_named(contents, slot, name)
+      if rules.slot_named(contents, name) is some(lowest) {
+        prove is_foremost(contents, lowest)
+        prove filed.has(u32.wrap(lowest))
+      }
+    }
+  }
+}
+
+// Whether these slots have kept their names, and every other is vacant.
+spec fn keeps_only(slots: [Slot], was: [Contents], now: [Contents]) -> Bool {
+  now.size == was.size and every slot in 0..was.size {
+    if is_on(slots, slot) {
+      entry_at(now, slot)?.name == entry_at(was, slot)?.name
+    } else {
+      now[slot] is :vacant
+    }
+  }
+}
+
+proof fn catalog_still_agrees(was: [Contents], now: [Contents], filed: Filed, slots: [Slot]) {
+  require was.size <= 1 << 32,
+    are_in(filed, was),
+    are_slots_of(slots, filed),
+    keeps_only(slots, was, now)
+  claim are_in(filed, now)
+    and every slot in 0..now.size { filed.has(u32.wrap(slot)) or now[slot] is :vacant }
+}
+
+// After the quick sweep.
+
+proof fn held_links_spare_letters(state: State) {
+  require state.have_own_chains()
+  claim spares_links(state, state.held_links())
+
+  prove every slot in 0..state.contents.size {
+    every cluster in state.chain_of(slot) { state.is_held(cluster) }
+  } by {
+    prove state.has_own_chain(slot)
+  }
+}
+
+proof fn held_links_are_tidy(earlier: State, later: State) {
+  require earlier.have_own_chains(),
+    earlier.contents.size <= 1 << 32,
+    later == State { ..earlier, links: earlier.held_links() }
+  claim later.is_tidy()
+
+  rules.unheld_clusters_are_unseen(earlier, later)
+}
+
+// After the general sweep.
+
+spec fn are_heads_of(contents: [Contents], slots: [Slot], heads: [Head]) -> Bool {
+  heads.size == slots.size and every at, head in heads {
+    head.owner == slots[at]
+      and entry_at(contents, head.owner) is some(entry)
+      and head.first == entry.first
+      and head.length == length_of(entry)
+  }
+}
+
+// Whether the new links have a chain for each letter and nothing else. It's the start of the one
+// that the letter had, and all of it if the letter was whole.
+spec fn is_plan(earlier: State, slots: [Slot], kept: [Kept], links: [Link?]) -> Bool {
+  opaque
+  kept.size == slots.size
+    and (every at, slot in slots {
+      chain = kept[at].chain
+      entry_at(earlier.contents, slot) is some(entry)
+        and is_chain(links, slot, chain.first(), chain)
+        and chain.size <= length_of(entry)
+        and (chain.first() == entry.first or (chain.is_empty() and earlier.text_of(slot) is none))
+    })
+    and every cluster, link in links {
+      link is none or any each in kept { is_on(each.chain, cluster) }
+    }
+}
+
+proof fn sweep_makes_plan(earlier: State, slots: [Slot], lost: [Slot], heads: [Head]) {
+  spec swept = sweep(earlier.links, heads)
+
+  require earlier.links.size < 1 << 32, earlier.contents.size < 1 << 32
+  require are_sorted_out(earlier.contents, slots, lost),
+    are_heads_of(earlier.contents, slots, heads)
+
+  claim is_plan(earlier, slots, swept.kept, swept.links)
+  claim are_storable(swept.links) and spares_links(earlier, swept.links)
+
+  prove every at, slot in slots {
+    if earlier.text_of(slot) is not none {
+      swept.kept[at].chain == earlier.chain_of(slot)
+        and is_chain(earlier.links, slot, heads[at].first, earlier.chain_of(slot))
+    }
+  } by {
+    prove earlier.has_own_chain(slot) and earlier.chain_of(slot).size == heads[at].length
+    prove is_chain(earlier.links, slot, heads[at].first, earlier.chain_of(slot))
+    chains.path_never_repeats(earlier.links, heads[at].first, earlier.chain_of(slot))
+    sound_chain_is_kept(earlier.links, heads, at, earlier.chain_of(slot))
+  }
+
+  prove every at, slot in slots {
+    is_chain(swept.links, slot, swept.kept[at].chain.first(), swept.kept[at].chain)
+  }
+}
+
+// Whether only these letters' notes have changed, and their first clusters if they keep none, and
+// only the lost slots have been cleared.
+spec fn is_amended(
+  was: [Contents],
+  now: [Contents],
+  slots: [Slot],
+  lost: [Slot],
+  kept: [Kept],
+) -> Bool {
+  now.size == was.size
+    and (every slot in 0..was.size {
+      now[slot] == was[slot] or is_on(slots, slot) or (is_on(lost, slot) and now[slot] is :vacant)
+    })
+    and every at, slot in slots {
+      entry_at(was, slot) is some(a)
+        and entry_at(now, slot) is some(b)
+        and b.name == a.name
+        and b.size == a.size
+        and b.checksum == a.checksum
+        and (b.first == a.first
+          or (b.first is none and at < kept.size and kept[at].chain.is_empty()))
+    }
+}
+
+spec fn are_cut_off(contents: [Contents], slots: [Slot], kept: [Kept], count: Int) -> Bool {
+  count <= min(slots.size, kept.size) and every at in 0..count {
+    not kept[at].chain.is_empty() or entry_at(contents, slots[at])?.first is none
+  }
+}
+
+proof fn amendments_spare_letters(
+  earlier: State,
+  slots: [Slot],
+  lost: [Slot],
+  kept: [Kept],
+  links: [Link?],
+) {
+  require are_sorted_out(earlier.contents, slots, lost), is_plan(earlier, slots, kept, links)
+  claim every now: List<Contents> {
+    if is_amended(earlier.contents, now, slots, lost, kept) { spares_entries(earlier, now) }
+  }
+
+  unfold is_plan(earlier, slots, kept, links)
+}
+
+proof fn plan_is_tidy(earlier: State, later: State, slots: [Slot], lost: [Slot], kept: [Kept]) {
+  require are_sorted_out(earlier.contents, slots, lost), is_plan(earlier, slots, kept, later.links)
+  require is_amended(earlier.contents, later.contents, slots, lost, kept),
+    are_cut_off(later.contents, slots, kept, slots.size)
+  require every slot in lost { later.contents[slot] is :vacant }
+  claim later.is_tidy() and keeps_only(slots, earlier.contents, later.contents)
+
+  unfold is_plan(earlier, slots, kept, later.links)
+  prove every at, slot in slots {
+    later.chain_of(slot) == kept[at].chain and later.has_own_chain(slot)
+  } by {
+    prove entry_at(later.contents, slot)?.first == kept[at].chain.first()
+    chains.path_is_followed(later.links, kept[at].chain.first(), kept[at].chain)
+  }
+
+  prove keeps_only(slots, earlier.contents, later.contents)
+  prove later.have_own_chains()
+}
