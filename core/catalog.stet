@@ -129,14 +129,20 @@ pub fn Catalog.slots(self) -> List<Slot> {
 
 // Calls `use` with the slots that hold letters, in the order of their names' bytes.
 pub fn Catalog.with_sorted<T: Owned>(self, disk: Disk, layout: Layout, use: fn([Slot]) -> T) -> T {
-  proof lists_have_letters(self)
-  if @stale_count() == 0 {
-    if @newcomers.is_empty() { return use(@order) }
-    return use(merge(disk, layout, @order, @newcomers))
+  if @stale_count() == 0 and @newcomers.is_empty() {
+    use(@order)
+  } else {
+    use(@sorted(disk, layout))
   }
+}
 
+fn Catalog.sorted(self, disk: Disk, layout: Layout) -> List<Slot> {
+  claim if @is_valid() { has_slots_of(result, @names.filed) }
+
+  proof lists_have_letters(self)
+  if @stale_count() == 0 { return merge(disk, layout, @order, @newcomers) }
   placed = @order.filter(slot => @states[slot] == :placed)
-  use(merge(disk, layout, placed, @newcomers.filter(slot => @states[slot] == :new)))
+  merge(disk, layout, placed, @newcomers.filter(slot => @states[slot] == :new))
 }
 
 fn Catalog.stale_count(self) -> Size { @order.size + @newcomers.size - @letter_count }
@@ -334,7 +340,11 @@ spec fn Catalog.has_only_letters_listed(self) -> Bool {
 }
 
 pub spec fn are_slots_of(slots: [Slot], filed: Filed) -> Bool {
-  are_distinct(slots) and every slot: Slot { is_on(slots, slot) == filed.has(slot) }
+  are_distinct(slots) and has_slots_of(slots, filed)
+}
+
+pub spec fn has_slots_of(slots: [Slot], filed: Filed) -> Bool {
+  every slot: Slot { is_on(slots, slot) == filed.has(slot) }
 }
 
 // Whether, of the first `count` slots, these are the ones that are neither filed nor vacant. Each

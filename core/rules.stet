@@ -8,6 +8,7 @@ import ./directory { Contents, Entry, contents_on, entry_at }
 import ./disk { Disk, Sector }
 import ./fat { Link, is_sound_table, links_of, links_on, table_on, tables_agree }
 import ./layout { Cluster, Layout, Slot, Twin }
+import ./problem { Problem }
 import ./texts { data_on, is_cluster_unchanged, text_in }
 
 // What a disk says: each cluster's link, each slot's contents, and the clusters' sectors.
@@ -89,6 +90,9 @@ pub spec type Lookup = missing | whole([u8]) | damaged
 
 pub spec fn State.look_up(self, name: [u8]) -> Lookup {
   opaque
+
+  claim (result is :missing) == (slot_named(@contents, name) is none)
+
   slot = slot_named(@contents, name) else return :missing
   if @text_of(slot) is some(text) { :whole(text) } else { :damaged }
 }
@@ -127,9 +131,25 @@ pub spec fn State.keeps_letters_of(self, earlier: State) -> Bool {
   }
 }
 
-// Whether every other name has just what it had, even if that's a damaged letter.
-pub spec fn State.differs_only_under(self, earlier: State, name: [u8]) -> Bool {
-  every other: List<u8> { other == name or @look_up(other) == earlier.look_up(other) }
+// Whether every other name has just what it had, even if that's a damaged letter, and each of those
+// letters has the same entry, links and clusters.
+pub spec fn State.leaves_others_in(self, earlier: State, name: [u8]) -> Bool {
+  opaque
+  (every other: List<u8> { other == name or @look_up(other) == earlier.look_up(other) })
+    and every slot in 0..earlier.contents.size {
+      if entry_at(earlier.contents, slot) is some(entry) and entry.name != name {
+        entry_at(@contents, slot) == entry
+          and every cluster in earlier.chain_of(slot) { is_cluster_kept(earlier, self, cluster) }
+      }
+    }
+}
+
+// Why a save can't be made, if it can't.
+pub spec fn State.refusal_to_save(self, name: [u8], text: [u8]) -> Problem? {
+  if not (1 <= name.size <= 46) { return :bad_name }
+  if text.size > 1024 * @links.count(link => link is none) { return :disk_full }
+  if @look_up(name) is :missing and not @contents.has(:vacant) { return :directory_full }
+  none
 }
 
 pub spec fn State.has_same_letters_as(self, earlier: State) -> Bool {

@@ -5,17 +5,27 @@
 // written, and is freed only once its entry is gone. The worst that an ejection can leave is a
 // chain with no entry, which the next mount reclaims.
 
-import crc
+part proofs/volume
+
+import crc { crc32_of }
 import ./catalog { Catalog }
-import ./chains { Chains }
-import ./directory { Damage, Entry, contents_on, has_letter, max_name_size }
+import ./chains {
+  Chains, are_distinct, chain_from, is_chain, is_free_list, is_on, is_path, is_split,
+}
+import ./directory {
+  Contents, Damage, Entry, contents_for, contents_on, entry_at, has_letter, max_name_size,
+}
 import ./disk { Disk }
+import ./fat { Link, links_on, tables_agree }
 import ./links
 import ./layout { Cluster, Layout, Slot, cluster_size, clusters_for }
-import ./names { Key }
+import ./names { Filed, Key, are_in, has_name, have_one_slot_each }
 import ./problem { Problem }
-import ./rules { is_in_order }
-import ./texts { data_on, is_cluster_unchanged }
+import ./rules {
+  Lookup, State, has_sound_table, is_in_order, is_named, length_of, slot_named, spares_others,
+  state_on,
+}
+import ./texts { data_on, differ_only_on, is_cluster_unchanged, text_in }
 
 pub data Volume { layout: Layout, chains: Chains, catalog: Catalog }
 
@@ -23,6 +33,24 @@ pub data Volume { layout: Layout, chains: Chains, catalog: Catalog }
 pub data Listing { name: Text, size: Size, damage: Damage? = none }
 
 pub fn Volume.save(edit self, edit disk: Disk, name: Str, text: [u8]) fails Problem {
+  spec earlier = state_on(old disk, old @layout)
+
+  proved require @is_mounted_on(disk)
+  claim @survives(old self, old disk, disk)
+    and state_on(disk, @layout).leaves_others_in(earlier, name)
+
+  // Wherever it's ejected, the letter is entirely old or entirely new.
+  claim state_on(disk, @layout).look_up(name) == :whole(text)
+    or (fails and state_on(disk, @layout).look_up(name) == earlier.look_up(name))
+  claim if succeeds { @is_mounted_on(disk) }
+
+  // It's refused just when it has to be, and then it changes nothing.
+  claim if earlier.refusal_to_save(name, text) is some(refusal) {
+    fails problem and problem == refusal and disk == old disk and identical(self, old self)
+  } else {
+    succeeds or (fails :ejected and disk.is_ejected())
+  }
+
   // The text goes first, then one table, then the other, and then the entry.
   claim before links.store(_, _, twin, _, _) {
     texts.store returned _ and (twin == :first or links.store(twin: :first) returned _)
@@ -40,6 +68,8 @@ pub fn Volume.save(edit self, edit disk: Disk, name: Str, text: [u8]) fails Prob
       or is_cluster_unchanged(data_on(old disk, old @layout), data_on(disk, old @layout), cluster)
   }
 
+  proof nothing_shows_yet(earlier, earlier, name)
+  proof free_list_counts_free_links(@chains.free, earlier.links)
   if not (1 <= name.size <= max_name_size) { fail :bad_name }
   if clusters_for(text.size) > @chains.free.size { fail :disk_full }
   key = Key.of(name)
@@ -50,36 +80,69 @@ pub fn Volume.save(edit self, edit disk: Disk, name: Str, text: [u8]) fails Prob
   slot = found else @catalog.next_vacant(@layout) else fail :directory_full
   replaced = if found is none { none } else { directory.load(disk, @layout, slot).first }
 
-  @chains.allocate(clusters_for(text.size))
-  texts.store(edit disk, @layout, @chains.chain, text)
-  links.record(edit disk, @layout, slot, @chains)
+  prove is_home_of(earlier.contents, slot, name)
+    and replaced == entry_at(earlier.contents, slot)?.first
+  @write_chain(edit disk, slot, text)
+  spec written = state_on(disk, @layout)
+  proof nothing_shows_yet(earlier, written, name)
 
   // This one write turns the old letter into the new one.
   first = @chains.chain.first()
   directory.store(edit disk, @layout, slot, Entry { name, first, size: u32(text.size), checksum })
+  proof switch_is_whole(written, state_on(disk, @layout), slot, name, @chains.chain)
+  proof others_stay_untouched(earlier, written, state_on(disk, @layout), slot, name)
+  prove state_on(disk, @layout).look_up(name) == :whole(text)
   if found is none {
     @catalog.add(disk, @layout, key, first)
   } else {
     @catalog.update(key, slot, first)
   }
 
+  prove @knows(disk)
   @release(edit disk, replaced)
   @prefetch_free(disk, 0)
 }
 
 pub fn Volume.delete(edit self, edit disk: Disk, name: Str) fails Problem {
-  claim before Chains.release(_, _, _, _) { directory.store returned _ }
-  claim disk.matches(old disk, old @layout.data_start(), old @layout.sector_count)
+  spec earlier = state_on(old disk, old @layout)
 
+  proved require @is_mounted_on(disk)
+  claim @survives(old self, old disk, disk)
+    and state_on(disk, @layout).leaves_others_in(earlier, name)
+
+  // Wherever it's ejected, the letter is as it was or is gone.
+  claim state_on(disk, @layout).look_up(name) is :missing
+    or (fails and state_on(disk, @layout).look_up(name) == earlier.look_up(name))
+  claim if succeeds { @is_mounted_on(disk) }
+  claim if earlier.look_up(name) is :missing {
+    fails :not_found and disk == old disk and identical(self, old self)
+  } else {
+    succeeds or (fails :ejected and disk.is_ejected())
+  }
+
+  claim before Chains.release(_, _, _, _) { directory.store returned _ }
+  claim data_on(disk, @layout) == data_on(old disk, @layout)
+
+  proof nothing_shows_yet(earlier, earlier, name)
   key = Key.of(name)
   slot = @find(disk, key) else fail :not_found
   first = directory.load(disk, @layout, slot).first
   directory.store(edit disk, @layout, slot, none)
+  proof switch_is_whole(earlier, state_on(disk, @layout), slot, name, [])
+  proof others_stay_untouched(earlier, earlier, state_on(disk, @layout), slot, name)
   @catalog.remove(key, slot)
+  prove @knows(disk)
   @release(edit disk, first)
 }
 
 pub fn Volume.read(self, disk: Disk, name: Str) -> List<u8> fails Problem {
+  proved require @is_mounted_on(disk)
+  claim match state_on(disk, @layout).look_up(name) {
+    :whole(whole) => succeeds and result == whole
+    :damaged => fails :damaged
+    :missing => fails :not_found
+  }
+
   entry = @entry_of(disk, name)
   text = texts.load(disk, @layout, entry)
   @prefetch_free(disk, 2)
@@ -88,10 +151,24 @@ pub fn Volume.read(self, disk: Disk, name: Str) -> List<u8> fails Problem {
 }
 
 pub fn Volume.salvage(self, disk: Disk, name: Str) -> List<u8> fails Problem {
+  proved require @is_mounted_on(disk)
+
   texts.load(disk, @layout, @entry_of(disk, name))
 }
 
 fn Volume.find(self, disk: Disk, key: Key) -> Slot? {
+  spec contents = contents_on(disk, @layout)
+
+  proved require @knows(disk), key.is_right()
+  claim if result is some(slot) {
+    slot_named(contents, key.name) == Int(slot)
+      and is_home_of(contents, slot, key.name)
+      and @catalog.names.filed.get(slot) == key.name
+  } else {
+    slot_named(contents, key.name) is none and not has_name(@catalog.names.filed, key.name)
+  }
+
+  proof index_has_every_name(@catalog.names.filed, contents)
   if @catalog.names.guess(@layout, key) is some((slot, first)) {
     directory.prefetch(disk, @layout, slot)
     links.prefetch_next(disk, @layout, first)
@@ -103,6 +180,19 @@ fn Volume.find(self, disk: Disk, key: Key) -> Slot? {
 
 // The text's start is fetched at the same time as the entry.
 fn Volume.entry_of(self, disk: Disk, name: Str) -> Entry fails Problem {
+  spec state = state_on(disk, @layout)
+
+  proved require @is_mounted_on(disk)
+  claim if slot_named(state.contents, name) is some(slot) {
+    succeeds
+      and entry_at(state.contents, slot) == result
+      and state.has_own_chain(slot)
+      and is_path(state.links, result.first, chain_from(state.links, result.first))
+  } else {
+    fails :not_found
+  }
+
+  proof index_has_every_name(@catalog.names.filed, state.contents)
   key = Key.of(name)
   @catalog.names.prefetch(key)
   @prefetch_free(disk, 1)
@@ -115,9 +205,22 @@ fn Volume.entry_of(self, disk: Disk, name: Str) -> Entry fails Problem {
 }
 
 pub fn Volume.list(self, disk: Disk) -> List<Listing> {
-  @catalog.with_sorted(disk, @layout, slots => {
-    slots.map(slot => listing_of(directory.load(disk, @layout, slot)))
-  })
+  proved require @knows(disk)
+  claim lists_letters(result, contents_on(disk, @layout))
+
+  proof index_has_every_name(@catalog.names.filed, contents_on(disk, @layout))
+  proof catalog.order_has_every_letter(@catalog)
+  @catalog.with_sorted(disk, @layout, slots => listings_of(disk, @layout, slots))
+}
+
+inline fn listings_of(disk: Disk, layout: Layout, slots: [Slot]) -> List<Listing> {
+  spec contents = contents_on(disk, layout)
+
+  proved require layout.fits(disk), every slot in slots { has_letter(contents, slot) }
+  claim result.size == slots.size
+    and every at, slot in slots { describes(result[at], contents[slot]) }
+
+  slots.map(slot => listing_of(directory.load(disk, layout, slot)))
 }
 
 pub fn list_damaged(disk: Disk, layout: Layout, slots: [Slot]) -> List<Listing> {
@@ -135,14 +238,73 @@ pub fn list_damaged(disk: Disk, layout: Layout, slots: [Slot]) -> List<Listing> 
 }
 
 fn listing_of(entry: Entry) -> Listing {
+  claim describes(result, :letter(entry))
+
   name = entry.name.utf8() else panic("a name is checked before it's filed")
   Listing { name, size: entry.size, damage: entry.damage }
 }
 
+// Puts a text in a new chain for this slot. No entry leads to it yet.
+fn Volume.write_chain(edit self, edit disk: Disk, slot: Slot, text: [u8]) fails Problem {
+  spec earlier = state_on(old disk, old @layout)
+
+  proved require @is_mounted_on(disk),
+    slot < @layout.slot_count(),
+    clusters_for(text.size) <= @chains.free.size
+  claim @is_unseen(old self, old disk, disk) by {
+    unheld_writes_are_unseen(earlier, state_on(disk, @layout), old @chains.free)
+  }
+
+  claim every cluster in 0..@layout.cluster_count {
+    (old @chains).free.has(u32(cluster))
+      or is_cluster_unchanged(earlier.sectors, data_on(disk, @layout), cluster)
+  }
+
+  claim if succeeds {
+    @is_in_order_but_for(disk, @chains.chain)
+      and is_chain(links_on(disk, @layout), slot, @chains.chain.first(), @chains.chain)
+      and @chains.chain.size == clusters_for(text.size)
+      and text_in(data_on(disk, @layout), @chains.chain, text.size) == text
+  } else {
+    fails :ejected and disk.is_ejected()
+  }
+
+  @chains.allocate(clusters_for(text.size))
+  texts.store(edit disk, @layout, @chains.chain, text)
+  links.record(edit disk, @layout, slot, @chains)
+  proof unheld_writes_are_unseen(earlier, state_on(disk, @layout), old @chains.free)
+  proof new_chain_is_loose(
+    earlier,
+    state_on(disk, @layout),
+    old @chains.free,
+    @chains.free,
+    @chains.chain,
+  )
+}
+
 // Frees the chain of an entry that's no longer in the directory.
-fn Volume.release(edit self, edit disk: Disk, first: Cluster?) {
+fn Volume.release(edit self, edit disk: Disk, first: Cluster?) fails Problem {
+  spec earlier = state_on(old disk, old @layout)
+  spec loose = chain_from(earlier.links, first)
+
+  proved require @layout.fits(disk),
+    is_path(earlier.links, first, loose),
+    @is_in_order_but_for(disk, loose)
+  claim @is_unseen(old self, old disk, disk) by {
+    unheld_writes_are_unseen(earlier, state_on(disk, @layout), loose)
+  }
+
+  claim data_on(disk, @layout) == earlier.sectors
+  claim if succeeds {
+    is_in_order(disk, @layout, @chains.free)
+  } else {
+    fails :ejected and disk.is_ejected()
+  }
+
   @chains.release(disk, @layout, first)
   links.record(edit disk, @layout, none, @chains)
+  proof unheld_writes_are_unseen(earlier, state_on(disk, @layout), loose)
+  proof freed_chain_is_gone(earlier, state_on(disk, @layout), old @chains.free, @chains.free, loose)
 }
 
 // Starts to fetch the cluster at this place in the next chain to be allocated. It's called, with a
@@ -158,4 +320,29 @@ pub spec fn Volume.knows(self, disk: Disk) -> Bool {
 
 pub spec fn Volume.is_mounted_on(self, disk: Disk) -> Bool {
   @knows(disk) and is_in_order(disk, @layout, @chains.free)
+}
+
+// What a save or a delete leaves for the next mount, wherever it's ejected.
+pub spec fn Volume.survives(self, earlier: Volume, was: Disk, disk: Disk) -> Bool {
+  @layout == earlier.layout
+    and @layout.keeps_labels(was, disk)
+    and @knows(disk)
+    and has_sound_table(disk, @layout, :first)
+}
+
+pub spec fn describes(listing: Listing, contents: Contents) -> Bool {
+  contents is :letter(entry)
+    and listing.name == entry.name
+    and listing.size == entry.size
+    and listing.damage == entry.damage
+}
+
+// Whether each letter is listed, and nothing else is.
+pub spec fn lists_letters(listings: [Listing], contents: [Contents]) -> Bool {
+  (every listing in listings {
+    any each in contents { describes(listing, each) }
+  })
+    and every each in contents {
+      each is not :letter(_) or any listing in listings { describes(listing, each) }
+    }
 }

@@ -28,6 +28,16 @@ proof fn lists_have_letters(catalog: Catalog) {
   }
 }
 
+pub proof fn order_has_every_letter(catalog: Catalog) {
+  claim if catalog.is_valid()
+      and catalog.order.size == catalog.letter_count
+      and catalog.newcomers.is_empty() {
+    has_slots_of(catalog.order, catalog.names.filed)
+  }
+
+  lists_have_letters(catalog)
+}
+
 spec fn filed_below(states: [State], count: Int) -> [Slot] {
   require 0 <= count <= states.size <= 1 << max_log
   claim result.size == states[..count].count(state => state.is_filed()) and are_distinct(result)

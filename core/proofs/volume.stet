@@ -1,0 +1,248 @@
+// Why a save or a delete is safe between any two writes. There's at most one loose chain, which
+// has links but no entry: first the new one, and after the entry is switched, the old one.
+part of volume
+
+spec fn is_tidy_but_for(state: State, loose: [Cluster]) -> Bool {
+  state.have_own_chains() and every cluster, link in state.links {
+    is_on(loose, cluster) == (link is not none and not state.is_held(cluster))
+  }
+}
+
+spec fn Volume.is_in_order_but_for(self, disk: Disk, loose: [Cluster]) -> Bool {
+  has_sound_table(disk, @layout, :first)
+    and tables_agree(disk, @layout)
+    and is_tidy_but_for(state_on(disk, @layout), loose)
+    and is_free_list(@chains.free, links_on(disk, @layout))
+}
+
+// Whether nothing has changed that a letter or the next mount depends on.
+spec fn Volume.is_unseen(self, earlier: Volume, was: Disk, disk: Disk) -> Bool {
+  identical(self, Volume { ..earlier, chains: @chains })
+    and @layout.keeps_labels(was, disk)
+    and has_sound_table(disk, @layout, :first)
+    and contents_on(disk, @layout) == contents_on(was, @layout)
+    and spares_others(state_on(was, @layout), state_on(disk, @layout), -1)
+    and state_on(disk, @layout).has_same_letters_as(state_on(was, @layout))
+}
+
+// Whether this slot is vacant or has this name, and no other has it.
+spec fn is_home_of(contents: [Contents], slot: Int, name: [u8]) -> Bool {
+  0 <= slot < contents.size
+    and (contents[slot] is :vacant or is_named(contents, slot, name))
+    and every other in 0..contents.size { other == slot or not is_named(contents, other, name) }
+}
+
+proof fn index_has_every_name(filed: Filed, contents: [Contents]) {
+  require contents.size <= 1 << 32, are_in(filed, contents)
+  require every slot in 0..contents.size { filed.has(u32.wrap(slot)) or contents[slot] is :vacant }
+  claim every slot in 0..contents.size {
+    filed.get(u32.wrap(slot)) == entry_at(contents, slot)?.name
+  }
+}
+
+proof fn free_list_counts_free_links(free: [Cluster], table: [Link?]) {
+  require is_free_list(free, table), table.size <= 1 << 32
+  claim free.size == table.count(link => link is none)
+
+  listed = free_below(table, table.size)
+  pigeonhole(free, cluster => cluster, listed)
+  pigeonhole(listed, cluster => cluster, free)
+}
+
+spec fn free_below(table: [Link?], count: Int) -> [Cluster] {
+  require 0 <= count <= table.size <= 1 << 32
+  claim result.size == table[..count].count(link => link is none)
+    and is_free_list(result, table[..count])
+
+  if count == 0 { return [] }
+  lower = free_below(table, count - 1)
+  if table[count - 1] is none { lower + [u32(count - 1)] } else { lower }
+}
+
+proof fn unheld_writes_are_unseen(earlier: State, later: State, unheld: [Cluster]) {
+  require earlier.have_own_chains(),
+    earlier.contents.size <= 1 << 32,
+    every cluster in unheld { not earlier.is_held(cluster) }
+  require later.contents == earlier.contents,
+    later.links.size == earlier.links.size,
+    differ_only_on(unheld, earlier.sectors, later.sectors)
+  require every cluster, link in earlier.links {
+    is_on(unheld, cluster) or later.links[cluster] == link
+  }
+
+  claim spares_others(earlier, later, -1)
+    and later.has_same_letters_as(earlier)
+    and later.have_own_chains()
+  claim every cluster in 0..earlier.links.size {
+    later.is_held(cluster) == earlier.is_held(cluster)
+  }
+
+  prove every cluster in 0..earlier.links.size {
+    is_on(unheld, cluster) or is_cluster_unchanged(earlier.sectors, later.sectors, cluster)
+  }
+
+  rules.unheld_clusters_are_unseen(earlier, later)
+}
+
+proof fn new_chain_is_loose(
+  earlier: State,
+  later: State,
+  was_free: [Cluster],
+  free: [Cluster],
+  chain: [Cluster],
+) {
+  require earlier.is_tidy(),
+    is_free_list(was_free, earlier.links),
+    is_split(was_free, free, chain),
+    are_distinct(free)
+  require later.have_own_chains(),
+    later.links.size == earlier.links.size,
+    is_path(later.links, chain.first(), chain)
+  require every cluster, link in earlier.links {
+    (is_on(chain, cluster) or later.links[cluster] == link)
+      and later.is_held(cluster) == earlier.is_held(cluster)
+  }
+
+  claim is_tidy_but_for(later, chain) and is_free_list(free, later.links)
+
+  unfold is_split(was_free, free, chain)
+}
+
+proof fn freed_chain_is_gone(
+  earlier: State,
+  later: State,
+  was_free: [Cluster],
+  free: [Cluster],
+  chain: [Cluster],
+) {
+  require is_tidy_but_for(earlier, chain),
+    is_free_list(was_free, earlier.links),
+    is_split(free, was_free, chain),
+    are_distinct(free)
+  require later.have_own_chains(),
+    later.links.size == earlier.links.size,
+    links.is_recorded(later.links, none, chain)
+  require every cluster, link in earlier.links {
+    (is_on(chain, cluster) or later.links[cluster] == link)
+      and later.is_held(cluster) == earlier.is_held(cluster)
+  }
+
+  claim later.is_tidy() and is_free_list(free, later.links)
+
+  unfold is_split(free, was_free, chain)
+}
+
+// The one write to the directory gives the name its new text, or takes it away, and leaves the old
+// chain loose in place of the new one.
+proof fn switch_is_whole(earlier: State, later: State, slot: Int, name: [u8], chain: [Cluster]) {
+  spec replaced = entry_at(earlier.contents, slot)?.first
+
+  require is_tidy_but_for(earlier, chain),
+    is_home_of(earlier.contents, slot, name),
+    is_switch(earlier, later, slot, name)
+  require if entry_at(later.contents, slot) is some(entry) {
+    is_chain(later.links, slot, entry.first, chain)
+      and chain.size == length_of(entry)
+      and crc32_of(0, text_in(later.sectors, chain, entry.size)) == entry.checksum
+  } else {
+    chain.is_empty()
+  }
+
+  claim is_tidy_but_for(later, chain_from(later.links, replaced))
+    and is_path(later.links, replaced, chain_from(later.links, replaced))
+  claim if entry_at(later.contents, slot) is some(entry) {
+    later.look_up(name) == :whole(text_in(later.sectors, chain, entry.size))
+  } else {
+    later.look_up(name) is :missing
+  }
+
+  rules.other_letters_are_kept(earlier, later, slot)
+  chains.path_is_followed(later.links, none, [])
+  chains.path_is_followed(later.links, chain.first(), chain)
+  prove earlier.has_own_chain(slot)
+    and is_chain(later.links, slot, replaced, earlier.chain_of(slot))
+  prove chain_from(later.links, replaced) == earlier.chain_of(slot)
+  prove later.chain_of(slot) == chain and later.has_own_chain(slot)
+  prove every cluster in 0..later.links.size {
+    later.is_held(cluster)
+      == (is_on(chain, cluster)
+        or (earlier.is_held(cluster) and not is_on(earlier.chain_of(slot), cluster)))
+  }
+
+  prove every other in 0..later.contents.size {
+    other == slot or not is_named(later.contents, other, name)
+  }
+
+  prove slot_named(later.contents, name)
+    == if has_letter(later.contents, slot) { some(slot) } else { none }
+}
+
+// Whether just this slot has changed, and it's now vacant or has this name.
+spec fn is_switch(earlier: State, later: State, slot: Int, name: [u8]) -> Bool {
+  0 <= slot < earlier.contents.size
+    and later.contents.size == earlier.contents.size
+    and later
+      == State { ..earlier, contents: earlier.contents.with_item_at(slot, later.contents[slot]) }
+    and (later.contents[slot] is :vacant or is_named(later.contents, slot, name))
+}
+
+proof fn nothing_shows_yet(earlier: State, later: State, name: [u8]) {
+  require earlier.have_own_chains(),
+    later == earlier or (spares_others(earlier, later, -1) and later.has_same_letters_as(earlier))
+  claim later.leaves_others_in(earlier, name) and spares_others(earlier, later, -1)
+
+  others_are_untouched(earlier, later, -1, name)
+}
+
+proof fn others_are_untouched(earlier: State, later: State, slot: Int, name: [u8]) {
+  require earlier.have_own_chains(), spares_others(earlier, later, slot)
+  require not has_letter(earlier.contents, slot) or is_named(earlier.contents, slot, name)
+  require not has_letter(later.contents, slot) or is_named(later.contents, slot, name)
+  claim later.leaves_others_in(earlier, name)
+
+  rules.other_letters_are_kept(earlier, later, slot)
+  prove every other: List<u8> {
+    other == name or later.look_up(other) == earlier.look_up(other)
+  } by {
+    prove every each in 0..earlier.contents.size {
+      is_named(later.contents, each, other) == is_named(earlier.contents, each, other)
+    }
+
+    prove slot_named(later.contents, other) == slot_named(earlier.contents, other)
+  }
+
+  prove every other in 0..earlier.contents.size {
+    other == slot
+      or every cluster in earlier.chain_of(other) { rules.is_cluster_kept(earlier, later, cluster) }
+  } by {
+    prove earlier.has_own_chain(other)
+  }
+}
+
+// That holds after the switch, and however far the freeing of the old chain gets.
+proof fn others_stay_untouched(
+  earlier: State,
+  written: State,
+  switched: State,
+  slot: Int,
+  name: [u8],
+) {
+  require earlier.have_own_chains(),
+    spares_others(earlier, written, -1),
+    earlier.contents.size <= 1 << 32
+  require is_home_of(written.contents, slot, name), is_switch(written, switched, slot, name)
+  claim every later: State {
+    if spares_others(switched, later, -1) { later.leaves_others_in(earlier, name) }
+  } by {
+    prove spares_others(earlier, later, slot)
+    others_are_untouched(earlier, later, slot, name)
+  }
+
+  rules.unheld_clusters_are_unseen(earlier, written)
+  rules.other_letters_are_kept(written, switched, slot)
+  prove every cluster in 0..earlier.links.size {
+    not earlier.is_held(cluster)
+      or earlier.links[cluster]?.owner == slot
+      or switched.is_held(cluster)
+  }
+}
