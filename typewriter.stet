@@ -4,18 +4,21 @@
 pub module
 
 import ./core/catalog { Catalog }
-import ./core/directory
+import ./core/directory { contents_on }
 import ./core/disk
 import ./core/fat
-import ./core/layout
+import ./core/label
+import ./core/layout { layout_of }
 import ./core/mount
 import ./core/problem
+import ./core/rules { State, has_sound_table, state_on }
 import ./core/volume { Volume }
 
 pub type ClusterCount = layout.ClusterCount
 pub type Damage = directory.Damage
 pub type Disk = disk.Disk
 pub type Listing = volume.Listing
+pub type Lookup = rules.Lookup
 pub type MountReport = mount.MountReport
 pub type Problem = problem.Problem
 pub type SectorCount = disk.SectorCount
@@ -33,9 +36,22 @@ pub fn sectors_for(cluster_count: ClusterCount) -> SectorCount { layout.sectors_
 // For the same reason, the directory only has to be checked once. `catalog` keeps what's known of
 // it from an unmount until the next mount.
 pub type Drive { pub readonly disk: Disk, volume: Volume?, catalog: Catalog? = none }
+  // The index of names always agrees with the directory, whatever has been ejected.
+  claim if @volume is some(mounted) {
+    mounted.layout == layout_of(@disk) and mounted.knows(@disk) and is_sound(@disk)
+  }
+  claim if @catalog is some(known) {
+    @volume is none and known.agrees_with(contents_on(@disk, layout_of(@disk)))
+  }
+
+  // While it's mounted, the tables agree, each cluster is free or belongs to exactly one letter,
+  // and the drive's list has each free one once.
+  claim if @volume is some(mounted) { @disk.is_ejected() or mounted.is_mounted_on(@disk) }
 
 // Puts a disk in a new drive. It has yet to be mounted.
 pub fn Drive.new(take disk: Disk) -> Drive {
+  claim result.disk.sectors == disk.sectors and result.disk.stays_in() and not result.is_mounted()
+
   var drive = Drive { disk, volume: none }
   drive.reinsert()
   drive
@@ -51,6 +67,25 @@ pub fn Drive.format(edit self) fails Problem {
 // Picks a sound table, repairs its twin and sweeps the chains. It's safe to eject the disk
 // meanwhile.
 pub fn Drive.mount(edit self) -> MountReport fails Problem {
+  claim @disk.follows(old @disk) and succeeds == @is_mounted()
+  claim if (old @disk).is_ejected() {
+    fails :ejected
+  } else if has_label(old @disk) {
+    succeeds or (fails :ejected and @disk.is_ejected())
+  } else {
+    fails :unformatted and @disk == old @disk
+  }
+
+  // Wherever it's ejected, each whole letter keeps its text, and none appears.
+  claim if is_sound(old @disk) {
+    is_sound(@disk) and state_of(@disk).keeps_letters_of(state_of(old @disk))
+  }
+
+  // If it finishes, that also holds of the letters in a sound second table, when the first isn't.
+  claim if succeeds and has_sound_table(old @disk, layout_of(old @disk), :second) {
+    state_of(@disk).keeps_letters_of(rules.trusted_state(old @disk, layout_of(old @disk)))
+  }
+
   if @disk.is_ejected() { fail :ejected }
   @unmount()
   (mounted, report) = mount.mount(edit @disk, @catalog.take())
@@ -62,6 +97,22 @@ pub fn Drive.mount(edit self) -> MountReport fails Problem {
 // If it fails with :ejected, the letter is entirely old or entirely new. Any other failure changes
 // nothing.
 pub fn Drive.save(edit self, name: Str, text: [u8]) fails Problem {
+  spec earlier = state_of(old @disk)
+
+  claim if (old self).is_mounted() {
+    state_of(@disk).leaves_others_in(earlier, name) and is_sound(@disk) and @disk.follows(old @disk)
+  }
+
+  claim letter_on(@disk, name) == :whole(text)
+    or (fails and letter_on(@disk, name) == earlier.look_up(name))
+  claim @is_mounted() == ((old self).is_mounted() and not fails :ejected)
+
+  claim if ((old self).refusal() else earlier.refusal_to_save(name, text)) is some(refusal) {
+    fails problem and problem == refusal and @disk == old @disk
+  } else {
+    succeeds or (fails :ejected and @disk.is_ejected())
+  }
+
   if @disk.is_ejected() { fail :ejected }
   edit mounted = @volume else fail :not_mounted
   mounted.save(edit @disk, name, text)
@@ -69,20 +120,55 @@ pub fn Drive.save(edit self, name: Str, text: [u8]) fails Problem {
 
 // Deletes a letter. If it fails with :ejected, the letter is either whole or gone.
 pub fn Drive.delete(edit self, name: Str) fails Problem {
+  spec earlier = state_of(old @disk)
+
+  claim if (old self).is_mounted() {
+    state_of(@disk).leaves_others_in(earlier, name) and is_sound(@disk) and @disk.follows(old @disk)
+  }
+
+  claim letter_on(@disk, name) is :missing
+    or (fails and letter_on(@disk, name) == earlier.look_up(name))
+  claim @is_mounted() == ((old self).is_mounted() and not fails :ejected)
+
+  claim if (old self).refusal() is some(refusal) {
+    fails problem and problem == refusal and @disk == old @disk
+  } else if earlier.look_up(name) is :missing {
+    fails :not_found and @disk == old @disk
+  } else {
+    succeeds or (fails :ejected and @disk.is_ejected())
+  }
+
   if @disk.is_ejected() { fail :ejected }
   edit mounted = @volume else fail :not_mounted
   mounted.delete(edit @disk, name)
 }
 
 // Returns a letter's text, or fails with :damaged if that isn't as it was saved.
-pub fn Drive.read(self, name: Str) -> List<u8> fails Problem { @mounted().read(@disk, name) }
+pub fn Drive.read(self, name: Str) -> List<u8> fails Problem {
+  claim if @refusal() is some(refusal) {
+    fails problem and problem == refusal
+  } else {
+    match letter_on(@disk, name) {
+      :whole(text) => succeeds and result == text
+      :damaged => fails :damaged
+      :missing => fails :not_found
+    }
+  }
+
+  @mounted().read(@disk, name)
+}
 
 // Returns what's left of a letter, without checking it. Its end may be missing, and parts may be
 // wrong.
 pub fn Drive.salvage(self, name: Str) -> List<u8> fails Problem { @mounted().salvage(@disk, name) }
 
 // Lists the letters, in the order of their names' bytes.
-pub fn Drive.list(self) -> List<Listing> fails Problem { @mounted().list(@disk) }
+pub fn Drive.list(self) -> List<Listing> fails Problem {
+  claim succeeds == @is_mounted()
+  claim if succeeds { volume.lists_letters(result, state_of(@disk).contents) }
+
+  @mounted().list(@disk)
+}
 
 // Pulls the disk out now. Every call then fails with :ejected, until it's reinserted.
 pub fn Drive.eject(edit self) { @disk.eject() }
@@ -93,8 +179,10 @@ pub fn Drive.eject_after(edit self, writes: Size) { @disk.eject_after(writes) }
 // Pushes the disk back in, and calls off any ejection that's still to come. It has to be mounted
 // again.
 pub fn Drive.reinsert(edit self) {
-  @disk.reinsert()
+  claim @disk.sectors == old @disk.sectors and @disk.stays_in() and not @is_mounted()
+
   @unmount()
+  @disk.reinsert()
 }
 
 fn Drive.unmount(edit self) {
@@ -102,10 +190,38 @@ fn Drive.unmount(edit self) {
 }
 
 // The number of clusters that no letter holds.
-pub fn Drive.free_clusters(self) -> Size fails Problem { @mounted().chains.free.size }
+pub fn Drive.free_clusters(self) -> Size fails Problem {
+  claim succeeds == @is_mounted()
+  claim if succeeds { result == state_of(@disk).links.count(link => link is none) }
+
+  free = @mounted().chains.free
+  proof volume.free_list_counts_free_links(free, state_of(@disk).links)
+  free.size
+}
 
 // An ejection can leave the volume's chains ahead of the disk, so it's never used after one.
 fn Drive.mounted(self) -> read Volume fails Problem {
   if @disk.is_ejected() { fail :ejected }
   @volume else fail :not_mounted
 }
+
+// The claims above are written in these terms, and in those of core/rules.stet.
+
+// What the disk's bytes have under this name.
+pub spec fn letter_on(disk: Disk, name: [u8]) -> Lookup { state_of(disk).look_up(name) }
+
+// Whether it has a label and a sound first table. Only a format or outside damage takes those away.
+pub spec fn is_sound(disk: Disk) -> Bool {
+  has_label(disk) and has_sound_table(disk, layout_of(disk), :first)
+}
+
+pub spec fn Drive.is_mounted(self) -> Bool { @refusal() is none }
+
+spec fn Drive.refusal(self) -> Problem? {
+  if @disk.is_ejected() { return :ejected }
+  if @volume is none { :not_mounted } else { none }
+}
+
+spec fn has_label(disk: Disk) -> Bool { label.is_labeled(disk, layout_of(disk)) }
+
+spec fn state_of(disk: Disk) -> State { state_on(disk, layout_of(disk)) }

@@ -91,6 +91,10 @@ internal inline fn Disk.rewrite(edit self, number: Size, change: fn(edit Sector)
 // Whether it's in the drive, with no ejection to come.
 pub spec fn Disk.stays_in(self) -> Bool { @latch is :shut }
 
+pub spec fn Disk.is_still_in(self, earlier: Disk) -> Bool {
+  earlier.is_ejected() or not @is_ejected()
+}
+
 // Writes never bring on an ejection that wasn't set up, and never undo one.
 pub spec fn Disk.follows(self, earlier: Disk) -> Bool {
   @sectors.size == earlier.sectors.size
@@ -103,9 +107,4 @@ pub spec fn Disk.differs_only_in(self, earlier: Disk, from: Int, to: Int) -> Boo
   @follows(earlier) and every number in 0..@sectors.size {
     from <= number < to or @sectors[number] == earlier.sectors[number]
   }
-}
-
-// Whether this range of sectors is as it was.
-pub spec fn Disk.matches(self, earlier: Disk, from: Int, to: Int) -> Bool {
-  every number in from..to { @sectors.get(number) == earlier.sectors.get(number) }
 }

@@ -167,6 +167,7 @@ pub fn load(disk: Disk, layout: Layout, choice: TableChoice) -> List<Link?> {
 // Makes both tables hold these links, writing only the sectors that differ.
 pub fn repair(edit disk: Disk, layout: Layout, choice: TableChoice, links: [Link?]) fails Problem {
   proved require layout.fits(disk), links.size == layout.cluster_count, are_storable(links)
+  claim fails or disk.is_still_in(old disk)
   claim moves_toward(links, layout, old disk, disk)
   claim if succeeds {
     tables_hold(links, disk, layout)
@@ -241,6 +242,7 @@ pub fn restore(
     is_settled(disk, layout, index, links) or any at in 0..count { wanted(at).0 == index }
   }
 
+  claim fails or disk.is_still_in(old disk)
   claim moves_toward(links, layout, old disk, disk)
   claim if succeeds {
     tables_hold(links, disk, layout)
@@ -268,6 +270,7 @@ inline fn restore_twin(
     every earlier in 0..at { wanted(earlier).0 < wanted(at).0 }
   }
 
+  claim fails or disk.is_still_in(old disk)
   claim layout.changes_only(old disk, disk, :table(twin))
   claim every index, sector in table_on(disk, layout, twin) {
     sector == was[index] or any at in 0..count { wanted(at) == (index, sector) }
@@ -311,6 +314,7 @@ inline fn restore_twin(
 fn write_sector(edit disk: Disk, layout: Layout, twin: Twin, index: Size, sector: Sector)
     fails Problem {
   proved require layout.fits(disk), index < layout.table_size()
+  claim fails or disk.is_still_in(old disk)
   claim layout.changes_only(old disk, disk, :table(twin))
   claim if succeeds {
     table_on(disk, layout, twin) == table_on(old disk, layout, twin).with_item_at(index, sector)

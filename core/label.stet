@@ -29,6 +29,7 @@ pub fn is_present(disk: Disk, layout: Layout) -> Bool {
 // Writes each copy that's missing.
 pub fn restore(edit disk: Disk, layout: Layout) fails Problem {
   proved require layout.fits(disk)
+  claim fails or disk.is_still_in(old disk)
   claim layout.changes_only_labels(old disk, disk)
   claim if fails { fails :ejected and disk.is_ejected() }
   claim if succeeds or is_labeled(old disk, layout) { is_labeled(disk, layout) }
@@ -41,6 +42,7 @@ fn restore_copy(edit disk: Disk, layout: Layout, twin: Twin) fails Problem {
   spec area = if twin == :first { Area.first_label } else { Area.second_label }
 
   proved require layout.fits(disk)
+  claim fails or disk.is_still_in(old disk)
   claim layout.changes_only(old disk, disk, area)
   claim if succeeds {
     is_labeled(disk, layout)

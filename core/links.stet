@@ -98,6 +98,7 @@ pub fn record(edit disk: Disk, layout: Layout, owner: Slot?, latest: Chains) fai
     are_hops_of(chain, latest.hops)
   proved require every cluster in chain { cluster < layout.cluster_count }
   proved require is_sound_table(table_on(disk, layout, :first)), tables_agree(disk, layout)
+  claim fails or disk.is_still_in(old disk)
   claim layout.changes_only_tables(old disk, disk)
   claim if fails { fails :ejected and disk.is_ejected() }
   claim is_sound_table(table_on(disk, layout, :first))
@@ -141,6 +142,7 @@ fn store(edit disk: Disk, layout: Layout, twin: Twin, owner: Slot?, hops: [Hop])
   spec was = table_on(old disk, layout, twin)
 
   proved require layout.fits(disk), are_usable(hops, layout.cluster_count)
+  claim fails or disk.is_still_in(old disk)
   claim layout.changes_only(old disk, disk, :table(twin))
   claim if fails { fails :ejected and disk.is_ejected() }
 
@@ -197,6 +199,7 @@ inline fn store_sector(
   spec was = table_on(old disk, layout, twin)
 
   proved require layout.fits(disk), from < hops.size, are_usable(hops, layout.cluster_count)
+  claim fails or disk.is_still_in(old disk)
   claim layout.changes_only(old disk, disk, :table(twin))
   claim if fails {
     fails :ejected and disk.is_ejected() and disk.sectors == old disk.sectors
@@ -234,13 +237,14 @@ inline fn store_sector(
 }
 
 inline fn put_run(edit sector: Sector, owner: Slot?, hops: [Hop], from: Size) -> Size {
-  proved require from < hops.size, have_one_source_each(hops)
-  claim from < result and has_run(old sector, sector, owner, hops, from, result)
+  claim if have_one_source_each(hops) {
+    from < result and has_run(old sector, sector, owner, hops, from, result)
+  }
 
   index = index_of(cluster_of(hops[from]))
   var at = from
   while at < hops.size and index_of(cluster_of(hops[at])) == index {
-    invariant has_run(old sector, sector, owner, hops, from, at)
+    invariant if have_one_source_each(hops) { has_run(old sector, sector, owner, hops, from, at) }
 
     spec earlier = sector
     link = if owner is some(slot) { hops[at] <<% 32 | u64(slot) } else { ~u64(0) }

@@ -48,6 +48,7 @@ pub fn mount(edit disk: Disk, take known: Catalog?) -> (Volume, MountReport) fai
     letters.agrees_with(contents_on(disk, layout_of(disk)))
   }
 
+  claim fails or disk.is_still_in(old disk)
   claim disk.follows(old disk) and is_labeled(disk, shape) == is_labeled(old disk, shape)
   claim if is_labeled(old disk, shape) {
     succeeds or (fails :ejected and disk.is_ejected())
@@ -101,6 +102,7 @@ fn reclaim(
   spec earlier = state_on(old disk, layout)
 
   proved require layout.fits(disk), found.is_right_for(disk, layout)
+  claim fails or disk.is_still_in(old disk)
   claim layout.changes_only_tables(old disk, disk) and spares(earlier, disk, layout)
   claim if succeeds {
     is_in_order(disk, layout, result.0)
@@ -132,6 +134,7 @@ fn mend(
   spec was = contents_on(old disk, layout)
 
   proved require layout.fits(disk), are_sorted_out(was, slots, lost_slots)
+  claim fails or disk.is_still_in(old disk)
   claim layout.keeps_labels(old disk, disk)
   claim if has_sound_table(old disk, layout, :first)
       or (succeeds and has_sound_table(old disk, layout, :second)) {
@@ -178,6 +181,7 @@ fn amend_directory(
   spec was = contents_on(old disk, layout)
 
   proved require layout.fits(disk), are_sorted_out(was, slots, lost_slots), kept.size == slots.size
+  claim fails or disk.is_still_in(old disk)
   claim layout.changes_only(old disk, disk, :directory)
     and is_amended(was, contents_on(disk, layout), slots, lost_slots, kept)
   claim if succeeds {
@@ -197,6 +201,7 @@ fn note_damage(edit disk: Disk, layout: Layout, slots: [Slot], is_crossed: [Bool
   spec was = contents_on(old disk, layout)
 
   proved require layout.fits(disk), every slot in slots { has_letter(was, slot) }
+  claim fails or disk.is_still_in(old disk)
   claim layout.changes_only(old disk, disk, :directory)
     and is_amended(was, contents_on(disk, layout), slots, [], [])
   claim if fails { fails :ejected and disk.is_ejected() }
@@ -221,6 +226,7 @@ fn cut_off(edit disk: Disk, layout: Layout, slots: [Slot], kept: [Kept]) fails P
     are_distinct(slots),
     kept.size == slots.size,
     every slot in slots { has_letter(was, slot) }
+  claim fails or disk.is_still_in(old disk)
   claim layout.changes_only(old disk, disk, :directory)
     and is_amended(was, contents_on(disk, layout), slots, [], kept)
   claim if succeeds {
@@ -244,6 +250,7 @@ fn clear_slots(edit disk: Disk, layout: Layout, slots: [Slot]) fails Problem {
   spec was = contents_on(old disk, layout)
 
   proved require layout.fits(disk), every slot in slots { slot < was.size }
+  claim fails or disk.is_still_in(old disk)
   claim layout.changes_only(old disk, disk, :directory)
     and is_amended(was, contents_on(disk, layout), [], slots, [])
   claim if succeeds {

@@ -33,6 +33,7 @@ pub simd fn store(edit disk: Disk, layout: Layout, chain: [Cluster], text: [u8])
   proved require layout.fits(disk),
     are_distinct(chain),
     every cluster in chain { cluster < layout.cluster_count }
+  claim fails or disk.is_still_in(old disk)
   claim layout.changes_only(old disk, disk, :clusters)
   claim if fails { fails :ejected and disk.is_ejected() }
   claim differ_only_on(chain, data_on(old disk, layout), data_on(disk, layout))
@@ -63,6 +64,7 @@ inline fn store_sector(edit disk: Disk, layout: Layout, cluster: Cluster, part: 
   spec index = cluster * 2 + part
 
   proved require layout.fits(disk), cluster < layout.cluster_count, part < 2
+  claim fails or disk.is_still_in(old disk)
   claim layout.changes_only(old disk, disk, :clusters)
   claim if fails {
     fails :ejected and disk.is_ejected() and disk.sectors == old disk.sectors

@@ -36,6 +36,7 @@ pub fn Volume.save(edit self, edit disk: Disk, name: Str, text: [u8]) fails Prob
   spec earlier = state_on(old disk, old @layout)
 
   proved require @is_mounted_on(disk)
+  claim fails or disk.is_still_in(old disk)
   claim @survives(old self, old disk, disk)
     and state_on(disk, @layout).leaves_others_in(earlier, name)
 
@@ -107,6 +108,7 @@ pub fn Volume.delete(edit self, edit disk: Disk, name: Str) fails Problem {
   spec earlier = state_on(old disk, old @layout)
 
   proved require @is_mounted_on(disk)
+  claim fails or disk.is_still_in(old disk)
   claim @survives(old self, old disk, disk)
     and state_on(disk, @layout).leaves_others_in(earlier, name)
 
@@ -251,6 +253,7 @@ fn Volume.write_chain(edit self, edit disk: Disk, slot: Slot, text: [u8]) fails 
   proved require @is_mounted_on(disk),
     slot < @layout.slot_count(),
     clusters_for(text.size) <= @chains.free.size
+  claim fails or disk.is_still_in(old disk)
   claim @is_unseen(old self, old disk, disk) by {
     unheld_writes_are_unseen(earlier, state_on(disk, @layout), old @chains.free)
   }
@@ -290,6 +293,7 @@ fn Volume.release(edit self, edit disk: Disk, first: Cluster?) fails Problem {
   proved require @layout.fits(disk),
     is_path(earlier.links, first, loose),
     @is_in_order_but_for(disk, loose)
+  claim fails or disk.is_still_in(old disk)
   claim @is_unseen(old self, old disk, disk) by {
     unheld_writes_are_unseen(earlier, state_on(disk, @layout), loose)
   }

@@ -60,9 +60,10 @@ proof fn sealing_keeps_run(
   from: Int,
   to: Int,
 ) {
-  require has_run(was, unsealed, owner, hops, from, to)
   require every at in 0..508 { sealed[at] == unsealed[at] }
-  claim has_run(was, sealed, owner, hops, from, to)
+  claim if has_run(was, unsealed, owner, hops, from, to) {
+    has_run(was, sealed, owner, hops, from, to)
+  }
 
   fat.words_are_kept(unsealed, sealed)
 }

@@ -40,7 +40,7 @@ proof fn index_has_every_name(filed: Filed, contents: [Contents]) {
   }
 }
 
-proof fn free_list_counts_free_links(free: [Cluster], table: [Link?]) {
+pub proof fn free_list_counts_free_links(free: [Cluster], table: [Link?]) {
   require is_free_list(free, table), table.size <= 1 << 32
   claim free.size == table.count(link => link is none)
 
