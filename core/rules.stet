@@ -124,10 +124,11 @@ pub spec fn State.text_of(self, slot: Int) -> [u8]? {
   if crc32_of(0, text) == entry.checksum { text } else { none }
 }
 
-// Whether each whole letter has the text that it had, and no letter has appeared.
+// Whether each whole letter has the text that it had, and no letter has appeared or gone.
 pub spec fn State.keeps_letters_of(self, earlier: State) -> Bool {
   every name: List<u8> {
-    earlier.look_up(name) is :damaged or @look_up(name) == earlier.look_up(name)
+    @look_up(name) == earlier.look_up(name)
+      or (earlier.look_up(name) is :damaged and @look_up(name) is not :missing)
   }
 }
 

@@ -69,7 +69,8 @@ pub proof fn spared_letters_are_kept(earlier: State, later: State) {
     later.keeps_letters_of(earlier)
   } by {
     prove every name: List<u8> {
-      earlier.look_up(name) is :damaged or later.look_up(name) == earlier.look_up(name)
+      later.look_up(name) == earlier.look_up(name)
+        or (earlier.look_up(name) is :damaged and later.look_up(name) is not :missing)
     } by {
       prove every slot in 0..later.contents.size {
         is_named(earlier.contents, slot, name) or not is_named(later.contents, slot, name)

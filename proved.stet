@@ -1,0 +1,124 @@
+// The rules that take several calls to state. Each function makes those calls on a real Drive, and
+// its claims are proved for any mounted drive, any names and texts, and any places for the
+// ejections.
+import ./typewriter { Drive, Problem, is_sound, letter_on }
+
+// Anything that can be done with a drive, other than formatting its disk.
+pub type Step =
+  | save(Text, List<u8>)
+  | delete(Text)
+  | eject
+  | eject_after(Size)
+  | reinsert
+  | mount
+  | move_to_new_drive
+
+// What `read` says.
+pub type Answer = text(List<u8>) | refused(Problem)
+
+// Rule 1. A save is ejected after any number of writes, and then anything else is done but to that
+// letter, such as mounts that are ejected too. The letter is entirely old or entirely new.
+pub fn is_old_or_new(
+  edit drive: Drive,
+  name: Str,
+  text: [u8],
+  writes: Size,
+  steps: [Step],
+) -> Bool {
+  proved require drive.is_mounted(), leave_alone(steps, name)
+  claim succeeds and result
+
+  earlier = answer_for(drive, name)
+  drive.eject_after(writes)
+  drive.save(name, text) catch _ {}
+  carry_on(edit drive, name, steps)
+  later = answer_for(drive, name)
+
+  // A letter that was damaged already may be cut short by a mount.
+  later == :text(copy text) or later == earlier or earlier == :refused(:damaged)
+}
+
+// Rule 1, for a delete.
+pub fn is_whole_or_gone(edit drive: Drive, name: Str, writes: Size, steps: [Step]) -> Bool {
+  proved require drive.is_mounted(), leave_alone(steps, name)
+  claim succeeds and result
+
+  earlier = answer_for(drive, name)
+  drive.eject_after(writes)
+  drive.delete(name) catch _ {}
+  carry_on(edit drive, name, steps)
+  later = answer_for(drive, name)
+  later == :refused(:not_found) or later == earlier or earlier == :refused(:damaged)
+}
+
+// Rule 2. A save that finishes reads back at once, and after anything else but a change to it.
+pub fn reads_back(edit drive: Drive, name: Str, text: [u8], steps: [Step]) -> Bool {
+  proved require leave_alone(steps, name)
+  claim succeeds and result
+
+  drive.save(name, text) catch _ { return true }
+  if drive.read(name) != text { return false }
+  carry_on(edit drive, name, steps)
+  drive.read(name) == text
+}
+
+// A delete that finishes is never undone.
+pub fn stays_deleted(edit drive: Drive, name: Str, steps: [Step]) -> Bool {
+  proved require leave_alone(steps, name)
+  claim succeeds and result
+
+  drive.delete(name) catch _ { return true }
+  carry_on(edit drive, name, steps)
+  answer_for(drive, name) == :refused(:not_found)
+}
+
+// Takes the steps, whether or not each is refused, and then pushes the disk in and mounts it.
+fn carry_on(edit drive: Drive, name: Str, steps: [Step]) fails Problem {
+  spec earlier = letter_on(old drive.disk, name)
+
+  proved require is_sound(drive.disk), leave_alone(steps, name)
+  claim succeeds and drive.is_mounted()
+  claim earlier is :damaged or letter_on(drive.disk, name) == earlier
+
+  for step in steps {
+    invariant is_sound(drive.disk)
+      and (earlier is :damaged or letter_on(drive.disk, name) == earlier)
+
+    take_step(edit drive, name, step) catch _ {}
+  }
+
+  drive.reinsert()
+  _ = drive.mount()
+}
+
+fn take_step(edit drive: Drive, name: Str, step: Step) fails Problem {
+  spec earlier = letter_on(old drive.disk, name)
+
+  proved require is_sound(drive.disk), leaves_alone(step, name)
+  claim is_sound(drive.disk) and (earlier is :damaged or letter_on(drive.disk, name) == earlier)
+
+  match step {
+    :save(other, text) => drive.save(other, text)
+    :delete(other) => drive.delete(other)
+    :eject => drive.eject()
+    :eject_after(writes) => drive.eject_after(writes)
+    :reinsert => drive.reinsert()
+    :mount => _ = drive.mount()
+    :move_to_new_drive => drive = Drive.new(drive.disk)
+  }
+}
+
+fn answer_for(drive: Drive, name: Str) -> Answer {
+  :text(drive.read(name) catch problem { return :refused(problem) })
+}
+
+pub spec fn leave_alone(steps: [Step], name: [u8]) -> Bool {
+  every step in steps { leaves_alone(step, name) }
+}
+
+spec fn leaves_alone(step: Step, name: [u8]) -> Bool {
+  match step {
+    :save(other, _) | :delete(other) => other != name
+    else => true
+  }
+}

@@ -1,0 +1,49 @@
+// Runs the proved rules on a real drive, which also shows that their conditions can be met.
+import ./tests/helpers { mounted_drive, sample_text }
+
+fn drive_with_aunt() -> Drive {
+  var drive = mounted_drive(20)
+  drive.save("aunt", sample_text(2500))
+  drive
+}
+
+// The bank's save is ejected, and so is the mount after it.
+fn busy_day() -> List<Step> {
+  [
+    :move_to_new_drive,
+    :mount,
+    :eject_after(7),
+    :save("bank", sample_text(3000, seed: 1)),
+    :reinsert,
+    :eject_after(0),
+    :mount,
+    :reinsert,
+    :mount,
+    :save("bank", sample_text(9000, seed: 2)),
+    :delete("bank"),
+    :eject,
+  ]
+}
+
+test "a letter is old or new after any ejection and a busy day" {
+  var drive = drive_with_aunt()
+  writes = each(0..10)
+  text = sample_text(2000, seed: 3)
+  expect is_old_or_new(edit drive, "aunt", text, writes, busy_day())
+
+  // The text takes four writes, the tables two and the entry one.
+  expect drive.read("aunt") == if writes < 7 { sample_text(2500) } else { text }
+}
+
+test "a letter is whole or gone after any ejection and a busy day" {
+  var drive = drive_with_aunt()
+  writes = each(0..4)
+  expect is_whole_or_gone(edit drive, "aunt", writes, busy_day())
+  expect drive.list().size == if writes == 0 { 1 } else { 0 }
+}
+
+test "a finished save or delete outlasts a busy day" {
+  var drive = drive_with_aunt()
+  expect reads_back(edit drive, "aunt", "socks", busy_day()) and drive.read("aunt") == "socks"
+  expect stays_deleted(edit drive, "aunt", busy_day()) and drive.list().is_empty()
+}
