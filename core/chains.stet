@@ -133,3 +133,36 @@ spec fn follow(table: [Link?], first: Cluster?, limit: Int) -> [Cluster] {
   if limit <= 0 or cluster >= table.size { return [] }
   [cluster] + follow(table, table[cluster]?.next, limit - 1)
 }
+
+// Whether the table leads from `first` to this cluster, through clusters that are all in use.
+pub spec fn reaches(table: [Link?], first: Cluster?, cluster: Int) -> Bool {
+  any steps: Steps {
+    stop_after(table, first, steps.count) is some(stop) and stop == cluster
+  }
+}
+
+pub spec fn run_together(table: [Link?], one: Cluster?, other: Cluster?) -> Bool {
+  opaque
+  any cluster in 0..table.size {
+    reaches(table, one, cluster) and reaches(table, other, cluster)
+  }
+}
+
+// Unlike the Int of an `any`, this one has no limit.
+pub spec data Steps { count: Int }
+
+pub spec fn stop_after(table: [Link?], first: Cluster?, steps: Int) -> Cluster? {
+  claim if result is some(stop) { stop < table.size and table[stop] is not none }
+
+  if steps <= 0 { return if_in_use(table, first) }
+  last = stop_after(table, first, steps - 1) else return none
+  if_in_use(table, table[last]?.next)
+}
+
+pub spec fn if_in_use(table: [Link?], next: Cluster?) -> Cluster? {
+  if next is some(cluster) and cluster < table.size and table[cluster] is not none {
+    cluster
+  } else {
+    none
+  }
+}

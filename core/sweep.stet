@@ -1,7 +1,9 @@
 // The mount's sweep, which decides which clusters each letter keeps. It builds a new table from the
 // chains that the directory leads to, so whatever it doesn't reach is free. No cluster is kept
 // twice, so its time is in proportion to the number of clusters and letters.
-import ./chains { are_distinct }
+part proofs/sweep
+
+import ./chains { Steps, are_distinct, if_in_use, reaches, run_together, stop_after }
 import ./fat { Link }
 import ./layout { Cluster, Slot }
 
@@ -91,17 +93,30 @@ fn keep_chain(found: [Link?], head: Head, edit links: [Link?]) -> Kept {
 pub fn find_cross_links(found: [Link?], heads: [Head]) -> List<Bool> {
   claim never panics
   claim terminates
+  claim result.size == heads.size
+    and every at in 0..heads.size { result[at] == meets_another(found, heads, at) }
 
   var is_crossed = List.filled(heads.size, false), visitors = List<Size?>.filled(found.size, none)
   for walker, head in heads {
+    invariant is_justified(found, heads, visitors, is_crossed, walker)
+    invariant is_closed(found, heads[..walker], visitors, is_crossed, -1, none)
+
     var next = head.first
+    spec var steps = 0
     while next is some(cluster) and cluster < found.size {
+      invariant steps >= 0 and if_in_use(found, next) == stop_after(found, head.first, steps)
+      invariant is_justified(found, heads, visitors, is_crossed, walker + 1)
+      invariant is_closed(found, heads[..walker + 1], visitors, is_crossed, walker, next)
+
       // No cluster is visited twice, by this walk or any other.
       decreases visitors.count(visitor => visitor is none)
 
       link = found[cluster] else break
+      proof stop_is_reached(found, head.first, Steps { count: steps })
       if visitors[cluster] is some(visitor) {
         if visitor != walker {
+          prove run_together(found, heads[visitor].first, head.first)
+            and run_together(found, head.first, heads[visitor].first)
           is_crossed[visitor] = true
           is_crossed[walker] = true
         }
@@ -111,9 +126,11 @@ pub fn find_cross_links(found: [Link?], heads: [Head]) -> List<Bool> {
 
       visitors[cluster] = walker
       next = link.next
+      spec steps += 1
     }
   }
 
+  proof every_meeting_is_marked(found, heads, visitors, is_crossed)
   is_crossed
 }
 
@@ -138,6 +155,14 @@ proof fn starts_agree(links: [Link?], head: Head, a: [Cluster], b: [Cluster], co
 }
 
 // The claims above are written in these terms.
+
+pub spec fn meets_another(links: [Link?], heads: [Head], at: Int) -> Bool {
+  require 0 <= at < heads.size
+
+  any other in 0..heads.size {
+    other != at and run_together(links, heads[at].first, heads[other].first)
+  }
+}
 
 // Whether the table leads from the head through these clusters, which all name it as their owner.
 spec fn is_start_of(links: [Link?], head: Head, chain: [Cluster]) -> Bool {
