@@ -67,6 +67,8 @@ pub fn Drive.format(edit self) fails Problem {
 // Picks a sound table, repairs its twin and sweeps the chains. It's safe to eject the disk
 // meanwhile.
 pub fn Drive.mount(edit self) -> MountReport fails Problem {
+  spec found = rules.trusted_state(old @disk, layout_of(old @disk))
+
   claim @disk.follows(old @disk) and succeeds == @is_mounted()
   claim if (old @disk).is_ejected() {
     fails :ejected
@@ -81,9 +83,13 @@ pub fn Drive.mount(edit self) -> MountReport fails Problem {
     is_sound(@disk) and state_of(@disk).keeps_letters_of(state_of(old @disk))
   }
 
-  // If it finishes, that also holds of the letters in a sound second table, when the first isn't.
-  claim if succeeds and has_sound_table(old @disk, layout_of(old @disk), :second) {
-    state_of(@disk).keeps_letters_of(rules.trusted_state(old @disk, layout_of(old @disk)))
+  // If it finishes, that holds on any disk, of the letters that are whole by the links it trusts.
+  claim if succeeds { state_of(@disk).keeps_letters_of(found) }
+
+  // It notes just the letters that are cross-linked or broken, and reports each that has a note.
+  claim if succeeds {
+    rules.notes_damage_of(found, state_of(@disk).contents)
+      and volume.lists_damaged(result.damaged, state_of(@disk).contents)
   }
 
   if @disk.is_ejected() { fail :ejected }

@@ -272,3 +272,10 @@ pub spec fn entry_at(contents: [Contents], slot: Int) -> Entry? {
 pub spec fn has_letter(contents: [Contents], slot: Int) -> Bool {
   entry_at(contents, slot) is not none
 }
+
+// Whether these slots all hold letters, and include each one that has a note of damage.
+pub spec fn covers_damage(slots: [Slot], contents: [Contents]) -> Bool {
+  (every slot in slots { has_letter(contents, slot) }) and every slot in 0..contents.size {
+    entry_at(contents, slot)?.damage is none or any each in slots { each == slot }
+  }
+}

@@ -123,14 +123,7 @@ table trust_order(choice: TableChoice) -> [Twin; 2] {
 
 pub fn choose(disk: Disk, layout: Layout) -> TableChoice {
   proved require layout.fits(disk)
-  claim result
-    == if is_sound_table(table_on(disk, layout, :first)) {
-      :first
-    } else if is_sound_table(table_on(disk, layout, :second)) {
-      :second
-    } else {
-      TableChoice.pieced_together
-    }
+  claim result == choice_for(disk, layout)
 
   if is_sound(disk, layout, :first) { return :first }
   if is_sound(disk, layout, :second) { :second } else { :pieced_together }
@@ -138,19 +131,16 @@ pub fn choose(disk: Disk, layout: Layout) -> TableChoice {
 
 // Reads the links. Those of a sector that's unsound in both tables are lost, and come back as free.
 pub fn load(disk: Disk, layout: Layout, choice: TableChoice) -> List<Link?> {
-  spec trusted = table_on(disk, layout, if choice == :second { :second } else { :first })
+  spec trusted = trusted_links(disk, layout)
 
-  proved require layout.fits(disk)
-  claim result.size == layout.cluster_count
-  claim if is_sound_table(trusted) { result == links_of(trusted, layout.cluster_count) }
+  proved require layout.fits(disk), choice == choice_for(disk, layout)
+  claim result == trusted
 
   var links = List<Link?>.filled(layout.cluster_count, none)
   for index in 0..layout.table_size() {
     invariant links.size == layout.cluster_count
-    invariant if is_sound_table(trusted) {
-      every cluster in 0..min(index * 63, links.size) {
-        links[cluster] == link_of(word_at(trusted, cluster))
-      }
+    invariant every cluster, link in links {
+      link == if cluster < index * 63 { trusted[cluster] } else { none }
     }
 
     [favorite, other] = trust_order(choice)
@@ -335,6 +325,35 @@ pub spec fn table_on(disk: Disk, layout: Layout, twin: Twin) -> [Sector] {
 // Each cluster's link in the first table, which is the one that a mounted drive reads.
 pub spec fn links_on(disk: Disk, layout: Layout) -> [Link?] {
   links_of(table_on(disk, layout, :first), layout.cluster_count)
+}
+
+pub spec fn choice_for(disk: Disk, layout: Layout) -> TableChoice {
+  if is_sound_table(table_on(disk, layout, :first)) { return :first }
+  if is_sound_table(table_on(disk, layout, :second)) { :second } else { :pieced_together }
+}
+
+// The links that a mount goes by.
+pub spec fn trusted_links(disk: Disk, layout: Layout) -> [Link?] {
+  claim result.size == layout.cluster_count
+
+  (first, second) = (table_on(disk, layout, :first), table_on(disk, layout, :second))
+  match choice_for(disk, layout) {
+    :first => links_of(first, layout.cluster_count)
+    :second => links_of(second, layout.cluster_count)
+    :pieced_together =>
+      range_list(0, layout.cluster_count).map(cluster => first_sound_link(first, second, cluster))
+  }
+}
+
+spec fn first_sound_link(first: [Sector], second: [Sector], cluster: Int) -> Link? {
+  index = cluster / 63
+  if cluster < 0 or index >= min(first.size, second.size) { return none }
+  if is_sound_sector(first[index], u32.wrap(index)) { return link_of(word_at(first, cluster)) }
+  if is_sound_sector(second[index], u32.wrap(index)) {
+    link_of(word_at(second, cluster))
+  } else {
+    none
+  }
 }
 
 pub spec fn links_of(table: [Sector], count: Int) -> [Link?] {

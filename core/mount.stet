@@ -12,11 +12,11 @@ import ./names { Filed, are_in, have_one_slot_each }
 import ./problem { Problem }
 import ./quick_sweep
 import ./rules {
-  State, has_sound_table, is_foremost, is_in_order, length_of, spares_entries, spares_links,
-  state_on, trusted_state,
+  State, has_sound_table, is_foremost, is_in_order, length_of, notes_damage_of, spares_entries,
+  spares_links, state_on, trusted_state,
 }
-import ./sweep { Head, Kept, Swept, find_cross_links, sound_chain_is_kept, sweep }
-import ./volume { Listing, Volume, list_damaged }
+import ./sweep { Head, Kept, Swept, find_cross_links, meets_another, sound_chain_is_kept, sweep }
+import ./volume { Listing, Volume, list_damaged, lists_damaged }
 
 // What a mount found.
 pub data MountReport {
@@ -58,10 +58,14 @@ pub fn mount(edit disk: Disk, take known: Catalog?) -> (Volume, MountReport) fai
 
   claim if succeeds { result.0.layout == shape and result.0.is_mounted_on(disk) }
 
+  claim if succeeds {
+    notes_damage_of(trusted_state(old disk, shape), contents_on(disk, shape))
+      and lists_damaged(result.1.damaged, contents_on(disk, shape))
+  }
+
   // No whole letter is touched, even if the mount is ejected. If the first table has decayed, that
   // holds of a mount that finishes.
-  claim if has_sound_table(old disk, shape, :first)
-      or (succeeds and has_sound_table(old disk, shape, :second)) {
+  claim if succeeds or has_sound_table(old disk, shape, :first) {
     has_sound_table(disk, shape, :first)
       and state_on(disk, shape).keeps_letters_of(trusted_state(old disk, shape))
   } by {
@@ -106,11 +110,14 @@ fn reclaim(
   claim layout.changes_only_tables(old disk, disk) and spares(earlier, disk, layout)
   claim if succeeds {
     is_in_order(disk, layout, result.0)
+      and notes_damage_of(earlier, earlier.contents)
+      and lists_damaged(result.1.damaged, earlier.contents)
   } else {
     fails :ejected and disk.is_ejected()
   }
 
   proof held_links_spare_letters(earlier)
+  proof whole_chains_are_undamaged(earlier)
   fat.restore(
     edit disk,
     layout,
@@ -131,18 +138,18 @@ fn mend(
   slots: [Slot],
   lost_slots: [Slot],
 ) -> (List<Cluster>, MountReport) fails Problem {
-  spec was = contents_on(old disk, layout)
+  spec earlier = trusted_state(old disk, layout)
 
-  proved require layout.fits(disk), are_sorted_out(was, slots, lost_slots)
+  proved require layout.fits(disk), are_sorted_out(earlier.contents, slots, lost_slots)
   claim fails or disk.is_still_in(old disk)
   claim layout.keeps_labels(old disk, disk)
-  claim if has_sound_table(old disk, layout, :first)
-      or (succeeds and has_sound_table(old disk, layout, :second)) {
-    spares(trusted_state(old disk, layout), disk, layout)
-  }
+  claim if succeeds or has_sound_table(old disk, layout, :first) { spares(earlier, disk, layout) }
 
   claim if succeeds {
-    is_in_order(disk, layout, result.0) and keeps_only(slots, was, contents_on(disk, layout))
+    is_in_order(disk, layout, result.0)
+      and keeps_only(slots, earlier.contents, contents_on(disk, layout))
+      and notes_damage_of(earlier, contents_on(disk, layout))
+      and lists_damaged(result.1.damaged, contents_on(disk, layout))
   } else {
     fails :ejected and disk.is_ejected()
   }
@@ -152,7 +159,10 @@ fn mend(
   heads = heads_of(disk, layout, slots)
   is_crossed = find_cross_links(found, heads)
   Swept { links, kept } = sweep(found, heads)
-  spec earlier = State { ..state_on(disk, layout), links: found }
+  prove every at, slot in slots { kept[at].is_whole == earlier.has_whole_chain(slot) } by {
+    sweep_finds_whole_chain(earlier, slots, heads, at)
+  }
+
   proof sweep_makes_plan(earlier, slots, lost_slots, heads)
   proof amendments_spare_letters(earlier, slots, lost_slots, kept, links)
 
@@ -161,6 +171,15 @@ fn mend(
   amend_directory(edit disk, layout, slots, lost_slots, is_crossed, kept)
   fat.repair(edit disk, layout, table_used, links)
   proof plan_is_tidy(earlier, state_on(disk, layout), slots, lost_slots, kept)
+  proof notes_are_right(
+    earlier,
+    contents_on(disk, layout),
+    slots,
+    lost_slots,
+    heads,
+    is_crossed,
+    kept,
+  )
 
   reclaimed_clusters = used_count(found) - used_count(links)
   damaged = list_damaged(disk, layout, slots)
@@ -180,12 +199,16 @@ fn amend_directory(
 ) fails Problem {
   spec was = contents_on(old disk, layout)
 
-  proved require layout.fits(disk), are_sorted_out(was, slots, lost_slots), kept.size == slots.size
+  proved require layout.fits(disk),
+    are_sorted_out(was, slots, lost_slots),
+    kept.size == slots.size,
+    is_crossed.size == slots.size
   claim fails or disk.is_still_in(old disk)
   claim layout.changes_only(old disk, disk, :directory)
     and is_amended(was, contents_on(disk, layout), slots, lost_slots, kept)
   claim if succeeds {
     are_cut_off(contents_on(disk, layout), slots, kept, slots.size)
+      and are_noted(was, contents_on(disk, layout), slots, is_crossed, kept, slots.size)
       and every slot in lost_slots { contents_on(disk, layout)[slot] is :vacant }
   } else {
     fails :ejected and disk.is_ejected()
@@ -200,15 +223,25 @@ fn note_damage(edit disk: Disk, layout: Layout, slots: [Slot], is_crossed: [Bool
     fails Problem {
   spec was = contents_on(old disk, layout)
 
-  proved require layout.fits(disk), every slot in slots { has_letter(was, slot) }
+  proved require layout.fits(disk),
+    are_distinct(slots),
+    every slot in slots { has_letter(was, slot) }
   claim fails or disk.is_still_in(old disk)
   claim layout.changes_only(old disk, disk, :directory)
     and is_amended(was, contents_on(disk, layout), slots, [], [])
-  claim if fails { fails :ejected and disk.is_ejected() }
+  claim if succeeds {
+    are_noted(was, contents_on(disk, layout), slots, is_crossed, kept, slots.size)
+  } else {
+    fails :ejected and disk.is_ejected()
+  }
 
   for at, slot in slots {
     invariant layout.changes_only(old disk, disk, :directory)
       and is_amended(was, contents_on(disk, layout), slots, [], [])
+    invariant are_noted(was, contents_on(disk, layout), slots, is_crossed, kept, at)
+    invariant every later in at..slots.size {
+      contents_on(disk, layout)[slots[later]] == was[slots[later]]
+    }
 
     entry = directory.load(disk, layout, slot)
     damage = diagnose(is_crossed[at], kept[at].is_whole, entry.damage)
@@ -229,6 +262,10 @@ fn cut_off(edit disk: Disk, layout: Layout, slots: [Slot], kept: [Kept]) fails P
   claim fails or disk.is_still_in(old disk)
   claim layout.changes_only(old disk, disk, :directory)
     and is_amended(was, contents_on(disk, layout), slots, [], kept)
+  claim every slot in slots {
+    entry_at(contents_on(disk, layout), slot)?.damage == entry_at(was, slot)?.damage
+  }
+
   claim if succeeds {
     are_cut_off(contents_on(disk, layout), slots, kept, slots.size)
   } else {
@@ -239,6 +276,9 @@ fn cut_off(edit disk: Disk, layout: Layout, slots: [Slot], kept: [Kept]) fails P
     invariant layout.changes_only(old disk, disk, :directory)
       and is_amended(was, contents_on(disk, layout), slots, [], kept)
     invariant are_cut_off(contents_on(disk, layout), slots, kept, at)
+    invariant every each in slots {
+      entry_at(contents_on(disk, layout), each)?.damage == entry_at(was, each)?.damage
+    }
 
     if not kept[at].chain.is_empty() { continue }
     entry = directory.load(disk, layout, slot)

@@ -8,7 +8,7 @@
 part proofs/quick_sweep
 
 import ./chains { are_distinct, chain_from, is_chain, is_free_list, is_on }
-import ./directory { entry_at, has_letter }
+import ./directory { covers_damage, entry_at, has_letter }
 import ./disk { Disk, Sector }
 import ./fat {
   Link, encodes, is_sound_table, link_of, link_size, links_of, nothing, table_on, word_at, word_in,
@@ -64,6 +64,10 @@ pub fn sweep(disk: Disk, layout: Layout, slots: [Slot]) -> Found? {
     invariant marks.size == table.size and 0 <= unheld <= layout.cluster_count
     invariant found.free.is_empty() and found.stale.is_empty() and found.lost_count == 0
     invariant every each in found.damaged { has_letter(state.contents, each) }
+    invariant every done in 0..at {
+      entry_at(state.contents, slots[done])?.damage is none or is_on(found.damaged, slots[done])
+    }
+
     invariant are_in_hand(state, slots[..at], groups, marks) and are_held(state, marks)
 
     if slots.get(at + 32) is some(later) { directory.prefetch(disk, layout, later) }
@@ -383,12 +387,12 @@ fn Found.note_stale(edit self, index: Size, sector: Sector, link_count: Size, un
 
 // The sweep's own claims are written in these terms.
 
-// Whether the first table is sound, each letter has a chain of its own, and just the clusters on
-// those chains are kept, both by the free list and by the repairs.
+// Whether the first table is sound, each letter has a whole chain of its own, and just the clusters
+// on those chains are kept, both by the free list and by the repairs.
 pub spec fn Found.is_right_for(self, disk: Disk, layout: Layout) -> Bool {
   state = state_on(disk, layout)
   is_sound_table(table_on(disk, layout, :first))
-    and state.have_own_chains()
+    and state.have_whole_chains()
     and is_free_list(@free, state.held_links())
     and are_repairs(
       @stale,
@@ -396,7 +400,7 @@ pub spec fn Found.is_right_for(self, disk: Disk, layout: Layout) -> Bool {
       table_on(disk, layout, :second),
       state.held_links(),
     )
-    and every slot in @damaged { has_letter(state.contents, slot) }
+    and covers_damage(@damaged, state.contents)
 }
 
 // Whether these are the slots that hold letters.

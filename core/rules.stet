@@ -3,10 +3,10 @@
 part proofs/rules
 
 import crc { crc32_of }
-import ./chains { chain_from, is_chain, is_free_list, is_on }
-import ./directory { Contents, Entry, contents_on, entry_at }
+import ./chains { chain_from, is_chain, is_free_list, is_on, run_together }
+import ./directory { Contents, Damage, Entry, contents_on, entry_at }
 import ./disk { Disk, Sector }
-import ./fat { Link, is_sound_table, links_of, links_on, table_on, tables_agree }
+import ./fat { Link, is_sound_table, links_on, table_on, tables_agree, trusted_links }
 import ./layout { Cluster, Layout, Slot, Twin }
 import ./problem { Problem }
 import ./texts { data_on, is_cluster_unchanged, text_in }
@@ -26,11 +26,10 @@ pub spec fn has_sound_table(disk: Disk, layout: Layout, twin: Twin) -> Bool {
   is_sound_table(table_on(disk, layout, twin))
 }
 
-// What the disk says by its first table, or by its second if the first isn't sound.
+// What the disk says by the links that a mount trusts. After any ejection, those are the first
+// table's.
 pub spec fn trusted_state(disk: Disk, layout: Layout) -> State {
-  state = state_on(disk, layout)
-  if has_sound_table(disk, layout, :first) { return state }
-  State { ..state, links: links_of(table_on(disk, layout, :second), layout.cluster_count) }
+  State { ..state_on(disk, layout), links: trusted_links(disk, layout) }
 }
 
 // How a mount leaves a disk. The tables are sound and agree, each cluster is free or belongs to one
@@ -55,10 +54,22 @@ pub spec fn State.has_own_chain(self, slot: Int) -> Bool {
   is_chain(@links, slot, entry.first, @chain_of(slot)) and @chain_of(slot).size <= length_of(entry)
 }
 
+pub spec fn State.has_whole_chain(self, slot: Int) -> Bool {
+  @has_own_chain(slot)
+    and entry_at(@contents, slot) is some(entry)
+    and @chain_of(slot).size == length_of(entry)
+}
+
 pub spec fn length_of(entry: Entry) -> Int { (entry.size + 1023) / 1024 }
 
 pub spec fn State.have_own_chains(self) -> Bool {
   every slot in 0..@contents.size { @has_own_chain(slot) }
+}
+
+pub spec fn State.have_whole_chains(self) -> Bool {
+  @have_own_chains() and every slot in 0..@contents.size {
+    entry_at(@contents, slot) is none or @has_whole_chain(slot)
+  }
 }
 
 // Whether the cluster is on the chain of the letter that its link names.
@@ -115,11 +126,16 @@ pub spec fn is_named(contents: [Contents], slot: Int, name: [u8]) -> Bool {
   entry_at(contents, slot) is some(entry) and entry.name == name
 }
 
+// Whether the slot has the first letter of some name.
+pub spec fn is_foremost(contents: [Contents], slot: Int) -> Bool {
+  entry_at(contents, slot) is some(entry) and slot_named(contents, entry.name) == slot
+}
+
 // The text of the letter in this slot, if all of it is there and has the right checksum.
 pub spec fn State.text_of(self, slot: Int) -> [u8]? {
   opaque
   entry = entry_at(@contents, slot) else return none
-  if not @has_own_chain(slot) or @chain_of(slot).size != length_of(entry) { return none }
+  if not @has_whole_chain(slot) { return none }
   text = text_in(@sectors, @chain_of(slot), entry.size)
   if crc32_of(0, text) == entry.checksum { text } else { none }
 }
@@ -145,12 +161,45 @@ pub spec fn State.leaves_others_in(self, earlier: State, name: [u8]) -> Bool {
     }
 }
 
+// Whether the letter's chain leads to a cluster that another letter's does. An entry that repeats a
+// name doesn't count as a letter.
+pub spec fn State.is_cross_linked(self, slot: Int) -> Bool {
+  any other in 0..@contents.size {
+    other != slot
+      and is_foremost(@contents, other)
+      and run_together(@links, entry_at(@contents, slot)?.first, entry_at(@contents, other)?.first)
+  }
+}
+
+// What a mount has to note of the letter in this slot.
+pub spec fn State.damage_of(self, slot: Int) -> Damage? {
+  if @is_cross_linked(slot) { return :cross_linked }
+  if entry_at(@contents, slot)?.damage is some(noted) { return noted }
+  if @has_whole_chain(slot) { none } else { :broken_chain }
+}
+
+// Whether the first letter of each name has just the damage noted that it had earlier.
+pub spec fn notes_damage_of(earlier: State, contents: [Contents]) -> Bool {
+  every slot in 0..earlier.contents.size {
+    if is_foremost(earlier.contents, slot) {
+      entry_at(contents, slot) is some(entry)
+        and entry.name == entry_at(earlier.contents, slot)?.name
+        and entry.damage == earlier.damage_of(slot)
+    }
+  }
+}
+
 // Why a save can't be made, if it can't.
 pub spec fn State.refusal_to_save(self, name: [u8], text: [u8]) -> Problem? {
   if not (1 <= name.size <= 46) { return :bad_name }
   if text.size > 1024 * @links.count(link => link is none) { return :disk_full }
   if @look_up(name) is :missing and not @contents.has(:vacant) { return :directory_full }
   none
+}
+
+pub spec fn is_cluster_kept(earlier: State, later: State, cluster: Int) -> Bool {
+  later.links.get(cluster) == earlier.links.get(cluster)
+    and is_cluster_unchanged(earlier.sectors, later.sectors, cluster)
 }
 
 pub spec fn State.has_same_letters_as(self, earlier: State) -> Bool {

@@ -13,7 +13,8 @@ import ./chains {
   Chains, are_distinct, chain_from, is_chain, is_free_list, is_on, is_path, is_split,
 }
 import ./directory {
-  Contents, Damage, Entry, contents_for, contents_on, entry_at, has_letter, max_name_size,
+  Contents, Damage, Entry, contents_for, contents_on, covers_damage, entry_at, has_letter,
+  max_name_size,
 }
 import ./disk { Disk }
 import ./fat { Link, links_on, tables_agree }
@@ -226,16 +227,29 @@ inline fn listings_of(disk: Disk, layout: Layout, slots: [Slot]) -> List<Listing
 }
 
 pub fn list_damaged(disk: Disk, layout: Layout, slots: [Slot]) -> List<Listing> {
-  proved require layout.fits(disk),
-    every slot in slots { has_letter(contents_on(disk, layout), slot) }
+  spec contents = contents_on(disk, layout)
+
+  proved require layout.fits(disk), covers_damage(slots, contents)
+  claim lists_damaged(result, contents)
 
   var listings = List<Listing>()
-  for slot in slots {
+  for at, slot in slots {
+    invariant every listing in listings {
+      listing.damage is not none and any each in contents { describes(listing, each) }
+    }
+
+    invariant every done in 0..at {
+      entry_at(contents, slots[done])?.damage is none
+        or any listing in listings { describes(listing, contents[slots[done]]) }
+    }
+
     entry = directory.load(disk, layout, slot)
     if entry.damage is not none { listings.push(listing_of(entry)) }
   }
 
+  spec unsorted = listings
   listings.sort_by(listing => listing.name[..])
+  proof permutation_has_same_items(listings, unsorted)
   listings
 }
 
@@ -348,5 +362,17 @@ pub spec fn lists_letters(listings: [Listing], contents: [Contents]) -> Bool {
   })
     and every each in contents {
       each is not :letter(_) or any listing in listings { describes(listing, each) }
+    }
+}
+
+// Whether each letter with a note of damage is listed, and nothing else is.
+pub spec fn lists_damaged(listings: [Listing], contents: [Contents]) -> Bool {
+  opaque
+  (every listing in listings {
+    listing.damage is not none and any each in contents { describes(listing, each) }
+  })
+    and every slot, each in contents {
+      entry_at(contents, slot)?.damage is none
+        or any listing in listings { describes(listing, each) }
     }
 }

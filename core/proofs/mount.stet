@@ -86,6 +86,29 @@ proof fn held_links_are_tidy(earlier: State, later: State) {
   rules.unheld_clusters_are_unseen(earlier, later)
 }
 
+// Chains that name different owners can't meet, so there's nothing new to note.
+proof fn whole_chains_are_undamaged(state: State) {
+  require state.have_whole_chains()
+  claim notes_damage_of(state, state.contents)
+
+  prove every slot in 0..state.contents.size {
+    every cluster in 0..state.links.size {
+      not chains.reaches(state.links, entry_at(state.contents, slot)?.first, cluster)
+        or state.links[cluster]?.owner == slot
+    }
+  } by {
+    prove state.has_own_chain(slot)
+      and is_chain(state.links, slot, entry_at(state.contents, slot)?.first, state.chain_of(slot))
+    chains.path_is_all_that_is_reached(
+      state.links,
+      entry_at(state.contents, slot)?.first,
+      state.chain_of(slot),
+    )
+  }
+
+  prove every slot in 0..state.contents.size { not state.is_cross_linked(slot) }
+}
+
 // After the general sweep.
 
 spec fn are_heads_of(contents: [Contents], slots: [Slot], heads: [Head]) -> Bool {
@@ -139,6 +162,72 @@ proof fn sweep_makes_plan(earlier: State, slots: [Slot], lost: [Slot], heads: [H
   prove every at, slot in slots {
     is_chain(swept.links, slot, swept.kept[at].chain.first(), swept.kept[at].chain)
   }
+}
+
+// The sweep calls a chain whole just when it is.
+proof fn sweep_finds_whole_chain(earlier: State, slots: [Slot], heads: [Head], at: Size) {
+  spec kept = sweep(earlier.links, heads).kept[at]
+
+  require earlier.links.size < 1 << 32,
+    are_distinct(slots),
+    are_heads_of(earlier.contents, slots, heads),
+    at < slots.size
+
+  claim kept.is_whole == earlier.has_whole_chain(slots[at])
+
+  if kept.is_whole {
+    prove is_chain(earlier.links, slots[at], heads[at].first, kept.chain)
+      and kept.chain.size == heads[at].length
+    chains.path_is_followed(earlier.links, heads[at].first, kept.chain)
+  }
+
+  if earlier.has_whole_chain(slots[at]) {
+    prove is_chain(earlier.links, slots[at], heads[at].first, earlier.chain_of(slots[at]))
+    chains.path_never_repeats(earlier.links, heads[at].first, earlier.chain_of(slots[at]))
+    sound_chain_is_kept(earlier.links, heads, at, earlier.chain_of(slots[at]))
+  }
+}
+
+// Whether each of the first `count` letters has the note that its findings call for.
+spec fn are_noted(
+  was: [Contents],
+  now: [Contents],
+  slots: [Slot],
+  is_crossed: [Bool],
+  kept: [Kept],
+  count: Int,
+) -> Bool {
+  count <= min(slots.size, min(is_crossed.size, kept.size)) and every at in 0..count {
+    entry_at(now, slots[at])?.damage
+      == diagnose(is_crossed[at], kept[at].is_whole, entry_at(was, slots[at])?.damage)
+  }
+}
+
+proof fn notes_are_right(
+  earlier: State,
+  now: [Contents],
+  slots: [Slot],
+  lost: [Slot],
+  heads: [Head],
+  is_crossed: [Bool],
+  kept: [Kept],
+) {
+  require are_sorted_out(earlier.contents, slots, lost),
+    are_heads_of(earlier.contents, slots, heads),
+    keeps_only(slots, earlier.contents, now)
+  require are_noted(earlier.contents, now, slots, is_crossed, kept, slots.size)
+  require every at, slot in slots {
+    is_crossed[at] == meets_another(earlier.links, heads, at)
+      and kept[at].is_whole == earlier.has_whole_chain(slot)
+  }
+
+  claim notes_damage_of(earlier, now)
+
+  prove every slot in 0..earlier.contents.size {
+    is_on(slots, slot) == is_foremost(earlier.contents, slot)
+  }
+
+  prove every at, slot in slots { is_crossed[at] == earlier.is_cross_linked(slot) }
 }
 
 // Whether only these letters' notes have changed, and their first clusters if they keep none, and

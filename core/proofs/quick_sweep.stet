@@ -171,7 +171,8 @@ spec fn are_starts(state: State, starts: [u64], length: Int) -> Bool {
 }
 
 spec fn is_checked(state: State, slot: Int, marks: [u64]) -> Bool {
-  state.has_own_chain(slot) and every cluster in state.chain_of(slot) { is_marked(marks, cluster) }
+  state.has_whole_chain(slot)
+    and every cluster in state.chain_of(slot) { is_marked(marks, cluster) }
 }
 
 spec fn are_checked(state: State, starts: [u64], marks: [u64]) -> Bool {
@@ -225,7 +226,9 @@ proof fn empty_letter_is_checked(
   marks: [u64],
 ) {
   require 0 <= at < slots.size, are_in_hand(state, slots[..at], groups, marks)
-  claim if entry_at(state.contents, slots[at]) is some(entry) and entry.first is none {
+  claim if entry_at(state.contents, slots[at]) is some(entry)
+      and entry.first is none
+      and length_of(entry) == 0 {
     are_in_hand(state, slots[..at + 1], groups, marks)
   } by {
     chains.path_is_followed(state.links, none, [])
@@ -292,11 +295,13 @@ proof fn marks_are_what_is_held(
     keeps_marks(earlier, marks)
   require are_held(state, marks),
     every group in groups { are_checked(state, group.starts(), marks) }
-  claim state.have_own_chains()
+  claim state.have_whole_chains()
   claim every cluster in 0..state.links.size { is_marked(marks, cluster) == state.is_held(cluster) }
 
   prove every slot in slots { is_checked(state, slot, marks) }
-  prove every slot in 0..state.contents.size { is_checked(state, slot, marks) }
+  prove every slot in 0..state.contents.size {
+    is_checked(state, slot, marks) or not has_letter(state.contents, slot)
+  }
 }
 
 // Going through the table for what's unmarked.

@@ -11,11 +11,6 @@ pub spec fn are_alike(one: Entry?, other: Entry?) -> Bool {
     and a.checksum == b.checksum
 }
 
-pub spec fn is_cluster_kept(earlier: State, later: State, cluster: Int) -> Bool {
-  later.links.get(cluster) == earlier.links.get(cluster)
-    and is_cluster_unchanged(earlier.sectors, later.sectors, cluster)
-}
-
 // A letter depends on its own entry and its own clusters alone.
 pub proof fn letter_is_kept(earlier: State, later: State, slot: Int) {
   require earlier.has_own_chain(slot),
@@ -33,11 +28,6 @@ pub proof fn letter_is_kept(earlier: State, later: State, slot: Int) {
 }
 
 // What a mount may change.
-
-// Whether the slot has the first letter of some name.
-pub spec fn is_foremost(contents: [Contents], slot: Int) -> Bool {
-  entry_at(contents, slot) is some(entry) and slot_named(contents, entry.name) == slot
-}
 
 // Whether the first letter of each name has kept that name, and its entry too if it was whole. Any
 // other slot is as it was or has been cleared.
