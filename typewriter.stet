@@ -69,6 +69,8 @@ pub fn Drive.format(edit self) fails Problem {
 pub fn Drive.mount(edit self) -> MountReport fails Problem {
   spec found = rules.trusted_state(old @disk, layout_of(old @disk))
 
+  claim never panics except [Disk.rewrite]
+  claim terminates
   claim @disk.follows(old @disk) and succeeds == @is_mounted()
   claim if (old @disk).is_ejected() {
     fails :ejected
@@ -105,6 +107,8 @@ pub fn Drive.mount(edit self) -> MountReport fails Problem {
 pub fn Drive.save(edit self, name: Str, text: [u8]) fails Problem {
   spec earlier = state_of(old @disk)
 
+  claim never panics except [Disk.rewrite]
+  claim terminates
   claim if (old self).is_mounted() {
     state_of(@disk).leaves_others_in(earlier, name) and is_sound(@disk) and @disk.follows(old @disk)
   }
@@ -128,6 +132,8 @@ pub fn Drive.save(edit self, name: Str, text: [u8]) fails Problem {
 pub fn Drive.delete(edit self, name: Str) fails Problem {
   spec earlier = state_of(old @disk)
 
+  claim never panics except [Disk.rewrite]
+  claim terminates
   claim if (old self).is_mounted() {
     state_of(@disk).leaves_others_in(earlier, name) and is_sound(@disk) and @disk.follows(old @disk)
   }
@@ -151,6 +157,8 @@ pub fn Drive.delete(edit self, name: Str) fails Problem {
 
 // Returns a letter's text, or fails with :damaged if that isn't as it was saved.
 pub fn Drive.read(self, name: Str) -> List<u8> fails Problem {
+  claim never panics
+  claim terminates
   claim if @refusal() is some(refusal) {
     fails problem and problem == refusal
   } else {
@@ -166,10 +174,17 @@ pub fn Drive.read(self, name: Str) -> List<u8> fails Problem {
 
 // Returns what's left of a letter, without checking it. Its end may be missing, and parts may be
 // wrong.
-pub fn Drive.salvage(self, name: Str) -> List<u8> fails Problem { @mounted().salvage(@disk, name) }
+pub fn Drive.salvage(self, name: Str) -> List<u8> fails Problem {
+  claim never panics
+  claim terminates
+
+  @mounted().salvage(@disk, name)
+}
 
 // Lists the letters, in the order of their names' bytes.
 pub fn Drive.list(self) -> List<Listing> fails Problem {
+  claim never panics
+  claim terminates
   claim succeeds == @is_mounted()
   claim if succeeds { volume.lists_letters(result, state_of(@disk).contents) }
 

@@ -4,7 +4,7 @@
 part proofs/catalog
 
 import ./chains { are_distinct, is_on }
-import ./directory { Contents, contents_on, entry_at }
+import ./directory { Contents, contents_on, entry_at, has_letter }
 import ./disk { Disk }
 import ./layout { Cluster, Layout, Slot }
 import ./names { Filed, Key, Names, are_in, has_name }
@@ -36,6 +36,7 @@ pub fn scan(disk: Disk, layout: Layout, edit lost_slots: List<Slot>) -> Catalog 
   spec contents = contents_on(disk, layout)
 
   proved require layout.fits(disk), lost_slots.is_empty()
+  claim never panics
   claim result.is_ready(contents.size) and are_in(result.names.filed, contents)
   claim are_lost(lost_slots, result.names.filed, contents, contents.size)
 
@@ -81,6 +82,8 @@ pub fn scan(disk: Disk, layout: Layout, edit lost_slots: List<Slot>) -> Catalog 
 // Readies the catalog for another mount.
 pub fn Catalog.reset(edit self, disk: Disk, layout: Layout) {
   proved require @is_ready(layout.slot_count())
+  proved require layout.fits(disk), are_in(@names.filed, contents_on(disk, layout))
+  claim never panics
   claim @is_ready(layout.slot_count()) and identical(@names, old @names)
 
   // Slots are taken from the end of the stack, and after a mount the lowest goes first.
@@ -109,11 +112,9 @@ pub fn Catalog.reset(edit self, disk: Disk, layout: Layout) {
 
 // The slots that hold letters, lowest first.
 pub fn Catalog.slots(self) -> List<Slot> {
-  claim if @states.size <= 1 << max_log {
-    are_distinct(result) and every slot: Slot { is_on(result, slot) == @is_filed(slot) }
-  }
-
-  claim if @is_valid() { are_slots_of(result, @names.filed) }
+  proved require @is_valid()
+  claim never panics
+  claim are_slots_of(result, @names.filed)
 
   var slots = List<Slot>()
   slots.reserve_exact(@letter_count)
@@ -137,7 +138,9 @@ pub fn Catalog.with_sorted<T: Owned>(self, disk: Disk, layout: Layout, use: fn([
 }
 
 fn Catalog.sorted(self, disk: Disk, layout: Layout) -> List<Slot> {
-  claim if @is_valid() { has_slots_of(result, @names.filed) }
+  proved require layout.fits(disk), @is_valid(), are_in(@names.filed, contents_on(disk, layout))
+  claim never panics
+  claim has_slots_of(result, @names.filed)
 
   proof lists_have_letters(self)
   if @stale_count() == 0 { return merge(disk, layout, @order, @newcomers) }
@@ -145,10 +148,18 @@ fn Catalog.sorted(self, disk: Disk, layout: Layout) -> List<Slot> {
   merge(disk, layout, placed, @newcomers.filter(slot => @states[slot] == :new))
 }
 
-fn Catalog.stale_count(self) -> Size { @order.size + @newcomers.size - @letter_count }
+fn Catalog.stale_count(self) -> Size {
+  proved require @is_valid()
+  claim never panics
+  claim result == @order.size + @newcomers.size - @letter_count
+
+  proof lists_have_letters(self)
+  @order.size + @newcomers.size - @letter_count
+}
 
 fn Catalog.prune(edit self) {
   proved require @is_valid()
+  claim never panics
   claim @is_valid() and @has_only_letters_listed()
   claim identical(@names, old @names)
     and @vacant == old @vacant
@@ -175,6 +186,10 @@ fn Catalog.prune(edit self) {
 
 // Returns all of these slots by name. The placed ones are in that order already.
 fn merge(disk: Disk, layout: Layout, placed: [Slot], others: [Slot]) -> List<Slot> {
+  proved require layout.fits(disk),
+    every slot in placed { has_letter(contents_on(disk, layout), slot) }
+  proved require every slot in others { has_letter(contents_on(disk, layout), slot) }
+  claim never panics
   claim every slot: Slot {
     is_on(result, slot) == (is_on(placed, slot) or is_on(others, slot))
   }
@@ -185,6 +200,7 @@ fn merge(disk: Disk, layout: Layout, placed: [Slot], others: [Slot]) -> List<Slo
   proof reordering_keeps_slots(by_name, others)
   for at, slot in by_name {
     invariant is_permutation(order + rest, placed + by_name[..at])
+    invariant every each in rest { has_letter(contents_on(disk, layout), each) }
 
     name = directory.name_at(disk, layout, slot)
     earlier = rest.partition_point(each => directory.name_at(disk, layout, each) < name)
@@ -215,6 +231,7 @@ pub fn Catalog.next_vacant(self, layout: Layout) -> Slot? {
 pub fn Catalog.add(edit self, disk: Disk, layout: Layout, key: Key, first: Cluster?) {
   proved require layout.fits(disk), @is_ready(layout.slot_count()), @next_vacant(layout) is not none
   proved require are_in(@names.filed, contents_on(disk, layout)), is_new(key, @names.filed)
+  claim never panics
   claim @is_ready(layout.slot_count())
   claim (old self).next_vacant(layout) is some(taken)
     and is_added(old @names.filed, @names.filed, taken, key.name)
@@ -234,6 +251,7 @@ pub fn Catalog.update(edit self, key: Key, slot: Slot, first: Cluster?) {
 // Notes that a letter's entry has been cleared.
 pub fn Catalog.remove(edit self, key: Key, slot: Slot) {
   proved require @is_valid(), key.is_right(), @names.filed.get(slot) == key.name
+  claim never panics
   claim @names.filed == (old @names.filed).without(slot) and @takes_over_from(old self)
 
   @names.remove(key, slot)
@@ -249,6 +267,7 @@ fn Catalog.file(edit self, disk: Disk, layout: Layout, key: Key, slot: Slot, fir
     slot < layout.slot_count(),
     not @names.filed.has(slot),
     not is_on(@vacant, slot)
+  claim never panics
   claim @is_valid() and is_added(old @names.filed, @names.filed, slot, key.name)
   claim @vacant == old @vacant and @states.size == max(old @states.size, slot + 1)
 
@@ -262,6 +281,7 @@ fn Catalog.file(edit self, disk: Disk, layout: Layout, key: Key, slot: Slot, fir
 
 fn Catalog.grow(edit self, disk: Disk, layout: Layout) {
   proved require layout.fits(disk), @is_valid(), are_in(@names.filed, contents_on(disk, layout))
+  claim never panics
   claim @is_valid() and identical(self, Catalog { ..old self, names: @names })
   claim every slot: Slot { @names.filed.get(slot) == (old @names.filed).get(slot) }
 

@@ -19,6 +19,8 @@ pub type Chains {
 pub fn Chains.new(take free: List<Cluster>) -> Chains { Chains { free } }
 
 pub fn free_clusters_of(found: [Link?]) -> List<Cluster> {
+  proved require found.size <= 1 << 32
+  claim never panics
   claim is_free_list(result, found)
 
   var free = List<Cluster>()

@@ -124,6 +124,7 @@ inline fn record_at(disk: Disk, layout: Layout, slot: Slot) -> [u8] {
 // Reads a slot that may hold anything.
 pub fn check(disk: Disk, layout: Layout, slot: Slot) -> Contents {
   proved require layout.fits(disk), slot < layout.slot_count()
+  claim never panics
   claim result == contents_on(disk, layout)[slot]
 
   proof record_is_read(disk, layout, slot)
@@ -141,15 +142,18 @@ pub inline fn load(disk: Disk, layout: Layout, slot: Slot) -> Entry {
 }
 
 pub inline fn name_at(disk: Disk, layout: Layout, slot: Slot) -> [u8] {
-  claim if layout.fits(disk) and entry_at(contents_on(disk, layout), slot) is some(entry) {
-    result == entry.name
-  }
+  proved require layout.fits(disk), has_letter(contents_on(disk, layout), slot)
+  claim never panics
+  claim entry_at(contents_on(disk, layout), slot)?.name == result
 
-  proof if layout.fits(disk) and slot < layout.slot_count() { record_is_read(disk, layout, slot) }
+  proof record_is_read(disk, layout, slot)
   name_in(record_at(disk, layout, slot))
 }
 
 pub inline fn prefetch(disk: Disk, layout: Layout, slot: Slot) {
+  proved require layout.fits(disk), slot < layout.slot_count()
+  claim never panics
+
   record_at(disk, layout, slot).prefetch(0)
 }
 

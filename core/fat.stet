@@ -19,6 +19,9 @@ pub const nothing: u32 = 0xffff_ffff
 // can tell whose text is really there. A free cluster's link is none.
 pub data Link { owner: Slot, next: Cluster? }
 
+// What the sector at some index of both tables should hold.
+pub type Repair = (Size, Sector)
+
 // Returns the sector at this index of a table.
 pub fn encode_sector(links: [Link?], index: Size) -> Sector {
   require index * links_per_sector <= links.size <= 1 << 32
@@ -95,6 +98,8 @@ fn decode_sector(sector: Sector, index: Size, edit links: [Link?]) {
 fn is_sector_sound(disk: Disk, layout: Layout, twin: Twin, index: Size) -> Bool {
   require index < layout.table_size()
 
+  proved require layout.fits(disk)
+  claim never panics
   claim if layout.fits(disk) {
     result == is_sound_sector(table_on(disk, layout, twin)[index], u32(index))
   }
@@ -103,6 +108,7 @@ fn is_sector_sound(disk: Disk, layout: Layout, twin: Twin, index: Size) -> Bool 
 }
 
 fn is_sound(disk: Disk, layout: Layout, twin: Twin) -> Bool {
+  proved require layout.fits(disk)
   claim if layout.fits(disk) { result == is_sound_table(table_on(disk, layout, twin)) }
 
   for index in 0..layout.table_size() {
@@ -182,11 +188,17 @@ pub fn repair(edit disk: Disk, layout: Layout, choice: TableChoice, links: [Link
     }
   }
 
+  spec repairs = stale.map(index => (index, encode_sector(links, index)))
+  prove every at, index in stale {
+    repairs[at].0 == index and encodes(repairs[at].1, index, links)
+  }
+
   restore(
     edit disk,
     layout,
     choice,
     proof_only(links),
+    proof_only(repairs),
     stale.size,
     at => (stale[at], encode_sector(links, stale[at])),
   )
@@ -201,39 +213,56 @@ pub fn clear(edit disk: Disk, layout: Layout) fails Problem {
   claim if succeeds { tables_hold(all_free, disk, layout) }
 
   free_links = List<Link?>.filled(min(layout.cluster_count, links_per_sector), none)
-  restore(edit disk, layout, :first, proof_only(all_free), layout.table_size(), index => {
-    (
-      index,
-      encode_links(free_links.first_items(layout.cluster_count - index * links_per_sector), index),
-    )
-  })
+  spec repairs = range_list(0, layout.table_size())
+    .map(index => (Size(index), free_sector(free_links, layout, index)))
+  prove every index in 0..layout.table_size() {
+    repairs[index].0 == index and encodes(repairs[index].1, index, all_free)
+  }
+
+  restore(
+    edit disk,
+    layout,
+    :first,
+    proof_only(all_free),
+    proof_only(repairs),
+    layout.table_size(),
+    index => (index, free_sector(free_links, layout, index)),
+  )
 }
 
-// Makes both tables hold `links`, by way of `count` sectors, writing only those that differ.
-// `wanted` gives each with its index, in order.
+fn free_sector(free_links: [Link?], layout: Layout, index: Size) -> Sector {
+  require index < layout.table_size(), free_links.size <= links_per_sector
+
+  claim never panics
+  claim terminates
+
+  encode_links(free_links.first_items(layout.cluster_count - index * links_per_sector), index)
+}
+
+// Makes both tables hold `links`, by way of `count` repairs, writing only the sectors that differ.
+// `wanted` gives each sector with its index, in order.
 pub fn restore(
   edit disk: Disk,
   layout: Layout,
   choice: TableChoice,
   links: ProofOnly<List<Link?>>,
+  repairs: ProofOnly<List<Repair>>,
   count: Size,
-  wanted: fn(Size) -> (Size, Sector),
+  wanted: fn(Size) -> Repair,
 ) fails Problem {
   proved require layout.fits(disk), links.size == layout.cluster_count
-  proved require every at in 0..count {
-    wanted(at).0 < layout.table_size() and encodes(wanted(at).1, wanted(at).0, links)
-  }
-
-  proved require every at in 0..count {
-    every earlier in 0..at { wanted(earlier).0 < wanted(at).0 }
-  }
-
-  proved require every index in 0..layout.table_size() {
-    is_settled(disk, layout, index, links) or any at in 0..count { wanted(at).0 == index }
-  }
-
+  proved require count == repairs.size, every at in 0..count { wanted(at) == repairs[at] }
+  proved require are_repairs(
+    repairs,
+    table_on(disk, layout, :first),
+    table_on(disk, layout, :second),
+    links,
+  )
   claim fails or disk.is_still_in(old disk)
-  claim moves_toward(links, layout, old disk, disk)
+  claim moves_toward(links, layout, old disk, disk) by {
+    some_repairs_move_toward(links, repairs, layout, old disk, disk)
+  }
+
   claim if succeeds {
     tables_hold(links, disk, layout)
   } else {
@@ -241,33 +270,28 @@ pub fn restore(
   }
 
   [favorite, other] = trust_order(choice)
-  restore_twin(edit disk, layout, favorite, count, wanted)
-  restore_twin(edit disk, layout, other, count, wanted)
-  prove every index in 0..layout.table_size() { is_settled(disk, layout, index, links) }
+  restore_twin(edit disk, layout, favorite, repairs, count, wanted)
+  restore_twin(edit disk, layout, other, repairs, count, wanted)
+  proof all_repairs_settle_tables(links, repairs, layout, old disk, disk)
 }
 
 inline fn restore_twin(
   edit disk: Disk,
   layout: Layout,
   twin: Twin,
+  repairs: ProofOnly<List<Repair>>,
   count: Size,
-  wanted: fn(Size) -> (Size, Sector),
+  wanted: fn(Size) -> Repair,
 ) fails Problem {
   spec was = table_on(old disk, layout, twin)
 
-  proved require layout.fits(disk), every at in 0..count { wanted(at).0 < layout.table_size() }
-  proved require every at in 0..count {
-    every earlier in 0..at { wanted(earlier).0 < wanted(at).0 }
-  }
-
+  proved require layout.fits(disk), are_in_order(repairs, layout.table_size())
+  proved require count == repairs.size, every at in 0..count { wanted(at) == repairs[at] }
   claim fails or disk.is_still_in(old disk)
   claim layout.changes_only(old disk, disk, :table(twin))
-  claim every index, sector in table_on(disk, layout, twin) {
-    sector == was[index] or any at in 0..count { wanted(at) == (index, sector) }
-  }
-
+    and has_only(repairs, was, table_on(disk, layout, twin))
   claim if succeeds {
-    every at in 0..count { table_on(disk, layout, twin)[wanted(at).0] == wanted(at).1 }
+    have_had(2, 0, repairs, table_on(disk, layout, twin))
   } else {
     fails :ejected and disk.is_ejected()
   }
@@ -276,27 +300,23 @@ inline fn restore_twin(
   // looking sound, and the next mount would trust what's still wrong in it.
   for pass in 0..2 {
     invariant layout.changes_only(old disk, disk, :table(twin))
-    invariant every index, sector in table_on(disk, layout, twin) {
-      sector == was[index] or any at in 0..count { wanted(at) == (index, sector) }
-    }
-
-    invariant every at in 0..count { has_had(pass, table_on(disk, layout, twin), wanted(at)) }
+      and has_only(repairs, was, table_on(disk, layout, twin))
+    invariant have_had(pass, 0, repairs, table_on(disk, layout, twin))
 
     for at in 0..count {
       invariant layout.changes_only(old disk, disk, :table(twin))
-      invariant every index, sector in table_on(disk, layout, twin) {
-        sector == was[index] or any each in 0..count { wanted(each) == (index, sector) }
-      }
+        and has_only(repairs, was, table_on(disk, layout, twin))
+      invariant have_had(pass, at, repairs, table_on(disk, layout, twin))
 
-      invariant every each in 0..count {
-        has_had(if each < at { pass + 1 } else { pass }, table_on(disk, layout, twin), wanted(each))
-      }
-
+      spec earlier = table_on(disk, layout, twin)
       (index, sector) = wanted(at)
+      prove (index, sector) == repairs[at] and index < layout.table_size()
       if disk.sectors[layout.table_sector(twin, index)] != sector
           and is_sector_sound(disk, layout, twin, index) == (pass == 0) {
         write_sector(edit disk, layout, twin, index, sector)
       }
+
+      proof one_repair_is_tried(repairs, was, earlier, table_on(disk, layout, twin), pass, at)
     }
   }
 }
@@ -432,4 +452,32 @@ pub spec fn is_settled(disk: Disk, layout: Layout, index: Int, links: [Link?]) -
 // Whether no link has the number that's stored to mean none.
 pub spec fn are_storable(links: [Link?]) -> Bool {
   every link in links { link?.owner != nothing and link?.next != nothing }
+}
+
+// Whether, with these sectors put in, both tables would be sound, be the same, and have these
+// links.
+pub spec fn are_repairs(
+  repairs: [Repair],
+  table: [Sector],
+  twin: [Sector],
+  links: [Link?],
+) -> Bool {
+  opaque
+
+  claim if result { are_in_order(repairs, table.size) }
+
+  twin.size == table.size
+    and are_in_order(repairs, table.size)
+    and (every (index, sector) in repairs { encodes(sector, index, links) })
+    and every index, sector in table {
+      (sector == twin[index] and encodes(sector, index, links))
+        or any at in 0..repairs.size { repairs[at].0 == index }
+    }
+}
+
+spec fn are_in_order(repairs: [Repair], table_size: Int) -> Bool {
+  opaque
+  every at, (index, _) in repairs {
+    index < table_size and every earlier in 0..at { repairs[earlier].0 < index }
+  }
 }

@@ -17,11 +17,15 @@ fn encode(layout: Layout) -> Sector {
 }
 
 fn has_copy(disk: Disk, layout: Layout, twin: Twin) -> Bool {
+  proved require layout.fits(disk)
+  claim never panics
+
   disk.sectors[layout.label_sector(twin)] == encode(layout)
 }
 
 pub fn is_present(disk: Disk, layout: Layout) -> Bool {
-  claim if layout.fits(disk) { result == is_labeled(disk, layout) }
+  proved require layout.fits(disk)
+  claim result == is_labeled(disk, layout)
 
   has_copy(disk, layout, :first) or has_copy(disk, layout, :second)
 }

@@ -39,6 +39,9 @@ pub fn next_after(disk: Disk, layout: Layout, cluster: Cluster) -> Cluster? {
 }
 
 pub inline fn prefetch_next(disk: Disk, layout: Layout, cluster: Cluster) {
+  proved require layout.fits(disk), cluster < layout.cluster_count
+  claim never panics
+
   disk.sectors[layout.table_sector(:first, index_of(cluster))].prefetch(offset_of(cluster))
 }
 

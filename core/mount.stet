@@ -48,6 +48,7 @@ pub fn mount(edit disk: Disk, take known: Catalog?) -> (Volume, MountReport) fai
     letters.agrees_with(contents_on(disk, layout_of(disk)))
   }
 
+  claim never panics except [Disk.rewrite]
   claim fails or disk.is_still_in(old disk)
   claim disk.follows(old disk) and is_labeled(disk, shape) == is_labeled(old disk, shape)
   claim if is_labeled(old disk, shape) {
@@ -123,6 +124,7 @@ fn reclaim(
     layout,
     :first,
     proof_only(earlier.held_links()),
+    proof_only(found.stale),
     found.stale.size,
     at => found.stale_at(at),
   )

@@ -104,6 +104,8 @@ fn Key.cell(self, slot: Slot, first: Cluster?) -> Cell {
 fn slot_in(cell: Cell) -> Slot { u32(cell & field_mask) }
 
 fn Names.home(self, key: Key) -> Size {
+  proved require @buckets.size > 0
+  claim never panics
   claim result == home_of(key.hash, @buckets.size)
 
   Int(key.hash & u64(@buckets.size - 1))
@@ -129,10 +131,19 @@ inline fn cells_tagged(bucket: Bucket, tag: u64) -> u64 {
 }
 
 // Starts to fetch the bucket, and returns at once.
-pub fn Names.prefetch(self, key: Key) { @buckets.prefetch(@home(key)) }
+pub fn Names.prefetch(self, key: Key) {
+  proved require @is_valid()
+  claim never panics
+
+  @buckets.prefetch(@home(key))
+}
 
 // Where the letter probably is, known without waiting for the directory. It's only for prefetching.
 pub fn Names.guess(self, layout: Layout, key: Key) -> (Slot, Cluster)? {
+  proved require @is_valid()
+  claim never panics
+  claim if result is some((slot, first)) { @filed.has(slot) and first < layout.cluster_count }
+
   bucket = @buckets[@home(key)]
   mask = cells_tagged(bucket, key.tag())
   if mask == 0 { return none }

@@ -11,7 +11,8 @@ import ./chains { are_distinct, chain_from, is_chain, is_free_list, is_on }
 import ./directory { covers_damage, entry_at, has_letter }
 import ./disk { Disk, Sector }
 import ./fat {
-  Link, encodes, is_sound_table, link_of, link_size, links_of, nothing, table_on, word_at, word_in,
+  Link, Repair, are_repairs, encodes, is_sound_table, link_of, link_size, links_of, nothing,
+  table_on, word_at, word_in,
 }
 import ./layout { Cluster, ClusterCount, Layout, Slot, clusters_for, links_per_sector }
 import ./rules { State, length_of, state_on }
@@ -32,10 +33,10 @@ pub data Found {
   // The letters that an earlier mount found damaged.
   damaged: List<Slot> = [],
   // The sectors that have to change in one table or both, with what they should hold, in order.
-  stale: List<(Size, Sector)> = [],
+  stale: List<Repair> = [],
 }
 
-pub fn Found.stale_at(self, at: Size) -> (Size, Sector) { @stale[at] }
+pub fn Found.stale_at(self, at: Size) -> Repair { @stale[at] }
 
 pub fn sweep(disk: Disk, layout: Layout, slots: [Slot]) -> Found? {
   spec state = state_on(disk, layout)
@@ -408,25 +409,5 @@ pub spec fn are_letters(slots: [Slot], state: State) -> Bool {
   (every slot in slots { has_letter(state.contents, slot) })
     and every slot in 0..state.contents.size {
       is_on(slots, slot) or not has_letter(state.contents, slot)
-    }
-}
-
-// Whether, with these sectors put in, both tables would be sound, be the same, and have these
-// links.
-pub spec fn are_repairs(
-  stale: [(Size, Sector)],
-  table: [Sector],
-  twin: [Sector],
-  links: [Link?],
-) -> Bool {
-  twin.size == table.size
-    and (every at, (index, sector) in stale {
-      index < table.size
-        and encodes(sector, index, links)
-        and every earlier in 0..at { stale[earlier].0 < index }
-    })
-    and every index, sector in table {
-      (sector == twin[index] and encodes(sector, index, links))
-        or any at in 0..stale.size { stale[at].0 == index }
     }
 }

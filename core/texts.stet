@@ -16,6 +16,9 @@ import ./problem { Problem }
 
 // Starts to fetch the sectors of a cluster that the next `size` bytes of a text reach.
 pub inline fn prefetch(disk: Disk, layout: Layout, cluster: Cluster?, size: Int) {
+  proved require if cluster is some(number) { number < layout.cluster_count }
+  claim never panics
+
   number = layout.data_sector(cluster else return, 0)
   disk.sectors.prefetch(number)
   if size > sector_size { disk.sectors.prefetch(number + 1) }
@@ -23,6 +26,8 @@ pub inline fn prefetch(disk: Disk, layout: Layout, cluster: Cluster?, size: Int)
 
 // Starts to fetch what `load` reads first.
 pub inline fn prefetch_start(disk: Disk, layout: Layout, first: Cluster) {
+  proved require layout.fits(disk), first < layout.cluster_count
+
   links.prefetch_next(disk, layout, first)
   prefetch(disk, layout, first, cluster_size)
 }

@@ -37,6 +37,7 @@ pub fn Volume.save(edit self, edit disk: Disk, name: Str, text: [u8]) fails Prob
   spec earlier = state_on(old disk, old @layout)
 
   proved require @is_mounted_on(disk)
+  claim never panics except [Disk.rewrite]
   claim fails or disk.is_still_in(old disk)
   claim @survives(old self, old disk, disk)
     and state_on(disk, @layout).leaves_others_in(earlier, name)
@@ -109,6 +110,7 @@ pub fn Volume.delete(edit self, edit disk: Disk, name: Str) fails Problem {
   spec earlier = state_on(old disk, old @layout)
 
   proved require @is_mounted_on(disk)
+  claim never panics except [Disk.rewrite]
   claim fails or disk.is_still_in(old disk)
   claim @survives(old self, old disk, disk)
     and state_on(disk, @layout).leaves_others_in(earlier, name)
@@ -140,6 +142,7 @@ pub fn Volume.delete(edit self, edit disk: Disk, name: Str) fails Problem {
 
 pub fn Volume.read(self, disk: Disk, name: Str) -> List<u8> fails Problem {
   proved require @is_mounted_on(disk)
+  claim never panics
   claim match state_on(disk, @layout).look_up(name) {
     :whole(whole) => succeeds and result == whole
     :damaged => fails :damaged
@@ -155,6 +158,7 @@ pub fn Volume.read(self, disk: Disk, name: Str) -> List<u8> fails Problem {
 
 pub fn Volume.salvage(self, disk: Disk, name: Str) -> List<u8> fails Problem {
   proved require @is_mounted_on(disk)
+  claim never panics
 
   texts.load(disk, @layout, @entry_of(disk, name))
 }
@@ -163,6 +167,8 @@ fn Volume.find(self, disk: Disk, key: Key) -> Slot? {
   spec contents = contents_on(disk, @layout)
 
   proved require @knows(disk), key.is_right()
+  proved require every cluster in @chains.free { cluster < @layout.cluster_count }
+  claim never panics
   claim if result is some(slot) {
     slot_named(contents, key.name) == Int(slot)
       and is_home_of(contents, slot, key.name)
@@ -186,6 +192,7 @@ fn Volume.entry_of(self, disk: Disk, name: Str) -> Entry fails Problem {
   spec state = state_on(disk, @layout)
 
   proved require @is_mounted_on(disk)
+  claim never panics
   claim if slot_named(state.contents, name) is some(slot) {
     succeeds
       and entry_at(state.contents, slot) == result
@@ -209,6 +216,7 @@ fn Volume.entry_of(self, disk: Disk, name: Str) -> Entry fails Problem {
 
 pub fn Volume.list(self, disk: Disk) -> List<Listing> {
   proved require @knows(disk)
+  claim never panics
   claim lists_letters(result, contents_on(disk, @layout))
 
   proof index_has_every_name(@catalog.names.filed, contents_on(disk, @layout))
@@ -328,6 +336,9 @@ fn Volume.release(edit self, edit disk: Disk, first: Cluster?) fails Problem {
 // Starts to fetch the cluster at this place in the next chain to be allocated. It's called, with a
 // different place each time, wherever memory would otherwise be idle or fetching a single line.
 inline fn Volume.prefetch_free(self, disk: Disk, place: Size) {
+  proved require every cluster in @chains.free { cluster < @layout.cluster_count }
+  claim never panics
+
   texts.prefetch(disk, @layout, @chains.free.get(@chains.free.size - 1 - place), cluster_size)
 }
 

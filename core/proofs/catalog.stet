@@ -13,25 +13,28 @@ proof fn reordering_keeps_slots(one: [Slot], other: [Slot]) {
 // Every letter is in one of the lists. So if they have no more slots than there are letters, they
 // have no room for anything else.
 proof fn lists_have_letters(catalog: Catalog) {
-  claim if catalog.is_valid()
-      and catalog.order.size + catalog.newcomers.size == catalog.letter_count {
+  require catalog.is_valid()
+  claim catalog.order.size + catalog.newcomers.size >= catalog.letter_count
+  claim if catalog.order.size + catalog.newcomers.size == catalog.letter_count {
     catalog.has_only_letters_listed()
   } by {
-    filed = filed_below(catalog.states, catalog.states.size)
-    listed = catalog.order + catalog.newcomers
-    prove every slot in filed { is_on(catalog.order, slot) or is_on(catalog.newcomers, slot) }
-    prove every slot in filed { listed.has(slot) }
-    pigeonhole(filed, slot => slot, listed)
-    prove every slot in listed { catalog.is_filed(slot) }
-    prove every at, slot in catalog.order { listed[at] == slot }
-    prove every at, slot in catalog.newcomers { listed[catalog.order.size + at] == slot }
+    prove every slot in catalog.order + catalog.newcomers { catalog.is_filed(slot) }
+    prove every at, slot in catalog.order { (catalog.order + catalog.newcomers)[at] == slot }
+    prove every at, slot in catalog.newcomers {
+      (catalog.order + catalog.newcomers)[catalog.order.size + at] == slot
+    }
   }
+
+  filed = filed_below(catalog.states, catalog.states.size)
+  listed = catalog.order + catalog.newcomers
+  prove every slot in filed { is_on(catalog.order, slot) or is_on(catalog.newcomers, slot) }
+  prove every slot in filed { listed.has(slot) }
+  pigeonhole(filed, slot => slot, listed)
 }
 
 pub proof fn order_has_every_letter(catalog: Catalog) {
-  claim if catalog.is_valid()
-      and catalog.order.size == catalog.letter_count
-      and catalog.newcomers.is_empty() {
+  require catalog.is_valid()
+  claim if catalog.order.size == catalog.letter_count and catalog.newcomers.is_empty() {
     has_slots_of(catalog.order, catalog.names.filed)
   }
 

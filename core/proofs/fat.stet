@@ -53,11 +53,126 @@ pub proof fn words_are_kept(earlier: Sector, later: Sector) {
 
 const no_link: Link? = none
 
-// After one pass a sector is as it's wanted or is unsound, and after two it's as it's wanted.
-spec fn has_had(passes: Int, table: [Sector], wanted: (Size, Sector)) -> Bool {
-  (index, sector) = wanted
-  index < table.size
-    and (passes == 0
-      or table[index] == sector
-      or (passes == 1 and not is_sound_sector(table[index], u32.wrap(index))))
+// Whether each sector is as it was, or as one of the repairs has it.
+spec fn has_only(repairs: [Repair], was: [Sector], now: [Sector]) -> Bool {
+  opaque
+  now.size == was.size and every index, sector in now {
+    sector == was[index]
+      or any at in 0..repairs.size { repairs[at].0 == index and repairs[at].1 == sector }
+  }
+}
+
+// Whether each repair has had this many passes, and the first `count` one more. After one pass a
+// sector is as it's wanted or is unsound, and after two it's as it's wanted.
+spec fn have_had(passes: Int, count: Int, repairs: [Repair], table: [Sector]) -> Bool {
+  opaque
+  every at, (index, sector) in repairs {
+    had = if at < count { passes + 1 } else { passes }
+    had == 0
+      or (index < table.size
+        and (table[index] == sector
+          or (had == 1 and not is_sound_sector(table[index], u32.wrap(index)))))
+  }
+}
+
+proof fn one_repair_is_tried(
+  repairs: [Repair],
+  was: [Sector],
+  earlier: [Sector],
+  now: [Sector],
+  pass: Int,
+  at: Int,
+) {
+  spec index = repairs[at].0
+
+  require 0 <= at < repairs.size,
+    0 <= pass < 2,
+    are_in_order(repairs, earlier.size),
+    index < earlier.size
+  require has_only(repairs, was, earlier), have_had(pass, at, repairs, earlier)
+  require now == earlier.with_item_at(index, repairs[at].1)
+    or (now == earlier
+      and (earlier[index] == repairs[at].1
+        or is_sound_sector(earlier[index], u32.wrap(index)) != (pass == 0)))
+
+  claim has_only(repairs, was, now) and have_had(pass, at + 1, repairs, now)
+
+  prove every other in 0..repairs.size { other == at or repairs[other].0 != index }
+}
+
+proof fn some_repairs_move_toward(
+  links: [Link?],
+  repairs: [Repair],
+  layout: Layout,
+  earlier: Disk,
+  later: Disk,
+) {
+  require links.size == layout.cluster_count, layout.changes_only_tables(earlier, later)
+  require are_repairs(
+    repairs,
+    table_on(earlier, layout, :first),
+    table_on(earlier, layout, :second),
+    links,
+  )
+  require has_only(repairs, table_on(earlier, layout, :first), table_on(later, layout, :first))
+  claim moves_toward(links, layout, earlier, later)
+
+  prove every index, sector in table_on(later, layout, :first) {
+    sector == table_on(earlier, layout, :first)[index] or encodes(sector, index, links)
+  }
+
+  prove every index, sector in table_on(later, layout, :first) {
+    sector == table_on(earlier, layout, :first)[index] or is_sound_sector(sector, u32.wrap(index))
+  }
+
+  prove every cluster, link in links_on(later, layout) {
+    link == links[cluster] or link == links_on(earlier, layout)[cluster]
+  } by {
+    unfold encodes(table_on(later, layout, :first)[cluster / 63], cluster / 63, links)
+  }
+}
+
+proof fn all_repairs_settle_tables(
+  links: [Link?],
+  repairs: [Repair],
+  layout: Layout,
+  earlier: Disk,
+  disk: Disk,
+) {
+  require links.size == layout.cluster_count
+  require are_repairs(
+    repairs,
+    table_on(earlier, layout, :first),
+    table_on(earlier, layout, :second),
+    links,
+  )
+  require every twin: Twin {
+    has_only(repairs, table_on(earlier, layout, twin), table_on(disk, layout, twin))
+      and have_had(2, 0, repairs, table_on(disk, layout, twin))
+  }
+
+  claim tables_hold(links, disk, layout)
+
+  (first, second) = (table_on(disk, layout, :first), table_on(disk, layout, :second))
+  prove has_only(repairs, table_on(earlier, layout, :first), first)
+    and have_had(2, 0, repairs, first)
+  prove has_only(repairs, table_on(earlier, layout, :second), second)
+    and have_had(2, 0, repairs, second)
+  prove every (index, sector) in repairs {
+    index < first.size
+      and first[index] == sector
+      and second[index] == sector
+      and encodes(sector, index, links)
+  }
+
+  prove every index in 0..layout.table_size() { is_settled(disk, layout, index, links) } by {
+    cases any at in 0..repairs.size { repairs[at].0 == index }
+  }
+
+  prove is_sound_table(table_on(disk, layout, :first))
+  prove tables_agree(disk, layout)
+  prove every cluster, link in links_on(disk, layout) { link == links[cluster] } by {
+    prove is_settled(disk, layout, cluster / 63, links)
+    unfold encodes(table_on(disk, layout, :first)[cluster / 63], cluster / 63, links)
+  }
 }

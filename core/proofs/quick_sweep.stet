@@ -427,7 +427,7 @@ proof fn swept_sector_encodes(
 
 // Like `are_repairs`, for the sectors from this one on, highest first.
 spec fn lists_repairs_from(
-  stale: [(Size, Sector)],
+  stale: [Repair],
   table: [Sector],
   twin: [Sector],
   links: [Link?],
@@ -447,8 +447,8 @@ spec fn lists_repairs_from(
 }
 
 proof fn one_more_sector_is_listed(
-  earlier: [(Size, Sector)],
-  later: [(Size, Sector)],
+  earlier: [Repair],
+  later: [Repair],
   table: [Sector],
   twin: [Sector],
   links: [Link?],
@@ -471,8 +471,8 @@ proof fn one_more_sector_is_listed(
 }
 
 proof fn reversed_list_has_repairs(
-  listed: [(Size, Sector)],
-  stale: [(Size, Sector)],
+  listed: [Repair],
+  stale: [Repair],
   table: [Sector],
   twin: [Sector],
   links: [Link?],
