@@ -60,8 +60,10 @@ pub fn sweep(disk: Disk, layout: Layout, slots: [Slot]) -> Found? {
   // `marks` has a bit for each link that's on a letter's chain.
   var found = Found {}, marks = List.filled(table.size, u64(0))
   var unheld = layout.cluster_count, groups = List<Group>()
+  spec var steps = 0
   proof zero_has_no_bits()
   for at, slot in slots {
+    invariant steps + steps_due(groups, 0) + unheld == layout.cluster_count
     invariant marks.size == table.size and 0 <= unheld <= layout.cluster_count
     invariant found.free.is_empty() and found.stale.is_empty() and found.lost_count == 0
     invariant every each in found.damaged { has_letter(state.contents, each) }
@@ -90,15 +92,21 @@ pub fn sweep(disk: Disk, layout: Layout, slots: [Slot]) -> Found? {
     if number >= groups.size { groups.grow_to(number + 1, Group {}) }
     proof more_groups_change_nothing(state, slots[..at], earlier_groups, groups, marks)
     spec grown = groups
+    proof more_groups_add_no_steps(earlier_groups, groups, 0)
     edit group = groups[number]
     group.add(slot, first)
     spec joined = group
     prove are_starts(state, joined.starts(), length)
     if is_long or group.count == group_size {
+      spec steps += length * group.count
+
+      // The walks take no more steps in all than there are clusters.
+      prove steps <= layout.cluster_count by { one_group_changes_steps(grown, number, Group {}, 0) }
       if not group.walk(length, table, layout.cluster_count, edit marks) { return none }
       proof walk_checks_letters(state, joined.starts(), length, earlier_marks, marks)
     }
 
+    proof one_group_changes_steps(grown, number, group, 0)
     proof letter_is_taken_in_hand(
       state, slots, at, grown, number, joined, group, earlier_marks, marks,
     )
@@ -108,6 +116,7 @@ pub fn sweep(disk: Disk, layout: Layout, slots: [Slot]) -> Found? {
   spec first_marks = marks
   prove slots[..slots.size] == slots
   for length, edit group in groups {
+    invariant steps + steps_due(waiting, length) <= layout.cluster_count
     invariant marks.size == table.size
       and are_held(state, marks)
       and keeps_marks(first_marks, marks)
@@ -117,6 +126,10 @@ pub fn sweep(disk: Disk, layout: Layout, slots: [Slot]) -> Found? {
 
     spec earlier_marks = marks
     prove are_starts(state, waiting[length].starts(), length)
+    spec steps += length * group.count
+
+    // That goes for the last walks too.
+    prove steps <= layout.cluster_count
     if not group.walk(length, table, layout.cluster_count, edit marks) { return none }
     proof walk_checks_letters(state, waiting[length].starts(), length, earlier_marks, marks)
   }

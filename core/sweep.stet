@@ -36,6 +36,9 @@ pub fn sweep(found: [Link?], heads: [Head]) -> Swept {
 
   claim are_disjoint(result.kept)
 
+  // It takes a step for each cluster that it keeps, so this limits the steps of all its walks.
+  claim result.kept.sum(kept => kept.chain.size) <= found.size
+
   // A chain is only cut where it goes wrong.
   claim if have_distinct_owners(heads) {
     every at, kept in result.kept { goes_no_further(found, heads[at], kept) }
@@ -44,6 +47,7 @@ pub fn sweep(found: [Link?], heads: [Head]) -> Swept {
   var links = List<Link?>.filled(found.size, none), kept = List<Kept>()
   for done, head in heads {
     invariant links.size == found.size and kept.size == done
+    invariant kept.sum(each => each.chain.size) + links.count(link => link is none) == found.size
 
     kept.push(keep_chain(found, head, edit links))
   }
@@ -58,6 +62,8 @@ fn keep_chain(found: [Link?], head: Head, edit links: [Link?]) -> Kept {
 
   claim is_start_of(found, head, result.chain) and is_linked(links, head.owner, result.chain)
   claim every cluster in result.chain { (old links)[cluster] is none }
+  claim links.count(link => link is none)
+    == (old links).count(link => link is none) - result.chain.size
   claim if is_untouched(found, old links, head.owner) { goes_no_further(found, head, result) }
 
   claim every cluster in 0..links.size {
@@ -97,13 +103,17 @@ pub fn find_cross_links(found: [Link?], heads: [Head]) -> List<Bool> {
     and every at in 0..heads.size { result[at] == meets_another(found, heads, at) }
 
   var is_crossed = List.filled(heads.size, false), visitors = List<Size?>.filled(found.size, none)
+  spec var all_steps = 0
   for walker, head in heads {
+    // The walks take no more steps in all than there are clusters.
+    invariant all_steps + visitors.count(visitor => visitor is none) == found.size
     invariant is_justified(found, heads, visitors, is_crossed, walker)
     invariant is_closed(found, heads[..walker], visitors, is_crossed, -1, none)
 
     var next = head.first
     spec var steps = 0
     while next is some(cluster) and cluster < found.size {
+      invariant all_steps + visitors.count(visitor => visitor is none) == found.size
       invariant steps >= 0 and if_in_use(found, next) == stop_after(found, head.first, steps)
       invariant is_justified(found, heads, visitors, is_crossed, walker + 1)
       invariant is_closed(found, heads[..walker + 1], visitors, is_crossed, walker, next)
@@ -127,6 +137,7 @@ pub fn find_cross_links(found: [Link?], heads: [Head]) -> List<Bool> {
       visitors[cluster] = walker
       next = link.next
       spec steps += 1
+      spec all_steps += 1
     }
   }
 

@@ -304,6 +304,37 @@ proof fn marks_are_what_is_held(
   }
 }
 
+// Counting the walks' steps.
+
+// The steps that it will take to walk the groups from this one on.
+spec fn steps_due(groups: [Group], from: Int) -> Int {
+  require from >= 0
+  decreases groups.size - from
+  claim result >= 0
+
+  if from >= groups.size { 0 } else { from * groups[from].count + steps_due(groups, from + 1) }
+}
+
+proof fn more_groups_add_no_steps(earlier: [Group], later: [Group], from: Int) {
+  require from >= 0,
+    earlier.is_prefix_of(later),
+    every length in earlier.size..later.size { later[length].count == 0 }
+  decreases later.size - from
+  claim steps_due(later, from) == steps_due(earlier, from)
+
+  if from < later.size { more_groups_add_no_steps(earlier, later, from + 1) }
+}
+
+proof fn one_group_changes_steps(groups: [Group], length: Int, group: Group, from: Int) {
+  require from >= 0, 0 <= length < groups.size
+  decreases groups.size - from
+  claim steps_due(groups.with_item_at(length, group), from)
+    == steps_due(groups, from)
+      + if from <= length { length * group.count - length * groups[length].count } else { 0 }
+
+  if from < groups.size { one_group_changes_steps(groups, length, group, from + 1) }
+}
+
 // Going through the table for what's unmarked.
 
 spec fn marked_links(table: [Sector], count: Int, marks: [u64]) -> [Link?] {
