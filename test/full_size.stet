@@ -1,7 +1,10 @@
 // Times mounts of full and badly tangled disks. They have 60,000 clusters, or as many as the first
 // argument says, and each mount has half a second for every 60,000.
 import crc
-import typewriter { ClusterCount, Disk, Drive, MountReport, cluster_size, sectors_for }
+import random
+import typewriter {
+  ClusterCount, Disk, Drive, MountReport, cluster_size, max_name_size, sectors_for,
+}
 
 data Failed { what: Text }
 
@@ -61,7 +64,10 @@ fn tangled_disk(cluster_count: ClusterCount) {
   drive.save("novel", text_of(0, half))
 
   var disk = copy drive.disk
-  for slot in 0..half { forge_first(edit disk, cluster_count, slot, first: half) }
+  for slot in 0..half {
+    forge_entry(edit disk, cluster_count, slot, 48, u32(half).le_bytes())
+  }
+
   drive = Drive.new(disk)
   report = timed_mount(edit drive, cluster_count, "tangled")
   check(
@@ -73,13 +79,77 @@ fn tangled_disk(cluster_count: ClusterCount) {
   check(drive.free_clusters() == cluster_count - half, "the other clusters are reclaimed")
 }
 
-fn forge_first(edit disk: Disk, cluster_count: ClusterCount, slot: Int, first: Int) {
+// Each letter is one cluster that leads back to itself, and says that it's as long as the disk. A
+// sweep that went by the sizes would take quadratic time.
+fn looping_disk(cluster_count: ClusterCount) {
+  var disk = copy drive_of_short_letters(cluster_count).disk
+  for slot in 0..cluster_count {
+    forge_entry(edit disk, cluster_count, slot, 52, u32(cluster_count * cluster_size).le_bytes())
+    forge_next(edit disk, slot, next: slot)
+  }
+
+  var drive = Drive.new(disk)
+  report = timed_mount(edit drive, cluster_count, "looping")
+  check(
+    report.damaged.count(letter => letter.damage == :broken_chain) == cluster_count,
+    "every loop is reported",
+  )
+}
+
+// The second half of the directory repeats one name, which a search of the first half finds last.
+fn disk_of_one_name(cluster_count: ClusterCount) {
+  half = cluster_count / 2
+  var disk = copy drive_of_short_letters(cluster_count).disk
+  for slot in half..cluster_count {
+    forge_entry(edit disk, cluster_count, slot, 1, long_name(half))
+  }
+
+  var drive = Drive.new(disk)
+  report = timed_mount(edit drive, cluster_count, "one name")
+  repeats = cluster_count - half - 1
+  check(
+    report == MountReport { reclaimed_clusters: repeats, lost_entries: repeats },
+    "every repeat is dropped",
+  )
+}
+
+// The drive's index has never been sorted, and half of its slots were vacated out of order.
+fn churned_disk(cluster_count: ClusterCount) {
+  var drive = drive_of_short_letters(cluster_count)
+  var letters = List.filled_by(cluster_count, letter => letter), rng = random.new(1)
+  rng.shuffle(edit letters)
+  for letter in letters[..cluster_count / 2] { drive.delete(long_name(letter)) }
+
+  check(timed_mount(edit drive, cluster_count, "churned") == MountReport {}, "nothing is wrong")
+  check(drive.free_clusters() == cluster_count / 2, "the deleted letters' clusters are free")
+}
+
+// Letter n has slot n and cluster n.
+fn drive_of_short_letters(cluster_count: ClusterCount) -> Drive {
+  var drive = empty_drive(cluster_count)
+  for letter in 0..cluster_count { drive.save(long_name(letter), "text") }
+  drive
+}
+
+// The names only differ at their ends, which makes them slow to compare.
+fn long_name(letter: Int) -> Text { letter.zero_pad(max_name_size) }
+
+fn forge_entry(edit disk: Disk, cluster_count: ClusterCount, slot: Int, offset: Int, bytes: [u8]) {
   number = 1 + 2 * cluster_count.ceil_div(63) + slot / 8
   at = slot % 8 * 64
   var sector = copy disk.sectors[number]
-  sector.store_le32(at + 48, u32(first))
+  sector[at + offset..][..bytes.size].copy_from(bytes)
   sector.store_le32(at + 60, crc.crc32(u32(slot), sector[at..at + 60]))
   disk.write(number, sector)
+}
+
+// This only changes the first table, which is the one that a mount trusts.
+fn forge_next(edit disk: Disk, cluster: Int, next: Int) {
+  index = cluster / 63
+  var sector = copy disk.sectors[1 + index]
+  sector.store_le32(cluster % 63 * 8 + 4, u32(next))
+  sector.store_le32(508, crc.crc32(u32(index), sector[..508]))
+  disk.write(1 + index, sector)
 }
 
 fn main() {
@@ -87,4 +157,7 @@ fn main() {
   valid_count = ClusterCount.of(cluster_count else 0) else fail Failed { what: "a cluster count" }
   full_disk(valid_count)
   tangled_disk(valid_count)
+  looping_disk(valid_count)
+  disk_of_one_name(valid_count)
+  churned_disk(valid_count)
 }
