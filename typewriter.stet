@@ -59,6 +59,13 @@ pub fn Drive.new(take disk: Disk) -> Drive {
 
 // Erases every letter, and leaves the disk ready to be mounted.
 pub fn Drive.format(edit self) fails Problem {
+  claim not @is_mounted()
+  claim if succeeds {
+    is_sound(@disk) and state_of(@disk).is_empty()
+  } else {
+    fails :ejected and @disk.is_ejected()
+  }
+
   @volume = none
   @catalog = none
   mount.format(edit @disk)

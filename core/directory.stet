@@ -197,15 +197,45 @@ pub fn amend(edit disk: Disk, layout: Layout, slot: Slot, first: Cluster?, damag
   store(edit disk, layout, slot, Entry { ..entry_in(record), first, damage })
 }
 
-pub fn store_all_vacant(edit disk: Disk, layout: Layout) {
+pub fn store_all_vacant(edit disk: Disk, layout: Layout) fails Problem {
+  proved require layout.fits(disk)
+  claim fails or disk.is_still_in(old disk)
+  claim layout.changes_only(old disk, disk, :directory)
+  claim if succeeds {
+    every contents in contents_on(disk, layout) { contents is :vacant }
+  } else {
+    fails :ejected and disk.is_ejected()
+  }
+
   for index in 0..layout.directory_size() {
-    var sector = blank_sector
-    for offset in 0..entries_per_sector {
-      place(edit sector, u32(index * entries_per_sector + offset), none)
+    invariant layout.changes_only(old disk, disk, :directory)
+    invariant every slot in 0..index * 8 {
+      is_vacant_in(layout.sectors_in(disk, :directory)[slot / 8], slot)
     }
 
-    disk.write(layout.directory_sector(index), sector)
+    spec earlier = disk
+    disk.write(layout.directory_sector(index), vacant_sector(index))
+    proof write_stays_in_area(layout, earlier, disk, :directory, index)
   }
+
+  proof unfold contents_of(layout.sectors_in(disk, :directory))
+}
+
+fn vacant_sector(index: Size) -> Sector {
+  claim every slot in index * 8..index * 8 + 8 { is_vacant_in(result, slot) }
+
+  var sector = blank_sector
+  for offset in 0..entries_per_sector {
+    invariant every slot in index * 8..index * 8 + offset { is_vacant_in(sector, slot) }
+
+    spec earlier = sector
+    place(edit sector, u32(index * entries_per_sector + offset), none)
+    prove every slot in index * 8..index * 8 + offset {
+      record_in(sector, slot) == record_in(earlier, slot)
+    }
+  }
+
+  sector
 }
 
 // The claims about the directory are written in these terms.

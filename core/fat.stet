@@ -209,8 +209,13 @@ pub fn clear(edit disk: Disk, layout: Layout) fails Problem {
   spec all_free = range_list(0, layout.cluster_count).map(_ => no_link)
 
   proved require layout.fits(disk)
+  claim fails or disk.is_still_in(old disk)
   claim layout.changes_only_tables(old disk, disk)
-  claim if succeeds { tables_hold(all_free, disk, layout) }
+  claim if succeeds {
+    tables_hold(all_free, disk, layout)
+  } else {
+    fails :ejected and disk.is_ejected()
+  }
 
   free_links = List<Link?>.filled(min(layout.cluster_count, links_per_sector), none)
   spec repairs = range_list(0, layout.table_size())

@@ -59,7 +59,10 @@ fn restore_copy(edit disk: Disk, layout: Layout, twin: Twin) fails Problem {
   proof write_stays_in_area(layout, old disk, disk, area, 0)
 }
 
-pub fn erase(edit disk: Disk, layout: Layout) {
+pub fn erase(edit disk: Disk, layout: Layout) fails Problem {
+  claim fails or disk.is_still_in(old disk)
+  claim disk.follows(old disk) and (succeeds or (fails :ejected and disk.is_ejected()))
+
   for twin in Twin.all { disk.write(layout.label_sector(twin), blank_sector) }
 }
 

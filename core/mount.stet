@@ -32,7 +32,19 @@ pub data MountReport {
 }
 
 // The label is erased first and written last, so a half-formatted disk can't be mounted.
-pub fn format(edit disk: Disk) {
+pub fn format(edit disk: Disk) fails Problem {
+  spec shape = layout_of(old disk)
+
+  claim fails or disk.is_still_in(old disk)
+  claim disk.follows(old disk)
+  claim if succeeds {
+    is_labeled(disk, shape)
+      and has_sound_table(disk, shape, :first)
+      and state_on(disk, shape).is_empty()
+  } else {
+    fails :ejected and disk.is_ejected()
+  }
+
   layout = Layout.of(disk.sectors.size)
   label.erase(edit disk, layout)
   fat.clear(edit disk, layout)

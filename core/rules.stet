@@ -72,6 +72,10 @@ pub spec fn State.have_whole_chains(self) -> Bool {
   }
 }
 
+pub spec fn State.is_empty(self) -> Bool {
+  (every link in @links { link is none }) and every each in @contents { each is :vacant }
+}
+
 // Whether the cluster is on the chain of the letter that its link names.
 pub spec fn State.is_held(self, cluster: Int) -> Bool {
   0 <= cluster < @links.size

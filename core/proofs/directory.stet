@@ -26,3 +26,7 @@ proof fn one_record_changes(earlier: [Sector], later: [Sector], slot: Int) {
     other == slot or record_in(later[other / 8], other) == record_in(earlier[other / 8], other)
   }
 }
+
+spec fn is_vacant_in(sector: Sector, slot: Int) -> Bool {
+  slot >= 0 and contents_in(record_in(sector, slot), slot) is :vacant
+}
