@@ -177,6 +177,7 @@ fn mend(
     sweep_finds_whole_chain(earlier, slots, heads, at)
   }
 
+  prove every cluster, link in links { link is none or found[cluster] is not none }
   proof sweep_makes_plan(earlier, slots, lost_slots, heads)
   proof amendments_spare_letters(earlier, slots, lost_slots, kept, links)
 
@@ -195,6 +196,7 @@ fn mend(
     kept,
   )
 
+  proof fewer_links_are_used(found, links, found.size)
   reclaimed_clusters = used_count(found) - used_count(links)
   damaged = list_damaged(disk, layout, slots)
   (

@@ -293,3 +293,12 @@ proof fn plan_is_tidy(earlier: State, later: State, slots: [Slot], lost: [Slot],
   prove keeps_only(slots, earlier.contents, later.contents)
   prove later.have_own_chains()
 }
+
+proof fn fewer_links_are_used(found: [Link?], links: [Link?], count: Int) {
+  require links.size == found.size, 0 <= count <= found.size
+  require every cluster, link in links { link is none or found[cluster] is not none }
+  claim links[..count].count(link => link is not none)
+    <= found[..count].count(link => link is not none)
+
+  if count > 0 { fewer_links_are_used(found, links, count - 1) }
+}
