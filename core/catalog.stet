@@ -43,7 +43,6 @@ pub fn scan(disk: Disk, layout: Layout, edit lost_slots: List<Slot>) -> Catalog 
   var catalog = Catalog { names: Names.new(0) }
   for number in 0..layout.slot_count() {
     invariant catalog.is_valid() and catalog.vacant.is_empty() and catalog.states.size <= number
-    invariant are_in(catalog.names.filed, contents)
     invariant are_lost(lost_slots, catalog.names.filed, contents, number)
 
     slot = u32(number)
@@ -88,7 +87,6 @@ pub fn Catalog.reset(edit self, disk: Disk, layout: Layout) {
 
   // Slots are taken from the end of the stack, and after a mount the lowest goes first.
   @vacant.sort_by_int(slot => -Int(slot))
-  proof reordering_keeps_slots(@vacant, old @vacant)
 
   // Placing a name takes a logarithm's work, so a mount only places enough to stay linear.
   @prune()
@@ -288,7 +286,6 @@ fn Catalog.grow(edit self, disk: Disk, layout: Layout) {
   slots = @slots()
   @names = Names.new(@letter_count + 1)
   for at, slot in slots {
-    invariant @names.is_valid()
     invariant every done in 0..at { @names.filed.has(slots[done]) }
     invariant every later in at..slots.size { not @names.filed.has(slots[later]) }
     invariant every each: Slot {

@@ -25,9 +25,7 @@ pub fn free_clusters_of(found: [Link?]) -> List<Cluster> {
 
   var free = List<Cluster>()
   for cluster, link in reverse found {
-    invariant are_distinct(free)
     invariant every each in free { cluster <= each < found.size and found[each] is none }
-    invariant every each in cluster..found.size { found[each] is not none or is_on(free, each) }
 
     if link is none { free.push(u32(cluster)) }
   }
@@ -49,7 +47,6 @@ pub fn Chains.allocate(edit self, count: Size) {
   @chain.clear()
   for cluster in reverse @free[rest..] { @chain.push(cluster) }
   @free.truncate(rest)
-  proof top_is_split_off(old @free, @free, @chain)
   links.sort_hops(@chain, edit @hops)
 }
 
@@ -78,7 +75,6 @@ pub fn Chains.release(edit self, disk: Disk, layout: Layout, first: Cluster?) {
   }
 
   for cluster in reverse @chain { @free.push(cluster) }
-  proof top_is_split_off(@free, old @free, @chain)
   links.sort_hops(@chain, edit @hops)
 }
 

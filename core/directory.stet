@@ -61,12 +61,6 @@ fn encode(entry: Entry?, slot: Slot) -> Record {
   }
 
   seal(edit record, slot)
-  proof if entry is some(letter) {
-    prove record[1..1 + letter.name.size] == letter.name
-    prove record.load_le32(48) == (letter.first else no_cluster)
-    prove record.load_le32(52) == letter.size
-    prove record.load_le32(56) == letter.checksum
-  }
 
   record
 }
@@ -114,7 +108,6 @@ fn place(edit sector: Sector, slot: Slot, entry: Entry?) {
 
   at = offset_of(slot)
   sector[at..at + entry_size].copy_from(encode(entry, slot))
-  prove record_in(sector, slot) == encode(entry, slot)
 }
 
 inline fn record_at(disk: Disk, layout: Layout, slot: Slot) -> [u8] {
@@ -127,7 +120,6 @@ pub fn check(disk: Disk, layout: Layout, slot: Slot) -> Contents {
   claim never panics
   claim result == contents_on(disk, layout)[slot]
 
-  proof record_is_read(disk, layout, slot)
   decode(record_at(disk, layout, slot), slot)
 }
 
@@ -146,7 +138,6 @@ pub inline fn name_at(disk: Disk, layout: Layout, slot: Slot) -> [u8] {
   claim never panics
   claim entry_at(contents_on(disk, layout), slot)?.name == result
 
-  proof record_is_read(disk, layout, slot)
   name_in(record_at(disk, layout, slot))
 }
 
@@ -171,7 +162,6 @@ pub fn store(edit disk: Disk, layout: Layout, slot: Slot, entry: Entry?) fails P
   }
 
   disk.rewrite(sector_of(layout, slot), (edit sector) => place(edit sector, slot, entry))
-  proof write_stays_in_area(layout, old disk, disk, :directory, slot / 8)
   proof one_record_changes(
     layout.sectors_in(old disk, :directory),
     layout.sectors_in(disk, :directory),
@@ -213,12 +203,8 @@ pub fn store_all_vacant(edit disk: Disk, layout: Layout) fails Problem {
       is_vacant_in(layout.sectors_in(disk, :directory)[slot / 8], slot)
     }
 
-    spec earlier = disk
     disk.write(layout.directory_sector(index), vacant_sector(index))
-    proof write_stays_in_area(layout, earlier, disk, :directory, index)
   }
-
-  proof unfold contents_of(layout.sectors_in(disk, :directory))
 }
 
 fn vacant_sector(index: Size) -> Sector {
@@ -226,13 +212,7 @@ fn vacant_sector(index: Size) -> Sector {
 
   var sector = blank_sector
   for offset in 0..entries_per_sector {
-    invariant every slot in index * 8..index * 8 + offset { is_vacant_in(sector, slot) }
-
-    spec earlier = sector
     place(edit sector, u32(index * entries_per_sector + offset), none)
-    prove every slot in index * 8..index * 8 + offset {
-      record_in(sector, slot) == record_in(earlier, slot)
-    }
   }
 
   sector

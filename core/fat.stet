@@ -53,12 +53,9 @@ fn encode_links(links: [Link?], index: Size) -> Sector {
     sector.store_le32(offset * link_size, link?.owner else nothing)
     sector.store_le32(offset * link_size + 4, link?.next else nothing)
     proof one_word_changes(earlier, sector, offset)
-    proof word_has_halves(sector, offset)
   }
 
-  spec unsealed = sector
   seal_sector(edit sector, u32(index))
-  proof words_are_kept(unsealed, sector)
   sector
 }
 
@@ -75,16 +72,6 @@ fn decode_sector(sector: Sector, index: Size, edit links: [Link?]) {
 
   first = index * links_per_sector
   for cluster in first..min(first + links_per_sector, links.size) {
-    invariant every each in 0..links.size {
-      links[each]
-        == if first <= each < cluster {
-          link_of(word_in(sector, each % 63))
-        } else {
-          (old links)[each]
-        }
-    }
-
-    proof word_has_halves(sector, cluster - first)
     owner = sector.load_le32((cluster - first) * link_size)
     next = sector.load_le32((cluster - first) * link_size + 4)
     links[cluster] = if owner == nothing {
@@ -144,7 +131,6 @@ pub fn load(disk: Disk, layout: Layout, choice: TableChoice) -> List<Link?> {
 
   var links = List<Link?>.filled(layout.cluster_count, none)
   for index in 0..layout.table_size() {
-    invariant links.size == layout.cluster_count
     invariant every cluster, link in links {
       link == if cluster < index * 63 { trusted[cluster] } else { none }
     }
@@ -189,9 +175,6 @@ pub fn repair(edit disk: Disk, layout: Layout, choice: TableChoice, links: [Link
   }
 
   spec repairs = stale.map(index => (index, encode_sector(links, index)))
-  prove every at, index in stale {
-    repairs[at].0 == index and encodes(repairs[at].1, index, links)
-  }
 
   restore(
     edit disk,
@@ -220,9 +203,6 @@ pub fn clear(edit disk: Disk, layout: Layout) fails Problem {
   free_links = List<Link?>.filled(min(layout.cluster_count, links_per_sector), none)
   spec repairs = range_list(0, layout.table_size())
     .map(index => (Size(index), free_sector(free_links, layout, index)))
-  prove every index in 0..layout.table_size() {
-    repairs[index].0 == index and encodes(repairs[index].1, index, all_free)
-  }
 
   restore(
     edit disk,
@@ -338,7 +318,6 @@ fn write_sector(edit disk: Disk, layout: Layout, twin: Twin, index: Size, sector
   }
 
   disk.write(layout.table_sector(twin, index), sector)
-  proof write_stays_in_area(layout, old disk, disk, :table(twin), index)
 }
 
 // The claims about the tables are written in these terms.

@@ -56,7 +56,6 @@ fn restore_copy(edit disk: Disk, layout: Layout, twin: Twin) fails Problem {
 
   if has_copy(disk, layout, twin) { return }
   disk.write(layout.label_sector(twin), encode(layout))
-  proof write_stays_in_area(layout, old disk, disk, area, 0)
 }
 
 pub fn erase(edit disk: Disk, layout: Layout) fails Problem {

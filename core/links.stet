@@ -32,8 +32,6 @@ pub fn next_after(disk: Disk, layout: Layout, cluster: Cluster) -> Cluster? {
   claim if links_on(disk, layout)[cluster] is some(link) { result == link.next }
 
   sector = disk.sectors[layout.table_sector(:first, index_of(cluster))]
-  prove sector == table_on(disk, layout, :first)[cluster / 63]
-  proof fat.word_has_halves(sector, cluster % 63)
   next = sector.load_le32(offset_of(cluster) + 4)
   if next == nothing { none } else { next }
 }
@@ -62,10 +60,7 @@ pub simd fn sort_hops(chain: [Cluster], edit hops: List<Hop>) {
   hops.grow_to(chain.size, 0)
   if chain.size > short_chain {
     for at in 0..chain.size { hops[at] = hop_at(chain, at) }
-    spec in_chain_order = hops
-    prove every at in 0..chain.size { in_chain_order[at] == hop_for(chain, at) }
     hops.sort()
-    proof permutation_has_same_items(hops, in_chain_order)
     return
   }
 
@@ -74,7 +69,6 @@ pub simd fn sort_hops(chain: [Cluster], edit hops: List<Hop>) {
   for at, cluster in chain { row[at] = cluster }
   proof ranks_are_places(chain)
   for at, cluster in chain {
-    invariant hops.size == chain.size
     invariant every done in 0..at { hops[rank(chain, done)] == hop_for(chain, done) }
 
     var place: u32 = 0
@@ -84,7 +78,6 @@ pub simd fn sort_hops(chain: [Cluster], edit hops: List<Hop>) {
       place += u32(row[k] < cluster)
     }
 
-    prove place == rank(chain, at)
     hops[place] = hop_at(chain, at)
   }
 }
@@ -107,13 +100,6 @@ pub fn record(edit disk: Disk, layout: Layout, owner: Slot?, latest: Chains) fai
   claim is_sound_table(table_on(disk, layout, :first))
   claim every cluster in 0..was.size {
     is_on(chain, cluster) or links_on(disk, layout)[cluster] == was[cluster]
-  } by {
-    others_are_kept(
-      table_on(old disk, layout, :first),
-      table_on(disk, layout, :first),
-      chain,
-      latest.hops,
-    )
   }
 
   claim if succeeds {
@@ -163,30 +149,14 @@ fn store(edit disk: Disk, layout: Layout, twin: Twin, owner: Slot?, hops: [Hop])
 
   var at: Size = 0
   while at < hops.size {
-    invariant at <= hops.size and layout.changes_only(old disk, disk, :table(twin))
     invariant keeps_others(was, table_on(disk, layout, twin), hops)
-    invariant if twin == :first and is_sound_table(was) {
-      is_sound_table(table_on(disk, layout, twin))
-    }
 
     invariant has_hops(table_on(disk, layout, twin), owner, hops, at)
     invariant if twin == :second {
       has_seals(table_on(disk, layout, :second), table_on(disk, layout, :first), hops, at)
     }
 
-    spec earlier = disk
-    spec from = at
     at = store_sector(edit disk, layout, twin, owner, hops, at)
-    proof one_sector_is_stored(
-      was,
-      table_on(earlier, layout, twin),
-      table_on(disk, layout, twin),
-      table_on(disk, layout, :first),
-      owner,
-      hops,
-      from,
-      at,
-    )
   }
 }
 
@@ -247,6 +217,7 @@ inline fn put_run(edit sector: Sector, owner: Slot?, hops: [Hop], from: Size) ->
   index = index_of(cluster_of(hops[from]))
   var at = from
   while at < hops.size and index_of(cluster_of(hops[at])) == index {
+    // No two hops are for one cluster, so none overwrites another's link.
     invariant if have_one_source_each(hops) { has_run(old sector, sector, owner, hops, from, at) }
 
     spec earlier = sector

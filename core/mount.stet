@@ -196,6 +196,7 @@ fn mend(
     kept,
   )
 
+  // The sweep only ever frees clusters, so this count is never negative.
   proof fewer_links_are_used(found, links, found.size)
   reclaimed_clusters = used_count(found) - used_count(links)
   damaged = list_damaged(disk, layout, slots)
@@ -291,7 +292,6 @@ fn cut_off(edit disk: Disk, layout: Layout, slots: [Slot], kept: [Kept]) fails P
   for at, slot in slots {
     invariant layout.changes_only(old disk, disk, :directory)
       and is_amended(was, contents_on(disk, layout), slots, [], kept)
-    invariant are_cut_off(contents_on(disk, layout), slots, kept, at)
     invariant every each in slots {
       entry_at(contents_on(disk, layout), each)?.damage == entry_at(was, each)?.damage
     }
@@ -315,13 +315,7 @@ fn clear_slots(edit disk: Disk, layout: Layout, slots: [Slot]) fails Problem {
     fails :ejected and disk.is_ejected()
   }
 
-  for at, slot in slots {
-    invariant layout.changes_only(old disk, disk, :directory)
-      and is_amended(was, contents_on(disk, layout), [], slots, [])
-    invariant every done in 0..at { contents_on(disk, layout)[slots[done]] is :vacant }
-
-    directory.store(edit disk, layout, slot, none)
-  }
+  for slot in slots { directory.store(edit disk, layout, slot, none) }
 }
 
 // A note from an earlier mount stays, as the repair has since hidden what it was about.

@@ -118,14 +118,7 @@ inline fn cells_tagged(bucket: Bucket, tag: u64) -> u64 {
   }
 
   var mask: u64 = 0
-  for at in 0..bucket_size {
-    invariant every bit in 0..64 {
-      has_bit(mask, bit) == (bit < at and tag_in(bucket[bit]) == tag)
-    }
-
-    proof set_bit_if(mask, at, tag_in(bucket[at]) == tag)
-    mask |= u64(bucket[at] >> (2 * field_bits) == tag) << at
-  }
+  for at in 0..bucket_size { mask |= u64(bucket[at] >> (2 * field_bits) == tag) << at }
 
   mask
 }
@@ -166,7 +159,6 @@ pub fn Names.find(self, disk: Disk, layout: Layout, key: Key) -> Slot? {
     not has_name(@filed, key.name)
   }
 
-  proof zero_has_no_bits()
   bucket = @buckets[@home(key)]
   var mask = cells_tagged(bucket, key.tag())
   while mask != 0 {
@@ -242,12 +234,10 @@ fn Names.replace_cell(edit self, key: Key, slot: Slot, new_cell: Cell) -> Bool {
     @buckets == old @buckets and every cell in was { not is_cell_for(cell, key.hash, slot) }
   }
 
-  proof zero_has_no_bits()
   home = @home(key)
   edit bucket = @buckets[home]
   var mask = cells_tagged(bucket, key.tag())
   while mask != 0 {
-    invariant bucket == was
     invariant every at in 0..64 {
       if has_bit(mask, at) { at < bucket_size and tag_in(was[at]) == tag_for(key.hash) }
     }

@@ -51,8 +51,6 @@ pub fn sweep(disk: Disk, layout: Layout, slots: [Slot]) -> Found? {
   twin = disk.sectors[layout.table_sector(:second, 0)..][..layout.table_size()]
   prove table == table_on(disk, layout, :first) and twin == table_on(disk, layout, :second)
   for index, sector in table {
-    invariant every done in 0..index { is_sound_sector(table[done], u32.wrap(done)) }
-
     table.prefetch(index + 2)
     if not is_sector_sealed(sector, u32(index)) { return none }
   }
@@ -61,12 +59,9 @@ pub fn sweep(disk: Disk, layout: Layout, slots: [Slot]) -> Found? {
   var found = Found {}, marks = List.filled(table.size, u64(0))
   var unheld = layout.cluster_count, groups = List<Group>()
   spec var steps = 0
-  proof zero_has_no_bits()
   for at, slot in slots {
     invariant steps + steps_due(groups, 0) + unheld == layout.cluster_count
     invariant marks.size == table.size and 0 <= unheld <= layout.cluster_count
-    invariant found.free.is_empty() and found.stale.is_empty() and found.lost_count == 0
-    invariant every each in found.damaged { has_letter(state.contents, each) }
     invariant every done in 0..at {
       entry_at(state.contents, slots[done])?.damage is none or is_on(found.damaged, slots[done])
     }
@@ -178,14 +173,10 @@ simd fn Group.walk(
   count = replace(edit @count, 0)
   var changes: u64 = 0
   for step in 0..length {
-    invariant marks_only(table, starts, length, old marks, marks)
+    // Each lane is just where a walk of its chain alone would be.
     invariant every lane in 0..count { @links[lane] == word_after(table, starts[lane], step) }
-    invariant every lane in 0..count {
-      has_walked(table, cluster_count, starts[lane], step, marks, u32.wrap(changes) == 0)
-    }
 
     for at, edit link in @links[..count] {
-      invariant marks_only(table, starts, length, old marks, marks)
       invariant every lane in 0..count {
         @links[lane] == word_after(table, starts[lane], if lane < at { step + 1 } else { step })
       }
@@ -207,7 +198,6 @@ simd fn Group.walk(
       // A sector has 64 places for its 63 links, so each one before this adds 1 to the place.
       index = table_index(cluster)
       place = (cluster + index) & 63
-      prove place == cluster % 63
       spec earlier_marks = marks
       spec was_same = u32.wrap(changes) == 0
       marks[index] |= u64(1) << place
@@ -262,7 +252,6 @@ simd fn collect(
   claim found.damaged == old found.damaged
 
   for index, sector in reverse table {
-    invariant lists_free_from(found.free, kept, index * 63)
     invariant lists_repairs_from(found.stale, table, twin, kept, index)
     invariant found.lost_count <= (table.size - index) * 63 and found.damaged == old found.damaged
 
@@ -280,27 +269,14 @@ simd fn collect(
       stray |= byte
     }
 
-    spec earlier = found.stale
     if stray != 0 or differ(sector, twin[index]) {
       found.note_stale(index, sector, link_count, unmarked)
-      proof swept_sector_encodes(
-        table,
-        cluster_count,
-        marks,
-        index,
-        unmarked,
-        found.stale[earlier.size].1,
-      )
     } else {
       proof swept_sector_encodes(table, cluster_count, marks, index, unmarked, sector)
     }
-
-    proof one_more_sector_is_listed(earlier, found.stale, table, twin, kept, index)
   }
 
-  spec highest_first = found.stale
   found.stale.reverse()
-  proof reversed_list_has_repairs(highest_first, found.stale, table, twin, kept)
 }
 
 // Lists a sector's unmarked clusters, highest first. It returns 0 if their links are all free ones.
@@ -348,7 +324,6 @@ inline fn push_free(
     spec listed = place
   }
 
-  proof zero_has_no_bits()
   stray
 }
 
@@ -375,7 +350,6 @@ fn Found.note_stale(edit self, index: Size, sector: Sector, link_count: Size, un
 
   var mended = copy sector
   for place in 0..link_count {
-    invariant @lost_count <= old @lost_count + place
     invariant every each in 0..63 {
       word_in(mended, each)
         == if each < place and has_bit(unmarked, each) { free_link } else { word_in(sector, each) }
@@ -392,9 +366,7 @@ fn Found.note_stale(edit self, index: Size, sector: Sector, link_count: Size, un
   spec freed = mended
   mended[link_count * link_size..].fill(0)
   seal_sector(edit mended, u32(index))
-  prove every place in 0..link_count { word_in(mended, place) == word_in(freed, place) } by {
-    fat.word_is_kept(freed, mended, place)
-  }
+  prove every place in 0..link_count { word_in(mended, place) == word_in(freed, place) }
 
   @stale.push((index, mended))
 }

@@ -217,8 +217,6 @@ pub proof fn each_cluster_is_free_or_has_one_letter(state: State, cluster: Int) 
   claim every slot in 0..state.contents.size {
     is_on(state.chain_of(slot), cluster)
       == (state.links[cluster] is some(link) and link.owner == slot)
-  } by {
-    prove state.has_own_chain(slot)
   }
 
   claim if state.links[cluster] is some(link) { entry_at(state.contents, link.owner) is not none }

@@ -25,7 +25,6 @@ pub fn seal(edit record: [u8], position: u32) {
   claim every at in 0..record.size - seal_size { record[at] == (old record)[at] }
 
   record.store_le32(record.size - seal_size, checksum(record, position))
-  prove record[..record.size - seal_size] == (old record)[..record.size - seal_size]
 }
 
 pub fn is_sealed(record: [u8], position: u32) -> Bool {

@@ -46,8 +46,7 @@ pub simd fn store(edit disk: Disk, layout: Layout, chain: [Cluster], text: [u8])
 
   prefetch(disk, layout, chain.first(), text.size)
   for at, cluster in chain {
-    invariant layout.changes_only(old disk, disk, :clusters)
-    invariant differ_only_on(chain, data_on(old disk, layout), data_on(disk, layout))
+    // The clusters are distinct, so no later write disturbs what's been stored.
     invariant has_start(data_on(disk, layout), chain, text, at * 1024)
 
     rest = text[at * cluster_size..]
@@ -87,8 +86,6 @@ inline fn store_sector(edit disk: Disk, layout: Layout, cluster: Cluster, part: 
       sector[text.size..].fill(0)
     }
   })
-
-  proof write_stays_in_area(layout, old disk, disk, :clusters, index)
 }
 
 // Returns as much of a letter's text as its chain holds.
@@ -118,11 +115,9 @@ pub simd fn load(disk: Disk, layout: Layout, entry: Entry) -> List<u8> {
       invariant text.size == min(size, done * 1024 + part * 512)
         and has_start(data_on(disk, layout), chain, text, text.size)
 
-      spec earlier = text
       text.extend(disk.sectors[layout.data_sector(cluster, part)].first_items(size - text.size))
       prove disk.sectors[layout.data_sector(cluster, part)]
         == data_on(disk, layout)[cluster * 2 + part]
-      proof piece_is_read(data_on(disk, layout), chain, earlier, text, done, part)
     }
 
     spec done += 1

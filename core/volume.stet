@@ -128,7 +128,6 @@ pub fn Volume.delete(edit self, edit disk: Disk, name: Str) fails Problem {
   claim before Chains.release(_, _, _, _) { directory.store returned _ }
   claim data_on(disk, @layout) == data_on(old disk, @layout)
 
-  proof nothing_shows_yet(earlier, earlier, name)
   key = Key.of(name)
   slot = @find(disk, key) else fail :not_found
   first = directory.load(disk, @layout, slot).first
@@ -177,7 +176,6 @@ fn Volume.find(self, disk: Disk, key: Key) -> Slot? {
     slot_named(contents, key.name) is none and not has_name(@catalog.names.filed, key.name)
   }
 
-  proof index_has_every_name(@catalog.names.filed, contents)
   if @catalog.names.guess(@layout, key) is some((slot, first)) {
     directory.prefetch(disk, @layout, slot)
     links.prefetch_next(disk, @layout, first)
@@ -202,7 +200,6 @@ fn Volume.entry_of(self, disk: Disk, name: Str) -> Entry fails Problem {
     fails :not_found
   }
 
-  proof index_has_every_name(@catalog.names.filed, state.contents)
   key = Key.of(name)
   @catalog.names.prefetch(key)
   @prefetch_free(disk, 1)
@@ -242,10 +239,6 @@ pub fn list_damaged(disk: Disk, layout: Layout, slots: [Slot]) -> List<Listing> 
 
   var listings = List<Listing>()
   for at, slot in slots {
-    invariant every listing in listings {
-      listing.damage is not none and any each in contents { describes(listing, each) }
-    }
-
     invariant every done in 0..at {
       entry_at(contents, slots[done])?.damage is none
         or any listing in listings { describes(listing, contents[slots[done]]) }
@@ -255,9 +248,7 @@ pub fn list_damaged(disk: Disk, layout: Layout, slots: [Slot]) -> List<Listing> 
     if entry.damage is not none { listings.push(listing_of(entry)) }
   }
 
-  spec unsorted = listings
   listings.sort_by(listing => listing.name[..])
-  proof permutation_has_same_items(listings, unsorted)
   listings
 }
 

@@ -5,9 +5,6 @@ proof fn reordering_keeps_slots(one: [Slot], other: [Slot]) {
   require is_permutation(one, other)
   claim are_distinct(one) == are_distinct(other)
   claim every slot: Slot { is_on(one, slot) == is_on(other, slot) }
-
-  permutation_distinct(one, other, slot => slot)
-  permutation_has_same_items(one, other)
 }
 
 // Every letter is in one of the lists. So if they have no more slots than there are letters, they
@@ -17,18 +14,10 @@ proof fn lists_have_letters(catalog: Catalog) {
   claim catalog.order.size + catalog.newcomers.size >= catalog.letter_count
   claim if catalog.order.size + catalog.newcomers.size == catalog.letter_count {
     catalog.has_only_letters_listed()
-  } by {
-    prove every slot in catalog.order + catalog.newcomers { catalog.is_filed(slot) }
-    prove every at, slot in catalog.order { (catalog.order + catalog.newcomers)[at] == slot }
-    prove every at, slot in catalog.newcomers {
-      (catalog.order + catalog.newcomers)[catalog.order.size + at] == slot
-    }
   }
 
   filed = filed_below(catalog.states, catalog.states.size)
   listed = catalog.order + catalog.newcomers
-  prove every slot in filed { is_on(catalog.order, slot) or is_on(catalog.newcomers, slot) }
-  prove every slot in filed { listed.has(slot) }
   pigeonhole(filed, slot => slot, listed)
 }
 

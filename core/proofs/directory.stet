@@ -4,10 +4,6 @@ part of directory
 proof fn record_is_read(disk: Disk, layout: Layout, slot: Slot) {
   require layout.fits(disk), slot < layout.slot_count()
   claim contents_on(disk, layout)[slot] == contents_in(record_at(disk, layout, slot), slot)
-
-  sectors = layout.sectors_in(disk, :directory)
-  unfold contents_of(sectors)
-  prove record_at(disk, layout, slot) == record_in(sectors[slot / 8], slot)
 }
 
 proof fn one_record_changes(earlier: [Sector], later: [Sector], slot: Int) {
@@ -19,12 +15,6 @@ proof fn one_record_changes(earlier: [Sector], later: [Sector], slot: Int) {
 
   claim contents_of(later)
     == contents_of(earlier).with_item_at(slot, contents_in(record_in(later[slot / 8], slot), slot))
-
-  unfold contents_of(earlier)
-  unfold contents_of(later)
-  prove every other in 0..earlier.size * 8 {
-    other == slot or record_in(later[other / 8], other) == record_in(earlier[other / 8], other)
-  }
 }
 
 spec fn is_vacant_in(sector: Sector, slot: Int) -> Bool {

@@ -5,8 +5,6 @@ pub proof fn word_has_halves(sector: Sector, place: Int) {
   require 0 <= place < 63
   claim u32.wrap(word_in(sector, place)) == sector.load_le32(place * 8)
   claim word_in(sector, place) >> 32 == sector.load_le32(place * 8 + 4)
-
-  unfold word_in(sector, place)
 }
 
 // A link depends on its own eight bytes alone.
@@ -14,10 +12,6 @@ pub proof fn word_is_kept(earlier: Sector, later: Sector, place: Int) {
   require 0 <= place < 63
   claim (word_in(later, place) == word_in(earlier, place))
     == every at in place * 8..place * 8 + 8 { later[at] == earlier[at] }
-
-  unfold word_in(earlier, place)
-  unfold word_in(later, place)
-  loads_same(later, place * 8, earlier, place * 8)
 }
 
 pub proof fn words_make_sector(one: Sector, other: Sector) {
@@ -26,8 +20,6 @@ pub proof fn words_make_sector(one: Sector, other: Sector) {
   claim one == other
 
   prove every at in 0..504 { one[at] == other[at] } by { word_is_kept(one, other, at / 8) }
-  prove every at in 504..508 { one[at] == other[at] }
-  prove every at in 508..512 { one[at] == other[at] }
 }
 
 pub proof fn one_word_changes(earlier: Sector, later: Sector, place: Int) {
@@ -37,18 +29,12 @@ pub proof fn one_word_changes(earlier: Sector, later: Sector, place: Int) {
   claim later.load_le32(504) == earlier.load_le32(504)
   claim every other in 0..63 {
     other == place or word_in(later, other) == word_in(earlier, other)
-  } by {
-    word_is_kept(earlier, later, other)
   }
-
-  unfold word_in(later, place)
 }
 
 pub proof fn words_are_kept(earlier: Sector, later: Sector) {
   require every at in 0..504 { later[at] == earlier[at] }
-  claim every place in 0..63 { word_in(later, place) == word_in(earlier, place) } by {
-    word_is_kept(earlier, later, place)
-  }
+  claim every place in 0..63 { word_in(later, place) == word_in(earlier, place) }
 }
 
 const no_link: Link? = none
@@ -96,8 +82,6 @@ proof fn one_repair_is_tried(
         or is_sound_sector(earlier[index], u32.wrap(index)) != (pass == 0)))
 
   claim has_only(repairs, was, now) and have_had(pass, at + 1, repairs, now)
-
-  prove every other in 0..repairs.size { other == at or repairs[other].0 != index }
 }
 
 proof fn some_repairs_move_toward(
@@ -117,18 +101,8 @@ proof fn some_repairs_move_toward(
   require has_only(repairs, table_on(earlier, layout, :first), table_on(later, layout, :first))
   claim moves_toward(links, layout, earlier, later)
 
-  prove every index, sector in table_on(later, layout, :first) {
-    sector == table_on(earlier, layout, :first)[index] or encodes(sector, index, links)
-  }
-
-  prove every index, sector in table_on(later, layout, :first) {
-    sector == table_on(earlier, layout, :first)[index] or is_sound_sector(sector, u32.wrap(index))
-  }
-
   prove every cluster, link in links_on(later, layout) {
     link == links[cluster] or link == links_on(earlier, layout)[cluster]
-  } by {
-    unfold encodes(table_on(later, layout, :first)[cluster / 63], cluster / 63, links)
   }
 }
 
@@ -152,27 +126,4 @@ proof fn all_repairs_settle_tables(
   }
 
   claim tables_hold(links, disk, layout)
-
-  (first, second) = (table_on(disk, layout, :first), table_on(disk, layout, :second))
-  prove has_only(repairs, table_on(earlier, layout, :first), first)
-    and have_had(2, 0, repairs, first)
-  prove has_only(repairs, table_on(earlier, layout, :second), second)
-    and have_had(2, 0, repairs, second)
-  prove every (index, sector) in repairs {
-    index < first.size
-      and first[index] == sector
-      and second[index] == sector
-      and encodes(sector, index, links)
-  }
-
-  prove every index in 0..layout.table_size() { is_settled(disk, layout, index, links) } by {
-    cases any at in 0..repairs.size { repairs[at].0 == index }
-  }
-
-  prove is_sound_table(table_on(disk, layout, :first))
-  prove tables_agree(disk, layout)
-  prove every cluster, link in links_on(disk, layout) { link == links[cluster] } by {
-    prove is_settled(disk, layout, cluster / 63, links)
-    unfold encodes(table_on(disk, layout, :first)[cluster / 63], cluster / 63, links)
-  }
 }

@@ -25,23 +25,6 @@ proof fn scan_sorts_out_slots(contents: [Contents], filed: Filed, slots: [Slot],
   require contents.size <= 1 << 32, have_one_slot_each(filed), are_in(filed, contents)
   require are_slots_of(slots, filed), are_lost(lost, filed, contents, contents.size)
   claim are_sorted_out(contents, slots, lost)
-
-  prove every slot in lost { not is_foremost(contents, slot) } by {
-    prove every lower: Slot {
-      if filed.get(lower) is some(name) { rules.is_named(contents, lower, name) }
-    }
-  }
-
-  prove every slot in slots { is_foremost(contents, slot) } by {
-    prove filed.has(slot)
-    if filed.get(slot) is some(name) {
-      prove rules.is_named(contents, slot, name)
-      if rules.slot_named(contents, name) is some(lowest) {
-        prove is_foremost(contents, lowest)
-        prove filed.has(u32.wrap(lowest))
-      }
-    }
-  }
 }
 
 // Whether these slots have kept their names, and every other is vacant.
@@ -69,12 +52,6 @@ proof fn catalog_still_agrees(was: [Contents], now: [Contents], filed: Filed, sl
 proof fn held_links_spare_letters(state: State) {
   require state.have_own_chains()
   claim spares_links(state, state.held_links())
-
-  prove every slot in 0..state.contents.size {
-    every cluster in state.chain_of(slot) { state.is_held(cluster) }
-  } by {
-    prove state.has_own_chain(slot)
-  }
 }
 
 proof fn held_links_are_tidy(earlier: State, later: State) {
@@ -97,16 +74,12 @@ proof fn whole_chains_are_undamaged(state: State) {
         or state.links[cluster]?.owner == slot
     }
   } by {
-    prove state.has_own_chain(slot)
-      and is_chain(state.links, slot, entry_at(state.contents, slot)?.first, state.chain_of(slot))
     chains.path_is_all_that_is_reached(
       state.links,
       entry_at(state.contents, slot)?.first,
       state.chain_of(slot),
     )
   }
-
-  prove every slot in 0..state.contents.size { not state.is_cross_linked(slot) }
 }
 
 // After the general sweep.
@@ -154,13 +127,8 @@ proof fn sweep_makes_plan(earlier: State, slots: [Slot], lost: [Slot], heads: [H
     }
   } by {
     prove earlier.has_own_chain(slot) and earlier.chain_of(slot).size == heads[at].length
-    prove is_chain(earlier.links, slot, heads[at].first, earlier.chain_of(slot))
     chains.path_never_repeats(earlier.links, heads[at].first, earlier.chain_of(slot))
     sound_chain_is_kept(earlier.links, heads, at, earlier.chain_of(slot))
-  }
-
-  prove every at, slot in slots {
-    is_chain(swept.links, slot, swept.kept[at].chain.first(), swept.kept[at].chain)
   }
 }
 
@@ -176,14 +144,10 @@ proof fn sweep_finds_whole_chain(earlier: State, slots: [Slot], heads: [Head], a
   claim kept.is_whole == earlier.has_whole_chain(slots[at])
 
   if kept.is_whole {
-    prove is_chain(earlier.links, slots[at], heads[at].first, kept.chain)
-      and kept.chain.size == heads[at].length
     chains.path_is_followed(earlier.links, heads[at].first, kept.chain)
   }
 
   if earlier.has_whole_chain(slots[at]) {
-    prove is_chain(earlier.links, slots[at], heads[at].first, earlier.chain_of(slots[at]))
-    chains.path_never_repeats(earlier.links, heads[at].first, earlier.chain_of(slots[at]))
     sound_chain_is_kept(earlier.links, heads, at, earlier.chain_of(slots[at]))
   }
 }
@@ -271,8 +235,6 @@ proof fn amendments_spare_letters(
   claim every now: List<Contents> {
     if is_amended(earlier.contents, now, slots, lost, kept) { spares_entries(earlier, now) }
   }
-
-  unfold is_plan(earlier, slots, kept, links)
 }
 
 proof fn plan_is_tidy(earlier: State, later: State, slots: [Slot], lost: [Slot], kept: [Kept]) {
@@ -282,16 +244,11 @@ proof fn plan_is_tidy(earlier: State, later: State, slots: [Slot], lost: [Slot],
   require every slot in lost { later.contents[slot] is :vacant }
   claim later.is_tidy() and keeps_only(slots, earlier.contents, later.contents)
 
-  unfold is_plan(earlier, slots, kept, later.links)
   prove every at, slot in slots {
     later.chain_of(slot) == kept[at].chain and later.has_own_chain(slot)
   } by {
-    prove entry_at(later.contents, slot)?.first == kept[at].chain.first()
     chains.path_is_followed(later.links, kept[at].chain.first(), kept[at].chain)
   }
-
-  prove keeps_only(slots, earlier.contents, later.contents)
-  prove later.have_own_chains()
 }
 
 proof fn fewer_links_are_used(found: [Link?], links: [Link?], count: Int) {

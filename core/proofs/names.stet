@@ -30,10 +30,5 @@ spec fn is_cell_for(cell: Cell, hash: u64, slot: Slot) -> Bool {
 
 proof fn words_cover_name(a: [u8], b: [u8]) {
   require a.size == b.size, 8 <= a.size <= 48
-  claim if every number in 0..6 { word_of(a, number) == word_of(b, number) } { a == b } by {
-    prove every at in 0..a.size { a[at] == b[at] } by {
-      prove word_of(a, at / 8) == word_of(b, at / 8)
-      loads_same(a, min(at / 8 * 8, a.size - 8), b, min(at / 8 * 8, a.size - 8))
-    }
-  }
+  claim if every number in 0..6 { word_of(a, number) == word_of(b, number) } { a == b }
 }

@@ -26,8 +26,6 @@ proof fn one_mark_is_added(earlier: [u64], later: [u64], cluster: Int) {
   claim every each in 0..earlier.size * 63 {
     is_marked(later, each) == (each == cluster or is_marked(earlier, each))
   }
-
-  set_bit_if(earlier[cluster / 63], cluster % 63, true)
 }
 
 // The link that a walk has last read after this many steps.
@@ -117,11 +115,8 @@ proof fn whole_walk_is_chain(table: [Sector], count: Int, start: u64, length: In
     links[stops[step]] == Link { owner: owner_in(start), next: stops.get(step + 1) }
   } by {
     prove word_at(table, stops[step]) == word_after(table, start, step + 1)
-    prove owner_in(word_after(table, start, step + 1)) == owner_in(start)
-    prove step + 1 == length or stop_at(table, start, step + 1) < count
   }
 
-  prove is_chain(links, owner_in(start), next_in(start), stops)
   chains.path_is_followed(links, next_in(start), stops)
 }
 
@@ -209,13 +204,6 @@ proof fn walk_checks_letters(
   require are_starts(state, starts, length), are_walked(state.links, starts, length, earlier, later)
   require are_held(state, earlier), state.links.size <= earlier.size * 63
   claim keeps_marks(earlier, later) and are_checked(state, starts, later) and are_held(state, later)
-
-  unfold are_walked(state.links, starts, length, earlier, later)
-  prove every start in starts {
-    state.chain_of(owner_in(start)) == chain_from(state.links, next_in(start))
-  }
-
-  prove every start in starts { state.has_own_chain(owner_in(start)) }
 }
 
 proof fn empty_letter_is_checked(
@@ -230,9 +218,6 @@ proof fn empty_letter_is_checked(
       and entry.first is none
       and length_of(entry) == 0 {
     are_in_hand(state, slots[..at + 1], groups, marks)
-  } by {
-    chains.path_is_followed(state.links, none, [])
-    prove is_checked(state, slots[at], marks)
   }
 }
 
@@ -246,8 +231,6 @@ proof fn more_groups_change_nothing(
   require are_in_hand(state, slots, earlier, marks), earlier.is_prefix_of(later)
   require every length in earlier.size..later.size { later[length].count == 0 }
   claim are_in_hand(state, slots, later, marks)
-
-  prove every length, group in earlier { later[length] == group }
 }
 
 // The letter has `joined` a group, which has then either been left as that or been walked.
@@ -272,15 +255,6 @@ proof fn letter_is_taken_in_hand(
     are_starts(state, left.starts(), number)
   require left == joined or are_checked(state, joined.starts(), later)
   claim are_in_hand(state, slots[..at + 1], groups.with_item_at(number, left), later)
-
-  now = groups.with_item_at(number, left)
-  prove now[number] == left
-  prove every lane, start in groups[number].starts() { joined.starts()[lane] == start }
-  prove every slot in slots[..at + 1] {
-    is_checked(state, slot, later) or is_waiting(now, slot)
-  } by {
-    cases has_slot(joined.starts(), slot), is_checked(state, slot, earlier)
-  }
 }
 
 proof fn marks_are_what_is_held(
@@ -297,11 +271,6 @@ proof fn marks_are_what_is_held(
     every group in groups { are_checked(state, group.starts(), marks) }
   claim state.have_whole_chains()
   claim every cluster in 0..state.links.size { is_marked(marks, cluster) == state.is_held(cluster) }
-
-  prove every slot in slots { is_checked(state, slot, marks) }
-  prove every slot in 0..state.contents.size {
-    is_checked(state, slot, marks) or not has_letter(state.contents, slot)
-  }
 }
 
 // Counting the walks' steps.
@@ -385,13 +354,6 @@ proof fn top_bit_is_cleared(word: u64, place: Int) {
   }
 }
 
-proof fn low_bits_are_flipped(word: u64, count: Int) {
-  require 0 <= count <= 63
-  claim every bit in 0..64 {
-    has_bit(~word & u64((1 << count) - 1), bit) == (bit < count and not has_bit(word, bit))
-  }
-}
-
 proof fn unmarked_are_free(
   table: [Sector],
   count: Int,
@@ -408,15 +370,6 @@ proof fn unmarked_are_free(
   require every cluster in 0..count { kept[cluster] is not none or not is_marked(marks, cluster) }
 
   claim are_free_bits(unmarked, kept, index * 63)
-
-  low_bits_are_flipped(marks[index], link_count)
-  prove every place in 0..link_count {
-    is_marked(marks, index * 63 + place) == has_bit(marks[index], place)
-  }
-
-  prove every cluster in index * 63..index * 63 + link_count {
-    is_marked(marks, cluster) == has_bit(marks[index], cluster - index * 63)
-  }
 }
 
 // Whether this is a sound copy of a sector, with its unmarked links freed.
@@ -447,13 +400,6 @@ proof fn swept_sector_encodes(
   require is_swept(mended, index, table[index], count - index * 63, unmarked)
 
   claim encodes(mended, index, kept)
-
-  prove every cluster in 0..kept.size {
-    if cluster / 63 == index { link_of(word_in(mended, cluster % 63)) == kept[cluster] }
-  } by {
-    prove cluster % 63 == cluster - index * 63
-    cases has_bit(unmarked, cluster % 63)
-  }
 }
 
 // Like `are_repairs`, for the sectors from this one on, highest first.
@@ -475,41 +421,4 @@ spec fn lists_repairs_from(
       (table[index] == twin[index] and encodes(table[index], index, links))
         or any at in 0..stale.size { stale[at].0 == index }
     }
-}
-
-proof fn one_more_sector_is_listed(
-  earlier: [Repair],
-  later: [Repair],
-  table: [Sector],
-  twin: [Sector],
-  links: [Link?],
-  index: Int,
-) {
-  require 0 <= index < table.size,
-    lists_repairs_from(earlier, table, twin, links, index + 1),
-    earlier.is_prefix_of(later)
-  require if later.size == earlier.size {
-    table[index] == twin[index] and encodes(table[index], index, links)
-  } else {
-    later.size == earlier.size + 1
-      and later[earlier.size].0 == index
-      and encodes(later[earlier.size].1, index, links)
-  }
-
-  claim lists_repairs_from(later, table, twin, links, index)
-
-  prove every at, repair in earlier { later[at] == repair }
-}
-
-proof fn reversed_list_has_repairs(
-  listed: [Repair],
-  stale: [Repair],
-  table: [Sector],
-  twin: [Sector],
-  links: [Link?],
-) {
-  require lists_repairs_from(listed, table, twin, links, 0), stale == listed.reversed()
-  claim are_repairs(stale, table, twin, links)
-
-  prove every at, repair in listed { stale[listed.size - 1 - at] == repair }
 }

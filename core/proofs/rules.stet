@@ -20,8 +20,6 @@ pub proof fn letter_is_kept(earlier: State, later: State, slot: Int) {
   claim later.text_of(slot) == earlier.text_of(slot)
 
   if entry_at(earlier.contents, slot) is some(entry) {
-    prove is_chain(earlier.links, slot, entry.first, earlier.chain_of(slot))
-    prove is_chain(later.links, slot, entry.first, earlier.chain_of(slot))
     chains.path_is_followed(later.links, entry.first, earlier.chain_of(slot))
     texts.text_is_kept(earlier.sectors, later.sectors, earlier.chain_of(slot), entry.size)
   }
@@ -62,16 +60,8 @@ pub proof fn spared_letters_are_kept(earlier: State, later: State) {
       later.look_up(name) == earlier.look_up(name)
         or (earlier.look_up(name) is :damaged and later.look_up(name) is not :missing)
     } by {
-      prove every slot in 0..later.contents.size {
-        is_named(earlier.contents, slot, name) or not is_named(later.contents, slot, name)
-      }
-
       if slot_named(earlier.contents, name) is some(slot) {
-        prove is_foremost(earlier.contents, slot) and is_named(later.contents, slot, name)
-        prove slot_named(later.contents, name) == slot
         if earlier.text_of(slot) is not none { letter_is_kept(earlier, later, slot) }
-      } else {
-        prove slot_named(later.contents, name) is none
       }
     }
   }
@@ -102,11 +92,6 @@ pub proof fn other_letters_are_kept(earlier: State, later: State, slot: Int) {
         and later.text_of(other) == earlier.text_of(other))
   } by {
     if other != slot and entry_at(earlier.contents, other) is not none {
-      prove earlier.has_own_chain(other)
-      prove every cluster in earlier.chain_of(other) {
-        earlier.is_held(cluster) and earlier.links[cluster]?.owner == other
-      }
-
       letter_is_kept(earlier, later, other)
     }
   }
@@ -121,12 +106,7 @@ pub proof fn unheld_clusters_are_unseen(earlier: State, later: State) {
   claim every slot: Slot { later.chain_of(slot) == earlier.chain_of(slot) }
   claim every cluster in 0..earlier.links.size {
     later.is_held(cluster) == earlier.is_held(cluster)
-  } by {
-    if later.links[cluster] is some(link) and later.is_held(cluster) {
-      prove earlier.has_own_chain(link.owner) and is_on(earlier.chain_of(link.owner), cluster)
-    }
   }
 
   other_letters_are_kept(earlier, later, -1)
-  prove later.contents == earlier.contents
 }

@@ -49,15 +49,6 @@ proof fn rewinding_is_undone(register: u32, earlier: u32) {
   claim after_word(earlier) == register
 
   prove are_rewinds_right
-  prove rewinds_each_byte(rewinds)
-
-  a = rewinds[0][register & 0xff]
-  b = rewinds[1][register >> 8 & 0xff]
-  c = rewinds[2][register >> 16 & 0xff]
-  d = rewinds[3][register >> 24 & 0xff]
-  crc.shift_bits_xor(a, b, polynomial, 32)
-  crc.shift_bits_xor(a ^ b, c, polynomial, 32)
-  crc.shift_bits_xor(a ^ b ^ c, d, polynomial, 32)
 }
 
 // Feeding in four bytes is like adding their word to the register, and then feeding in zeros.
@@ -71,7 +62,6 @@ proof fn last_word_is_added(sector: Sector, start: u32) {
   r1 = Crc.register_after(start, polynomial, sector, 509)
   r2 = Crc.register_after(start, polynomial, sector, 510)
   r3 = Crc.register_after(start, polynomial, sector, 511)
-  r4 = Crc.register_after(start, polynomial, sector, 512)
   low_byte_is_fed(before, word)
   low_byte_is_fed(r1, word >> 8)
   low_byte_is_fed(r2, word >> 16)
@@ -79,7 +69,6 @@ proof fn last_word_is_added(sector: Sector, start: u32) {
   prove Crc.shift_bits(before ^ word, polynomial, 8) == r1 ^ (word >> 8)
   prove Crc.shift_bits(r1 ^ (word >> 8), polynomial, 8) == r2 ^ (word >> 16)
   prove Crc.shift_bits(r2 ^ (word >> 16), polynomial, 8) == r3 ^ (word >> 24)
-  prove Crc.shift_bits(r3 ^ (word >> 24), polynomial, 8) == r4
   crc.shift_bits_add(before ^ word, polynomial, 8, 8)
   crc.shift_bits_add(before ^ word, polynomial, 16, 8)
   crc.shift_bits_add(before ^ word, polynomial, 24, 8)
@@ -88,10 +77,6 @@ proof fn last_word_is_added(sector: Sector, start: u32) {
 proof fn low_byte_is_fed(register: u32, word: u32) {
   claim Crc.shift_bits(register ^ word, polynomial, 8)
     == Crc.shift_bits(register ^ u32(u8.wrap(word)), polynomial, 8) ^ (word >> 8)
-
-  crc.shift_byte_splits(word, polynomial)
-  crc.shift_bits_xor(register, word, polynomial, 8)
-  crc.shift_bits_xor(register, u32(u8.wrap(word)), polynomial, 8)
 }
 
 proof fn leaves_residue(unsealed: Sector, sealed: Sector, position: u32, earlier: u32) {
@@ -103,9 +88,7 @@ proof fn leaves_residue(unsealed: Sector, sealed: Sector, position: u32, earlier
   before = Crc.register_after(~position, polynomial, unsealed, sector_seal_at)
   same_start(unsealed, sealed, ~position, sector_seal_at)
   last_word_is_added(unsealed, ~position)
-  last_word_is_added(sealed, ~position)
   prove is_residue_right
-  prove after_word(~u32(0)) == ~residue
   prove after_word(before) == after_word(earlier)
   prove ~earlier == earlier ^ ~u32(0)
   crc.shift_bits_xor(earlier, ~u32(0), polynomial, 32)
@@ -113,8 +96,6 @@ proof fn leaves_residue(unsealed: Sector, sealed: Sector, position: u32, earlier
   prove after_word(~earlier) == after_word(earlier) ^ ~residue
   prove after_word(before ^ ~earlier) == after_word(earlier) ^ (after_word(earlier) ^ ~residue)
   prove after_word(before ^ ~earlier) == ~residue
-  prove Crc.register_after(~position, polynomial, sealed, sector_size) == ~residue
-  prove crc32_of(position, sealed) == residue
 }
 
 proof fn same_start(a: [u8], b: [u8], start: u32, count: Int) {

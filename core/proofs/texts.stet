@@ -29,33 +29,10 @@ proof fn piece_is_added(
     is_written(earlier, later, chain[at] * 2 + part, text[start..])
 
   claim has_start(later, chain, text, start + 512)
-
-  prove every byte in 0..start { byte_in(later, chain, byte) == byte_in(earlier, chain, byte) }
-  prove every byte in start..min(start + 512, text.size) {
-    byte_in(later, chain, byte) == text[byte]
-  }
-}
-
-proof fn piece_is_read(
-  sectors: [Sector],
-  chain: [Cluster],
-  earlier: [u8],
-  later: [u8],
-  at: Int,
-  part: Int,
-) {
-  require 0 <= at < chain.size, 0 <= part < 2, chain[at] * 2 + part < sectors.size
-  require has_start(sectors, chain, earlier, earlier.size),
-    earlier.size <= later.size <= earlier.size + 512
-  require later == earlier + sectors[chain[at] * 2 + part][..later.size - earlier.size]
-  require later.size == earlier.size or earlier.size == at * 1024 + part * 512
-  claim has_start(sectors, chain, later, later.size)
 }
 
 // A text depends on its own clusters alone.
 pub proof fn text_is_kept(earlier: [Sector], later: [Sector], chain: [Cluster], size: Int) {
   require size >= 0, every cluster in chain { is_cluster_unchanged(earlier, later, cluster) }
   claim text_in(later, chain, size) == text_in(earlier, chain, size)
-
-  prove every at in 0..size { byte_in(later, chain, at) == byte_in(earlier, chain, at) }
 }

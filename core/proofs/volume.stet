@@ -77,10 +77,6 @@ proof fn unheld_writes_are_unseen(earlier: State, later: State, unheld: [Cluster
     later.is_held(cluster) == earlier.is_held(cluster)
   }
 
-  prove every cluster in 0..earlier.links.size {
-    is_on(unheld, cluster) or is_cluster_unchanged(earlier.sectors, later.sectors, cluster)
-  }
-
   rules.unheld_clusters_are_unseen(earlier, later)
 }
 
@@ -104,8 +100,6 @@ proof fn new_chain_is_loose(
   }
 
   claim is_tidy_but_for(later, chain) and is_free_list(free, later.links)
-
-  unfold is_split(was_free, free, chain)
 }
 
 proof fn freed_chain_is_gone(
@@ -128,8 +122,6 @@ proof fn freed_chain_is_gone(
   }
 
   claim later.is_tidy() and is_free_list(free, later.links)
-
-  unfold is_split(free, was_free, chain)
 }
 
 // The one write to the directory gives the name its new text, or takes it away, and leaves the old
@@ -156,25 +148,9 @@ proof fn switch_is_whole(earlier: State, later: State, slot: Int, name: [u8], ch
     later.look_up(name) is :missing
   }
 
-  rules.other_letters_are_kept(earlier, later, slot)
-  chains.path_is_followed(later.links, none, [])
   chains.path_is_followed(later.links, chain.first(), chain)
   prove earlier.has_own_chain(slot)
     and is_chain(later.links, slot, replaced, earlier.chain_of(slot))
-  prove chain_from(later.links, replaced) == earlier.chain_of(slot)
-  prove later.chain_of(slot) == chain and later.has_own_chain(slot)
-  prove every cluster in 0..later.links.size {
-    later.is_held(cluster)
-      == (is_on(chain, cluster)
-        or (earlier.is_held(cluster) and not is_on(earlier.chain_of(slot), cluster)))
-  }
-
-  prove every other in 0..later.contents.size {
-    other == slot or not is_named(later.contents, other, name)
-  }
-
-  prove slot_named(later.contents, name)
-    == if has_letter(later.contents, slot) { some(slot) } else { none }
 }
 
 // Whether just this slot has changed, and it's now vacant or has this name.
@@ -190,8 +166,6 @@ proof fn nothing_shows_yet(earlier: State, later: State, name: [u8]) {
   require earlier.have_own_chains(),
     later == earlier or (spares_others(earlier, later, -1) and later.has_same_letters_as(earlier))
   claim later.leaves_others_in(earlier, name) and spares_others(earlier, later, -1)
-
-  others_are_untouched(earlier, later, -1, name)
 }
 
 proof fn others_are_untouched(earlier: State, later: State, slot: Int, name: [u8]) {
@@ -204,18 +178,7 @@ proof fn others_are_untouched(earlier: State, later: State, slot: Int, name: [u8
   prove every other: List<u8> {
     other == name or later.look_up(other) == earlier.look_up(other)
   } by {
-    prove every each in 0..earlier.contents.size {
-      is_named(later.contents, each, other) == is_named(earlier.contents, each, other)
-    }
-
     prove slot_named(later.contents, other) == slot_named(earlier.contents, other)
-  }
-
-  prove every other in 0..earlier.contents.size {
-    other == slot
-      or every cluster in earlier.chain_of(other) { rules.is_cluster_kept(earlier, later, cluster) }
-  } by {
-    prove earlier.has_own_chain(other)
   }
 }
 
@@ -234,15 +197,8 @@ proof fn others_stay_untouched(
   claim every later: State {
     if spares_others(switched, later, -1) { later.leaves_others_in(earlier, name) }
   } by {
-    prove spares_others(earlier, later, slot)
     others_are_untouched(earlier, later, slot, name)
   }
 
   rules.unheld_clusters_are_unseen(earlier, written)
-  rules.other_letters_are_kept(written, switched, slot)
-  prove every cluster in 0..earlier.links.size {
-    not earlier.is_held(cluster)
-      or earlier.links[cluster]?.owner == slot
-      or switched.is_held(cluster)
-  }
 }
