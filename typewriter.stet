@@ -76,7 +76,7 @@ pub fn Drive.format(edit self) fails Problem {
 pub fn Drive.mount(edit self) -> MountReport fails Problem {
   spec found = rules.trusted_state(old @disk, layout_of(old @disk))
 
-  claim never panics except [Disk.rewrite]
+  claim never panics except [Disk.count_write]
   claim terminates
   claim @disk.follows(old @disk) and succeeds == @is_mounted()
   claim if (old @disk).is_ejected() {
@@ -114,7 +114,7 @@ pub fn Drive.mount(edit self) -> MountReport fails Problem {
 pub fn Drive.save(edit self, name: Str, text: [u8]) fails Problem {
   spec earlier = state_of(old @disk)
 
-  claim never panics except [Disk.rewrite]
+  claim never panics except [Disk.count_write]
   claim terminates
   claim if (old self).is_mounted() {
     state_of(@disk).leaves_others_in(earlier, name) and is_sound(@disk) and @disk.follows(old @disk)
@@ -139,7 +139,7 @@ pub fn Drive.save(edit self, name: Str, text: [u8]) fails Problem {
 pub fn Drive.delete(edit self, name: Str) fails Problem {
   spec earlier = state_of(old @disk)
 
-  claim never panics except [Disk.rewrite]
+  claim never panics except [Disk.count_write]
   claim terminates
   claim if (old self).is_mounted() {
     state_of(@disk).leaves_others_in(earlier, name) and is_sound(@disk) and @disk.follows(old @disk)

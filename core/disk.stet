@@ -85,8 +85,11 @@ internal inline fn Disk.rewrite(edit self, number: Size, change: fn(edit Sector)
   }
 
   change(edit @sectors[number])
-  @write_count += 1
+  @count_write()
 }
+
+// This could only overflow after 2^56 writes.
+inline fn Disk.count_write(edit self) { @write_count += 1 }
 
 // Whether it's in the drive, with no ejection to come.
 pub spec fn Disk.stays_in(self) -> Bool { @latch is :shut }

@@ -60,7 +60,7 @@ pub fn mount(edit disk: Disk, take known: Catalog?) -> (Volume, MountReport) fai
     letters.agrees_with(contents_on(disk, layout_of(disk)))
   }
 
-  claim never panics except [Disk.rewrite]
+  claim never panics except [Disk.count_write]
   claim fails or disk.is_still_in(old disk)
   claim disk.follows(old disk) and is_labeled(disk, shape) == is_labeled(old disk, shape)
   claim if is_labeled(old disk, shape) {

@@ -37,7 +37,7 @@ pub fn Volume.save(edit self, edit disk: Disk, name: Str, text: [u8]) fails Prob
   spec earlier = state_on(old disk, old @layout)
 
   proved require @is_mounted_on(disk)
-  claim never panics except [Disk.rewrite]
+  claim never panics except [Disk.count_write]
   claim fails or disk.is_still_in(old disk)
   claim @survives(old self, old disk, disk)
     and state_on(disk, @layout).leaves_others_in(earlier, name)
@@ -110,7 +110,7 @@ pub fn Volume.delete(edit self, edit disk: Disk, name: Str) fails Problem {
   spec earlier = state_on(old disk, old @layout)
 
   proved require @is_mounted_on(disk)
-  claim never panics except [Disk.rewrite]
+  claim never panics except [Disk.count_write]
   claim fails or disk.is_still_in(old disk)
   claim @survives(old self, old disk, disk)
     and state_on(disk, @layout).leaves_others_in(earlier, name)
