@@ -80,7 +80,7 @@ pub fn Drive.mount(edit self) -> MountReport fails Problem {
   claim terminates
   claim @disk.follows(old @disk) and succeeds == @is_mounted()
   claim if (old @disk).is_ejected() {
-    fails :ejected
+    fails :ejected and @disk == old @disk
   } else if has_label(old @disk) {
     succeeds or (fails :ejected and @disk.is_ejected())
   } else {
