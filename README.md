@@ -103,29 +103,64 @@ test/full_size.stet measured these mounts.
 | 3,889,472, the most | 25 ms, for 324,121 | 145 ms | 1.1 s, for 1,944,737 |
 
 ## What's proved
-- In the table that the general sweep builds, each cluster is free or is on exactly one letter's
-  chain, and each chain ends. A letter whose own chain is sound keeps all of it, however tangled the
-  rest are. The quick sweep, which most mounts get, is only tested.
-- The general sweep and the search for cross-links always end, and never panic.
-- A save, whether it finishes or not, writes only to clusters on the drive's list of free ones, and a
-  delete writes to no cluster at all. That no letter holds a cluster on that list is only tested.
+These are about the disk's bytes, and hold for any disk, names and texts. A letter is *whole* if its
+chain is its own, has the right length, and holds a text with its entry's checksum.
+
+**Ejections** (proved.stet, which makes the real calls)
+- Wherever a save is ejected, the letter comes back entirely old or entirely new. After an ejected
+  delete it's as it was or gone. This leaves out a letter that was damaged already, which a mount may
+  cut short.
+- A finished save reads back as written, and a finished delete stays done.
+- Those hold after any saves and deletes of other letters, ejections, mounts that are ejected too, and
+  moves to a new drive. A mount that isn't ejected then always succeeds.
+
+**Each call** (typewriter.stet)
+- While a disk is mounted, its tables are sound and the same byte for byte, each cluster is free or is
+  on exactly one letter's chain, and each chain ends. The drive's list of free clusters has each of
+  those once, and no other. That holds after either sweep, and after every save and delete.
+- The drive's index of names always agrees with the directory, even across an ejection. So every entry
+  that's read unchecked is a sound one, with a name of 1 to 46 bytes.
+- A save or a delete, finished or not, leaves every other letter's entry, links and clusters as they
+  were. A save changes only clusters that were free, and a delete changes none.
 - A save writes the text, the first table, the second table and the entry in that order. A save or a
-  delete frees a chain only after it has written the entry. What they write there is only tested.
-- `Disk.write` writes a sector whole or not at all. Saves and deletes pass the same latch, and then
-  change the sector in place, which is only tested.
+  delete frees a chain only after it has written the entry.
+- A save, a delete or a mount is refused only for the reason that it gives, and then writes nothing.
+  Otherwise it fails only if the disk is ejected.
+- `read` returns the text of a whole letter, and fails with `:damaged` for any other. `list` has every
+  letter and nothing else, and `free_clusters` counts the free ones.
+- A mount that finishes keeps every letter that's whole by the table it trusts, however tangled the rest
+  are. So does one that's ejected, if the first table was sound, as every ejection leaves it.
+- A mount that finishes notes as cross-linked just the letters whose chains lead to a cluster that
+  another's does, and as broken just the others whose chains aren't whole. An earlier note stays, unless
+  a cross-link replaces it. The mount reports every letter that has a note, and no other.
+- A format that finishes leaves a sound and empty disk.
+- A mount, save, delete, read, salvage or list always ends. None panics, whatever is on the disk, unless
+  the disk's count of writes passes 2^56.
+
+**Underneath** (core/)
+- A write changes one sector or, if the disk is ejected, nothing. That covers the in-place writes of
+  saves and deletes, as well as `Disk.write`.
+- In each sweep, and in the search for cross-links, all the walks together pass no more clusters than
+  the disk has. The counts are placed by hand, and don't cover the rest of a mount.
+
+core/rules.stet defines the words that the claims use, and core/proofs/ has their lemmas. The proofs
+take Stet's own library on trust, and assume that memory doesn't run out. The claims and the code share
+the sizes of the disk's areas and the label's bytes. Proving it all afresh takes about four minutes.
 
 ## What's only tested
 - That every answer, and every byte of the disk, is what a plain version of the file system gives. The
-  two run side by side in random sessions, with ejections and damage. test/life.stet also checks its
-  answers and its disk against those from before the tuning.
-- That a letter comes back entirely old or entirely new, and finished saves read back. The tests eject
-  at every write of sample saves, deletes, formats and mounts, and compare random sessions with a Map.
-- That a mount reads the tables and the directory correctly, and leaves both tables on the disk as the
-  sweep built them. A separate, plain reader of the disk's bytes checks this.
-- That a drive which has kept its index mounts a disk just as a new drive does.
-- That exactly the cross-linked letters are reported as such, against a check of every pair.
-- That a mount's time is in proportion to the disk's size, apart from sorting the damaged letters'
-  names. It's timed on a tangle that would take a careless sweep quadratic time.
-- That a mount copes with a disk that's been scribbled on anywhere.
+  two run side by side in random sessions, with ejections and damage. That and a separate reader of the
+  bytes are what check the layout above. test/life.stet also checks its answers and its disk against
+  those from before the tuning.
+- What `salvage` returns, that lists are in order with no letter twice, and a report's `table_used`,
+  `reclaimed_clusters` and `lost_entries`.
+- That no ejection gets a letter noted as damaged, or leaves a disk that needs the general sweep.
+- That the mount of a damaged disk comes to the same end if it's ejected and tried again, so that no
+  cross-link goes unreported. The tests eject it at every write.
+- What an ejected format leaves, and that a mount writes nothing to a healthy disk.
+- That a drive which has kept its index makes the same writes and reports as a new one.
+- That a whole mount's time is in proportion to the disk's size, apart from sorting the damaged letters'
+  names. It's timed on a full disk, and on four that would take careless code quadratic time.
 
-A text's size and checksum are checked at run time, on every `read`.
+A text's size and checksum are checked at run time, on every `read`. Decay that happens to keep a
+text's CRC-32 isn't noticed.
