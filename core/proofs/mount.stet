@@ -113,7 +113,7 @@ spec fn is_plan(earlier: State, slots: [Slot], kept: [Kept], links: [Link?]) -> 
 proof fn sweep_makes_plan(earlier: State, slots: [Slot], lost: [Slot], heads: [Head]) {
   spec swept = sweep(earlier.links, heads)
 
-  require earlier.links.size < 1 << 32, earlier.contents.size < 1 << 32
+  require earlier.links.size < 1 << 32, earlier.contents.size < 1 << 32, heads.size <= 1 << 48
   require are_sorted_out(earlier.contents, slots, lost),
     are_heads_of(earlier.contents, slots, heads)
 
@@ -137,6 +137,7 @@ proof fn sweep_finds_whole_chain(earlier: State, slots: [Slot], heads: [Head], a
   spec kept = sweep(earlier.links, heads).kept[at]
 
   require earlier.links.size < 1 << 32,
+    heads.size <= 1 << 48,
     are_distinct(slots),
     are_heads_of(earlier.contents, slots, heads),
     at < slots.size
