@@ -146,6 +146,7 @@ chain is its own, has the right length, and holds a text with its entry's checks
 core/rules.stet defines the words that the claims use, and core/proofs/ has their lemmas. The proofs
 take Stet's own library on trust, and assume that memory doesn't run out. The claims and the code share
 the sizes of the disk's areas and the label's bytes. Proving it all afresh takes about four minutes.
+A program that imports the package proves part of it again, which takes about a minute the first time.
 
 ## What's only tested
 - That every answer, and every byte of the disk, is what a plain version of the file system gives. The
