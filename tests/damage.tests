@@ -126,3 +126,14 @@ test "an entry that's unreadable or repeats a name is dropped, and its clusters 
   expect drive.read("aunt") == text_of(0) and drive.read("cousin") == text_of(2)
   expect remount(edit drive) == MountReport {} and faults_of(drive.disk, cluster_count) == []
 }
+
+test "a lost letter is reported even if the first mount to find it is ejected" {
+  forger = three_letters()
+  var drive = with_wiped(Drive.new(forger.disk), [forger.directory_sector(0)])
+
+  // That's as many writes as it takes to clear the sector's slots.
+  drive.eject_after(8)
+  expect drive.mount() fails :ejected
+  expect remount(edit drive).lost_entries > 0
+  expect drive.list().is_empty() and faults_of(drive.disk, cluster_count) == []
+}
