@@ -11,7 +11,7 @@ import ./core/label
 import ./core/layout { layout_of }
 import ./core/mount
 import ./core/problem
-import ./core/rules { State, has_sound_table, state_on }
+import ./core/rules { State, has_lost_entry, has_sound_table, state_on }
 import ./core/volume { Volume }
 
 pub type ClusterCount = layout.ClusterCount
@@ -100,6 +100,10 @@ pub fn Drive.mount(edit self) -> MountReport fails Problem {
     rules.notes_damage_of(found, state_of(@disk).contents)
       and volume.lists_damaged(result.damaged, state_of(@disk).contents)
   }
+
+  // No entry is lost without notice. A mount that can't report the loss leaves it for the next.
+  claim if succeeds { (result.lost_entries > 0) == has_lost_entry(found.contents) }
+  claim if fails and has_lost_entry(found.contents) { has_lost_entry(state_of(@disk).contents) }
 
   if @disk.is_ejected() { fail :ejected }
   @unmount()
