@@ -15,6 +15,7 @@
 3. After a mount, the two tables agree, and each cluster is free or belongs to exactly one letter,
    so no space is lost for good.
 4. I'm told about every cross-linked letter, and I'm never handed a damaged text as if it were whole.
+   If a mount has to give up a letter, the next mount to finish tells me that something was lost.
 5. Mounting takes time in proportion to the disk's size, however tangled the disk is.
 
 ## Other rules
@@ -24,7 +25,7 @@
 - When both tables are sound but differ, the first is trusted.
 - Of two entries with one name, the one in the lower slot is kept. The other counts as a lost entry.
 - `lost_entries` counts slots, so it includes unreadable ones that may have been vacant. Only the mount
-  that clears a slot counts it.
+  that clears a slot counts it, but an ejected mount always leaves at least one for the next.
 - A mount writes nothing to a healthy disk, or to one that has no label. Either label is enough.
 - An interrupted format leaves the old letters, an unformatted disk or an empty one.
 - Deleting and formatting free clusters without wiping them, so old text stays in the disk's image.

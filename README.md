@@ -70,7 +70,8 @@ Ejections never damage a letter, but a decayed or tampered disk can.
 - **A chain that ends early, runs on, loops or leads astray** is reported as `:broken_chain`, and cut
   where it goes wrong.
 - **A decayed text** isn't seen by a mount, which doesn't read texts. `read` fails with `:damaged`.
-- **An unreadable directory entry** is cleared and counted in `lost_entries`. Its letter is gone.
+- **An unreadable directory entry** is cleared and counted in `lost_entries`. Its letter is gone. If
+  that mount is ejected, the next may count fewer, but never none.
 
 A letter is reported by every mount, and marked in `list`, until it's saved again or deleted. To keep
 what's left of one, save what `salvage` returns.
@@ -133,6 +134,8 @@ chain is its own, has the right length, and holds a text with its entry's checks
 - A mount that finishes notes as cross-linked just the letters whose chains lead to a cluster that
   another's does, and as broken just the others whose chains aren't whole. An earlier note stays, unless
   a cross-link replaces it. The mount reports every letter that has a note, and no other.
+- A mount that finishes has `lost_entries` above 0 just when a slot was unreadable or repeated a name.
+  One that's ejected leaves at least one such slot for the next, if there were any.
 - A format that finishes leaves a sound and empty disk.
 - A mount, save, delete, read, salvage or list always ends. None panics, whatever is on the disk, unless
   the disk's count of writes passes 2^56.
@@ -154,7 +157,7 @@ A program that imports the package proves part of it again, which takes about a 
   bytes are what check the layout above. test/life.stet also checks its answers and its disk against
   those from before the tuning.
 - What `salvage` returns, that lists are in order with no letter twice, and a report's `table_used`,
-  `reclaimed_clusters` and `lost_entries`.
+  `reclaimed_clusters` and exact count of `lost_entries`.
 - That no ejection gets a letter noted as damaged, or leaves a disk that needs the general sweep.
 - That the mount of a damaged disk comes to the same end if it's ejected and tried again, so that no
   cross-link goes unreported. The tests eject it at every write.

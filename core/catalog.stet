@@ -368,6 +368,7 @@ pub spec fn has_slots_of(slots: [Slot], filed: Filed) -> Bool {
 // is unreadable, or repeats the name of a lower slot that's filed.
 pub spec fn are_lost(lost: [Slot], filed: Filed, contents: [Contents], count: Int) -> Bool {
   count <= contents.size
+    and are_distinct(lost)
     and (every slot in 0..count {
       filed.has(u32.wrap(slot)) or contents[slot] is :vacant or is_on(lost, slot)
     })

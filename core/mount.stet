@@ -12,8 +12,8 @@ import ./names { Filed, are_in, have_one_slot_each }
 import ./problem { Problem }
 import ./quick_sweep
 import ./rules {
-  State, has_sound_table, is_foremost, is_in_order, length_of, notes_damage_of, spares_entries,
-  spares_links, state_on, trusted_state,
+  State, has_lost_entry, has_sound_table, is_foremost, is_in_order, is_lost, length_of,
+  notes_damage_of, spares_entries, spares_links, state_on, trusted_state,
 }
 import ./sweep { Head, Kept, Swept, find_cross_links, meets_another, sound_chain_is_kept, sweep }
 import ./volume { Listing, Volume, list_damaged, lists_damaged }
@@ -27,7 +27,8 @@ pub data MountReport {
   // The letters whose chains this mount or an earlier one found damaged, in the order of their
   // names.
   damaged: List<Listing> = [],
-  // Directory slots that were unreadable or repeated a name. Any letter in one is gone.
+  // Directory slots that were unreadable or repeated a name. Any letter in one is gone. This leaves
+  // out those that an ejected mount has cleared, but that's never all of them.
   lost_entries: Size = 0,
 }
 
@@ -76,6 +77,14 @@ pub fn mount(edit disk: Disk, take known: Catalog?) -> (Volume, MountReport) fai
       and lists_damaged(result.1.damaged, contents_on(disk, shape))
   }
 
+  claim if succeeds {
+    (result.1.lost_entries > 0) == has_lost_entry(contents_on(old disk, shape))
+  }
+
+  claim if fails and has_lost_entry(contents_on(old disk, shape)) {
+    has_lost_entry(contents_on(disk, shape))
+  }
+
   // No whole letter is touched, even if the mount is ejected. If the first table has decayed, that
   // holds of a mount that finishes.
   claim if succeeds or has_sound_table(old disk, shape, :first) {
@@ -87,6 +96,7 @@ pub fn mount(edit disk: Disk, take known: Catalog?) -> (Volume, MountReport) fai
 
   layout = Layout.of(disk.sectors.size)
   if not label.is_present(disk, layout) { fail Problem.unformatted }
+  label.restore(edit disk, layout)
 
   var lost_slots = List<Slot>()
   var letters = known else catalog.scan(disk, layout, edit lost_slots)
@@ -106,7 +116,6 @@ pub fn mount(edit disk: Disk, take known: Catalog?) -> (Volume, MountReport) fai
     letters.names.filed,
     slots,
   )
-  label.restore(edit disk, layout)
   (Volume { layout, chains: Chains.new(free), catalog: letters }, report)
 }
 
@@ -125,6 +134,7 @@ fn reclaim(
     is_in_order(disk, layout, result.0)
       and notes_damage_of(earlier, earlier.contents)
       and lists_damaged(result.1.damaged, earlier.contents)
+      and result.1.lost_entries == 0
   } else {
     fails :ejected and disk.is_ejected()
   }
@@ -164,8 +174,13 @@ fn mend(
       and keeps_only(slots, earlier.contents, contents_on(disk, layout))
       and notes_damage_of(earlier, contents_on(disk, layout))
       and lists_damaged(result.1.damaged, contents_on(disk, layout))
+      and result.1.lost_entries == lost_slots.size
   } else {
     fails :ejected and disk.is_ejected()
+  }
+
+  claim if fails and not lost_slots.is_empty() { has_lost_entry(contents_on(disk, layout)) } by {
+    uncleared_slots_stay_lost(earlier, contents_on(disk, layout), lost_slots)
   }
 
   table_used = fat.choose(disk, layout)
@@ -183,8 +198,14 @@ fn mend(
 
   // Each repair wipes out the signs of some damage, so all of it is noted in the directory first.
   // If the disk is ejected, the next mount then comes to the same conclusions.
-  amend_directory(edit disk, layout, slots, lost_slots, is_crossed, kept)
+  amend_directory(edit disk, layout, slots, is_crossed, kept)
   fat.repair(edit disk, layout, table_used, links)
+
+  prove every slot in lost_slots { contents_on(disk, layout)[slot] == earlier.contents[slot] }
+
+  // A lost entry has nowhere to keep a note, so only this mount's report can tell of it. These have
+  // to be the mount's last writes, so that no ejection comes between them and the report.
+  clear_slots(edit disk, layout, lost_slots)
   proof plan_is_tidy(earlier, state_on(disk, layout), slots, lost_slots, kept)
   proof notes_are_right(
     earlier,
@@ -206,34 +227,27 @@ fn mend(
   )
 }
 
-fn amend_directory(
-  edit disk: Disk,
-  layout: Layout,
-  slots: [Slot],
-  lost_slots: [Slot],
-  is_crossed: [Bool],
-  kept: [Kept],
-) fails Problem {
+fn amend_directory(edit disk: Disk, layout: Layout, slots: [Slot], is_crossed: [Bool], kept: [Kept])
+    fails Problem {
   spec was = contents_on(old disk, layout)
 
   proved require layout.fits(disk),
-    are_sorted_out(was, slots, lost_slots),
+    are_distinct(slots),
+    every slot in slots { has_letter(was, slot) },
     kept.size == slots.size,
     is_crossed.size == slots.size
   claim fails or disk.is_still_in(old disk)
   claim layout.changes_only(old disk, disk, :directory)
-    and is_amended(was, contents_on(disk, layout), slots, lost_slots, kept)
+    and is_amended(was, contents_on(disk, layout), slots, [], kept)
   claim if succeeds {
     are_cut_off(contents_on(disk, layout), slots, kept, slots.size)
       and are_noted(was, contents_on(disk, layout), slots, is_crossed, kept, slots.size)
-      and every slot in lost_slots { contents_on(disk, layout)[slot] is :vacant }
   } else {
     fails :ejected and disk.is_ejected()
   }
 
   note_damage(edit disk, layout, slots, is_crossed, kept)
   cut_off(edit disk, layout, slots, kept)
-  clear_slots(edit disk, layout, lost_slots)
 }
 
 fn note_damage(edit disk: Disk, layout: Layout, slots: [Slot], is_crossed: [Bool], kept: [Kept])
@@ -305,17 +319,23 @@ fn cut_off(edit disk: Disk, layout: Layout, slots: [Slot], kept: [Kept]) fails P
 fn clear_slots(edit disk: Disk, layout: Layout, slots: [Slot]) fails Problem {
   spec was = contents_on(old disk, layout)
 
-  proved require layout.fits(disk), every slot in slots { slot < was.size }
+  proved require layout.fits(disk), are_distinct(slots), every slot in slots { slot < was.size }
   claim fails or disk.is_still_in(old disk)
   claim layout.changes_only(old disk, disk, :directory)
     and is_amended(was, contents_on(disk, layout), [], slots, [])
   claim if succeeds {
     every slot in slots { contents_on(disk, layout)[slot] is :vacant }
   } else {
-    fails :ejected and disk.is_ejected()
+    fails :ejected and disk.is_ejected() and leaves_one_of(slots, was, contents_on(disk, layout))
   }
 
-  for slot in slots { directory.store(edit disk, layout, slot, none) }
+  for at, slot in slots {
+    invariant every later in at..slots.size {
+      contents_on(disk, layout)[slots[later]] == was[slots[later]]
+    }
+
+    directory.store(edit disk, layout, slot, none)
+  }
 }
 
 // A note from an earlier mount stays, as the repair has since hidden what it was about.

@@ -111,6 +111,7 @@ pub fn PlainDrive.mount(edit self) -> MountReport fails Problem {
   if @disk.is_ejected() { fail :ejected }
   @is_mounted = false
   if not @label_sectors().any(number => @disk.sectors[number] == @label()) { fail :unformatted }
+  @restore_labels()
 
   table_used: TableChoice = if @is_table_sound(0) {
     :first
@@ -152,12 +153,11 @@ pub fn PlainDrive.mount(edit self) -> MountReport fails Problem {
     @write_entry(slot, @entries[slot].map(entry => Entry { ..entry, first: nothing }))
   }
 
-  for slot in lost_slots { @write_entry(slot, none) }
   reclaimed_clusters =
     @links.count(link => link.owner != nothing) - swept.count(link => link.owner != nothing)
   @links = swept
   @repair_tables(twins)
-  @restore_labels()
+  for slot in lost_slots { @write_entry(slot, none) }
 
   @free =
     numbers_below(@cluster_count).filter(cluster => @links[cluster].owner == nothing).reversed()

@@ -11,11 +11,12 @@ spec fn spares(earlier: State, disk: Disk, layout: Layout) -> Bool {
 }
 
 // Whether `slots` has the first letter of each name, once, and `lost` has all else that isn't
-// vacant.
+// vacant, once.
 spec fn are_sorted_out(contents: [Contents], slots: [Slot], lost: [Slot]) -> Bool {
   are_distinct(slots)
     and (every slot in slots { is_foremost(contents, slot) })
-    and (every slot in lost { slot < contents.size and not is_foremost(contents, slot) })
+    and are_distinct(lost)
+    and (every slot in lost { is_lost(contents, slot) })
     and every slot in 0..contents.size {
       is_on(slots, slot) or is_on(lost, slot) or contents[slot] is :vacant
     }
@@ -25,6 +26,7 @@ proof fn scan_sorts_out_slots(contents: [Contents], filed: Filed, slots: [Slot],
   require contents.size <= 1 << 32, have_one_slot_each(filed), are_in(filed, contents)
   require are_slots_of(slots, filed), are_lost(lost, filed, contents, contents.size)
   claim are_sorted_out(contents, slots, lost)
+  claim has_lost_entry(contents) == (lost.size > 0)
 }
 
 // Whether these slots have kept their names, and every other is vacant.
@@ -236,6 +238,19 @@ proof fn amendments_spare_letters(
   claim every now: List<Contents> {
     if is_amended(earlier.contents, now, slots, lost, kept) { spares_entries(earlier, now) }
   }
+}
+
+spec fn leaves_one_of(slots: [Slot], was: [Contents], now: [Contents]) -> Bool {
+  any slot in slots { now.get(slot) == was.get(slot) }
+}
+
+// A repeated name still repeats, since the first letter of that name is kept.
+proof fn uncleared_slots_stay_lost(earlier: State, now: [Contents], lost: [Slot]) {
+  require spares_entries(earlier, now), every slot in lost { is_lost(earlier.contents, slot) }
+  require leaves_one_of(lost, earlier.contents, now)
+  claim has_lost_entry(now)
+
+  prove every slot in lost { now[slot] != earlier.contents[slot] or is_lost(now, slot) }
 }
 
 proof fn plan_is_tidy(earlier: State, later: State, slots: [Slot], lost: [Slot], kept: [Kept]) {
