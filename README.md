@@ -105,12 +105,12 @@ test/full_size.stet measured these mounts.
 
 ## What's proved
 These are about the disk's bytes, and hold for any disk, names and texts. A letter is *whole* if its
-chain is its own, has the right length, and holds a text with its entry's checksum.
+chain is its own, has the right length, and holds a text with its entry's checksum. It's *tangled* if
+its chain loops, runs on or leads to a cluster that isn't its own. A mounted disk has no tangled letter.
 
 **Ejections** (proved.stet, which makes the real calls)
 - Wherever a save is ejected, the letter comes back entirely old or entirely new. After an ejected
-  delete it's as it was or gone. This leaves out a letter that was damaged already, which a mount may
-  cut short.
+  delete it's as it was or gone. That goes for a letter that was damaged already, too.
 - A finished save reads back as written, and a finished delete stays done.
 - Those hold after any saves and deletes of other letters, ejections, mounts that are ejected too, and
   moves to a new drive. A mount that isn't ejected then always succeeds.
@@ -129,8 +129,9 @@ chain is its own, has the right length, and holds a text with its entry's checks
   Otherwise it fails only if the disk is ejected.
 - `read` returns the text of a whole letter, and fails with `:damaged` for any other. `list` has every
   letter and nothing else, and `free_clusters` counts the free ones.
-- A mount that finishes keeps every letter that's whole by the table it trusts, however tangled the rest
-  are. So does one that's ejected, if the first table was sound, as every ejection leaves it.
+- A mount that finishes changes only the letters that are tangled by the table it trusts. Each other
+  keeps its text or, if it's damaged, stays so and keeps what's left. That also holds of a mount that's
+  ejected, if the first table was sound, as every ejection leaves it.
 - A mount that finishes notes as cross-linked just the letters whose chains lead to a cluster that
   another's does, and as broken just the others whose chains aren't whole. An earlier note stays, unless
   a cross-link replaces it. The mount reports every letter that has a note, and no other.

@@ -33,9 +33,7 @@ pub fn is_old_or_new(
   drive.save(name, text) catch _ {}
   carry_on(edit drive, name, steps)
   later = answer_for(drive, name)
-
-  // A letter that was damaged already may be cut short by a mount.
-  later == :text(copy text) or later == earlier or earlier == :refused(:damaged)
+  later == :text(copy text) or later == earlier
 }
 
 // Rule 1, for a delete.
@@ -48,7 +46,7 @@ pub fn is_whole_or_gone(edit drive: Drive, name: Str, writes: Size, steps: [Step
   drive.delete(name) catch _ {}
   carry_on(edit drive, name, steps)
   later = answer_for(drive, name)
-  later == :refused(:not_found) or later == earlier or earlier == :refused(:damaged)
+  later == :refused(:not_found) or later == earlier
 }
 
 // Rule 2. A save that finishes reads back at once, and after anything else but a change to it.
@@ -78,11 +76,11 @@ fn carry_on(edit drive: Drive, name: Str, steps: [Step]) fails Problem {
 
   proved require is_sound(drive.disk), leave_alone(steps, name)
   claim succeeds and drive.is_mounted()
-  claim earlier is :damaged or letter_on(drive.disk, name) == earlier
+  claim earlier is :tangled or letter_on(drive.disk, name) == earlier
 
   for step in steps {
     invariant is_sound(drive.disk)
-      and (earlier is :damaged or letter_on(drive.disk, name) == earlier)
+      and (earlier is :tangled or letter_on(drive.disk, name) == earlier)
 
     take_step(edit drive, name, step) catch _ {}
   }
@@ -95,7 +93,7 @@ fn take_step(edit drive: Drive, name: Str, step: Step) fails Problem {
   spec earlier = letter_on(old drive.disk, name)
 
   proved require is_sound(drive.disk), leaves_alone(step, name)
-  claim is_sound(drive.disk) and (earlier is :damaged or letter_on(drive.disk, name) == earlier)
+  claim is_sound(drive.disk) and (earlier is :tangled or letter_on(drive.disk, name) == earlier)
 
   match step {
     :save(other, text) => drive.save(other, text)

@@ -1,5 +1,5 @@
 // Runs the proved rules on a real drive, which also shows that their conditions can be met.
-import ./tests/helpers { mounted_drive, sample_text }
+import ./tests/helpers { mounted_drive, sample_text, with_wiped }
 
 fn drive_with_aunt() -> Drive {
   var drive = mounted_drive(20)
@@ -33,6 +33,19 @@ test "a letter is old or new after any ejection and a busy day" {
 
   // The text takes four writes, the tables two and the entry one.
   expect drive.read("aunt") == if writes < 7 { sample_text(2500) } else { text }
+}
+
+test "a damaged letter is as it was, or new, after any ejection and a busy day" {
+  // The clusters start at sector 6.
+  var drive = with_wiped(drive_with_aunt(), [6])
+  _ = drive.mount()
+  writes = each(0..6)
+  expect is_old_or_new(edit drive, "aunt", "socks", writes, busy_day())
+  if writes < 4 {
+    expect drive.read("aunt") fails :damaged
+  } else {
+    expect drive.read("aunt") == "socks"
+  }
 }
 
 test "a letter is whole or gone after any ejection and a busy day" {

@@ -87,12 +87,13 @@ pub fn Drive.mount(edit self) -> MountReport fails Problem {
     fails :unformatted and @disk == old @disk
   }
 
-  // Wherever it's ejected, each whole letter keeps its text, and none appears.
+  // Wherever it's ejected, each letter keeps its text or what's left of it, unless it's tangled.
+  // None appears or goes.
   claim if is_sound(old @disk) {
     is_sound(@disk) and state_of(@disk).keeps_letters_of(state_of(old @disk))
   }
 
-  // If it finishes, that holds on any disk, of the letters that are whole by the links it trusts.
+  // If it finishes, that holds on any disk, going by the links that it trusts.
   claim if succeeds { state_of(@disk).keeps_letters_of(found) }
 
   // It notes just the letters that are cross-linked or broken, and reports each that has a note.
@@ -175,8 +176,9 @@ pub fn Drive.read(self, name: Str) -> List<u8> fails Problem {
   } else {
     match letter_on(@disk, name) {
       :whole(text) => succeeds and result == text
-      :damaged => fails :damaged
+      :damaged(_) => fails :damaged
       :missing => fails :not_found
+      :tangled => false  // A mounted disk has none.
     }
   }
 

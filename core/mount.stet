@@ -85,8 +85,8 @@ pub fn mount(edit disk: Disk, take known: Catalog?) -> (Volume, MountReport) fai
     has_lost_entry(contents_on(disk, shape))
   }
 
-  // No whole letter is touched, even if the mount is ejected. If the first table has decayed, that
-  // holds of a mount that finishes.
+  // Only a tangled letter is cut, even if the mount is ejected. If the first table has decayed,
+  // that holds of a mount that finishes.
   claim if succeeds or has_sound_table(old disk, shape, :first) {
     has_sound_table(disk, shape, :first)
       and state_on(disk, shape).keeps_letters_of(trusted_state(old disk, shape))

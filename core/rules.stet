@@ -101,7 +101,13 @@ pub spec fn State.held_links(self) -> [Link?] {
 }
 
 // What there is under a name.
-pub spec type Lookup = missing | whole([u8]) | damaged
+pub spec type Lookup =
+  | missing
+  | whole([u8])
+  // What's left of a letter whose chain is short, or whose text has decayed.
+  | damaged([u8])
+  // A letter that has no chain of its own. A mount cuts its chain where it goes wrong.
+  | tangled
 
 pub spec fn State.look_up(self, name: [u8]) -> Lookup {
   opaque
@@ -109,7 +115,8 @@ pub spec fn State.look_up(self, name: [u8]) -> Lookup {
   claim (result is :missing) == (slot_named(@contents, name) is none)
 
   slot = slot_named(@contents, name) else return :missing
-  if @text_of(slot) is some(text) { :whole(text) } else { :damaged }
+  if @text_of(slot) is some(text) { return :whole(text) }
+  if @remains_of(slot) is some(remains) { :damaged(remains) } else { :tangled }
 }
 
 // The lowest slot that has a letter of this name.
@@ -154,11 +161,19 @@ pub spec fn State.text_of(self, slot: Int) -> [u8]? {
   if crc32_of(0, text) == entry.checksum { text } else { none }
 }
 
-// Whether each whole letter has the text that it had, and no letter has appeared or gone.
+// As much of the letter in this slot as its own chain holds, if it has one.
+pub spec fn State.remains_of(self, slot: Int) -> [u8]? {
+  opaque
+  entry = entry_at(@contents, slot) else return none
+  if not @has_own_chain(slot) { return none }
+  text_in(@sectors, @chain_of(slot), min(Int(entry.size), @chain_of(slot).size * 1024))
+}
+
+// Whether each letter that wasn't tangled is as it was, and no letter has appeared or gone.
 pub spec fn State.keeps_letters_of(self, earlier: State) -> Bool {
   every name: List<u8> {
     @look_up(name) == earlier.look_up(name)
-      or (earlier.look_up(name) is :damaged and @look_up(name) is not :missing)
+      or (earlier.look_up(name) is :tangled and @look_up(name) is not :missing)
   }
 }
 

@@ -148,12 +148,13 @@ pub fn find_cross_links(found: [Link?], heads: [Head]) -> List<Bool> {
 // However tangled the other chains are, a letter whose own chain is sound keeps all of it.
 pub proof fn sound_chain_is_kept(found: [Link?], heads: [Head], at: Size, chain: [Cluster]) {
   require found.size <= 1 << 32, at < heads.size <= 1 << 48, have_distinct_owners(heads)
-  require chain.first() == heads[at].first, chain.size == heads[at].length
+  require chain.first() == heads[at].first, chain.size <= heads[at].length
   require is_linked(found, heads[at].owner, chain), are_distinct(chain)
-  claim sweep(found, heads).kept[at].chain == chain and sweep(found, heads).kept[at].is_whole
+  claim sweep(found, heads).kept[at].chain == chain
+  claim sweep(found, heads).kept[at].is_whole == (chain.size == heads[at].length)
 
   kept_chain = sweep(found, heads).kept[at].chain
-  starts_agree(found, heads[at], kept_chain, chain, kept_chain.size)
+  starts_agree(found, heads[at], kept_chain, chain, min(kept_chain.size, chain.size))
 }
 
 proof fn starts_agree(links: [Link?], head: Head, a: [Cluster], b: [Cluster], count: Int) {

@@ -144,8 +144,9 @@ pub fn Volume.read(self, disk: Disk, name: Str) -> List<u8> fails Problem {
   claim never panics
   claim match state_on(disk, @layout).look_up(name) {
     :whole(whole) => succeeds and result == whole
-    :damaged => fails :damaged
+    :damaged(_) => fails :damaged
     :missing => fails :not_found
+    :tangled => false
   }
 
   entry = @entry_of(disk, name)

@@ -1,7 +1,7 @@
 // How the scan, the sweeps and the repairs add up to a mount.
 part of mount
 
-// Whether the first table is sound, and the whole letters of that earlier state are untouched.
+// Whether the first table is sound, and the untangled letters of that earlier state are untouched.
 spec fn spares(earlier: State, disk: Disk, layout: Layout) -> Bool {
   now = state_on(disk, layout)
   has_sound_table(disk, layout, :first)
@@ -96,7 +96,7 @@ spec fn are_heads_of(contents: [Contents], slots: [Slot], heads: [Head]) -> Bool
 }
 
 // Whether the new links have a chain for each letter and nothing else. It's the start of the one
-// that the letter had, and all of it if the letter was whole.
+// that the letter had, and all of it unless the letter was tangled.
 spec fn is_plan(earlier: State, slots: [Slot], kept: [Kept], links: [Link?]) -> Bool {
   opaque
   kept.size == slots.size
@@ -105,7 +105,7 @@ spec fn is_plan(earlier: State, slots: [Slot], kept: [Kept], links: [Link?]) -> 
       entry_at(earlier.contents, slot) is some(entry)
         and is_chain(links, slot, chain.first(), chain)
         and chain.size <= length_of(entry)
-        and (chain.first() == entry.first or (chain.is_empty() and earlier.text_of(slot) is none))
+        and (chain.first() == entry.first or (chain.is_empty() and not earlier.has_own_chain(slot)))
     })
     and every cluster, link in links {
       link is none or any each in kept { is_on(each.chain, cluster) }
@@ -123,12 +123,12 @@ proof fn sweep_makes_plan(earlier: State, slots: [Slot], lost: [Slot], heads: [H
   claim are_storable(swept.links) and spares_links(earlier, swept.links)
 
   prove every at, slot in slots {
-    if earlier.text_of(slot) is not none {
+    if earlier.has_own_chain(slot) {
       swept.kept[at].chain == earlier.chain_of(slot)
         and is_chain(earlier.links, slot, heads[at].first, earlier.chain_of(slot))
     }
   } by {
-    prove earlier.has_own_chain(slot) and earlier.chain_of(slot).size == heads[at].length
+    prove earlier.has_own_chain(slot) and earlier.chain_of(slot).size <= heads[at].length
     chains.path_never_repeats(earlier.links, heads[at].first, earlier.chain_of(slot))
     sound_chain_is_kept(earlier.links, heads, at, earlier.chain_of(slot))
   }

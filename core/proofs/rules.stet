@@ -18,22 +18,29 @@ pub proof fn letter_is_kept(earlier: State, later: State, slot: Int) {
   require every cluster in earlier.chain_of(slot) { is_cluster_kept(earlier, later, cluster) }
   claim later.chain_of(slot) == earlier.chain_of(slot) and later.has_own_chain(slot)
   claim later.text_of(slot) == earlier.text_of(slot)
+  claim later.remains_of(slot) == earlier.remains_of(slot)
 
   if entry_at(earlier.contents, slot) is some(entry) {
-    chains.path_is_followed(later.links, entry.first, earlier.chain_of(slot))
-    texts.text_is_kept(earlier.sectors, later.sectors, earlier.chain_of(slot), entry.size)
+    chain = earlier.chain_of(slot)
+    chains.path_is_followed(later.links, entry.first, chain)
+    texts.text_is_kept(
+      earlier.sectors,
+      later.sectors,
+      chain,
+      min(Int(entry.size), chain.size * 1024),
+    )
   }
 }
 
 // What a mount may change.
 
-// Whether the first letter of each name has kept that name, and its entry too if it was whole. Any
-// other slot is as it was or has been cleared.
+// Whether the first letter of each name has kept that name, and its entry too unless it was
+// tangled. Any other slot is as it was or has been cleared.
 pub spec fn spares_entries(earlier: State, contents: [Contents]) -> Bool {
   contents.size == earlier.contents.size and every slot in 0..contents.size {
     if is_foremost(earlier.contents, slot) {
       entry_at(contents, slot)?.name == entry_at(earlier.contents, slot)?.name
-        and (earlier.text_of(slot) is none
+        and (not earlier.has_own_chain(slot)
           or are_alike(entry_at(earlier.contents, slot), entry_at(contents, slot)))
     } else {
       contents[slot] == earlier.contents[slot] or contents[slot] is :vacant
@@ -41,10 +48,10 @@ pub spec fn spares_entries(earlier: State, contents: [Contents]) -> Bool {
   }
 }
 
-// Whether the first letter of each name has kept its links, if it was whole.
+// Whether the first letter of each name has kept its links, unless it was tangled.
 pub spec fn spares_links(earlier: State, links: [Link?]) -> Bool {
   every slot in 0..earlier.contents.size {
-    if is_foremost(earlier.contents, slot) and earlier.text_of(slot) is not none {
+    if is_foremost(earlier.contents, slot) and earlier.has_own_chain(slot) {
       every cluster in earlier.chain_of(slot) { links.get(cluster) == earlier.links.get(cluster) }
     }
   }
@@ -58,10 +65,10 @@ pub proof fn spared_letters_are_kept(earlier: State, later: State) {
   } by {
     prove every name: List<u8> {
       later.look_up(name) == earlier.look_up(name)
-        or (earlier.look_up(name) is :damaged and later.look_up(name) is not :missing)
+        or (earlier.look_up(name) is :tangled and later.look_up(name) is not :missing)
     } by {
       if slot_named(earlier.contents, name) is some(slot) {
-        if earlier.text_of(slot) is not none { letter_is_kept(earlier, later, slot) }
+        if earlier.has_own_chain(slot) { letter_is_kept(earlier, later, slot) }
       }
     }
   }
@@ -89,7 +96,8 @@ pub proof fn other_letters_are_kept(earlier: State, later: State, slot: Int) {
     other == slot
       or (later.has_own_chain(other)
         and later.chain_of(other) == earlier.chain_of(other)
-        and later.text_of(other) == earlier.text_of(other))
+        and later.text_of(other) == earlier.text_of(other)
+        and later.remains_of(other) == earlier.remains_of(other))
   } by {
     if other != slot and entry_at(earlier.contents, other) is not none {
       letter_is_kept(earlier, later, other)
