@@ -127,8 +127,9 @@ its chain loops, runs on or leads to a cluster that isn't its own. A mounted dis
   delete frees a chain only after it has written the entry.
 - A save, a delete or a mount is refused only for the reason that it gives, and then writes nothing.
   Otherwise it fails only if the disk is ejected.
-- `read` returns the text of a whole letter, and fails with `:damaged` for any other. `list` has every
-  letter and nothing else, and `free_clusters` counts the free ones.
+- `read` returns the text of a whole letter, and fails with `:damaged` for any other. `salvage` returns
+  what the letter's own chain holds, up to its size. `list` has every letter and nothing else, and
+  `free_clusters` counts the free ones.
 - A mount that finishes changes only the letters that are tangled by the table it trusts. Each other
   keeps its text or, if it's damaged, stays so and keeps what's left. That also holds of a mount that's
   ejected, if the first table was sound, as every ejection leaves it.
@@ -157,8 +158,10 @@ A program that imports the package proves part of it again, which takes about a 
   two run side by side in random sessions, with ejections and damage. That and a separate reader of the
   bytes are what check the layout above. test/life.stet also checks its answers and its disk against
   those from before the tuning.
-- What `salvage` returns, that lists are in order with no letter twice, and a report's `table_used`,
-  `reclaimed_clusters` and exact count of `lost_entries`.
+- That lists are in order with no letter twice, and a report's `table_used`, `reclaimed_clusters` and
+  exact count of `lost_entries`.
+- That a tangled letter keeps the start of its chain on the disk. That's proved of the sweep's answer,
+  but not of the whole mount.
 - That no ejection gets a letter noted as damaged, or leaves a disk that needs the general sweep.
 - That the mount of a damaged disk comes to the same end if it's ejected and tried again, so that no
   cross-link goes unreported. The tests eject it at every write.

@@ -13,8 +13,8 @@ pub type Step =
   | mount
   | move_to_new_drive
 
-// What `read` says.
-pub type Answer = text(List<u8>) | refused(Problem)
+// What `read` says or, for a damaged letter, `salvage`.
+pub type Answer = text(List<u8>) | remains(List<u8>) | refused(Problem)
 
 // Rule 1. A save is ejected after any number of writes, and then anything else is done but to that
 // letter, such as mounts that are ejected too. The letter is entirely old or entirely new.
@@ -107,7 +107,8 @@ fn take_step(edit drive: Drive, name: Str, step: Step) fails Problem {
 }
 
 fn answer_for(drive: Drive, name: Str) -> Answer {
-  :text(drive.read(name) catch problem { return :refused(problem) })
+  remains = drive.salvage(name) catch problem { return :refused(problem) }
+  :text(drive.read(name) catch _ { return :remains(remains) })
 }
 
 pub spec fn leave_alone(steps: [Step], name: [u8]) -> Bool {

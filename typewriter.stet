@@ -190,6 +190,15 @@ pub fn Drive.read(self, name: Str) -> List<u8> fails Problem {
 pub fn Drive.salvage(self, name: Str) -> List<u8> fails Problem {
   claim never panics
   claim terminates
+  claim if @refusal() is some(refusal) {
+    fails problem and problem == refusal
+  } else {
+    match letter_on(@disk, name) {
+      :whole(text) | :damaged(text) => succeeds and result == text
+      :missing => fails :not_found
+      :tangled => false
+    }
+  }
 
   @mounted().salvage(@disk, name)
 }

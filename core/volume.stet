@@ -159,6 +159,11 @@ pub fn Volume.read(self, disk: Disk, name: Str) -> List<u8> fails Problem {
 pub fn Volume.salvage(self, disk: Disk, name: Str) -> List<u8> fails Problem {
   proved require @is_mounted_on(disk)
   claim never panics
+  claim match state_on(disk, @layout).look_up(name) {
+    :whole(text) | :damaged(text) => succeeds and result == text
+    :missing => fails :not_found
+    :tangled => false
+  }
 
   texts.load(disk, @layout, @entry_of(disk, name))
 }
