@@ -138,7 +138,8 @@ its chain loops, runs on or leads to a cluster that isn't its own. A mounted dis
   a cross-link replaces it. The mount reports every letter that has a note, and no other.
 - A mount that finishes has `lost_entries` above 0 just when a slot was unreadable or repeated a name.
   One that's ejected leaves at least one such slot for the next, if there were any.
-- A format that finishes leaves a sound and empty disk.
+- A format that finishes leaves a sound and empty disk. One that's ejected leaves that, an unformatted
+  disk, or the old one with nothing but a label changed.
 - A mount, save, delete, read, salvage or list always ends. None panics, whatever is on the disk, unless
   the disk's count of writes passes 2^56.
 
@@ -165,7 +166,7 @@ A program that imports the package proves part of it again, which takes about a 
 - That no ejection gets a letter noted as damaged, or leaves a disk that needs the general sweep.
 - That the mount of a damaged disk comes to the same end if it's ejected and tried again, so that no
   cross-link goes unreported. The tests eject it at every write.
-- What an ejected format leaves, and that a mount writes nothing to a healthy disk.
+- That a mount writes nothing to a healthy disk.
 - That a drive which has kept its index makes the same writes and reports as a new one.
 - That a whole mount's time is in proportion to the disk's size, apart from sorting the damaged letters'
   names. It's timed on a full disk, and on four that would take careless code quadratic time.

@@ -66,6 +66,12 @@ pub fn Drive.format(edit self) fails Problem {
     fails :ejected and @disk.is_ejected()
   }
 
+  // Wherever it's ejected, it leaves the old letters, an unformatted disk or an empty one.
+  claim if has_label(@disk) {
+    (has_label(old @disk) and layout_of(old @disk).changes_only_labels(old @disk, @disk))
+      or (is_sound(@disk) and state_of(@disk).is_empty())
+  }
+
   @volume = none
   @catalog = none
   mount.format(edit @disk)

@@ -9,6 +9,7 @@ const signature = "TYPEWRITER DISK 1"
 // The disk's size is in the label because the whole layout depends on it.
 fn encode(layout: Layout) -> Sector {
   claim never panics
+  claim result[0] != 0  // So a blank sector is never a label.
 
   var sector = blank_sector
   sector[..signature.size].copy_from(signature.bytes)
@@ -59,10 +60,17 @@ fn restore_copy(edit disk: Disk, layout: Layout, twin: Twin) fails Problem {
 }
 
 pub fn erase(edit disk: Disk, layout: Layout) fails Problem {
+  proved require layout.fits(disk)
   claim fails or disk.is_still_in(old disk)
-  claim disk.follows(old disk) and (succeeds or (fails :ejected and disk.is_ejected()))
+  claim layout.changes_only_labels(old disk, disk)
+  claim if fails { fails :ejected and disk.is_ejected() }
+  claim if is_labeled(disk, layout) { fails and is_labeled(old disk, layout) }
 
-  for twin in Twin.all { disk.write(layout.label_sector(twin), blank_sector) }
+  disk.write(layout.label_sector(:first), blank_sector)
+  proof write_stays_in_area(layout, old disk, disk, :first_label, 0)
+  spec halfway = disk
+  disk.write(layout.label_sector(:second), blank_sector)
+  proof write_stays_in_area(layout, halfway, disk, :second_label, 0)
 }
 
 pub spec fn is_labeled(disk: Disk, layout: Layout) -> Bool {

@@ -46,6 +46,11 @@ pub fn format(edit disk: Disk) fails Problem {
     fails :ejected and disk.is_ejected()
   }
 
+  claim if is_labeled(disk, shape) {
+    (is_labeled(old disk, shape) and shape.changes_only_labels(old disk, disk))
+      or (has_sound_table(disk, shape, :first) and state_on(disk, shape).is_empty())
+  }
+
   layout = Layout.of(disk.sectors.size)
   label.erase(edit disk, layout)
   fat.clear(edit disk, layout)
