@@ -69,3 +69,16 @@ test "an ejected mount of a worn disk hides no loss, and ends as one that wasn't
     expect report.damaged == expected.damaged and drive.disk.sectors == undisturbed.disk.sectors
   }
 }
+
+test "after any ejection, one copy of each table sector is enough to keep every letter" (
+  save_writes: Writes,
+  is_lost_from_second: [Bool; 3],
+) {
+  disk = used_disk(save_writes)
+  var healthy = Drive.new(disk)
+  _ = healthy.mount()
+
+  harms = List.filled_by(3, index => Harm.wipe(1 + 3 * Int(is_lost_from_second[index]) + index))
+  var worn = Drive.new(harmed(disk, harms))
+  expect worn.mount().damaged == [] and worn.disk.sectors == healthy.disk.sectors
+}
