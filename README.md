@@ -166,10 +166,12 @@ A program that imports the package proves part of it again, which takes about a 
 - That no ejection gets a letter noted as damaged, or leaves a disk that needs the general sweep.
 - That the mount of a damaged disk comes to the same end if it's ejected and tried again, so that no
   cross-link goes unreported. The tests eject it at every write.
+- That after an ejection, one sound copy of each table sector is enough to keep every letter.
 - That a mount writes nothing to a healthy disk.
 - That a drive which has kept its index makes the same writes and reports as a new one.
 - That a whole mount's time is in proportion to the disk's size, apart from sorting the damaged letters'
-  names. It's timed on a full disk, and on four that would take careless code quadratic time.
+  names. It's timed on a full disk, on four that would take careless code quadratic time, and on one
+  that has the most names to sort.
 
 A text's size and checksum are checked at run time, on every `read`. Decay that happens to keep a
 text's CRC-32 isn't noticed.

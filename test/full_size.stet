@@ -116,12 +116,32 @@ fn disk_of_one_name(cluster_count: ClusterCount) {
 // The drive's index has never been sorted, and half of its slots were vacated out of order.
 fn churned_disk(cluster_count: ClusterCount) {
   var drive = drive_of_short_letters(cluster_count)
-  var letters = List.filled_by(cluster_count, letter => letter), rng = random.new(1)
-  rng.shuffle(edit letters)
+  letters = shuffled_letters(cluster_count)
   for letter in letters[..cluster_count / 2] { drive.delete(long_name(letter)) }
 
   check(timed_mount(edit drive, cluster_count, "churned") == MountReport {}, "nothing is wrong")
   check(drive.free_clusters() == cluster_count / 2, "the deleted letters' clusters are free")
+}
+
+// Both tables are wiped, so every letter is reported, and their names are in no order to be sorted.
+fn disk_without_tables(cluster_count: ClusterCount) {
+  var drive = empty_drive(cluster_count)
+  for letter in shuffled_letters(cluster_count) { drive.save(long_name(letter), "text") }
+  var disk = copy drive.disk
+  for number in 1..=2 * cluster_count.ceil_div(63) { disk.write(number, [0; 512]) }
+
+  drive = Drive.new(disk)
+  report = timed_mount(edit drive, cluster_count, "no tables")
+  check(
+    report.damaged.map(letter => letter.name) == List.filled_by(cluster_count, long_name),
+    "every letter is reported, in order",
+  )
+}
+
+fn shuffled_letters(count: Size) -> List<Int> {
+  var letters = List<Int>.filled_by(count, letter => letter), rng = random.new(1)
+  rng.shuffle(edit letters)
+  letters
 }
 
 // Letter n has slot n and cluster n.
@@ -160,4 +180,5 @@ fn main() {
   looping_disk(valid_count)
   disk_of_one_name(valid_count)
   churned_disk(valid_count)
+  disk_without_tables(valid_count)
 }
