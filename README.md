@@ -153,6 +153,7 @@ core/rules.stet defines the words that the claims use, and core/proofs/ has thei
 take Stet's own library on trust, and assume that memory doesn't run out. The claims and the code share
 the sizes of the disk's areas and the label's bytes. Proving it all afresh takes about four minutes.
 A program that imports the package proves part of it again, which takes about a minute the first time.
+The gate doesn't try that, so run slow/importer.sh after changing a claim or a lemma.
 
 ## What's only tested
 - That every answer, and every byte of the disk, is what a plain version of the file system gives. The
