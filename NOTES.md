@@ -6,6 +6,18 @@
   damaged, and one whose text is still whole can still be read.
 - **What if neither table is sound?** The spec doesn't say. Refusing to mount would lock away every
   letter, so the mount takes each sector from whichever table has it sound.
+- **What if both tables are sound but differ?** The first is trusted, which is right after any
+  ejection. But if a sector of it has gone back to an older version, the mount cuts and reports letters
+  that the second table has whole, and then overwrites that table. It could instead sweep by both, and
+  trust the one that keeps more.
+- **Should a letter be given up when just its entry is bad?** One decayed byte in an entry frees the
+  letter's clusters, though its text is intact. Of two entries with one name, the one in the lower slot
+  is kept, even if only the other is whole. Each link names its owner, so a mount could instead keep
+  such a letter under a made-up name.
+- **Does the count of lost entries have to be exact after an ejected mount?** The next mount always
+  reports a loss, but may count 1 where 8 letters went. An exact count needs a record on the disk.
+- **Should a mount report a letter whose text has decayed?** It doesn't, so `list` shows no damage
+  and `read` then fails. Checking would make every mount read every text.
 
 ## Rules that must always hold
 1. Wherever the disk is ejected, the letter that I was saving comes back entirely old or entirely
@@ -22,8 +34,7 @@
 - Names are compared byte for byte, so case and spaces matter. Any UTF-8 is allowed.
 - An empty letter takes a directory slot and no cluster, so only letters without clusters can fill the
   directory before the disk.
-- When both tables are sound but differ, the first is trusted.
-- Of two entries with one name, the one in the lower slot is kept. The other counts as a lost entry.
+- An entry that repeats a name counts as a lost entry.
 - `lost_entries` counts slots, so it includes unreadable ones that may have been vacant. Only the mount
   that clears a slot counts it, but an ejected mount always leaves at least one for the next.
 - A mount writes nothing to a healthy disk, or to one that has no label. Either label is enough.

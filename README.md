@@ -46,6 +46,8 @@ demo/main.stet ejects a save at each of its writes. Build and run it with
 Every failure is a `Problem`: `:ejected`, `:unformatted`, `:not_mounted`, `:bad_name`, `:not_found`,
 `:disk_full`, `:directory_full`, `:damaged` or `:bad_image`. A save or a delete that fails with
 `:ejected` may or may not have taken effect, so mount and look. Any other failure writes nothing.
+A size outside the range of `Disk.blank` or `sectors_for`, or a `disk.write` past the end, is the caller's
+mistake, and panics.
 
 ## The disk
     label | first table | second table | directory | clusters | spare sectors | label
