@@ -67,10 +67,7 @@ pub fn erase(edit disk: Disk, layout: Layout) fails Problem {
   claim if is_labeled(disk, layout) { fails and is_labeled(old disk, layout) }
 
   disk.write(layout.label_sector(:first), blank_sector)
-  proof write_stays_in_area(layout, old disk, disk, :first_label, 0)
-  spec halfway = disk
   disk.write(layout.label_sector(:second), blank_sector)
-  proof write_stays_in_area(layout, halfway, disk, :second_label, 0)
 }
 
 pub spec fn is_labeled(disk: Disk, layout: Layout) -> Bool {

@@ -249,8 +249,6 @@ proof fn uncleared_slots_stay_lost(earlier: State, now: [Contents], lost: [Slot]
   require spares_entries(earlier, now), every slot in lost { is_lost(earlier.contents, slot) }
   require leaves_one_of(lost, earlier.contents, now)
   claim has_lost_entry(now)
-
-  prove every slot in lost { now[slot] != earlier.contents[slot] or is_lost(now, slot) }
 }
 
 proof fn plan_is_tidy(earlier: State, later: State, slots: [Slot], lost: [Slot], kept: [Kept]) {
