@@ -117,7 +117,7 @@ its chain loops, runs on or leads to a cluster that isn't its own. A mounted dis
 - Those hold after any saves and deletes of other letters, ejections, mounts that are ejected too, and
   moves to a new drive. A mount that isn't ejected then always succeeds.
 
-**Each call** (typewriter.stet)
+**Each call** (typewriter.stet and core/volume.stet)
 - While a disk is mounted, its tables are sound and the same byte for byte, each cluster is free or is
   on exactly one letter's chain, and each chain ends. The drive's list of free clusters has each of
   those once, and no other. That holds after either sweep, and after every save and delete.
@@ -132,9 +132,10 @@ its chain loops, runs on or leads to a cluster that isn't its own. A mounted dis
 - `read` returns the text of a whole letter, and fails with `:damaged` for any other. `salvage` returns
   what the letter's own chain holds, up to its size. `list` has every letter and nothing else, and
   `free_clusters` counts the free ones.
-- A mount that finishes changes only the letters that are tangled by the table it trusts. Each other
-  keeps its text or, if it's damaged, stays so and keeps what's left. That also holds of a mount that's
-  ejected, if the first table was sound, as every ejection leaves it.
+- A mount that finishes cuts only the letters that are tangled by the table it trusts. Any other keeps
+  its text or, if it's damaged, stays so and keeps what's left. That also holds of a mount that's
+  ejected, if the first table was sound, as every ejection leaves it. Of two entries with one name,
+  only the first counts as a letter.
 - A mount that finishes notes as cross-linked just the letters whose chains lead to a cluster that
   another's does, and as broken just the others whose chains aren't whole. An earlier note stays, unless
   a cross-link replaces it. The mount reports every letter that has a note, and no other.
@@ -153,7 +154,7 @@ its chain loops, runs on or leads to a cluster that isn't its own. A mounted dis
 
 core/rules.stet defines the words that the claims use, and core/proofs/ has their lemmas. The proofs
 take Stet's own library on trust, and assume that memory doesn't run out. The claims and the code share
-the sizes of the disk's areas and the label's bytes. Proving it all afresh takes about four minutes.
+the sizes of the disk's areas and the label's bytes. Proving it all afresh takes four or five minutes.
 A program that imports the package proves part of it again, which takes about a minute the first time.
 The gate doesn't try that, so run slow/importer.sh after changing a claim or a lemma.
 
