@@ -59,7 +59,9 @@ A cluster is two sectors, and a disk has as many as fit. Numbers are 32 bits and
   the sector's index in its table.
 - **A directory sector** has eight entries of 64 bytes, and there's a slot for every cluster. An entry
   has the name's size (at 0), the name (1), a damage code (47), the first cluster (48), the text's size
-  (52), the text's CRC-32 (56), and its own CRC-32 started from its slot (60).
+  (52), the text's CRC-32 (56), and its own CRC-32 started from its slot (60). The codes are 0 for no
+  damage, 1 for `:cross_linked` and 2 for `:broken_chain`. A rescued letter has 3 for `:lost_entry` or 4
+  for `:cross_linked`, and its text has no CRC-32.
 
 A save fills free clusters, writes their links to the first table and then the second, and switches
 the directory entry with one write. Only then does it free the old chain. So an ejection can leave

@@ -5,7 +5,7 @@
 //            47  the damage that a mount found, or 0
 //            48  the first cluster
 //            52  the text's size
-//            56  the text's checksum
+//            56  the text's checksum, or 0 for a rescued letter
 //            60  the entry's own checksum
 
 part proofs/directory
@@ -25,25 +25,31 @@ const size_at = 52
 const checksum_at = 56
 const no_cluster: u32 = 0xffff_ffff
 
-// What a mount found wrong with a letter's chain.
+// What a mount found wrong with a letter.
 pub type Damage =
-  // It shared a cluster with another letter's chain.
+  // Its chain shared a cluster with another letter's.
   | cross_linked
-  // It was too short or too long, looped, or led to a cluster that wasn't the letter's.
+  // Its chain was too short or too long, looped, or led to a cluster that wasn't the letter's.
   | broken_chain
+  // Its entry went bad, and its chain was rescued under a made-up name.
+  | lost_entry
 
-// The name is UTF-8. It's borrowed, from the caller or from the disk.
-pub data Entry { name: [u8], first: Cluster?, size: u32, checksum: u32, damage: Damage? = none }
+// The name is UTF-8. It's borrowed, from the caller or from the disk. A rescued letter has no
+// checksum, so no text can pass as its whole one.
+pub data Entry { name: [u8], first: Cluster?, size: u32, checksum: u32?, damage: Damage? = none }
   where 1 <= name.size <= max_name_size
 
 pub type Contents = vacant | letter(Entry) | unreadable
 
 type Record = [u8; entry_size]
 
-table damage_code(damage: Damage?) -> u8 {
-  none                => 0
-  some(:cross_linked) => 1
-  some(:broken_chain) => 2
+// The code also says whether there's a checksum, as that has to outlast a note of a cross-link.
+table damage_code(damage: Damage?, checksum: u32?) -> u8 {
+  none                | _       => 0
+  some(:cross_linked) | some(_) => 1
+  some(:broken_chain) | _       => 2
+  some(:lost_entry)   | _       => 3
+  some(:cross_linked) | none    => 4
 }
 
 // A vacant slot is sealed too, so that a wiped sector isn't mistaken for eight vacant slots.
@@ -54,10 +60,10 @@ fn encode(entry: Entry?, slot: Slot) -> Record {
   if entry is some(letter) {
     record[0] = u8(letter.name.size)
     record[name_start..name_start + letter.name.size].copy_from(letter.name)
-    record[damage_at] = damage_code(letter.damage)
+    record[damage_at] = damage_code(letter.damage, letter.checksum)
     record.store_le32(first_at, letter.first else no_cluster)
     record.store_le32(size_at, letter.size)
-    record.store_le32(checksum_at, letter.checksum)
+    record.store_le32(checksum_at, letter.checksum else 0)
   }
 
   seal(edit record, slot)
@@ -72,7 +78,7 @@ fn decode(record: [u8], slot: Slot) -> Contents {
 
   if not is_sealed(record, slot) { return :unreadable }
   if record[0] == 0 { return :vacant }
-  if record[0] > max_name_size or record[damage_at] > 2 { return :unreadable }
+  if record[0] > max_name_size or record[damage_at] > 4 { return :unreadable }
   if name_in(record).utf8() is none { :unreadable } else { :letter(entry_in(record)) }
 }
 
@@ -84,11 +90,12 @@ inline fn entry_in(record: [u8]) -> Entry {
     name: name_in(record),
     first: if first == no_cluster { none } else { first },
     size: record.load_le32(size_at),
-    checksum: record.load_le32(checksum_at),
+    checksum: if record[damage_at] is 3 | 4 { none } else { record.load_le32(checksum_at) },
     damage: match record[damage_at] {
       0 => none
-      1 => :cross_linked
-      else => :broken_chain
+      1 | 4 => :cross_linked
+      2 => :broken_chain
+      else => :lost_entry
     },
   }
 }
@@ -175,6 +182,7 @@ pub fn amend(edit disk: Disk, layout: Layout, slot: Slot, first: Cluster?, damag
   spec was = contents_on(old disk, layout)
 
   proved require layout.fits(disk), has_letter(was, slot), first != no_cluster
+  proved require has_code(damage, entry_at(was, slot)?.checksum)
   claim layout.changes_only(old disk, disk, :directory)
   claim if fails { disk.sectors == old disk.sectors and fails :ejected }
   claim fails == disk.is_ejected()
@@ -253,7 +261,7 @@ spec fn contents_in(record: [u8], slot: Int) -> Contents {
   }
 
   if record[0] == 0 { return :vacant }
-  if record[0] > 46 or record[47] > 2 or not is_utf8(record[1..1 + record[0]]) {
+  if record[0] > 46 or record[47] > 4 or not is_utf8(record[1..1 + record[0]]) {
     return :unreadable
   }
 
@@ -261,11 +269,12 @@ spec fn contents_in(record: [u8], slot: Int) -> Contents {
     name: record[1..1 + record[0]],
     first: if record.load_le32(48) == 0xffff_ffff { none } else { record.load_le32(48) },
     size: record.load_le32(52),
-    checksum: record.load_le32(56),
+    checksum: if record[47] <= 2 { record.load_le32(56) } else { none },
     damage: match record[47] {
       0 => none
-      1 => :cross_linked
-      else => :broken_chain
+      2 => :broken_chain
+      3 => :lost_entry
+      else => :cross_linked
     },
   })
 }
@@ -276,7 +285,12 @@ pub spec fn contents_for(entry: Entry?) -> Contents {
 
 pub spec fn is_storable(entry: Entry?) -> Bool {
   letter = entry else return true
-  is_utf8(letter.name) and letter.first != no_cluster
+  is_utf8(letter.name) and letter.first != no_cluster and has_code(letter.damage, letter.checksum)
+}
+
+// A rescued letter is always marked, as :lost_entry or :cross_linked.
+spec fn has_code(damage: Damage?, checksum: u32?) -> Bool {
+  damage == :cross_linked or (damage == :lost_entry) == (checksum is none)
 }
 
 pub spec fn entry_at(contents: [Contents], slot: Int) -> Entry? {

@@ -4,7 +4,9 @@ type Name = Text where 1 <= it.size <= max_name_size
 data Fields { name: Name, first: Cluster?, size: u32, checksum: u32, damage: Damage? }
 
 test "an entry reads back as it was written" (fields: Fields, slot: Slot) {
-  Fields { name, size, checksum, damage, .. } = fields
+  Fields { name, size, damage, .. } = fields
+  is_rescued = damage == :lost_entry or (damage == :cross_linked and each(false, true))
+  checksum = if is_rescued { none } else { some(fields.checksum) }
   entry = Entry { name, first: fields.first, size, checksum, damage }
 
   // The highest number isn't a cluster on any disk, and is stored to mean that there's none.
@@ -30,7 +32,7 @@ test "an entry that's wiped or in the wrong slot is unreadable" {
 }
 
 test "nonsense is unreadable even under a good checksum" {
-  (at, byte) = each((0, 47), (name_start, 0xff), (damage_at, 3))
+  (at, byte) = each((0, 47), (name_start, 0xff), (damage_at, 5))
   var record = encode(aunt, 5)
   record[at] = u8(byte)
   seal(edit record, 5)

@@ -118,6 +118,16 @@ test "a table sector that's lost from both tables harms only the letters that us
   expect drive.salvage("bank") == text_of(1)[..2048] and faults_of(drive.disk, cluster_count) == []
 }
 
+test "a letter whose code says that it was rescued never reads, even with the right checksum" {
+  (code, damage) = each((3, Damage.lost_entry), (4, Damage.cross_linked))
+  var forger = three_letters()
+  forger.forge_entry(1, 47, [u8(code)])
+  var drive = Drive.new(forger.disk)
+  expect drive.mount() == MountReport { damaged: [damaged("bank", damage)] }
+  expect drive.read("bank") fails :damaged
+  expect drive.salvage("bank") == text_of(1)
+}
+
 test "an entry that's unreadable or repeats a name is dropped, and its clusters are reclaimed" {
   var forger = three_letters()
   forger.forge_entry(1, 1, each("aunt".bytes, [u8(0xff)][..]))

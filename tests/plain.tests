@@ -7,7 +7,7 @@ const nothing = 0xffff_ffff
 
 type Sector = [u8; 512]
 data Link { owner: Int = nothing, next: Int = nothing }
-data Entry { name: Text, first: Int, size: Int, checksum: u32, damage: Damage? = none }
+data Entry { name: Text, first: Int, size: Int, checksum: u32?, damage: Damage? = none }
 
 // `free` and `vacant` are stacks of clusters and of slots.
 pub type PlainDrive {
@@ -268,17 +268,25 @@ fn PlainDrive.entry_of(self, name: Str) -> Entry fails Problem {
   @entries[@find(name) else fail :not_found] else fail :not_found
 }
 
-const damages: [Damage?; 3] = [none, :cross_linked, :broken_chain]
+// For each code, the damage and whether the letter was rescued.
+const codes: [(Damage?, Bool); 5] = [
+  (none, false),
+  (:cross_linked, false),
+  (:broken_chain, false),
+  (:lost_entry, true),
+  (:cross_linked, true),
+]
 
 fn encode(entry: Entry?, slot: Int) -> [u8; 64] {
   var record = [u8(0); 64]
   if entry is some(letter) {
     record[0] = u8(letter.name.size)
     record[1..][..letter.name.size].copy_from(letter.name)
-    record[47] = u8(damages.find(letter.damage) else panic("every damage has a code"))
+    code = codes.find((letter.damage, letter.checksum is none))
+    record[47] = u8(code else panic("every damage has a code"))
     record.store_le32(48, u32(letter.first))
     record.store_le32(52, u32(letter.size))
-    record.store_le32(56, letter.checksum)
+    record.store_le32(56, letter.checksum else 0)
   }
 
   record.store_le32(60, crc.crc32(u32(slot), record[..60]))
@@ -302,15 +310,16 @@ fn PlainDrive.read_entries(edit self) -> List<Int> {
     if is_sealed and record[0] == 0 { continue }
     if is_sealed
         and record[0] <= 46
-        and record[47] <= 2
+        and record[47] < codes.size
         and record[1..][..record[0]].utf8() is some(name)
         and @find(name) is none {
+      (damage, is_rescued) = codes[record[47]]
       @entries[slot] = Entry {
         name,
         first: record.load_le32(48),
         size: record.load_le32(52),
-        checksum: record.load_le32(56),
-        damage: damages[record[47]],
+        checksum: if is_rescued { none } else { record.load_le32(56) },
+        damage,
       }
     } else {
       lost_slots.push(slot)
