@@ -77,8 +77,8 @@ pub fn Drive.format(edit self) fails Problem {
   mount.format(edit @disk)
 }
 
-// Picks a sound table, repairs its twin and sweeps the chains. It's safe to eject the disk
-// meanwhile.
+// Picks a sound table, rescues the letters whose entries are bad, sweeps the chains and repairs the
+// tables. It's safe to eject the disk meanwhile.
 pub fn Drive.mount(edit self) -> MountReport fails Problem {
   spec found = rules.trusted_state(old @disk, layout_of(old @disk))
 
@@ -173,7 +173,8 @@ pub fn Drive.delete(edit self, name: Str) fails Problem {
   mounted.delete(edit @disk, name)
 }
 
-// Returns a letter's text, or fails with :damaged if that isn't as it was saved.
+// Returns a letter's text, or fails with :damaged if that isn't as it was saved or the letter
+// is a rescued one.
 pub fn Drive.read(self, name: Str) -> List<u8> fails Problem {
   claim never panics
   claim terminates

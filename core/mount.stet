@@ -11,6 +11,7 @@ import ./layout { Cluster, Layout, Slot, clusters_for, layout_of }
 import ./names { Filed, are_in, have_one_slot_each }
 import ./problem { Problem }
 import ./quick_sweep
+import ./rescue { rescue }
 import ./rules {
   State, has_lost_entry, has_sound_table, is_foremost, is_in_order, is_lost, length_of,
   notes_damage_of, spares_entries, spares_links, state_on, trusted_state,
@@ -24,11 +25,12 @@ pub data MountReport {
   table_used: TableChoice = :first,
   // Clusters that were marked as in use but that no letter kept. They're free now.
   reclaimed_clusters: Size = 0,
-  // The letters whose chains this mount or an earlier one found damaged, in the order of their
+  // The letters that this mount or an earlier one rescued or found damaged, in the order of their
   // names.
   damaged: List<Listing> = [],
-  // Directory slots that were unreadable or repeated a name. Any letter in one is gone. This leaves
-  // out those that an ejected mount has cleared, but that's never all of them.
+  // Directory slots that were unreadable or repeated a name, and had no cluster to rescue. Any
+  // letter in one is gone. This leaves out those that an ejected mount has cleared, but that's
+  // never all of them.
   lost_entries: Size = 0,
 }
 
@@ -104,7 +106,7 @@ pub fn mount(edit disk: Disk, take known: Catalog?) -> (Volume, MountReport) fai
   label.restore(edit disk, layout)
 
   var lost_slots = List<Slot>()
-  var letters = known else catalog.scan(disk, layout, edit lost_slots)
+  var letters = known else read_directory(edit disk, layout, edit lost_slots)
   letters.reset(disk, layout)
   slots = letters.slots()
   proof scan_sorts_out_slots(contents_on(disk, layout), letters.names.filed, slots, lost_slots)
@@ -122,6 +124,17 @@ pub fn mount(edit disk: Disk, take known: Catalog?) -> (Volume, MountReport) fai
     slots,
   )
   (Volume { layout, chains: Chains.new(free), catalog: letters }, report)
+}
+
+// Checks every entry, rescues the lost ones that it can, and lists the rest.
+fn read_directory(edit disk: Disk, layout: Layout, edit lost_slots: List<Slot>) -> Catalog
+    fails Problem {
+  letters = catalog.scan(disk, layout, edit lost_slots)
+  if lost_slots.is_empty() { return letters }
+
+  rescue(edit disk, layout, letters.names, lost_slots)
+  lost_slots.clear()
+  catalog.scan(disk, layout, edit lost_slots)
 }
 
 // Finishes the mount of a disk whose letters are all whole, and returns its free clusters.

@@ -3,7 +3,7 @@
 import crc
 import random
 import typewriter {
-  ClusterCount, Disk, Drive, MountReport, cluster_size, max_name_size, sectors_for,
+  ClusterCount, Disk, Drive, Listing, MountReport, cluster_size, max_name_size, sectors_for,
 }
 
 data Failed { what: Text }
@@ -106,10 +106,9 @@ fn disk_of_one_name(cluster_count: ClusterCount) {
 
   var drive = Drive.new(disk)
   report = timed_mount(edit drive, cluster_count, "one name")
-  repeats = cluster_count - half - 1
   check(
-    report == MountReport { reclaimed_clusters: repeats, lost_entries: repeats },
-    "every repeat is dropped",
+    report == MountReport { damaged: rescued_letters(half + 1, cluster_count) },
+    "every repeat is rescued",
   )
 }
 
@@ -136,6 +135,12 @@ fn disk_without_tables(cluster_count: ClusterCount) {
     report.damaged.map(letter => letter.name) == List.filled_by(cluster_count, long_name),
     "every letter is reported, in order",
   )
+}
+
+// How the short letters in this range of slots are reported once they're rescued.
+fn rescued_letters(from: Int, to: Int) -> List<Listing> {
+  names = List.filled_by(to - from, at => "rescued-{from + at}").sorted()
+  names.map(name => Listing { name, size: cluster_size, damage: :lost_entry })
 }
 
 fn shuffled_letters(count: Size) -> List<Int> {

@@ -128,22 +128,24 @@ test "a letter whose code says that it was rescued never reads, even with the ri
   expect drive.salvage("bank") == text_of(1)
 }
 
-test "an entry that's unreadable or repeats a name is dropped, and its clusters are reclaimed" {
+test "an entry that's unreadable or repeats a name is replaced, and its clusters are kept" {
   var forger = three_letters()
   forger.forge_entry(1, 1, each("aunt".bytes, [u8(0xff)][..]))
   var drive = Drive.new(forger.disk)
-  expect drive.mount() == MountReport { reclaimed_clusters: 4, lost_entries: 1 }
+  report = MountReport { damaged: [Listing { name: "rescued-1", size: 4096, damage: :lost_entry }] }
+  expect drive.mount() == report and drive.salvage("rescued-1").starts_with(text_of(1))
   expect drive.read("aunt") == text_of(0) and drive.read("cousin") == text_of(2)
-  expect remount(edit drive) == MountReport {} and faults_of(drive.disk, cluster_count) == []
+  expect remount(edit drive) == report and faults_of(drive.disk, cluster_count) == []
 }
 
 test "a lost letter is reported even if the first mount to find it is ejected" {
   forger = three_letters()
   var drive = with_wiped(Drive.new(forger.disk), [forger.directory_sector(0)])
 
-  // That's as many writes as it takes to clear the sector's slots.
-  drive.eject_after(8)
+  // Each of the sector's slots takes a write.
+  drive.eject_after(each(0..8))
   expect drive.mount() fails :ejected
   expect remount(edit drive).lost_entries > 0
-  expect drive.list().is_empty() and faults_of(drive.disk, cluster_count) == []
+  expect drive.list().map(letter => letter.name) == ["rescued-0", "rescued-1", "rescued-2"]
+  expect faults_of(drive.disk, cluster_count) == []
 }

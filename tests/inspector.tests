@@ -110,3 +110,10 @@ pub fn Inspector.forge_entry(edit self, slot: Int, offset: Int, bytes: [u8]) {
   sector.store_le32(at + 60, crc.crc32(u32(slot), sector[at..at + 60]))
   @disk.write(@directory_sector(slot), sector)
 }
+
+// This leaves the entry's checksum as it was.
+pub fn Inspector.flip_entry_bit(edit self, slot: Int, bit: Int) {
+  var sector = copy @disk.sectors[@directory_sector(slot)]
+  sector[slot % 8 * 64 + bit / 8] ^= u8(1) << (bit % 8)
+  @disk.write(@directory_sector(slot), sector)
+}

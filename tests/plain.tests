@@ -123,7 +123,10 @@ pub fn PlainDrive.mount(edit self) -> MountReport fails Problem {
 
   twins = if table_used == :second { [1, 0] } else { [0, 1] }
   @links = List.filled_by(@cluster_count, cluster => @read_link(twins, cluster))
-  lost_slots = @read_entries()
+  var lost_slots = List<Int>()
+  for slot in @read_entries() {
+    if @links.any(link => link.owner == slot) { @rescue(slot) } else { lost_slots.push(slot) }
+  }
 
   reach = @entries.map(entry => @reachable(entry?.first else nothing))
   var swept = List.filled(@cluster_count, Link {}), emptied = List<Int>()
@@ -165,6 +168,27 @@ pub fn PlainDrive.mount(edit self) -> MountReport fails Problem {
   @is_mounted = true
   damaged = @list().filter(listing => listing.damage is not none)
   MountReport { table_used, reclaimed_clusters, damaged, lost_entries: lost_slots.size }
+}
+
+fn PlainDrive.rescue(edit self, slot: Int) {
+  own = numbers_below(@cluster_count).filter(cluster => @links[cluster].owner == slot)
+  first = own.first_where(cluster => own.all(other => @links[other].next != cluster)) else own[0]
+  reach = @reachable(first)
+  length = reach.find_where(cluster => not own.has(cluster)) else reach.size
+
+  var name = "rescued-{slot}", suffix = 2
+  while @find(name) is not none {
+    name = "rescued-{slot}-{suffix}"
+    suffix += 1
+  }
+
+  @write_entry(slot, Entry {
+    name,
+    first,
+    size: length * 1024,
+    checksum: none,
+    damage: :lost_entry,
+  })
 }
 
 fn numbers_below(count: Int) -> List<Int> { List.filled_by(count, number => number) }

@@ -1,0 +1,136 @@
+// Letters whose entries go bad, and how a mount rescues them.
+import typewriter { Damage, Disk, Drive, Listing, MountReport }
+import ./helpers { mounted_drive, remount, sample_text, with_wiped }
+import ./inspector { Inspector, faults_of, nothing }
+
+// That's what a disk of 2,880 sectors has.
+const cluster_count = 1333
+
+// Their slots are 0 to 3. Aunt has cluster 0, bank has 1 to 3, and tax has 4.
+const letters: List<(Text, Text)> = [
+  ("aunt", "Dear Aunt"),
+  ("bank", "b".repeat(2500)),
+  ("note", ""),
+  ("tax", "t".repeat(1024)),
+]
+
+fn four_letters() -> Drive {
+  var drive = Drive.new(Disk.blank(2880))
+  drive.format()
+  _ = drive.mount()
+  for (name, text) in letters { drive.save(name, text) }
+  drive
+}
+
+fn forger_of(drive: Drive) -> Inspector {
+  Inspector { disk: Drive.new(drive.disk).disk, cluster_count }
+}
+
+fn with_bad_entry(drive: Drive, slot: Int, bit: Int = 0) -> Drive {
+  var forger = forger_of(drive)
+  forger.flip_entry_bit(slot, bit)
+  Drive.new(forger.disk)
+}
+
+fn rescued(name: Str, size: Size, damage: Damage = :lost_entry) -> Listing {
+  Listing { name, size, damage }
+}
+
+fn padded(text: [u8], zeros: Size) -> List<u8> { concat([text, List.filled(zeros, u8(0))]) }
+
+test "a letter is rescued, whichever bit of its entry is flipped" {
+  set_time_limit(120s)
+  healthy = four_letters()
+  report = MountReport { damaged: [rescued("rescued-1", 3072)] }
+  for bit in 0..512 {
+    var drive = with_bad_entry(healthy, 1, bit)
+    expect drive.mount() == report and drive.free_clusters() == 1328
+    expect drive.list().map(letter => letter.name) == ["aunt", "note", "rescued-1", "tax"]
+    expect drive.read("bank") fails :not_found
+    expect drive.read("rescued-1") fails :damaged
+    expect drive.salvage("rescued-1") == padded("b".repeat(2500), 572)
+  }
+}
+
+test "every later mount reports a rescued letter, and writes nothing" {
+  var drive = with_bad_entry(four_letters(), 1)
+  report = drive.mount()
+  if each(false, true) { drive = Drive.new(drive.disk) }
+  drive.eject_after(0)
+  expect drive.mount() == report and drive.list()[2] == rescued("rescued-1", 3072)
+  expect drive.read("rescued-1") fails :damaged
+}
+
+test "a rescued letter can be put back under its old name" {
+  var drive = with_bad_entry(four_letters(), 1)
+  _ = drive.mount()
+  drive.save("bank", drive.salvage("rescued-1")[..2500])
+  drive.delete("rescued-1")
+  expect remount(edit drive) == MountReport {} and drive.free_clusters() == 1328
+  for (name, text) in letters { expect drive.read(name) == text.bytes }
+}
+
+test "a wiped directory sector costs only its empty letter, wherever the mount is ejected" {
+  wiped = with_wiped(four_letters(), [45])
+  three: List<Listing> = [
+    rescued("rescued-0", 1024),
+    rescued("rescued-1", 3072),
+    rescued("rescued-3", 1024),
+  ]
+  var undisturbed = copy wiped
+  expect undisturbed.mount() == MountReport { damaged: three, lost_entries: 5 }
+  expect undisturbed.list() == three
+  expect undisturbed.salvage("rescued-0") == padded("Dear Aunt", 1015)
+
+  var drive = copy wiped
+  drive.eject_after(each(0..undisturbed.disk.write_count))
+  expect drive.mount() fails :ejected
+  report = remount(edit drive)
+  expect report.damaged == three and 1 <= report.lost_entries <= 5
+  expect three.all(letter => drive.salvage(letter.name) == undisturbed.salvage(letter.name))
+}
+
+test "a rescued letter doesn't take a name that's in use" {
+  var healthy = four_letters()
+  for name in ["rescued-1", "rescued-1-2"] { healthy.save(name, "mine") }
+  var drive = with_bad_entry(healthy, 1)
+  expect drive.mount() == MountReport { damaged: [rescued("rescued-1-3", 3072)] }
+  expect drive.read("rescued-1") == "mine" and drive.read("rescued-1-2") == "mine"
+}
+
+test "an entry that repeats a name is rescued, and its checksum isn't trusted" {
+  var forger = forger_of(four_letters())
+  forger.forge_entry(3, 0, concat([[u8(4)], "aunt"]))
+  var drive = Drive.new(forger.disk)
+  expect drive.mount() == MountReport { damaged: [rescued("rescued-3", 1024)] }
+  expect drive.read("aunt") == "Dear Aunt" and drive.salvage("rescued-3") == "t".repeat(1024).bytes
+  expect drive.read("rescued-3") fails :damaged
+}
+
+test "of the two chains that an ejected save leaves, the one that starts lower is rescued" {
+  var ejected = four_letters()
+  ejected.eject_after(3)
+  expect ejected.save("aunt", "Dear Aunt, again") fails :ejected
+  var drive = with_bad_entry(ejected, 0)
+  expect drive.mount()
+    == MountReport { reclaimed_clusters: 1, damaged: [rescued("rescued-0", 1024)] }
+
+  expect drive.salvage("rescued-0") == padded("Dear Aunt", 1015) and drive.free_clusters() == 1328
+}
+
+test "a rescued letter that runs into another is cross-linked, and still doesn't read" {
+  var forger = forger_of(four_letters())
+  forger.forge_next(3, 4)
+  var drive = with_bad_entry(Drive.new(forger.disk), 1)
+  both: List<Listing> = [
+    rescued("rescued-1", 3072, :cross_linked),
+    Listing { name: "tax", size: 1024, damage: :cross_linked },
+  ]
+  for _ in 0..2 {
+    expect remount(edit drive) == MountReport { damaged: both }
+    expect drive.read("tax") == "t".repeat(1024).bytes
+    expect drive.read("rescued-1") fails :damaged
+    expect drive.salvage("rescued-1") == padded("b".repeat(2500), 572)
+    expect faults_of(drive.disk, cluster_count) == []
+  }
+}
