@@ -134,3 +134,63 @@ test "a rescued letter that runs into another is cross-linked, and still doesn't
     expect faults_of(drive.disk, cluster_count) == []
   }
 }
+
+test "a rescued chain starts where nothing leads, or else lowest, and stops where it goes wrong" {
+  // The next cluster of each of bank's three, and the chain that's kept.
+  cases: List<(List<Int>, List<Int>)> = [
+    ([nothing, 1, 2], [3, 2, 1]),
+    ([3, 1, 2], [1, 3, 2]),
+    ([2, 3, 2], [1, 2, 3]),
+    ([nothing, 1, 1], [2, 1]),
+    ([1, 3, nothing], [2, 3]),
+    ([2, 30, nothing], [1, 2]),
+    ([cluster_count, 3, nothing], [1]),
+  ]
+
+  (nexts, chain) = cases[each(0..cases.size)]
+  text = sample_text(3072)
+  var healthy = mounted_drive(cluster_count)
+  healthy.save("aunt", "Dear Aunt")
+  healthy.save("bank", text)
+  var forger = forger_of(healthy)
+  for at, next in nexts { forger.forge_next(1 + at, next) }
+
+  var drive = with_bad_entry(Drive.new(forger.disk), 1)
+  damaged: List<Listing> = [rescued("rescued-1", chain.size * 1024)]
+  expect drive.mount() == MountReport { reclaimed_clusters: 3 - chain.size, damaged }
+  expect drive.salvage("rescued-1") == chain.flat_map(c => copy text[(c - 1) * 1024..c * 1024])
+  expect faults_of(drive.disk, cluster_count) == []
+}
+
+test "a full disk with a full directory has every letter rescued" {
+  var full = mounted_drive(8)
+  for slot in 0..8 { full.save("{slot}", sample_text(1024, seed: slot)) }
+  var drive = with_wiped(full, [3])
+  damaged = List.filled_by(8, slot => rescued("rescued-{slot}", 1024))
+  expect drive.mount() == MountReport { damaged } and drive.free_clusters() == 0
+  expect drive.save("one more", "") fails :directory_full
+  for slot in 0..8 {
+    expect drive.salvage("rescued-{slot}") == sample_text(1024, seed: slot)
+  }
+}
+
+test "a rescued text outlasts other saves, and is an ordinary letter once it's saved again" {
+  var drive = with_bad_entry(four_letters(), 1)
+  _ = drive.mount()
+  drive.save("novel", sample_text(drive.free_clusters() * 1024))
+  drive.delete("novel")
+  drive.save("rescued-1", drive.salvage("rescued-1"))
+  expect remount(edit drive) == MountReport {} and drive.free_clusters() == 1328
+  expect drive.read("rescued-1") == padded("b".repeat(2500), 572)
+}
+
+test "a rescued letter that's damaged again stays marked, and doesn't read" {
+  var drive = with_bad_entry(four_letters(), 1)
+  _ = drive.mount()
+  (cluster, next, damage) = each((0, 1, Damage.cross_linked), (2, nothing, Damage.lost_entry))
+  var forger = forger_of(drive)
+  forger.forge_next(cluster, next)
+  drive = Drive.new(forger.disk)
+  expect drive.mount().damaged.last() == rescued("rescued-1", 3072, damage)
+  expect drive.read("rescued-1") fails :damaged
+}

@@ -1,8 +1,9 @@
 // Tangles a disk at random, and compares the mount with a plain version that tries every pair of
 // letters.
-import typewriter { Drive }
+import typewriter { Disk, Drive }
 import ./helpers { mounted_drive, remount, sample_text }
 import ./inspector { Inspector, faults_of, nothing }
+import ./plain { PlainDrive }
 
 const cluster_count = 12
 
@@ -81,5 +82,43 @@ test "an ejection during the repairs doesn't change how they end" (forgeries: Fo
     expect drive.mount() fails :ejected
     expect remount(edit drive).damaged == report.damaged
     expect drive.disk.sectors == undisturbed.disk.sectors
+  }
+}
+
+// A letter that's renamed may repeat another's name, or be in the way of a rescue.
+type Fate = spared | flipped | renamed(Letter, Bool)
+
+fn with_fates(take forger: Inspector, fates: [Fate]) -> Disk {
+  for slot, fate in fates {
+    match fate {
+      :spared => {}
+      :flipped => forger.flip_entry_bit(slot, 0)
+      :renamed(other, has_suffix) => {
+        name = if has_suffix { "rescued-{other}-2" } else { "rescued-{other}" }
+        forger.forge_entry(slot, 0, concat([[u8(name.size)], name]))
+      }
+    }
+  }
+
+  forger.disk
+}
+
+test "rescues from a tangle match the plain version, wherever the mount is ejected" (
+  forgeries: Forgeries,
+  fates: [Fate; 5],
+) {
+  disk = with_fates(tangled(forgeries), fates)
+  var undisturbed = Drive.new(disk), plain = PlainDrive.new(disk, cluster_count)
+  expected = plain.mount()
+  expect undisturbed.mount() == expected and undisturbed.disk.sectors == plain.disk.sectors
+  expect faults_of(undisturbed.disk, cluster_count) == []
+
+  for writes in 0..undisturbed.disk.write_count - disk.write_count {
+    var drive = Drive.new(disk)
+    drive.eject_after(writes)
+    expect drive.mount() fails :ejected
+    report = remount(edit drive)
+    expect report.damaged == expected.damaged and drive.disk.sectors == plain.disk.sectors
+    expect min(expected.lost_entries, 1) <= report.lost_entries <= expected.lost_entries
   }
 }
