@@ -137,6 +137,33 @@ fn disk_without_tables(cluster_count: ClusterCount) {
   )
 }
 
+// Every slot has a cluster to rescue. A search of the table for each would take quadratic time.
+fn disk_without_directory(cluster_count: ClusterCount) {
+  var disk = copy drive_of_short_letters(cluster_count).disk
+  start = 1 + 2 * cluster_count.ceil_div(63)
+  for number in start..start + cluster_count.ceil_div(8) { disk.write(number, [0; 512]) }
+
+  var drive = Drive.new(disk)
+  report = timed_mount(edit drive, cluster_count, "no directory")
+  check(report.damaged == rescued_letters(0, cluster_count), "every letter is rescued")
+}
+
+// Every other letter has a name that the rescue of the first would take.
+fn disk_of_taken_names(cluster_count: ClusterCount) {
+  var drive = empty_drive(cluster_count)
+  for name in ["aunt", "rescued-0"] { drive.save(name, "text") }
+  for attempt in 2..cluster_count { drive.save("rescued-0-{attempt}", "text") }
+  var disk = copy drive.disk
+  forge_entry(edit disk, cluster_count, 0, 0, [0xff])
+
+  drive = Drive.new(disk)
+  report = timed_mount(edit drive, cluster_count, "taken names")
+  check(
+    report.damaged.map(letter => letter.name) == ["rescued-0-{cluster_count}"],
+    "the first unused name is found",
+  )
+}
+
 // How the short letters in this range of slots are reported once they're rescued.
 fn rescued_letters(from: Int, to: Int) -> List<Listing> {
   names = List.filled_by(to - from, at => "rescued-{from + at}").sorted()
@@ -186,4 +213,6 @@ fn main() {
   disk_of_one_name(valid_count)
   churned_disk(valid_count)
   disk_without_tables(valid_count)
+  disk_without_directory(valid_count)
+  disk_of_taken_names(valid_count)
 }
