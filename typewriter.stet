@@ -11,7 +11,8 @@ import ./core/label
 import ./core/layout { layout_of }
 import ./core/mount
 import ./core/problem
-import ./core/rules { State, has_lost_entry, has_sound_table, state_on }
+import ./core/rescue { after_rescues }
+import ./core/rules { State, clears_a_slot, has_lost_entry, has_sound_table, state_on }
 import ./core/volume { Volume }
 
 pub type ClusterCount = layout.ClusterCount
@@ -80,7 +81,7 @@ pub fn Drive.format(edit self) fails Problem {
 // Picks a sound table, rescues the letters whose entries are bad, sweeps the chains and repairs the
 // tables. It's safe to eject the disk meanwhile.
 pub fn Drive.mount(edit self) -> MountReport fails Problem {
-  spec found = rules.trusted_state(old @disk, layout_of(old @disk))
+  spec found = found_on(old @disk)
 
   claim never panics except [Disk.count_write]
   claim terminates
@@ -99,6 +100,11 @@ pub fn Drive.mount(edit self) -> MountReport fails Problem {
     is_sound(@disk) and state_of(@disk).keeps_letters_of(state_of(old @disk))
   }
 
+  // If some entries are bad, that goes for the rescued letters too, whether or not it got to them.
+  claim if is_sound_but_for_entries(old @disk) {
+    is_sound_but_for_entries(@disk) and found_on(@disk).keeps_letters_of(found)
+  }
+
   // If it finishes, that holds on any disk, going by the links that it trusts.
   claim if succeeds { state_of(@disk).keeps_letters_of(found) }
 
@@ -111,6 +117,14 @@ pub fn Drive.mount(edit self) -> MountReport fails Problem {
   // No entry is lost without notice. A mount that can't report the loss leaves it for the next.
   claim if succeeds { (result.lost_entries > 0) == has_lost_entry(found.contents) }
   claim if fails and has_lost_entry(found.contents) { has_lost_entry(state_of(@disk).contents) }
+
+  // If it has cleared a slot, the next one has another to count, and not just one to rescue.
+  claim if fails
+      and has_lost_entry(found.contents)
+      and (is_sound_but_for_entries(old @disk)
+        or clears_a_slot(found.contents, state_of(@disk).contents)) {
+    is_sound_but_for_entries(@disk) and has_lost_entry(found_on(@disk).contents)
+  }
 
   if @disk.is_ejected() { fail :ejected }
   @unmount()
@@ -260,8 +274,13 @@ fn Drive.mounted(self) -> read Volume fails Problem {
 // What the disk's bytes have under this name.
 pub spec fn letter_on(disk: Disk, name: [u8]) -> Lookup { state_of(disk).look_up(name) }
 
-// Whether it has a label and a sound first table. Only a format or outside damage takes those away.
+// Whether it has a label, a sound first table and no bad entry. Only a format or outside damage
+// takes those away.
 pub spec fn is_sound(disk: Disk) -> Bool {
+  is_sound_but_for_entries(disk) and not has_lost_entry(state_of(disk).contents)
+}
+
+pub spec fn is_sound_but_for_entries(disk: Disk) -> Bool {
   has_label(disk) and has_sound_table(disk, layout_of(disk), :first)
 }
 
@@ -275,3 +294,12 @@ spec fn Drive.refusal(self) -> Problem? {
 spec fn has_label(disk: Disk) -> Bool { label.is_labeled(disk, layout_of(disk)) }
 
 spec fn state_of(disk: Disk) -> State { state_on(disk, layout_of(disk)) }
+
+// What a mount has to sweep: the links that it trusts, and the directory after its rescues.
+spec fn found_on(disk: Disk) -> State {
+  claim if is_sound(disk) { result == state_of(disk) } by {
+    rescue.only_lost_slots_are_rescued(state_of(disk).links, state_of(disk).contents)
+  }
+
+  after_rescues(rules.trusted_state(disk, layout_of(disk)))
+}

@@ -11,13 +11,16 @@ import ./layout { Cluster, Layout, Slot, clusters_for, layout_of }
 import ./names { Filed, are_in, have_one_slot_each }
 import ./problem { Problem }
 import ./quick_sweep
-import ./rescue { rescue }
+import ./rescue {
+  after_rescues, has_names_of, has_nothing_to_rescue, is_partly_rescued, nothing_is_left_to_rescue,
+  only_lost_slots_are_rescued, other_rescues_are_unchanged, rescue,
+}
 import ./rules {
-  State, has_lost_entry, has_sound_table, is_foremost, is_in_order, is_lost, length_of,
-  notes_damage_of, spares_entries, spares_links, state_on, trusted_state,
+  State, clears_a_slot, has_lost_entry, has_sound_table, is_foremost, is_in_order, is_lost,
+  length_of, notes_damage_of, spares_entries, spares_links, state_on, trusted_state,
 }
 import ./sweep { Head, Kept, Swept, find_cross_links, meets_another, sound_chain_is_kept, sweep }
-import ./volume { Listing, Volume, list_damaged, lists_damaged }
+import ./volume { Listing, Volume, agreement_leaves_none_lost, list_damaged, lists_damaged }
 
 // What a mount found.
 pub data MountReport {
@@ -63,6 +66,7 @@ pub fn format(edit disk: Disk) fails Problem {
 // `known` is the catalog from this drive's last mount of the disk, if that mount finished.
 pub fn mount(edit disk: Disk, take known: Catalog?) -> (Volume, MountReport) fails Problem {
   spec shape = layout_of(old disk)
+  spec rescued = after_rescues(trusted_state(old disk, shape))
 
   proved require if known is some(letters) {
     letters.agrees_with(contents_on(disk, layout_of(disk)))
@@ -80,33 +84,116 @@ pub fn mount(edit disk: Disk, take known: Catalog?) -> (Volume, MountReport) fai
   claim if succeeds { result.0.layout == shape and result.0.is_mounted_on(disk) }
 
   claim if succeeds {
-    notes_damage_of(trusted_state(old disk, shape), contents_on(disk, shape))
+    notes_damage_of(rescued, contents_on(disk, shape))
       and lists_damaged(result.1.damaged, contents_on(disk, shape))
   }
 
   claim if succeeds {
-    (result.1.lost_entries > 0) == has_lost_entry(contents_on(old disk, shape))
+    (result.1.lost_entries > 0) == has_lost_entry(rescued.contents)
+      and not has_lost_entry(contents_on(disk, shape))
   }
 
-  claim if fails and has_lost_entry(contents_on(old disk, shape)) {
-    has_lost_entry(contents_on(disk, shape))
-  }
+  claim if fails and has_lost_entry(rescued.contents) { has_lost_entry(contents_on(disk, shape)) }
+  claim has_lost_entry(contents_on(old disk, shape)) or not has_lost_entry(contents_on(disk, shape))
 
   // Only a tangled letter is cut, even if the mount is ejected. If the first table has decayed,
-  // that holds of a mount that finishes.
-  claim if succeeds or has_sound_table(old disk, shape, :first) {
+  // that holds of a mount that finishes or gets as far as clearing a slot.
+  claim if succeeds
+      or has_sound_table(old disk, shape, :first)
+      or clears_a_slot(rescued.contents, contents_on(disk, shape)) {
     has_sound_table(disk, shape, :first)
-      and state_on(disk, shape).keeps_letters_of(trusted_state(old disk, shape))
-  } by {
-    rules.spared_letters_are_kept(trusted_state(old disk, shape), state_on(disk, shape))
+      and after_rescues(state_on(disk, shape)).keeps_letters_of(rescued)
+      and if fails and has_lost_entry(rescued.contents) {
+        has_lost_entry(after_rescues(state_on(disk, shape)).contents)
+      }
   }
 
+  proof only_lost_slots_are_rescued(rescued.links, contents_on(disk, shape))
+  proof partial_rescue_is_on_way(trusted_state(disk, shape), contents_on(disk, shape))
   layout = Layout.of(disk.sectors.size)
   if not label.is_present(disk, layout) { fail Problem.unformatted }
   label.restore(edit disk, layout)
 
   var lost_slots = List<Slot>()
-  var letters = known else read_directory(edit disk, layout, edit lost_slots)
+  proof if known is some(kept) { agreement_leaves_none_lost(kept, contents_on(disk, layout)) }
+  letters = known else read_directory(edit disk, layout, edit lost_slots)
+  prove trusted_state(disk, layout) == rescued
+  proof nothing_is_left_to_rescue(rescued.links, contents_on(old disk, layout))
+  sweep_and_repair(edit disk, layout, letters, lost_slots)
+}
+
+// Checks every entry, rescues the lost ones that it can, and lists the rest.
+fn read_directory(edit disk: Disk, layout: Layout, edit lost_slots: List<Slot>) -> Catalog
+    fails Problem {
+  spec earlier = trusted_state(old disk, layout)
+
+  proved require layout.fits(disk), lost_slots.is_empty()
+  claim never panics except [Disk.count_write]
+  claim fails or disk.is_still_in(old disk)
+  claim layout.changes_only(old disk, disk, :directory)
+  claim if succeeds {
+    contents_on(disk, layout) == after_rescues(earlier).contents
+      and is_scan_of(contents_on(disk, layout), result, lost_slots)
+  } else {
+    fails :ejected and disk.is_ejected() and has_lost_entry(earlier.contents)
+  }
+
+  claim if fails {
+    is_on_way_to(after_rescues(earlier), contents_on(disk, layout))
+  } by {
+    partial_rescue_is_on_way(earlier, contents_on(disk, layout))
+  }
+
+  letters = catalog.scan(disk, layout, edit lost_slots)
+  proof scan_finds_lost_slots(earlier.contents, letters.names.filed, lost_slots)
+  proof only_lost_slots_are_rescued(earlier.links, earlier.contents)
+  if lost_slots.is_empty() { return letters }
+
+  rescue(edit disk, layout, letters.names, lost_slots)
+  lost_slots.clear()
+  catalog.scan(disk, layout, edit lost_slots)
+}
+
+// The rest of a mount, once there's nothing left to rescue.
+fn sweep_and_repair(
+  edit disk: Disk,
+  layout: Layout,
+  take letters: Catalog,
+  lost_slots: [Slot],
+) -> (Volume, MountReport) fails Problem {
+  spec earlier = trusted_state(old disk, layout)
+
+  proved require layout.fits(disk), is_scan_of(earlier.contents, letters, lost_slots)
+  proved require has_nothing_to_rescue(earlier.links, earlier.contents)
+  claim never panics except [Disk.count_write]
+  claim fails or disk.is_still_in(old disk)
+  claim layout.keeps_labels(old disk, disk)
+  claim if succeeds {
+    result.0.layout == layout
+      and result.0.is_mounted_on(disk)
+      and notes_damage_of(earlier, contents_on(disk, layout))
+      and lists_damaged(result.1.damaged, contents_on(disk, layout))
+      and (result.1.lost_entries > 0) == has_lost_entry(earlier.contents)
+  } else {
+    fails :ejected and disk.is_ejected()
+  }
+
+  claim has_lost_entry(contents_on(disk, layout))
+      == (fails and has_lost_entry(earlier.contents)) by {
+    no_more_slots_are_lost(earlier, contents_on(disk, layout))
+  }
+
+  claim if succeeds
+      or has_sound_table(old disk, layout, :first)
+      or clears_a_slot(earlier.contents, contents_on(disk, layout)) {
+    has_sound_table(disk, layout, :first)
+      and state_on(disk, layout).keeps_letters_of(earlier)
+      and after_rescues(state_on(disk, layout)) == state_on(disk, layout)
+  } by {
+    rules.spared_letters_are_kept(earlier, state_on(disk, layout))
+    repairs_leave_nothing_to_rescue(earlier, state_on(disk, layout))
+  }
+
   letters.reset(disk, layout)
   slots = letters.slots()
   proof scan_sorts_out_slots(contents_on(disk, layout), letters.names.filed, slots, lost_slots)
@@ -123,18 +210,8 @@ pub fn mount(edit disk: Disk, take known: Catalog?) -> (Volume, MountReport) fai
     letters.names.filed,
     slots,
   )
+  proof agreement_leaves_none_lost(letters, contents_on(disk, layout))
   (Volume { layout, chains: Chains.new(free), catalog: letters }, report)
-}
-
-// Checks every entry, rescues the lost ones that it can, and lists the rest.
-fn read_directory(edit disk: Disk, layout: Layout, edit lost_slots: List<Slot>) -> Catalog
-    fails Problem {
-  letters = catalog.scan(disk, layout, edit lost_slots)
-  if lost_slots.is_empty() { return letters }
-
-  rescue(edit disk, layout, letters.names, lost_slots)
-  lost_slots.clear()
-  catalog.scan(disk, layout, edit lost_slots)
 }
 
 // Finishes the mount of a disk whose letters are all whole, and returns its free clusters.
@@ -185,7 +262,12 @@ fn mend(
   proved require layout.fits(disk), are_sorted_out(earlier.contents, slots, lost_slots)
   claim fails or disk.is_still_in(old disk)
   claim layout.keeps_labels(old disk, disk)
-  claim if succeeds or has_sound_table(old disk, layout, :first) { spares(earlier, disk, layout) }
+  claim spares_entries(earlier, contents_on(disk, layout))
+  claim if succeeds
+      or has_sound_table(old disk, layout, :first)
+      or clears_a_slot(earlier.contents, contents_on(disk, layout)) {
+    spares(earlier, disk, layout)
+  }
 
   claim if succeeds {
     is_in_order(disk, layout, result.0)
@@ -211,6 +293,7 @@ fn mend(
   }
 
   prove every cluster, link in links { link is none or found[cluster] is not none }
+  prove keeps_owners(found, links)
   proof sweep_makes_plan(earlier, slots, lost_slots, heads)
   proof amendments_spare_letters(earlier, slots, lost_slots, kept, links)
 

@@ -142,7 +142,7 @@ pub spec fn is_foremost(contents: [Contents], slot: Int) -> Bool {
   entry_at(contents, slot) is some(entry) and slot_named(contents, entry.name) == slot
 }
 
-// Whether the slot is unreadable or repeats a name, so that a mount has to give up what it holds.
+// Whether the slot is unreadable or repeats a name, so that a mount has to rescue or clear it.
 pub spec fn is_lost(contents: [Contents], slot: Int) -> Bool {
   0 <= slot < contents.size and contents[slot] is not :vacant and not is_foremost(contents, slot)
 }
@@ -150,6 +150,10 @@ pub spec fn is_lost(contents: [Contents], slot: Int) -> Bool {
 pub spec fn has_lost_entry(contents: [Contents]) -> Bool {
   opaque
   any slot in 0..contents.size { is_lost(contents, slot) }
+}
+
+pub spec fn clears_a_slot(was: [Contents], now: [Contents]) -> Bool {
+  any slot in 0..min(was.size, now.size) { was[slot] is not :vacant and now[slot] is :vacant }
 }
 
 // The text of the letter in this slot, if all of it is there and has the right checksum.

@@ -216,7 +216,7 @@ spec fn is_untouched(found: [Link?], links: [Link?], owner: Slot) -> Bool {
     and every cluster, link in found { link?.owner != owner or links[cluster] is none }
 }
 
-spec fn have_distinct_owners(heads: [Head]) -> Bool {
+pub spec fn have_distinct_owners(heads: [Head]) -> Bool {
   every i in 0..heads.size {
     every j in 0..i { heads[i].owner != heads[j].owner }
   }

@@ -23,8 +23,8 @@ import ./layout { Cluster, Layout, Slot, cluster_size, clusters_for }
 import ./names { Filed, Key, are_in, has_name, have_one_slot_each }
 import ./problem { Problem }
 import ./rules {
-  Lookup, State, has_sound_table, is_in_order, is_named, length_of, slot_named, spares_others,
-  state_on,
+  Lookup, State, has_lost_entry, has_sound_table, is_in_order, is_named, length_of, slot_named,
+  spares_others, state_on,
 }
 import ./texts { data_on, differ_only_on, is_cluster_unchanged, text_in }
 
@@ -350,6 +350,10 @@ pub spec fn Volume.is_mounted_on(self, disk: Disk) -> Bool {
 
 // What a save or a delete leaves for the next mount, wherever it's ejected.
 pub spec fn Volume.survives(self, earlier: Volume, was: Disk, disk: Disk) -> Bool {
+  claim if result { not has_lost_entry(contents_on(disk, @layout)) } by {
+    agreement_leaves_none_lost(@catalog, contents_on(disk, @layout))
+  }
+
   @layout == earlier.layout
     and @layout.keeps_labels(was, disk)
     and @knows(disk)

@@ -2,12 +2,25 @@
 part of mount
 
 // Whether the first table is sound, and the untangled letters of that earlier state are untouched.
+// No cluster has a new owner, either.
 spec fn spares(earlier: State, disk: Disk, layout: Layout) -> Bool {
   now = state_on(disk, layout)
   has_sound_table(disk, layout, :first)
     and now.sectors == earlier.sectors
     and spares_entries(earlier, now.contents)
     and spares_links(earlier, now.links)
+    and keeps_owners(earlier.links, now.links)
+}
+
+spec fn keeps_owners(was: [Link?], now: [Link?]) -> Bool {
+  now.size == was.size
+    and every cluster, link in now { link is none or link?.owner == was[cluster]?.owner }
+}
+
+spec fn is_scan_of(contents: [Contents], letters: Catalog, lost: [Slot]) -> Bool {
+  letters.is_ready(contents.size)
+    and are_in(letters.names.filed, contents)
+    and are_lost(lost, letters.names.filed, contents, contents.size)
 }
 
 // Whether `slots` has the first letter of each name, once, and `lost` has all else that isn't
@@ -47,6 +60,48 @@ proof fn catalog_still_agrees(was: [Contents], now: [Contents], filed: Filed, sl
     keeps_only(slots, was, now)
   claim are_in(filed, now)
     and every slot in 0..now.size { filed.has(u32.wrap(slot)) or now[slot] is :vacant }
+}
+
+// Before and after the rescues.
+
+proof fn scan_finds_lost_slots(contents: [Contents], filed: Filed, lost: [Slot]) {
+  require contents.size <= 1 << 32, have_one_slot_each(filed), are_in(filed, contents)
+  require are_lost(lost, filed, contents, contents.size)
+  claim every slot in lost { is_lost(contents, slot) }
+  claim every slot in 0..contents.size { is_on(lost, slot) or not is_lost(contents, slot) }
+  claim has_lost_entry(contents) == (lost.size > 0)
+  claim has_names_of(filed, contents)
+}
+
+// Whether the rescues that are still to be made would turn these contents into that state's.
+spec fn is_on_way_to(rescued: State, contents: [Contents]) -> Bool {
+  after_rescues(State { ..rescued, contents }) == rescued
+    and not clears_a_slot(rescued.contents, contents)
+    and (has_lost_entry(contents) or not has_lost_entry(rescued.contents))
+}
+
+proof fn partial_rescue_is_on_way(earlier: State, contents: [Contents]) {
+  require is_partly_rescued(earlier.links, earlier.contents, contents)
+  claim is_on_way_to(after_rescues(earlier), contents)
+
+  other_rescues_are_unchanged(earlier.links, earlier.contents, contents)
+  only_lost_slots_are_rescued(earlier.links, contents)
+}
+
+proof fn no_more_slots_are_lost(earlier: State, now: [Contents]) {
+  require spares_entries(earlier, now)
+  claim every slot in 0..now.size { is_lost(earlier.contents, slot) or not is_lost(now, slot) }
+  claim has_lost_entry(earlier.contents) or not has_lost_entry(now)
+}
+
+proof fn repairs_leave_nothing_to_rescue(earlier: State, later: State) {
+  require has_nothing_to_rescue(earlier.links, earlier.contents), earlier.links.size < 1 << 32
+  require spares_entries(earlier, later.contents), keeps_owners(earlier.links, later.links)
+  claim after_rescues(later) == later
+
+  no_more_slots_are_lost(earlier, later.contents)
+  prove has_nothing_to_rescue(later.links, later.contents)
+  only_lost_slots_are_rescued(later.links, later.contents)
 }
 
 // After the quick sweep.

@@ -1,0 +1,242 @@
+// Why each rescue comes out the same, whichever others have been made, and harms no other letter.
+part of rescue
+
+// The chain.
+
+// Whether this is the best start among the slot's clusters that are below `count`.
+spec fn is_start_below(links: [Link?], slot: Int, start: Cluster?, count: Int) -> Bool {
+  best = start else return every cluster in 0..count { not owns(links, slot, cluster) }
+  best < count and owns(links, slot, best) and every cluster in 0..count {
+    if owns(links, slot, cluster) {
+      if is_led_to(links, best) {
+        is_led_to(links, cluster) and best <= cluster
+      } else {
+        is_led_to(links, cluster) or best <= cluster
+      }
+    }
+  }
+}
+
+proof fn best_start_is_found(links: [Link?], slot: Int, start: Cluster?) {
+  require links.size < 1 << 32, is_start_below(links, slot, start, links.size)
+  claim start == start_of(links, slot)
+
+  if start is some(best) {
+    prove owns(links, slot, best)
+    if is_led_to(links, best) {
+      prove lowest_head(links, slot) is none and lowest_cluster(links, slot) == Int(best)
+    } else {
+      prove lowest_head(links, slot) == Int(best)
+    }
+  }
+}
+
+// Whether the links lead from the slot's start through these, and on to no new cluster of its own.
+spec fn is_whole_walk(links: [Link?], slot: Int, chain: [Cluster]) -> Bool {
+  are_distinct(chain)
+    and (every at, cluster in chain {
+      owns(links, slot, cluster) and step_from(links, slot, chain.get(at - 1)) == cluster
+    })
+    and if step_from(links, slot, chain.last()) is some(next) {
+      not owns(links, slot, next) or is_on(chain, next)
+    }
+}
+
+proof fn whole_walk_is_rescued(links: [Link?], slot: Int, chain: [Cluster]) {
+  require is_whole_walk(links, slot, chain)
+  claim rescued_chain(links, slot) == chain and chain.size <= links.size
+
+  pigeonhole_in_range(chain, cluster => cluster, 0, links.size)
+  walk_follows_chain(links, slot, chain, links.size)
+}
+
+proof fn walk_follows_chain(links: [Link?], slot: Int, chain: [Cluster], steps: Int) {
+  require is_whole_walk(links, slot, chain), steps >= 0
+  decreases steps
+  claim walk(links, slot, steps) == chain[..min(steps, chain.size)]
+
+  if steps > 0 {
+    walk_follows_chain(links, slot, chain, steps - 1)
+    if steps <= chain.size {
+      prove chain[..steps - 1].last() == chain.get(steps - 2)
+      prove step_from(links, slot, chain.get(steps - 2)) == chain[steps - 1]
+      prove not is_on(chain[..steps - 1], chain[steps - 1])
+      prove chain[..steps] == chain[..steps - 1] + [chain[steps - 1]]
+    } else {
+      prove walk(links, slot, steps - 1) == chain
+    }
+  }
+}
+
+proof fn sweep_keeps_rescued_chain(links: [Link?], heads: [Head], at: Size) {
+  spec slot = heads[at].owner
+  spec chain = sweep(links, heads).kept[at].chain
+
+  require links.size < 1 << 32, at < heads.size <= 1 << 48, have_distinct_owners(heads)
+  require heads[at].first == start_of(links, slot), heads[at].length == links.size
+
+  claim chain == rescued_chain(links, slot)
+    and chain.first() == start_of(links, slot)
+    and chain.size <= links.size
+
+  chains.path_never_repeats(sweep(links, heads).links, chain.first(), chain)
+  pigeonhole_in_range(chain, cluster => cluster, 0, links.size)
+  whole_walk_is_rescued(links, slot, chain)
+}
+
+// The name.
+
+proof fn number_is_short(number: Int) {
+  require 0 <= number <= 1 << 32
+  claim signed_decimal(number).size <= 10 by { unfold decimal(number) 11 }
+}
+
+proof fn made_up_names_differ(slot: Int, attempt: Int, other: Int, other_attempt: Int) {
+  require slot >= 0, other >= 0, attempt >= 1, other_attempt >= 1
+  claim if made_up_name(slot, attempt) == made_up_name(other, other_attempt) {
+    slot == other and attempt == other_attempt
+  } by {
+    name = made_up_name(slot, attempt)
+    size = signed_decimal(slot).size
+    other_size = signed_decimal(other).size
+    name_has_parts(slot, attempt)
+    name_has_parts(other, other_attempt)
+    prove size == other_size
+    distinct_ints_print_differently(slot, other)
+    distinct_ints_print_differently(attempt, other_attempt)
+    prove name[8..8 + size] == signed_decimal(other)
+  }
+}
+
+proof fn name_has_parts(slot: Int, attempt: Int) {
+  spec name = made_up_name(slot, attempt)
+  spec end = 8 + signed_decimal(slot).size
+
+  require slot >= 0, attempt >= 1
+
+  claim end <= name.size and name[8..end] == signed_decimal(slot)
+  claim every at in 8..end { name.get(at) != '-' }
+  claim if attempt == 1 {
+    name.size == end
+  } else {
+    end < name.size and name[end] == '-' and name[end + 1..] == signed_decimal(attempt)
+  }
+}
+
+// There are more names to try than there are slots to hold them.
+proof fn rescued_name_is_unused(contents: [Contents], slot: Int) {
+  require slot >= 0
+  claim slot_named(contents, rescued_name(contents, slot)) is none
+
+  if is_taken(contents, slot, unused_attempt(contents, slot, 1)) {
+    holders = range_list(0, contents.size + 1)
+      .map(at => slot_named(contents, made_up_name(slot, at + 1)) else -1)
+    prove every at, holder in holders {
+      is_named(contents, holder, made_up_name(slot, at + 1))
+    } by {
+      prove is_taken(contents, slot, at + 1)
+    }
+
+    prove every i in 0..holders.size {
+      every j in 0..i { holders[i] != holders[j] }
+    } by {
+      made_up_names_differ(slot, i + 1, slot, j + 1)
+    }
+
+    pigeonhole_in_range(holders, holder => holder, 0, contents.size)
+  }
+}
+
+// Some of the rescues.
+
+// Whether each slot is as it was, or as its rescue leaves it.
+pub spec fn is_partly_rescued(links: [Link?], was: [Contents], now: [Contents]) -> Bool {
+  now.size == was.size and every slot in 0..was.size {
+    now[slot] == was[slot] or now[slot] == rescued_contents(links, was)[slot]
+  }
+}
+
+// Whether only lost slots have changed, each to a letter with the name that its rescue gives it.
+spec fn adds_only_names(was: [Contents], now: [Contents]) -> Bool {
+  now.size == was.size and every slot in 0..was.size {
+    now[slot] == was[slot] or (is_lost(was, slot) and is_named(now, slot, rescued_name(was, slot)))
+  }
+}
+
+proof fn name_keeps_slot(was: [Contents], now: [Contents], name: [u8]) {
+  require adds_only_names(was, now)
+  claim if slot_named(was, name) is some(slot) {
+    slot_named(now, name) == slot and now[slot] == was[slot]
+  }
+
+  if slot_named(was, name) is some(slot) {
+    prove is_foremost(was, slot) and is_named(now, slot, name)
+  }
+
+  if slot_named(now, name) is some(holder) { rescued_name_is_unused(was, holder) }
+}
+
+proof fn no_other_slot_takes_name(was: [Contents], now: [Contents], slot: Int, attempt: Int) {
+  spec name = made_up_name(slot, attempt)
+
+  require adds_only_names(was, now), 0 <= slot < was.size, attempt >= 1
+
+  claim slot_named(now, name) == slot_named(was, name)
+    or (slot_named(now, name) == slot and now[slot] != was[slot])
+
+  name_keeps_slot(was, now, name)
+  if slot_named(now, name) is some(holder) {
+    made_up_names_differ(slot, attempt, holder, unused_attempt(was, holder, 1))
+  }
+}
+
+proof fn slot_is_rescued_or_waits(was: [Contents], now: [Contents], slot: Int) {
+  require adds_only_names(was, now), 0 <= slot < was.size
+  claim if now[slot] == was[slot] {
+    is_lost(now, slot) == is_lost(was, slot) and rescued_name(now, slot) == rescued_name(was, slot)
+  } else {
+    slot_named(now, rescued_name(was, slot)) == slot and not is_lost(now, slot)
+  }
+
+  no_other_slot_takes_name(was, now, slot, unused_attempt(was, slot, 1))
+  no_other_slot_takes_name(was, now, slot, unused_attempt(now, slot, 1))
+  rescued_name_is_unused(was, slot)
+  rescued_name_is_unused(now, slot)
+  if entry_at(was, slot) is some(entry) { name_keeps_slot(was, now, entry.name) }
+  if now[slot] == was[slot] {
+    prove not is_taken(now, slot, unused_attempt(was, slot, 1))
+    prove not is_taken(was, slot, unused_attempt(now, slot, 1))
+    prove unused_attempt(now, slot, 1) == unused_attempt(was, slot, 1)
+  }
+}
+
+pub proof fn other_rescues_are_unchanged(links: [Link?], was: [Contents], now: [Contents]) {
+  require is_partly_rescued(links, was, now)
+  claim rescued_contents(links, now) == rescued_contents(links, was)
+
+  prove adds_only_names(was, now)
+  prove every slot in 0..was.size {
+    rescued_contents(links, now)[slot] == rescued_contents(links, was)[slot]
+  } by {
+    slot_is_rescued_or_waits(was, now, slot)
+  }
+}
+
+// All of them.
+
+pub proof fn nothing_is_left_to_rescue(links: [Link?], was: [Contents]) {
+  spec now = rescued_contents(links, was)
+
+  claim has_nothing_to_rescue(links, now)
+
+  prove adds_only_names(was, now)
+  prove every slot in 0..was.size { not is_rescuable(links, now, slot) } by {
+    slot_is_rescued_or_waits(was, now, slot)
+    rescued_name_is_unused(was, slot)
+  }
+}
+
+pub proof fn only_lost_slots_are_rescued(links: [Link?], contents: [Contents]) {
+  claim has_lost_entry(contents) or has_nothing_to_rescue(links, contents)
+  claim if has_nothing_to_rescue(links, contents) { rescued_contents(links, contents) == contents }
+}
