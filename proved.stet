@@ -1,7 +1,12 @@
 // The rules that take several calls to state. Each function makes those calls on a real Drive, and
 // its claims are proved for any mounted drive, any names and texts, and any places for the
 // ejections.
-import ./typewriter { Drive, Problem, is_sound, letter_on }
+import ./core/layout { layout_of }
+import ./core/rescue { rescued_name, whole_text_is_rescued }
+import ./core/rules { State, is_lost, slot_named, state_on }
+import ./typewriter {
+  Disk, Drive, Problem, is_sound, is_sound_but_for_entries, letter_due, letter_on,
+}
 
 // Anything that can be done with a drive, other than formatting its disk.
 pub type Step =
@@ -70,6 +75,52 @@ pub fn stays_deleted(edit drive: Drive, name: Str, steps: [Step]) -> Bool {
   answer_for(drive, name) == :refused(:not_found)
 }
 
+// Rule 6. A letter's entry goes bad, and mounts are then ejected after these numbers of writes.
+// Unless the letter was empty, all of its text can still be salvaged.
+pub fn is_salvaged(
+  healthy: Drive,
+  name: Str,
+  take worn: Disk,
+  new_name: Str,
+  ejections: [Size],
+) -> Bool {
+  spec earlier = state_of(healthy.disk)
+  spec later = state_of(old worn)
+  spec slot = slot_named(earlier.contents, name) else -1
+
+  proved require healthy.is_mounted(), is_sound_but_for_entries(worn)
+  proved require later == State { ..earlier, contents: later.contents }
+  proved require is_lost(later.contents, slot), new_name == rescued_name(later.contents, slot)
+  claim succeeds and result
+
+  text = healthy.read(name) catch _ { return true }
+  if text.is_empty() { return true }
+  proof whole_text_is_rescued(earlier, later, slot, text)
+  prove letter_due(worn, new_name) is :damaged(due) and text.is_prefix_of(due)
+
+  var drive = Drive.new(worn)
+  mount_at_last(edit drive, new_name, ejections)
+  answer_for(drive, new_name) is :remains(remains) and remains.starts_with(text)
+}
+
+fn mount_at_last(edit drive: Drive, name: Str, ejections: [Size]) fails Problem {
+  spec due = letter_due(old drive.disk, name)
+
+  proved require is_sound_but_for_entries(drive.disk), due is not :tangled
+  claim succeeds and drive.is_mounted() and letter_on(drive.disk, name) == due
+
+  for writes in ejections {
+    invariant is_sound_but_for_entries(drive.disk) and letter_due(drive.disk, name) == due
+
+    drive.reinsert()
+    drive.eject_after(writes)
+    _ = drive.mount() catch _ {}
+  }
+
+  drive.reinsert()
+  _ = drive.mount()
+}
+
 // Takes the steps, whether or not each is refused, and then pushes the disk in and mounts it.
 fn carry_on(edit drive: Drive, name: Str, steps: [Step]) fails Problem {
   spec earlier = letter_on(old drive.disk, name)
@@ -121,3 +172,5 @@ spec fn leaves_alone(step: Step, name: [u8]) -> Bool {
     else => true
   }
 }
+
+spec fn state_of(disk: Disk) -> State { state_on(disk, layout_of(disk)) }

@@ -60,3 +60,9 @@ test "a finished save or delete outlasts a busy day" {
   expect reads_back(edit drive, "aunt", "socks", busy_day()) and drive.read("aunt") == "socks"
   expect stays_deleted(edit drive, "aunt", busy_day()) and drive.list().is_empty()
 }
+
+test "a letter whose entry is wiped is salvaged after any ejected mounts" {
+  // The directory starts at sector 3.
+  healthy = drive_with_aunt()
+  expect is_salvaged(healthy, "aunt", with_wiped(healthy, [3]).disk, "rescued-0", [each(0..9), 1])
+}

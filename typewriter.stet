@@ -81,6 +81,7 @@ pub fn Drive.format(edit self) fails Problem {
 // Picks a sound table, rescues the letters whose entries are bad, sweeps the chains and repairs the
 // tables. It's safe to eject the disk meanwhile.
 pub fn Drive.mount(edit self) -> MountReport fails Problem {
+  spec unrescued = rules.trusted_state(old @disk, layout_of(old @disk))
   spec found = found_on(old @disk)
 
   claim never panics except [Disk.count_write]
@@ -107,6 +108,11 @@ pub fn Drive.mount(edit self) -> MountReport fails Problem {
 
   // If it finishes, that holds on any disk, going by the links that it trusts.
   claim if succeeds { state_of(@disk).keeps_letters_of(found) }
+
+  // A rescue never changes another letter's name or text, and no rescued text passes as whole.
+  claim if succeeds { state_of(@disk).adds_only_damaged_to(unrescued) } by {
+    rescue.rescues_do_no_harm(unrescued, state_of(@disk))
+  }
 
   // It notes just the letters that are cross-linked or broken, and reports each that has a note.
   claim if succeeds {
@@ -273,6 +279,9 @@ fn Drive.mounted(self) -> read Volume fails Problem {
 
 // What the disk's bytes have under this name.
 pub spec fn letter_on(disk: Disk, name: [u8]) -> Lookup { state_of(disk).look_up(name) }
+
+// The same, counting the letters that the next mount will rescue.
+pub spec fn letter_due(disk: Disk, name: [u8]) -> Lookup { found_on(disk).look_up(name) }
 
 // Whether it has a label, a sound first table and no bad entry. Only a format or outside damage
 // takes those away.

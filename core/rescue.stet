@@ -14,8 +14,12 @@ import ./fat { Link, trusted_links }
 import ./layout { Cluster, Layout, Slot, cluster_size }
 import ./names { Filed, Key, Names, are_in, has_name }
 import ./problem { Problem }
-import ./rules { State, has_lost_entry, is_foremost, is_lost, is_named, slot_named }
+import ./rules {
+  State, has_lost_entry, is_foremost, is_kept_or_damaged, is_lost, is_named, notes_damage_of,
+  slot_named,
+}
 import ./sweep { Head, Kept, have_distinct_owners, sweep }
+import ./texts
 
 // Rescues each of these slots that has a cluster. `taken` has the names of the other letters.
 pub fn rescue(edit disk: Disk, layout: Layout, taken: Names, lost_slots: [Slot]) fails Problem {

@@ -181,6 +181,20 @@ pub spec fn State.keeps_letters_of(self, earlier: State) -> Bool {
   }
 }
 
+// The same, but letters may have appeared, so long as none of those is whole.
+pub spec fn State.adds_only_damaged_to(self, earlier: State) -> Bool {
+  opaque
+  every name: List<u8> { is_kept_or_damaged(earlier.look_up(name), @look_up(name)) }
+}
+
+pub spec fn is_kept_or_damaged(earlier: Lookup, later: Lookup) -> Bool {
+  match earlier {
+    :missing => later is not :whole(_)
+    :tangled => later is not :missing
+    :whole(_) | :damaged(_) => later == earlier
+  }
+}
+
 // Whether every other name has just what it had, even if that's a damaged letter, and each of those
 // letters has the same entry, links and clusters.
 pub spec fn State.leaves_others_in(self, earlier: State, name: [u8]) -> Bool {
@@ -211,12 +225,14 @@ pub spec fn State.damage_of(self, slot: Int) -> Damage? {
   if @has_whole_chain(slot) { none } else { :broken_chain }
 }
 
-// Whether the first letter of each name has just the damage noted that it had earlier.
+// Whether the first letter of each name has just the damage noted that it had earlier, and the
+// same checksum or lack of one.
 pub spec fn notes_damage_of(earlier: State, contents: [Contents]) -> Bool {
   every slot in 0..earlier.contents.size {
     if is_foremost(earlier.contents, slot) {
       entry_at(contents, slot) is some(entry)
         and entry.name == entry_at(earlier.contents, slot)?.name
+        and entry.checksum == entry_at(earlier.contents, slot)?.checksum
         and entry.damage == earlier.damage_of(slot)
     }
   }

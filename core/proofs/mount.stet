@@ -42,11 +42,12 @@ proof fn scan_sorts_out_slots(contents: [Contents], filed: Filed, slots: [Slot],
   claim has_lost_entry(contents) == (lost.size > 0)
 }
 
-// Whether these slots have kept their names, and every other is vacant.
+// Whether these slots have kept their names and checksums, and every other is vacant.
 spec fn keeps_only(slots: [Slot], was: [Contents], now: [Contents]) -> Bool {
   now.size == was.size and every slot in 0..was.size {
     if is_on(slots, slot) {
       entry_at(now, slot)?.name == entry_at(was, slot)?.name
+        and entry_at(now, slot)?.checksum == entry_at(was, slot)?.checksum
     } else {
       now[slot] is :vacant
     }

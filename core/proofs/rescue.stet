@@ -240,3 +240,80 @@ pub proof fn only_lost_slots_are_rescued(links: [Link?], contents: [Contents]) {
   claim has_lost_entry(contents) or has_nothing_to_rescue(links, contents)
   claim if has_nothing_to_rescue(links, contents) { rescued_contents(links, contents) == contents }
 }
+
+// `later` is what the rest of a mount makes of the rescued disk.
+pub proof fn rescues_do_no_harm(earlier: State, later: State) {
+  spec rescued = after_rescues(earlier)
+
+  require later.keeps_letters_of(rescued), notes_damage_of(rescued, later.contents)
+  require not has_lost_entry(later.contents)
+
+  claim later.adds_only_damaged_to(earlier)
+
+  prove adds_only_names(earlier.contents, rescued.contents)
+  prove every name: List<u8> {
+    is_kept_or_damaged(earlier.look_up(name), later.look_up(name))
+  } by {
+    name_keeps_slot(earlier.contents, rescued.contents, name)
+    if slot_named(rescued.contents, name) is some(slot) {
+      if slot_named(earlier.contents, name) is none {
+        prove is_foremost(rescued.contents, slot)
+          and entry_at(rescued.contents, slot)?.checksum is none
+        prove not is_lost(later.contents, slot)
+        prove slot_named(later.contents, name) == slot and later.text_of(slot) is none
+      } else {
+        prove rescued.has_own_chain(slot) == earlier.has_own_chain(slot)
+        prove rescued.look_up(name) == earlier.look_up(name)
+      }
+    }
+  }
+}
+
+// On a tidy disk, a slot's clusters are just its letter's chain.
+proof fn own_chain_is_rescued(state: State, slot: Int) {
+  spec chain = state.chain_of(slot)
+
+  require state.is_tidy(), state.links.size < 1 << 32, chain.size > 0
+
+  claim start_of(state.links, slot) == chain[0] and rescued_chain(state.links, slot) == chain
+  claim chain.size <= state.links.size
+
+  prove state.has_own_chain(slot)
+  prove chains.is_chain(state.links, slot, chain[0], chain)
+  chains.path_never_repeats(state.links, chain[0], chain)
+  prove every cluster in 0..state.links.size {
+    owns(state.links, slot, cluster) == is_on(chain, cluster)
+  }
+
+  prove every at in 1..chain.size { is_led_to(state.links, chain[at]) } by {
+    prove leads_to(state.links, chain[at - 1], chain[at])
+  }
+
+  prove not is_led_to(state.links, chain[0])
+  best_start_is_found(state.links, slot, chain[0])
+  whole_walk_is_rescued(state.links, slot, chain)
+}
+
+// `worn` is the healthy state with any other directory in which this letter's slot is lost.
+pub proof fn whole_text_is_rescued(healthy: State, worn: State, slot: Int, text: [u8]) {
+  spec rescued = after_rescues(worn)
+  spec name = rescued_name(worn.contents, slot)
+
+  require healthy.is_tidy(), healthy.text_of(slot) == text, text.size > 0
+  require worn == State { ..healthy, contents: worn.contents }, is_lost(worn.contents, slot)
+  require worn.links.size < 1 << 22, worn.contents.size < 1 << 32
+
+  claim rescued.look_up(name) is :damaged(remains) and text.is_prefix_of(remains)
+
+  chain = healthy.chain_of(slot)
+  prove healthy.has_whole_chain(slot) and text.size <= chain.size * 1024
+  prove text == texts.text_in(healthy.sectors, chain, text.size)
+  own_chain_is_rescued(healthy, slot)
+  prove rescued.contents[slot] == :letter(rescued_entry(worn.links, worn.contents, slot))
+  prove rescued_entry(worn.links, worn.contents, slot).size == chain.size * 1024
+  rescued_name_is_unused(worn.contents, slot)
+  slot_is_rescued_or_waits(worn.contents, rescued.contents, slot)
+  prove slot_named(rescued.contents, name) == slot
+  prove rescued.chain_of(slot) == chain and rescued.has_own_chain(slot)
+  prove rescued.look_up(name) == :damaged(texts.text_in(healthy.sectors, chain, chain.size * 1024))
+}
