@@ -35,9 +35,9 @@ demo/main.stet ejects a save at each of its writes. Build and run it with
 | `disk.sectors`, `disk.write(number, sector)` | Read and write sectors directly, as for simulating damage. |
 | `Drive.new(disk)` | Puts a disk in a drive, which owns it. `drive.disk` can be read or copied. |
 | `format()` | Erases the disk. Mount it afterward. |
-| `mount()` | Picks a sound table, repairs its twin, sweeps the chains and returns a `MountReport`. |
+| `mount()` | Picks a sound table, rescues letters whose entries are bad, sweeps the chains, repairs the tables and returns a `MountReport`. |
 | `save(name, text)` | Saves any bytes under a name of 1 to 46 bytes. A new text has to fit beside the old one. |
-| `read(name)` | Returns the text, or fails with `:damaged` if its size or checksum is wrong. |
+| `read(name)` | Returns the text, or fails with `:damaged` if its size or checksum is wrong, or it's a rescued letter. |
 | `salvage(name)` | Returns what's left of the text, unchecked. |
 | `list()`, `delete(name)`, `free_clusters()` | List the letters by name, delete one, and count the free clusters. |
 | `eject()`, `eject_after(writes)` | Pull the disk out, now or just before a later write. |
@@ -74,11 +74,34 @@ Ejections never damage a letter, but a decayed or tampered disk can.
 - **A chain that ends early, runs on, loops or leads astray** is reported as `:broken_chain`, and cut
   where it goes wrong.
 - **A decayed text** isn't seen by a mount, which doesn't read texts. `read` fails with `:damaged`.
-- **An unreadable directory entry** is cleared and counted in `lost_entries`. Its letter is gone. If
-  that mount is ejected, the next may count fewer, but never none.
+- **A bad slot** is one whose entry is unreadable, or repeats a lower slot's name. If it has any
+  cluster, its chain is rescued and reported as `:lost_entry`. Otherwise it's cleared and counted in
+  `lost_entries`. If that mount is ejected, the next may count fewer, but never none.
 
 A letter is reported by every mount, and marked in `list`, until it's saved again or deleted. To keep
 what's left of one, save what `salvage` returns.
+
+### Getting a rescued letter back
+A rescued letter is called `rescued-N`, where N is its slot, or `rescued-N-2`, `rescued-N-3` and so on if
+that name is in use. Nothing vouches for its text, so `read` always fails with `:damaged`, even if it's
+marked `:cross_linked` because its links meet another letter's. Salvage it, look for where the text
+really ends, and save that much:
+
+```stet
+remains = drive.salvage("rescued-1")  // 3,072 bytes, which is all of its three clusters
+Console.print(remains.utf8_lossy())
+drive.save("bank", remains[..2500])
+drive.delete("rescued-1")
+```
+
+Delete it last, so that no ejection can lose it. If the disk or the directory is too full for the save,
+make room or save it to another disk.
+
+A rescue has limits:
+- **Its end may hold padding or older text.** The true size is lost, so you get whole clusters.
+- **Of two chains, the one kept may be the wrong one.** An ejected save can leave a slot with the old
+  chain and the new, or part of one. The one that starts at the lower cluster is kept.
+- **An empty letter can't be rescued,** as it has no cluster. It counts in `lost_entries`.
 
 ## Speed
 test/life.stet runs the working life of a disk of 60,000 clusters: 6,000 letters, 200,000 saves and
@@ -107,6 +130,9 @@ test/full_size.stet measured these mounts.
 | 600,000 | 3 ms, for 49,999 | 15 ms | 170 ms, for 300,001 |
 | 3,889,472, the most | 25 ms, for 324,121 | 145 ms | 1.1 s, for 1,944,737 |
 
+With the whole directory wiped and a letter to rescue in every cluster, those three disks took 34 ms,
+520 ms and 2.5 s, on a day when the other mounts took about 1.7 times as long as above.
+
 ## What's proved
 These are about the disk's bytes, and hold for any disk, names and texts. A letter is *whole* if its
 chain is its own, has the right length, and holds a text with its entry's checksum. It's *tangled* if
@@ -118,6 +144,9 @@ its chain loops, runs on or leads to a cluster that isn't its own. A mounted dis
 - A finished save reads back as written, and a finished delete stays done.
 - Those hold after any saves and deletes of other letters, ejections, mounts that are ejected too, and
   moves to a new drive. A mount that isn't ejected then always succeeds.
+- If a whole letter that isn't empty has its entry go bad, on a disk whose tables and clusters are as a
+  mounted drive left them, `salvage` of the rescued letter starts with all of its text, and `read` fails.
+  That holds however many mounts are ejected first.
 
 **Each call** (typewriter.stet and core/volume.stet)
 - While a disk is mounted, its tables are sound and the same byte for byte, each cluster is free or is
@@ -137,12 +166,18 @@ its chain loops, runs on or leads to a cluster that isn't its own. A mounted dis
 - A mount that finishes cuts only the letters that are tangled by the table it trusts. Any other keeps
   its text or, if it's damaged, stays so and keeps what's left. That also holds of a mount that's
   ejected, if the first table was sound, as every ejection leaves it. Of two entries with one name,
-  only the first counts as a letter.
+  only the first has that name. Here and below, rescued letters count like any other.
 - A mount that finishes notes as cross-linked just the letters whose chains lead to a cluster that
   another's does, and as broken just the others whose chains aren't whole. An earlier note stays, unless
   a cross-link replaces it. The mount reports every letter that has a note, and no other.
-- A mount that finishes has `lost_entries` above 0 just when a slot was unreadable or repeated a name.
-  One that's ejected leaves at least one such slot for the next, if there were any.
+- A mount rescues just the bad slots that have a cluster, with the start, size and name that NOTES.md
+  gives. If it's ejected among those writes, the next rescues the rest in the same way. Once it
+  finishes, every other letter has its name and, unless it was tangled, its text, and no rescued letter
+  reads as whole.
+- A mount that finishes has `lost_entries` above 0 just when a bad slot had no cluster. If there was
+  one, an ejected mount leaves a bad slot for the next. That one has no cluster either, if the first
+  table was sound or a slot was cleared.
+- No save, delete or mount makes a slot bad, wherever it's ejected, if none was bad before.
 - A format that finishes leaves a sound and empty disk. One that's ejected leaves that, an unformatted
   disk, or the old one with nothing but a label changed.
 - A mount, save, delete, read, salvage or list always ends. None panics, whatever is on the disk, unless
@@ -154,11 +189,12 @@ its chain loops, runs on or leads to a cluster that isn't its own. A mounted dis
 - In each sweep, and in the search for cross-links, all the walks together pass no more clusters than
   the disk has. The counts are placed by hand, and don't cover the rest of a mount.
 
-core/rules.stet defines the words that the claims use, and core/proofs/ has their lemmas. The proofs
-take Stet's own library on trust, and assume that memory doesn't run out. The claims and the code share
-the sizes of the disk's areas and the label's bytes. Proving it all afresh takes four or five minutes.
-A program that imports the package proves part of it again, which takes about a minute the first time.
-The gate doesn't try that, so run slow/importer.sh after changing a claim or a lemma.
+core/rules.stet and core/rescue.stet define the words that the claims use, and core/proofs/ has their
+lemmas. The proofs take Stet's own library on trust, and assume that memory doesn't run out. The
+claims and the code share the sizes of the disk's areas and the label's bytes. Proving it all afresh
+takes four or five minutes. A program that imports the package proves part of it again, which takes
+about a minute the first time. The gate doesn't try that, so run slow/importer.sh after changing a
+claim or a lemma.
 
 ## What's only tested
 - That every answer, and every byte of the disk, is what a plain version of the file system gives. The
@@ -168,16 +204,16 @@ The gate doesn't try that, so run slow/importer.sh after changing a claim or a l
 - That lists are in order with no letter twice, and a report's `table_used`, `reclaimed_clusters` and
   exact count of `lost_entries`.
 - That a tangled letter keeps the start of its chain on the disk. That's proved of the sweep's answer,
-  but not of the whole mount.
+  but not of the whole mount. It goes for a rescued chain that loops or leads astray, too.
 - That no ejection gets a letter noted as damaged, or leaves a disk that needs the general sweep.
 - That the mount of a damaged disk comes to the same end if it's ejected and tried again, so that no
-  cross-link goes unreported. The tests eject it at every write.
+  cross-link goes unreported and rescued letters get the same marks. The tests eject it at every write.
 - That after an ejection, one sound copy of each table sector is enough to keep every letter.
 - That a mount writes nothing to a healthy disk.
 - That a drive which has kept its index makes the same writes and reports as a new one.
 - That a whole mount's time is in proportion to the disk's size, apart from sorting the damaged letters'
-  names. It's timed on a full disk, on four that would take careless code quadratic time, and on one
-  that has the most names to sort.
+  names. It's timed on a full disk, on six that would take careless code quadratic time, such as one
+  with its whole directory wiped, and on one that has the most names to sort.
 
 A text's size and checksum are checked at run time, on every `read`. Decay that happens to keep a
 text's CRC-32 isn't noticed.

@@ -275,7 +275,8 @@ fn Drive.mounted(self) -> read Volume fails Problem {
   @volume else fail :not_mounted
 }
 
-// The claims above are written in these terms, and in those of core/rules.stet.
+// The claims above are written in these terms, and in those of core/rules.stet and
+// core/rescue.stet.
 
 // What the disk's bytes have under this name.
 pub spec fn letter_on(disk: Disk, name: [u8]) -> Lookup { state_of(disk).look_up(name) }
