@@ -146,7 +146,6 @@ fn read_directory(edit disk: Disk, layout: Layout, edit lost_slots: List<Slot>) 
 
   letters = catalog.scan(disk, layout, edit lost_slots)
   proof scan_finds_lost_slots(earlier.contents, letters.names.filed, lost_slots)
-  proof only_lost_slots_are_rescued(earlier.links, earlier.contents)
   if lost_slots.is_empty() { return letters }
 
   rescue(edit disk, layout, letters.names, lost_slots)

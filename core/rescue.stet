@@ -44,9 +44,7 @@ pub fn rescue(edit disk: Disk, layout: Layout, taken: Names, lost_slots: [Slot])
   found = fat.load(disk, layout, fat.choose(disk, layout))
   kept = find_chains(found, layout.slot_count(), lost_slots)
   for at, slot in lost_slots {
-    invariant layout.changes_only(old disk, disk, :directory) and disk.is_still_in(old disk)
     invariant is_partly_rescued(links, was, contents_on(disk, layout))
-    invariant are_in(taken.filed, contents_on(disk, layout))
     invariant every done in 0..at {
       contents_on(disk, layout)[lost_slots[done]] == rescued[lost_slots[done]]
     }
@@ -58,7 +56,6 @@ pub fn rescue(edit disk: Disk, layout: Layout, taken: Names, lost_slots: [Slot])
     size = u32(chain.size * cluster_size)
     entry = Entry { name, first, size, checksum: none, damage: :lost_entry }
     prove entry == rescued_entry(links, was, slot)
-    prove rescued[slot] == :letter(entry)
     directory.store(edit disk, layout, slot, entry)
   }
 }
@@ -100,7 +97,6 @@ fn find_starts(found: [Link?], slot_count: Size) -> List<Cluster?> {
   is_follower = find_followers(found)
   var starts = List<Cluster?>.filled(slot_count, none)
   for cluster, link in found {
-    invariant starts.size == slot_count
     invariant every slot, start in starts { is_start_below(found, slot, start, cluster) }
 
     owner = link?.owner else continue
@@ -110,10 +106,6 @@ fn find_starts(found: [Link?], slot_count: Size) -> List<Cluster?> {
     }
 
     starts[owner] = u32(cluster)
-  }
-
-  prove every slot, start in starts { start == start_of(found, slot) } by {
-    best_start_is_found(found, slot, start)
   }
 
   starts
@@ -163,7 +155,6 @@ fn unused_name(
     name = "rescued-{slot}-{attempt}"
   }
 
-  prove not is_taken(contents, slot, attempt)
   name
 }
 

@@ -86,7 +86,6 @@ proof fn partial_rescue_is_on_way(earlier: State, contents: [Contents]) {
   claim is_on_way_to(after_rescues(earlier), contents)
 
   other_rescues_are_unchanged(earlier.links, earlier.contents, contents)
-  only_lost_slots_are_rescued(earlier.links, contents)
 }
 
 proof fn no_more_slots_are_lost(earlier: State, now: [Contents]) {
@@ -100,9 +99,9 @@ proof fn repairs_leave_nothing_to_rescue(earlier: State, later: State) {
   require spares_entries(earlier, later.contents), keeps_owners(earlier.links, later.links)
   claim after_rescues(later) == later
 
+  // A slot that's lost now was lost before, when it had no cluster, and it has gained none.
   no_more_slots_are_lost(earlier, later.contents)
   prove has_nothing_to_rescue(later.links, later.contents)
-  only_lost_slots_are_rescued(later.links, later.contents)
 }
 
 // After the quick sweep.

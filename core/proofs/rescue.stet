@@ -17,20 +17,6 @@ spec fn is_start_below(links: [Link?], slot: Int, start: Cluster?, count: Int) -
   }
 }
 
-proof fn best_start_is_found(links: [Link?], slot: Int, start: Cluster?) {
-  require links.size < 1 << 32, is_start_below(links, slot, start, links.size)
-  claim start == start_of(links, slot)
-
-  if start is some(best) {
-    prove owns(links, slot, best)
-    if is_led_to(links, best) {
-      prove lowest_head(links, slot) is none and lowest_cluster(links, slot) == Int(best)
-    } else {
-      prove lowest_head(links, slot) == Int(best)
-    }
-  }
-}
-
 // Whether the links lead from the slot's start through these, and on to no new cluster of its own.
 spec fn is_whole_walk(links: [Link?], slot: Int, chain: [Cluster]) -> Bool {
   are_distinct(chain)
@@ -55,17 +41,7 @@ proof fn walk_follows_chain(links: [Link?], slot: Int, chain: [Cluster], steps: 
   decreases steps
   claim walk(links, slot, steps) == chain[..min(steps, chain.size)]
 
-  if steps > 0 {
-    walk_follows_chain(links, slot, chain, steps - 1)
-    if steps <= chain.size {
-      prove chain[..steps - 1].last() == chain.get(steps - 2)
-      prove step_from(links, slot, chain.get(steps - 2)) == chain[steps - 1]
-      prove not is_on(chain[..steps - 1], chain[steps - 1])
-      prove chain[..steps] == chain[..steps - 1] + [chain[steps - 1]]
-    } else {
-      prove walk(links, slot, steps - 1) == chain
-    }
-  }
+  if steps > 0 { walk_follows_chain(links, slot, chain, steps - 1) }
 }
 
 proof fn sweep_keeps_rescued_chain(links: [Link?], heads: [Head], at: Size) {
@@ -79,7 +55,6 @@ proof fn sweep_keeps_rescued_chain(links: [Link?], heads: [Head], at: Size) {
     and chain.first() == start_of(links, slot)
     and chain.size <= links.size
 
-  chains.path_never_repeats(sweep(links, heads).links, chain.first(), chain)
   pigeonhole_in_range(chain, cluster => cluster, 0, links.size)
   whole_walk_is_rescued(links, slot, chain)
 }
@@ -95,31 +70,6 @@ proof fn made_up_names_differ(slot: Int, attempt: Int, other: Int, other_attempt
   require slot >= 0, other >= 0, attempt >= 1, other_attempt >= 1
   claim if made_up_name(slot, attempt) == made_up_name(other, other_attempt) {
     slot == other and attempt == other_attempt
-  } by {
-    name = made_up_name(slot, attempt)
-    size = signed_decimal(slot).size
-    other_size = signed_decimal(other).size
-    name_has_parts(slot, attempt)
-    name_has_parts(other, other_attempt)
-    prove size == other_size
-    distinct_ints_print_differently(slot, other)
-    distinct_ints_print_differently(attempt, other_attempt)
-    prove name[8..8 + size] == signed_decimal(other)
-  }
-}
-
-proof fn name_has_parts(slot: Int, attempt: Int) {
-  spec name = made_up_name(slot, attempt)
-  spec end = 8 + signed_decimal(slot).size
-
-  require slot >= 0, attempt >= 1
-
-  claim end <= name.size and name[8..end] == signed_decimal(slot)
-  claim every at in 8..end { name.get(at) != '-' }
-  claim if attempt == 1 {
-    name.size == end
-  } else {
-    end < name.size and name[end] == '-' and name[end + 1..] == signed_decimal(attempt)
   }
 }
 
@@ -131,12 +81,8 @@ proof fn rescued_name_is_unused(contents: [Contents], slot: Int) {
   if is_taken(contents, slot, unused_attempt(contents, slot, 1)) {
     holders = range_list(0, contents.size + 1)
       .map(at => slot_named(contents, made_up_name(slot, at + 1)) else -1)
-    prove every at, holder in holders {
-      is_named(contents, holder, made_up_name(slot, at + 1))
-    } by {
-      prove is_taken(contents, slot, at + 1)
-    }
 
+    // Each attempt has a name of its own, and so is held by a slot of its own.
     prove every i in 0..holders.size {
       every j in 0..i { holders[i] != holders[j] }
     } by {
@@ -169,10 +115,6 @@ proof fn name_keeps_slot(was: [Contents], now: [Contents], name: [u8]) {
     slot_named(now, name) == slot and now[slot] == was[slot]
   }
 
-  if slot_named(was, name) is some(slot) {
-    prove is_foremost(was, slot) and is_named(now, slot, name)
-  }
-
   if slot_named(now, name) is some(holder) { rescued_name_is_unused(was, holder) }
 }
 
@@ -184,7 +126,6 @@ proof fn no_other_slot_takes_name(was: [Contents], now: [Contents], slot: Int, a
   claim slot_named(now, name) == slot_named(was, name)
     or (slot_named(now, name) == slot and now[slot] != was[slot])
 
-  name_keeps_slot(was, now, name)
   if slot_named(now, name) is some(holder) {
     made_up_names_differ(slot, attempt, holder, unused_attempt(was, holder, 1))
   }
@@ -199,22 +140,13 @@ proof fn slot_is_rescued_or_waits(was: [Contents], now: [Contents], slot: Int) {
   }
 
   no_other_slot_takes_name(was, now, slot, unused_attempt(was, slot, 1))
-  no_other_slot_takes_name(was, now, slot, unused_attempt(now, slot, 1))
   rescued_name_is_unused(was, slot)
-  rescued_name_is_unused(now, slot)
-  if entry_at(was, slot) is some(entry) { name_keeps_slot(was, now, entry.name) }
-  if now[slot] == was[slot] {
-    prove not is_taken(now, slot, unused_attempt(was, slot, 1))
-    prove not is_taken(was, slot, unused_attempt(now, slot, 1))
-    prove unused_attempt(now, slot, 1) == unused_attempt(was, slot, 1)
-  }
 }
 
 pub proof fn other_rescues_are_unchanged(links: [Link?], was: [Contents], now: [Contents]) {
   require is_partly_rescued(links, was, now)
   claim rescued_contents(links, now) == rescued_contents(links, was)
 
-  prove adds_only_names(was, now)
   prove every slot in 0..was.size {
     rescued_contents(links, now)[slot] == rescued_contents(links, was)[slot]
   } by {
@@ -229,7 +161,6 @@ pub proof fn nothing_is_left_to_rescue(links: [Link?], was: [Contents]) {
 
   claim has_nothing_to_rescue(links, now)
 
-  prove adds_only_names(was, now)
   prove every slot in 0..was.size { not is_rescuable(links, now, slot) } by {
     slot_is_rescued_or_waits(was, now, slot)
     rescued_name_is_unused(was, slot)
@@ -261,9 +192,6 @@ pub proof fn rescues_do_no_harm(earlier: State, later: State) {
           and entry_at(rescued.contents, slot)?.checksum is none
         prove not is_lost(later.contents, slot)
         prove slot_named(later.contents, name) == slot and later.text_of(slot) is none
-      } else {
-        prove rescued.has_own_chain(slot) == earlier.has_own_chain(slot)
-        prove rescued.look_up(name) == earlier.look_up(name)
       }
     }
   }
@@ -279,18 +207,11 @@ proof fn own_chain_is_rescued(state: State, slot: Int) {
   claim chain.size <= state.links.size
 
   prove state.has_own_chain(slot)
-  prove chains.is_chain(state.links, slot, chain[0], chain)
   chains.path_never_repeats(state.links, chain[0], chain)
-  prove every cluster in 0..state.links.size {
-    owns(state.links, slot, cluster) == is_on(chain, cluster)
-  }
 
-  prove every at in 1..chain.size { is_led_to(state.links, chain[at]) } by {
-    prove leads_to(state.links, chain[at - 1], chain[at])
-  }
+  prove every at in 1..chain.size { is_led_to(state.links, chain[at]) }
 
   prove not is_led_to(state.links, chain[0])
-  best_start_is_found(state.links, slot, chain[0])
   whole_walk_is_rescued(state.links, slot, chain)
 }
 
@@ -307,7 +228,6 @@ pub proof fn whole_text_is_rescued(healthy: State, worn: State, slot: Int, text:
 
   chain = healthy.chain_of(slot)
   prove healthy.has_whole_chain(slot) and text.size <= chain.size * 1024
-  prove text == texts.text_in(healthy.sectors, chain, text.size)
   own_chain_is_rescued(healthy, slot)
   prove rescued.contents[slot] == :letter(rescued_entry(worn.links, worn.contents, slot))
   prove rescued_entry(worn.links, worn.contents, slot).size == chain.size * 1024

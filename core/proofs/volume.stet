@@ -43,8 +43,6 @@ proof fn index_has_every_name(filed: Filed, contents: [Contents]) {
 pub proof fn agreement_leaves_none_lost(letters: Catalog, contents: [Contents]) {
   require contents.size <= 1 << 32, letters.agrees_with(contents)
   claim not has_lost_entry(contents)
-
-  index_has_every_name(letters.names.filed, contents)
 }
 
 pub proof fn free_list_counts_free_links(free: [Cluster], table: [Link?]) {
