@@ -6,10 +6,10 @@ None.
 ## Rules that must always hold
 1. Wherever the disk is ejected, the letter that I was saving comes back entirely old or entirely
    new.
-2. Every save that finished reads back as I wrote it, until I replace or delete it. No other save,
-   delete, mount or ejection touches it.
+2. Every save that finished reads back as I wrote it, until I replace, delete or discard it. No mount,
+   ejection or call about another name touches it.
 3. After a mount, the two tables agree, and each cluster is free or belongs to exactly one letter,
-   so no space is lost for good.
+   discarded or not, so no space is lost for good.
 4. I'm told about every cross-linked letter, and I'm never handed a damaged text as if it were whole.
    If a mount has to give up a letter, the next mount to finish tells me that something was lost.
 5. Mounting takes time in proportion to the disk's size, however tangled the disk is, and even with the
@@ -18,6 +18,10 @@ None.
    ejected.
 7. A rescue never changes another letter's name or text, and I'm never handed a rescued text as if it
    were whole.
+8. Wherever a discard, revise or restore is ejected, the letter comes back entirely old or entirely new,
+   and the text that it had is still the letter or is in the wastebasket.
+9. A discarded letter keeps its text until I restore, purge or displace it, or format the disk.
+10. Once a call has finished, a discarded letter stays discarded if the letter of its name goes bad.
 
 ## Other rules
 - Names are compared byte for byte, so case and spaces matter. Any UTF-8 is allowed.
@@ -27,14 +31,16 @@ None.
 - With no sound table, a mount takes each sector from whichever table has it sound. With two that are
   sound but differ, it trusts the first.
 - A mount doesn't check texts for decay.
-- A slot is *bad* if it's unreadable or repeats a lower slot's name. Nothing in its entry is trusted. If
-  the trusted links give it any cluster, the mount keeps its chain as a *rescued* letter in that slot, so
-  a full disk or directory is no obstacle.
+- A slot is *bad* if it's unreadable, or a lower slot has its name and both or neither are discarded.
+  Nothing in its entry is trusted. If the trusted links give it any cluster, the mount keeps its chain as
+  a *rescued* letter in that slot, so a full disk or directory is no obstacle. That's an ordinary letter,
+  even if the slot held a discarded one.
 - The chain starts at the slot's lowest cluster that none of the slot's clusters leads to or, if there's
   none, at its lowest. A cluster that leads to itself counts as led to. The chain stops before a cluster
   that isn't the slot's or was already passed, and the slot's other clusters are reclaimed.
 - A rescued letter has the first unused name of `rescued-N`, `rescued-N-2`, `rescued-N-3` and so on, where
-  N is its slot. Those names aren't reserved. Its size is all of its clusters.
+  N is its slot. Those names aren't reserved, and a discarded letter's name counts as unused. Its size is
+  all of its clusters.
 - It's marked `:lost_entry`, or `:cross_linked` if the links from its start meet another letter's, then or
   later. If its chain later breaks, it keeps its mark. Whatever the mark, `read` fails with `:damaged`.
 - A mount that's ejected and tried again rescues the same letters, with the same names, bytes and marks.
@@ -42,7 +48,14 @@ None.
   that may have been vacant. After an ejected mount it may be too low, but not 0 if a slot was cleared.
 - A mount writes nothing to a healthy disk, or to one that has no label. Either label is enough.
 - An interrupted format leaves the old letters, an unformatted disk or an empty one.
-- Deleting and formatting free clusters without wiping them, so old text stays in the disk's image.
+- Deleting, purging and formatting free clusters without wiping them, so old text stays in the disk's image.
 - A save takes the clusters that were freed last, and a new letter the slot that was vacated last. After
   a mount, the lowest go first. This decides how many writes a save makes, and so where `eject_after`
   falls in it.
+- A discard or a revise purges the letter that it displaces before it writes anything else, even if
+  there's room for both. A damaged one makes room only for the clusters that it still has.
+- A revise of a name that only the wastebasket has displaces nothing, so it can't use that letter's room.
+- Only `save` and `revise` fail with `:bad_name`. To the other calls, such a name is `:not_found`.
+- A discarded letter's damage shows in `wastebasket()`, and in no mount's report until it's restored.
+- The mount after an ejected revise or restore finishes or undoes it, and doesn't report that. If the
+  incoming letter's entry goes bad before that mount, the call may be undone, and its text is rescued.
