@@ -1,9 +1,10 @@
 // The rules that take several calls to state. Each function makes those calls on a real Drive, and
 // its claims are proved for any mounted drive, any names and texts, and any places for the
 // ejections.
+import ./core/directory { on_desk }
 import ./core/layout { layout_of }
 import ./core/rescue { rescued_name, whole_text_is_rescued }
-import ./core/rules { State, is_lost, slot_named, state_on }
+import ./core/rules { State, is_lost, slot_titled, state_on }
 import ./typewriter {
   Disk, Drive, Problem, is_sound, is_sound_but_for_entries, letter_due, letter_on,
 }
@@ -86,7 +87,7 @@ pub fn is_salvaged(
 ) -> Bool {
   spec earlier = state_of(healthy.disk)
   spec later = state_of(old worn)
-  spec slot = slot_named(earlier.contents, name) else -1
+  spec slot = slot_titled(earlier.contents, on_desk(name)) else -1
 
   proved require healthy.is_mounted(), is_sound_but_for_entries(worn)
   proved require later == State { ..earlier, contents: later.contents }

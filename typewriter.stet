@@ -4,7 +4,7 @@
 pub module
 
 import ./core/catalog { Catalog }
-import ./core/directory { contents_on }
+import ./core/directory { contents_on, in_wastebasket, on_desk }
 import ./core/disk
 import ./core/fat
 import ./core/label
@@ -148,11 +148,13 @@ pub fn Drive.save(edit self, name: Str, text: [u8]) fails Problem {
   claim never panics except [Disk.count_write]
   claim terminates
   claim if (old self).is_mounted() {
-    state_of(@disk).leaves_others_in(earlier, name) and is_sound(@disk) and @disk.follows(old @disk)
+    state_of(@disk).leaves_others_in(earlier, on_desk(name))
+      and is_sound(@disk)
+      and @disk.follows(old @disk)
   }
 
   claim letter_on(@disk, name) == :whole(text)
-    or (fails and letter_on(@disk, name) == earlier.look_up(name))
+    or (fails and letter_on(@disk, name) == earlier.look_up(on_desk(name)))
   claim @is_mounted() == ((old self).is_mounted() and not fails :ejected)
 
   claim if ((old self).refusal() else earlier.refusal_to_save(name, text)) is some(refusal) {
@@ -173,16 +175,18 @@ pub fn Drive.delete(edit self, name: Str) fails Problem {
   claim never panics except [Disk.count_write]
   claim terminates
   claim if (old self).is_mounted() {
-    state_of(@disk).leaves_others_in(earlier, name) and is_sound(@disk) and @disk.follows(old @disk)
+    state_of(@disk).leaves_others_in(earlier, on_desk(name))
+      and is_sound(@disk)
+      and @disk.follows(old @disk)
   }
 
   claim letter_on(@disk, name) is :missing
-    or (fails and letter_on(@disk, name) == earlier.look_up(name))
+    or (fails and letter_on(@disk, name) == earlier.look_up(on_desk(name)))
   claim @is_mounted() == ((old self).is_mounted() and not fails :ejected)
 
   claim if (old self).refusal() is some(refusal) {
     fails problem and problem == refusal and @disk == old @disk
-  } else if earlier.look_up(name) is :missing {
+  } else if earlier.look_up(on_desk(name)) is :missing {
     fails :not_found and @disk == old @disk
   } else {
     succeeds or (fails :ejected and @disk.is_ejected())
@@ -190,7 +194,7 @@ pub fn Drive.delete(edit self, name: Str) fails Problem {
 
   if @disk.is_ejected() { fail :ejected }
   edit mounted = @volume else fail :not_mounted
-  mounted.delete(edit @disk, name)
+  mounted.delete(edit @disk, on_desk(name))
 }
 
 // Returns a letter's text, or fails with :damaged if that isn't as it was saved or the letter
@@ -209,7 +213,7 @@ pub fn Drive.read(self, name: Str) -> List<u8> fails Problem {
     }
   }
 
-  @mounted().read(@disk, name)
+  @mounted().read(@disk, on_desk(name))
 }
 
 // Returns what's left of a letter, without checking it. Its end may be missing, and parts may be
@@ -227,7 +231,7 @@ pub fn Drive.salvage(self, name: Str) -> List<u8> fails Problem {
     }
   }
 
-  @mounted().salvage(@disk, name)
+  @mounted().salvage(@disk, on_desk(name))
 }
 
 // Lists the letters, in the order of their names' bytes.
@@ -235,9 +239,11 @@ pub fn Drive.list(self) -> List<Listing> fails Problem {
   claim never panics
   claim terminates
   claim succeeds == @is_mounted()
-  claim if succeeds { volume.lists_letters(result, state_of(@disk).contents) }
+  claim if succeeds {
+    volume.lists_letters(result, state_of(@disk).contents, :desk)
+  }
 
-  @mounted().list(@disk)
+  @mounted().list(@disk, :desk)
 }
 
 // Pulls the disk out now. Every call then fails with :ejected, until it's reinserted.
@@ -279,10 +285,10 @@ fn Drive.mounted(self) -> read Volume fails Problem {
 // core/rescue.stet.
 
 // What the disk's bytes have under this name.
-pub spec fn letter_on(disk: Disk, name: [u8]) -> Lookup { state_of(disk).look_up(name) }
+pub spec fn letter_on(disk: Disk, name: [u8]) -> Lookup { state_of(disk).look_up(on_desk(name)) }
 
 // The same, counting the letters that the next mount will rescue.
-pub spec fn letter_due(disk: Disk, name: [u8]) -> Lookup { found_on(disk).look_up(name) }
+pub spec fn letter_due(disk: Disk, name: [u8]) -> Lookup { found_on(disk).look_up(on_desk(name)) }
 
 // Whether it has a label, a sound first table and no bad entry. Only a format or outside damage
 // takes those away.

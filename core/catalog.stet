@@ -1,13 +1,13 @@
-// Which directory slots hold letters, and how to find one by its name. The entries themselves stay
+// Which directory slots hold letters, and how to find one by its title. The entries themselves stay
 // on the disk. It's only told of a change once that has been written, so it's never ahead of the
 // disk.
 part proofs/catalog
 
 import ./chains { are_distinct, is_on }
-import ./directory { Contents, contents_on, entry_at, has_letter }
+import ./directory { Contents, Title, contents_on, entry_at, has_letter }
 import ./disk { Disk }
 import ./layout { Cluster, Layout, Slot }
-import ./names { Filed, Key, Names, are_in, has_name }
+import ./names { Filed, Key, Names, are_in, has_title }
 
 // No directory has more than 2 to this power of slots.
 const max_log = 22
@@ -30,7 +30,7 @@ pub type Catalog {
   newcomers: List<Slot> = [],
 }
 
-// Checks every entry, and lists the slots that are unreadable or repeat a name. Those count as
+// Checks every entry, and lists the slots that are unreadable or repeat a title. Those count as
 // vacant, though they've yet to be cleared on the disk.
 pub fn scan(disk: Disk, layout: Layout, edit lost_slots: List<Slot>) -> Catalog {
   spec contents = contents_on(disk, layout)
@@ -48,7 +48,7 @@ pub fn scan(disk: Disk, layout: Layout, edit lost_slots: List<Slot>) -> Catalog 
     slot = u32(number)
     match directory.check(disk, layout, slot) {
       :letter(entry) => {
-        key = Key.of(entry.name)
+        key = Key.of(entry.title)
         if catalog.names.find(disk, layout, key) is none {
           catalog.file(disk, layout, key, slot, entry.first)
         } else {
@@ -194,14 +194,14 @@ fn merge(disk: Disk, layout: Layout, placed: [Slot], others: [Slot]) -> List<Slo
 
   var order = List<Slot>(), rest = placed
   order.reserve_exact(placed.size + others.size)
-  by_name = others.sorted_by(slot => directory.name_at(disk, layout, slot))
+  by_name = others.sorted_by(slot => directory.title_at(disk, layout, slot).name)
   proof reordering_keeps_slots(by_name, others)
   for at, slot in by_name {
     invariant is_permutation(order + rest, placed + by_name[..at])
     invariant every each in rest { has_letter(contents_on(disk, layout), each) }
 
-    name = directory.name_at(disk, layout, slot)
-    earlier = rest.partition_point(each => directory.name_at(disk, layout, each) < name)
+    name = directory.title_at(disk, layout, slot).name
+    earlier = rest.partition_point(each => directory.title_at(disk, layout, each).name < name)
     order.extend(rest[..earlier])
     order.push(slot)
     rest = rest[earlier..]
@@ -232,7 +232,7 @@ pub fn Catalog.add(edit self, disk: Disk, layout: Layout, key: Key, first: Clust
   claim never panics
   claim @is_ready(layout.slot_count())
   claim (old self).next_vacant(layout) is some(taken)
-    and is_added(old @names.filed, @names.filed, taken, key.name)
+    and is_added(old @names.filed, @names.filed, taken, key.title)
 
   slot = @vacant.pop() else u32(@states.size)
   @file(disk, layout, key, slot, first)
@@ -240,7 +240,7 @@ pub fn Catalog.add(edit self, disk: Disk, layout: Layout, key: Key, first: Clust
 
 // Notes that a letter's entry now leads to another chain.
 pub fn Catalog.update(edit self, key: Key, slot: Slot, first: Cluster?) {
-  proved require @is_valid(), key.is_right(), @names.filed.get(slot) == key.name
+  proved require @is_valid(), key.is_right(), @names.filed.get(slot) == key.title
   claim @names.filed == old @names.filed and @takes_over_from(old self)
 
   @names.set_first(key, slot, first)
@@ -248,7 +248,7 @@ pub fn Catalog.update(edit self, key: Key, slot: Slot, first: Cluster?) {
 
 // Notes that a letter's entry has been cleared.
 pub fn Catalog.remove(edit self, key: Key, slot: Slot) {
-  proved require @is_valid(), key.is_right(), @names.filed.get(slot) == key.name
+  proved require @is_valid(), key.is_right(), @names.filed.get(slot) == key.title
   claim never panics
   claim @names.filed == (old @names.filed).without(slot) and @takes_over_from(old self)
 
@@ -266,7 +266,7 @@ fn Catalog.file(edit self, disk: Disk, layout: Layout, key: Key, slot: Slot, fir
     not @names.filed.has(slot),
     not is_on(@vacant, slot)
   claim never panics
-  claim @is_valid() and is_added(old @names.filed, @names.filed, slot, key.name)
+  claim @is_valid() and is_added(old @names.filed, @names.filed, slot, key.title)
   claim @vacant == old @vacant and @states.size == max(old @states.size, slot + 1)
 
   if @letter_count == @names.room() { @grow(disk, layout) }
@@ -293,7 +293,7 @@ fn Catalog.grow(edit self, disk: Disk, layout: Layout) {
     }
 
     entry = directory.load(disk, layout, slot)
-    @names.add(Key.of(entry.name), slot, entry.first)
+    @names.add(Key.of(entry.title), slot, entry.first)
   }
 }
 
@@ -365,7 +365,7 @@ pub spec fn has_slots_of(slots: [Slot], filed: Filed) -> Bool {
 }
 
 // Whether, of the first `count` slots, these are the ones that are neither filed nor vacant. Each
-// is unreadable, or repeats the name of a lower slot that's filed.
+// is unreadable, or repeats the title of a lower slot that's filed.
 pub spec fn are_lost(lost: [Slot], filed: Filed, contents: [Contents], count: Int) -> Bool {
   count <= contents.size
     and are_distinct(lost)
@@ -376,16 +376,16 @@ pub spec fn are_lost(lost: [Slot], filed: Filed, contents: [Contents], count: In
       slot < count and not filed.has(slot) and match contents[slot] {
         :vacant => false
         :unreadable => true
-        :letter(entry) => any lower: Slot { lower < slot and filed.get(lower) == entry.name }
+        :letter(entry) => any lower: Slot { lower < slot and filed.get(lower) == entry.title }
       }
     }
 }
 
 pub spec fn is_new(key: Key, filed: Filed) -> Bool {
-  key.is_right() and key.name.size <= 46 and not has_name(filed, key.name)
+  key.is_right() and key.title.name.size <= 46 and not has_title(filed, key.title)
 }
 
-pub spec fn is_added(earlier: Filed, later: Filed, slot: Slot, name: [u8]) -> Bool {
-  later.get(slot) == name
+pub spec fn is_added(earlier: Filed, later: Filed, slot: Slot, title: Title) -> Bool {
+  later.get(slot) == title
     and every other: Slot { other == slot or later.get(other) == earlier.get(other) }
 }

@@ -2,7 +2,7 @@
 //
 //     offset  0  the name's size, or 0 in a vacant slot
 //             1  the name, padded with zeros
-//            47  the damage that a mount found, or 0
+//            47  the damage that a mount found, or 0, plus 16 if the letter is discarded
 //            48  the first cluster
 //            52  the text's size
 //            56  the text's checksum, or 0 for a rescued letter
@@ -19,7 +19,7 @@ pub const max_name_size = 46
 
 const entry_size = 64
 const name_start = 1
-const damage_at = 47
+const codes_at = 47
 const first_at = 48
 const size_at = 52
 const checksum_at = 56
@@ -34,10 +34,19 @@ pub type Damage =
   // Its entry went bad, and its chain was rescued under a made-up name.
   | lost_entry
 
-// The name is UTF-8. It's borrowed, from the caller or from the disk. A rescued letter has no
-// checksum, so no text can pass as its whole one.
-pub data Entry { name: [u8], first: Cluster?, size: u32, checksum: u32?, damage: Damage? = none }
-  where 1 <= name.size <= max_name_size
+// A letter is on the desk unless it has been discarded.
+pub type Place = desk | wastebasket
+
+// What a letter is found by. The name is UTF-8. It's borrowed, from the caller or from the disk.
+pub data Title { name: [u8], place: Place }
+
+pub fn on_desk(name: [u8]) -> Title { Title { name, place: :desk } }
+
+pub fn in_wastebasket(name: [u8]) -> Title { Title { name, place: :wastebasket } }
+
+// A rescued letter has no checksum, so no text can pass as its whole one.
+pub data Entry { title: Title, first: Cluster?, size: u32, checksum: u32?, damage: Damage? = none }
+  where 1 <= title.name.size <= max_name_size
 
 pub type Contents = vacant | letter(Entry) | unreadable
 
@@ -52,15 +61,22 @@ table damage_code(damage: Damage?, checksum: u32?) -> u8 {
   some(:cross_linked) | none    => 4
 }
 
+table place_code(place: Place) -> u8 {
+  :desk        => 0
+  :wastebasket => 1
+}
+
 // A vacant slot is sealed too, so that a wiped sector isn't mistaken for eight vacant slots.
 fn encode(entry: Entry?, slot: Slot) -> Record {
   claim if is_storable(entry) { contents_in(result, slot) == contents_for(entry) }
 
   var record: Record = [0; entry_size]
   if entry is some(letter) {
-    record[0] = u8(letter.name.size)
-    record[name_start..name_start + letter.name.size].copy_from(letter.name)
-    record[damage_at] = damage_code(letter.damage, letter.checksum)
+    name = letter.title.name
+    record[0] = u8(name.size)
+    record[name_start..name_start + name.size].copy_from(name)
+    record[codes_at] =
+      16 * place_code(letter.title.place) + damage_code(letter.damage, letter.checksum)
     record.store_le32(first_at, letter.first else no_cluster)
     record.store_le32(size_at, letter.size)
     record.store_le32(checksum_at, letter.checksum else 0)
@@ -78,20 +94,34 @@ fn decode(record: [u8], slot: Slot) -> Contents {
 
   if not is_sealed(record, slot) { return :unreadable }
   if record[0] == 0 { return :vacant }
-  if record[0] > max_name_size or record[damage_at] > 4 { return :unreadable }
+  if record[0] > max_name_size or damage_code_in(record) > 4 or place_code_in(record) > 1 {
+    return :unreadable
+  }
+
   if name_in(record).utf8() is none { :unreadable } else { :letter(entry_in(record)) }
 }
 
 inline fn name_in(record: [u8]) -> [u8] { record[name_start..name_start + Int(record[0])] }
 
+inline fn damage_code_in(record: [u8]) -> u8 { record[codes_at] % 16 }
+
+inline fn place_code_in(record: [u8]) -> u8 { record[codes_at] / 16 }
+
+inline fn title_in(record: [u8]) -> Title {
+  Title {
+    name: name_in(record),
+    place: if place_code_in(record) == 1 { :wastebasket } else { :desk },
+  }
+}
+
 inline fn entry_in(record: [u8]) -> Entry {
   first = record.load_le32(first_at)
   Entry {
-    name: name_in(record),
+    title: title_in(record),
     first: if first == no_cluster { none } else { first },
     size: record.load_le32(size_at),
-    checksum: if record[damage_at] is 3 | 4 { none } else { record.load_le32(checksum_at) },
-    damage: match record[damage_at] {
+    checksum: if damage_code_in(record) is 3 | 4 { none } else { record.load_le32(checksum_at) },
+    damage: match damage_code_in(record) {
       0 => none
       1 | 4 => :cross_linked
       2 => :broken_chain
@@ -106,7 +136,7 @@ fn sector_of(layout: Layout, slot: Slot) -> Size {
 
 fn offset_of(slot: Slot) -> Size { Int(slot) % entries_per_sector * entry_size }
 
-fn place(edit sector: Sector, slot: Slot, entry: Entry?) {
+fn put(edit sector: Sector, slot: Slot, entry: Entry?) {
   claim if is_storable(entry) {
     contents_in(record_in(sector, slot), slot) == contents_for(entry)
   }
@@ -140,12 +170,12 @@ pub inline fn load(disk: Disk, layout: Layout, slot: Slot) -> Entry {
   entry_in(record_at(disk, layout, slot))
 }
 
-pub inline fn name_at(disk: Disk, layout: Layout, slot: Slot) -> [u8] {
+pub inline fn title_at(disk: Disk, layout: Layout, slot: Slot) -> Title {
   proved require layout.fits(disk), has_letter(contents_on(disk, layout), slot)
   claim never panics
-  claim entry_at(contents_on(disk, layout), slot)?.name == result
+  claim entry_at(contents_on(disk, layout), slot)?.title == result
 
-  name_in(record_at(disk, layout, slot))
+  title_in(record_at(disk, layout, slot))
 }
 
 pub inline fn prefetch(disk: Disk, layout: Layout, slot: Slot) {
@@ -168,7 +198,7 @@ pub fn store(edit disk: Disk, layout: Layout, slot: Slot, entry: Entry?) fails P
       == contents_on(old disk, layout).with_item_at(slot, contents_for(entry))
   }
 
-  disk.rewrite(sector_of(layout, slot), (edit sector) => place(edit sector, slot, entry))
+  disk.rewrite(sector_of(layout, slot), (edit sector) => put(edit sector, slot, entry))
   proof one_record_changes(
     layout.sectors_in(old disk, :directory),
     layout.sectors_in(disk, :directory),
@@ -220,7 +250,7 @@ fn vacant_sector(index: Size) -> Sector {
 
   var sector = blank_sector
   for offset in 0..entries_per_sector {
-    place(edit sector, u32(index * entries_per_sector + offset), none)
+    put(edit sector, u32(index * entries_per_sector + offset), none)
   }
 
   sector
@@ -261,16 +291,22 @@ spec fn contents_in(record: [u8], slot: Int) -> Contents {
   }
 
   if record[0] == 0 { return :vacant }
-  if record[0] > 46 or record[47] > 4 or not is_utf8(record[1..1 + record[0]]) {
+  if record[0] > 46
+      or record[47] % 16 > 4
+      or record[47] / 16 > 1
+      or not is_utf8(record[1..1 + record[0]]) {
     return :unreadable
   }
 
   :letter(Entry {
-    name: record[1..1 + record[0]],
+    title: Title {
+      name: record[1..1 + record[0]],
+      place: if record[47] / 16 == 1 { :wastebasket } else { :desk },
+    },
     first: if record.load_le32(48) == 0xffff_ffff { none } else { record.load_le32(48) },
     size: record.load_le32(52),
-    checksum: if record[47] <= 2 { record.load_le32(56) } else { none },
-    damage: match record[47] {
+    checksum: if record[47] % 16 <= 2 { record.load_le32(56) } else { none },
+    damage: match record[47] % 16 {
       0 => none
       2 => :broken_chain
       3 => :lost_entry
@@ -285,7 +321,9 @@ pub spec fn contents_for(entry: Entry?) -> Contents {
 
 pub spec fn is_storable(entry: Entry?) -> Bool {
   letter = entry else return true
-  is_utf8(letter.name) and letter.first != no_cluster and has_code(letter.damage, letter.checksum)
+  is_utf8(letter.title.name)
+    and letter.first != no_cluster
+    and has_code(letter.damage, letter.checksum)
 }
 
 // A rescued letter is always marked, as :lost_entry or :cross_linked.

@@ -1,13 +1,13 @@
-const aunt = Entry { name: "Tante Zoë", first: 3, size: 2000, checksum: 0xfeed }
+const aunt = Entry { title: on_desk("Tante Zoë"), first: 3, size: 2000, checksum: 0xfeed }
 
 type Name = Text where 1 <= it.size <= max_name_size
-data Fields { name: Name, first: Cluster?, size: u32, checksum: u32, damage: Damage? }
+data Fields { name: Name, place: Place, first: Cluster?, size: u32, checksum: u32, damage: Damage? }
 
 test "an entry reads back as it was written" (fields: Fields, slot: Slot) {
-  Fields { name, size, damage, .. } = fields
+  Fields { name, place, size, damage, .. } = fields
   is_rescued = damage == :lost_entry or (damage == :cross_linked and each(false, true))
   checksum = if is_rescued { none } else { some(fields.checksum) }
-  entry = Entry { name, first: fields.first, size, checksum, damage }
+  entry = Entry { title: Title { name, place }, first: fields.first, size, checksum, damage }
 
   // The highest number isn't a cluster on any disk, and is stored to mean that there's none.
   first = if entry.first == no_cluster { none } else { entry.first }
@@ -16,7 +16,7 @@ test "an entry reads back as it was written" (fields: Fields, slot: Slot) {
 
 test "the longest name doesn't run into the fields after it" {
   name = "z".repeat(max_name_size)
-  entry = Entry { ..aunt, name, damage: :broken_chain }
+  entry = Entry { ..aunt, title: Title { name, place: each(Place.all) }, damage: :broken_chain }
   expect decode(encode(entry, 0), 0) == :letter(entry)
 }
 
@@ -32,7 +32,7 @@ test "an entry that's wiped or in the wrong slot is unreadable" {
 }
 
 test "nonsense is unreadable even under a good checksum" {
-  (at, byte) = each((0, 47), (name_start, 0xff), (damage_at, 5))
+  (at, byte) = each((0, 47), (name_start, 0xff), (codes_at, 5), (codes_at, 21), (codes_at, 48))
   var record = encode(aunt, 5)
   record[at] = u8(byte)
   seal(edit record, 5)

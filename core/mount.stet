@@ -12,7 +12,7 @@ import ./names { Filed, are_in, have_one_slot_each }
 import ./problem { Problem }
 import ./quick_sweep
 import ./rescue {
-  after_rescues, has_names_of, has_nothing_to_rescue, is_partly_rescued, nothing_is_left_to_rescue,
+  after_rescues, has_titles_of, has_nothing_to_rescue, is_partly_rescued, nothing_is_left_to_rescue,
   only_lost_slots_are_rescued, other_rescues_are_unchanged, rescue,
 }
 import ./rules {
@@ -29,7 +29,7 @@ pub data MountReport {
   // Clusters that were marked as in use but that no letter kept. They're free now.
   reclaimed_clusters: Size = 0,
   // The letters that this mount or an earlier one rescued or found damaged, in the order of their
-  // names.
+  // names. This leaves out those in the wastebasket.
   damaged: List<Listing> = [],
   // Directory slots that were unreadable or repeated a name, and had no cluster to rescue. Any
   // letter in one is gone. This leaves out those that an ejected mount has cleared, but that's

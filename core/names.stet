@@ -1,11 +1,11 @@
-// A hash table from names to slots. It holds no names, since those are in the directory.
+// A hash table from titles to slots. It holds no names, since those are in the directory.
 //
 // A lookup reads one bucket, which is one cache line. A name whose bucket is full goes in a Map, so
 // names that were made to collide cost no more than a Map would.
 part proofs/names
 
 import masks
-import ./directory { Contents, contents_on, entry_at }
+import ./directory { Contents, Title, contents_on, entry_at }
 import ./disk { Disk }
 import ./fat { nothing }
 import ./layout { Cluster, Layout, Slot }
@@ -20,28 +20,29 @@ const field_mask: u64 = (1 << field_bits) - 1
 type Cell = u64
 type Bucket = [Cell; bucket_size]
 
-// `filed` is what the table stands for: the name that each slot was added under.
+// `filed` is what the table stands for: the title that each slot was added under. `crowded` has a
+// Map for each place.
 pub type Names {
   buckets: List<Bucket>,
-  crowded: Map<List<u8>, Slot>,
+  crowded: [Map<List<u8>, Slot>; 2],
   pub readonly filed: ProofOnly<Filed> = proof_only(Filed()),
 }
 
-pub type Filed = SpecMap<Slot, List<u8>>
+pub type Filed = SpecMap<Slot, Title>
 
 // Makes an empty table that has room for at least this many names.
 pub fn Names.new(room: Size) -> Names {
   claim result.is_valid() and every slot: Slot { not result.filed.has(slot) }
 
   bucket_count = 1 << u64(room * 2 / bucket_size).bit_width()
-  Names { buckets: List.filled(bucket_count, [0; bucket_size]), crowded: Map() }
+  Names { buckets: List.filled(bucket_count, [0; bucket_size]), crowded: [Map(), Map()] }
 }
 
 // More names than this would often crowd a bucket.
 pub fn Names.room(self) -> Size { @buckets.size * bucket_size / 2 }
 
-// A name, with its hash.
-pub type Key { pub readonly name: [u8], hash: u64 }
+// A title, with its hash.
+pub type Key { pub readonly title: Title, hash: u64 }
 
 const multipliers: [u64; 6] = [
   0xa076_1d64_78bd_642f, 0xe703_7ed1_a0b4_28db, 0x8ebc_6af0_9c88_c6e3,
@@ -54,17 +55,18 @@ inline fn word_of(name: [u8], number: Int) -> u64 { name.load_le64(min(number * 
 
 fn mix(word: u64, multiplier: u64) -> u64 { word.mul_high(multiplier) ^ (word *% multiplier) }
 
-pub fn Key.of(name: [u8]) -> Key {
-  claim result.name == name and result.is_right()
+pub fn Key.of(title: Title) -> Key {
+  claim result.title == title and result.is_right()
 
-  Key { name, hash: hash_of(name) }
+  Key { title, hash: hash_of(title) }
 }
 
-inline fn hash_of(name: [u8]) -> u64 {
+inline fn hash_of(title: Title) -> u64 {
   claim never panics
   claim terminates
 
-  var sum = u64(name.size)
+  name = title.name
+  var sum = u64(name.size * 2 + Int(title.place))
   if name.size < 8 {
     sum +%= mix(name.load_le64_padded(), multipliers[0])
   } else {
@@ -154,9 +156,9 @@ pub fn Names.find(self, disk: Disk, layout: Layout, key: Key) -> Slot? {
     are_in(@filed, contents_on(disk, layout))
   claim terminates
   claim if result is some(slot) {
-    @filed.get(slot) == key.name
+    @filed.get(slot) == key.title
   } else {
-    not has_name(@filed, key.name)
+    not has_title(@filed, key.title)
   }
 
   bucket = @buckets[@home(key)]
@@ -167,49 +169,50 @@ pub fn Names.find(self, disk: Disk, layout: Layout, key: Key) -> Slot? {
     }
 
     invariant every at in 0..bucket_size {
-      has_bit(mask, at) or tag_in(bucket[at]) == 0 or @filed.get(slot_in(bucket[at])) != key.name
+      has_bit(mask, at) or tag_in(bucket[at]) == 0 or @filed.get(slot_in(bucket[at])) != key.title
     }
 
     decreases mask
 
     slot = slot_in(bucket[masks.first_set_bit(mask)])
-    if are_same(directory.name_at(disk, layout, slot), key.name) { return slot }
+    title = directory.title_at(disk, layout, slot)
+    if title.place == key.title.place and are_same(title.name, key.title.name) { return slot }
     mask = masks.clear_first_set_bit(mask)
   }
 
-  @crowded.get(key.name)
+  @crowded[Int(key.title.place)].get(key.title.name)
 }
 
 // Adds a name that isn't in the table.
 pub fn Names.add(edit self, key: Key, slot: Slot, first: Cluster?) {
-  proved require @is_valid(), key.is_right(), key.name.size <= 46, slot < 1 << field_bits
-  proved require not @filed.has(slot), not has_name(@filed, key.name)
-  claim @is_valid() and @filed == (old @filed).with_entry(slot, key.name)
+  proved require @is_valid(), key.is_right(), key.title.name.size <= 46, slot < 1 << field_bits
+  proved require not @filed.has(slot), not has_title(@filed, key.title)
+  claim @is_valid() and @filed == (old @filed).with_entry(slot, key.title)
 
   home = @home(key)
   empty = cells_tagged(@buckets[home], 0)
   if empty == 0 {
-    @crowded[key.name] = slot
+    @crowded[Int(key.title.place)][key.title.name] = slot
   } else {
     @buckets[home][masks.first_set_bit(empty)] = key.cell(slot, first)
   }
 
-  @filed = proof_only(@filed.with_entry(slot, key.name))
+  @filed = proof_only(@filed.with_entry(slot, key.title))
 }
 
 // Updates what `guess` says of a name that's in the table.
 pub fn Names.set_first(edit self, key: Key, slot: Slot, first: Cluster?) {
-  proved require @is_valid(), key.is_right(), @filed.get(slot) == key.name
+  proved require @is_valid(), key.is_right(), @filed.get(slot) == key.title
   claim @is_valid() and @filed == old @filed
 
   _ = @replace_cell(key, slot, key.cell(slot, first))
 }
 
 pub fn Names.remove(edit self, key: Key, slot: Slot) {
-  proved require @is_valid(), key.is_right(), @filed.get(slot) == key.name
+  proved require @is_valid(), key.is_right(), @filed.get(slot) == key.title
   claim @is_valid() and @filed == (old @filed).without(slot)
 
-  if not @replace_cell(key, slot, 0) { @crowded.swap_remove(key.name) }
+  if not @replace_cell(key, slot, 0) { @crowded[Int(key.title.place)].swap_remove(key.title.name) }
   @filed = proof_only(@filed.without(slot))
 }
 
@@ -260,15 +263,15 @@ fn Names.replace_cell(edit self, key: Key, slot: Slot, new_cell: Cell) -> Bool {
 
 // The claims above are written in these terms.
 
-pub spec fn has_name(filed: Filed, name: [u8]) -> Bool {
-  any slot: Slot { filed.get(slot) == name }
+pub spec fn has_title(filed: Filed, title: Title) -> Bool {
+  any slot: Slot { filed.get(slot) == title }
 }
 
-// Whether each of these slots holds a letter of the name that it's filed under.
+// Whether each of these slots holds a letter of the title that it's filed under.
 pub spec fn are_in(filed: Filed, contents: [Contents]) -> Bool {
   every slot: Slot {
-    if filed.get(slot) is some(name) {
-      entry_at(contents, slot) is some(entry) and entry.name == name
+    if filed.get(slot) is some(title) {
+      entry_at(contents, slot) is some(entry) and entry.title == title
     }
   }
 }
@@ -282,9 +285,13 @@ pub spec fn have_one_slot_each(filed: Filed) -> Bool {
 }
 
 // A name that's too long to be filed is never found, whatever its hash.
-pub spec fn Key.is_right(self) -> Bool { @name.size > 46 or @hash == hash_for(@name) }
+pub spec fn Key.is_right(self) -> Bool { @title.name.size > 46 or @hash == hash_for(@title) }
 
-// Whether each filed name has one cell in its bucket or is crowded out, and there's nothing else.
+spec fn Names.crowded_slot(self, title: Title) -> Slot? {
+  @crowded[Int(title.place)].get(title.name)
+}
+
+// Whether each filed title has one cell in its bucket or is crowded out, and there's nothing else.
 pub spec fn Names.is_valid(self) -> Bool {
   opaque
 
@@ -295,10 +302,10 @@ pub spec fn Names.is_valid(self) -> Bool {
     and (every number, bucket in @buckets {
       every at in 0..bucket_size {
         tag_in(bucket[at]) == 0
-          or (@filed.get(slot_in(bucket[at])) is some(name)
-            and tag_in(bucket[at]) == tag_for(hash_for(name))
-            and number == home_of(hash_for(name), @buckets.size)
-            and not @crowded.has(name)
+          or (@filed.get(slot_in(bucket[at])) is some(title)
+            and tag_in(bucket[at]) == tag_for(hash_for(title))
+            and number == home_of(hash_for(title), @buckets.size)
+            and @crowded_slot(title) is none
             and every other in 0..bucket_size {
               other == at
                 or tag_in(bucket[other]) == 0
@@ -306,15 +313,19 @@ pub spec fn Names.is_valid(self) -> Bool {
             })
       }
     })
-    and (every name: List<u8> {
-      if @crowded.get(name) is some(slot) { @filed.get(slot) == name }
+    and (every title: Title {
+      if @crowded_slot(title) is some(slot) { @filed.get(slot) == title }
     })
     and every slot: Slot {
-      if @filed.get(slot) is some(name) {
-        name.size <= 46
+      if @filed.get(slot) is some(title) {
+        title.name.size <= 46
           and slot < 1 << field_bits
-          and (@crowded.has(name) or any at in 0..bucket_size {
-            is_cell_for(@buckets[home_of(hash_for(name), @buckets.size)][at], hash_for(name), slot)
+          and (@crowded_slot(title) is not none or any at in 0..bucket_size {
+            is_cell_for(
+              @buckets[home_of(hash_for(title), @buckets.size)][at],
+              hash_for(title),
+              slot,
+            )
           })
       }
     }

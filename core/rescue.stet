@@ -8,15 +8,15 @@
 part proofs/rescue
 
 import ./chains { are_distinct, is_on }
-import ./directory { Contents, Entry, contents_on, entry_at }
+import ./directory { Contents, Entry, Title, contents_on, entry_at, on_desk }
 import ./disk { Disk }
 import ./fat { Link, trusted_links }
 import ./layout { Cluster, Layout, Slot, cluster_size }
-import ./names { Filed, Key, Names, are_in, has_name }
+import ./names { Filed, Key, Names, are_in, has_title }
 import ./problem { Problem }
 import ./rules {
-  State, has_lost_entry, is_foremost, is_kept_or_damaged, is_lost, is_named, notes_damage_of,
-  slot_named,
+  State, has_lost_entry, is_foremost, is_kept_or_damaged, is_lost, is_titled, notes_damage_of,
+  slot_titled,
 }
 import ./sweep { Head, Kept, have_distinct_owners, sweep }
 import ./texts
@@ -27,7 +27,7 @@ pub fn rescue(edit disk: Disk, layout: Layout, taken: Names, lost_slots: [Slot])
   spec links = trusted_links(old disk, layout)
   spec rescued = rescued_contents(links, was)
 
-  proved require layout.fits(disk), taken.is_valid(), has_names_of(taken.filed, was)
+  proved require layout.fits(disk), taken.is_valid(), has_titles_of(taken.filed, was)
   proved require are_distinct(lost_slots),
     every slot in lost_slots { is_lost(was, slot) and not taken.filed.has(slot) }
   proved require every slot in 0..was.size { is_on(lost_slots, slot) or not is_lost(was, slot) }
@@ -54,7 +54,7 @@ pub fn rescue(edit disk: Disk, layout: Layout, taken: Names, lost_slots: [Slot])
     first = chain.first() else continue
     name = unused_name(disk, layout, taken, slot, proof_only(was))
     size = u32(chain.size * cluster_size)
-    entry = Entry { name, first, size, checksum: none, damage: :lost_entry }
+    entry = Entry { title: on_desk(name), first, size, checksum: none, damage: :lost_entry }
     prove entry == rescued_entry(links, was, slot)
     directory.store(edit disk, layout, slot, entry)
   }
@@ -139,14 +139,14 @@ fn unused_name(
   contents: ProofOnly<List<Contents>>,
 ) -> Text {
   proved require layout.fits(disk), taken.is_valid(), are_in(taken.filed, contents_on(disk, layout))
-  proved require has_names_of(taken.filed, contents), contents.size < 1 << 32
+  proved require has_titles_of(taken.filed, contents), contents.size < 1 << 32
   claim never panics
   claim terminates
   claim result == rescued_name(contents, slot)
 
   proof rescued_name_is_unused(contents, slot)
   var name = "rescued-{slot}", attempt = 1
-  while taken.find(disk, layout, Key.of(name)) is not none {
+  while taken.find(disk, layout, Key.of(on_desk(name))) is not none {
     invariant 1 <= attempt <= unused_attempt(contents, slot, 1)
       and name == made_up_name(slot, attempt)
     decreases unused_attempt(contents, slot, 1) - attempt
@@ -198,7 +198,7 @@ spec fn rescued_entry(links: [Link?], contents: [Contents], slot: Int) -> Entry 
   require 0 <= slot < contents.size < 1 << 32
 
   Entry {
-    name: rescued_name(contents, slot),
+    title: rescued_title(contents, slot),
     first: start_of(links, slot),
     size: u32.wrap(rescued_chain(links, slot).size * 1024),
     checksum: none,
@@ -279,6 +279,10 @@ spec fn step_from(links: [Link?], slot: Int, last: Cluster?) -> Cluster? {
   if cluster < links.size { links[cluster]?.next } else { none }
 }
 
+spec fn rescued_title(contents: [Contents], slot: Int) -> Title {
+  on_desk(rescued_name(contents, slot))
+}
+
 pub spec fn rescued_name(contents: [Contents], slot: Int) -> [u8] {
   made_up_name(slot, unused_attempt(contents, slot, 1))
 }
@@ -295,7 +299,7 @@ spec fn made_up_name(slot: Int, attempt: Int) -> [u8] {
   if attempt == 1 { stem } else { stem + "-" + signed_decimal(attempt) }
 }
 
-// The first attempt from this one on whose name no letter has.
+// The first attempt from this one on whose name no letter on the desk has.
 spec fn unused_attempt(contents: [Contents], slot: Int, from: Int) -> Int {
   decreases contents.size + 1 - from
   claim from <= result <= max(from, contents.size + 1)
@@ -310,12 +314,12 @@ spec fn unused_attempt(contents: [Contents], slot: Int, from: Int) -> Int {
 }
 
 spec fn is_taken(contents: [Contents], slot: Int, attempt: Int) -> Bool {
-  slot_named(contents, made_up_name(slot, attempt)) is not none
+  slot_titled(contents, on_desk(made_up_name(slot, attempt))) is not none
 }
 
-// Whether just the names that the directory has are filed.
-pub spec fn has_names_of(filed: Filed, contents: [Contents]) -> Bool {
-  are_in(filed, contents) and every name: List<u8> {
-    has_name(filed, name) == (slot_named(contents, name) is not none)
+// Whether just the titles that the directory has are filed.
+pub spec fn has_titles_of(filed: Filed, contents: [Contents]) -> Bool {
+  are_in(filed, contents) and every title: Title {
+    has_title(filed, title) == (slot_titled(contents, title) is not none)
   }
 }

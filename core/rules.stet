@@ -4,7 +4,7 @@ part proofs/rules
 
 import crc { crc32_of }
 import ./chains { chain_from, is_chain, is_free_list, is_on, run_together }
-import ./directory { Contents, Damage, Entry, contents_on, entry_at }
+import ./directory { Contents, Damage, Entry, Title, contents_on, entry_at, on_desk }
 import ./disk { Disk, Sector }
 import ./fat { Link, is_sound_table, links_on, table_on, tables_agree, trusted_links }
 import ./layout { Cluster, Layout, Slot, Twin }
@@ -100,7 +100,7 @@ pub spec fn State.held_links(self) -> [Link?] {
   range_list(0, @links.size).map(cluster => if @is_held(cluster) { @links[cluster] } else { none })
 }
 
-// What there is under a name.
+// What there is under a title.
 pub spec type Lookup =
   | missing
   | whole([u8])
@@ -109,40 +109,40 @@ pub spec type Lookup =
   // A letter that has no chain of its own. A mount cuts its chain where it goes wrong.
   | tangled
 
-pub spec fn State.look_up(self, name: [u8]) -> Lookup {
+pub spec fn State.look_up(self, title: Title) -> Lookup {
   opaque
 
-  claim (result is :missing) == (slot_named(@contents, name) is none)
+  claim (result is :missing) == (slot_titled(@contents, title) is none)
 
-  slot = slot_named(@contents, name) else return :missing
+  slot = slot_titled(@contents, title) else return :missing
   if @text_of(slot) is some(text) { return :whole(text) }
   if @remains_of(slot) is some(remains) { :damaged(remains) } else { :tangled }
 }
 
-// The lowest slot that has a letter of this name.
-pub spec fn slot_named(contents: [Contents], name: [u8]) -> Int? {
+// The lowest slot that has a letter of this title.
+pub spec fn slot_titled(contents: [Contents], title: Title) -> Int? {
   opaque
 
   claim if result is some(slot) {
-    is_named(contents, slot, name)
-      and every lower in 0..slot { not is_named(contents, lower, name) }
+    is_titled(contents, slot, title)
+      and every lower in 0..slot { not is_titled(contents, lower, title) }
   } else {
-    every slot in 0..contents.size { not is_named(contents, slot, name) }
+    every slot in 0..contents.size { not is_titled(contents, slot, title) }
   }
 
-  contents.find_where(each => each is :letter(entry) and entry.name == name)
+  contents.find_where(each => each is :letter(entry) and entry.title == title)
 }
 
-pub spec fn is_named(contents: [Contents], slot: Int, name: [u8]) -> Bool {
-  entry_at(contents, slot) is some(entry) and entry.name == name
+pub spec fn is_titled(contents: [Contents], slot: Int, title: Title) -> Bool {
+  entry_at(contents, slot) is some(entry) and entry.title == title
 }
 
-// Whether the slot has the first letter of some name.
+// Whether the slot has the first letter of some title.
 pub spec fn is_foremost(contents: [Contents], slot: Int) -> Bool {
-  entry_at(contents, slot) is some(entry) and slot_named(contents, entry.name) == slot
+  entry_at(contents, slot) is some(entry) and slot_titled(contents, entry.title) == slot
 }
 
-// Whether the slot is unreadable or repeats a name, so that a mount has to rescue or clear it.
+// Whether the slot is unreadable or repeats a title, so that a mount has to rescue or clear it.
 pub spec fn is_lost(contents: [Contents], slot: Int) -> Bool {
   0 <= slot < contents.size and contents[slot] is not :vacant and not is_foremost(contents, slot)
 }
@@ -175,16 +175,16 @@ pub spec fn State.remains_of(self, slot: Int) -> [u8]? {
 
 // Whether each letter that wasn't tangled is as it was, and no letter has appeared or gone.
 pub spec fn State.keeps_letters_of(self, earlier: State) -> Bool {
-  every name: List<u8> {
-    @look_up(name) == earlier.look_up(name)
-      or (earlier.look_up(name) is :tangled and @look_up(name) is not :missing)
+  every title: Title {
+    @look_up(title) == earlier.look_up(title)
+      or (earlier.look_up(title) is :tangled and @look_up(title) is not :missing)
   }
 }
 
 // The same, but letters may have appeared, so long as none of those is whole.
 pub spec fn State.adds_only_damaged_to(self, earlier: State) -> Bool {
   opaque
-  every name: List<u8> { is_kept_or_damaged(earlier.look_up(name), @look_up(name)) }
+  every title: Title { is_kept_or_damaged(earlier.look_up(title), @look_up(title)) }
 }
 
 pub spec fn is_kept_or_damaged(earlier: Lookup, later: Lookup) -> Bool {
@@ -195,13 +195,13 @@ pub spec fn is_kept_or_damaged(earlier: Lookup, later: Lookup) -> Bool {
   }
 }
 
-// Whether every other name has just what it had, even if that's a damaged letter, and each of those
-// letters has the same entry, links and clusters.
-pub spec fn State.leaves_others_in(self, earlier: State, name: [u8]) -> Bool {
+// Whether every other title has just what it had, even if that's a damaged letter, and each of
+// those letters has the same entry, links and clusters.
+pub spec fn State.leaves_others_in(self, earlier: State, title: Title) -> Bool {
   opaque
-  (every other: List<u8> { other == name or @look_up(other) == earlier.look_up(other) })
+  (every other: Title { other == title or @look_up(other) == earlier.look_up(other) })
     and every slot in 0..earlier.contents.size {
-      if entry_at(earlier.contents, slot) is some(entry) and entry.name != name {
+      if entry_at(earlier.contents, slot) is some(entry) and entry.title != title {
         entry_at(@contents, slot) == entry
           and every cluster in earlier.chain_of(slot) { is_cluster_kept(earlier, self, cluster) }
       }
@@ -209,7 +209,7 @@ pub spec fn State.leaves_others_in(self, earlier: State, name: [u8]) -> Bool {
 }
 
 // Whether the letter's chain leads to a cluster that another letter's does. An entry that repeats a
-// name doesn't count as a letter.
+// title doesn't count as a letter.
 pub spec fn State.is_cross_linked(self, slot: Int) -> Bool {
   any other in 0..@contents.size {
     other != slot
@@ -225,13 +225,13 @@ pub spec fn State.damage_of(self, slot: Int) -> Damage? {
   if @has_whole_chain(slot) { none } else { :broken_chain }
 }
 
-// Whether the first letter of each name has just the damage noted that it had earlier, and the
+// Whether the first letter of each title has just the damage noted that it had earlier, and the
 // same checksum or lack of one.
 pub spec fn notes_damage_of(earlier: State, contents: [Contents]) -> Bool {
   every slot in 0..earlier.contents.size {
     if is_foremost(earlier.contents, slot) {
       entry_at(contents, slot) is some(entry)
-        and entry.name == entry_at(earlier.contents, slot)?.name
+        and entry.title == entry_at(earlier.contents, slot)?.title
         and entry.checksum == entry_at(earlier.contents, slot)?.checksum
         and entry.damage == earlier.damage_of(slot)
     }
@@ -242,7 +242,7 @@ pub spec fn notes_damage_of(earlier: State, contents: [Contents]) -> Bool {
 pub spec fn State.refusal_to_save(self, name: [u8], text: [u8]) -> Problem? {
   if not (1 <= name.size <= 46) { return :bad_name }
   if text.size > 1024 * @links.count(link => link is none) { return :disk_full }
-  if @look_up(name) is :missing and not @contents.has(:vacant) { return :directory_full }
+  if @look_up(on_desk(name)) is :missing and not @contents.has(:vacant) { return :directory_full }
   none
 }
 
@@ -252,7 +252,7 @@ pub spec fn is_cluster_kept(earlier: State, later: State, cluster: Int) -> Bool 
 }
 
 pub spec fn State.has_same_letters_as(self, earlier: State) -> Bool {
-  every name: List<u8> { @look_up(name) == earlier.look_up(name) }
+  every title: Title { @look_up(title) == earlier.look_up(title) }
 }
 
 // In a tidy state, a cluster is on the chain of the letter that its link names, and on no other. A

@@ -13,17 +13,17 @@ import ./chains {
   Chains, are_distinct, chain_from, is_chain, is_free_list, is_on, is_path, is_split,
 }
 import ./directory {
-  Contents, Damage, Entry, contents_for, contents_on, covers_damage, entry_at, has_letter,
-  max_name_size,
+  Contents, Damage, Entry, Place, Title, contents_for, contents_on, covers_damage, entry_at,
+  has_letter, max_name_size, on_desk,
 }
 import ./disk { Disk }
 import ./fat { Link, links_on, tables_agree }
 import ./links
 import ./layout { Cluster, Layout, Slot, cluster_size, clusters_for }
-import ./names { Filed, Key, are_in, has_name, have_one_slot_each }
+import ./names { Filed, Key, are_in, has_title, have_one_slot_each }
 import ./problem { Problem }
 import ./rules {
-  Lookup, State, has_lost_entry, has_sound_table, is_in_order, is_named, length_of, slot_named,
+  Lookup, State, has_lost_entry, has_sound_table, is_in_order, is_titled, length_of, slot_titled,
   spares_others, state_on,
 }
 import ./texts { data_on, differ_only_on, is_cluster_unchanged, text_in }
@@ -34,17 +34,18 @@ pub data Volume { layout: Layout, chains: Chains, catalog: Catalog }
 pub data Listing { name: Text, size: Size, damage: Damage? = none }
 
 pub fn Volume.save(edit self, edit disk: Disk, name: Str, text: [u8]) fails Problem {
+  spec title = on_desk(name)
   spec earlier = state_on(old disk, old @layout)
 
   proved require @is_mounted_on(disk)
   claim never panics except [Disk.count_write]
   claim fails or disk.is_still_in(old disk)
   claim @survives(old self, old disk, disk)
-    and state_on(disk, @layout).leaves_others_in(earlier, name)
+    and state_on(disk, @layout).leaves_others_in(earlier, title)
 
   // Wherever it's ejected, the letter is entirely old or entirely new.
-  claim state_on(disk, @layout).look_up(name) == :whole(text)
-    or (fails and state_on(disk, @layout).look_up(name) == earlier.look_up(name))
+  claim state_on(disk, @layout).look_up(title) == :whole(text)
+    or (fails and state_on(disk, @layout).look_up(title) == earlier.look_up(title))
   claim if succeeds { @is_mounted_on(disk) }
 
   // It's refused just when it has to be, and then it changes nothing.
@@ -71,11 +72,11 @@ pub fn Volume.save(edit self, edit disk: Disk, name: Str, text: [u8]) fails Prob
       or is_cluster_unchanged(data_on(old disk, old @layout), data_on(disk, old @layout), cluster)
   }
 
-  proof nothing_shows_yet(earlier, earlier, name)
+  proof nothing_shows_yet(earlier, earlier, title)
   proof free_list_counts_free_links(@chains.free, earlier.links)
   if not (1 <= name.size <= max_name_size) { fail :bad_name }
   if clusters_for(text.size) > @chains.free.size { fail :disk_full }
-  key = Key.of(name)
+  key = Key.of(on_desk(name))
   @catalog.names.prefetch(key)
   @prefetch_free(disk, 3)
   checksum = crc.crc32(0, text)
@@ -83,18 +84,19 @@ pub fn Volume.save(edit self, edit disk: Disk, name: Str, text: [u8]) fails Prob
   slot = found else @catalog.next_vacant(@layout) else fail :directory_full
   replaced = if found is none { none } else { directory.load(disk, @layout, slot).first }
 
-  prove is_home_of(earlier.contents, slot, name)
+  prove is_home_of(earlier.contents, slot, title)
     and replaced == entry_at(earlier.contents, slot)?.first
   @write_chain(edit disk, slot, text)
   spec written = state_on(disk, @layout)
-  proof nothing_shows_yet(earlier, written, name)
+  proof nothing_shows_yet(earlier, written, title)
 
   // This one write turns the old letter into the new one.
   first = @chains.chain.first()
-  directory.store(edit disk, @layout, slot, Entry { name, first, size: u32(text.size), checksum })
-  proof switch_is_whole(written, state_on(disk, @layout), slot, name, @chains.chain)
-  proof others_stay_untouched(earlier, written, state_on(disk, @layout), slot, name)
-  prove state_on(disk, @layout).look_up(name) == :whole(text)
+  entry = Entry { title: key.title, first, size: u32(text.size), checksum }
+  directory.store(edit disk, @layout, slot, entry)
+  proof switch_is_whole(written, state_on(disk, @layout), slot, title, @chains.chain)
+  proof others_stay_untouched(earlier, written, state_on(disk, @layout), slot, title)
+  prove state_on(disk, @layout).look_up(title) == :whole(text)
   if found is none {
     @catalog.add(disk, @layout, key, first)
   } else {
@@ -106,20 +108,20 @@ pub fn Volume.save(edit self, edit disk: Disk, name: Str, text: [u8]) fails Prob
   @prefetch_free(disk, 0)
 }
 
-pub fn Volume.delete(edit self, edit disk: Disk, name: Str) fails Problem {
+pub fn Volume.delete(edit self, edit disk: Disk, title: Title) fails Problem {
   spec earlier = state_on(old disk, old @layout)
 
   proved require @is_mounted_on(disk)
   claim never panics except [Disk.count_write]
   claim fails or disk.is_still_in(old disk)
   claim @survives(old self, old disk, disk)
-    and state_on(disk, @layout).leaves_others_in(earlier, name)
+    and state_on(disk, @layout).leaves_others_in(earlier, title)
 
   // Wherever it's ejected, the letter is as it was or is gone.
-  claim state_on(disk, @layout).look_up(name) is :missing
-    or (fails and state_on(disk, @layout).look_up(name) == earlier.look_up(name))
+  claim state_on(disk, @layout).look_up(title) is :missing
+    or (fails and state_on(disk, @layout).look_up(title) == earlier.look_up(title))
   claim if succeeds { @is_mounted_on(disk) }
-  claim if earlier.look_up(name) is :missing {
+  claim if earlier.look_up(title) is :missing {
     fails :not_found and disk == old disk and identical(self, old self)
   } else {
     succeeds or (fails :ejected and disk.is_ejected())
@@ -128,44 +130,44 @@ pub fn Volume.delete(edit self, edit disk: Disk, name: Str) fails Problem {
   claim before Chains.release(_, _, _, _) { directory.store returned _ }
   claim data_on(disk, @layout) == data_on(old disk, @layout)
 
-  key = Key.of(name)
+  key = Key.of(title)
   slot = @find(disk, key) else fail :not_found
   first = directory.load(disk, @layout, slot).first
   directory.store(edit disk, @layout, slot, none)
-  proof switch_is_whole(earlier, state_on(disk, @layout), slot, name, [])
-  proof others_stay_untouched(earlier, earlier, state_on(disk, @layout), slot, name)
+  proof switch_is_whole(earlier, state_on(disk, @layout), slot, title, [])
+  proof others_stay_untouched(earlier, earlier, state_on(disk, @layout), slot, title)
   @catalog.remove(key, slot)
   prove @knows(disk)
   @release(edit disk, first)
 }
 
-pub fn Volume.read(self, disk: Disk, name: Str) -> List<u8> fails Problem {
+pub fn Volume.read(self, disk: Disk, title: Title) -> List<u8> fails Problem {
   proved require @is_mounted_on(disk)
   claim never panics
-  claim match state_on(disk, @layout).look_up(name) {
+  claim match state_on(disk, @layout).look_up(title) {
     :whole(whole) => succeeds and result == whole
     :damaged(_) => fails :damaged
     :missing => fails :not_found
     :tangled => false
   }
 
-  entry = @entry_of(disk, name)
+  entry = @entry_of(disk, title)
   text = texts.load(disk, @layout, entry)
   @prefetch_free(disk, 2)
   if text.size != entry.size or crc.crc32(0, text) != entry.checksum { fail :damaged }
   text
 }
 
-pub fn Volume.salvage(self, disk: Disk, name: Str) -> List<u8> fails Problem {
+pub fn Volume.salvage(self, disk: Disk, title: Title) -> List<u8> fails Problem {
   proved require @is_mounted_on(disk)
   claim never panics
-  claim match state_on(disk, @layout).look_up(name) {
+  claim match state_on(disk, @layout).look_up(title) {
     :whole(text) | :damaged(text) => succeeds and result == text
     :missing => fails :not_found
     :tangled => false
   }
 
-  texts.load(disk, @layout, @entry_of(disk, name))
+  texts.load(disk, @layout, @entry_of(disk, title))
 }
 
 fn Volume.find(self, disk: Disk, key: Key) -> Slot? {
@@ -175,11 +177,11 @@ fn Volume.find(self, disk: Disk, key: Key) -> Slot? {
   proved require every cluster in @chains.free { cluster < @layout.cluster_count }
   claim never panics
   claim if result is some(slot) {
-    slot_named(contents, key.name) == Int(slot)
-      and is_home_of(contents, slot, key.name)
-      and @catalog.names.filed.get(slot) == key.name
+    slot_titled(contents, key.title) == Int(slot)
+      and is_home_of(contents, slot, key.title)
+      and @catalog.names.filed.get(slot) == key.title
   } else {
-    slot_named(contents, key.name) is none and not has_name(@catalog.names.filed, key.name)
+    slot_titled(contents, key.title) is none and not has_title(@catalog.names.filed, key.title)
   }
 
   if @catalog.names.guess(@layout, key) is some((slot, first)) {
@@ -192,12 +194,12 @@ fn Volume.find(self, disk: Disk, key: Key) -> Slot? {
 }
 
 // The text's start is fetched at the same time as the entry.
-fn Volume.entry_of(self, disk: Disk, name: Str) -> Entry fails Problem {
+fn Volume.entry_of(self, disk: Disk, title: Title) -> Entry fails Problem {
   spec state = state_on(disk, @layout)
 
   proved require @is_mounted_on(disk)
   claim never panics
-  claim if slot_named(state.contents, name) is some(slot) {
+  claim if slot_titled(state.contents, title) is some(slot) {
     succeeds
       and entry_at(state.contents, slot) == result
       and state.has_own_chain(slot)
@@ -206,7 +208,7 @@ fn Volume.entry_of(self, disk: Disk, name: Str) -> Entry fails Problem {
     fails :not_found
   }
 
-  key = Key.of(name)
+  key = Key.of(title)
   @catalog.names.prefetch(key)
   @prefetch_free(disk, 1)
   if @catalog.names.guess(@layout, key) is some((slot, first)) {
@@ -217,24 +219,40 @@ fn Volume.entry_of(self, disk: Disk, name: Str) -> Entry fails Problem {
   directory.load(disk, @layout, @catalog.names.find(disk, @layout, key) else fail :not_found)
 }
 
-pub fn Volume.list(self, disk: Disk) -> List<Listing> {
+pub fn Volume.list(self, disk: Disk, place: Place) -> List<Listing> {
   proved require @knows(disk)
   claim never panics
-  claim lists_letters(result, contents_on(disk, @layout))
+  claim lists_letters(result, contents_on(disk, @layout), place)
 
-  proof index_has_every_name(@catalog.names.filed, contents_on(disk, @layout))
+  proof index_has_every_title(@catalog.names.filed, contents_on(disk, @layout))
   proof catalog.order_has_every_letter(@catalog)
-  @catalog.with_sorted(disk, @layout, slots => listings_of(disk, @layout, slots))
+  @catalog.with_sorted(disk, @layout, slots => listings_of(disk, @layout, slots, place))
 }
 
-inline fn listings_of(disk: Disk, layout: Layout, slots: [Slot]) -> List<Listing> {
+inline fn listings_of(disk: Disk, layout: Layout, slots: [Slot], place: Place) -> List<Listing> {
   spec contents = contents_on(disk, layout)
 
   proved require layout.fits(disk), every slot in slots { has_letter(contents, slot) }
-  claim result.size == slots.size
-    and every at, slot in slots { describes(result[at], contents[slot]) }
+  claim every listing in result {
+    any slot in slots { describes(listing, contents[slot], place) }
+  }
 
-  slots.map(slot => listing_of(directory.load(disk, layout, slot)))
+  claim every slot in slots { is_listed(result, contents[slot], place) }
+
+  var listings = List<Listing>()
+  listings.reserve_exact(slots.size)
+  for at, slot in slots {
+    invariant every listing in listings {
+      any each in slots { describes(listing, contents[each], place) }
+    }
+
+    invariant every done in 0..at { is_listed(listings, contents[slots[done]], place) }
+
+    entry = directory.load(disk, layout, slot)
+    if entry.title.place == place { listings.push(listing_of(entry)) }
+  }
+
+  listings
 }
 
 pub fn list_damaged(disk: Disk, layout: Layout, slots: [Slot]) -> List<Listing> {
@@ -247,11 +265,11 @@ pub fn list_damaged(disk: Disk, layout: Layout, slots: [Slot]) -> List<Listing> 
   for at, slot in slots {
     invariant every done in 0..at {
       entry_at(contents, slots[done])?.damage is none
-        or any listing in listings { describes(listing, contents[slots[done]]) }
+        or is_listed(listings, contents[slots[done]], :desk)
     }
 
     entry = directory.load(disk, layout, slot)
-    if entry.damage is not none { listings.push(listing_of(entry)) }
+    if entry.damage is not none and entry.title.place == :desk { listings.push(listing_of(entry)) }
   }
 
   listings.sort_by(listing => listing.name[..])
@@ -259,9 +277,9 @@ pub fn list_damaged(disk: Disk, layout: Layout, slots: [Slot]) -> List<Listing> 
 }
 
 fn listing_of(entry: Entry) -> Listing {
-  claim describes(result, :letter(entry))
+  claim describes(result, :letter(entry), entry.title.place)
 
-  name = entry.name.utf8() else panic("a name is checked before it's filed")
+  name = entry.title.name.utf8() else panic("a name is checked before it's filed")
   Listing { name, size: entry.size, damage: entry.damage }
 }
 
@@ -360,31 +378,35 @@ pub spec fn Volume.survives(self, earlier: Volume, was: Disk, disk: Disk) -> Boo
     and has_sound_table(disk, @layout, :first)
 }
 
-pub spec fn describes(listing: Listing, contents: Contents) -> Bool {
+pub spec fn describes(listing: Listing, contents: Contents, place: Place) -> Bool {
   contents is :letter(entry)
-    and listing.name == entry.name
+    and entry.title.place == place
+    and listing.name == entry.title.name
     and listing.size == entry.size
     and listing.damage == entry.damage
 }
 
-// Whether each letter is listed, and nothing else is.
-pub spec fn lists_letters(listings: [Listing], contents: [Contents]) -> Bool {
-  (every listing in listings {
-    any each in contents { describes(listing, each) }
-  })
-    and every each in contents {
-      each is not :letter(_) or any listing in listings { describes(listing, each) }
-    }
+// Whether the slot's letter is listed, if it has one in this place.
+spec fn is_listed(listings: [Listing], contents: Contents, place: Place) -> Bool {
+  if contents is :letter(entry) and entry.title.place == place {
+    any listing in listings { describes(listing, contents, place) }
+  }
 }
 
-// Whether each letter with a note of damage is listed, and nothing else is.
+// Whether each letter in this place is listed, and nothing else is.
+pub spec fn lists_letters(listings: [Listing], contents: [Contents], place: Place) -> Bool {
+  (every listing in listings {
+    any each in contents { describes(listing, each, place) }
+  }) and every each in contents { is_listed(listings, each, place) }
+}
+
+// Whether each letter on the desk that has a note of damage is listed, and nothing else is.
 pub spec fn lists_damaged(listings: [Listing], contents: [Contents]) -> Bool {
   opaque
   (every listing in listings {
-    listing.damage is not none and any each in contents { describes(listing, each) }
+    listing.damage is not none and any each in contents { describes(listing, each, :desk) }
   })
     and every slot, each in contents {
-      entry_at(contents, slot)?.damage is none
-        or any listing in listings { describes(listing, each) }
+      entry_at(contents, slot)?.damage is none or is_listed(listings, each, :desk)
     }
 }

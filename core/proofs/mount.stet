@@ -23,7 +23,7 @@ spec fn is_scan_of(contents: [Contents], letters: Catalog, lost: [Slot]) -> Bool
     and are_lost(lost, letters.names.filed, contents, contents.size)
 }
 
-// Whether `slots` has the first letter of each name, once, and `lost` has all else that isn't
+// Whether `slots` has the first letter of each title, once, and `lost` has all else that isn't
 // vacant, once.
 spec fn are_sorted_out(contents: [Contents], slots: [Slot], lost: [Slot]) -> Bool {
   are_distinct(slots)
@@ -42,11 +42,11 @@ proof fn scan_sorts_out_slots(contents: [Contents], filed: Filed, slots: [Slot],
   claim has_lost_entry(contents) == (lost.size > 0)
 }
 
-// Whether these slots have kept their names and checksums, and every other is vacant.
+// Whether these slots have kept their titles and checksums, and every other is vacant.
 spec fn keeps_only(slots: [Slot], was: [Contents], now: [Contents]) -> Bool {
   now.size == was.size and every slot in 0..was.size {
     if is_on(slots, slot) {
-      entry_at(now, slot)?.name == entry_at(was, slot)?.name
+      entry_at(now, slot)?.title == entry_at(was, slot)?.title
         and entry_at(now, slot)?.checksum == entry_at(was, slot)?.checksum
     } else {
       now[slot] is :vacant
@@ -71,7 +71,7 @@ proof fn scan_finds_lost_slots(contents: [Contents], filed: Filed, lost: [Slot])
   claim every slot in lost { is_lost(contents, slot) }
   claim every slot in 0..contents.size { is_on(lost, slot) or not is_lost(contents, slot) }
   claim has_lost_entry(contents) == (lost.size > 0)
-  claim has_names_of(filed, contents)
+  claim has_titles_of(filed, contents)
 }
 
 // Whether the rescues that are still to be made would turn these contents into that state's.
@@ -268,7 +268,7 @@ spec fn is_amended(
     and every at, slot in slots {
       entry_at(was, slot) is some(a)
         and entry_at(now, slot) is some(b)
-        and b.name == a.name
+        and b.title == a.title
         and b.size == a.size
         and b.checksum == a.checksum
         and (b.first == a.first
@@ -299,7 +299,7 @@ spec fn leaves_one_of(slots: [Slot], was: [Contents], now: [Contents]) -> Bool {
   any slot in slots { now.get(slot) == was.get(slot) }
 }
 
-// A repeated name still repeats, since the first letter of that name is kept.
+// A repeated title still repeats, since the first letter of that name is kept.
 proof fn uncleared_slots_stay_lost(earlier: State, now: [Contents], lost: [Slot]) {
   require spares_entries(earlier, now), every slot in lost { is_lost(earlier.contents, slot) }
   require leaves_one_of(lost, earlier.contents, now)

@@ -1,9 +1,9 @@
 // What the table's proofs need to know about hashes, cells and words.
 part of names
 
-spec fn hash_for(name: [u8]) -> u64 {
+spec fn hash_for(title: Title) -> u64 {
   opaque
-  if name.size > 46 { 0 } else { hash_of(name) }
+  if title.name.size > 46 { 0 } else { hash_of(title) }
 }
 
 spec fn tag_for(hash: u64) -> u64 {

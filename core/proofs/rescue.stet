@@ -76,11 +76,11 @@ proof fn made_up_names_differ(slot: Int, attempt: Int, other: Int, other_attempt
 // There are more names to try than there are slots to hold them.
 proof fn rescued_name_is_unused(contents: [Contents], slot: Int) {
   require slot >= 0
-  claim slot_named(contents, rescued_name(contents, slot)) is none
+  claim slot_titled(contents, rescued_title(contents, slot)) is none
 
   if is_taken(contents, slot, unused_attempt(contents, slot, 1)) {
     holders = range_list(0, contents.size + 1)
-      .map(at => slot_named(contents, made_up_name(slot, at + 1)) else -1)
+      .map(at => slot_titled(contents, on_desk(made_up_name(slot, at + 1))) else -1)
 
     // Each attempt has a name of its own, and so is held by a slot of its own.
     prove every i in 0..holders.size {
@@ -105,28 +105,29 @@ pub spec fn is_partly_rescued(links: [Link?], was: [Contents], now: [Contents]) 
 // Whether only lost slots have changed, each to a letter with the name that its rescue gives it.
 spec fn adds_only_names(was: [Contents], now: [Contents]) -> Bool {
   now.size == was.size and every slot in 0..was.size {
-    now[slot] == was[slot] or (is_lost(was, slot) and is_named(now, slot, rescued_name(was, slot)))
+    now[slot] == was[slot]
+      or (is_lost(was, slot) and is_titled(now, slot, rescued_title(was, slot)))
   }
 }
 
-proof fn name_keeps_slot(was: [Contents], now: [Contents], name: [u8]) {
+proof fn title_keeps_slot(was: [Contents], now: [Contents], title: Title) {
   require adds_only_names(was, now)
-  claim if slot_named(was, name) is some(slot) {
-    slot_named(now, name) == slot and now[slot] == was[slot]
+  claim if slot_titled(was, title) is some(slot) {
+    slot_titled(now, title) == slot and now[slot] == was[slot]
   }
 
-  if slot_named(now, name) is some(holder) { rescued_name_is_unused(was, holder) }
+  if slot_titled(now, title) is some(holder) { rescued_name_is_unused(was, holder) }
 }
 
 proof fn no_other_slot_takes_name(was: [Contents], now: [Contents], slot: Int, attempt: Int) {
-  spec name = made_up_name(slot, attempt)
+  spec title = on_desk(made_up_name(slot, attempt))
 
   require adds_only_names(was, now), 0 <= slot < was.size, attempt >= 1
 
-  claim slot_named(now, name) == slot_named(was, name)
-    or (slot_named(now, name) == slot and now[slot] != was[slot])
+  claim slot_titled(now, title) == slot_titled(was, title)
+    or (slot_titled(now, title) == slot and now[slot] != was[slot])
 
-  if slot_named(now, name) is some(holder) {
+  if slot_titled(now, title) is some(holder) {
     made_up_names_differ(slot, attempt, holder, unused_attempt(was, holder, 1))
   }
 }
@@ -134,9 +135,10 @@ proof fn no_other_slot_takes_name(was: [Contents], now: [Contents], slot: Int, a
 proof fn slot_is_rescued_or_waits(was: [Contents], now: [Contents], slot: Int) {
   require adds_only_names(was, now), 0 <= slot < was.size
   claim if now[slot] == was[slot] {
-    is_lost(now, slot) == is_lost(was, slot) and rescued_name(now, slot) == rescued_name(was, slot)
+    is_lost(now, slot) == is_lost(was, slot)
+      and rescued_title(now, slot) == rescued_title(was, slot)
   } else {
-    slot_named(now, rescued_name(was, slot)) == slot and not is_lost(now, slot)
+    slot_titled(now, rescued_title(was, slot)) == slot and not is_lost(now, slot)
   }
 
   no_other_slot_takes_name(was, now, slot, unused_attempt(was, slot, 1))
@@ -182,16 +184,16 @@ pub proof fn rescues_do_no_harm(earlier: State, later: State) {
   claim later.adds_only_damaged_to(earlier)
 
   prove adds_only_names(earlier.contents, rescued.contents)
-  prove every name: List<u8> {
-    is_kept_or_damaged(earlier.look_up(name), later.look_up(name))
+  prove every title: Title {
+    is_kept_or_damaged(earlier.look_up(title), later.look_up(title))
   } by {
-    name_keeps_slot(earlier.contents, rescued.contents, name)
-    if slot_named(rescued.contents, name) is some(slot) {
-      if slot_named(earlier.contents, name) is none {
+    title_keeps_slot(earlier.contents, rescued.contents, title)
+    if slot_titled(rescued.contents, title) is some(slot) {
+      if slot_titled(earlier.contents, title) is none {
         prove is_foremost(rescued.contents, slot)
           and entry_at(rescued.contents, slot)?.checksum is none
         prove not is_lost(later.contents, slot)
-        prove slot_named(later.contents, name) == slot and later.text_of(slot) is none
+        prove slot_titled(later.contents, title) == slot and later.text_of(slot) is none
       }
     }
   }
@@ -218,13 +220,13 @@ proof fn own_chain_is_rescued(state: State, slot: Int) {
 // `worn` is the healthy state with any other directory in which this letter's slot is lost.
 pub proof fn whole_text_is_rescued(healthy: State, worn: State, slot: Int, text: [u8]) {
   spec rescued = after_rescues(worn)
-  spec name = rescued_name(worn.contents, slot)
+  spec title = rescued_title(worn.contents, slot)
 
   require healthy.is_tidy(), healthy.text_of(slot) == text, text.size > 0
   require worn == State { ..healthy, contents: worn.contents }, is_lost(worn.contents, slot)
   require worn.links.size < 1 << 22, worn.contents.size < 1 << 32
 
-  claim rescued.look_up(name) is :damaged(remains) and text.is_prefix_of(remains)
+  claim rescued.look_up(title) is :damaged(remains) and text.is_prefix_of(remains)
 
   chain = healthy.chain_of(slot)
   prove healthy.has_whole_chain(slot) and text.size <= chain.size * 1024
@@ -233,7 +235,7 @@ pub proof fn whole_text_is_rescued(healthy: State, worn: State, slot: Int, text:
   prove rescued_entry(worn.links, worn.contents, slot).size == chain.size * 1024
   rescued_name_is_unused(worn.contents, slot)
   slot_is_rescued_or_waits(worn.contents, rescued.contents, slot)
-  prove slot_named(rescued.contents, name) == slot
+  prove slot_titled(rescued.contents, title) == slot
   prove rescued.chain_of(slot) == chain and rescued.has_own_chain(slot)
-  prove rescued.look_up(name) == :damaged(texts.text_in(healthy.sectors, chain, chain.size * 1024))
+  prove rescued.look_up(title) == :damaged(texts.text_in(healthy.sectors, chain, chain.size * 1024))
 }

@@ -5,7 +5,7 @@ part of rules
 pub spec fn are_alike(one: Entry?, other: Entry?) -> Bool {
   one is some(a)
     and other is some(b)
-    and a.name == b.name
+    and a.title == b.title
     and a.first == b.first
     and a.size == b.size
     and a.checksum == b.checksum
@@ -34,12 +34,12 @@ pub proof fn letter_is_kept(earlier: State, later: State, slot: Int) {
 
 // What a mount may change.
 
-// Whether the first letter of each name has kept that name, and its entry too unless it was
+// Whether the first letter of each title has kept that title, and its entry too unless it was
 // tangled. Any other slot is as it was or has been cleared.
 pub spec fn spares_entries(earlier: State, contents: [Contents]) -> Bool {
   contents.size == earlier.contents.size and every slot in 0..contents.size {
     if is_foremost(earlier.contents, slot) {
-      entry_at(contents, slot)?.name == entry_at(earlier.contents, slot)?.name
+      entry_at(contents, slot)?.title == entry_at(earlier.contents, slot)?.title
         and (not earlier.has_own_chain(slot)
           or are_alike(entry_at(earlier.contents, slot), entry_at(contents, slot)))
     } else {
@@ -48,7 +48,7 @@ pub spec fn spares_entries(earlier: State, contents: [Contents]) -> Bool {
   }
 }
 
-// Whether the first letter of each name has kept its links, unless it was tangled.
+// Whether the first letter of each title has kept its links, unless it was tangled.
 pub spec fn spares_links(earlier: State, links: [Link?]) -> Bool {
   every slot in 0..earlier.contents.size {
     if is_foremost(earlier.contents, slot) and earlier.has_own_chain(slot) {
@@ -63,11 +63,11 @@ pub proof fn spared_letters_are_kept(earlier: State, later: State) {
       and later.sectors == earlier.sectors {
     later.keeps_letters_of(earlier)
   } by {
-    prove every name: List<u8> {
-      later.look_up(name) == earlier.look_up(name)
-        or (earlier.look_up(name) is :tangled and later.look_up(name) is not :missing)
+    prove every title: Title {
+      later.look_up(title) == earlier.look_up(title)
+        or (earlier.look_up(title) is :tangled and later.look_up(title) is not :missing)
     } by {
-      if slot_named(earlier.contents, name) is some(slot) {
+      if slot_titled(earlier.contents, title) is some(slot) {
         if earlier.has_own_chain(slot) { letter_is_kept(earlier, later, slot) }
       }
     }

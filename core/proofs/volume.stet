@@ -25,18 +25,18 @@ spec fn Volume.is_unseen(self, earlier: Volume, was: Disk, disk: Disk) -> Bool {
     and state_on(disk, @layout).has_same_letters_as(state_on(was, @layout))
 }
 
-// Whether this slot is vacant or has this name, and no other has it.
-spec fn is_home_of(contents: [Contents], slot: Int, name: [u8]) -> Bool {
+// Whether this slot is vacant or has this title, and no other has it.
+spec fn is_home_of(contents: [Contents], slot: Int, title: Title) -> Bool {
   0 <= slot < contents.size
-    and (contents[slot] is :vacant or is_named(contents, slot, name))
-    and every other in 0..contents.size { other == slot or not is_named(contents, other, name) }
+    and (contents[slot] is :vacant or is_titled(contents, slot, title))
+    and every other in 0..contents.size { other == slot or not is_titled(contents, other, title) }
 }
 
-proof fn index_has_every_name(filed: Filed, contents: [Contents]) {
+proof fn index_has_every_title(filed: Filed, contents: [Contents]) {
   require contents.size <= 1 << 32, are_in(filed, contents)
   require every slot in 0..contents.size { filed.has(u32.wrap(slot)) or contents[slot] is :vacant }
   claim every slot in 0..contents.size {
-    filed.get(u32.wrap(slot)) == entry_at(contents, slot)?.name
+    filed.get(u32.wrap(slot)) == entry_at(contents, slot)?.title
   }
 }
 
@@ -129,14 +129,14 @@ proof fn freed_chain_is_gone(
   claim later.is_tidy() and is_free_list(free, later.links)
 }
 
-// The one write to the directory gives the name its new text, or takes it away, and leaves the old
+// The one write to the directory gives the title its new text, or takes it away, and leaves the old
 // chain loose in place of the new one.
-proof fn switch_is_whole(earlier: State, later: State, slot: Int, name: [u8], chain: [Cluster]) {
+proof fn switch_is_whole(earlier: State, later: State, slot: Int, title: Title, chain: [Cluster]) {
   spec replaced = entry_at(earlier.contents, slot)?.first
 
   require is_tidy_but_for(earlier, chain),
-    is_home_of(earlier.contents, slot, name),
-    is_switch(earlier, later, slot, name)
+    is_home_of(earlier.contents, slot, title),
+    is_switch(earlier, later, slot, title)
   require if entry_at(later.contents, slot) is some(entry) {
     is_chain(later.links, slot, entry.first, chain)
       and chain.size == length_of(entry)
@@ -148,9 +148,9 @@ proof fn switch_is_whole(earlier: State, later: State, slot: Int, name: [u8], ch
   claim is_tidy_but_for(later, chain_from(later.links, replaced))
     and is_path(later.links, replaced, chain_from(later.links, replaced))
   claim if entry_at(later.contents, slot) is some(entry) {
-    later.look_up(name) == :whole(text_in(later.sectors, chain, entry.size))
+    later.look_up(title) == :whole(text_in(later.sectors, chain, entry.size))
   } else {
-    later.look_up(name) is :missing
+    later.look_up(title) is :missing
   }
 
   chains.path_is_followed(later.links, chain.first(), chain)
@@ -158,32 +158,32 @@ proof fn switch_is_whole(earlier: State, later: State, slot: Int, name: [u8], ch
     and is_chain(later.links, slot, replaced, earlier.chain_of(slot))
 }
 
-// Whether just this slot has changed, and it's now vacant or has this name.
-spec fn is_switch(earlier: State, later: State, slot: Int, name: [u8]) -> Bool {
+// Whether just this slot has changed, and it's now vacant or has this title.
+spec fn is_switch(earlier: State, later: State, slot: Int, title: Title) -> Bool {
   0 <= slot < earlier.contents.size
     and later.contents.size == earlier.contents.size
     and later
       == State { ..earlier, contents: earlier.contents.with_item_at(slot, later.contents[slot]) }
-    and (later.contents[slot] is :vacant or is_named(later.contents, slot, name))
+    and (later.contents[slot] is :vacant or is_titled(later.contents, slot, title))
 }
 
-proof fn nothing_shows_yet(earlier: State, later: State, name: [u8]) {
+proof fn nothing_shows_yet(earlier: State, later: State, title: Title) {
   require earlier.have_own_chains(),
     later == earlier or (spares_others(earlier, later, -1) and later.has_same_letters_as(earlier))
-  claim later.leaves_others_in(earlier, name) and spares_others(earlier, later, -1)
+  claim later.leaves_others_in(earlier, title) and spares_others(earlier, later, -1)
 }
 
-proof fn others_are_untouched(earlier: State, later: State, slot: Int, name: [u8]) {
+proof fn others_are_untouched(earlier: State, later: State, slot: Int, title: Title) {
   require earlier.have_own_chains(), spares_others(earlier, later, slot)
-  require not has_letter(earlier.contents, slot) or is_named(earlier.contents, slot, name)
-  require not has_letter(later.contents, slot) or is_named(later.contents, slot, name)
-  claim later.leaves_others_in(earlier, name)
+  require not has_letter(earlier.contents, slot) or is_titled(earlier.contents, slot, title)
+  require not has_letter(later.contents, slot) or is_titled(later.contents, slot, title)
+  claim later.leaves_others_in(earlier, title)
 
   rules.other_letters_are_kept(earlier, later, slot)
-  prove every other: List<u8> {
-    other == name or later.look_up(other) == earlier.look_up(other)
+  prove every other: Title {
+    other == title or later.look_up(other) == earlier.look_up(other)
   } by {
-    prove slot_named(later.contents, other) == slot_named(earlier.contents, other)
+    prove slot_titled(later.contents, other) == slot_titled(earlier.contents, other)
   }
 }
 
@@ -193,16 +193,16 @@ proof fn others_stay_untouched(
   written: State,
   switched: State,
   slot: Int,
-  name: [u8],
+  title: Title,
 ) {
   require earlier.have_own_chains(),
     spares_others(earlier, written, -1),
     earlier.contents.size <= 1 << 32
-  require is_home_of(written.contents, slot, name), is_switch(written, switched, slot, name)
+  require is_home_of(written.contents, slot, title), is_switch(written, switched, slot, title)
   claim every later: State {
-    if spares_others(switched, later, -1) { later.leaves_others_in(earlier, name) }
+    if spares_others(switched, later, -1) { later.leaves_others_in(earlier, title) }
   } by {
-    others_are_untouched(earlier, later, slot, name)
+    others_are_untouched(earlier, later, slot, title)
   }
 
   rules.unheld_clusters_are_unseen(earlier, written)
