@@ -246,6 +246,31 @@ pub fn Drive.list(self) -> List<Listing> fails Problem {
   @mounted().list(@disk, :desk)
 }
 
+// Moves a letter to the wastebasket, and purges any of its name that's there. If it fails with
+// :ejected, the letter is in one place or the other, and the one that it displaces may be gone.
+pub fn Drive.discard(edit self, name: Str) fails Problem {
+  if @disk.is_ejected() { fail :ejected }
+  edit mounted = @volume else fail :not_mounted
+  mounted.discard(edit @disk, name)
+}
+
+// Removes a discarded letter for good. If it fails with :ejected, that's either whole or gone.
+pub fn Drive.purge(edit self, name: Str) fails Problem {
+  if @disk.is_ejected() { fail :ejected }
+  edit mounted = @volume else fail :not_mounted
+  mounted.delete(edit @disk, in_wastebasket(name))
+}
+
+// Returns a discarded letter's text, with the same checks as `read`.
+pub fn Drive.read_discarded(self, name: Str) -> List<u8> fails Problem {
+  @mounted().read(@disk, in_wastebasket(name))
+}
+
+// Lists the discarded letters, in the order of their names' bytes.
+pub fn Drive.wastebasket(self) -> List<Listing> fails Problem {
+  @mounted().list(@disk, :wastebasket)
+}
+
 // Pulls the disk out now. Every call then fails with :ejected, until it's reinserted.
 pub fn Drive.eject(edit self) { @disk.eject() }
 
@@ -265,7 +290,7 @@ fn Drive.unmount(edit self) {
   if @volume.take() is some(mounted) { @catalog = mounted.catalog }
 }
 
-// The number of clusters that no letter holds.
+// The number of clusters that no letter holds, discarded or not.
 pub fn Drive.free_clusters(self) -> Size fails Problem {
   claim succeeds == @is_mounted()
   claim if succeeds { result == state_of(@disk).links.count(link => link is none) }

@@ -246,6 +246,15 @@ pub fn Catalog.update(edit self, key: Key, slot: Slot, first: Cluster?) {
   @names.set_first(key, slot, first)
 }
 
+// Notes that a letter has changed places. It keeps its name, and so its position in the order.
+pub fn Catalog.move(edit self, from: Key, to: Key, slot: Slot, first: Cluster?) {
+  proved require @is_valid(), from.is_right(), @names.filed.get(slot) == from.title
+  proved require is_new(to, @names.filed), to.title.name == from.title.name
+
+  @names.remove(from, slot)
+  @names.add(to, slot, first)
+}
+
 // Notes that a letter's entry has been cleared.
 pub fn Catalog.remove(edit self, key: Key, slot: Slot) {
   proved require @is_valid(), key.is_right(), @names.filed.get(slot) == key.title

@@ -48,6 +48,10 @@ pub fn in_wastebasket(name: [u8]) -> Title { Title { name, place: :wastebasket }
 pub data Entry { title: Title, first: Cluster?, size: u32, checksum: u32?, damage: Damage? = none }
   where 1 <= title.name.size <= max_name_size
 
+pub fn Entry.moved_to(self, place: Place) -> Entry {
+  Entry { ..self, title: Title { name: @title.name, place } }
+}
+
 pub type Contents = vacant | letter(Entry) | unreadable
 
 type Record = [u8; entry_size]
@@ -223,6 +227,14 @@ pub fn amend(edit disk: Disk, layout: Layout, slot: Slot, first: Cluster?, damag
   proof record_is_read(disk, layout, slot)
   record = copy record_at(disk, layout, slot)
   store(edit disk, layout, slot, Entry { ..entry_in(record), first, damage })
+}
+
+// Rewrites an entry with nothing changed but its place.
+pub fn move(edit disk: Disk, layout: Layout, slot: Slot, place: Place) fails Problem {
+  proved require layout.fits(disk), has_letter(contents_on(disk, layout), slot)
+
+  record = copy record_at(disk, layout, slot)
+  store(edit disk, layout, slot, entry_in(record).moved_to(place))
 }
 
 pub fn store_all_vacant(edit disk: Disk, layout: Layout) fails Problem {

@@ -14,7 +14,7 @@ import ./chains {
 }
 import ./directory {
   Contents, Damage, Entry, Place, Title, contents_for, contents_on, covers_damage, entry_at,
-  has_letter, max_name_size, on_desk,
+  has_letter, in_wastebasket, max_name_size, on_desk,
 }
 import ./disk { Disk }
 import ./fat { Link, links_on, tables_agree }
@@ -139,6 +139,32 @@ pub fn Volume.delete(edit self, edit disk: Disk, title: Title) fails Problem {
   @catalog.remove(key, slot)
   prove @knows(disk)
   @release(edit disk, first)
+}
+
+pub fn Volume.discard(edit self, edit disk: Disk, name: Str) fails Problem {
+  proved require @is_mounted_on(disk)
+
+  if @find(disk, Key.of(on_desk(name))) is none { fail :not_found }
+  @displace(edit disk, name)
+  @move(edit disk, on_desk(name), :wastebasket)
+}
+
+// Purges the discarded letter of this name, if there's one.
+fn Volume.displace(edit self, edit disk: Disk, name: Str) fails Problem {
+  proved require @is_mounted_on(disk)
+
+  @delete(edit disk, in_wastebasket(name)) catch :not_found {}
+}
+
+// Moves a letter to a place that has none of its name, in one write.
+fn Volume.move(edit self, edit disk: Disk, title: Title, place: Place) fails Problem {
+  proved require @is_mounted_on(disk)
+
+  key = Key.of(title)
+  slot = @find(disk, key) else fail :not_found
+  first = directory.load(disk, @layout, slot).first
+  directory.move(edit disk, @layout, slot, place)
+  @catalog.move(key, Key.of(Title { ..title, place }), slot, first)
 }
 
 pub fn Volume.read(self, disk: Disk, title: Title) -> List<u8> fails Problem {

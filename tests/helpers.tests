@@ -29,7 +29,7 @@ pub fn remount(edit drive: Drive) -> MountReport {
   drive.reinsert()
   report = drive.mount()
   expect stranger.mount() == report and stranger.disk.sectors == drive.disk.sectors
-  expect stranger.list() == drive.list()
+  expect stranger.list() == drive.list() and stranger.wastebasket() == drive.wastebasket()
   expect drive.list().all(letter => stranger.salvage(letter.name) == drive.salvage(letter.name))
   report
 }

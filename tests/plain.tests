@@ -7,7 +7,16 @@ const nothing = 0xffff_ffff
 
 type Sector = [u8; 512]
 data Link { owner: Int = nothing, next: Int = nothing }
-data Entry { name: Text, first: Int, size: Int, checksum: u32?, damage: Damage? = none }
+pub type Status = ordinary | discarded
+
+data Entry {
+  name: Text,
+  first: Int,
+  size: Int,
+  checksum: u32?,
+  damage: Damage? = none,
+  status: Status = :ordinary,
+}
 
 // `free` and `vacant` are stacks of clusters and of slots.
 pub type PlainDrive {
@@ -69,16 +78,23 @@ pub fn PlainDrive.save(edit self, name: Str, text: [u8]) fails Problem {
   @release(replaced)
 }
 
-pub fn PlainDrive.delete(edit self, name: Str) fails Problem {
-  first = @entry_of(name).first
-  slot = @find(name) else fail :not_found
+pub fn PlainDrive.delete(edit self, name: Str, status: Status = :ordinary) fails Problem {
+  first = @entry_of(name, status).first
+  slot = @find(name, status) else fail :not_found
   @write_entry(slot, none)
   @vacant.push(slot)
   @release(first)
 }
 
-pub fn PlainDrive.salvage(self, name: Str) -> List<u8> fails Problem {
-  entry = @entry_of(name)
+pub fn PlainDrive.discard(edit self, name: Str) fails Problem {
+  @check_mounted()
+  slot = @find(name) else fail :not_found
+  if @find(name, :discarded) is not none { @delete(name, :discarded) }
+  @write_status(slot, :discarded)
+}
+
+pub fn PlainDrive.salvage(self, name: Str, status: Status = :ordinary) -> List<u8> fails Problem {
+  entry = @entry_of(name, status)
   var text = List<u8>()
   for cluster in @reachable(entry.first) {
     for part in 0..2 { text.extend(@disk.sectors[@data_sector(cluster) + part]) }
@@ -88,16 +104,17 @@ pub fn PlainDrive.salvage(self, name: Str) -> List<u8> fails Problem {
   text
 }
 
-pub fn PlainDrive.read(self, name: Str) -> List<u8> fails Problem {
-  entry = @entry_of(name)
-  text = @salvage(name)
+pub fn PlainDrive.read(self, name: Str, status: Status = :ordinary) -> List<u8> fails Problem {
+  entry = @entry_of(name, status)
+  text = @salvage(name, status)
   if text.size != entry.size or crc.crc32(0, text) != entry.checksum { fail :damaged }
   text
 }
 
-pub fn PlainDrive.list(self) -> List<Listing> fails Problem {
+pub fn PlainDrive.list(self, status: Status = :ordinary) -> List<Listing> fails Problem {
   @check_mounted()
   @entries
+    .filter(entry => entry?.status == status)
     .filter_map(entry => entry.map(e => Listing { name: e.name, size: e.size, damage: e.damage }))
     .sorted_by(listing => listing.name[..])
 }
@@ -285,11 +302,13 @@ fn PlainDrive.repair_tables(edit self, twins: [Int]) {
   }
 }
 
-fn PlainDrive.find(self, name: Str) -> Int? { @entries.find_where(entry => entry?.name == name) }
+fn PlainDrive.find(self, name: Str, status: Status = :ordinary) -> Int? {
+  @entries.find_where(entry => entry?.name == name and entry?.status == status)
+}
 
-fn PlainDrive.entry_of(self, name: Str) -> Entry fails Problem {
+fn PlainDrive.entry_of(self, name: Str, status: Status) -> Entry fails Problem {
   @check_mounted()
-  @entries[@find(name) else fail :not_found] else fail :not_found
+  @entries[@find(name, status) else fail :not_found] else fail :not_found
 }
 
 // For each code, the damage and whether the letter was rescued.
@@ -307,7 +326,7 @@ fn encode(entry: Entry?, slot: Int) -> [u8; 64] {
     record[0] = u8(letter.name.size)
     record[1..][..letter.name.size].copy_from(letter.name)
     code = codes.find((letter.damage, letter.checksum is none))
-    record[47] = u8(code else panic("every damage has a code"))
+    record[47] = u8(code else panic("every damage has a code")) + u8(16 * Int(letter.status))
     record.store_le32(48, u32(letter.first))
     record.store_le32(52, u32(letter.size))
     record.store_le32(56, letter.checksum else 0)
@@ -324,6 +343,10 @@ fn PlainDrive.write_entry(edit self, slot: Int, take entry: Entry?) {
   @entries[slot] = entry
 }
 
+fn PlainDrive.write_status(edit self, slot: Int, status: Status) {
+  @write_entry(slot, @entries[slot].map(entry => Entry { ..entry, status }))
+}
+
 // Returns the slots that are unreadable or repeat a name.
 fn PlainDrive.read_entries(edit self) -> List<Int> {
   var lost_slots = List<Int>()
@@ -334,16 +357,18 @@ fn PlainDrive.read_entries(edit self) -> List<Int> {
     if is_sealed and record[0] == 0 { continue }
     if is_sealed
         and record[0] <= 46
-        and record[47] < codes.size
+        and record[47] % 16 < codes.size
+        and Status.all.get(record[47] / 16) is some(status)
         and record[1..][..record[0]].utf8() is some(name)
-        and @find(name) is none {
-      (damage, is_rescued) = codes[record[47]]
+        and @find(name, status) is none {
+      (damage, is_rescued) = codes[record[47] % 16]
       @entries[slot] = Entry {
         name,
         first: record.load_le32(48),
         size: record.load_le32(52),
         checksum: if is_rescued { none } else { record.load_le32(56) },
         damage,
+        status,
       }
     } else {
       lost_slots.push(slot)

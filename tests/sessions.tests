@@ -82,11 +82,23 @@ fn Pair.delete(edit self) {
   @compare()
 }
 
+fn Pair.use_wastebasket(edit self) {
+  name = @pick_name()
+  match @rng.below(3) {
+    0 => expect outcome(() => @drive.purge(name)) == outcome(() => @plain.delete(name, :discarded))
+    else => expect outcome(() => @drive.discard(name)) == outcome(() => @plain.discard(name))
+  }
+
+  @compare()
+}
+
 fn Pair.read(edit self) {
   name = @pick_name()
   expect outcome(() => @drive.read(name)) == outcome(() => @plain.read(name))
   expect outcome(() => @drive.salvage(name)) == outcome(() => @plain.salvage(name))
   expect outcome(() => @drive.list()) == outcome(() => @plain.list())
+  expect outcome(() => @drive.read_discarded(name)) == outcome(() => @plain.read(name, :discarded))
+  expect outcome(() => @drive.wastebasket()) == outcome(() => @plain.list(:discarded))
 }
 
 // Changes a word of a label, a table or the directory, and usually mends its checksum.
@@ -124,8 +136,8 @@ fn Pair.recover(edit self) {
   @mount()
 }
 
-fn Pair.step(edit self, can_scribble: Bool) {
-  match @rng.below(40) {
+fn Pair.step(edit self, can_scribble: Bool, can_discard: Bool) {
+  match @rng.below(if can_discard { 60 } else { 40 }) {
     0..=19 => @save()
     20..=24 => @delete()
     25..=29 => @read()
@@ -136,6 +148,7 @@ fn Pair.step(edit self, can_scribble: Bool) {
       @mount()
     }
     36 => @recover()
+    40..=59 => @use_wastebasket()
     else => if can_scribble {
       for _ in 0..=@rng.below(3) { @scribble() }
       @recover()
@@ -150,9 +163,16 @@ fn Pair.step(edit self, can_scribble: Bool) {
   }
 }
 
-fn run_session(seed: Int, steps: Int, cluster_count: Int, name_count: Int, can_scribble: Bool) {
+fn run_session(
+  seed: Int,
+  steps: Int,
+  cluster_count: Int,
+  name_count: Int,
+  can_scribble: Bool,
+  can_discard: Bool = false,
+) {
   var pair = Pair.new(seed, cluster_count, name_count)
-  for _ in 0..steps { pair.step(can_scribble) }
+  for _ in 0..steps { pair.step(can_scribble, can_discard) }
   pair.read()
 }
 
@@ -166,4 +186,19 @@ test "a session matches the plain version" (seed: u32, size: u8, can_scribble: B
 test "a long session, which leaves the chains scattered, matches the plain version" {
   set_time_limit(120s)
   run_session(each(0..3), 600, 260, 100, can_scribble: each(false, true))
+}
+
+test "a session that uses the wastebasket matches the plain version" (
+  seed: u32,
+  size: u8,
+  can_scribble: Bool,
+) {
+  cluster_count = cluster_counts[Int(size) % cluster_counts.size]
+  run_session(seed, 80, cluster_count, 8, can_scribble, can_discard: true)
+}
+
+test "a long session that uses the wastebasket matches the plain version" {
+  set_time_limit(120s)
+  (cluster_count, name_count) = each((8, 12), (260, 60))
+  run_session(each(0..3), 900, cluster_count, name_count, each(false, true), can_discard: true)
 }

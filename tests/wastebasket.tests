@@ -1,0 +1,204 @@
+// Discarded letters: what they hold on to, and what becomes of them in ejections and damage.
+import typewriter { Disk, Drive, Listing, MountReport, Problem }
+import ./helpers { mounted_drive, remount }
+import ./inspector { Inspector, faults_of, nothing }
+
+// That's what a disk of 2,880 sectors has.
+const cluster_count = 1333
+const original = "b".repeat(2500)
+const tax = "t".repeat(1024)
+
+// Their slots are 0 to 3. Aunt has cluster 0, bank has 1 to 3, and tax has 4.
+const letters: List<(Text, Text)> = [
+  ("aunt", "Dear Aunt"),
+  ("bank", original),
+  ("note", ""),
+  ("tax", tax),
+]
+
+// What bank reads, what the discarded bank reads, and the free clusters.
+type Triple = (Text?, Text?, Int)
+
+type Call = discard | purge
+
+fn four_letters() -> Drive {
+  var drive = Drive.new(Disk.blank(2880))
+  drive.format()
+  _ = drive.mount()
+  for (name, text) in letters { drive.save(name, text) }
+  drive
+}
+
+// The mistake has slot 4 and cluster 5.
+fn with_mistake() -> Drive {
+  var drive = four_letters()
+  drive.discard("bank")
+  drive.save("bank", "Oops")
+  drive
+}
+
+fn bank_on(drive: Drive) -> Triple {
+  letter = some(drive.read("bank").utf8_lossy()) catch :not_found { none }
+  discarded = some(drive.read_discarded("bank").utf8_lossy()) catch :not_found { none }
+  (letter, discarded, drive.free_clusters())
+}
+
+fn make(edit drive: Drive, call: Call, name: Str = "bank") {
+  match call {
+    :discard => drive.discard(name)
+    :purge => drive.purge(name)
+  }
+}
+
+fn forger_of(drive: Drive) -> Inspector {
+  Inspector { disk: Drive.new(drive.disk).disk, cluster_count }
+}
+
+test "a discarded letter is only in the wastebasket, in any drive" {
+  var drive = four_letters()
+  drive.discard("bank")
+  if each(false, true) {
+    writes = drive.disk.write_count
+    drive = Drive.new(drive.disk)
+    expect drive.mount() == MountReport {} and drive.disk.write_count == writes
+  }
+
+  expect bank_on(drive) == (none, original, 1328)
+  expect drive.list().map(letter => letter.name) == ["aunt", "note", "tax"]
+  expect drive.wastebasket() == [Listing { name: "bank", size: 2500 }]
+  expect drive.salvage("bank") fails :not_found
+}
+
+test "saves and deletes leave the wastebasket alone" {
+  var drive = four_letters()
+  drive.discard("bank")
+  for text in ["New", "Newer"] { drive.save("bank", text) }
+  expect bank_on(drive) == ("Newer", original, 1327)
+  drive.delete("bank")
+  expect drive.delete("bank") fails :not_found
+  expect drive.discard("bank") fails :not_found
+  expect bank_on(drive) == (none, original, 1328)
+}
+
+test "a format empties the wastebasket" {
+  var drive = with_mistake()
+  drive.format()
+  _ = drive.mount()
+  expect bank_on(drive) == (none, none, cluster_count) and drive.wastebasket() == []
+}
+
+test "a call that's refused writes nothing" {
+  var drive = with_mistake()
+  call = each(Call.all)
+  writes = drive.disk.write_count
+  for name in ["", "b".repeat(47)] { expect make(edit drive, call, name) fails :not_found }
+
+  drive.eject()
+  for expected in [Problem.ejected, Problem.not_mounted] {
+    expect make(edit drive, call) fails problem and problem == expected
+    expect drive.wastebasket() fails problem and problem == expected
+    expect drive.read_discarded("bank") fails problem and problem == expected
+    drive.reinsert()
+  }
+
+  expect drive.disk.write_count == writes
+}
+
+// What an ejection can leave of bank, in the order of the writes. The last is the finished call's.
+fn stages_of(call: Call) -> List<Triple> {
+  match call {
+    :discard => [("Oops", original, 1327), ("Oops", none, 1330), (none, "Oops", 1330)]
+    :purge => [("Oops", original, 1327), ("Oops", none, 1330)]
+  }
+}
+
+// Mounts the disk, and checks that a mount which is ejected and tried again comes to the same end.
+fn recover(edit drive: Drive) -> MountReport {
+  ejected = copy drive
+  report = remount(edit drive)
+  for writes in 0..drive.disk.write_count - ejected.disk.write_count {
+    var again = copy ejected
+    again.reinsert()
+    again.eject_after(writes)
+    expect again.mount() fails :ejected
+    later = remount(edit again)
+    expect later.damaged == report.damaged and later.lost_entries == report.lost_entries
+    expect again.disk.sectors == drive.disk.sectors and bank_on(again) == bank_on(drive)
+  }
+
+  expect faults_of(drive.disk, cluster_count) == []
+  report
+}
+
+test "an ejected call has happened entirely or not at all, but for what it displaces" {
+  call = each(Call.all)
+  start = with_mistake()
+  var finished = copy start, stages = List<Triple>()
+  make(edit finished, call)
+  for writes in 0..finished.disk.write_count - start.disk.write_count {
+    var drive = copy start
+    drive.eject_after(writes)
+    expect make(edit drive, call) fails :ejected
+    report = recover(edit drive)
+    expect report.damaged == [] and report.lost_entries == 0
+    expect letters.all(((name, text)) => name == "bank" or drive.read(name) == text.bytes)
+    stages.push(bank_on(drive))
+  }
+
+  stages.push(bank_on(finished))
+  stages.dedup()
+  expect stages == stages_of(call)
+}
+
+test "a bad entry is rescued as an ordinary letter, and its namesake stays where it was" {
+  set_time_limit(120s)
+  (slot, text, size) = each((4, "Oops", 1024), (1, original[..], 3072))
+  left: Triple = if slot == 4 { (none, original, 1327) } else { ("Oops", none, 1327) }
+  rescued = Listing { name: "rescued-{slot}", size, damage: :lost_entry }
+  healthy = with_mistake()
+  for bit in 0..512 {
+    var forger = forger_of(healthy)
+    forger.flip_entry_bit(slot, bit)
+    var drive = Drive.new(forger.disk)
+    expect drive.mount() == MountReport { damaged: [rescued] } and bank_on(drive) == left
+    expect drive.salvage(rescued.name).starts_with(text)
+
+    drive.discard(rescued.name)
+    expect drive.mount() == MountReport {} and drive.wastebasket().last() == rescued
+    expect drive.read_discarded(rescued.name) fails :damaged
+  }
+}
+
+test "a discarded letter's cross-link is marked, and reported of the other letter" {
+  var drive = four_letters()
+  drive.discard("bank")
+  var forger = forger_of(drive)
+  forger.forge_next(3, 4)
+  drive = Drive.new(forger.disk)
+  crossed_bank = Listing { name: "bank", size: 2500, damage: :cross_linked }
+  crossed_tax = Listing { name: "tax", size: 1024, damage: :cross_linked }
+  expect recover(edit drive) == MountReport { damaged: [crossed_tax] }
+  expect bank_on(drive) == (none, original, 1328) and drive.read("tax") == tax.bytes
+  expect drive.wastebasket() == [crossed_bank]
+}
+
+test "a discarded letter's broken chain is cut and marked" {
+  var forger = forger_of(with_mistake())
+  forger.forge_next(1, nothing)
+  var drive = Drive.new(forger.disk)
+  expect drive.mount() == MountReport { reclaimed_clusters: 2 }
+  expect drive.wastebasket() == [Listing { name: "bank", size: 2500, damage: :broken_chain }]
+  expect drive.read_discarded("bank") fails :damaged
+}
+
+test "a repeat in the wastebasket is rescued, under a name that a discarded letter may have" {
+  var drive = with_mistake()
+  drive.save("rescued-3", "mine")
+  for name in ["rescued-3", "tax"] { drive.discard(name) }
+  var forger = forger_of(drive)
+  forger.forge_entry(3, 0, concat([[u8(4)], "bank"]))
+  drive = Drive.new(forger.disk)
+  expect drive.mount().damaged == [Listing { name: "rescued-3", size: 1024, damage: :lost_entry }]
+  expect drive.salvage("rescued-3") == tax.bytes and drive.read_discarded("rescued-3") == "mine"
+  expect bank_on(drive) == ("Oops", original, 1326)
+}
