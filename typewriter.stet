@@ -78,8 +78,8 @@ pub fn Drive.format(edit self) fails Problem {
   mount.format(edit @disk)
 }
 
-// Picks a sound table, rescues the letters whose entries are bad, sweeps the chains and repairs the
-// tables. It's safe to eject the disk meanwhile.
+// Picks a sound table, finishes or undoes an ejected revise or restore, rescues the letters whose
+// entries are bad, sweeps the chains and repairs the tables. It's safe to eject the disk meanwhile.
 pub fn Drive.mount(edit self) -> MountReport fails Problem {
   spec unrescued = rules.trusted_state(old @disk, layout_of(old @disk))
   spec found = found_on(old @disk)

@@ -30,8 +30,8 @@ pub type Catalog {
   newcomers: List<Slot> = [],
 }
 
-// Checks every entry, and lists the slots that are unreadable or repeat a title. Those count as
-// vacant, though they've yet to be cleared on the disk.
+// Checks every entry, and lists the slots that are unreadable, are leaving or repeat a title. Those
+// count as vacant, though they've yet to be dealt with on the disk.
 pub fn scan(disk: Disk, layout: Layout, edit lost_slots: List<Slot>) -> Catalog {
   spec contents = contents_on(disk, layout)
 
@@ -55,7 +55,7 @@ pub fn scan(disk: Disk, layout: Layout, edit lost_slots: List<Slot>) -> Catalog 
           lost_slots.push(slot)
         }
       }
-      :unreadable => lost_slots.push(slot)
+      :unreadable | :leaving(_) => lost_slots.push(slot)
       :vacant => {}
     }
   }
@@ -374,7 +374,7 @@ pub spec fn has_slots_of(slots: [Slot], filed: Filed) -> Bool {
 }
 
 // Whether, of the first `count` slots, these are the ones that are neither filed nor vacant. Each
-// is unreadable, or repeats the title of a lower slot that's filed.
+// is unreadable or leaving, or repeats the title of a lower slot that's filed.
 pub spec fn are_lost(lost: [Slot], filed: Filed, contents: [Contents], count: Int) -> Bool {
   count <= contents.size
     and are_distinct(lost)
@@ -384,7 +384,7 @@ pub spec fn are_lost(lost: [Slot], filed: Filed, contents: [Contents], count: In
     and every slot in lost {
       slot < count and not filed.has(slot) and match contents[slot] {
         :vacant => false
-        :unreadable => true
+        :unreadable | :leaving(_) => true
         :letter(entry) => any lower: Slot { lower < slot and filed.get(lower) == entry.title }
       }
     }

@@ -2,7 +2,7 @@
 //
 //     offset  0  the name's size, or 0 in a vacant slot
 //             1  the name, padded with zeros
-//            47  the damage that a mount found, or 0, plus 16 if the letter is discarded
+//            47  the damage that a mount found, or 0, plus 16 if it's discarded or 32 if it's leaving
 //            48  the first cluster
 //            52  the text's size
 //            56  the text's checksum, or 0 for a rescued letter
@@ -52,7 +52,12 @@ pub fn Entry.moved_to(self, place: Place) -> Entry {
   Entry { ..self, title: Title { name: @title.name, place } }
 }
 
-pub type Contents = vacant | letter(Entry) | unreadable
+pub type Contents =
+  | vacant
+  | letter(Entry)
+  // A letter from the desk that's being replaced, as handover.stet explains.
+  | leaving(Entry)
+  | unreadable
 
 type Record = [u8; entry_size]
 
@@ -65,14 +70,15 @@ table damage_code(damage: Damage?, checksum: u32?) -> u8 {
   some(:cross_linked) | none    => 4
 }
 
-table place_code(place: Place) -> u8 {
-  :desk        => 0
-  :wastebasket => 1
+table place_code(place: Place, is_leaving: Bool) -> u8 {
+  :desk        | false => 0
+  :wastebasket | false => 1
+  _            | true  => 2
 }
 
 // A vacant slot is sealed too, so that a wiped sector isn't mistaken for eight vacant slots.
-fn encode(entry: Entry?, slot: Slot) -> Record {
-  claim if is_storable(entry) { contents_in(result, slot) == contents_for(entry) }
+fn encode(entry: Entry?, slot: Slot, is_leaving: Bool = false) -> Record {
+  claim if is_storable(entry) { contents_in(result, slot) == contents_for(entry, is_leaving) }
 
   var record: Record = [0; entry_size]
   if entry is some(letter) {
@@ -80,7 +86,7 @@ fn encode(entry: Entry?, slot: Slot) -> Record {
     record[0] = u8(name.size)
     record[name_start..name_start + name.size].copy_from(name)
     record[codes_at] =
-      16 * place_code(letter.title.place) + damage_code(letter.damage, letter.checksum)
+      16 * place_code(letter.title.place, is_leaving) + damage_code(letter.damage, letter.checksum)
     record.store_le32(first_at, letter.first else no_cluster)
     record.store_le32(size_at, letter.size)
     record.store_le32(checksum_at, letter.checksum else 0)
@@ -98,11 +104,12 @@ fn decode(record: [u8], slot: Slot) -> Contents {
 
   if not is_sealed(record, slot) { return :unreadable }
   if record[0] == 0 { return :vacant }
-  if record[0] > max_name_size or damage_code_in(record) > 4 or place_code_in(record) > 1 {
+  if record[0] > max_name_size or damage_code_in(record) > 4 or place_code_in(record) > 2 {
     return :unreadable
   }
 
-  if name_in(record).utf8() is none { :unreadable } else { :letter(entry_in(record)) }
+  if name_in(record).utf8() is none { return :unreadable }
+  if place_code_in(record) == 2 { :leaving(entry_in(record)) } else { :letter(entry_in(record)) }
 }
 
 inline fn name_in(record: [u8]) -> [u8] { record[name_start..name_start + Int(record[0])] }
@@ -140,15 +147,15 @@ fn sector_of(layout: Layout, slot: Slot) -> Size {
 
 fn offset_of(slot: Slot) -> Size { Int(slot) % entries_per_sector * entry_size }
 
-fn put(edit sector: Sector, slot: Slot, entry: Entry?) {
+fn put(edit sector: Sector, slot: Slot, entry: Entry?, is_leaving: Bool = false) {
   claim if is_storable(entry) {
-    contents_in(record_in(sector, slot), slot) == contents_for(entry)
+    contents_in(record_in(sector, slot), slot) == contents_for(entry, is_leaving)
   }
 
   claim every at in 0..512 { at / 64 == slot % 8 or sector[at] == (old sector)[at] }
 
   at = offset_of(slot)
-  sector[at..at + entry_size].copy_from(encode(entry, slot))
+  sector[at..at + entry_size].copy_from(encode(entry, slot, is_leaving))
 }
 
 inline fn record_at(disk: Disk, layout: Layout, slot: Slot) -> [u8] {
@@ -190,7 +197,8 @@ pub inline fn prefetch(disk: Disk, layout: Layout, slot: Slot) {
 }
 
 // Puts an entry in a slot, or makes the slot vacant, in a single write.
-pub fn store(edit disk: Disk, layout: Layout, slot: Slot, entry: Entry?) fails Problem {
+pub fn store(edit disk: Disk, layout: Layout, slot: Slot, entry: Entry?, is_leaving: Bool = false)
+    fails Problem {
   proved require layout.fits(disk), slot < layout.slot_count(), is_storable(entry)
   claim layout.changes_only(old disk, disk, :directory)
   claim if fails { disk.sectors == old disk.sectors and fails :ejected }
@@ -199,10 +207,10 @@ pub fn store(edit disk: Disk, layout: Layout, slot: Slot, entry: Entry?) fails P
   // The slot holds the entry, and every other slot is as it was.
   claim if succeeds {
     contents_on(disk, layout)
-      == contents_on(old disk, layout).with_item_at(slot, contents_for(entry))
+      == contents_on(old disk, layout).with_item_at(slot, contents_for(entry, is_leaving))
   }
 
-  disk.rewrite(sector_of(layout, slot), (edit sector) => put(edit sector, slot, entry))
+  disk.rewrite(sector_of(layout, slot), (edit sector) => put(edit sector, slot, entry, is_leaving))
   proof one_record_changes(
     layout.sectors_in(old disk, :directory),
     layout.sectors_in(disk, :directory),
@@ -230,11 +238,14 @@ pub fn amend(edit disk: Disk, layout: Layout, slot: Slot, first: Cluster?, damag
 }
 
 // Rewrites an entry with nothing changed but its place.
-pub fn move(edit disk: Disk, layout: Layout, slot: Slot, place: Place) fails Problem {
-  proved require layout.fits(disk), has_letter(contents_on(disk, layout), slot)
+pub fn move(edit disk: Disk, layout: Layout, slot: Slot, place: Place, is_leaving: Bool = false)
+    fails Problem {
+  spec was = contents_on(old disk, layout)
+
+  proved require layout.fits(disk), has_letter(was, slot) or leaver_at(was, slot) is not none
 
   record = copy record_at(disk, layout, slot)
-  store(edit disk, layout, slot, entry_in(record).moved_to(place))
+  store(edit disk, layout, slot, entry_in(record).moved_to(place), is_leaving)
 }
 
 pub fn store_all_vacant(edit disk: Disk, layout: Layout) fails Problem {
@@ -279,9 +290,7 @@ spec fn contents_of(sectors: [Sector]) -> [Contents] {
   opaque
 
   claim result.size == sectors.size * 8
-  claim every contents in result {
-    if contents is :letter(entry) { is_storable(entry) }
-  }
+  claim every contents in result { is_well_formed(contents) }
 
   range_list(0, sectors.size * 8).map(slot => contents_in(record_in(sectors[slot / 8], slot), slot))
 }
@@ -296,7 +305,7 @@ spec fn record_in(sector: Sector, slot: Int) -> [u8] {
 spec fn contents_in(record: [u8], slot: Int) -> Contents {
   opaque
 
-  claim if result is :letter(entry) { is_storable(entry) }
+  claim is_well_formed(result)
 
   if record.size != 64 or not (0 <= slot < 1 << 32) or not has_seal(record, u32(slot)) {
     return :unreadable
@@ -305,12 +314,12 @@ spec fn contents_in(record: [u8], slot: Int) -> Contents {
   if record[0] == 0 { return :vacant }
   if record[0] > 46
       or record[47] % 16 > 4
-      or record[47] / 16 > 1
+      or record[47] / 16 > 2
       or not is_utf8(record[1..1 + record[0]]) {
     return :unreadable
   }
 
-  :letter(Entry {
+  entry = Entry {
     title: Title {
       name: record[1..1 + record[0]],
       place: if record[47] / 16 == 1 { :wastebasket } else { :desk },
@@ -324,11 +333,21 @@ spec fn contents_in(record: [u8], slot: Int) -> Contents {
       3 => :lost_entry
       else => :cross_linked
     },
-  })
+  }
+
+  if record[47] / 16 == 2 { :leaving(entry) } else { :letter(entry) }
 }
 
-pub spec fn contents_for(entry: Entry?) -> Contents {
-  if entry is some(letter) { :letter(letter) } else { :vacant }
+pub spec fn contents_for(entry: Entry?, is_leaving: Bool) -> Contents {
+  letter = entry else return :vacant
+  if is_leaving { :leaving(letter.moved_to(:desk)) } else { :letter(letter) }
+}
+
+spec fn is_well_formed(contents: Contents) -> Bool {
+  match contents {
+    :letter(entry) | :leaving(entry) => is_storable(entry)
+    :vacant | :unreadable => true
+  }
 }
 
 pub spec fn is_storable(entry: Entry?) -> Bool {
@@ -345,6 +364,10 @@ spec fn has_code(damage: Damage?, checksum: u32?) -> Bool {
 
 pub spec fn entry_at(contents: [Contents], slot: Int) -> Entry? {
   if 0 <= slot < contents.size and contents[slot] is :letter(entry) { entry } else { none }
+}
+
+pub spec fn leaver_at(contents: [Contents], slot: Int) -> Entry? {
+  if 0 <= slot < contents.size and contents[slot] is :leaving(entry) { entry } else { none }
 }
 
 pub spec fn has_letter(contents: [Contents], slot: Int) -> Bool {

@@ -14,6 +14,8 @@ test "an entry reads back as it was written" (fields: Fields, slot: Slot) {
   expect decode(encode(entry, slot), slot) == :letter(Entry { ..entry, first })
 }
 
+expect decode(encode(aunt, 5, is_leaving: true), 5) == :leaving(aunt)
+
 test "the longest name doesn't run into the fields after it" {
   name = "z".repeat(max_name_size)
   entry = Entry { ..aunt, title: Title { name, place: each(Place.all) }, damage: :broken_chain }

@@ -6,6 +6,7 @@ import ./chains { Chains, are_distinct, free_clusters_of, is_chain, is_free_list
 import ./directory { Contents, Damage, contents_on, entry_at, has_letter }
 import ./disk { Disk }
 import ./fat { Link, TableChoice, are_storable, links_on, table_on }
+import ./handover { settle }
 import ./label { is_labeled }
 import ./layout { Cluster, Layout, Slot, clusters_for, layout_of }
 import ./names { Filed, are_in, have_one_slot_each }
@@ -122,7 +123,8 @@ pub fn mount(edit disk: Disk, take known: Catalog?) -> (Volume, MountReport) fai
   sweep_and_repair(edit disk, layout, letters, lost_slots)
 }
 
-// Checks every entry, rescues the lost ones that it can, and lists the rest.
+// Checks every entry, settles the leaving ones, rescues the lost ones that it can, and lists the
+// rest.
 fn read_directory(edit disk: Disk, layout: Layout, edit lost_slots: List<Slot>) -> Catalog
     fails Problem {
   spec earlier = trusted_state(old disk, layout)
@@ -144,7 +146,12 @@ fn read_directory(edit disk: Disk, layout: Layout, edit lost_slots: List<Slot>) 
     partial_rescue_is_on_way(earlier, contents_on(disk, layout))
   }
 
-  letters = catalog.scan(disk, layout, edit lost_slots)
+  var letters = catalog.scan(disk, layout, edit lost_slots)
+  if settle(edit disk, layout, letters.names, lost_slots) {
+    lost_slots.clear()
+    letters = catalog.scan(disk, layout, edit lost_slots)
+  }
+
   proof scan_finds_lost_slots(earlier.contents, letters.names.filed, lost_slots)
   if lost_slots.is_empty() { return letters }
 

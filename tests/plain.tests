@@ -7,7 +7,7 @@ const nothing = 0xffff_ffff
 
 type Sector = [u8; 512]
 data Link { owner: Int = nothing, next: Int = nothing }
-pub type Status = ordinary | discarded
+pub type Status = ordinary | discarded | leaving
 
 data Entry {
   name: Text,
@@ -140,6 +140,7 @@ pub fn PlainDrive.mount(edit self) -> MountReport fails Problem {
 
   twins = if table_used == :second { [1, 0] } else { [0, 1] }
   @links = List.filled_by(@cluster_count, cluster => @read_link(twins, cluster))
+  @settle()
   var lost_slots = List<Int>()
   for slot in @read_entries() {
     if @links.any(link => link.owner == slot) { @rescue(slot) } else { lost_slots.push(slot) }
@@ -185,6 +186,15 @@ pub fn PlainDrive.mount(edit self) -> MountReport fails Problem {
   @is_mounted = true
   damaged = @list().filter(listing => listing.damage is not none)
   MountReport { table_used, reclaimed_clusters, damaged, lost_entries: lost_slots.size }
+}
+
+fn PlainDrive.settle(edit self) {
+  _ = @read_entries()
+  for slot, found in copy @entries {
+    if found is some(entry) and entry.status == :leaving {
+      @write_status(slot, if @find(entry.name) is none { :ordinary } else { :discarded })
+    }
+  }
 }
 
 fn PlainDrive.rescue(edit self, slot: Int) {
@@ -360,7 +370,7 @@ fn PlainDrive.read_entries(edit self) -> List<Int> {
         and record[47] % 16 < codes.size
         and Status.all.get(record[47] / 16) is some(status)
         and record[1..][..record[0]].utf8() is some(name)
-        and @find(name, status) is none {
+        and (status == :leaving or @find(name, status) is none) {
       (damage, is_rescued) = codes[record[47] % 16]
       @entries[slot] = Entry {
         name,

@@ -3,7 +3,7 @@
 import typewriter { Disk, Drive }
 import ./helpers { mounted_drive, remount, sample_text }
 import ./inspector { Inspector, faults_of, nothing }
-import ./plain { PlainDrive }
+import ./plain { PlainDrive, Status }
 
 const cluster_count = 12
 
@@ -107,7 +107,28 @@ test "rescues from a tangle match the plain version, wherever the mount is eject
   forgeries: Forgeries,
   fates: [Fate; 5],
 ) {
-  disk = with_fates(tangled(forgeries), fates)
+  expect_plain_mount(with_fates(tangled(forgeries), fates))
+}
+
+test "a tangle with discarded and leaving letters mounts as in the plain version" (
+  forgeries: Forgeries,
+  fates: [Fate; 5],
+  statuses: [Status; 5],
+) {
+  var forger = tangled(forgeries)
+  for slot, status in statuses { forger.forge_entry(slot, 47, [u8(16 * Int(status))]) }
+  expect_plain_mount(with_fates(forger, fates))
+}
+
+test "any three letters of one name are sorted out as the plain version does" {
+  var forger = tangled([])
+  statuses = [each(Status.all), each(Status.all), each(Status.all)]
+  for slot, status in statuses { forger.forge_entry(slot, 47, [u8(16 * Int(status))]) }
+  twin = Fate.renamed(3, false)
+  expect_plain_mount(with_fates(forger, [twin, twin, twin, :flipped]))
+}
+
+fn expect_plain_mount(disk: Disk) {
   var undisturbed = Drive.new(disk), plain = PlainDrive.new(disk, cluster_count)
   expected = plain.mount()
   expect undisturbed.mount() == expected and undisturbed.disk.sectors == plain.disk.sectors
