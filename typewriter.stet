@@ -35,7 +35,8 @@ pub fn sectors_for(cluster_count: ClusterCount) -> SectorCount { layout.sectors_
 // A drive with a disk in it. It owns the disk, so nothing can change that behind a mount's back.
 //
 // For the same reason, the directory only has to be checked once. `catalog` keeps what's known of
-// it from an unmount until the next mount.
+// it from an unmount until the next mount. An ejected revise or restore drops the volume and its
+// catalog, so that the next mount finds any letter that it left marked as leaving.
 pub type Drive { pub readonly disk: Disk, volume: Volume?, catalog: Catalog? = none }
   // The index of names always agrees with the directory, whatever has been ejected.
   claim if @volume is some(mounted) {
@@ -252,6 +253,17 @@ pub fn Drive.discard(edit self, name: Str) fails Problem {
   if @disk.is_ejected() { fail :ejected }
   edit mounted = @volume else fail :not_mounted
   mounted.discard(edit @disk, name)
+}
+
+// Makes the discarded letter the letter again. If a letter has that name, the two change places. If
+// it fails with :ejected, that has happened entirely or not at all.
+pub fn Drive.restore(edit self, name: Str) fails Problem {
+  if @disk.is_ejected() { fail :ejected }
+  edit mounted = @volume else fail :not_mounted
+  mounted.restore(edit @disk, name) catch :ejected {
+    @volume = none
+    fail :ejected
+  }
 }
 
 // Removes a discarded letter for good. If it fails with :ejected, that's either whole or gone.

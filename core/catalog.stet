@@ -4,7 +4,7 @@
 part proofs/catalog
 
 import ./chains { are_distinct, is_on }
-import ./directory { Contents, Title, contents_on, entry_at, has_letter }
+import ./directory { Contents, Title, contents_on, entry_at, has_letter, in_wastebasket, on_desk }
 import ./disk { Disk }
 import ./layout { Cluster, Layout, Slot }
 import ./names { Filed, Key, Names, are_in, has_title }
@@ -253,6 +253,27 @@ pub fn Catalog.move(edit self, from: Key, to: Key, slot: Slot, first: Cluster?) 
 
   @names.remove(from, slot)
   @names.add(to, slot, first)
+}
+
+// Notes that a letter and the discarded one of its name have changed places.
+pub fn Catalog.exchange(
+  edit self,
+  name: [u8],
+  outgoing: Slot,
+  outgoing_first: Cluster?,
+  incoming: Slot,
+  incoming_first: Cluster?,
+) {
+  proved require @is_valid(), name.size <= 46
+  proved require @names.filed.get(outgoing) == on_desk(name),
+    @names.filed.get(incoming) == in_wastebasket(name)
+
+  current = Key.of(on_desk(name))
+  discarded = Key.of(in_wastebasket(name))
+  @names.remove(current, outgoing)
+  @names.remove(discarded, incoming)
+  @names.add(discarded, outgoing, outgoing_first)
+  @names.add(current, incoming, incoming_first)
 }
 
 // Notes that a letter's entry has been cleared.

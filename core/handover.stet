@@ -9,12 +9,27 @@
 // on the desk. So the second write makes the whole change. The third makes it last, even if the new
 // entry goes bad. If an ejection leaves a letter marked as leaving, the next mount settles it.
 import ./chains { are_distinct, is_on }
-import ./directory { Contents, Entry, Place, contents_on, on_desk }
+import ./directory { Contents, Entry, Place, contents_on, has_letter, is_storable, on_desk }
 import ./disk { Disk }
 import ./layout { Layout, Slot }
 import ./names { Key, Names }
 import ./problem { Problem }
 import ./rescue { has_titles_of }
+
+// Puts `entry` in the incoming slot, and discards the letter of its name in the outgoing one.
+pub fn hand_over(edit disk: Disk, layout: Layout, outgoing: Slot, incoming: Slot, entry: Entry)
+    fails Problem {
+  spec was = contents_on(old disk, layout)
+
+  proved require layout.fits(disk),
+    has_letter(was, outgoing),
+    incoming < was.size,
+    is_storable(entry)
+
+  directory.move(edit disk, layout, outgoing, :desk, is_leaving: true)
+  directory.store(edit disk, layout, incoming, entry)
+  directory.move(edit disk, layout, outgoing, :wastebasket)
+}
 
 // Gives each leaving letter in these slots its place for good, and returns whether there were any.
 // `taken` has the titles of the other letters.

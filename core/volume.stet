@@ -18,6 +18,7 @@ import ./directory {
 }
 import ./disk { Disk }
 import ./fat { Link, links_on, tables_agree }
+import ./handover { hand_over }
 import ./links
 import ./layout { Cluster, Layout, Slot, cluster_size, clusters_for }
 import ./names { Filed, Key, are_in, has_title, have_one_slot_each }
@@ -147,6 +148,30 @@ pub fn Volume.discard(edit self, edit disk: Disk, name: Str) fails Problem {
   if @find(disk, Key.of(on_desk(name))) is none { fail :not_found }
   @displace(edit disk, name)
   @move(edit disk, on_desk(name), :wastebasket)
+}
+
+// After an ejection, the catalog may be behind the directory.
+pub fn Volume.restore(edit self, edit disk: Disk, name: Str) fails Problem {
+  proved require @is_mounted_on(disk)
+
+  incoming = @find(disk, Key.of(in_wastebasket(name))) else fail :not_found
+  if @find(disk, Key.of(on_desk(name))) is some(outgoing) {
+    @exchange(edit disk, name, outgoing, incoming)
+  } else {
+    @move(edit disk, in_wastebasket(name), :desk)
+  }
+}
+
+// Has a letter and the discarded one of its name change places.
+fn Volume.exchange(edit self, edit disk: Disk, name: Str, outgoing: Slot, incoming: Slot)
+    fails Problem {
+  proved require @is_mounted_on(disk)
+
+  outgoing_first = directory.load(disk, @layout, outgoing).first
+  Entry { first, size, checksum, damage, .. } = directory.load(disk, @layout, incoming)
+  entry = Entry { title: on_desk(name), first, size, checksum, damage }
+  hand_over(edit disk, @layout, outgoing, incoming, entry)
+  @catalog.exchange(name, outgoing, outgoing_first, incoming, first)
 }
 
 // Purges the discarded letter of this name, if there's one.

@@ -93,6 +93,15 @@ pub fn PlainDrive.discard(edit self, name: Str) fails Problem {
   @write_status(slot, :discarded)
 }
 
+pub fn PlainDrive.restore(edit self, name: Str) fails Problem {
+  @check_mounted()
+  incoming = @find(name, :discarded) else fail :not_found
+  outgoing = @find(name)
+  if outgoing is some(slot) { @write_status(slot, :leaving) }
+  @write_status(incoming, :ordinary)
+  if outgoing is some(slot) { @write_status(slot, :discarded) }
+}
+
 pub fn PlainDrive.salvage(self, name: Str, status: Status = :ordinary) -> List<u8> fails Problem {
   entry = @entry_of(name, status)
   var text = List<u8>()

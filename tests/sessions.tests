@@ -84,8 +84,9 @@ fn Pair.delete(edit self) {
 
 fn Pair.use_wastebasket(edit self) {
   name = @pick_name()
-  match @rng.below(3) {
+  match @rng.below(5) {
     0 => expect outcome(() => @drive.purge(name)) == outcome(() => @plain.delete(name, :discarded))
+    1 | 2 => expect outcome(() => @drive.restore(name)) == outcome(() => @plain.restore(name))
     else => expect outcome(() => @drive.discard(name)) == outcome(() => @plain.discard(name))
   }
 

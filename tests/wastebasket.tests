@@ -19,7 +19,7 @@ const letters: List<(Text, Text)> = [
 // What bank reads, what the discarded bank reads, and the free clusters.
 type Triple = (Text?, Text?, Int)
 
-type Call = discard | purge
+type Call = discard | restore | purge
 
 fn four_letters() -> Drive {
   var drive = Drive.new(Disk.blank(2880))
@@ -46,6 +46,7 @@ fn bank_on(drive: Drive) -> Triple {
 fn make(edit drive: Drive, call: Call, name: Str = "bank") {
   match call {
     :discard => drive.discard(name)
+    :restore => drive.restore(name)
     :purge => drive.purge(name)
   }
 }
@@ -54,7 +55,7 @@ fn forger_of(drive: Drive) -> Inspector {
   Inspector { disk: Drive.new(drive.disk).disk, cluster_count }
 }
 
-test "a discarded letter is only in the wastebasket, in any drive" {
+test "a discarded letter is only in the wastebasket, in any drive, until it's restored" {
   var drive = four_letters()
   drive.discard("bank")
   if each(false, true) {
@@ -67,6 +68,11 @@ test "a discarded letter is only in the wastebasket, in any drive" {
   expect drive.list().map(letter => letter.name) == ["aunt", "note", "tax"]
   expect drive.wastebasket() == [Listing { name: "bank", size: 2500 }]
   expect drive.salvage("bank") fails :not_found
+
+  drive.restore("bank")
+  expect drive.restore("bank") fails :not_found
+  expect drive.purge("bank") fails :not_found
+  expect bank_on(drive) == (original, none, 1328)
 }
 
 test "saves and deletes leave the wastebasket alone" {
@@ -108,6 +114,7 @@ test "a call that's refused writes nothing" {
 fn stages_of(call: Call) -> List<Triple> {
   match call {
     :discard => [("Oops", original, 1327), ("Oops", none, 1330), (none, "Oops", 1330)]
+    :restore => [("Oops", original, 1327), (original, "Oops", 1327)]
     :purge => [("Oops", original, 1327), ("Oops", none, 1330)]
   }
 }
@@ -180,15 +187,28 @@ test "a discarded letter's cross-link is marked, and reported of the other lette
   expect recover(edit drive) == MountReport { damaged: [crossed_tax] }
   expect bank_on(drive) == (none, original, 1328) and drive.read("tax") == tax.bytes
   expect drive.wastebasket() == [crossed_bank]
+
+  drive.restore("bank")
+  expect remount(edit drive) == MountReport { damaged: [crossed_bank, crossed_tax] }
 }
 
-test "a discarded letter's broken chain is cut and marked" {
+test "a discarded letter's broken chain is cut and marked, and stays so as it goes in and out" {
   var forger = forger_of(with_mistake())
   forger.forge_next(1, nothing)
   var drive = Drive.new(forger.disk)
   expect drive.mount() == MountReport { reclaimed_clusters: 2 }
   expect drive.wastebasket() == [Listing { name: "bank", size: 2500, damage: :broken_chain }]
   expect drive.read_discarded("bank") fails :damaged
+
+  broken = drive.wastebasket()[0]
+  for call in [Call.restore, Call.discard] {
+    drive.restore("bank")
+    make(edit drive, call)
+    expect drive.wastebasket() == [broken]
+  }
+
+  drive.restore("bank")
+  expect drive.list()[1] == broken and drive.salvage("bank") == original.bytes[..1024]
 }
 
 test "a repeat in the wastebasket is rescued, under a name that a discarded letter may have" {
