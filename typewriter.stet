@@ -255,6 +255,18 @@ pub fn Drive.discard(edit self, name: Str) fails Problem {
   mounted.discard(edit @disk, name)
 }
 
+// Saves a letter, and discards any that it replaces. It can use the room of the discarded letter
+// which that displaces. If it fails with :ejected, it has happened entirely or not at all, except
+// that the displaced letter may be gone. Any other failure changes nothing.
+pub fn Drive.revise(edit self, name: Str, text: [u8]) fails Problem {
+  if @disk.is_ejected() { fail :ejected }
+  edit mounted = @volume else fail :not_mounted
+  mounted.revise(edit @disk, name, text) catch :ejected {
+    @volume = none
+    fail :ejected
+  }
+}
+
 // Makes the discarded letter the letter again. If a letter has that name, the two change places. If
 // it fails with :ejected, that has happened entirely or not at all.
 pub fn Drive.restore(edit self, name: Str) fails Problem {

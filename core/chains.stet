@@ -78,6 +78,21 @@ pub fn Chains.release(edit self, disk: Disk, layout: Layout, first: Cluster?) {
   links.sort_hops(@chain, edit @hops)
 }
 
+// The number of clusters in the chain that starts here.
+pub fn length_from(disk: Disk, layout: Layout, first: Cluster?) -> Size {
+  spec chain = chain_from(links_on(disk, layout), first)
+
+  proved require layout.fits(disk), is_path(links_on(disk, layout), first, chain)
+
+  var length = 0, next = first
+  while next is some(cluster) {
+    next = links.next_after(disk, layout, cluster)
+    length += 1
+  }
+
+  length
+}
+
 // The claims about chains are written in these terms.
 
 pub spec fn are_distinct(clusters: [Cluster]) -> Bool {

@@ -151,6 +151,47 @@ pub fn Volume.discard(edit self, edit disk: Disk, name: Str) fails Problem {
 }
 
 // After an ejection, the catalog may be behind the directory.
+pub fn Volume.revise(edit self, edit disk: Disk, name: Str, text: [u8]) fails Problem {
+  proved require @is_mounted_on(disk)
+
+  if @find(disk, Key.of(on_desk(name))) is none {
+    @save(edit disk, name, text)
+    return
+  }
+
+  // Nothing is displaced unless the text will then fit. What's displaced always leaves a slot.
+  room = @chains.free.size + @clusters_held(disk, in_wastebasket(name))
+  if clusters_for(text.size) > room { fail :disk_full }
+  @displace(edit disk, name)
+  @supersede(edit disk, name, text)
+}
+
+// This walks the chain, since a damaged letter may hold fewer clusters than its size calls for.
+fn Volume.clusters_held(self, disk: Disk, title: Title) -> Size {
+  proved require @is_mounted_on(disk)
+
+  slot = @find(disk, Key.of(title)) else return 0
+  chains.length_from(disk, @layout, directory.load(disk, @layout, slot).first)
+}
+
+// Saves a text in a new slot, and moves the letter of its name to the wastebasket, which has none.
+fn Volume.supersede(edit self, edit disk: Disk, name: Str, text: [u8]) fails Problem {
+  proved require @is_mounted_on(disk)
+
+  key = Key.of(on_desk(name))
+  outgoing = @find(disk, key) else fail :not_found
+  incoming = @catalog.next_vacant(@layout) else fail :directory_full
+  outgoing_first = directory.load(disk, @layout, outgoing).first
+  @write_chain(edit disk, incoming, text)
+
+  first = @chains.chain.first()
+  entry = Entry { title: key.title, first, size: u32(text.size), checksum: crc.crc32(0, text) }
+  hand_over(edit disk, @layout, outgoing, incoming, entry)
+  @catalog.move(key, Key.of(in_wastebasket(name)), outgoing, outgoing_first)
+  @catalog.add(disk, @layout, key, first)
+}
+
+// After an ejection, the catalog may be behind the directory.
 pub fn Volume.restore(edit self, edit disk: Disk, name: Str) fails Problem {
   proved require @is_mounted_on(disk)
 

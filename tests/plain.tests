@@ -60,7 +60,31 @@ pub fn PlainDrive.save(edit self, name: Str, text: [u8]) fails Problem {
   if text.size > @free.size * 1024 { fail :disk_full }
   slot = @find(name) else @vacant.pop() else fail :directory_full
   replaced = @entries[slot]?.first else nothing
+  entry = @write_text(slot, name, text)
+  @write_entry(slot, entry)
+  @release(replaced)
+}
 
+pub fn PlainDrive.revise(edit self, name: Str, text: [u8]) fails Problem {
+  @check_mounted()
+  outgoing = @find(name) else {
+    @save(name, text)
+    return
+  }
+
+  displaced = @find(name, :discarded)
+  room = @free.size + @links.count(link => link.owner == displaced)
+  if text.size > room * 1024 { fail :disk_full }
+  if displaced is not none { @delete(name, :discarded) }
+  slot = @vacant.pop() else fail :directory_full
+  entry = @write_text(slot, name, text)
+  @write_status(outgoing, :leaving)
+  @write_entry(slot, entry)
+  @write_status(outgoing, :discarded)
+}
+
+// Puts a text in a new chain, and returns the entry for it.
+fn PlainDrive.write_text(edit self, slot: Int, name: Str, text: [u8]) -> Entry {
   chain = @free.split_off(@free.size - text.size.ceil_div(1024)).reversed()
   for at, cluster in chain {
     @links[cluster] = Link { owner: slot, next: chain.get(at + 1) else nothing }
@@ -74,8 +98,7 @@ pub fn PlainDrive.save(edit self, name: Str, text: [u8]) fails Problem {
 
   @write_links(chain)
   first = chain.first() else nothing
-  @write_entry(slot, Entry { name, first, size: text.size, checksum: crc.crc32(0, text) })
-  @release(replaced)
+  Entry { name, first, size: text.size, checksum: crc.crc32(0, text) }
 }
 
 pub fn PlainDrive.delete(edit self, name: Str, status: Status = :ordinary) fails Problem {

@@ -67,11 +67,15 @@ fn Pair.eject_soon(edit self) {
 
 fn Pair.pick_name(edit self) -> Text { @names[@rng.below(@names.size)] }
 
-fn Pair.save(edit self) {
-  name = @pick_name()
+fn Pair.pick_text(edit self) -> List<u8> {
   most = [0, 2, 2, 8, 8, 40][@rng.below(6)] * 1024
   size = @rng.between(0, most)
-  text = sample_text(if @rng.below(4) == 0 { size.round_down(512) } else { size }, @rng.below(251))
+  sample_text(if @rng.below(4) == 0 { size.round_down(512) } else { size }, @rng.below(251))
+}
+
+fn Pair.save(edit self) {
+  name = @pick_name()
+  text = @pick_text()
   expect outcome(() => @drive.save(name, text)) == outcome(() => @plain.save(name, text))
   @compare()
 }
@@ -84,9 +88,13 @@ fn Pair.delete(edit self) {
 
 fn Pair.use_wastebasket(edit self) {
   name = @pick_name()
-  match @rng.below(5) {
+  match @rng.below(9) {
     0 => expect outcome(() => @drive.purge(name)) == outcome(() => @plain.delete(name, :discarded))
     1 | 2 => expect outcome(() => @drive.restore(name)) == outcome(() => @plain.restore(name))
+    3..=6 => {
+      text = @pick_text()
+      expect outcome(() => @drive.revise(name, text)) == outcome(() => @plain.revise(name, text))
+    }
     else => expect outcome(() => @drive.discard(name)) == outcome(() => @plain.discard(name))
   }
 

@@ -19,7 +19,7 @@ const letters: List<(Text, Text)> = [
 // What bank reads, what the discarded bank reads, and the free clusters.
 type Triple = (Text?, Text?, Int)
 
-type Call = discard | restore | purge
+type Call = discard | revise | restore | purge
 
 fn four_letters() -> Drive {
   var drive = Drive.new(Disk.blank(2880))
@@ -32,8 +32,7 @@ fn four_letters() -> Drive {
 // The mistake has slot 4 and cluster 5.
 fn with_mistake() -> Drive {
   var drive = four_letters()
-  drive.discard("bank")
-  drive.save("bank", "Oops")
+  drive.revise("bank", "Oops")
   drive
 }
 
@@ -46,6 +45,7 @@ fn bank_on(drive: Drive) -> Triple {
 fn make(edit drive: Drive, call: Call, name: Str = "bank") {
   match call {
     :discard => drive.discard(name)
+    :revise => drive.revise(name, "Third")
     :restore => drive.restore(name)
     :purge => drive.purge(name)
   }
@@ -84,6 +84,70 @@ test "saves and deletes leave the wastebasket alone" {
   expect drive.delete("bank") fails :not_found
   expect drive.discard("bank") fails :not_found
   expect bank_on(drive) == (none, original, 1328)
+
+  // With no letter to replace, a revise is just a save.
+  expect drive.revise("bank", "x".repeat(1328 * 1024 + 1)) fails :disk_full
+  drive.revise("bank", "Again")
+  expect bank_on(drive) == ("Again", original, 1327)
+}
+
+test "a revise can be taken back, and so can that, until it's displaced or purged" {
+  var drive = with_mistake()
+  expect bank_on(drive) == ("Oops", original, 1327)
+  drive.restore("bank")
+  expect bank_on(drive) == (original, "Oops", 1327)
+  drive.restore("bank")
+  expect bank_on(drive) == ("Oops", original, 1327)
+  drive.revise("bank", "Third")
+  expect bank_on(drive) == ("Third", "Oops", 1329)
+  drive.purge("bank")
+  expect bank_on(drive) == ("Third", none, 1330)
+}
+
+test "on a full disk, a revise has just the clusters that it displaces" {
+  var drive = with_mistake()
+  drive.save("big", "x".repeat(1_358_848))
+  for _ in 0..2 { drive.restore("bank") }
+  drive.discard("tax")
+  writes = drive.disk.write_count
+  expect drive.revise("aunt", "x") fails :disk_full
+  expect drive.save("bank", "x") fails :disk_full
+  expect drive.revise("bank", "x".repeat(3073)) fails :disk_full
+  expect drive.disk.write_count == writes and bank_on(drive) == ("Oops", original, 0)
+
+  drive.revise("bank", "x".repeat(3072))
+  expect bank_on(drive) == ("x".repeat(3072), "Oops", 0)
+}
+
+test "in a full directory, a revise has just the slot that it displaces" {
+  var drive = mounted_drive(1)
+  for name in "a b c d e f g".words() { drive.save(name, "") }
+  drive.revise("a", "x")
+  writes = drive.disk.write_count
+  expect drive.revise("b", "") fails :directory_full
+  expect drive.save("h", "") fails :directory_full
+  expect drive.revise("b", "x") fails :disk_full
+  expect drive.revise("", "x") fails :bad_name
+  expect drive.disk.write_count == writes
+
+  drive.revise("a", "")
+  drive.restore("a")
+  drive.discard("b")
+  expect drive.read("a") == "x" and drive.wastebasket().map(letter => letter.name) == ["a", "b"]
+  drive.purge("b")
+  drive.save("h", "")
+}
+
+test "a damaged letter that's displaced makes room only for the clusters that it has" {
+  var forger = forger_of(with_mistake())
+  forger.forge_next(1, nothing)
+  var drive = Drive.new(forger.disk)
+  _ = drive.mount()
+  drive.save("big", "x".repeat(drive.free_clusters() * 1024))
+  expect drive.revise("bank", "x".repeat(1025)) fails :disk_full
+  expect drive.wastebasket().size == 1
+  drive.revise("bank", tax)
+  expect bank_on(drive) == (tax, "Oops", 0)
 }
 
 test "a format empties the wastebasket" {
@@ -97,7 +161,10 @@ test "a call that's refused writes nothing" {
   var drive = with_mistake()
   call = each(Call.all)
   writes = drive.disk.write_count
-  for name in ["", "b".repeat(47)] { expect make(edit drive, call, name) fails :not_found }
+  refusal: Problem = if call == :revise { :bad_name } else { :not_found }
+  for name in ["", "b".repeat(47)] {
+    expect make(edit drive, call, name) fails problem and problem == refusal
+  }
 
   drive.eject()
   for expected in [Problem.ejected, Problem.not_mounted] {
@@ -114,6 +181,7 @@ test "a call that's refused writes nothing" {
 fn stages_of(call: Call) -> List<Triple> {
   match call {
     :discard => [("Oops", original, 1327), ("Oops", none, 1330), (none, "Oops", 1330)]
+    :revise => [("Oops", original, 1327), ("Oops", none, 1330), ("Third", "Oops", 1329)]
     :restore => [("Oops", original, 1327), (original, "Oops", 1327)]
     :purge => [("Oops", original, 1327), ("Oops", none, 1330)]
   }
@@ -174,6 +242,38 @@ test "a bad entry is rescued as an ordinary letter, and its namesake stays where
     expect drive.mount() == MountReport {} and drive.wastebasket().last() == rescued
     expect drive.read_discarded(rescued.name) fails :damaged
   }
+}
+
+test "an entry that goes bad after an ejected call has been mounted moves no other letter" {
+  // Either call leaves the outgoing letter in slot 4, and the other in slot 1.
+  (call, write_count) = each((Call.revise, 9), (Call.restore, 3))
+  var drive = with_mistake()
+  drive.eject_after(each(0..write_count))
+  expect make(edit drive, call) fails :ejected
+  _ = remount(edit drive)
+  (letter, discarded, _) = bank_on(drive)
+
+  slot = each(1, 4)
+  var forger = forger_of(drive)
+  forger.flip_entry_bit(slot, 0)
+  drive = Drive.new(forger.disk)
+  _ = drive.mount()
+  is_letter_bad = (slot == 4) == (letter == "Oops")
+  expect bank_on(drive).0 == if is_letter_bad { none } else { letter }
+  expect bank_on(drive).1 == if is_letter_bad { discarded } else { none }
+}
+
+test "an entry that goes bad in the middle of a restore loses neither text" {
+  var drive = with_mistake()
+  drive.eject_after(each(1, 2))
+  expect drive.restore("bank") fails :ejected
+  (slot, lost, kept) = each((1, original[..], "Oops"), (4, "Oops", original[..]))
+  var forger = forger_of(drive)
+  forger.flip_entry_bit(slot, 0)
+  drive = Drive.new(forger.disk)
+  expect recover(edit drive).damaged.size == 1
+  expect drive.salvage("rescued-{slot}").starts_with(lost)
+  expect (bank_on(drive).0 else bank_on(drive).1) == kept
 }
 
 test "a discarded letter's cross-link is marked, and reported of the other letter" {
