@@ -164,6 +164,46 @@ fn disk_of_taken_names(cluster_count: ClusterCount) {
   )
 }
 
+// Every letter is revised, which fills the disk, and a restore is ejected before its last write.
+fn disk_of_revisions(cluster_count: ClusterCount) {
+  half = cluster_count / 2
+  var drive = empty_drive(cluster_count)
+  start = Clock.monotonic()
+  for text in ["first", "second", "third"] {
+    for letter in 0..half { drive.revise(long_name(letter), text) }
+  }
+
+  for letter in 1..half { drive.restore(long_name(letter)) }
+  drive.eject_after(2)
+  drive.restore(long_name(0)) catch :ejected {}
+  check(timed_mount(edit drive, cluster_count, "revised") == MountReport {}, "nothing is wrong")
+  check(
+    drive.wastebasket().map(letter => letter.name) == List.filled_by(half, long_name),
+    "every discarded letter is listed, in order",
+  )
+
+  for letter in 0..half {
+    name = long_name(letter)
+    check(drive.read_discarded(name) == "third", "every revision is taken back")
+    drive.discard(name)
+    check(drive.read_discarded(name) == "second", "every revision is displaced")
+    drive.purge(name)
+  }
+
+  check(drive.free_clusters() == cluster_count, "the purged letters' clusters are free")
+  Console.print("revised, restored, discarded and purged them in {Clock.monotonic() - start}")
+}
+
+// Every letter is marked as leaving. A search for each one's replacement would take quadratic time.
+fn disk_of_leaving_letters(cluster_count: ClusterCount) {
+  var disk = copy drive_of_short_letters(cluster_count).disk
+  for slot in 0..cluster_count { forge_entry(edit disk, cluster_count, slot, 47, [32]) }
+
+  var drive = Drive.new(disk)
+  check(timed_mount(edit drive, cluster_count, "leaving") == MountReport {}, "nothing is wrong")
+  check(drive.list().size == cluster_count, "every letter stays")
+}
+
 // How the short letters in this range of slots are reported once they're rescued.
 fn rescued_letters(from: Int, to: Int) -> List<Listing> {
   names = List.filled_by(to - from, at => "rescued-{from + at}").sorted()
@@ -215,4 +255,6 @@ fn main() {
   disk_without_tables(valid_count)
   disk_without_directory(valid_count)
   disk_of_taken_names(valid_count)
+  disk_of_revisions(valid_count)
+  disk_of_leaving_letters(valid_count)
 }
