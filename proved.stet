@@ -2,6 +2,7 @@
 // its claims are proved for any mounted drive, any names and texts, and any places for the
 // ejections.
 import ./core/directory { on_desk }
+import ./core/handover { after_settling }
 import ./core/layout { layout_of }
 import ./core/rescue { rescued_name, whole_text_is_rescued }
 import ./core/rules { State, is_lost, slot_titled, state_on }
@@ -174,4 +175,4 @@ spec fn leaves_alone(step: Step, name: [u8]) -> Bool {
   }
 }
 
-spec fn state_of(disk: Disk) -> State { state_on(disk, layout_of(disk)) }
+spec fn state_of(disk: Disk) -> State { after_settling(state_on(disk, layout_of(disk))) }

@@ -7,6 +7,7 @@ import ./core/catalog { Catalog }
 import ./core/directory { contents_on, in_wastebasket, on_desk }
 import ./core/disk
 import ./core/fat
+import ./core/handover { after_settling, is_settled }
 import ./core/label
 import ./core/layout { layout_of }
 import ./core/mount
@@ -40,7 +41,10 @@ pub fn sectors_for(cluster_count: ClusterCount) -> SectorCount { layout.sectors_
 pub type Drive { pub readonly disk: Disk, volume: Volume?, catalog: Catalog? = none }
   // The index of names always agrees with the directory, whatever has been ejected.
   claim if @volume is some(mounted) {
-    mounted.layout == layout_of(@disk) and mounted.knows(@disk) and is_sound(@disk)
+    mounted.layout == layout_of(@disk)
+      and mounted.knows(@disk)
+      and is_settled(contents_on(@disk, layout_of(@disk)))
+      and is_sound(@disk)
   }
   claim if @catalog is some(known) {
     @volume is none and known.agrees_with(contents_on(@disk, layout_of(@disk)))
@@ -82,7 +86,7 @@ pub fn Drive.format(edit self) fails Problem {
 // Picks a sound table, finishes or undoes an ejected revise or restore, rescues the letters whose
 // entries are bad, sweeps the chains and repairs the tables. It's safe to eject the disk meanwhile.
 pub fn Drive.mount(edit self) -> MountReport fails Problem {
-  spec unrescued = rules.trusted_state(old @disk, layout_of(old @disk))
+  spec unrescued = after_settling(rules.trusted_state(old @disk, layout_of(old @disk)))
   spec found = found_on(old @disk)
 
   claim never panics except [Disk.count_write]
@@ -358,7 +362,8 @@ spec fn Drive.refusal(self) -> Problem? {
 
 spec fn has_label(disk: Disk) -> Bool { label.is_labeled(disk, layout_of(disk)) }
 
-spec fn state_of(disk: Disk) -> State { state_on(disk, layout_of(disk)) }
+// A leaving letter counts as being where the next mount will put it.
+spec fn state_of(disk: Disk) -> State { after_settling(state_on(disk, layout_of(disk))) }
 
 // What a mount has to sweep: the links that it trusts, and the directory after its rescues.
 spec fn found_on(disk: Disk) -> State {
@@ -366,5 +371,5 @@ spec fn found_on(disk: Disk) -> State {
     rescue.only_lost_slots_are_rescued(state_of(disk).links, state_of(disk).contents)
   }
 
-  after_rescues(rules.trusted_state(disk, layout_of(disk)))
+  after_rescues(after_settling(rules.trusted_state(disk, layout_of(disk))))
 }

@@ -38,12 +38,12 @@ pub fn scan(disk: Disk, layout: Layout, edit lost_slots: List<Slot>) -> Catalog 
   proved require layout.fits(disk), lost_slots.is_empty()
   claim never panics
   claim result.is_ready(contents.size) and are_in(result.names.filed, contents)
-  claim are_lost(lost_slots, result.names.filed, contents, contents.size)
+  claim are_lost(lost_slots, result.names.filed, contents, contents.size) and are_rising(lost_slots)
 
   var catalog = Catalog { names: Names.new(0) }
   for number in 0..layout.slot_count() {
     invariant catalog.is_valid() and catalog.vacant.is_empty() and catalog.states.size <= number
-    invariant are_lost(lost_slots, catalog.names.filed, contents, number)
+    invariant are_lost(lost_slots, catalog.names.filed, contents, number) and are_rising(lost_slots)
 
     slot = u32(number)
     match directory.check(disk, layout, slot) {
@@ -384,6 +384,12 @@ spec fn Catalog.is_filed(self, slot: Int) -> Bool {
 
 spec fn Catalog.has_only_letters_listed(self) -> Bool {
   (every slot in @order { @is_filed(slot) }) and every slot in @newcomers { @is_filed(slot) }
+}
+
+pub spec fn are_rising(slots: [Slot]) -> Bool {
+  every i in 0..slots.size {
+    every j in 0..i { slots[j] < slots[i] }
+  }
 }
 
 pub spec fn are_slots_of(slots: [Slot], filed: Filed) -> Bool {

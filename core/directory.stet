@@ -243,7 +243,15 @@ pub fn move(edit disk: Disk, layout: Layout, slot: Slot, place: Place, is_leavin
   spec was = contents_on(old disk, layout)
 
   proved require layout.fits(disk), has_letter(was, slot) or leaver_at(was, slot) is not none
+  claim layout.changes_only(old disk, disk, :directory)
+  claim if fails { disk.sectors == old disk.sectors and fails :ejected }
+  claim fails == disk.is_ejected()
+  claim if succeeds and (entry_at(was, slot) else leaver_at(was, slot)) is some(entry) {
+    contents_on(disk, layout)
+      == was.with_item_at(slot, contents_for(entry.moved_to(place), is_leaving))
+  }
 
+  proof record_is_read(disk, layout, slot)
   record = copy record_at(disk, layout, slot)
   store(edit disk, layout, slot, entry_in(record).moved_to(place), is_leaving)
 }

@@ -8,13 +8,19 @@
 // A leaving letter counts as discarded if the desk has another of its name, and otherwise as still
 // on the desk. So the second write makes the whole change. The third makes it last, even if the new
 // entry goes bad. If an ejection leaves a letter marked as leaving, the next mount settles it.
-import ./chains { are_distinct, is_on }
-import ./directory { Contents, Entry, Place, contents_on, has_letter, is_storable, on_desk }
+part proofs/handover
+
+import ./catalog { are_rising }
+import ./chains { is_on }
+import ./directory {
+  Contents, Entry, Place, contents_on, entry_at, has_letter, is_storable, leaver_at, on_desk,
+}
 import ./disk { Disk }
 import ./layout { Layout, Slot }
-import ./names { Key, Names }
+import ./names { Key, Names, are_in }
 import ./problem { Problem }
 import ./rescue { has_titles_of }
+import ./rules { State, has_lost_entry, slot_titled }
 
 // Puts `entry` in the incoming slot, and discards the letter of its name in the outgoing one.
 pub fn hand_over(edit disk: Disk, layout: Layout, outgoing: Slot, incoming: Slot, entry: Entry)
@@ -37,16 +43,104 @@ pub fn settle(edit disk: Disk, layout: Layout, taken: Names, slots: [Slot]) -> B
   spec was = contents_on(old disk, layout)
 
   proved require layout.fits(disk), taken.is_valid(), has_titles_of(taken.filed, was)
+  proved require are_rising(slots), every slot in slots { slot < was.size }
+  proved require every slot in 0..was.size { leaver_at(was, slot) is none or is_on(slots, slot) }
+  claim never panics except [Disk.count_write]
+  claim fails or disk.is_still_in(old disk)
+  claim layout.changes_only(old disk, disk, :directory)
+  claim if succeeds {
+    contents_on(disk, layout) == settled_contents(was)
+      and (result or contents_on(disk, layout) == was)
+  } else {
+    fails :ejected and disk.is_ejected()
+  }
+
+  // Wherever it's ejected, the rest will be settled in the same way.
+  claim settled_contents(contents_on(disk, layout)) == settled_contents(was) by {
+    others_settle_alike(was, contents_on(disk, layout))
+  }
+
+  proof each_slot_is_settled(was)
 
   // Only a forged disk has two leaving letters of one name. The lower one gets the desk.
   var seen = Set<List<u8>>()
-  for slot in slots {
+  for at, slot in slots {
+    invariant layout.changes_only(old disk, disk, :directory)
+      and is_partly_settled(was, contents_on(disk, layout))
+    invariant every done in 0..at {
+      contents_on(disk, layout)[slots[done]] == settled_contents(was)[slots[done]]
+    }
+
+    invariant every later in at..slots.size {
+      contents_on(disk, layout)[slots[later]] == was[slots[later]]
+    }
+
+    invariant every name: List<u8> {
+      seen.has(name) == any done in 0..at { is_leaver_named(was, slots[done], name) }
+    }
+
+    invariant not seen.is_empty() or contents_on(disk, layout) == was
+
     :leaving(entry) = directory.check(disk, layout, slot) else continue
     name = copy entry.title.name
     is_replaced = seen.has(name) or taken.find(disk, layout, Key.of(on_desk(name))) is not none
+    prove seen.has(name) == (first_leaver(was, name) != Int(slot))
+    prove is_replaced == (place_due(was, slot, name) == :wastebasket)
     directory.move(edit disk, layout, slot, if is_replaced { :wastebasket } else { :desk })
     seen.add(name)
   }
 
   not seen.is_empty()
+}
+
+// The claims about handovers are written in these terms.
+
+// What a disk says once each leaving letter has been given its place.
+pub spec fn after_settling(state: State) -> State {
+  State { ..state, contents: settled_contents(state.contents) }
+}
+
+pub spec fn settled_contents(contents: [Contents]) -> [Contents] {
+  opaque
+
+  claim result.size == contents.size
+
+  range_list(0, contents.size).map(slot => settled_slot(contents, slot))
+}
+
+spec fn settled_slot(contents: [Contents], slot: Int) -> Contents {
+  require 0 <= slot < contents.size
+
+  entry = leaver_at(contents, slot) else return contents[slot]
+  :letter(entry.moved_to(place_due(contents, slot, entry.title.name)))
+}
+
+spec fn place_due(contents: [Contents], slot: Int, name: [u8]) -> Place {
+  if slot_titled(contents, on_desk(name)) is none and first_leaver(contents, name) == slot {
+    :desk
+  } else {
+    :wastebasket
+  }
+}
+
+// The lowest slot that has a leaving letter of this name.
+spec fn first_leaver(contents: [Contents], name: [u8]) -> Int? {
+  opaque
+
+  claim if result is some(slot) { is_leaver_named(contents, slot, name) }
+  claim every lower in 0..(result else contents.size) { not is_leaver_named(contents, lower, name) }
+
+  contents.find_where(each => each is :leaving(entry) and entry.title.name == name)
+}
+
+spec fn is_leaver_named(contents: [Contents], slot: Int, name: [u8]) -> Bool {
+  leaver_at(contents, slot) is some(entry) and entry.title.name == name
+}
+
+pub spec fn is_settled(contents: [Contents]) -> Bool {
+  opaque
+
+  claim if result { settled_contents(contents) == contents }
+
+  every slot in 0..contents.size { leaver_at(contents, slot) is none }
 }

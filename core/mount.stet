@@ -6,7 +6,9 @@ import ./chains { Chains, are_distinct, free_clusters_of, is_chain, is_free_list
 import ./directory { Contents, Damage, contents_on, entry_at, has_letter }
 import ./disk { Disk }
 import ./fat { Link, TableChoice, are_storable, links_on, table_on }
-import ./handover { settle }
+import ./handover {
+  after_settling, is_settled, nothing_is_left_to_settle, settle, settled_contents,
+}
 import ./label { is_labeled }
 import ./layout { Cluster, Layout, Slot, clusters_for, layout_of }
 import ./names { Filed, are_in, have_one_slot_each }
@@ -67,7 +69,8 @@ pub fn format(edit disk: Disk) fails Problem {
 // `known` is the catalog from this drive's last mount of the disk, if that mount finished.
 pub fn mount(edit disk: Disk, take known: Catalog?) -> (Volume, MountReport) fails Problem {
   spec shape = layout_of(old disk)
-  spec rescued = after_rescues(trusted_state(old disk, shape))
+  spec settled = after_settling(trusted_state(old disk, shape))
+  spec rescued = after_rescues(settled)
 
   proved require if known is some(letters) {
     letters.agrees_with(contents_on(disk, layout_of(disk)))
@@ -92,25 +95,30 @@ pub fn mount(edit disk: Disk, take known: Catalog?) -> (Volume, MountReport) fai
   claim if succeeds {
     (result.1.lost_entries > 0) == has_lost_entry(rescued.contents)
       and not has_lost_entry(contents_on(disk, shape))
+      and is_settled(contents_on(disk, shape))
   }
 
-  claim if fails and has_lost_entry(rescued.contents) { has_lost_entry(contents_on(disk, shape)) }
-  claim has_lost_entry(contents_on(old disk, shape)) or not has_lost_entry(contents_on(disk, shape))
+  claim if fails and has_lost_entry(rescued.contents) {
+    has_lost_entry(settled_contents(contents_on(disk, shape)))
+  }
+
+  claim has_lost_entry(settled.contents)
+    or not has_lost_entry(settled_contents(contents_on(disk, shape)))
 
   // Only a tangled letter is cut, even if the mount is ejected. If the first table has decayed,
   // that holds of a mount that finishes or gets as far as clearing a slot.
   claim if succeeds
       or has_sound_table(old disk, shape, :first)
-      or clears_a_slot(rescued.contents, contents_on(disk, shape)) {
+      or clears_a_slot(rescued.contents, settled_contents(contents_on(disk, shape))) {
     has_sound_table(disk, shape, :first)
-      and after_rescues(state_on(disk, shape)).keeps_letters_of(rescued)
+      and after_rescues(after_settling(state_on(disk, shape))).keeps_letters_of(rescued)
       and if fails and has_lost_entry(rescued.contents) {
-        has_lost_entry(after_rescues(state_on(disk, shape)).contents)
+        has_lost_entry(after_rescues(after_settling(state_on(disk, shape))).contents)
       }
   }
 
-  proof only_lost_slots_are_rescued(rescued.links, contents_on(disk, shape))
-  proof partial_rescue_is_on_way(trusted_state(disk, shape), contents_on(disk, shape))
+  proof only_lost_slots_are_rescued(rescued.links, settled.contents)
+  proof partial_rescue_is_on_way(settled, settled.contents)
   layout = Layout.of(disk.sectors.size)
   if not label.is_present(disk, layout) { fail Problem.unformatted }
   label.restore(edit disk, layout)
@@ -119,7 +127,7 @@ pub fn mount(edit disk: Disk, take known: Catalog?) -> (Volume, MountReport) fai
   proof if known is some(kept) { agreement_leaves_none_lost(kept, contents_on(disk, layout)) }
   letters = known else read_directory(edit disk, layout, edit lost_slots)
   prove trusted_state(disk, layout) == rescued
-  proof nothing_is_left_to_rescue(rescued.links, contents_on(old disk, layout))
+  proof nothing_is_left_to_rescue(rescued.links, settled.contents)
   sweep_and_repair(edit disk, layout, letters, lost_slots)
 }
 
@@ -127,7 +135,7 @@ pub fn mount(edit disk: Disk, take known: Catalog?) -> (Volume, MountReport) fai
 // rest.
 fn read_directory(edit disk: Disk, layout: Layout, edit lost_slots: List<Slot>) -> Catalog
     fails Problem {
-  spec earlier = trusted_state(old disk, layout)
+  spec earlier = after_settling(trusted_state(old disk, layout))
 
   proved require layout.fits(disk), lost_slots.is_empty()
   claim never panics except [Disk.count_write]
@@ -135,27 +143,52 @@ fn read_directory(edit disk: Disk, layout: Layout, edit lost_slots: List<Slot>) 
   claim layout.changes_only(old disk, disk, :directory)
   claim if succeeds {
     contents_on(disk, layout) == after_rescues(earlier).contents
+      and is_settled(contents_on(disk, layout))
       and is_scan_of(contents_on(disk, layout), result, lost_slots)
   } else {
-    fails :ejected and disk.is_ejected() and has_lost_entry(earlier.contents)
+    fails :ejected
+      and disk.is_ejected()
+      and (has_lost_entry(earlier.contents)
+        or settled_contents(contents_on(disk, layout)) == earlier.contents)
   }
 
   claim if fails {
-    is_on_way_to(after_rescues(earlier), contents_on(disk, layout))
+    is_on_way_to(after_rescues(earlier), settled_contents(contents_on(disk, layout)))
   } by {
-    partial_rescue_is_on_way(earlier, contents_on(disk, layout))
+    rescues_unsettle_nothing(earlier, contents_on(disk, layout))
+    partial_rescue_is_on_way(earlier, settled_contents(contents_on(disk, layout)))
   }
 
-  var letters = catalog.scan(disk, layout, edit lost_slots)
-  if settle(edit disk, layout, letters.names, lost_slots) {
-    lost_slots.clear()
-    letters = catalog.scan(disk, layout, edit lost_slots)
-  }
-
+  proof nothing_is_left_to_settle(contents_on(disk, layout))
+  proof rescues_unsettle_nothing(earlier, after_rescues(earlier).contents)
+  letters = scan_and_settle(edit disk, layout, edit lost_slots)
   proof scan_finds_lost_slots(earlier.contents, letters.names.filed, lost_slots)
   if lost_slots.is_empty() { return letters }
 
   rescue(edit disk, layout, letters.names, lost_slots)
+  lost_slots.clear()
+  catalog.scan(disk, layout, edit lost_slots)
+}
+
+fn scan_and_settle(edit disk: Disk, layout: Layout, edit lost_slots: List<Slot>) -> Catalog
+    fails Problem {
+  spec settled = settled_contents(contents_on(old disk, layout))
+
+  proved require layout.fits(disk), lost_slots.is_empty()
+  claim never panics except [Disk.count_write]
+  claim fails or disk.is_still_in(old disk)
+  claim layout.changes_only(old disk, disk, :directory)
+  claim settled_contents(contents_on(disk, layout)) == settled
+  claim if succeeds {
+    contents_on(disk, layout) == settled and is_scan_of(settled, result, lost_slots)
+  } else {
+    fails :ejected and disk.is_ejected()
+  }
+
+  letters = catalog.scan(disk, layout, edit lost_slots)
+  proof scan_finds_lost_slots(contents_on(disk, layout), letters.names.filed, lost_slots)
+  if not settle(edit disk, layout, letters.names, lost_slots) { return letters }
+
   lost_slots.clear()
   catalog.scan(disk, layout, edit lost_slots)
 }
@@ -182,6 +215,10 @@ fn sweep_and_repair(
       and (result.1.lost_entries > 0) == has_lost_entry(earlier.contents)
   } else {
     fails :ejected and disk.is_ejected()
+  }
+
+  claim if is_settled(earlier.contents) { is_settled(contents_on(disk, layout)) } by {
+    repairs_unsettle_nothing(earlier, contents_on(disk, layout))
   }
 
   claim has_lost_entry(contents_on(disk, layout))

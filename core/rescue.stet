@@ -290,13 +290,17 @@ pub spec fn rescued_name(contents: [Contents], slot: Int) -> [u8] {
 spec fn made_up_name(slot: Int, attempt: Int) -> [u8] {
   opaque
 
-  claim if 0 <= slot <= 1 << 32 and 0 <= attempt <= 1 << 32 { 1 <= result.size <= 46 } by {
-    number_is_short(slot)
-    number_is_short(attempt)
-  }
+  claim result.size <= 46 and (result.size > 0) == are_in_range(slot, attempt)
 
+  if not are_in_range(slot, attempt) { return [] }
+  proof number_is_short(slot)
+  proof number_is_short(attempt)
   stem = "rescued-" + signed_decimal(slot)
   if attempt == 1 { stem } else { stem + "-" + signed_decimal(attempt) }
+}
+
+spec fn are_in_range(slot: Int, attempt: Int) -> Bool {
+  0 <= slot <= 1 << 32 and 1 <= attempt <= 1 << 32
 }
 
 // The first attempt from this one on whose name no letter on the desk has.

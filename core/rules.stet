@@ -142,7 +142,8 @@ pub spec fn is_foremost(contents: [Contents], slot: Int) -> Bool {
   entry_at(contents, slot) is some(entry) and slot_titled(contents, entry.title) == slot
 }
 
-// Whether the slot is unreadable or repeats a title, so that a mount has to rescue or clear it.
+// Whether the slot is unreadable or repeats a title, so that a mount has to rescue or clear it. A
+// leaving letter would count too, so this is asked once those have been settled.
 pub spec fn is_lost(contents: [Contents], slot: Int) -> Bool {
   0 <= slot < contents.size and contents[slot] is not :vacant and not is_foremost(contents, slot)
 }

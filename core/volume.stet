@@ -18,7 +18,7 @@ import ./directory {
 }
 import ./disk { Disk }
 import ./fat { Link, links_on, tables_agree }
-import ./handover { hand_over }
+import ./handover { hand_over, is_settled }
 import ./links
 import ./layout { Cluster, Layout, Slot, cluster_size, clusters_for }
 import ./names { Filed, Key, are_in, has_title, have_one_slot_each }
@@ -460,7 +460,9 @@ pub spec fn Volume.is_mounted_on(self, disk: Disk) -> Bool {
 
 // What a save or a delete leaves for the next mount, wherever it's ejected.
 pub spec fn Volume.survives(self, earlier: Volume, was: Disk, disk: Disk) -> Bool {
-  claim if result { not has_lost_entry(contents_on(disk, @layout)) } by {
+  claim if result {
+    not has_lost_entry(contents_on(disk, @layout)) and is_settled(contents_on(disk, @layout))
+  } by {
     agreement_leaves_none_lost(@catalog, contents_on(disk, @layout))
   }
 

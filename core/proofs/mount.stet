@@ -88,6 +88,18 @@ proof fn partial_rescue_is_on_way(earlier: State, contents: [Contents]) {
   other_rescues_are_unchanged(earlier.links, earlier.contents, contents)
 }
 
+proof fn rescues_unsettle_nothing(earlier: State, now: [Contents]) {
+  claim if is_settled(earlier.contents)
+      and is_partly_rescued(earlier.links, earlier.contents, now) {
+    is_settled(now)
+  }
+}
+
+proof fn repairs_unsettle_nothing(earlier: State, now: [Contents]) {
+  require is_settled(earlier.contents), spares_entries(earlier, now)
+  claim is_settled(now)
+}
+
 proof fn no_more_slots_are_lost(earlier: State, now: [Contents]) {
   require spares_entries(earlier, now)
   claim every slot in 0..now.size { is_lost(earlier.contents, slot) or not is_lost(now, slot) }

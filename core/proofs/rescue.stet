@@ -67,7 +67,7 @@ proof fn number_is_short(number: Int) {
 }
 
 proof fn made_up_names_differ(slot: Int, attempt: Int, other: Int, other_attempt: Int) {
-  require slot >= 0, other >= 0, attempt >= 1, other_attempt >= 1
+  require are_in_range(slot, attempt), are_in_range(other, other_attempt)
   claim if made_up_name(slot, attempt) == made_up_name(other, other_attempt) {
     slot == other and attempt == other_attempt
   }
@@ -75,7 +75,7 @@ proof fn made_up_names_differ(slot: Int, attempt: Int, other: Int, other_attempt
 
 // There are more names to try than there are slots to hold them.
 proof fn rescued_name_is_unused(contents: [Contents], slot: Int) {
-  require slot >= 0
+  require 0 <= slot <= 1 << 32, contents.size < 1 << 32
   claim slot_titled(contents, rescued_title(contents, slot)) is none
 
   if is_taken(contents, slot, unused_attempt(contents, slot, 1)) {
@@ -97,14 +97,14 @@ proof fn rescued_name_is_unused(contents: [Contents], slot: Int) {
 
 // Whether each slot is as it was, or as its rescue leaves it.
 pub spec fn is_partly_rescued(links: [Link?], was: [Contents], now: [Contents]) -> Bool {
-  now.size == was.size and every slot in 0..was.size {
+  now.size == was.size and was.size < 1 << 32 and every slot in 0..was.size {
     now[slot] == was[slot] or now[slot] == rescued_contents(links, was)[slot]
   }
 }
 
 // Whether only lost slots have changed, each to a letter with the name that its rescue gives it.
 spec fn adds_only_names(was: [Contents], now: [Contents]) -> Bool {
-  now.size == was.size and every slot in 0..was.size {
+  now.size == was.size and was.size < 1 << 32 and every slot in 0..was.size {
     now[slot] == was[slot]
       or (is_lost(was, slot) and is_titled(now, slot, rescued_title(was, slot)))
   }
@@ -161,6 +161,8 @@ pub proof fn other_rescues_are_unchanged(links: [Link?], was: [Contents], now: [
 pub proof fn nothing_is_left_to_rescue(links: [Link?], was: [Contents]) {
   spec now = rescued_contents(links, was)
 
+  require was.size < 1 << 32
+
   claim has_nothing_to_rescue(links, now)
 
   prove every slot in 0..was.size { not is_rescuable(links, now, slot) } by {
@@ -179,7 +181,7 @@ pub proof fn rescues_do_no_harm(earlier: State, later: State) {
   spec rescued = after_rescues(earlier)
 
   require later.keeps_letters_of(rescued), notes_damage_of(rescued, later.contents)
-  require not has_lost_entry(later.contents)
+  require not has_lost_entry(later.contents), earlier.contents.size < 1 << 32
 
   claim later.adds_only_damaged_to(earlier)
 

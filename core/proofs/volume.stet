@@ -42,7 +42,7 @@ proof fn index_has_every_title(filed: Filed, contents: [Contents]) {
 
 pub proof fn agreement_leaves_none_lost(letters: Catalog, contents: [Contents]) {
   require contents.size <= 1 << 32, letters.agrees_with(contents)
-  claim not has_lost_entry(contents)
+  claim not has_lost_entry(contents) and is_settled(contents)
 }
 
 pub proof fn free_list_counts_free_links(free: [Cluster], table: [Link?]) {
