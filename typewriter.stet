@@ -254,6 +254,26 @@ pub fn Drive.list(self) -> List<Listing> fails Problem {
 // Moves a letter to the wastebasket, and purges any of its name that's there. If it fails with
 // :ejected, the letter is in one place or the other, and the one that it displaces may be gone.
 pub fn Drive.discard(edit self, name: Str) fails Problem {
+  spec had = state_of(old @disk).namesakes(name)
+
+  claim never panics except [Disk.count_write]
+  claim terminates
+  claim if (old self).is_mounted() { changes_only_name(old @disk, @disk, name) }
+  claim if succeeds {
+    state_of(@disk).namesakes(name) == had.replaced_by(:missing)
+  } else {
+    state_of(@disk).namesakes(name).at_most_displaces(had)
+  }
+
+  claim @is_mounted() == ((old self).is_mounted() and not fails :ejected)
+  claim if (old self).refusal() is some(refusal) {
+    fails problem and problem == refusal and @disk == old @disk
+  } else if had.letter is :missing {
+    fails :not_found and @disk == old @disk
+  } else {
+    succeeds or (fails :ejected and @disk.is_ejected())
+  }
+
   if @disk.is_ejected() { fail :ejected }
   edit mounted = @volume else fail :not_mounted
   mounted.discard(edit @disk, name)
@@ -284,6 +304,28 @@ pub fn Drive.restore(edit self, name: Str) fails Problem {
 
 // Removes a discarded letter for good. If it fails with :ejected, that's either whole or gone.
 pub fn Drive.purge(edit self, name: Str) fails Problem {
+  spec earlier = state_of(old @disk)
+
+  claim never panics except [Disk.count_write]
+  claim terminates
+  claim if (old self).is_mounted() {
+    state_of(@disk).leaves_others_in(earlier, in_wastebasket(name))
+      and is_sound(@disk)
+      and @disk.follows(old @disk)
+  }
+
+  claim discarded_on(@disk, name) is :missing
+    or (fails and discarded_on(@disk, name) == earlier.look_up(in_wastebasket(name)))
+  claim @is_mounted() == ((old self).is_mounted() and not fails :ejected)
+
+  claim if (old self).refusal() is some(refusal) {
+    fails problem and problem == refusal and @disk == old @disk
+  } else if earlier.look_up(in_wastebasket(name)) is :missing {
+    fails :not_found and @disk == old @disk
+  } else {
+    succeeds or (fails :ejected and @disk.is_ejected())
+  }
+
   if @disk.is_ejected() { fail :ejected }
   edit mounted = @volume else fail :not_mounted
   mounted.delete(edit @disk, in_wastebasket(name))
@@ -291,11 +333,31 @@ pub fn Drive.purge(edit self, name: Str) fails Problem {
 
 // Returns a discarded letter's text, with the same checks as `read`.
 pub fn Drive.read_discarded(self, name: Str) -> List<u8> fails Problem {
+  claim never panics
+  claim terminates
+  claim if @refusal() is some(refusal) {
+    fails problem and problem == refusal
+  } else {
+    match discarded_on(@disk, name) {
+      :whole(text) => succeeds and result == text
+      :damaged(_) => fails :damaged
+      :missing => fails :not_found
+      :tangled => false  // A mounted disk has none.
+    }
+  }
+
   @mounted().read(@disk, in_wastebasket(name))
 }
 
 // Lists the discarded letters, in the order of their names' bytes.
 pub fn Drive.wastebasket(self) -> List<Listing> fails Problem {
+  claim never panics
+  claim terminates
+  claim succeeds == @is_mounted()
+  claim if succeeds {
+    volume.lists_letters(result, state_of(@disk).contents, :wastebasket)
+  }
+
   @mounted().list(@disk, :wastebasket)
 }
 
@@ -343,6 +405,11 @@ pub spec fn letter_on(disk: Disk, name: [u8]) -> Lookup { state_of(disk).look_up
 // The same, counting the letters that the next mount will rescue.
 pub spec fn letter_due(disk: Disk, name: [u8]) -> Lookup { found_on(disk).look_up(on_desk(name)) }
 
+// What the disk's wastebasket has under this name.
+pub spec fn discarded_on(disk: Disk, name: [u8]) -> Lookup {
+  state_of(disk).look_up(in_wastebasket(name))
+}
+
 // Whether it has a label, a sound first table and no bad entry. Only a format or outside damage
 // takes those away.
 pub spec fn is_sound(disk: Disk) -> Bool {
@@ -358,6 +425,12 @@ pub spec fn Drive.is_mounted(self) -> Bool { @refusal() is none }
 spec fn Drive.refusal(self) -> Problem? {
   if @disk.is_ejected() { return :ejected }
   if @volume is none { :not_mounted } else { none }
+}
+
+spec fn changes_only_name(earlier: Disk, later: Disk, name: [u8]) -> Bool {
+  state_of(later).leaves_other_names_in(state_of(earlier), name)
+    and is_sound(later)
+    and later.follows(earlier)
 }
 
 spec fn has_label(disk: Disk) -> Bool { label.is_labeled(disk, layout_of(disk)) }

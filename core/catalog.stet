@@ -250,6 +250,9 @@ pub fn Catalog.update(edit self, key: Key, slot: Slot, first: Cluster?) {
 pub fn Catalog.move(edit self, from: Key, to: Key, slot: Slot, first: Cluster?) {
   proved require @is_valid(), from.is_right(), @names.filed.get(slot) == from.title
   proved require is_new(to, @names.filed), to.title.name == from.title.name
+  claim never panics
+  claim is_added(old @names.filed, @names.filed, slot, to.title) and @takes_over_from(old self)
+  claim identical(self, Catalog { ..old self, names: @names })
 
   @names.remove(from, slot)
   @names.add(to, slot, first)

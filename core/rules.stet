@@ -4,7 +4,9 @@ part proofs/rules
 
 import crc { crc32_of }
 import ./chains { chain_from, is_chain, is_free_list, is_on, run_together }
-import ./directory { Contents, Damage, Entry, Title, contents_on, entry_at, on_desk }
+import ./directory {
+  Contents, Damage, Entry, Title, contents_on, entry_at, in_wastebasket, on_desk,
+}
 import ./disk { Disk, Sector }
 import ./fat { Link, is_sound_table, links_on, table_on, tables_agree, trusted_links }
 import ./layout { Cluster, Layout, Slot, Twin }
@@ -207,6 +209,31 @@ pub spec fn State.leaves_others_in(self, earlier: State, title: Title) -> Bool {
           and every cluster in earlier.chain_of(slot) { is_cluster_kept(earlier, self, cluster) }
       }
     }
+}
+
+// What one name has on the desk and in the wastebasket.
+pub spec data Namesakes { letter: Lookup, discarded: Lookup }
+
+pub spec fn State.namesakes(self, name: [u8]) -> Namesakes {
+  Namesakes { letter: @look_up(on_desk(name)), discarded: @look_up(in_wastebasket(name)) }
+}
+
+// What a discard, a revise or a restore leaves: a new letter or none, and the old one discarded.
+pub spec fn Namesakes.replaced_by(self, letter: Lookup) -> Namesakes {
+  Namesakes { letter, discarded: @letter }
+}
+
+// Whether nothing has changed, except that a letter which was to be displaced may be gone.
+pub spec fn Namesakes.at_most_displaces(self, earlier: Namesakes) -> Bool {
+  @letter == earlier.letter
+    and (@discarded == earlier.discarded or (@discarded is :missing and @letter is not :missing))
+}
+
+// Whether every other name has just what it had, in both places.
+pub spec fn State.leaves_other_names_in(self, earlier: State, name: [u8]) -> Bool {
+  every other: Title {
+    other.name == name or @look_up(other) == earlier.look_up(other)
+  }
 }
 
 // Whether the letter's chain leads to a cluster that another letter's does. An entry that repeats a

@@ -143,7 +143,25 @@ pub fn Volume.delete(edit self, edit disk: Disk, title: Title) fails Problem {
 }
 
 pub fn Volume.discard(edit self, edit disk: Disk, name: Str) fails Problem {
+  spec earlier = state_on(old disk, old @layout)
+  spec had = earlier.namesakes(name)
+
   proved require @is_mounted_on(disk)
+  claim never panics except [Disk.count_write]
+  claim fails or disk.is_still_in(old disk)
+  claim @survives(old self, old disk, disk)
+    and state_on(disk, @layout).leaves_other_names_in(earlier, name)
+  claim if succeeds {
+    @is_mounted_on(disk) and state_on(disk, @layout).namesakes(name) == had.replaced_by(:missing)
+  } else {
+    state_on(disk, @layout).namesakes(name).at_most_displaces(had)
+  }
+
+  claim if had.letter is :missing {
+    fails :not_found and disk == old disk and identical(self, old self)
+  } else {
+    succeeds or (fails :ejected and disk.is_ejected())
+  }
 
   if @find(disk, Key.of(on_desk(name))) is none { fail :not_found }
   @displace(edit disk, name)
@@ -217,19 +235,45 @@ fn Volume.exchange(edit self, edit disk: Disk, name: Str, outgoing: Slot, incomi
 
 // Purges the discarded letter of this name, if there's one.
 fn Volume.displace(edit self, edit disk: Disk, name: Str) fails Problem {
-  proved require @is_mounted_on(disk)
+  spec earlier = state_on(old disk, old @layout)
+
+  proved require @is_mounted_on(disk), earlier.namesakes(name).letter is not :missing
+  claim never panics except [Disk.count_write]
+  claim fails or disk.is_still_in(old disk)
+  claim @survives(old self, old disk, disk)
+    and state_on(disk, @layout).leaves_other_names_in(earlier, name)
+  claim state_on(disk, @layout).namesakes(name).at_most_displaces(earlier.namesakes(name))
+  claim if succeeds {
+    @is_mounted_on(disk) and state_on(disk, @layout).namesakes(name).discarded is :missing
+  } else {
+    fails :ejected and disk.is_ejected()
+  }
 
   @delete(edit disk, in_wastebasket(name)) catch :not_found {}
 }
 
 // Moves a letter to a place that has none of its name, in one write.
 fn Volume.move(edit self, edit disk: Disk, title: Title, place: Place) fails Problem {
-  proved require @is_mounted_on(disk)
+  spec earlier = state_on(old disk, old @layout)
+  spec to = Title { ..title, place }
+
+  proved require @is_mounted_on(disk),
+    earlier.look_up(title) is not :missing,
+    earlier.look_up(to) is :missing
+  claim never panics except [Disk.count_write]
+  claim fails or disk.is_still_in(old disk)
+  claim @survives(old self, old disk, disk)
+  claim if succeeds {
+    @is_mounted_on(disk) and has_moved(earlier, state_on(disk, @layout), title, to)
+  } else {
+    fails :ejected and disk.is_ejected() and state_on(disk, @layout) == earlier
+  }
 
   key = Key.of(title)
   slot = @find(disk, key) else fail :not_found
   first = directory.load(disk, @layout, slot).first
   directory.move(edit disk, @layout, slot, place)
+  proof move_is_whole(earlier, state_on(disk, @layout), slot, title, to, [])
   @catalog.move(key, Key.of(Title { ..title, place }), slot, first)
 }
 
@@ -470,6 +514,13 @@ pub spec fn Volume.survives(self, earlier: Volume, was: Disk, disk: Disk) -> Boo
     and @layout.keeps_labels(was, disk)
     and @knows(disk)
     and has_sound_table(disk, @layout, :first)
+}
+
+// Whether what one title had is now under the other, and every other title has what it had.
+spec fn has_moved(earlier: State, later: State, from: Title, to: Title) -> Bool {
+  later.look_up(from) is :missing
+    and later.look_up(to) == earlier.look_up(from)
+    and later.leaves_other_names_in(earlier, from.name)
 }
 
 pub spec fn describes(listing: Listing, contents: Contents, place: Place) -> Bool {

@@ -207,3 +207,35 @@ proof fn others_stay_untouched(
 
   rules.unheld_clusters_are_unseen(earlier, written)
 }
+
+// The wastebasket.
+
+proof fn move_is_whole(
+  earlier: State,
+  later: State,
+  slot: Int,
+  from: Title,
+  to: Title,
+  loose: [Cluster],
+) {
+  require is_tidy_but_for(earlier, loose), is_home_of(earlier.contents, slot, from)
+  require slot_titled(earlier.contents, to) is none, to.name == from.name
+  require entry_at(earlier.contents, slot) is some(entry)
+    and later == State {
+      ..earlier,
+      contents: earlier.contents.with_item_at(slot, :letter(entry.moved_to(to.place))),
+    }
+
+  claim is_tidy_but_for(later, loose) and has_moved(earlier, later, from, to)
+
+  rules.moves_change_no_text(earlier, later)
+  prove slot_titled(earlier.contents, from) == slot and slot_titled(later.contents, to) == slot
+  prove slot_titled(later.contents, from) is none
+  prove every other: Title {
+    other == from or other == to or later.look_up(other) == earlier.look_up(other)
+  } by {
+    prove other == from
+      or other == to
+      or slot_titled(later.contents, other) == slot_titled(earlier.contents, other)
+  }
+}
