@@ -294,6 +294,23 @@ pub fn Drive.revise(edit self, name: Str, text: [u8]) fails Problem {
 // Makes the discarded letter the letter again. If a letter has that name, the two change places. If
 // it fails with :ejected, that has happened entirely or not at all.
 pub fn Drive.restore(edit self, name: Str) fails Problem {
+  spec had = state_of(old @disk).namesakes(name)
+
+  claim never panics except [Disk.count_write]
+  claim terminates
+  claim if (old self).is_mounted() { changes_only_name(old @disk, @disk, name) }
+  claim state_of(@disk).namesakes(name) == had.replaced_by(had.discarded)
+    or (fails and state_of(@disk).namesakes(name) == had)
+  claim @is_mounted() == ((old self).is_mounted() and not fails :ejected)
+
+  claim if (old self).refusal() is some(refusal) {
+    fails problem and problem == refusal and @disk == old @disk
+  } else if had.discarded is :missing {
+    fails :not_found and @disk == old @disk
+  } else {
+    succeeds or (fails :ejected and @disk.is_ejected())
+  }
+
   if @disk.is_ejected() { fail :ejected }
   edit mounted = @volume else fail :not_mounted
   mounted.restore(edit @disk, name) catch :ejected {

@@ -270,6 +270,15 @@ pub fn Catalog.exchange(
   proved require @is_valid(), name.size <= 46
   proved require @names.filed.get(outgoing) == on_desk(name),
     @names.filed.get(incoming) == in_wastebasket(name)
+  claim never panics
+  claim @takes_over_from(old self)
+  claim @names.filed.get(outgoing) == in_wastebasket(name)
+    and @names.filed.get(incoming) == on_desk(name)
+  claim every other: Slot {
+    other == outgoing
+      or other == incoming
+      or @names.filed.get(other) == (old @names.filed).get(other)
+  }
 
   current = Key.of(on_desk(name))
   discarded = Key.of(in_wastebasket(name))

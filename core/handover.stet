@@ -13,25 +13,38 @@ part proofs/handover
 import ./catalog { are_rising }
 import ./chains { is_on }
 import ./directory {
-  Contents, Entry, Place, contents_on, entry_at, has_letter, is_storable, leaver_at, on_desk,
+  Contents, Entry, Place, contents_on, entry_at, is_storable, leaver_at, on_desk,
 }
 import ./disk { Disk }
 import ./layout { Layout, Slot }
 import ./names { Key, Names, are_in }
 import ./problem { Problem }
 import ./rescue { has_titles_of }
-import ./rules { State, has_lost_entry, slot_titled }
+import ./rules { State, is_titled, slot_titled }
 
 // Puts `entry` in the incoming slot, and discards the letter of its name in the outgoing one.
 pub fn hand_over(edit disk: Disk, layout: Layout, outgoing: Slot, incoming: Slot, entry: Entry)
     fails Problem {
   spec was = contents_on(old disk, layout)
+  spec done = handed_over(was, outgoing, incoming, entry)
 
   proved require layout.fits(disk),
-    has_letter(was, outgoing),
-    incoming < was.size,
-    is_storable(entry)
+    is_storable(entry),
+    can_hand_over(was, outgoing, incoming, entry)
+  claim never panics except [Disk.count_write]
+  claim fails or disk.is_still_in(old disk)
+  claim layout.changes_only(old disk, disk, :directory)
+  claim if succeeds {
+    contents_on(disk, layout) == done
+  } else {
+    fails :ejected and disk.is_ejected()
+  }
 
+  // Wherever it's ejected, it has happened entirely or not at all.
+  claim settled_contents(contents_on(disk, layout)) == done
+    or (fails and settled_contents(contents_on(disk, layout)) == was)
+
+  proof second_write_decides(was, outgoing, incoming, entry)
   directory.move(edit disk, layout, outgoing, :desk, is_leaving: true)
   directory.store(edit disk, layout, incoming, entry)
   directory.move(edit disk, layout, outgoing, :wastebasket)
@@ -94,6 +107,39 @@ pub fn settle(edit disk: Disk, layout: Layout, taken: Names, slots: [Slot]) -> B
 }
 
 // The claims about handovers are written in these terms.
+
+// Whether no letter is leaving, and the entry's title is on the desk in just the outgoing slot.
+pub spec fn can_hand_over(
+  contents: [Contents],
+  outgoing: Int,
+  incoming: Int,
+  entry: Entry,
+) -> Bool {
+  is_settled(contents)
+    and entry.title.place == :desk
+    and 0 <= incoming < contents.size
+    and incoming != outgoing
+    and is_titled(contents, outgoing, entry.title)
+    and every other in 0..contents.size {
+      other == outgoing or not is_titled(contents, other, entry.title)
+    }
+}
+
+pub spec fn handed_over(
+  contents: [Contents],
+  outgoing: Int,
+  incoming: Int,
+  entry: Entry,
+) -> [Contents] {
+  require 0 <= incoming < contents.size
+
+  with_discarded(contents, outgoing).with_item_at(incoming, :letter(entry))
+}
+
+pub spec fn with_discarded(contents: [Contents], slot: Int) -> [Contents] {
+  entry = entry_at(contents, slot) else return contents
+  contents.with_item_at(slot, :letter(entry.moved_to(:wastebasket)))
+}
 
 // What a disk says once each leaving letter has been given its place.
 pub spec fn after_settling(state: State) -> State {

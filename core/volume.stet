@@ -18,14 +18,14 @@ import ./directory {
 }
 import ./disk { Disk }
 import ./fat { Link, links_on, tables_agree }
-import ./handover { hand_over, is_settled }
+import ./handover { after_settling, can_hand_over, hand_over, handed_over, is_settled }
 import ./links
 import ./layout { Cluster, Layout, Slot, cluster_size, clusters_for }
 import ./names { Filed, Key, are_in, has_title, have_one_slot_each }
 import ./problem { Problem }
 import ./rules {
-  Lookup, State, has_lost_entry, has_sound_table, is_in_order, is_titled, length_of, slot_titled,
-  spares_others, state_on,
+  Lookup, Namesakes, State, has_lost_entry, has_sound_table, is_in_order, is_titled, length_of,
+  slot_titled, spares_others, state_on,
 }
 import ./texts { data_on, differ_only_on, is_cluster_unchanged, text_in }
 
@@ -211,8 +211,22 @@ fn Volume.supersede(edit self, edit disk: Disk, name: Str, text: [u8]) fails Pro
 
 // After an ejection, the catalog may be behind the directory.
 pub fn Volume.restore(edit self, edit disk: Disk, name: Str) fails Problem {
-  proved require @is_mounted_on(disk)
+  spec had = state_on(old disk, old @layout).namesakes(name)
 
+  proved require @is_mounted_on(disk)
+  claim never panics except [Disk.count_write]
+  claim fails or disk.is_still_in(old disk)
+  claim @changes_only_name(old self, old disk, disk, name)
+  claim if succeeds { @is_mounted_on(disk) and @survives(old self, old disk, disk) }
+  claim @namesakes_due(disk, name) == had.replaced_by(had.discarded)
+    or (fails and @namesakes_due(disk, name) == had)
+  claim if had.discarded is :missing {
+    fails :not_found and disk == old disk and identical(self, old self)
+  } else {
+    succeeds or (fails :ejected and disk.is_ejected())
+  }
+
+  proof agreement_leaves_none_lost(@catalog, contents_on(disk, @layout))
   incoming = @find(disk, Key.of(in_wastebasket(name))) else fail :not_found
   if @find(disk, Key.of(on_desk(name))) is some(outgoing) {
     @exchange(edit disk, name, outgoing, incoming)
@@ -224,13 +238,33 @@ pub fn Volume.restore(edit self, edit disk: Disk, name: Str) fails Problem {
 // Has a letter and the discarded one of its name change places.
 fn Volume.exchange(edit self, edit disk: Disk, name: Str, outgoing: Slot, incoming: Slot)
     fails Problem {
-  proved require @is_mounted_on(disk)
+  spec earlier = state_on(old disk, old @layout)
+  spec had = earlier.namesakes(name)
 
+  proved require @is_mounted_on(disk)
+  proved require @catalog.names.filed.get(outgoing) == on_desk(name),
+    @catalog.names.filed.get(incoming) == in_wastebasket(name)
+  claim never panics except [Disk.count_write]
+  claim fails or disk.is_still_in(old disk)
+  claim @changes_only_name(old self, old disk, disk, name)
+  claim @namesakes_due(disk, name) == had.replaced_by(had.discarded)
+    or (fails and @namesakes_due(disk, name) == had)
+  claim if succeeds {
+    @is_mounted_on(disk) and @survives(old self, old disk, disk)
+  } else {
+    fails :ejected and disk.is_ejected()
+  }
+
+  proof agreement_leaves_none_lost(@catalog, earlier.contents)
+  prove is_home_of(earlier.contents, outgoing, on_desk(name))
+    and is_home_of(earlier.contents, incoming, in_wastebasket(name))
   outgoing_first = directory.load(disk, @layout, outgoing).first
   Entry { first, size, checksum, damage, .. } = directory.load(disk, @layout, incoming)
   entry = Entry { title: on_desk(name), first, size, checksum, damage }
+  proof exchange_is_whole(earlier, outgoing, incoming, entry)
   hand_over(edit disk, @layout, outgoing, incoming, entry)
   @catalog.exchange(name, outgoing, outgoing_first, incoming, first)
+  prove @knows(disk)
 }
 
 // Purges the discarded letter of this name, if there's one.
@@ -514,6 +548,27 @@ pub spec fn Volume.survives(self, earlier: Volume, was: Disk, disk: Disk) -> Boo
     and @layout.keeps_labels(was, disk)
     and @knows(disk)
     and has_sound_table(disk, @layout, :first)
+}
+
+// What a revise or a restore leaves for the next mount, wherever it's ejected.
+pub spec fn Volume.changes_only_name(
+  self,
+  earlier: Volume,
+  was: Disk,
+  disk: Disk,
+  name: [u8],
+) -> Bool {
+  due = after_settling(state_on(disk, @layout))
+  @layout == earlier.layout
+    and @layout.keeps_labels(was, disk)
+    and has_sound_table(disk, @layout, :first)
+    and not has_lost_entry(due.contents)
+    and due.leaves_other_names_in(state_on(was, @layout), name)
+}
+
+// What the name will have once any leaving letter has been settled.
+pub spec fn Volume.namesakes_due(self, disk: Disk, name: [u8]) -> Namesakes {
+  after_settling(state_on(disk, @layout)).namesakes(name)
 }
 
 // Whether what one title had is now under the other, and every other title has what it had.

@@ -1,4 +1,4 @@
-// Why a leaving letter gets the same place whenever it's settled.
+// Why a leaving letter gets the same place whenever it's settled, and a handover is one change.
 part of handover
 
 proof fn each_slot_is_settled(contents: [Contents]) {
@@ -35,5 +35,24 @@ proof fn others_settle_alike(was: [Contents], now: [Contents]) {
   each_slot_is_settled(now)
   prove every slot in 0..was.size { settled_slot(now, slot) == settled_slot(was, slot) } by {
     if leaver_at(now, slot) is some(entry) { place_due_is_kept(was, now, slot, entry.title.name) }
+  }
+}
+
+proof fn second_write_decides(was: [Contents], outgoing: Int, incoming: Int, entry: Entry) {
+  spec done = handed_over(was, outgoing, incoming, entry)
+
+  require can_hand_over(was, outgoing, incoming, entry)
+
+  claim is_settled(done)
+  claim if entry_at(was, outgoing) is some(leaver) {
+    marked = was.with_item_at(outgoing, :leaving(leaver))
+    settled_contents(marked) == was
+      and settled_contents(marked.with_item_at(incoming, :letter(entry))) == done
+  }
+
+  if entry_at(was, outgoing) is some(leaver) {
+    marked = was.with_item_at(outgoing, :leaving(leaver))
+    each_slot_is_settled(marked)
+    each_slot_is_settled(marked.with_item_at(incoming, :letter(entry)))
   }
 }

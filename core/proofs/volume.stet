@@ -239,3 +239,33 @@ proof fn move_is_whole(
       or slot_titled(later.contents, other) == slot_titled(earlier.contents, other)
   }
 }
+
+spec fn has_replaced(earlier: State, later: State, name: [u8], letter: Lookup) -> Bool {
+  later.namesakes(name) == earlier.namesakes(name).replaced_by(letter)
+    and later.leaves_other_names_in(earlier, name)
+}
+
+proof fn exchange_is_whole(earlier: State, outgoing: Int, incoming: Int, entry: Entry) {
+  spec name = entry.title.name
+  spec later = State {
+    ..earlier,
+    contents: handed_over(earlier.contents, outgoing, incoming, entry),
+  }
+
+  require can_hand_over(earlier.contents, outgoing, incoming, entry)
+  require earlier.is_tidy(), not has_lost_entry(earlier.contents)
+  require is_home_of(earlier.contents, incoming, in_wastebasket(name)),
+    entry_at(earlier.contents, incoming) == entry.moved_to(:wastebasket)
+
+  claim later.is_tidy() and not has_lost_entry(later.contents)
+  claim has_replaced(earlier, later, name, earlier.namesakes(name).discarded)
+
+  rules.moves_change_no_text(earlier, later)
+  prove slot_titled(earlier.contents, on_desk(name)) == outgoing
+    and slot_titled(later.contents, in_wastebasket(name)) == outgoing
+  prove slot_titled(earlier.contents, in_wastebasket(name)) == incoming
+    and slot_titled(later.contents, on_desk(name)) == incoming
+  prove every other: Title {
+    other.name == name or slot_titled(later.contents, other) == slot_titled(earlier.contents, other)
+  }
+}
