@@ -283,6 +283,22 @@ pub fn Drive.discard(edit self, name: Str) fails Problem {
 // which that displaces. If it fails with :ejected, it has happened entirely or not at all, except
 // that the displaced letter may be gone. Any other failure changes nothing.
 pub fn Drive.revise(edit self, name: Str, text: [u8]) fails Problem {
+  spec earlier = state_of(old @disk)
+  spec had = earlier.namesakes(name)
+
+  claim never panics except [Disk.count_write]
+  claim terminates
+  claim if (old self).is_mounted() { changes_only_name(old @disk, @disk, name) }
+  claim state_of(@disk).namesakes(name) == had.revised_to(text)
+    or (fails and state_of(@disk).namesakes(name).at_most_displaces(had))
+  claim @is_mounted() == ((old self).is_mounted() and not fails :ejected)
+
+  claim if ((old self).refusal() else earlier.refusal_to_revise(name, text)) is some(refusal) {
+    fails problem and problem == refusal and @disk == old @disk
+  } else {
+    succeeds or (fails :ejected and @disk.is_ejected())
+  }
+
   if @disk.is_ejected() { fail :ejected }
   edit mounted = @volume else fail :not_mounted
   mounted.revise(edit @disk, name, text) catch :ejected {

@@ -60,6 +60,7 @@ pub fn Chains.release(edit self, disk: Disk, layout: Layout, first: Cluster?) {
   claim terminates
   claim @chain == released and are_distinct(@chain) and are_hops_of(@chain, @hops)
   claim are_distinct(@free) and is_split(@free, old @free, @chain)
+  claim @free.size == old @free.size + @chain.size
 
   proof path_never_repeats(table, first, released)
   @chain.clear()
@@ -83,9 +84,17 @@ pub fn length_from(disk: Disk, layout: Layout, first: Cluster?) -> Size {
   spec chain = chain_from(links_on(disk, layout), first)
 
   proved require layout.fits(disk), is_path(links_on(disk, layout), first, chain)
+  claim never panics
+  claim terminates
+  claim result == chain.size
 
+  proof path_never_repeats(links_on(disk, layout), first, chain)
+  proof pigeonhole_in_range(chain, cluster => cluster, 0, layout.cluster_count)
   var length = 0, next = first
   while next is some(cluster) {
+    invariant 0 <= length <= chain.size and next == chain.get(length)
+    decreases chain.size - length
+
     next = links.next_after(disk, layout, cluster)
     length += 1
   }

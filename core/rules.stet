@@ -223,6 +223,15 @@ pub spec fn Namesakes.replaced_by(self, letter: Lookup) -> Namesakes {
   Namesakes { letter, discarded: @letter }
 }
 
+// With no letter to replace, a revise is just a save.
+pub spec fn Namesakes.revised_to(self, text: [u8]) -> Namesakes {
+  if @letter is :missing {
+    Namesakes { ..self, letter: :whole(text) }
+  } else {
+    @replaced_by(:whole(text))
+  }
+}
+
 // Whether nothing has changed, except that a letter which was to be displaced may be gone.
 pub spec fn Namesakes.at_most_displaces(self, earlier: Namesakes) -> Bool {
   @letter == earlier.letter
@@ -272,6 +281,21 @@ pub spec fn State.refusal_to_save(self, name: [u8], text: [u8]) -> Problem? {
   if text.size > 1024 * @links.count(link => link is none) { return :disk_full }
   if @look_up(on_desk(name)) is :missing and not @contents.has(:vacant) { return :directory_full }
   none
+}
+
+// The same for a revise, to which the room of a letter that it displaces counts as free.
+pub spec fn State.refusal_to_revise(self, name: [u8], text: [u8]) -> Problem? {
+  had = @namesakes(name)
+  if had.letter is :missing { return @refusal_to_save(name, text) }
+  room = @links.count(link => link is none) + @clusters_under(in_wastebasket(name))
+  if text.size > 1024 * room { return :disk_full }
+  if had.discarded is :missing and not @contents.has(:vacant) { return :directory_full }
+  none
+}
+
+pub spec fn State.clusters_under(self, title: Title) -> Int {
+  slot = slot_titled(@contents, title) else return 0
+  @chain_of(slot).size
 }
 
 pub spec fn is_cluster_kept(earlier: State, later: State, cluster: Int) -> Bool {

@@ -14,7 +14,7 @@ import ./chains {
 }
 import ./directory {
   Contents, Damage, Entry, Place, Title, contents_for, contents_on, covers_damage, entry_at,
-  has_letter, in_wastebasket, max_name_size, on_desk,
+  has_letter, in_wastebasket, is_storable, max_name_size, on_desk,
 }
 import ./disk { Disk }
 import ./fat { Link, links_on, tables_agree }
@@ -130,6 +130,7 @@ pub fn Volume.delete(edit self, edit disk: Disk, title: Title) fails Problem {
 
   claim before Chains.release(_, _, _, _) { directory.store returned _ }
   claim data_on(disk, @layout) == data_on(old disk, @layout)
+  claim if succeeds { @has_room_of(old self, old disk, disk, title) }
 
   key = Key.of(title)
   slot = @find(disk, key) else fail :not_found
@@ -170,8 +171,24 @@ pub fn Volume.discard(edit self, edit disk: Disk, name: Str) fails Problem {
 
 // After an ejection, the catalog may be behind the directory.
 pub fn Volume.revise(edit self, edit disk: Disk, name: Str, text: [u8]) fails Problem {
-  proved require @is_mounted_on(disk)
+  spec earlier = state_on(old disk, old @layout)
+  spec had = earlier.namesakes(name)
 
+  proved require @is_mounted_on(disk)
+  claim never panics except [Disk.count_write]
+  claim fails or disk.is_still_in(old disk)
+  claim @changes_only_name(old self, old disk, disk, name)
+  claim if succeeds { @is_mounted_on(disk) and @survives(old self, old disk, disk) }
+  claim @namesakes_due(disk, name) == had.revised_to(text)
+    or (fails and @namesakes_due(disk, name).at_most_displaces(had))
+  claim if earlier.refusal_to_revise(name, text) is some(refusal) {
+    fails problem and problem == refusal and disk == old disk and identical(self, old self)
+  } else {
+    succeeds or (fails :ejected and disk.is_ejected())
+  }
+
+  proof agreement_leaves_none_lost(@catalog, earlier.contents)
+  proof free_list_counts_free_links(@chains.free, earlier.links)
   if @find(disk, Key.of(on_desk(name))) is none {
     @save(edit disk, name, text)
     return
@@ -180,13 +197,17 @@ pub fn Volume.revise(edit self, edit disk: Disk, name: Str, text: [u8]) fails Pr
   // Nothing is displaced unless the text will then fit. What's displaced always leaves a slot.
   room = @chains.free.size + @clusters_held(disk, in_wastebasket(name))
   if clusters_for(text.size) > room { fail :disk_full }
+  spec has_slot = had.discarded is not :missing or earlier.contents.has(:vacant)
   @displace(edit disk, name)
+  prove contents_on(disk, @layout).has(:vacant) == has_slot
   @supersede(edit disk, name, text)
 }
 
 // This walks the chain, since a damaged letter may hold fewer clusters than its size calls for.
 fn Volume.clusters_held(self, disk: Disk, title: Title) -> Size {
   proved require @is_mounted_on(disk)
+  claim never panics
+  claim result == state_on(disk, @layout).clusters_under(title)
 
   slot = @find(disk, Key.of(title)) else return 0
   chains.length_from(disk, @layout, directory.load(disk, @layout, slot).first)
@@ -194,19 +215,79 @@ fn Volume.clusters_held(self, disk: Disk, title: Title) -> Size {
 
 // Saves a text in a new slot, and moves the letter of its name to the wastebasket, which has none.
 fn Volume.supersede(edit self, edit disk: Disk, name: Str, text: [u8]) fails Problem {
-  proved require @is_mounted_on(disk)
+  spec earlier = state_on(old disk, old @layout)
+  spec had = earlier.namesakes(name)
 
+  proved require @is_mounted_on(disk), clusters_for(text.size) <= @chains.free.size
+  proved require had.letter is not :missing, had.discarded is :missing
+  claim never panics except [Disk.count_write]
+  claim fails or disk.is_still_in(old disk)
+  claim @changes_only_name(old self, old disk, disk, name)
+  claim if succeeds { @is_mounted_on(disk) and @survives(old self, old disk, disk) }
+  claim @namesakes_due(disk, name) == had.replaced_by(:whole(text))
+    or (fails and @namesakes_due(disk, name) == had)
+  claim if earlier.contents.has(:vacant) {
+    succeeds or (fails :ejected and disk.is_ejected())
+  } else {
+    fails :directory_full and disk == old disk and identical(self, old self)
+  }
+
+  proof agreement_leaves_none_lost(@catalog, earlier.contents)
+  proof free_list_counts_free_links(@chains.free, earlier.links)
   key = Key.of(on_desk(name))
   outgoing = @find(disk, key) else fail :not_found
   incoming = @catalog.next_vacant(@layout) else fail :directory_full
-  outgoing_first = directory.load(disk, @layout, outgoing).first
+  proof unfiled_slot_is_vacant(@catalog, earlier.contents, incoming)
   @write_chain(edit disk, incoming, text)
+  spec written = state_on(disk, @layout)
+  prove written.namesakes(name) == had
 
   first = @chains.chain.first()
   entry = Entry { title: key.title, first, size: u32(text.size), checksum: crc.crc32(0, text) }
+  spec revised = State {
+    ..written,
+    contents: handed_over(written.contents, outgoing, incoming, entry),
+  }
+
+  proof revision_is_whole(written, outgoing, incoming, entry, @chains.chain)
+  prove has_replaced(earlier, revised, name, :whole(text))
+  @enter_revision(edit disk, outgoing, incoming, entry)
+}
+
+// Hands the letter's name over to a new entry in the next vacant slot, and tells the catalog.
+fn Volume.enter_revision(edit self, edit disk: Disk, outgoing: Slot, incoming: Slot, entry: Entry)
+    fails Problem {
+  spec earlier = state_on(old disk, old @layout)
+  spec revised = State {
+    ..earlier,
+    contents: handed_over(earlier.contents, outgoing, incoming, entry),
+  }
+
+  proved require @knows(disk),
+    is_storable(entry),
+    can_hand_over(earlier.contents, outgoing, incoming, entry)
+  proved require @catalog.next_vacant(@layout) == incoming,
+    @catalog.names.filed.get(outgoing) == entry.title
+  proved require slot_titled(earlier.contents, in_wastebasket(entry.title.name)) is none
+  claim never panics except [Disk.count_write]
+  claim fails or disk.is_still_in(old disk)
+  claim identical(self, Volume { ..old self, catalog: @catalog })
+    and @layout.changes_only(old disk, disk, :directory)
+  claim if succeeds {
+    @knows(disk) and state_on(disk, @layout) == revised
+  } else {
+    fails :ejected and disk.is_ejected()
+  }
+
+  claim after_settling(state_on(disk, @layout)) == revised
+    or (fails and after_settling(state_on(disk, @layout)) == earlier)
+
+  key = Key.of(entry.title)
+  outgoing_first = directory.load(disk, @layout, outgoing).first
   hand_over(edit disk, @layout, outgoing, incoming, entry)
-  @catalog.move(key, Key.of(in_wastebasket(name)), outgoing, outgoing_first)
-  @catalog.add(disk, @layout, key, first)
+  @catalog.move(key, Key.of(in_wastebasket(entry.title.name)), outgoing, outgoing_first)
+  prove @catalog.next_vacant(@layout) == incoming
+  @catalog.add(disk, @layout, key, entry.first)
 }
 
 // After an ejection, the catalog may be behind the directory.
@@ -278,9 +359,15 @@ fn Volume.displace(edit self, edit disk: Disk, name: Str) fails Problem {
     and state_on(disk, @layout).leaves_other_names_in(earlier, name)
   claim state_on(disk, @layout).namesakes(name).at_most_displaces(earlier.namesakes(name))
   claim if succeeds {
-    @is_mounted_on(disk) and state_on(disk, @layout).namesakes(name).discarded is :missing
+    @is_mounted_on(disk)
+      and state_on(disk, @layout).namesakes(name).discarded is :missing
+      and @has_room_of(old self, old disk, disk, in_wastebasket(name))
   } else {
     fails :ejected and disk.is_ejected()
+  }
+
+  claim if earlier.namesakes(name).discarded is :missing {
+    succeeds and disk == old disk and identical(self, old self)
   }
 
   @delete(edit disk, in_wastebasket(name)) catch :not_found {}
@@ -508,6 +595,7 @@ fn Volume.release(edit self, edit disk: Disk, first: Cluster?) fails Problem {
   claim data_on(disk, @layout) == earlier.sectors
   claim if succeeds {
     is_in_order(disk, @layout, @chains.free)
+      and @chains.free.size == old @chains.free.size + loose.size
   } else {
     fails :ejected and disk.is_ejected()
   }
@@ -548,6 +636,13 @@ pub spec fn Volume.survives(self, earlier: Volume, was: Disk, disk: Disk) -> Boo
     and @layout.keeps_labels(was, disk)
     and @knows(disk)
     and has_sound_table(disk, @layout, :first)
+}
+
+// Whether the clusters and the slot of any letter that had this title are free now.
+pub spec fn Volume.has_room_of(self, earlier: Volume, was: Disk, disk: Disk, title: Title) -> Bool {
+  @chains.free.size == earlier.chains.free.size + state_on(was, @layout).clusters_under(title)
+    and (state_on(was, @layout).look_up(title) is :missing
+      or contents_on(disk, @layout).has(:vacant))
 }
 
 // What a revise or a restore leaves for the next mount, wherever it's ejected.

@@ -269,3 +269,40 @@ proof fn exchange_is_whole(earlier: State, outgoing: Int, incoming: Int, entry: 
     other.name == name or slot_titled(later.contents, other) == slot_titled(earlier.contents, other)
   }
 }
+
+proof fn unfiled_slot_is_vacant(letters: Catalog, contents: [Contents], slot: Slot) {
+  require letters.agrees_with(contents), slot < contents.size, not letters.names.filed.has(slot)
+  claim contents[slot] is :vacant and contents.has(:vacant)
+}
+
+// A revise's handover comes to the same as a move to the wastebasket and then a save's switch.
+proof fn revision_is_whole(
+  written: State,
+  outgoing: Int,
+  incoming: Int,
+  entry: Entry,
+  chain: [Cluster],
+) {
+  spec name = entry.title.name
+  spec text = text_in(written.sectors, chain, entry.size)
+  spec later = State {
+    ..written,
+    contents: handed_over(written.contents, outgoing, incoming, entry),
+  }
+
+  require can_hand_over(written.contents, outgoing, incoming, entry)
+  require is_tidy_but_for(written, chain), not has_lost_entry(written.contents)
+  require written.contents[incoming] is :vacant,
+    slot_titled(written.contents, in_wastebasket(name)) is none
+  require is_chain(written.links, incoming, entry.first, chain),
+    chain.size == length_of(entry),
+    crc32_of(0, text) == entry.checksum
+
+  claim later.is_tidy() and not has_lost_entry(later.contents)
+  claim has_replaced(written, later, name, :whole(text))
+
+  moved = State { ..written, contents: handover.with_discarded(written.contents, outgoing) }
+  move_is_whole(written, moved, outgoing, entry.title, in_wastebasket(name), chain)
+  switch_is_whole(moved, later, incoming, entry.title, chain)
+  others_are_untouched(moved, later, incoming, entry.title)
+}
