@@ -6,19 +6,25 @@ import ./core/handover { after_settling }
 import ./core/layout { layout_of }
 import ./core/rescue { rescued_name, whole_text_is_rescued }
 import ./core/rules { State, is_lost, slot_titled, state_on }
+import ./core/volume { bad_entry_moves_nothing }
 import ./typewriter {
-  Disk, Drive, Problem, is_sound, is_sound_but_for_entries, letter_due, letter_on,
+  Disk, Drive, Problem, discarded_on, is_sound, is_sound_but_for_entries, letter_due, letter_on,
 }
 
 // Anything that can be done with a drive, other than formatting its disk.
 pub type Step =
   | save(Text, List<u8>)
   | delete(Text)
+  | change(Text, Change)
+  | purge(Text)
   | eject
   | eject_after(Size)
   | reinsert
   | mount
   | move_to_new_drive
+
+// The calls that can move a letter to the wastebasket.
+pub type Change = discard | revise(List<u8>) | restore
 
 // What `read` says or, for a damaged letter, `salvage`.
 pub type Answer = text(List<u8>) | remains(List<u8>) | refused(Problem)
@@ -105,6 +111,91 @@ pub fn is_salvaged(
   answer_for(drive, new_name) is :remains(remains) and remains.starts_with(text)
 }
 
+// Rule 8. A change is ejected after any number of writes, and then anything else is done but to
+// that name. The letter is entirely old, or else it's entirely new and a restore brings the old one
+// back.
+pub fn can_be_taken_back(
+  edit drive: Drive,
+  name: Str,
+  change: Change,
+  writes: Size,
+  steps: [Step],
+) -> Bool {
+  proved require drive.is_mounted(), leave_alone(steps, name), leave_discarded(steps, name)
+  claim succeeds and result
+
+  earlier = answer_for(drive, name)
+  interrupt(edit drive, name, change, writes, steps)
+  if earlier == :refused(:not_found) or answer_for(drive, name) == earlier { return true }
+  drive.restore(name)
+  answer_for(drive, name) == earlier
+}
+
+fn interrupt(edit drive: Drive, name: Str, change: Change, writes: Size, steps: [Step])
+    fails Problem {
+  spec earlier = letter_on(old drive.disk, name)
+
+  proved require drive.is_mounted(), leave_alone(steps, name), leave_discarded(steps, name)
+  claim succeeds and drive.is_mounted() and drive.disk.stays_in()
+  claim letter_on(drive.disk, name) == earlier or match change {
+    :discard => letter_on(drive.disk, name) is :missing
+    :revise(text) => letter_on(drive.disk, name) == :whole(text)
+    :restore => letter_on(drive.disk, name) == discarded_on(old drive.disk, name)
+  }
+
+  claim earlier is :missing
+    or letter_on(drive.disk, name) == earlier
+    or discarded_on(drive.disk, name) == earlier
+
+  prove earlier is not :tangled and discarded_on(drive.disk, name) is not :tangled
+  drive.eject_after(writes)
+  make(edit drive, name, change) catch _ {}
+  carry_on(edit drive, name, steps)
+}
+
+// Rule 9. A discarded letter outlasts anything but a purge or a change of that name.
+pub fn stays_in_wastebasket(edit drive: Drive, name: Str, steps: [Step]) -> Bool {
+  proved require leave_discarded(steps, name)
+  claim succeeds and result
+
+  text = drive.read_discarded(name) catch _ { return true }
+  carry_on(edit drive, name, steps)
+  drive.read_discarded(name) == text
+}
+
+// Rule 10. A letter's entry goes bad. The discarded one stays discarded, and nothing reads as the
+// letter.
+pub fn stays_discarded(healthy: Drive, name: Str, take worn: Disk) -> Bool {
+  spec earlier = state_of(healthy.disk)
+  spec later = state_of(old worn)
+  spec slot = slot_titled(earlier.contents, on_desk(name)) else -1
+
+  proved require healthy.is_mounted(), is_sound_but_for_entries(worn), slot >= 0
+  proved require later
+    == State { ..earlier, contents: earlier.contents.with_item_at(slot, :unreadable) }
+  claim succeeds and result
+
+  text = healthy.read_discarded(name) catch _ { return true }
+  proof bad_entry_moves_nothing(earlier, later, slot, on_desk(name))
+  prove discarded_on(worn, name) == :whole(text) and letter_on(worn, name) is :missing
+
+  var drive = Drive.new(worn)
+  prove state_of(drive.disk) == later
+  _ = drive.mount()
+  prove state_of(drive.disk).adds_only_damaged_to(later)
+  prove discarded_on(drive.disk, name) == :whole(text)
+  prove letter_on(drive.disk, name) is not :whole(_)
+  drive.read_discarded(name) == text and answer_for(drive, name) is not :text(_)
+}
+
+inline fn make(edit drive: Drive, name: Str, change: Change) fails Problem {
+  match change {
+    :discard => drive.discard(name)
+    :revise(text) => drive.revise(name, text)
+    :restore => drive.restore(name)
+  }
+}
+
 fn mount_at_last(edit drive: Drive, name: Str, ejections: [Size]) fails Problem {
   spec due = letter_due(old drive.disk, name)
 
@@ -125,15 +216,15 @@ fn mount_at_last(edit drive: Drive, name: Str, ejections: [Size]) fails Problem 
 
 // Takes the steps, whether or not each is refused, and then pushes the disk in and mounts it.
 fn carry_on(edit drive: Drive, name: Str, steps: [Step]) fails Problem {
-  spec earlier = letter_on(old drive.disk, name)
-
-  proved require is_sound(drive.disk), leave_alone(steps, name)
-  claim succeeds and drive.is_mounted()
-  claim earlier is :tangled or letter_on(drive.disk, name) == earlier
+  proved require is_sound(drive.disk)
+  claim succeeds and drive.is_mounted() and drive.disk.stays_in()
+  claim if leave_alone(steps, name) { keeps_letter(old drive.disk, drive.disk, name) }
+  claim if leave_discarded(steps, name) { keeps_discarded(old drive.disk, drive.disk, name) }
 
   for step in steps {
     invariant is_sound(drive.disk)
-      and (earlier is :tangled or letter_on(drive.disk, name) == earlier)
+    invariant if leave_alone(steps, name) { keeps_letter(old drive.disk, drive.disk, name) }
+    invariant if leave_discarded(steps, name) { keeps_discarded(old drive.disk, drive.disk, name) }
 
     take_step(edit drive, name, step) catch _ {}
   }
@@ -143,14 +234,16 @@ fn carry_on(edit drive: Drive, name: Str, steps: [Step]) fails Problem {
 }
 
 fn take_step(edit drive: Drive, name: Str, step: Step) fails Problem {
-  spec earlier = letter_on(old drive.disk, name)
-
-  proved require is_sound(drive.disk), leaves_alone(step, name)
-  claim is_sound(drive.disk) and (earlier is :tangled or letter_on(drive.disk, name) == earlier)
+  proved require is_sound(drive.disk)
+  claim is_sound(drive.disk)
+  claim if leaves_alone(step, name) { keeps_letter(old drive.disk, drive.disk, name) }
+  claim if leaves_discarded(step, name) { keeps_discarded(old drive.disk, drive.disk, name) }
 
   match step {
     :save(other, text) => drive.save(other, text)
     :delete(other) => drive.delete(other)
+    :change(other, change) => make(edit drive, other, change)
+    :purge(other) => drive.purge(other)
     :eject => drive.eject()
     :eject_after(writes) => drive.eject_after(writes)
     :reinsert => drive.reinsert()
@@ -170,9 +263,29 @@ pub spec fn leave_alone(steps: [Step], name: [u8]) -> Bool {
 
 spec fn leaves_alone(step: Step, name: [u8]) -> Bool {
   match step {
-    :save(other, _) | :delete(other) => other != name
+    :save(other, _) | :delete(other) | :change(other, _) => other != name
     else => true
   }
+}
+
+pub spec fn leave_discarded(steps: [Step], name: [u8]) -> Bool {
+  every step in steps { leaves_discarded(step, name) }
+}
+
+spec fn leaves_discarded(step: Step, name: [u8]) -> Bool {
+  match step {
+    :purge(other) | :change(other, _) => other != name
+    else => true
+  }
+}
+
+spec fn keeps_letter(earlier: Disk, later: Disk, name: [u8]) -> Bool {
+  letter_on(earlier, name) is :tangled or letter_on(later, name) == letter_on(earlier, name)
+}
+
+spec fn keeps_discarded(earlier: Disk, later: Disk, name: [u8]) -> Bool {
+  discarded_on(earlier, name) is :tangled
+    or discarded_on(later, name) == discarded_on(earlier, name)
 }
 
 spec fn state_of(disk: Disk) -> State { after_settling(state_on(disk, layout_of(disk))) }

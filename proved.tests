@@ -1,5 +1,6 @@
 // Runs the proved rules on a real drive, which also shows that their conditions can be met.
 import ./tests/helpers { mounted_drive, sample_text, with_wiped }
+import ./tests/inspector { Inspector }
 
 fn drive_with_aunt() -> Drive {
   var drive = mounted_drive(20)
@@ -21,6 +22,11 @@ fn busy_day() -> List<Step> {
     :mount,
     :save("bank", sample_text(9000, seed: 2)),
     :delete("bank"),
+    :change("bank", :revise(sample_text(10))),
+    :change("bank", :discard),
+    :change("bank", :restore),
+    :change("bank", :discard),
+    :purge("bank"),
     :eject,
   ]
 }
@@ -65,4 +71,22 @@ test "a letter whose entry is wiped is salvaged after any ejected mounts" {
   // The directory starts at sector 3.
   healthy = drive_with_aunt()
   expect is_salvaged(healthy, "aunt", with_wiped(healthy, [3]).disk, "rescued-0", [each(0..9), 1])
+}
+
+test "a change can be taken back after any ejection and a busy day" {
+  var drive = drive_with_aunt()
+  drive.revise("aunt", "socks")
+  change = each(Change.discard, Change.restore, Change.revise(sample_text(10)))
+  expect can_be_taken_back(edit drive, "aunt", change, each(0..10), busy_day())
+  expect drive.read("aunt") == "socks"
+}
+
+test "a discarded letter outlasts a busy day, or its letter's entry going bad" {
+  var drive = drive_with_aunt()
+  drive.revise("aunt", "socks")
+  var forger = Inspector { disk: drive.disk, cluster_count: 20 }
+  forger.flip_entry_bit(1, 0)
+  expect stays_discarded(drive, "aunt", forger.disk)
+  expect stays_in_wastebasket(edit drive, "aunt", busy_day())
+  expect drive.read_discarded("aunt") == sample_text(2500)
 }

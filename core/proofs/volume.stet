@@ -306,3 +306,13 @@ proof fn revision_is_whole(
   switch_is_whole(moved, later, incoming, entry.title, chain)
   others_are_untouched(moved, later, incoming, entry.title)
 }
+
+pub proof fn bad_entry_moves_nothing(healthy: State, worn: State, slot: Int, title: Title) {
+  require healthy.have_own_chains(),
+    not has_lost_entry(healthy.contents),
+    slot_titled(healthy.contents, title) == slot
+  require worn == State { ..healthy, contents: healthy.contents.with_item_at(slot, :unreadable) }
+  claim worn.look_up(title) is :missing and worn.leaves_others_in(healthy, title)
+
+  others_are_untouched(healthy, worn, slot, title)
+}
