@@ -97,7 +97,7 @@ fn encode(entry: Entry?, slot: Slot, is_leaving: Bool = false) -> Record {
   record
 }
 
-fn decode(record: [u8], slot: Slot) -> Contents {
+inline fn decode(record: [u8], slot: Slot) -> Contents {
   require record.size == entry_size
 
   claim result == contents_in(record, slot)
@@ -163,7 +163,7 @@ inline fn record_at(disk: Disk, layout: Layout, slot: Slot) -> [u8] {
 }
 
 // Reads a slot that may hold anything.
-pub fn check(disk: Disk, layout: Layout, slot: Slot) -> Contents {
+pub inline fn check(disk: Disk, layout: Layout, slot: Slot) -> Contents {
   proved require layout.fits(disk), slot < layout.slot_count()
   claim never panics
   claim result == contents_on(disk, layout)[slot]
