@@ -2,6 +2,7 @@
 A cluster-chain file system for an electronic typewriter whose owner keeps pulling the disk out. It
 saves, reads, lists and deletes letters on a simulated disk. Wherever an ejection falls, the letter
 being saved comes back entirely old or entirely new, and every finished save reads back as written.
+A wastebasket lets the owner take back a mistake.
 
 Add it to a program with `stet add PATH_TO_THIS_FOLDER office/typewriter`.
 
@@ -34,20 +35,56 @@ demo/main.stet ejects a save at each of its writes. Build and run it with
 | `disk.image()`, `Disk.of_image(bytes)` | Turn a disk into bytes and back, as for keeping it in a file. |
 | `disk.sectors`, `disk.write(number, sector)` | Read and write sectors directly, as for simulating damage. |
 | `Drive.new(disk)` | Puts a disk in a drive, which owns it. `drive.disk` can be read or copied. |
-| `format()` | Erases the disk. Mount it afterward. |
+| `format()` | Erases the disk, including its wastebasket. Mount it afterward. |
 | `mount()` | Picks a sound table, rescues letters whose entries are bad, sweeps the chains, repairs the tables and returns a `MountReport`. |
 | `save(name, text)` | Saves any bytes under a name of 1 to 46 bytes. A new text has to fit beside the old one. |
 | `read(name)` | Returns the text, or fails with `:damaged` if its size or checksum is wrong, or it's a rescued letter. |
 | `salvage(name)` | Returns what's left of the text, unchecked. |
 | `list()`, `delete(name)`, `free_clusters()` | List the letters by name, delete one, and count the free clusters. |
+| `discard(name)` | Moves the letter to the wastebasket. |
+| `revise(name, text)` | Saves the text, and moves the letter that it replaces to the wastebasket. With none to replace, it's just a save. |
+| `restore(name)` | Makes the discarded letter the letter again. If a letter has that name, the two change places. |
+| `purge(name)` | Removes the discarded letter for good, and frees its room. |
+| `wastebasket()`, `read_discarded(name)` | List the discarded letters and read one, as `list` and `read` do the others. |
 | `eject()`, `eject_after(writes)` | Pull the disk out, now or just before a later write. |
 | `reinsert()` | Pushes it back in. Mount it afterward. |
 
 Every failure is a `Problem`: `:ejected`, `:unformatted`, `:not_mounted`, `:bad_name`, `:not_found`,
-`:disk_full`, `:directory_full`, `:damaged` or `:bad_image`. A save or a delete that fails with
+`:disk_full`, `:directory_full`, `:damaged` or `:bad_image`. A call that fails with
 `:ejected` may or may not have taken effect, so mount and look. Any other failure writes nothing.
 A size outside the range of `Disk.blank` or `sectors_for`, or a `disk.write` past the end, is the caller's
 mistake, and panics.
+
+## The wastebasket
+It holds at most one discarded letter for each name, which a letter may have too. `save`, `delete`,
+`read`, `salvage` and `list` neither see nor change it. So use `revise` in place of `save`, and `discard`
+in place of `delete`, for whatever you may want to take back:
+
+```stet
+drive.save("bank", "Please close my account.")
+drive.revise("bank", "Dear Aunt,")  // That was meant for another letter.
+drive.restore("bank")
+Console.print(drive.read("bank").utf8_lossy())  // Please close my account.
+Console.print(drive.read_discarded("bank").utf8_lossy())  // Dear Aunt,
+```
+
+A second restore undoes the first. You can only go back one step, since a discard or a revise that moves
+a letter there *displaces* any discarded letter of that name, which is purged. After the next mount, an
+ejected call has happened entirely or not at all, except that a letter it was to displace may be gone.
+
+### Making room on a full disk
+A discarded letter keeps its clusters and its directory slot, and nothing leaves the wastebasket by
+itself. Purge what you no longer need:
+
+```stet
+drive.save("novel", text) catch :disk_full | :directory_full {
+  for letter in drive.wastebasket() { drive.purge(letter.name) }
+  drive.save("novel", text)
+}
+```
+
+`discard`, `restore` and `purge` need no room. A revise needs clusters for its text and a slot, and
+those of a letter that it displaces count as free.
 
 ## The disk
     label | first table | second table | directory | clusters | spare sectors | label
@@ -61,11 +98,17 @@ A cluster is two sectors, and a disk has as many as fit. Numbers are 32 bits and
   has the name's size (at 0), the name (1), a damage code (47), the first cluster (48), the text's size
   (52), the text's CRC-32 (56), and its own CRC-32 started from its slot (60). The codes are 0 for no
   damage, 1 for `:cross_linked` and 2 for `:broken_chain`. A rescued letter has 3 for `:lost_entry` or 4
-  for `:cross_linked`, and its text has no CRC-32.
+  for `:cross_linked`, and its text has no CRC-32. A discarded letter adds 16 to its code, and a
+  *leaving* one adds 32. Disks from before the wastebasket have neither, and mount as they are.
 
 A save fills free clusters, writes their links to the first table and then the second, and switches
 the directory entry with one write. Only then does it free the old chain. So an ejection can leave
 nothing worse than tables that differ and a chain with no entry, and the next mount mends both.
+
+A revise, or a restore that changes two letters' places, has two entries to write. It marks the old
+letter as leaving, writes the new one's entry, and then marks the old one as discarded. A mount that
+finds a leaving letter discards it if an ordinary letter has its name, and otherwise makes it ordinary
+again. So the second of those writes makes the whole change.
 
 ## Damage
 Ejections never damage a letter, but a decayed or tampered disk can.
@@ -74,12 +117,16 @@ Ejections never damage a letter, but a decayed or tampered disk can.
 - **A chain that ends early, runs on, loops or leads astray** is reported as `:broken_chain`, and cut
   where it goes wrong.
 - **A decayed text** isn't seen by a mount, which doesn't read texts. `read` fails with `:damaged`.
-- **A bad slot** is one whose entry is unreadable, or repeats a lower slot's name. If it has any
-  cluster, its chain is rescued and reported as `:lost_entry`. Otherwise it's cleared and counted in
-  `lost_entries`. If that mount is ejected, the next may count fewer, but never none.
+- **A bad slot** is one whose entry is unreadable, or repeats a lower slot's name when both or
+  neither are discarded. If it has any cluster, its chain is rescued as an ordinary letter and reported
+  as `:lost_entry`. Otherwise it's cleared and counted in `lost_entries`. If that mount is ejected, the
+  next may count fewer, but never none.
 
 A letter is reported by every mount, and marked in `list`, until it's saved again or deleted. To keep
 what's left of one, save what `salvage` returns.
+
+Discarded letters are swept like any others, but their marks show in `wastebasket()` and not in the
+report. A letter keeps its mark as it goes in and out. To salvage a discarded one, restore it first.
 
 ### Getting a rescued letter back
 A rescued letter is called `rescued-N`, where N is its slot, or `rescued-N-2`, `rescued-N-3` and so on if
@@ -120,7 +167,8 @@ The disk itself is 64.7 MB of that. Saves and reads mostly wait for its clusters
 - Every mount checks the tables and walks every chain. If the first table is sound and every chain is
   whole, as after any ejection, a quick sweep does that. Any other disk gets the general sweep.
 - A drive checks the directory's entries at its first mount, and keeps its index across ejections. It
-  owns the disk, so only its own writes can change them. A disk in a new drive is checked afresh.
+  owns the disk, so only its own writes can change them. A disk in a new drive is checked afresh, and so
+  is one that was ejected during a revise or a restore.
 
 test/full_size.stet measured these mounts.
 
@@ -132,18 +180,26 @@ test/full_size.stet measured these mounts.
 
 With the whole directory wiped and a letter to rescue in every cluster, those three disks took 34 ms,
 520 ms and 2.5 s, on a day when the other mounts took about 1.7 times as long as above.
+With half of all the letters discarded and a restore ejected, they took 10 ms, 290 ms and 2 s.
 
 ## What's proved
 These are about the disk's bytes, and hold for any disk, names and texts. A letter is *whole* if its
 chain is its own, has the right length, and holds a text with its entry's checksum. It's *tangled* if
 its chain loops, runs on or leads to a cluster that isn't its own. A mounted disk has no tangled letter.
+The claims about clusters and mounts cover discarded letters too, and a leaving letter counts as being
+where the next mount will put it.
 
 **Ejections** (proved.stet, which makes the real calls)
 - Wherever a save is ejected, the letter comes back entirely old or entirely new. After an ejected
   delete it's as it was or gone. That goes for a letter that was damaged already, too.
 - A finished save reads back as written, and a finished delete stays done.
-- Those hold after any saves and deletes of other letters, ejections, mounts that are ejected too, and
-  moves to a new drive. A mount that isn't ejected then always succeeds.
+- Wherever a discard, revise or restore is ejected, the letter comes back entirely old or entirely new.
+  If it's new, a restore brings back any text that it had, or what was left of that.
+- Those hold after any calls about other names, ejections, mounts that are ejected too, and moves to a
+  new drive. A mount that isn't ejected then always succeeds.
+- A discarded letter keeps its text through all of those, and through saves and deletes of its name.
+- If a letter's entry becomes unreadable, on a disk that's otherwise as a mounted drive left it, a whole
+  discarded letter of that name is still discarded after the next mount, and `read` of the name fails.
 - If a whole letter that isn't empty has its entry go bad, on a disk whose tables and clusters are as a
   mounted drive left them, `salvage` of the rescued letter starts with all of its text, and `read` fails.
   That holds however many mounts are ejected first.
@@ -151,25 +207,28 @@ its chain loops, runs on or leads to a cluster that isn't its own. A mounted dis
 **Each call** (typewriter.stet and core/volume.stet)
 - While a disk is mounted, its tables are sound and the same byte for byte, each cluster is free or is
   on exactly one letter's chain, and each chain ends. The drive's list of free clusters has each of
-  those once, and no other. That holds after either sweep, and after every save and delete.
-- The drive's index of names always agrees with the directory, even across an ejection. So every entry
-  that's read unchecked is a sound one, with a name of 1 to 46 bytes.
-- A save or a delete, finished or not, leaves every other letter's entry, links and clusters as they
-  were. A save changes only clusters that were free, and a delete changes none.
+  those once, and no other. That holds after either sweep, and after every call that finishes.
+- Any index of names that the drive keeps agrees with the directory, even across an ejection. So every
+  entry that's read unchecked is a sound one, with a name of 1 to 46 bytes.
+- A save, a delete or a purge, finished or not, leaves every other letter's entry, links and clusters as
+  they were, discarded or not. A save changes only clusters that were free, and the others change none.
+- A discard, revise, restore or purge that finishes leaves the texts where "Calls" says. An ejected one
+  leaves that or what there was, except that a letter it was to displace may be gone. Either way, every
+  other name keeps its texts.
 - A save writes the text, the first table, the second table and the entry in that order. A save or a
   delete frees a chain only after it has written the entry.
-- A save, a delete or a mount is refused only for the reason that it gives, and then writes nothing.
-  Otherwise it fails only if the disk is ejected.
-- `read` returns the text of a whole letter, and fails with `:damaged` for any other. `salvage` returns
-  what the letter's own chain holds, up to its size. `list` has every letter and nothing else, and
-  `free_clusters` counts the free ones.
+- A save, delete, discard, revise, restore, purge or mount is refused only for the reason that it gives,
+  and then writes nothing. Otherwise it fails only if the disk is ejected.
+- `read` and `read_discarded` return the text of a whole letter, and fail with `:damaged` for any other.
+  `salvage` returns what the letter's own chain holds, up to its size. `list` has just the ordinary
+  letters, `wastebasket` has just the discarded ones, and `free_clusters` counts the free ones.
 - A mount that finishes cuts only the letters that are tangled by the table it trusts. Any other keeps
   its text or, if it's damaged, stays so and keeps what's left. That also holds of a mount that's
-  ejected, if the first table was sound, as every ejection leaves it. Of two entries with one name,
-  only the first has that name. Here and below, rescued letters count like any other.
+  ejected, if the first table was sound, as every ejection leaves it. Of two entries with one name
+  and place, only the first counts. Here and below, rescued letters count like any other.
 - A mount that finishes notes as cross-linked just the letters whose chains lead to a cluster that
   another's does, and as broken just the others whose chains aren't whole. An earlier note stays, unless
-  a cross-link replaces it. The mount reports every letter that has a note, and no other.
+  a cross-link replaces it. The mount reports every ordinary letter that has a note, and no other.
 - A mount rescues just the bad slots that have a cluster, with the start, size and name that NOTES.md
   gives. If it's ejected among those writes, the next rescues the rest in the same way. Once it
   finishes, every other letter has its name and, unless it was tangled, its text, and no rescued letter
@@ -177,11 +236,11 @@ its chain loops, runs on or leads to a cluster that isn't its own. A mounted dis
 - A mount that finishes has `lost_entries` above 0 just when a bad slot had no cluster. If there was
   one, an ejected mount leaves a bad slot for the next. That one has no cluster either, if the first
   table was sound or a slot was cleared.
-- No save, delete or mount makes a slot bad, wherever it's ejected, if none was bad before.
+- No call but a format makes a slot bad, wherever it's ejected, if none was bad before.
 - A format that finishes leaves a sound and empty disk. One that's ejected leaves that, an unformatted
   disk, or the old one with nothing but a label changed.
-- A mount, save, delete, read, salvage or list always ends. None panics, whatever is on the disk, unless
-  the disk's count of writes passes 2^56.
+- A mount, save, delete, read, salvage or list always ends, as does each of the wastebasket's calls. None
+  panics, whatever is on the disk, unless the disk's count of writes passes 2^56.
 
 **Underneath** (core/)
 - A write changes one sector or, if the disk is ejected, nothing. That covers the in-place writes of
@@ -189,8 +248,11 @@ its chain loops, runs on or leads to a cluster that isn't its own. A mounted dis
 - In each sweep, and in the search for cross-links, all the walks together pass no more clusters than
   the disk has. The counts are placed by hand, and don't cover the rest of a mount.
 
-core/rules.stet and core/rescue.stet define the words that the claims use, and core/proofs/ has their
-lemmas. The proofs take Stet's own library on trust, and assume that memory doesn't run out. The
+core/rules.stet, core/rescue.stet and core/handover.stet define the words that the claims use, and
+core/proofs/ has their lemmas. There, a letter that isn't discarded is *on the desk*, and a *title* is a
+name with its place.
+
+The proofs take Stet's own library on trust, and assume that memory doesn't run out. The
 claims and the code share the sizes of the disk's areas and the label's bytes. Proving it all afresh
 takes four or five minutes. A program that imports the package proves part of it again, which takes
 about a minute the first time. The gate doesn't try that, so run slow/importer.sh after changing a
@@ -209,11 +271,12 @@ claim or a lemma.
 - That the mount of a damaged disk comes to the same end if it's ejected and tried again, so that no
   cross-link goes unreported and rescued letters get the same marks. The tests eject it at every write.
 - That after an ejection, one sound copy of each table sector is enough to keep every letter.
+- That a letter keeps its mark and its listed size as it goes in and out of the wastebasket.
 - That a mount writes nothing to a healthy disk.
 - That a drive which has kept its index makes the same writes and reports as a new one.
 - That a whole mount's time is in proportion to the disk's size, apart from sorting the damaged letters'
-  names. It's timed on a full disk, on six that would take careless code quadratic time, such as one
-  with its whole directory wiped, and on one that has the most names to sort.
+  names. It's timed on a full disk, on seven that would take careless code quadratic time, such as one
+  with its whole directory wiped, on one that has the most names to sort, and on a full wastebasket.
 
 A text's size and checksum are checked at run time, on every `read`. Decay that happens to keep a
 text's CRC-32 isn't noticed.

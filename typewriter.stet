@@ -429,8 +429,8 @@ fn Drive.mounted(self) -> read Volume fails Problem {
   @volume else fail :not_mounted
 }
 
-// The claims above are written in these terms, and in those of core/rules.stet and
-// core/rescue.stet.
+// The claims above are written in these terms, and in those of core/rules.stet, core/rescue.stet
+// and core/handover.stet.
 
 // What the disk's bytes have under this name.
 pub spec fn letter_on(disk: Disk, name: [u8]) -> Lookup { state_of(disk).look_up(on_desk(name)) }
