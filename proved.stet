@@ -182,7 +182,6 @@ pub fn stays_discarded(healthy: Drive, name: Str, take worn: Disk) -> Bool {
   var drive = Drive.new(worn)
   prove state_of(drive.disk) == later
   _ = drive.mount()
-  prove state_of(drive.disk).adds_only_damaged_to(later)
   prove discarded_on(drive.disk, name) == :whole(text)
   prove letter_on(drive.disk, name) is not :whole(_)
   drive.read_discarded(name) == text and answer_for(drive, name) is not :text(_)

@@ -88,7 +88,6 @@ pub fn length_from(disk: Disk, layout: Layout, first: Cluster?) -> Size {
   claim terminates
   claim result == chain.size
 
-  proof path_never_repeats(links_on(disk, layout), first, chain)
   proof pigeonhole_in_range(chain, cluster => cluster, 0, layout.cluster_count)
   var length = 0, next = first
   while next is some(cluster) {

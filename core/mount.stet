@@ -186,7 +186,6 @@ fn scan_and_settle(edit disk: Disk, layout: Layout, edit lost_slots: List<Slot>)
   }
 
   letters = catalog.scan(disk, layout, edit lost_slots)
-  proof scan_finds_lost_slots(contents_on(disk, layout), letters.names.filed, lost_slots)
   if not settle(edit disk, layout, letters.names, lost_slots) { return letters }
 
   lost_slots.clear()

@@ -197,9 +197,7 @@ pub fn Volume.revise(edit self, edit disk: Disk, name: Str, text: [u8]) fails Pr
   // Nothing is displaced unless the text will then fit. What's displaced always leaves a slot.
   room = @chains.free.size + @clusters_held(disk, in_wastebasket(name))
   if clusters_for(text.size) > room { fail :disk_full }
-  spec has_slot = had.discarded is not :missing or earlier.contents.has(:vacant)
   @displace(edit disk, name)
-  prove contents_on(disk, @layout).has(:vacant) == has_slot
   @supersede(edit disk, name, text)
 }
 
@@ -498,13 +496,7 @@ inline fn listings_of(disk: Disk, layout: Layout, slots: [Slot], place: Place) -
 
   var listings = List<Listing>()
   listings.reserve_exact(slots.size)
-  for at, slot in slots {
-    invariant every listing in listings {
-      any each in slots { describes(listing, contents[each], place) }
-    }
-
-    invariant every done in 0..at { is_listed(listings, contents[slots[done]], place) }
-
+  for slot in slots {
     entry = directory.load(disk, layout, slot)
     if entry.title.place == place { listings.push(listing_of(entry)) }
   }

@@ -9,8 +9,6 @@ proof fn each_slot_is_settled(contents: [Contents]) {
 
 pub proof fn nothing_is_left_to_settle(contents: [Contents]) {
   claim is_settled(settled_contents(contents))
-
-  each_slot_is_settled(contents)
 }
 
 // Whether each slot is as it was, or as settling leaves it.
@@ -31,8 +29,6 @@ proof fn others_settle_alike(was: [Contents], now: [Contents]) {
   require is_partly_settled(was, now)
   claim settled_contents(now) == settled_contents(was)
 
-  each_slot_is_settled(was)
-  each_slot_is_settled(now)
   prove every slot in 0..was.size { settled_slot(now, slot) == settled_slot(was, slot) } by {
     if leaver_at(now, slot) is some(entry) { place_due_is_kept(was, now, slot, entry.title.name) }
   }

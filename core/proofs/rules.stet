@@ -142,8 +142,4 @@ pub proof fn moves_change_no_text(earlier: State, later: State) {
     later.text_of(slot) == earlier.text_of(slot)
       and later.remains_of(slot) == earlier.remains_of(slot)
   }
-
-  prove every slot in 0..earlier.contents.size {
-    later.chain_of(slot) == earlier.chain_of(slot) and later.has_own_chain(slot)
-  }
 }

@@ -208,7 +208,7 @@ proof fn others_stay_untouched(
   rules.unheld_clusters_are_unseen(earlier, written)
 }
 
-// The wastebasket.
+// Why a move to or from the wastebasket keeps every text.
 
 proof fn move_is_whole(
   earlier: State,
@@ -229,15 +229,7 @@ proof fn move_is_whole(
   claim is_tidy_but_for(later, loose) and has_moved(earlier, later, from, to)
 
   rules.moves_change_no_text(earlier, later)
-  prove slot_titled(earlier.contents, from) == slot and slot_titled(later.contents, to) == slot
   prove slot_titled(later.contents, from) is none
-  prove every other: Title {
-    other == from or other == to or later.look_up(other) == earlier.look_up(other)
-  } by {
-    prove other == from
-      or other == to
-      or slot_titled(later.contents, other) == slot_titled(earlier.contents, other)
-  }
 }
 
 spec fn has_replaced(earlier: State, later: State, name: [u8], letter: Lookup) -> Bool {
