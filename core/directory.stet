@@ -2,7 +2,7 @@
 //
 //     offset  0  the name's size, or 0 in a vacant slot
 //             1  the name, padded with zeros
-//            47  the damage that a mount found, or 0, plus 16 if it's discarded or 32 if it's leaving
+//            47  the damage that a mount found or 0, plus 16 if discarded or 32 if leaving
 //            48  the first cluster
 //            52  the text's size
 //            56  the text's checksum, or 0 for a rescued letter
