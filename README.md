@@ -252,11 +252,10 @@ core/rules.stet, core/rescue.stet and core/handover.stet define the words that t
 core/proofs/ has their lemmas. There, a letter that isn't discarded is *on the desk*, and a *title* is a
 name with its place.
 
-The proofs take Stet's own library on trust, and assume that memory doesn't run out. The
-claims and the code share the sizes of the disk's areas and the label's bytes. Proving it all afresh
-takes four or five minutes. A program that imports the package proves part of it again, which takes
-about a minute the first time. The gate doesn't try that, so run slow/importer.sh after changing a
-claim or a lemma.
+The proofs take Stet's own library on trust, and assume that memory doesn't run out. The claims and the
+code share the sizes of the disk's areas and the label's bytes. Proving it all afresh takes three to
+five minutes. A program that imports the package proves part of it again, which takes about a minute
+the first time. The gate doesn't try that, so run slow/importer.sh after changing a claim or a lemma.
 
 ## What's only tested
 - That every answer, and every byte of the disk, is what a plain version of the file system gives. The
