@@ -1,13 +1,16 @@
 # Notes
 
 ## Open questions
-None.
+- What should a rename do if the wastebasket has a letter of the old name *and* one of the new? The ticket
+  has the first take the new name, which it calls free. But the wastebasket holds one letter for each name,
+  so the second would be lost, against rule 9. For now, just that rename fails with `:name_taken` and
+  writes nothing, and works once either is purged. Should it displace the second instead?
 
 ## Rules that must always hold
 1. Wherever the disk is ejected, the letter that I was saving comes back entirely old or entirely
    new.
-2. Every save that finished reads back as I wrote it, until I replace, delete or discard it. No mount,
-   ejection or call about another name touches it.
+2. Every save that finished reads back as I wrote it, under any new name that I give it, until I replace,
+   delete or discard it. No mount, ejection or call about another name touches it.
 3. After a mount, the two tables agree, and each cluster is free or belongs to exactly one letter,
    discarded or not, so no space is lost for good.
 4. I'm told about every cross-linked letter, and I'm never handed a damaged text as if it were whole.
@@ -20,8 +23,12 @@ None.
    were whole.
 8. Wherever a discard, revise or restore is ejected, the letter comes back entirely old or entirely new,
    and the text that it had is still the letter or is in the wastebasket.
-9. A discarded letter keeps its text until I restore, purge or displace it, or format the disk.
+9. A discarded letter keeps its text until I restore, purge or displace it, or format the disk. Only a
+   discard or a revise displaces one.
 10. Once a call has finished, a discarded letter stays discarded if the letter of its name goes bad.
+11. Wherever a rename is ejected, the letter comes back under exactly one of the two names, with the text
+    that it had.
+12. A rename that fails with anything but `:ejected` writes nothing.
 
 ## Other rules
 - Names are compared byte for byte, so case and spaces matter. Any UTF-8 is allowed.
@@ -55,7 +62,9 @@ None.
 - A discard or a revise purges the letter that it displaces before it writes anything else, even if
   there's room for both. A damaged one makes room only for the clusters that it still has.
 - A revise of a name that only the wastebasket has displaces nothing, so it can't use that letter's room.
-- Only `save` and `revise` fail with `:bad_name`. To the other calls, such a name is `:not_found`.
+- Only `save`, `revise` and a rename's new name give `:bad_name`. Anywhere else, such a name is `:not_found`.
 - A discarded letter's damage shows in `wastebasket()`, and in no mount's report until it's restored.
 - The mount after an ejected revise or restore finishes or undoes it, and doesn't report that. If the
   incoming letter's entry goes bad before that mount, the call may be undone, and its text is rescued.
+- A rename writes the entry of any discarded letter, and then the letter's own, each in the slot that it
+  had. A mount doesn't finish or undo one that was ejected between the two.
