@@ -202,6 +202,16 @@ pub fn Drive.delete(edit self, name: Str) fails Problem {
   mounted.delete(edit @disk, on_desk(name))
 }
 
+// Gives a letter a new name, which any discarded letter of its old name takes too. It fails with
+// :name_taken if another letter has the new name, or if both names have a discarded letter. If it
+// fails with :ejected, only the discarded letter may have been renamed, and the same call again
+// finishes the job. Any other failure changes nothing.
+pub fn Drive.rename(edit self, name: Str, new_name: Str) fails Problem {
+  if @disk.is_ejected() { fail :ejected }
+  edit mounted = @volume else fail :not_mounted
+  mounted.rename(edit @disk, name, new_name)
+}
+
 // Returns a letter's text, or fails with :damaged if that isn't as it was saved or the letter
 // is a rescued one.
 pub fn Drive.read(self, name: Str) -> List<u8> fails Problem {

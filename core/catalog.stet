@@ -20,7 +20,8 @@ fn State.is_filed(self) -> Bool { self is :new | :placed }
 
 // `states` stops after the highest slot that has been used, and `vacant` is a stack of the vacant
 // slots below that. `order` has the placed slots by name, and `newcomers` has the new ones. Both
-// also have slots whose letters have since been deleted, until `prune` takes those out.
+// also have slots whose letters have since been deleted, and `order` those that have been renamed,
+// until `prune` takes them out.
 pub type Catalog {
   pub readonly names: Names,
   letter_count: Size = 0,
@@ -286,6 +287,17 @@ pub fn Catalog.exchange(
   @names.remove(discarded, incoming)
   @names.add(discarded, outgoing, outgoing_first)
   @names.add(current, incoming, incoming_first)
+}
+
+// Notes that a letter's entry has a new name. It keeps its slot, but has to be placed afresh.
+pub fn Catalog.rename(edit self, from: Key, to: Key, slot: Slot, first: Cluster?) {
+  proved require @is_valid(), from.is_right(), @names.filed.get(slot) == from.title
+  proved require is_new(to, @names.filed)
+
+  @names.remove(from, slot)
+  @names.add(to, slot, first)
+  if @states[slot] == :placed { @newcomers.push(slot) }
+  @states[slot] = :new
 }
 
 // Notes that a letter's entry has been cleared.

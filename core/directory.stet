@@ -52,6 +52,12 @@ pub fn Entry.moved_to(self, place: Place) -> Entry {
   Entry { ..self, title: Title { name: @title.name, place } }
 }
 
+pub fn Entry.renamed(self, name: [u8]) -> Entry {
+  require 1 <= name.size <= max_name_size
+
+  Entry { ..self, title: Title { name, place: @title.place } }
+}
+
 pub type Contents =
   | vacant
   | letter(Entry)
@@ -254,6 +260,15 @@ pub fn move(edit disk: Disk, layout: Layout, slot: Slot, place: Place, is_leavin
   proof record_is_read(disk, layout, slot)
   record = copy record_at(disk, layout, slot)
   store(edit disk, layout, slot, entry_in(record).moved_to(place), is_leaving)
+}
+
+// Rewrites an entry with nothing changed but its name.
+pub fn rename(edit disk: Disk, layout: Layout, slot: Slot, name: Str) fails Problem {
+  proved require layout.fits(disk), has_letter(contents_on(disk, layout), slot)
+  proved require 1 <= name.size <= max_name_size
+
+  record = copy record_at(disk, layout, slot)
+  store(edit disk, layout, slot, entry_in(record).renamed(name))
 }
 
 pub fn store_all_vacant(edit disk: Disk, layout: Layout) fails Problem {

@@ -9,6 +9,7 @@ pub table Problem | message: Str {
   directory_full  | "the directory has no room for another letter"
   damaged         | "the letter is damaged"
   bad_image       | "the image isn't a whole number of sectors, from 7 of them to 4 GiB"
+  name_taken      | "another letter has that name"
 }
 
 pub Problem is Shown {

@@ -396,6 +396,39 @@ fn Volume.move(edit self, edit disk: Disk, title: Title, place: Place) fails Pro
   @catalog.move(key, Key.of(Title { ..title, place }), slot, first)
 }
 
+pub fn Volume.rename(edit self, edit disk: Disk, name: Str, new_name: Str) fails Problem {
+  proved require @is_mounted_on(disk)
+
+  if not @has(disk, on_desk(name)) { fail :not_found }
+  if not (1 <= new_name.size <= max_name_size) { fail :bad_name }
+  if new_name == name { return }
+  if @has(disk, on_desk(new_name)) { fail :name_taken }
+
+  // The discarded letter goes first, so the rename is complete once the letter has its new name.
+  if @has(disk, in_wastebasket(name)) {
+    // Two discarded letters can't share the name, and neither may be lost.
+    if @has(disk, in_wastebasket(new_name)) { fail :name_taken }
+    @rename_entry(edit disk, in_wastebasket(name), new_name)
+  }
+
+  @rename_entry(edit disk, on_desk(name), new_name)
+}
+
+// Gives a letter a name that no other in its place has, in one write.
+fn Volume.rename_entry(edit self, edit disk: Disk, title: Title, name: Str) fails Problem {
+  spec earlier = state_on(old disk, old @layout)
+  spec to = Title { ..title, name }
+
+  proved require @is_mounted_on(disk), 1 <= name.size <= max_name_size
+  proved require earlier.look_up(title) is not :missing, earlier.look_up(to) is :missing
+
+  key = Key.of(title)
+  slot = @find(disk, key) else fail :not_found
+  first = directory.load(disk, @layout, slot).first
+  directory.rename(edit disk, @layout, slot, name)
+  @catalog.rename(key, Key.of(Title { ..title, name }), slot, first)
+}
+
 pub fn Volume.read(self, disk: Disk, title: Title) -> List<u8> fails Problem {
   proved require @is_mounted_on(disk)
   claim never panics
@@ -423,6 +456,10 @@ pub fn Volume.salvage(self, disk: Disk, title: Title) -> List<u8> fails Problem 
   }
 
   texts.load(disk, @layout, @entry_of(disk, title))
+}
+
+inline fn Volume.has(self, disk: Disk, title: Title) -> Bool {
+  @find(disk, Key.of(title)) is not none
 }
 
 fn Volume.find(self, disk: Disk, key: Key) -> Slot? {

@@ -4,8 +4,8 @@ import ./helpers { mounted_drive, remount }
 import ./inspector { Inspector, faults_of, nothing }
 
 // That's what a disk of 2,880 sectors has.
-const cluster_count = 1333
-const original = "b".repeat(2500)
+pub const cluster_count = 1333
+pub const original = "b".repeat(2500)
 const tax = "t".repeat(1024)
 
 // Their slots are 0 to 3. Aunt has cluster 0, bank has 1 to 3, and tax has 4.
@@ -21,7 +21,7 @@ type Triple = (Text?, Text?, Int)
 
 type Call = discard | revise | restore | purge
 
-fn four_letters() -> Drive {
+pub fn four_letters() -> Drive {
   var drive = Drive.new(Disk.blank(2880))
   drive.format()
   _ = drive.mount()
@@ -30,7 +30,7 @@ fn four_letters() -> Drive {
 }
 
 // The mistake has slot 4 and cluster 5.
-fn with_mistake() -> Drive {
+pub fn with_mistake() -> Drive {
   var drive = four_letters()
   drive.revise("bank", "Oops")
   drive
@@ -51,7 +51,7 @@ fn make(edit drive: Drive, call: Call, name: Str = "bank") {
   }
 }
 
-fn forger_of(drive: Drive) -> Inspector {
+pub fn forger_of(drive: Drive) -> Inspector {
   Inspector { disk: Drive.new(drive.disk).disk, cluster_count }
 }
 
