@@ -125,6 +125,18 @@ pub fn PlainDrive.restore(edit self, name: Str) fails Problem {
   if outgoing is some(slot) { @write_status(slot, :discarded) }
 }
 
+pub fn PlainDrive.rename(edit self, name: Str, new_name: Str) fails Problem {
+  @check_mounted()
+  if @find(name) is none { fail :not_found }
+  if not (1 <= new_name.size <= 46) { fail :bad_name }
+  if new_name == name { return }
+  statuses = [Status.discarded, Status.ordinary].filter(status => @find(name, status) is not none)
+  if statuses.any(status => @find(new_name, status) is not none) { fail :name_taken }
+  for slot in statuses.filter_map(status => @find(name, status)) {
+    @write_entry(slot, @entries[slot].map(entry => Entry { ..entry, name: new_name }))
+  }
+}
+
 pub fn PlainDrive.salvage(self, name: Str, status: Status = :ordinary) -> List<u8> fails Problem {
   entry = @entry_of(name, status)
   var text = List<u8>()

@@ -101,6 +101,14 @@ fn Pair.use_wastebasket(edit self) {
   @compare()
 }
 
+fn Pair.rename(edit self) {
+  name = @pick_name()
+  new_name = @pick_name()
+  expect outcome(() => @drive.rename(name, new_name))
+    == outcome(() => @plain.rename(name, new_name))
+  @compare()
+}
+
 fn Pair.read(edit self) {
   name = @pick_name()
   expect outcome(() => @drive.read(name)) == outcome(() => @plain.read(name))
@@ -179,9 +187,14 @@ fn run_session(
   name_count: Int,
   can_scribble: Bool,
   can_discard: Bool = false,
+  can_rename: Bool = false,
 ) {
   var pair = Pair.new(seed, cluster_count, name_count)
-  for _ in 0..steps { pair.step(can_scribble, can_discard) }
+  for _ in 0..steps {
+    if can_rename { pair.rename() }
+    pair.step(can_scribble, can_discard)
+  }
+
   pair.read()
 }
 
@@ -210,4 +223,16 @@ test "a long session that uses the wastebasket matches the plain version" {
   set_time_limit(120s)
   (cluster_count, name_count) = each((8, 12), (260, 60))
   run_session(each(0..3), 900, cluster_count, name_count, each(false, true), can_discard: true)
+}
+
+test "a session with renames matches the plain version" (seed: u32, size: u8, can_scribble: Bool) {
+  cluster_count = cluster_counts[Int(size) % cluster_counts.size]
+  run_session(seed, 80, cluster_count, 8, can_scribble, can_discard: true, can_rename: true)
+}
+
+test "a long session with renames matches the plain version" {
+  set_time_limit(120s)
+  (clusters, names) = each((8, 12), (260, 60))
+  can_scribble = each(false, true)
+  run_session(each(0..3), 900, clusters, names, can_scribble, can_discard: true, can_rename: true)
 }
