@@ -194,6 +194,32 @@ fn disk_of_revisions(cluster_count: ClusterCount) {
   Console.print("revised, restored, discarded and purged them in {Clock.monotonic() - start}")
 }
 
+// Every letter of a full disk is renamed, with its discarded one, which reverses their order.
+fn disk_of_renamed_letters(cluster_count: ClusterCount) {
+  half = cluster_count / 2
+  var drive = empty_drive(cluster_count)
+  for letter in 0..half {
+    for text in ["draft {letter}", "{letter}"] { drive.revise(long_name(half + letter), text) }
+  }
+
+  _ = drive.mount()
+  start = Clock.monotonic()
+  for letter in 0..half {
+    drive.rename(long_name(half + letter), long_name(half - 1 - letter))
+  }
+
+  Console.print("renamed {half} letters in {Clock.monotonic() - start}")
+
+  check(timed_mount(edit drive, cluster_count, "renamed") == MountReport {}, "nothing is wrong")
+  names = List.filled_by(half, long_name)
+  check(drive.list().map(letter => letter.name) == names, "every new name is listed, in order")
+  for letter in 0..half {
+    name = names[half - 1 - letter]
+    check(drive.read(name) == "{letter}", "every letter keeps its text")
+    check(drive.read_discarded(name) == "draft {letter}", "every draft goes with its letter")
+  }
+}
+
 // Every letter is marked as leaving. A search for each one's replacement would take quadratic time.
 fn disk_of_leaving_letters(cluster_count: ClusterCount) {
   var disk = copy drive_of_short_letters(cluster_count).disk
@@ -256,5 +282,6 @@ fn main() {
   disk_without_directory(valid_count)
   disk_of_taken_names(valid_count)
   disk_of_revisions(valid_count)
+  disk_of_renamed_letters(valid_count)
   disk_of_leaving_letters(valid_count)
 }
