@@ -207,6 +207,32 @@ pub fn Drive.delete(edit self, name: Str) fails Problem {
 // fails with :ejected, only the discarded letter may have been renamed, and the same call again
 // finishes the job. Any other failure changes nothing.
 pub fn Drive.rename(edit self, name: Str, new_name: Str) fails Problem {
+  spec earlier = state_of(old @disk)
+
+  claim never panics except [Disk.count_write]
+  claim terminates
+  claim if (old self).is_mounted() {
+    state_of(@disk).at_most_renames(earlier, name, new_name)
+      and is_sound(@disk)
+      and @disk.follows(old @disk)
+  }
+
+  claim if succeeds {
+    state_of(@disk).has_renamed(earlier, name, new_name, [:wastebasket, :desk])
+  } else {
+    state_of(@disk) == earlier
+      or state_of(@disk).has_renamed(earlier, name, new_name, [:wastebasket])
+  }
+
+  claim @is_mounted() == ((old self).is_mounted() and not fails :ejected)
+  claim if ((old self).refusal() else earlier.refusal_to_rename(name, new_name)) is some(refusal) {
+    fails problem and problem == refusal and @disk == old @disk
+  } else if new_name == name {
+    succeeds and @disk == old @disk
+  } else {
+    succeeds or (fails :ejected and @disk.is_ejected())
+  }
+
   if @disk.is_ejected() { fail :ejected }
   edit mounted = @volume else fail :not_mounted
   mounted.rename(edit @disk, name, new_name)

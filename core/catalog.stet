@@ -293,6 +293,8 @@ pub fn Catalog.exchange(
 pub fn Catalog.rename(edit self, from: Key, to: Key, slot: Slot, first: Cluster?) {
   proved require @is_valid(), from.is_right(), @names.filed.get(slot) == from.title
   proved require is_new(to, @names.filed)
+  claim never panics
+  claim is_added(old @names.filed, @names.filed, slot, to.title) and @takes_over_from(old self)
 
   @names.remove(from, slot)
   @names.add(to, slot, first)

@@ -264,9 +264,17 @@ pub fn move(edit disk: Disk, layout: Layout, slot: Slot, place: Place, is_leavin
 
 // Rewrites an entry with nothing changed but its name.
 pub fn rename(edit disk: Disk, layout: Layout, slot: Slot, name: Str) fails Problem {
-  proved require layout.fits(disk), has_letter(contents_on(disk, layout), slot)
-  proved require 1 <= name.size <= max_name_size
+  spec was = contents_on(old disk, layout)
 
+  proved require layout.fits(disk), has_letter(was, slot), 1 <= name.size <= max_name_size
+  claim layout.changes_only(old disk, disk, :directory)
+  claim if fails { disk.sectors == old disk.sectors and fails :ejected }
+  claim fails == disk.is_ejected()
+  claim if succeeds and entry_at(was, slot) is some(entry) {
+    contents_on(disk, layout) == was.with_item_at(slot, :letter(entry.renamed(name)))
+  }
+
+  proof record_is_read(disk, layout, slot)
   record = copy record_at(disk, layout, slot)
   store(edit disk, layout, slot, entry_in(record).renamed(name))
 }

@@ -5,7 +5,7 @@ part proofs/rules
 import crc { crc32_of }
 import ./chains { chain_from, is_chain, is_free_list, is_on, run_together }
 import ./directory {
-  Contents, Damage, Entry, Title, contents_on, entry_at, in_wastebasket, on_desk,
+  Contents, Damage, Entry, Place, Title, contents_on, entry_at, in_wastebasket, on_desk,
 }
 import ./disk { Disk, Sector }
 import ./fat { Link, is_sound_table, links_on, table_on, tables_agree, trusted_links }
@@ -245,6 +245,40 @@ pub spec fn State.leaves_other_names_in(self, earlier: State, name: [u8]) -> Boo
   }
 }
 
+// Whether any letter of this name in these places has the new name, and no other text has moved.
+pub spec fn State.has_renamed(
+  self,
+  earlier: State,
+  name: [u8],
+  new_name: [u8],
+  places: [Place],
+) -> Bool {
+  every title: Title {
+    renamed = earlier.look_up(Title { ..title, name })
+    @look_up(title)
+      == if renamed is :missing or not places.has(title.place) {
+        earlier.look_up(title)
+      } else if title.name == new_name {
+        renamed
+      } else if title.name == name {
+        :missing
+      } else {
+        earlier.look_up(title)
+      }
+  }
+}
+
+// Whether every link, cluster and entry is as it was, except that entries of this name may have the
+// new one. So no size or mark has changed, and no room has been taken or freed.
+pub spec fn State.at_most_renames(self, earlier: State, name: [u8], new_name: [u8]) -> Bool {
+  changes_only_titles(earlier, self) and every slot in 0..@contents.size {
+    if entry_at(earlier.contents, slot) is some(was) and entry_at(@contents, slot) is some(now) {
+      now.title == was.title
+        or (was.title.name == name and now.title == Title { ..was.title, name: new_name })
+    }
+  }
+}
+
 // Whether the letter's chain leads to a cluster that another letter's does. An entry that repeats a
 // title doesn't count as a letter.
 pub spec fn State.is_cross_linked(self, slot: Int) -> Bool {
@@ -290,6 +324,18 @@ pub spec fn State.refusal_to_revise(self, name: [u8], text: [u8]) -> Problem? {
   room = @links.count(link => link is none) + @clusters_under(in_wastebasket(name))
   if text.size > 1024 * room { return :disk_full }
   if had.discarded is :missing and not @contents.has(:vacant) { return :directory_full }
+  none
+}
+
+// The same for a rename, which never takes a title from another letter, even a discarded one.
+pub spec fn State.refusal_to_rename(self, name: [u8], new_name: [u8]) -> Problem? {
+  had = @namesakes(name)
+  others = @namesakes(new_name)
+  if had.letter is :missing { return :not_found }
+  if not (1 <= new_name.size <= 46) { return :bad_name }
+  if new_name == name { return none }
+  if others.letter is not :missing { return :name_taken }
+  if had.discarded is not :missing and others.discarded is not :missing { return :name_taken }
   none
 }
 

@@ -397,7 +397,28 @@ fn Volume.move(edit self, edit disk: Disk, title: Title, place: Place) fails Pro
 }
 
 pub fn Volume.rename(edit self, edit disk: Disk, name: Str, new_name: Str) fails Problem {
+  spec earlier = state_on(old disk, old @layout)
+
   proved require @is_mounted_on(disk)
+  claim never panics except [Disk.count_write]
+  claim fails or disk.is_still_in(old disk)
+  claim @survives(old self, old disk, disk)
+    and state_on(disk, @layout).at_most_renames(earlier, name, new_name)
+  claim if succeeds {
+    @is_mounted_on(disk)
+      and state_on(disk, @layout).has_renamed(earlier, name, new_name, [:wastebasket, :desk])
+  } else {
+    state_on(disk, @layout) == earlier
+      or state_on(disk, @layout).has_renamed(earlier, name, new_name, [:wastebasket])
+  }
+
+  claim if earlier.refusal_to_rename(name, new_name) is some(refusal) {
+    fails problem and problem == refusal and disk == old disk and identical(self, old self)
+  } else if new_name == name {
+    succeeds and disk == old disk
+  } else {
+    succeeds or (fails :ejected and disk.is_ejected())
+  }
 
   if not @has(disk, on_desk(name)) { fail :not_found }
   if not (1 <= new_name.size <= max_name_size) { fail :bad_name }
@@ -421,11 +442,21 @@ fn Volume.rename_entry(edit self, edit disk: Disk, title: Title, name: Str) fail
 
   proved require @is_mounted_on(disk), 1 <= name.size <= max_name_size
   proved require earlier.look_up(title) is not :missing, earlier.look_up(to) is :missing
+  claim never panics except [Disk.count_write]
+  claim fails or disk.is_still_in(old disk)
+  claim @survives(old self, old disk, disk)
+    and state_on(disk, @layout).at_most_renames(earlier, title.name, name)
+  claim if succeeds {
+    @is_mounted_on(disk) and has_moved(earlier, state_on(disk, @layout), title, to)
+  } else {
+    fails :ejected and disk.is_ejected() and state_on(disk, @layout) == earlier
+  }
 
   key = Key.of(title)
   slot = @find(disk, key) else fail :not_found
   first = directory.load(disk, @layout, slot).first
   directory.rename(edit disk, @layout, slot, name)
+  proof move_is_whole(earlier, state_on(disk, @layout), slot, title, to, [])
   @catalog.rename(key, Key.of(Title { ..title, name }), slot, first)
 }
 
@@ -699,7 +730,9 @@ pub spec fn Volume.namesakes_due(self, disk: Disk, name: [u8]) -> Namesakes {
 spec fn has_moved(earlier: State, later: State, from: Title, to: Title) -> Bool {
   later.look_up(from) is :missing
     and later.look_up(to) == earlier.look_up(from)
-    and later.leaves_other_names_in(earlier, from.name)
+    and every other: Title {
+      other == from or other == to or later.look_up(other) == earlier.look_up(other)
+    }
 }
 
 pub spec fn describes(listing: Listing, contents: Contents, place: Place) -> Bool {

@@ -119,20 +119,24 @@ pub proof fn unheld_clusters_are_unseen(earlier: State, later: State) {
   other_letters_are_kept(earlier, later, -1)
 }
 
-// What a move between the desk and the wastebasket may change.
+// What a move between the desk and the wastebasket, or a rename, may change.
 
-spec fn is_same_but_for_place(was: Contents, now: Contents) -> Bool {
-  if was is :letter(a) and now is :letter(b) { b == a.moved_to(b.title.place) } else { now == was }
+spec fn is_same_but_for_title(was: Contents, now: Contents) -> Bool {
+  if was is :letter(a) and now is :letter(b) {
+    b == Entry { ..a, title: b.title }
+  } else {
+    now == was
+  }
 }
 
-pub spec fn changes_only_places(earlier: State, later: State) -> Bool {
+pub spec fn changes_only_titles(earlier: State, later: State) -> Bool {
   later == State { ..earlier, contents: later.contents }
     and later.contents.size == earlier.contents.size
-    and every slot, was in earlier.contents { is_same_but_for_place(was, later.contents[slot]) }
+    and every slot, was in earlier.contents { is_same_but_for_title(was, later.contents[slot]) }
 }
 
 pub proof fn moves_change_no_text(earlier: State, later: State) {
-  require changes_only_places(earlier, later), earlier.have_own_chains()
+  require changes_only_titles(earlier, later), earlier.have_own_chains()
   claim later.have_own_chains()
   claim every cluster in 0..earlier.links.size {
     later.is_held(cluster) == earlier.is_held(cluster)

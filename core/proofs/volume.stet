@@ -208,7 +208,7 @@ proof fn others_stay_untouched(
   rules.unheld_clusters_are_unseen(earlier, written)
 }
 
-// Why a move to or from the wastebasket keeps every text.
+// Why a move to or from the wastebasket, or to another name, keeps every text.
 
 proof fn move_is_whole(
   earlier: State,
@@ -219,11 +219,11 @@ proof fn move_is_whole(
   loose: [Cluster],
 ) {
   require is_tidy_but_for(earlier, loose), is_home_of(earlier.contents, slot, from)
-  require slot_titled(earlier.contents, to) is none, to.name == from.name
+  require slot_titled(earlier.contents, to) is none, 1 <= to.name.size <= max_name_size
   require entry_at(earlier.contents, slot) is some(entry)
     and later == State {
       ..earlier,
-      contents: earlier.contents.with_item_at(slot, :letter(entry.moved_to(to.place))),
+      contents: earlier.contents.with_item_at(slot, :letter(Entry { ..entry, title: to })),
     }
 
   claim is_tidy_but_for(later, loose) and has_moved(earlier, later, from, to)
