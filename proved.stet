@@ -1,7 +1,7 @@
 // The rules that take several calls to state. Each function makes those calls on a real Drive, and
 // its claims are proved for any mounted drive, any names and texts, and any places for the
 // ejections.
-import ./core/directory { on_desk }
+import ./core/directory { Title, on_desk }
 import ./core/handover { after_settling }
 import ./core/layout { layout_of }
 import ./core/rescue { rescued_name, whole_text_is_rescued }
@@ -17,6 +17,7 @@ pub type Step =
   | delete(Text)
   | change(Text, Change)
   | purge(Text)
+  | rename(Text, Text)
   | eject
   | eject_after(Size)
   | reinsert
@@ -187,6 +188,71 @@ pub fn stays_discarded(healthy: Drive, name: Str, take worn: Disk) -> Bool {
   drive.read_discarded(name) == text and answer_for(drive, name) is not :text(_)
 }
 
+// Rule 11. A rename to a free name is ejected after any number of writes. After a mount, just one
+// of the two names has the letter, as it was.
+pub fn has_one_name(edit drive: Drive, name: Str, new_name: Str, writes: Size) -> Bool {
+  proved require drive.is_mounted()
+  claim succeeds and result
+
+  nothing = Answer.refused(:not_found)
+  earlier = answer_for(drive, name)
+  if answer_for(drive, new_name) != nothing { return true }
+  interrupt_rename(edit drive, name, new_name, writes)
+  (answer_for(drive, name) == earlier and answer_for(drive, new_name) == nothing)
+    or (answer_for(drive, name) == nothing and answer_for(drive, new_name) == earlier)
+}
+
+// If an ejected rename leaves the letter its old name, the same rename again finishes the job.
+// Either way, the discarded letter then has the new name too.
+pub fn can_be_finished(edit drive: Drive, name: Str, new_name: Str, writes: Size) -> Bool {
+  proved require drive.is_mounted(), new_name != name
+  proved require state_of(drive.disk).refusal_to_rename(name, new_name) is none
+  claim succeeds and result
+
+  earlier = answer_for(drive, name)
+  draft = some(drive.read_discarded(name)) catch _ { none }
+  interrupt_rename(edit drive, name, new_name, writes)
+  if answer_for(drive, name) == earlier { drive.rename(name, new_name) }
+  answer_for(drive, new_name) == earlier
+    and (draft is none or draft == drive.read_discarded(new_name))
+}
+
+// Rule 9, for any rename at all. A discarded letter is never lost, though it may follow its letter.
+pub fn outlasts_rename(
+  edit drive: Drive,
+  kept: Str,
+  name: Str,
+  new_name: Str,
+  writes: Size,
+) -> Bool {
+  claim succeeds and result
+
+  text = drive.read_discarded(kept) catch _ { return true }
+  interrupt_rename(edit drive, name, new_name, writes)
+  later = drive.read_discarded(kept) catch _ {
+    return kept == name and drive.read_discarded(new_name) == text
+  }
+
+  later == text
+}
+
+fn interrupt_rename(edit drive: Drive, name: Str, new_name: Str, writes: Size) fails Problem {
+  spec earlier = state_of(old drive.disk)
+
+  proved require drive.is_mounted()
+  claim succeeds and drive.is_mounted() and drive.disk.stays_in()
+  claim state_of(drive.disk).has_same_letters_as(earlier)
+    or (earlier.refusal_to_rename(name, new_name) is none
+      and (state_of(drive.disk).has_renamed(earlier, name, new_name, [:wastebasket])
+        or state_of(drive.disk).has_renamed(earlier, name, new_name, [:wastebasket, :desk])))
+
+  prove every title: Title { earlier.look_up(title) is not :tangled }
+  drive.eject_after(writes)
+  drive.rename(name, new_name) catch _ {}
+  drive.reinsert()
+  _ = drive.mount()
+}
+
 inline fn make(edit drive: Drive, name: Str, change: Change) fails Problem {
   match change {
     :discard => drive.discard(name)
@@ -243,6 +309,7 @@ fn take_step(edit drive: Drive, name: Str, step: Step) fails Problem {
     :delete(other) => drive.delete(other)
     :change(other, change) => make(edit drive, other, change)
     :purge(other) => drive.purge(other)
+    :rename(from, to) => drive.rename(from, to)
     :eject => drive.eject()
     :eject_after(writes) => drive.eject_after(writes)
     :reinsert => drive.reinsert()
@@ -263,6 +330,7 @@ pub spec fn leave_alone(steps: [Step], name: [u8]) -> Bool {
 spec fn leaves_alone(step: Step, name: [u8]) -> Bool {
   match step {
     :save(other, _) | :delete(other) | :change(other, _) => other != name
+    :rename(from, to) => from != name and to != name
     else => true
   }
 }
@@ -274,6 +342,7 @@ pub spec fn leave_discarded(steps: [Step], name: [u8]) -> Bool {
 spec fn leaves_discarded(step: Step, name: [u8]) -> Bool {
   match step {
     :purge(other) | :change(other, _) => other != name
+    :rename(from, to) => from != name and to != name
     else => true
   }
 }

@@ -23,6 +23,8 @@ fn busy_day() -> List<Step> {
     :save("bank", sample_text(9000, seed: 2)),
     :delete("bank"),
     :change("bank", :revise(sample_text(10))),
+    :rename("bank", "loan"),
+    :rename("loan", "bank"),
     :change("bank", :discard),
     :change("bank", :restore),
     :change("bank", :discard),
@@ -89,4 +91,18 @@ test "a discarded letter outlasts a busy day, or its letter's entry going bad" {
   expect stays_discarded(drive, "aunt", forger.disk)
   expect stays_in_wastebasket(edit drive, "aunt", busy_day())
   expect drive.read_discarded("aunt") == sample_text(2500)
+}
+
+test "a rename loses nothing and can be finished, after any ejection" {
+  var start = drive_with_aunt()
+  start.revise("aunt", "socks")
+  writes = each(0..3)
+  var drive = copy start
+  expect has_one_name(edit drive, "aunt", "Ada", writes)
+  expect drive.read(if writes < 2 { "aunt" } else { "Ada" }) == "socks"
+
+  drive = copy start
+  expect outlasts_rename(edit drive, "aunt", "aunt", "Ada", writes)
+  expect drive.read_discarded(if writes < 1 { "aunt" } else { "Ada" }) == sample_text(2500)
+  expect can_be_finished(edit start, "aunt", "Ada", writes)
 }
