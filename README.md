@@ -1,7 +1,7 @@
 # typewriter
 A cluster-chain file system for an electronic typewriter whose owner keeps pulling the disk out. It
-saves, reads, lists and deletes letters on a simulated disk. Wherever an ejection falls, the letter
-being saved comes back entirely old or entirely new, and every finished save reads back as written.
+saves, reads, lists, renames and deletes letters on a simulated disk. Wherever an ejection falls, the
+letter being saved comes back entirely old or entirely new, and every finished save reads back as written.
 A wastebasket lets the owner take back a mistake.
 
 Add it to a program with `stet add PATH_TO_THIS_FOLDER office/typewriter`.
@@ -41,6 +41,7 @@ demo/main.stet ejects a save at each of its writes. Build and run it with
 | `read(name)` | Returns the text, or fails with `:damaged` if its size or checksum is wrong, or it's a rescued letter. |
 | `salvage(name)` | Returns what's left of the text, unchecked. |
 | `list()`, `delete(name)`, `free_clusters()` | List the letters by name, delete one, and count the free clusters. |
+| `rename(name, new_name)` | Gives the letter a new name, which any discarded letter of the old name takes too. |
 | `discard(name)` | Moves the letter to the wastebasket. |
 | `revise(name, text)` | Saves the text, and moves the letter that it replaces to the wastebasket. With none to replace, it's just a save. |
 | `restore(name)` | Makes the discarded letter the letter again. If a letter has that name, the two change places. |
@@ -50,7 +51,7 @@ demo/main.stet ejects a save at each of its writes. Build and run it with
 | `reinsert()` | Pushes it back in. Mount it afterward. |
 
 Every failure is a `Problem`: `:ejected`, `:unformatted`, `:not_mounted`, `:bad_name`, `:not_found`,
-`:disk_full`, `:directory_full`, `:damaged` or `:bad_image`. A call that fails with
+`:name_taken`, `:disk_full`, `:directory_full`, `:damaged` or `:bad_image`. A call that fails with
 `:ejected` may or may not have taken effect, so mount and look. Any other failure writes nothing.
 A size outside the range of `Disk.blank` or `sectors_for`, or a `disk.write` past the end, is the caller's
 mistake, and panics.
@@ -85,6 +86,24 @@ drive.save("novel", text) catch :disk_full | :directory_full {
 
 `discard`, `restore` and `purge` need no room. A revise needs clusters for its text and a slot, and
 those of a letter that it displaces count as free.
+
+## Renaming
+```stet
+drive.revise("bank", "Oops")
+drive.rename("bank", "loan")
+drive.restore("loan")  // This takes back the revise.
+```
+
+Only names change, even for a damaged or rescued letter, and a rename needs no room. One to the letter's
+own name succeeds and writes nothing. After `:ejected` and `:not_mounted`, it checks for these in order:
+1. `:not_found`, if `list` shows no letter of the old name.
+2. `:bad_name`, if the new name isn't 1 to 46 bytes.
+3. `:name_taken`, if `list` shows another letter of the new name.
+4. `:name_taken` too, if the wastebasket has a letter of each name, since one would be lost. Purge the one
+   that you don't need. If only the new name has one, that stays, and `restore(new_name)` brings it back.
+
+If a rename is ejected, mount and look. If the letter has the new name, the rename is complete. If it has
+the old one, its discarded letter may have either, and the same rename again finishes the job.
 
 ## The disk
     label | first table | second table | directory | clusters | spare sectors | label
@@ -198,6 +217,9 @@ where the next mount will put it.
 - Those hold after any calls about other names, ejections, mounts that are ejected too, and moves to a
   new drive. A mount that isn't ejected then always succeeds.
 - A discarded letter keeps its text through all of those, and through saves and deletes of its name.
+- Wherever a rename is ejected, the next mount has the letter under exactly one of the two names, with the
+  text that it had, or what was left of that. If that's the old name, the same rename finishes the job.
+  No rename loses a discarded letter's text.
 - If a letter's entry becomes unreadable, on a disk that's otherwise as a mounted drive left it, a whole
   discarded letter of that name is still discarded after the next mount, and `read` of the name fails.
 - If a whole letter that isn't empty has its entry go bad, on a disk whose tables and clusters are as a
@@ -215,10 +237,13 @@ where the next mount will put it.
 - A discard, revise, restore or purge that finishes leaves the texts where "Calls" says. An ejected one
   leaves that or what there was, except that a letter it was to displace may be gone. Either way, every
   other name keeps its texts.
+- A rename that finishes gives the new name to the letter and any discarded one of its name. An ejected
+  one has renamed at most the discarded one. Either way, no other name changes, and no text, size, mark or
+  link. A rename to the letter's own name succeeds and writes nothing.
 - A save writes the text, the first table, the second table and the entry in that order. A save or a
   delete frees a chain only after it has written the entry.
-- A save, delete, discard, revise, restore, purge or mount is refused only for the reason that it gives,
-  and then writes nothing. Otherwise it fails only if the disk is ejected.
+- A save, delete, discard, revise, restore, purge, rename or mount is refused only for the reason that it
+  gives, and then writes nothing. Otherwise it fails only if the disk is ejected.
 - `read` and `read_discarded` return the text of a whole letter, and fail with `:damaged` for any other.
   `salvage` returns what the letter's own chain holds, up to its size. `list` has just the ordinary
   letters, `wastebasket` has just the discarded ones, and `free_clusters` counts the free ones.
@@ -239,8 +264,8 @@ where the next mount will put it.
 - No call but a format makes a slot bad, wherever it's ejected, if none was bad before.
 - A format that finishes leaves a sound and empty disk. One that's ejected leaves that, an unformatted
   disk, or the old one with nothing but a label changed.
-- A mount, save, delete, read, salvage or list always ends, as does each of the wastebasket's calls. None
-  panics, whatever is on the disk, unless the disk's count of writes passes 2^56.
+- A mount, save, delete, rename, read, salvage or list always ends, as does each of the wastebasket's
+  calls. None panics, whatever is on the disk, unless the disk's count of writes passes 2^56.
 
 **Underneath** (core/)
 - A write changes one sector or, if the disk is ejected, nothing. That covers the in-place writes of
@@ -275,7 +300,8 @@ the first time. The gate doesn't try that, so run slow/importer.sh after changin
 - That a drive which has kept its index makes the same writes and reports as a new one.
 - That a whole mount's time is in proportion to the disk's size, apart from sorting the damaged letters'
   names. It's timed on a full disk, on seven that would take careless code quadratic time, such as one
-  with its whole directory wiped, on one that has the most names to sort, and on a full wastebasket.
+  with its whole directory wiped, on one that has the most names to sort, on a full wastebasket, and
+  after every letter has been renamed.
 
 A text's size and checksum are checked at run time, on every `read`. Decay that happens to keep a
 text's CRC-32 isn't noticed.
