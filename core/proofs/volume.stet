@@ -229,7 +229,6 @@ proof fn move_is_whole(
   claim is_tidy_but_for(later, loose) and has_moved(earlier, later, from, to)
 
   rules.moves_change_no_text(earlier, later)
-  prove slot_titled(later.contents, from) is none
 }
 
 spec fn has_replaced(earlier: State, later: State, name: [u8], letter: Lookup) -> Bool {
