@@ -279,7 +279,7 @@ name with its place.
 
 The proofs take Stet's own library on trust, and assume that memory doesn't run out. The claims and the
 code share the sizes of the disk's areas and the label's bytes. Proving it all afresh takes three to
-five minutes. A program that imports the package proves part of it again, which takes about a minute
+six minutes. A program that imports the package proves part of it again, which takes about a minute
 the first time. The gate doesn't try that, so run slow/importer.sh after changing a claim or a lemma.
 
 ## What's only tested
