@@ -202,41 +202,48 @@ With the whole directory wiped and a letter to rescue in every cluster, those th
 With half of all the letters discarded and a restore ejected, they took 10 ms, 290 ms and 2 s.
 
 ## What's proved
-These are about the disk's bytes, and hold for any disk, names and texts. A letter is *whole* if its
-chain is its own, has the right length, and holds a text with its entry's checksum. It's *tangled* if
-its chain loops, runs on or leads to a cluster that isn't its own. A mounted disk has no tangled letter.
-The claims about clusters and mounts cover discarded letters too, and a leaving letter counts as being
-where the next mount will put it.
+These are about the disk's bytes, and hold for any names and texts, on a disk of any size.
+- A letter is *whole* if its chain is its own, has the right length, and holds a text with its entry's
+  checksum.
+- It's *tangled* if its chain loops, runs on or leads to a cluster that isn't its own. A mounted disk has
+  no tangled letter.
+- The rules about clusters and mounts cover discarded letters too. A letter that an ejected revise or
+  restore left half moved counts as being where the next mount will put it.
 
 **Ejections** (proved.stet, which makes the real calls)
+
+These assume that only the drive changes the disk, so they don't cover one that also decays meanwhile.
 - Wherever a save is ejected, the letter comes back entirely old or entirely new. After an ejected
   delete it's as it was or gone. That goes for a letter that was damaged already, too.
 - A finished save reads back as written, and a finished delete stays done.
 - Wherever a discard, revise or restore is ejected, the letter comes back entirely old or entirely new.
   If it's new, a restore brings back any text that it had, or what was left of that.
-- Those hold after any calls about other names, ejections, mounts that are ejected too, and moves to a
-  new drive. A mount that isn't ejected then always succeeds.
-- A discarded letter keeps its text through all of those, and through saves and deletes of its name.
+- Those three rules still hold after any calls about other names, more ejections, ejected mounts and
+  moves to a new drive. A mount that isn't ejected then always succeeds.
+- A discarded letter keeps its text through those same events, and through saves and deletes of its name.
+  But a discard or a revise of its name can displace it, even if that's ejected and does nothing else.
 - Wherever a rename is ejected, the next mount has the letter under exactly one of the two names, with the
   text that it had, or what was left of that. If that's the old name, the same rename finishes the job.
   No rename loses a discarded letter's text.
-- If a letter's entry becomes unreadable, on a disk that's otherwise as a mounted drive left it, a whole
-  discarded letter of that name is still discarded after the next mount, and `read` of the name fails.
-- If a whole letter that isn't empty has its entry go bad, on a disk whose tables and clusters are as a
-  mounted drive left them, `salvage` of the rescued letter starts with all of its text, and `read` fails.
-  That holds however many mounts are ejected first.
+
+**A bad entry** (proved.stet)
+
+These assume that nothing else is wrong with the disk, and that it has been mounted since any ejected
+call. Otherwise a rescue may keep the wrong chain, as "Getting a rescued letter back" says.
+- If a whole letter's entry goes bad, and the letter wasn't empty, `salvage` of the rescued letter starts
+  with all of its text, and `read` fails. That holds however many mounts are ejected first.
+- If a letter's entry becomes unreadable, a whole discarded letter of that name is still discarded after
+  the next mount, and `read` of the name fails.
 
 **Each call** (typewriter.stet and core/volume.stet)
 - While a disk is mounted, its tables are sound and the same byte for byte, each cluster is free or is
-  on exactly one letter's chain, and each chain ends. The drive's list of free clusters has each of
-  those once, and no other. That holds after either sweep, and after every call that finishes.
-- Any index of names that the drive keeps agrees with the directory, even across an ejection. So every
-  entry that's read unchecked is a sound one, with a name of 1 to 46 bytes.
+  on exactly one letter's chain, and each chain ends. The drive knows just which clusters are free.
+- What a drive remembers of the letters' names agrees with the disk, even across an ejection.
 - A save, a delete or a purge, finished or not, leaves every other letter's entry, links and clusters as
-  they were, discarded or not. A save changes only clusters that were free, and the others change none.
+  they were, discarded or not. A save writes text only to free clusters, and the other two write none.
 - A discard, revise, restore or purge that finishes leaves the texts where "Calls" says. An ejected one
-  leaves that or what there was, except that a letter it was to displace may be gone. Either way, every
-  other name keeps its texts.
+  has happened entirely or not at all, except that a letter it was to displace may be gone. Either way,
+  every other name keeps its texts.
 - A rename that finishes gives the new name to the letter and any discarded one of its name. An ejected
   one has renamed at most the discarded one. Either way, no other name changes, and no text, size, mark or
   link. A rename to the letter's own name succeeds and writes nothing.
@@ -247,31 +254,33 @@ where the next mount will put it.
 - `read` and `read_discarded` return the text of a whole letter, and fail with `:damaged` for any other.
   `salvage` returns what the letter's own chain holds, up to its size. `list` has just the ordinary
   letters, `wastebasket` has just the discarded ones, and `free_clusters` counts the free ones.
-- A mount that finishes cuts only the letters that are tangled by the table it trusts. Any other keeps
-  its text or, if it's damaged, stays so and keeps what's left. That also holds of a mount that's
-  ejected, if the first table was sound, as every ejection leaves it. Of two entries with one name
-  and place, only the first counts. Here and below, rescued letters count like any other.
-- A mount that finishes notes as cross-linked just the letters whose chains lead to a cluster that
-  another's does, and as broken just the others whose chains aren't whole. An earlier note stays, unless
-  a cross-link replaces it. The mount reports every ordinary letter that has a note, and no other.
-- A mount rescues just the bad slots that have a cluster, with the start, size and name that NOTES.md
-  gives. If it's ejected among those writes, the next rescues the rest in the same way. Once it
-  finishes, every other letter has its name and, unless it was tangled, its text, and no rescued letter
-  reads as whole.
-- A mount that finishes has `lost_entries` above 0 just when a bad slot had no cluster. If there was
-  one, an ejected mount leaves a bad slot for the next. That one has no cluster either, if the first
-  table was sound or a slot was cleared.
 - No call but a format makes a slot bad, wherever it's ejected, if none was bad before.
 - A format that finishes leaves a sound and empty disk. One that's ejected leaves that, an unformatted
   disk, or the old one with nothing but a label changed.
 - A mount, save, delete, rename, read, salvage or list always ends, as does each of the wastebasket's
   calls. None panics, whatever is on the disk, unless the disk's count of writes passes 2^56.
 
+**Mounting any disk, however damaged** (typewriter.stet and core/mount.stet)
+
+A mount judges each letter by the table that it trusts, which is the first if that's sound. So it can cut
+a letter whose chain is whole in the other table. Rescued letters count like any other here.
+- A mount that finishes cuts only tangled letters. Any other keeps its text or, if it's damaged, stays so
+  and keeps what's left. An ejected mount does no more harm, if the first table was sound, as ejections
+  leave it.
+- A mount that finishes marks a letter `:cross_linked` if its chain leads to a used cluster that another's
+  does. Otherwise an earlier mark stays, or a chain that's tangled or too short gets `:broken_chain`. No
+  other letter is marked, and the report has just the ordinary letters that have a mark.
+- A mount rescues just the bad slots that have a cluster, with the start, size and name that NOTES.md
+  gives. If it's ejected among those writes, the next rescues the rest in the same way. A rescue changes
+  no other letter's name or text, and no rescued letter reads as whole.
+- `lost_entries` is above 0 just when a bad slot had no cluster. If that mount is ejected, the next to
+  finish still has it above 0. (If the first table had decayed and no slot was cleared yet, it's only
+  proved that the next mount finds a bad slot, which it may rescue.)
+
 **Underneath** (core/)
-- A write changes one sector or, if the disk is ejected, nothing. That covers the in-place writes of
-  saves and deletes, as well as `Disk.write`.
-- In each sweep, and in the search for cross-links, all the walks together pass no more clusters than
-  the disk has. The counts are placed by hand, and don't cover the rest of a mount.
+- Every write, whether a drive's or `Disk.write`, changes one sector or, if the disk is ejected, nothing.
+- A sweep takes no more steps along the chains than the disk has clusters, and nor does the search for
+  cross-links. Those steps are counted by hand in the code, and the rest of a mount's time is only tested.
 
 core/rules.stet, core/rescue.stet and core/handover.stet define the words that the claims use, and
 core/proofs/ has their lemmas. There, a letter that isn't discarded is *on the desk*, and a *title* is a
@@ -287,6 +296,8 @@ the first time. The gate doesn't try that, so run slow/importer.sh after changin
   two run side by side in random sessions, with ejections and damage. That and a separate reader of the
   bytes are what check the layout above. test/life.stet also checks its answers and its disk against
   those from before the tuning.
+- That `image` and `Disk.of_image` keep every byte, so that the rules above carry over to a disk that's
+  kept in a file, and that `eject_after` lets just that many writes through.
 - That lists are in order with no letter twice, and a report's `table_used`, `reclaimed_clusters` and
   exact count of `lost_entries`.
 - That a tangled letter keeps the start of its chain on the disk. That's proved of the sweep's answer,
