@@ -17,7 +17,7 @@ const letters: List<(Text, Text)> = [
 ]
 
 // What bank reads, what the discarded bank reads, and the free clusters.
-type Triple = (Text?, Text?, Int)
+pub type Triple = (Text?, Text?, Int)
 
 type Call = discard | revise | restore | purge
 
@@ -36,7 +36,7 @@ pub fn with_mistake() -> Drive {
   drive
 }
 
-fn bank_on(drive: Drive) -> Triple {
+pub fn bank_on(drive: Drive) -> Triple {
   letter = some(drive.read("bank").utf8_lossy()) catch :not_found { none }
   discarded = some(drive.read_discarded("bank").utf8_lossy()) catch :not_found { none }
   (letter, discarded, drive.free_clusters())
@@ -188,7 +188,7 @@ fn stages_of(call: Call) -> List<Triple> {
 }
 
 // Mounts the disk, and checks that a mount which is ejected and tried again comes to the same end.
-fn recover(edit drive: Drive) -> MountReport {
+pub fn recover(edit drive: Drive, clusters: Int = cluster_count) -> MountReport {
   ejected = copy drive
   report = remount(edit drive)
   for writes in 0..drive.disk.write_count - ejected.disk.write_count {
@@ -201,7 +201,7 @@ fn recover(edit drive: Drive) -> MountReport {
     expect again.disk.sectors == drive.disk.sectors and bank_on(again) == bank_on(drive)
   }
 
-  expect faults_of(drive.disk, cluster_count) == []
+  expect faults_of(drive.disk, clusters) == []
   report
 }
 
