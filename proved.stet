@@ -8,7 +8,8 @@ import ./core/rescue { rescued_name, whole_text_is_rescued }
 import ./core/rules { State, is_lost, slot_titled, state_on }
 import ./core/volume { bad_entry_moves_nothing }
 import ./typewriter {
-  Disk, Drive, Problem, discarded_on, is_sound, is_sound_but_for_entries, letter_due, letter_on,
+  Disk, Drive, Problem, cluster_size, discarded_on, is_sound, is_sound_but_for_entries, letter_due,
+  letter_on,
 }
 
 // Anything that can be done with a drive, other than formatting its disk.
@@ -253,6 +254,32 @@ fn interrupt_rename(edit drive: Drive, name: Str, new_name: Str, writes: Size) f
   _ = drive.mount()
 }
 
+// Rule 13. A revise that fits in the free clusters is ejected after any number of writes, and then
+// anything else is done but to that name. The letter and its draft are both as they were, or both
+// as they'd be with no ejection.
+pub fn is_all_or_nothing(
+  edit drive: Drive,
+  name: Str,
+  text: [u8],
+  writes: Size,
+  steps: [Step],
+) -> Bool {
+  proved require drive.is_mounted(), drive.disk.stays_in()
+  proved require leave_alone(steps, name), leave_discarded(steps, name)
+  claim succeeds and result
+
+  if text.size.ceil_div(cluster_size) > drive.free_clusters() { return true }
+  earlier = answers_for(drive, name)
+  var undisturbed = copy drive
+  undisturbed.revise(name, text) catch _ {}
+
+  drive.eject_after(writes)
+  drive.revise(name, text) catch _ {}
+  carry_on(edit drive, name, steps)
+  later = answers_for(drive, name)
+  later == earlier or later == answers_for(undisturbed, name)
+}
+
 inline fn make(edit drive: Drive, name: Str, change: Change) fails Problem {
   match change {
     :discard => drive.discard(name)
@@ -321,6 +348,12 @@ fn take_step(edit drive: Drive, name: Str, step: Step) fails Problem {
 fn answer_for(drive: Drive, name: Str) -> Answer {
   remains = drive.salvage(name) catch problem { return :refused(problem) }
   :text(drive.read(name) catch _ { return :remains(remains) })
+}
+
+// The same for the letter and for its draft.
+fn answers_for(drive: Drive, name: Str) -> (Answer, Answer) {
+  letter = answer_for(drive, name)
+  (letter, :text(drive.read_discarded(name) catch problem { return (letter, :refused(problem)) }))
 }
 
 pub spec fn leave_alone(steps: [Step], name: [u8]) -> Bool {

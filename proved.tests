@@ -106,3 +106,13 @@ test "a rename loses nothing and can be finished, after any ejection" {
   expect drive.read_discarded(if writes < 1 { "aunt" } else { "Ada" }) == sample_text(2500)
   expect can_be_finished(edit start, "aunt", "Ada", writes)
 }
+
+test "a revise that fits is all or nothing, after any ejection and a busy day" {
+  var drive = drive_with_aunt()
+  drive.revise("aunt", "socks")
+  writes = each(0..9)
+  expect is_all_or_nothing(edit drive, "aunt", "shoes", writes, busy_day())
+
+  // The text takes one write and the tables two, and then the second to the directory decides.
+  expect drive.read("aunt") == if writes < 5 { "socks" } else { "shoes" }
+}

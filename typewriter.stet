@@ -326,7 +326,10 @@ pub fn Drive.revise(edit self, name: Str, text: [u8]) fails Problem {
   claim terminates
   claim if (old self).is_mounted() { changes_only_name(old @disk, @disk, name) }
   claim state_of(@disk).namesakes(name) == had.revised_to(text)
-    or (fails and state_of(@disk).namesakes(name).at_most_displaces(had))
+    or (fails and state_of(@disk).namesakes(name) == had)
+    or (fails
+      and not earlier.has_room_for(text)
+      and state_of(@disk).namesakes(name).at_most_displaces(had))
   claim @is_mounted() == ((old self).is_mounted() and not fails :ejected)
 
   claim if ((old self).refusal() else earlier.refusal_to_revise(name, text)) is some(refusal) {

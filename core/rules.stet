@@ -309,10 +309,15 @@ pub spec fn notes_damage_of(earlier: State, contents: [Contents]) -> Bool {
   }
 }
 
+// Whether the text fits in the free clusters.
+pub spec fn State.has_room_for(self, text: [u8]) -> Bool {
+  text.size <= 1024 * @links.count(link => link is none)
+}
+
 // Why a save can't be made, if it can't.
 pub spec fn State.refusal_to_save(self, name: [u8], text: [u8]) -> Problem? {
   if not (1 <= name.size <= 46) { return :bad_name }
-  if text.size > 1024 * @links.count(link => link is none) { return :disk_full }
+  if not @has_room_for(text) { return :disk_full }
   if @look_up(on_desk(name)) is :missing and not @contents.has(:vacant) { return :directory_full }
   none
 }

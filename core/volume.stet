@@ -180,7 +180,10 @@ pub fn Volume.revise(edit self, edit disk: Disk, name: Str, text: [u8]) fails Pr
   claim @changes_only_name(old self, old disk, disk, name)
   claim if succeeds { @is_mounted_on(disk) and @survives(old self, old disk, disk) }
   claim @namesakes_due(disk, name) == had.revised_to(text)
-    or (fails and @namesakes_due(disk, name).at_most_displaces(had))
+    or (fails and @namesakes_due(disk, name) == had)
+    or (fails
+      and not earlier.has_room_for(text)
+      and @namesakes_due(disk, name).at_most_displaces(had))
   claim if earlier.refusal_to_revise(name, text) is some(refusal) {
     fails problem and problem == refusal and disk == old disk and identical(self, old self)
   } else {
