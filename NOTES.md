@@ -29,6 +29,8 @@
 11. Wherever a rename is ejected, the letter comes back under exactly one of the two names, with the text
     that it had.
 12. A rename that fails with anything but `:ejected` writes nothing.
+13. Wherever a revise that fits in the free clusters is ejected, I get back both the letter and its draft as
+    they were, or else the finished revise.
 
 ## Other rules
 - Names are compared byte for byte, so case and spaces matter. Any UTF-8 is allowed.
@@ -59,12 +61,14 @@
 - A save takes the clusters that were freed last, and a new letter the slot that was vacated last. After
   a mount, the lowest go first. This decides how many writes a save makes, and so where `eject_after`
   falls in it.
-- A discard or a revise purges the letter that it displaces before it writes anything else, even if
-  there's room for both. A damaged one makes room only for the clusters that it still has.
+- A discard purges the draft before it writes anything else, and so does a revise that needs the draft's
+  clusters. A damaged draft makes room only for the clusters that it still has. Any other revise gives
+  its text the draft's slot, and frees the draft's clusters last.
 - A revise of a name that only the wastebasket has displaces nothing, so it can't use that letter's room.
 - Only `save`, `revise` and a rename's new name give `:bad_name`. Anywhere else, such a name is `:not_found`.
 - A discarded letter's damage shows in `wastebasket()`, and in no mount's report until it's restored.
 - The mount after an ejected revise or restore finishes or undoes it, and doesn't report that. If the
-  incoming letter's entry goes bad before that mount, the call may be undone, and its text is rescued.
+  incoming letter's entry goes bad before that mount, the call may be undone, and its text is rescued. If
+  that's a revise's text and the slot still has the draft's chain too, either may be the one that's kept.
 - A rename writes the entry of any discarded letter, and then the letter's own, each in the slot that it
   had. A mount doesn't finish or undo one that was ejected between the two.

@@ -57,9 +57,9 @@ A size outside the range of `Disk.blank` or `sectors_for`, or a `disk.write` pas
 mistake, and panics.
 
 ## The wastebasket
-It holds at most one discarded letter for each name, which a letter may have too. `save`, `delete`,
-`read`, `salvage` and `list` neither see nor change it. So use `revise` in place of `save`, and `discard`
-in place of `delete`, for whatever you may want to take back:
+It holds at most one discarded letter for each name. If a letter has that name too, the discarded one is
+its *draft*. `save`, `delete`, `read`, `salvage` and `list` neither see nor change the wastebasket. So use
+`revise` in place of `save`, and `discard` in place of `delete`, for whatever you may want to take back:
 
 ```stet
 drive.save("bank", "Please close my account.")
@@ -70,8 +70,11 @@ Console.print(drive.read_discarded("bank").utf8_lossy())  // Dear Aunt,
 ```
 
 A second restore undoes the first. You can only go back one step, since a discard or a revise that moves
-a letter there *displaces* any discarded letter of that name, which is purged. After the next mount, an
-ejected call has happened entirely or not at all, except that a letter it was to displace may be gone.
+a letter there *displaces* any draft, which is purged.
+
+After the next mount, an ejected call has happened entirely or not at all, draft included. The exceptions
+are a discard, and a revise whose text doesn't fit in the free clusters. Those may lose the draft and do
+nothing else.
 
 ### Making room on a full disk
 A discarded letter keeps its clusters and its directory slot, and nothing leaves the wastebasket by
@@ -127,7 +130,8 @@ nothing worse than tables that differ and a chain with no entry, and the next mo
 A revise, or a restore that changes two letters' places, has two entries to write. It marks the old
 letter as leaving, writes the new one's entry, and then marks the old one as discarded. A mount that
 finds a leaving letter discards it if an ordinary letter has its name, and otherwise makes it ordinary
-again. So the second of those writes makes the whole change.
+again. So the second of those writes makes the whole change. A revise writes its new entry over any
+draft's, and only then frees the draft's chain, unless it needed those clusters for the text.
 
 ## Damage
 Ejections never damage a letter, but a decayed or tampered disk can.
@@ -165,8 +169,8 @@ make room or save it to another disk.
 
 A rescue has limits:
 - **Its end may hold padding or older text.** The true size is lost, so you get whole clusters.
-- **Of two chains, the one kept may be the wrong one.** An ejected save can leave a slot with the old
-  chain and the new, or part of one. The one that starts at the lower cluster is kept.
+- **Of two chains, the one kept may be the wrong one.** An ejected save or revise can leave a slot with
+  the old chain and the new, or part of one. The one that starts at the lower cluster is kept.
 - **An empty letter can't be rescued,** as it has no cluster. It counts in `lost_entries`.
 
 ## Speed
@@ -218,10 +222,12 @@ These assume that only the drive changes the disk, so they don't cover one that 
 - A finished save reads back as written, and a finished delete stays done.
 - Wherever a discard, revise or restore is ejected, the letter comes back entirely old or entirely new.
   If it's new, a restore brings back any text that it had, or what was left of that.
-- Those three rules still hold after any calls about other names, more ejections, ejected mounts and
+- Wherever a revise that fits in the free clusters is ejected, the letter and its draft come back both as
+  they were, or both as they'd be with no ejection.
+- Those four rules still hold after any calls about other names, more ejections, ejected mounts and
   moves to a new drive. A mount that isn't ejected then always succeeds.
 - A discarded letter keeps its text through those same events, and through saves and deletes of its name.
-  But a discard or a revise of its name can displace it, even if that's ejected and does nothing else.
+  But a discard or a revise of its name can displace it.
 - Wherever a rename is ejected, the next mount has the letter under exactly one of the two names, with the
   text that it had, or what was left of that. If that's the old name, the same rename finishes the job.
   No rename loses a discarded letter's text.
@@ -242,8 +248,8 @@ call. Otherwise a rescue may keep the wrong chain, as "Getting a rescued letter 
 - A save, a delete or a purge, finished or not, leaves every other letter's entry, links and clusters as
   they were, discarded or not. A save writes text only to free clusters, and the other two write none.
 - A discard, revise, restore or purge that finishes leaves the texts where "Calls" says. An ejected one
-  has happened entirely or not at all, except that a letter it was to displace may be gone. Either way,
-  every other name keeps its texts.
+  has happened entirely or not at all, except that a discard, or a revise that doesn't fit in the free
+  clusters, may have lost the draft. Either way, every other name keeps its texts.
 - A rename that finishes gives the new name to the letter and any discarded one of its name. An ejected
   one has renamed at most the discarded one. Either way, no other name changes, and no text, size, mark or
   link. A rename to the letter's own name succeeds and writes nothing.

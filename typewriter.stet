@@ -315,9 +315,9 @@ pub fn Drive.discard(edit self, name: Str) fails Problem {
   mounted.discard(edit @disk, name)
 }
 
-// Saves a letter, and discards any that it replaces. It can use the room of the discarded letter
-// which that displaces. If it fails with :ejected, it has happened entirely or not at all, except
-// that the displaced letter may be gone. Any other failure changes nothing.
+// Saves a letter, and discards any that it replaces. That displaces its draft, the discarded letter
+// of its name, whose room it can use. If it fails with :ejected, it has happened entirely or not at
+// all, except that a draft whose clusters it needed may be gone. Any other failure changes nothing.
 pub fn Drive.revise(edit self, name: Str, text: [u8]) fails Problem {
   spec earlier = state_of(old @disk)
   spec had = earlier.namesakes(name)

@@ -136,7 +136,7 @@ pub spec fn handed_over(
   with_discarded(contents, outgoing).with_item_at(incoming, :letter(entry))
 }
 
-pub spec fn with_discarded(contents: [Contents], slot: Int) -> [Contents] {
+spec fn with_discarded(contents: [Contents], slot: Int) -> [Contents] {
   entry = entry_at(contents, slot) else return contents
   contents.with_item_at(slot, :letter(entry.moved_to(:wastebasket)))
 }

@@ -197,10 +197,13 @@ pub fn Volume.revise(edit self, edit disk: Disk, name: Str, text: [u8]) fails Pr
     return
   }
 
-  // Nothing is displaced unless the text will then fit. What's displaced always leaves a slot.
-  room = @chains.free.size + @clusters_held(disk, in_wastebasket(name))
-  if clusters_for(text.size) > room { fail :disk_full }
-  @displace(edit disk, name)
+  // The draft only goes first if the text needs its clusters, and will then fit.
+  shortfall = clusters_for(text.size) - @chains.free.size
+  if shortfall > 0 {
+    if shortfall > @clusters_held(disk, in_wastebasket(name)) { fail :disk_full }
+    @displace(edit disk, name)
+  }
+
   @supersede(edit disk, name, text)
 }
 
@@ -214,20 +217,21 @@ fn Volume.clusters_held(self, disk: Disk, title: Title) -> Size {
   chains.length_from(disk, @layout, directory.load(disk, @layout, slot).first)
 }
 
-// Saves a text in a new slot, and moves the letter of its name to the wastebasket, which has none.
+// Saves a text, and moves the letter of its name to the wastebasket. The new entry is written over
+// that of any draft, so the one write that makes the change is also what displaces that.
 fn Volume.supersede(edit self, edit disk: Disk, name: Str, text: [u8]) fails Problem {
   spec earlier = state_on(old disk, old @layout)
   spec had = earlier.namesakes(name)
 
   proved require @is_mounted_on(disk), clusters_for(text.size) <= @chains.free.size
-  proved require had.letter is not :missing, had.discarded is :missing
+  proved require had.letter is not :missing
   claim never panics except [Disk.count_write]
   claim fails or disk.is_still_in(old disk)
   claim @changes_only_name(old self, old disk, disk, name)
   claim if succeeds { @is_mounted_on(disk) and @survives(old self, old disk, disk) }
   claim @namesakes_due(disk, name) == had.replaced_by(:whole(text))
     or (fails and @namesakes_due(disk, name) == had)
-  claim if earlier.contents.has(:vacant) {
+  claim if had.discarded is not :missing or earlier.contents.has(:vacant) {
     succeeds or (fails :ejected and disk.is_ejected())
   } else {
     fails :directory_full and disk == old disk and identical(self, old self)
@@ -237,8 +241,12 @@ fn Volume.supersede(edit self, edit disk: Disk, name: Str, text: [u8]) fails Pro
   proof free_list_counts_free_links(@chains.free, earlier.links)
   key = Key.of(on_desk(name))
   outgoing = @find(disk, key) else fail :not_found
-  incoming = @catalog.next_vacant(@layout) else fail :directory_full
-  proof unfiled_slot_is_vacant(@catalog, earlier.contents, incoming)
+  draft = @find(disk, Key.of(in_wastebasket(name)))
+  incoming = draft else @catalog.next_vacant(@layout) else fail :directory_full
+  displaced = if draft is none { none } else { directory.load(disk, @layout, incoming).first }
+  proof if draft is none { unfiled_slot_is_vacant(@catalog, earlier.contents, incoming) }
+  prove is_home_of(earlier.contents, incoming, in_wastebasket(name))
+    and displaced == entry_at(earlier.contents, incoming)?.first
   @write_chain(edit disk, incoming, text)
   spec written = state_on(disk, @layout)
   prove written.namesakes(name) == had
@@ -252,12 +260,20 @@ fn Volume.supersede(edit self, edit disk: Disk, name: Str, text: [u8]) fails Pro
 
   proof revision_is_whole(written, outgoing, incoming, entry, @chains.chain)
   prove has_replaced(earlier, revised, name, :whole(text))
-  @enter_revision(edit disk, outgoing, incoming, entry)
+  @enter_revision(edit disk, outgoing, incoming, entry, has_draft: draft is not none)
+  @release(edit disk, displaced)
 }
 
-// Hands the letter's name over to a new entry in the next vacant slot, and tells the catalog.
-fn Volume.enter_revision(edit self, edit disk: Disk, outgoing: Slot, incoming: Slot, entry: Entry)
-    fails Problem {
+// Hands the letter's name over to a new entry, in its draft's slot or else the next vacant one, and
+// tells the catalog.
+fn Volume.enter_revision(
+  edit self,
+  edit disk: Disk,
+  outgoing: Slot,
+  incoming: Slot,
+  entry: Entry,
+  has_draft: Bool,
+) fails Problem {
   spec earlier = state_on(old disk, old @layout)
   spec revised = State {
     ..earlier,
@@ -267,9 +283,14 @@ fn Volume.enter_revision(edit self, edit disk: Disk, outgoing: Slot, incoming: S
   proved require @knows(disk),
     is_storable(entry),
     can_hand_over(earlier.contents, outgoing, incoming, entry)
-  proved require @catalog.next_vacant(@layout) == incoming,
-    @catalog.names.filed.get(outgoing) == entry.title
-  proved require slot_titled(earlier.contents, in_wastebasket(entry.title.name)) is none
+  proved require @catalog.names.filed.get(outgoing) == entry.title
+  proved require if has_draft {
+    @catalog.names.filed.get(incoming) == in_wastebasket(entry.title.name)
+  } else {
+    @catalog.next_vacant(@layout) == incoming
+      and slot_titled(earlier.contents, in_wastebasket(entry.title.name)) is none
+  }
+
   claim never panics except [Disk.count_write]
   claim fails or disk.is_still_in(old disk)
   claim identical(self, Volume { ..old self, catalog: @catalog })
@@ -286,9 +307,13 @@ fn Volume.enter_revision(edit self, edit disk: Disk, outgoing: Slot, incoming: S
   key = Key.of(entry.title)
   outgoing_first = directory.load(disk, @layout, outgoing).first
   hand_over(edit disk, @layout, outgoing, incoming, entry)
-  @catalog.move(key, Key.of(in_wastebasket(entry.title.name)), outgoing, outgoing_first)
-  prove @catalog.next_vacant(@layout) == incoming
-  @catalog.add(disk, @layout, key, entry.first)
+  if has_draft {
+    @catalog.exchange(entry.title.name, outgoing, outgoing_first, incoming, entry.first)
+  } else {
+    @catalog.move(key, Key.of(in_wastebasket(entry.title.name)), outgoing, outgoing_first)
+    prove @catalog.next_vacant(@layout) == incoming
+    @catalog.add(disk, @layout, key, entry.first)
+  }
 }
 
 // After an ejection, the catalog may be behind the directory.
@@ -343,7 +368,7 @@ fn Volume.exchange(edit self, edit disk: Disk, name: Str, outgoing: Slot, incomi
   outgoing_first = directory.load(disk, @layout, outgoing).first
   Entry { first, size, checksum, damage, .. } = directory.load(disk, @layout, incoming)
   entry = Entry { title: on_desk(name), first, size, checksum, damage }
-  proof exchange_is_whole(earlier, outgoing, incoming, entry)
+  proof exchange_is_whole(earlier, outgoing, incoming, entry, [])
   hand_over(edit disk, @layout, outgoing, incoming, entry)
   @catalog.exchange(name, outgoing, outgoing_first, incoming, first)
   prove @knows(disk)

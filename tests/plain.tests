@@ -75,12 +75,14 @@ pub fn PlainDrive.revise(edit self, name: Str, text: [u8]) fails Problem {
   displaced = @find(name, :discarded)
   room = @free.size + @links.count(link => link.owner == displaced)
   if text.size > room * 1024 { fail :disk_full }
-  if displaced is not none { @delete(name, :discarded) }
-  slot = @vacant.pop() else fail :directory_full
+  if text.size > @free.size * 1024 { @delete(name, :discarded) }
+  slot = @find(name, :discarded) else @vacant.pop() else fail :directory_full
+  replaced = @entries[slot]?.first else nothing
   entry = @write_text(slot, name, text)
   @write_status(outgoing, :leaving)
   @write_entry(slot, entry)
   @write_status(outgoing, :discarded)
+  @release(replaced)
 }
 
 // Puts a text in a new chain, and returns the entry for it.

@@ -181,7 +181,7 @@ test "a call that's refused writes nothing" {
 fn stages_of(call: Call) -> List<Triple> {
   match call {
     :discard => [("Oops", original, 1327), ("Oops", none, 1330), (none, "Oops", 1330)]
-    :revise => [("Oops", original, 1327), ("Oops", none, 1330), ("Third", "Oops", 1329)]
+    :revise => [("Oops", original, 1327), ("Third", "Oops", 1329)]
     :restore => [("Oops", original, 1327), (original, "Oops", 1327)]
     :purge => [("Oops", original, 1327), ("Oops", none, 1330)]
   }
@@ -205,7 +205,7 @@ pub fn recover(edit drive: Drive, clusters: Int = cluster_count) -> MountReport 
   report
 }
 
-test "an ejected call has happened entirely or not at all, but for what it displaces" {
+test "an ejected call has happened entirely or not at all, but for what a discard displaces" {
   call = each(Call.all)
   start = with_mistake()
   var finished = copy start, stages = List<Triple>()
@@ -246,7 +246,7 @@ test "a bad entry is rescued as an ordinary letter, and its namesake stays where
 
 test "an entry that goes bad after an ejected call has been mounted moves no other letter" {
   // Either call leaves the outgoing letter in slot 4, and the other in slot 1.
-  (call, write_count) = each((Call.revise, 9), (Call.restore, 3))
+  (call, write_count) = each((Call.revise, 8), (Call.restore, 3))
   var drive = with_mistake()
   drive.eject_after(each(0..write_count))
   expect make(edit drive, call) fails :ejected

@@ -236,7 +236,13 @@ spec fn has_replaced(earlier: State, later: State, name: [u8], letter: Lookup) -
     and later.leaves_other_names_in(earlier, name)
 }
 
-proof fn exchange_is_whole(earlier: State, outgoing: Int, incoming: Int, entry: Entry) {
+proof fn exchange_is_whole(
+  earlier: State,
+  outgoing: Int,
+  incoming: Int,
+  entry: Entry,
+  loose: [Cluster],
+) {
   spec name = entry.title.name
   spec later = State {
     ..earlier,
@@ -244,11 +250,11 @@ proof fn exchange_is_whole(earlier: State, outgoing: Int, incoming: Int, entry: 
   }
 
   require can_hand_over(earlier.contents, outgoing, incoming, entry)
-  require earlier.is_tidy(), not has_lost_entry(earlier.contents)
+  require is_tidy_but_for(earlier, loose), not has_lost_entry(earlier.contents)
   require is_home_of(earlier.contents, incoming, in_wastebasket(name)),
     entry_at(earlier.contents, incoming) == entry.moved_to(:wastebasket)
 
-  claim later.is_tidy() and not has_lost_entry(later.contents)
+  claim is_tidy_but_for(later, loose) and not has_lost_entry(later.contents)
   claim has_replaced(earlier, later, name, earlier.namesakes(name).discarded)
 
   rules.moves_change_no_text(earlier, later)
@@ -266,7 +272,8 @@ proof fn unfiled_slot_is_vacant(letters: Catalog, contents: [Contents], slot: Sl
   claim contents[slot] is :vacant and contents.has(:vacant)
 }
 
-// A revise's handover comes to the same as a move to the wastebasket and then a save's switch.
+// A revise's handover comes to the same as a save's switch in the wastebasket, and then a restore.
+// It leaves any draft's chain loose.
 proof fn revision_is_whole(
   written: State,
   outgoing: Int,
@@ -276,6 +283,8 @@ proof fn revision_is_whole(
 ) {
   spec name = entry.title.name
   spec text = text_in(written.sectors, chain, entry.size)
+  spec displaced = entry_at(written.contents, incoming)?.first
+  spec loose = chain_from(written.links, displaced)
   spec later = State {
     ..written,
     contents: handed_over(written.contents, outgoing, incoming, entry),
@@ -283,19 +292,24 @@ proof fn revision_is_whole(
 
   require can_hand_over(written.contents, outgoing, incoming, entry)
   require is_tidy_but_for(written, chain), not has_lost_entry(written.contents)
-  require written.contents[incoming] is :vacant,
-    slot_titled(written.contents, in_wastebasket(name)) is none
+  require is_home_of(written.contents, incoming, in_wastebasket(name))
   require is_chain(written.links, incoming, entry.first, chain),
     chain.size == length_of(entry),
     crc32_of(0, text) == entry.checksum
 
-  claim later.is_tidy() and not has_lost_entry(later.contents)
+  claim is_tidy_but_for(later, loose) and is_path(later.links, displaced, loose)
+  claim not has_lost_entry(later.contents)
   claim has_replaced(written, later, name, :whole(text))
 
-  moved = State { ..written, contents: handover.with_discarded(written.contents, outgoing) }
-  move_is_whole(written, moved, outgoing, entry.title, in_wastebasket(name), chain)
-  switch_is_whole(moved, later, incoming, entry.title, chain)
-  others_are_untouched(moved, later, incoming, entry.title)
+  switched = State {
+    ..written,
+    contents: written.contents.with_item_at(incoming, :letter(entry.moved_to(:wastebasket))),
+  }
+
+  switch_is_whole(written, switched, incoming, in_wastebasket(name), chain)
+  others_are_untouched(written, switched, incoming, in_wastebasket(name))
+  prove handed_over(switched.contents, outgoing, incoming, entry) == later.contents
+  exchange_is_whole(switched, outgoing, incoming, entry, loose)
 }
 
 pub proof fn bad_entry_moves_nothing(healthy: State, worn: State, slot: Int, title: Title) {
