@@ -1,7 +1,8 @@
 // A letter's draft is the discarded letter of its name. These are the times when it has to be kept.
-import typewriter { Drive }
+import crc
+import typewriter { Drive, Listing }
 import ./helpers { mounted_drive }
-import ./wastebasket { Triple, bank_on, cluster_count, original, recover }
+import ./wastebasket { Triple, bank_on, cluster_count, forger_of, original, recover }
 
 // The draft has slot 0 and cluster 0, and the letter has slot 1 and cluster 1.
 fn with_draft(clusters: Int = cluster_count) -> Drive {
@@ -17,15 +18,12 @@ fn ejected_everywhere(start: Drive, text: Str, clusters: Int = cluster_count) ->
   loop {
     var drive = copy start
     drive.eject_after(drives.size)
-    drive.revise("bank", text) catch :ejected {
-      report = recover(edit drive, clusters)
-      expect report.damaged == [] and report.lost_entries == 0
-      drives.push(drive)
-      continue
-    }
-
+    drive.revise("bank", text) catch :ejected {}
+    is_finished = not drive.disk.is_ejected()
+    report = recover(edit drive, clusters)
+    expect report.damaged == [] and report.lost_entries == 0
     drives.push(drive)
-    return drives
+    if is_finished { return drives }
   }
 }
 
@@ -62,4 +60,42 @@ test "an ejected revise keeps the draft even in a full directory" {
   expect drive.save("g", "") fails :directory_full
   expect stages_in(ejected_everywhere(drive, "three", clusters: 3))
     == [("two", "one", 1), ("three", "two", 1)]
+}
+
+test "wherever a revise was ejected, the same one again leaves what a single one would" {
+  var drives = ejected_everywhere(with_draft(), original)
+  for edit drive in drives { drive.revise("bank", original) }
+  expect stages_in(drives) == [(original, "two", 1329)]
+}
+
+test "a revise to the letter's own text writes nothing, even on a full disk" {
+  var drive = with_draft()
+  var writes = drive.disk.write_count
+  drive.revise("bank", "two")
+  expect drive.disk.write_count == writes and bank_on(drive) == ("two", "one", 1331)
+
+  // The same size and checksum aren't enough.
+  expect crc.crc32(0, "plumless") == crc.crc32(0, "buckeroo")
+  for text in ["plumless", "buckeroo"] { drive.revise("bank", text) }
+  expect bank_on(drive) == ("buckeroo", "plumless", 1331)
+
+  big = "x".repeat(1_362_944)
+  drive.save("big", big)
+  writes = drive.disk.write_count
+  drive.revise("big", big)
+  expect drive.disk.write_count == writes and drive.free_clusters() == 0
+  expect drive.read_discarded("big") fails :not_found
+}
+
+test "a revise to the letter's own text leaves its mark, which a save clears" {
+  var forger = forger_of(with_draft())
+  forger.forge_next(1, 0)
+  var drive = Drive.new(forger.disk)
+  marked = Listing { name: "bank", size: 3, damage: :cross_linked }
+  expect drive.mount().damaged == [marked]
+
+  drive.revise("bank", "two")
+  expect drive.list() == [marked] and bank_on(drive) == ("two", "one", 1331)
+  drive.save("bank", "two")
+  expect drive.list() == [Listing { name: "bank", size: 3 }]
 }
