@@ -5,7 +5,7 @@ import ./core/directory { Title, on_desk }
 import ./core/handover { after_settling }
 import ./core/layout { layout_of }
 import ./core/rescue { rescued_name, whole_text_is_rescued }
-import ./core/rules { State, is_lost, slot_titled, state_on }
+import ./core/rules { State, is_lost, same_letters_leave_room, slot_titled, state_on }
 import ./core/volume { bad_entry_moves_nothing }
 import ./typewriter {
   Disk, Drive, Problem, cluster_size, discarded_on, is_sound, is_sound_but_for_entries, letter_due,
@@ -278,6 +278,43 @@ pub fn is_all_or_nothing(
   carry_on(edit drive, name, steps)
   later = answers_for(drive, name)
   later == earlier or later == answers_for(undisturbed, name)
+}
+
+// Rule 13, for a repeat. Whether or not the revise was ejected, the same one after a mount leaves
+// the letter and its draft as a single one would.
+pub fn can_be_repeated(edit drive: Drive, name: Str, text: [u8], writes: Size) -> Bool {
+  spec earlier = state_of(old drive.disk)
+
+  proved require drive.is_mounted(), drive.disk.stays_in()
+  claim succeeds and result
+
+  if text.size.ceil_div(cluster_size) > drive.free_clusters() { return true }
+  var undisturbed = copy drive
+  undisturbed.revise(name, text) catch _ { return true }
+
+  interrupt_revise(edit drive, name, text, writes)
+  spec later = state_of(drive.disk)
+  proof if later.has_same_letters_as(earlier) { same_letters_leave_room(earlier, later) }
+  prove later.refusal_to_revise(name, text) is none
+  drive.revise(name, text)
+  answers_for(drive, name) == answers_for(undisturbed, name)
+}
+
+fn interrupt_revise(edit drive: Drive, name: Str, text: [u8], writes: Size) fails Problem {
+  spec earlier = state_of(old drive.disk)
+
+  proved require drive.is_mounted(), earlier.has_room_for(text)
+  claim succeeds and drive.is_mounted() and drive.disk.stays_in()
+  claim drive.disk.sectors.size == (old drive.disk).sectors.size
+  claim state_of(drive.disk).has_same_letters_as(earlier)
+    or state_of(drive.disk).namesakes(name) == earlier.namesakes(name).revised_to(text)
+
+  prove every title: Title { earlier.look_up(title) is not :tangled }
+  drive.eject_after(writes)
+  drive.revise(name, text) catch _ {}
+  prove is_sound(drive.disk)
+  drive.reinsert()
+  _ = drive.mount()
 }
 
 inline fn make(edit drive: Drive, name: Str, change: Change) fails Problem {

@@ -116,3 +116,10 @@ test "a revise that fits is all or nothing, after any ejection and a busy day" {
   // The text takes one write and the tables two, and then the second to the directory decides.
   expect drive.read("aunt") == if writes < 5 { "socks" } else { "shoes" }
 }
+
+test "a revise can be repeated after any ejection" {
+  var drive = drive_with_aunt()
+  drive.revise("aunt", "socks")
+  expect can_be_repeated(edit drive, "aunt", "shoes", each(0..9))
+  expect drive.read("aunt") == "shoes" and drive.read_discarded("aunt") == "socks"
+}

@@ -334,6 +334,8 @@ pub fn Drive.revise(edit self, name: Str, text: [u8]) fails Problem {
 
   claim if ((old self).refusal() else earlier.refusal_to_revise(name, text)) is some(refusal) {
     fails problem and problem == refusal and @disk == old @disk
+  } else if had.letter == :whole(text) {
+    succeeds and @disk == old @disk
   } else {
     succeeds or (fails :ejected and @disk.is_ejected())
   }

@@ -1,6 +1,6 @@
 // The rules in NOTES.md, in the terms that the claims use. None of this is compiled. It's about the
 // bytes on the disk alone, and not about anything that a drive remembers.
-part proofs/rules
+part proofs/room, proofs/rules
 
 import crc { crc32_of }
 import ./chains { chain_from, is_chain, is_free_list, is_on, run_together }
@@ -223,9 +223,9 @@ pub spec fn Namesakes.replaced_by(self, letter: Lookup) -> Namesakes {
   Namesakes { letter, discarded: @letter }
 }
 
-// With no letter to replace, a revise is just a save.
+// With no other text to replace, a revise leaves the wastebasket alone.
 pub spec fn Namesakes.revised_to(self, text: [u8]) -> Namesakes {
-  if @letter is :missing {
+  if @letter is :missing or @letter == :whole(text) {
     Namesakes { ..self, letter: :whole(text) }
   } else {
     @replaced_by(:whole(text))
@@ -326,6 +326,7 @@ pub spec fn State.refusal_to_save(self, name: [u8], text: [u8]) -> Problem? {
 pub spec fn State.refusal_to_revise(self, name: [u8], text: [u8]) -> Problem? {
   had = @namesakes(name)
   if had.letter is :missing { return @refusal_to_save(name, text) }
+  if had.letter == :whole(text) { return none }
   room = @links.count(link => link is none) + @clusters_under(in_wastebasket(name))
   if text.size > 1024 * room { return :disk_full }
   if had.discarded is :missing and not @contents.has(:vacant) { return :directory_full }

@@ -186,6 +186,8 @@ pub fn Volume.revise(edit self, edit disk: Disk, name: Str, text: [u8]) fails Pr
       and @namesakes_due(disk, name).at_most_displaces(had))
   claim if earlier.refusal_to_revise(name, text) is some(refusal) {
     fails problem and problem == refusal and disk == old disk and identical(self, old self)
+  } else if had.letter == :whole(text) {
+    succeeds and disk == old disk
   } else {
     succeeds or (fails :ejected and disk.is_ejected())
   }
