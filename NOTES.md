@@ -30,7 +30,7 @@
     that it had.
 12. A rename that fails with anything but `:ejected` writes nothing.
 13. Wherever a revise that fits in the free clusters is ejected, I get back both the letter and its draft as
-    they were, or else the finished revise.
+    they were, or else the finished revise. Repeating it then leaves just what one finished revise would.
 
 ## Other rules
 - Names are compared byte for byte, so case and spaces matter. Any UTF-8 is allowed.

@@ -43,7 +43,7 @@ demo/main.stet ejects a save at each of its writes. Build and run it with
 | `list()`, `delete(name)`, `free_clusters()` | List the letters by name, delete one, and count the free clusters. |
 | `rename(name, new_name)` | Gives the letter a new name, which any discarded letter of the old name takes too. |
 | `discard(name)` | Moves the letter to the wastebasket. |
-| `revise(name, text)` | Saves the text, and moves the letter that it replaces to the wastebasket. With none to replace, it's just a save. |
+| `revise(name, text)` | Saves the text, and moves the letter that it replaces to the wastebasket. With none to replace, it's just a save. If `read` already gives that text, it writes nothing. |
 | `restore(name)` | Makes the discarded letter the letter again. If a letter has that name, the two change places. |
 | `purge(name)` | Removes the discarded letter for good, and frees its room. |
 | `wastebasket()`, `read_discarded(name)` | List the discarded letters and read one, as `list` and `read` do the others. |
@@ -75,6 +75,9 @@ a letter there *displaces* any draft, which is purged.
 After the next mount, an ejected call has happened entirely or not at all, draft included. The exceptions
 are a discard, and a revise whose text doesn't fit in the free clusters. Those may lose the draft and do
 nothing else.
+
+If you're unsure that a revise was saved, repeat it. One to exactly the bytes that `read` gives succeeds
+and writes nothing, even on a full disk, so the draft stays. So does any mark, until `save` clears it.
 
 ### Making room on a full disk
 A discarded letter keeps its clusters and its directory slot, and nothing leaves the wastebasket by
@@ -228,6 +231,8 @@ These assume that only the drive changes the disk, so they don't cover one that 
   moves to a new drive. A mount that isn't ejected then always succeeds.
 - A discarded letter keeps its text through those same events, and through saves and deletes of its name.
   But a discard or a revise of its name can displace it.
+- If a revise fits in the free clusters and isn't refused, then wherever it's ejected, the same one after
+  a mount succeeds, and leaves the letter and its draft as a single one would.
 - Wherever a rename is ejected, the next mount has the letter under exactly one of the two names, with the
   text that it had, or what was left of that. If that's the old name, the same rename finishes the job.
   No rename loses a discarded letter's text.
@@ -250,6 +255,7 @@ call. Otherwise a rescue may keep the wrong chain, as "Getting a rescued letter 
 - A discard, revise, restore or purge that finishes leaves the texts where "Calls" says. An ejected one
   has happened entirely or not at all, except that a discard, or a revise that doesn't fit in the free
   clusters, may have lost the draft. Either way, every other name keeps its texts.
+- A revise to the text that `read` gives succeeds and writes nothing.
 - A rename that finishes gives the new name to the letter and any discarded one of its name. An ejected
   one has renamed at most the discarded one. Either way, no other name changes, and no text, size, mark or
   link. A rename to the letter's own name succeeds and writes nothing.

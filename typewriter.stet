@@ -318,6 +318,7 @@ pub fn Drive.discard(edit self, name: Str) fails Problem {
 // Saves a letter, and discards any that it replaces. That displaces its draft, the discarded letter
 // of its name, whose room it can use. If it fails with :ejected, it has happened entirely or not at
 // all, except that a draft whose clusters it needed may be gone. Any other failure changes nothing.
+// If the letter already reads as this text, it succeeds and writes nothing.
 pub fn Drive.revise(edit self, name: Str, text: [u8]) fails Problem {
   spec earlier = state_of(old @disk)
   spec had = earlier.namesakes(name)

@@ -199,6 +199,10 @@ pub fn Volume.revise(edit self, edit disk: Disk, name: Str, text: [u8]) fails Pr
     return
   }
 
+  // A repeat would only put a copy of the letter in its draft's place.
+  current = some(@read(disk, on_desk(name))) catch :damaged { none }
+  if current is some(bytes) and bytes == text { return }
+
   // The draft only goes first if the text needs its clusters, and will then fit.
   shortfall = clusters_for(text.size) - @chains.free.size
   if shortfall > 0 {

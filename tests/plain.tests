@@ -72,6 +72,7 @@ pub fn PlainDrive.revise(edit self, name: Str, text: [u8]) fails Problem {
     return
   }
 
+  if @reads(name) and @read(name) == text { return }
   displaced = @find(name, :discarded)
   room = @free.size + @links.count(link => link.owner == displaced)
   if text.size > room * 1024 { fail :disk_full }
@@ -155,6 +156,11 @@ pub fn PlainDrive.read(self, name: Str, status: Status = :ordinary) -> List<u8> 
   text = @salvage(name, status)
   if text.size != entry.size or crc.crc32(0, text) != entry.checksum { fail :damaged }
   text
+}
+
+fn PlainDrive.reads(self, name: Str, status: Status = :ordinary) -> Bool {
+  _ = @read(name, status) catch _ { return false }
+  true
 }
 
 pub fn PlainDrive.list(self, status: Status = :ordinary) -> List<Listing> fails Problem {

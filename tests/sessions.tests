@@ -73,6 +73,10 @@ fn Pair.pick_text(edit self) -> List<u8> {
   sample_text(if @rng.below(4) == 0 { size.round_down(512) } else { size }, @rng.below(251))
 }
 
+fn Pair.remains_of(self, name: Str) -> List<u8> {
+  @plain.salvage(name) catch _ { [] }
+}
+
 fn Pair.save(edit self) {
   name = @pick_name()
   text = @pick_text()
@@ -92,7 +96,7 @@ fn Pair.use_wastebasket(edit self) {
     0 => expect outcome(() => @drive.purge(name)) == outcome(() => @plain.delete(name, :discarded))
     1 | 2 => expect outcome(() => @drive.restore(name)) == outcome(() => @plain.restore(name))
     3..=6 => {
-      text = @pick_text()
+      text = if @rng.below(4) == 0 { @remains_of(name) } else { @pick_text() }
       expect outcome(() => @drive.revise(name, text)) == outcome(() => @plain.revise(name, text))
     }
     else => expect outcome(() => @drive.discard(name)) == outcome(() => @plain.discard(name))

@@ -120,13 +120,14 @@ test "on a full disk, a revise has just the clusters that it displaces" {
 }
 
 test "in a full directory, a revise has just the slot that it displaces" {
-  var drive = mounted_drive(1)
+  var drive = mounted_drive(2)
   for name in "a b c d e f g".words() { drive.save(name, "") }
   drive.revise("a", "x")
   writes = drive.disk.write_count
-  expect drive.revise("b", "") fails :directory_full
+  drive.revise("b", "")  // That's its text already.
+  expect drive.revise("b", "x") fails :directory_full
   expect drive.save("h", "") fails :directory_full
-  expect drive.revise("b", "x") fails :disk_full
+  expect drive.revise("b", "x".repeat(1025)) fails :disk_full
   expect drive.revise("", "x") fails :bad_name
   expect drive.disk.write_count == writes
 
