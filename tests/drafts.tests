@@ -2,7 +2,8 @@
 import crc
 import typewriter { Drive, Listing }
 import ./helpers { mounted_drive }
-import ./wastebasket { Triple, bank_on, cluster_count, forger_of, original, recover }
+import ./inspector { nothing }
+import ./wastebasket { Triple, bank_on, cluster_count, damaged, forger_of, original, recover }
 
 // The draft has slot 0 and cluster 0, and the letter has slot 1 and cluster 1.
 fn with_draft(clusters: Int = cluster_count) -> Drive {
@@ -98,4 +99,61 @@ test "a revise to the letter's own text leaves its mark, which a save clears" {
   expect drive.list() == [marked] and bank_on(drive) == ("two", "one", 1331)
   drive.save("bank", "two")
   expect drive.list() == [Listing { name: "bank", size: 3 }]
+}
+
+// Flips a bit of the text in this cluster, and mounts the disk in a new drive.
+fn with_decay(healthy: Drive, cluster: Int) -> Drive {
+  var forger = forger_of(healthy)
+  forger.flip_text_bit(cluster)
+  var drive = Drive.new(forger.disk)
+  _ = drive.mount()
+  drive
+}
+
+test "a decayed letter can't displace a draft that reads, whatever room there is" {
+  var drive = with_decay(with_draft(), 1)
+  writes = drive.disk.write_count
+  expect drive.discard("bank") fails :damaged
+  for text in ["two", "three", "x".repeat(2_000_000)] {
+    expect drive.revise("bank", text) fails :damaged
+  }
+
+  expect drive.disk.write_count == writes and bank_on(drive) == (damaged, "one", 1331)
+}
+
+test "a decayed letter can still be replaced by its draft, saved over, deleted or let go" {
+  start = with_decay(with_draft(), 1)
+  var drive = copy start
+  drive.restore("bank")
+  expect bank_on(drive) == ("one", damaged, 1331)
+  drive.discard("bank")
+  expect bank_on(drive) == (none, "one", 1332)
+
+  drive = copy start
+  drive.save("bank", "three")
+  expect bank_on(drive) == ("three", "one", 1331)
+
+  drive = copy start
+  drive.delete("bank")
+  expect bank_on(drive) == (none, "one", 1332)
+
+  drive = copy start
+  drive.purge("bank")
+  drive.discard("bank")
+  expect bank_on(drive) == (none, damaged, 1332)
+}
+
+test "a broken letter can only displace a draft that doesn't read either" {
+  var forger = forger_of(with_draft())
+  forger.forge_owner(1, nothing)
+  var drive = Drive.new(forger.disk)
+  expect drive.mount().damaged == [Listing { name: "bank", size: 3, damage: :broken_chain }]
+  expect drive.salvage("bank").is_empty()
+  writes = drive.disk.write_count
+  expect drive.revise("bank", "") fails :damaged
+  expect drive.disk.write_count == writes and bank_on(drive) == (damaged, "one", 1332)
+
+  drive = with_decay(drive, 0)
+  drive.revise("bank", "three")
+  expect bank_on(drive) == ("three", damaged, 1332)
 }

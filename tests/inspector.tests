@@ -111,6 +111,14 @@ pub fn Inspector.forge_entry(edit self, slot: Int, offset: Int, bytes: [u8]) {
   @disk.write(@directory_sector(slot), sector)
 }
 
+// Flips the first bit of a cluster.
+pub fn Inspector.flip_text_bit(edit self, cluster: Int) {
+  number = @directory_sector(@cluster_count.round_up(8)) + 2 * cluster
+  var sector = copy @disk.sectors[number]
+  sector[0] ^= 1
+  @disk.write(number, sector)
+}
+
 // This leaves the entry's checksum as it was.
 pub fn Inspector.flip_entry_bit(edit self, slot: Int, bit: Int) {
   var sector = copy @disk.sectors[@directory_sector(slot)]

@@ -19,6 +19,9 @@ const letters: List<(Text, Text)> = [
 // What bank reads, what the discarded bank reads, and the free clusters.
 pub type Triple = (Text?, Text?, Int)
 
+// Stands in a triple for a read that fails with :damaged.
+pub const damaged = "(damaged)"
+
 type Call = discard | revise | restore | purge
 
 pub fn four_letters() -> Drive {
@@ -37,9 +40,18 @@ pub fn with_mistake() -> Drive {
 }
 
 pub fn bank_on(drive: Drive) -> Triple {
-  letter = some(drive.read("bank").utf8_lossy()) catch :not_found { none }
-  discarded = some(drive.read_discarded("bank").utf8_lossy()) catch :not_found { none }
-  (letter, discarded, drive.free_clusters())
+  letter = reading(() => drive.read("bank"))
+  (letter, reading(() => drive.read_discarded("bank")), drive.free_clusters())
+}
+
+fn reading(call: fn() -> List<u8> fails Problem) -> Text? {
+  some(call().utf8_lossy()) catch problem {
+    match problem {
+      :not_found => none
+      :damaged => damaged
+      else => fail problem
+    }
+  }
 }
 
 fn make(edit drive: Drive, call: Call, name: Str = "bank") {
