@@ -317,6 +317,27 @@ fn interrupt_revise(edit drive: Drive, name: Str, text: [u8], writes: Size) fail
   _ = drive.mount()
 }
 
+// Rule 14. A draft reads, and its letter doesn't. Any change is ejected after any number of writes,
+// and then anything else is done but to that name. The draft's text is still there to be read.
+pub fn outlasts_ruined_letter(
+  edit drive: Drive,
+  name: Str,
+  change: Change,
+  writes: Size,
+  steps: [Step],
+) -> Bool {
+  proved require drive.is_mounted(), leave_alone(steps, name), leave_discarded(steps, name)
+  claim succeeds and result
+
+  text = drive.read_discarded(name) catch _ { return true }
+  if answer_for(drive, name) is :text(_) { return true }
+  drive.eject_after(writes)
+  make(edit drive, name, change) catch _ {}
+  carry_on(edit drive, name, steps)
+  (letter, draft) = answers_for(drive, name)
+  draft == :text(text) or (change is :restore and letter == :text(text))
+}
+
 inline fn make(edit drive: Drive, name: Str, change: Change) fails Problem {
   match change {
     :discard => drive.discard(name)

@@ -123,3 +123,16 @@ test "a revise can be repeated after any ejection" {
   expect can_be_repeated(edit drive, "aunt", "shoes", each(0..9))
   expect drive.read("aunt") == "shoes" and drive.read_discarded("aunt") == "socks"
 }
+
+test "a draft outlasts any change to its ruined letter, and a busy day" {
+  var drive = drive_with_aunt()
+  drive.revise("aunt", "socks")
+
+  // The letter's cluster is the fourth, and they start at sector 6.
+  drive = with_wiped(drive, [12])
+  _ = drive.mount()
+  expect drive.read("aunt") fails :damaged
+  expect drive.read_discarded("aunt") == sample_text(2500)
+  change = each(Change.discard, Change.restore, Change.revise(sample_text(10)))
+  expect outlasts_ruined_letter(edit drive, "aunt", change, each(0..10), busy_day())
+}

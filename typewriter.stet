@@ -306,6 +306,8 @@ pub fn Drive.discard(edit self, name: Str) fails Problem {
     fails problem and problem == refusal and @disk == old @disk
   } else if had.letter is :missing {
     fails :not_found and @disk == old @disk
+  } else if had.has_only_draft_whole() {
+    fails :damaged and @disk == old @disk
   } else {
     succeeds or (fails :ejected and @disk.is_ejected())
   }

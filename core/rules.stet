@@ -232,6 +232,11 @@ pub spec fn Namesakes.revised_to(self, text: [u8]) -> Namesakes {
   }
 }
 
+// Whether the draft is the only copy that reads, so that the letter mustn't displace it.
+pub spec fn Namesakes.has_only_draft_whole(self) -> Bool {
+  @letter is :damaged(_) and @discarded is :whole(_)
+}
+
 // Whether nothing has changed, except that a letter which was to be displaced may be gone.
 pub spec fn Namesakes.at_most_displaces(self, earlier: Namesakes) -> Bool {
   @letter == earlier.letter
@@ -327,6 +332,7 @@ pub spec fn State.refusal_to_revise(self, name: [u8], text: [u8]) -> Problem? {
   had = @namesakes(name)
   if had.letter is :missing { return @refusal_to_save(name, text) }
   if had.letter == :whole(text) { return none }
+  if had.has_only_draft_whole() { return :damaged }
   room = @links.count(link => link is none) + @clusters_under(in_wastebasket(name))
   if text.size > 1024 * room { return :disk_full }
   if had.discarded is :missing and not @contents.has(:vacant) { return :directory_full }

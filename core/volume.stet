@@ -160,6 +160,8 @@ pub fn Volume.discard(edit self, edit disk: Disk, name: Str) fails Problem {
 
   claim if had.letter is :missing {
     fails :not_found and disk == old disk and identical(self, old self)
+  } else if had.has_only_draft_whole() {
+    fails :damaged and disk == old disk and identical(self, old self)
   } else {
     succeeds or (fails :ejected and disk.is_ejected())
   }
