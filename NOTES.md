@@ -31,6 +31,7 @@
 12. A rename that fails with anything but `:ejected` writes nothing.
 13. Wherever a revise that fits in the free clusters is ejected, I get back both the letter and its draft as
     they were, or else the finished revise. Repeating it then leaves just what one finished revise would.
+14. A draft that reads is never displaced by a letter that doesn't.
 
 ## Other rules
 - Names are compared byte for byte, so case and spaces matter. Any UTF-8 is allowed.

@@ -79,6 +79,13 @@ nothing else.
 If you're unsure that a revise was saved, repeat it. One to exactly the bytes that `read` gives succeeds
 and writes nothing, even on a full disk, so the draft stays. So does any mark, until `save` clears it.
 
+### If the letter is ruined and its draft isn't
+If `read` fails with `:damaged` and `read_discarded` works, the draft is your only good copy. So a discard
+or a revise of that name fails with `:damaged` and writes nothing, whether or not there's room. You can:
+- `restore` it, so that the draft is the letter, and the ruined one is in the wastebasket.
+- `save` a new text over the ruined letter, or `delete` it. Either way, the draft stays.
+- `purge` the draft if you don't want it, after which a discard or a revise works.
+
 ### Making room on a full disk
 A discarded letter keeps its clusters and its directory slot, and nothing leaves the wastebasket by
 itself. Purge what you no longer need:
@@ -192,6 +199,7 @@ The disk itself is 64.7 MB of that. Saves and reads mostly wait for its clusters
   free clusters and an index of the names.
 - Every mount checks the tables and walks every chain. If the first table is sound and every chain is
   whole, as after any ejection, a quick sweep does that. Any other disk gets the general sweep.
+- A discard or a revise reads the letter, and then its draft if the letter is damaged.
 - A drive checks the directory's entries at its first mount, and keeps its index across ejections. It
   owns the disk, so only its own writes can change them. A disk in a new drive is checked afresh, and so
   is one that was ejected during a revise or a restore.
@@ -231,6 +239,7 @@ These assume that only the drive changes the disk, so they don't cover one that 
   moves to a new drive. A mount that isn't ejected then always succeeds.
 - A discarded letter keeps its text through those same events, and through saves and deletes of its name.
   But a discard or a revise of its name can displace it.
+- If a draft reads and its letter doesn't, no discard or revise displaces it, wherever that's ejected.
 - If a revise fits in the free clusters and isn't refused, then wherever it's ejected, the same one after
   a mount succeeds, and leaves the letter and its draft as a single one would.
 - Wherever a rename is ejected, the next mount has the letter under exactly one of the two names, with the

@@ -288,7 +288,8 @@ pub fn Drive.list(self) -> List<Listing> fails Problem {
 }
 
 // Moves a letter to the wastebasket, and purges any of its name that's there. If it fails with
-// :ejected, the letter is in one place or the other, and the one that it displaces may be gone.
+// :ejected, the letter is in one place or the other, and the one that it displaces may be gone. It
+// fails with :damaged, and changes nothing, if the letter doesn't read and that one does.
 pub fn Drive.discard(edit self, name: Str) fails Problem {
   spec had = state_of(old @disk).namesakes(name)
 
@@ -320,7 +321,8 @@ pub fn Drive.discard(edit self, name: Str) fails Problem {
 // Saves a letter, and discards any that it replaces. That displaces its draft, the discarded letter
 // of its name, whose room it can use. If it fails with :ejected, it has happened entirely or not at
 // all, except that a draft whose clusters it needed may be gone. Any other failure changes nothing.
-// If the letter already reads as this text, it succeeds and writes nothing.
+// If the letter already reads as this text, it succeeds and writes nothing. If it doesn't read and
+// its draft does, it fails with :damaged.
 pub fn Drive.revise(edit self, name: Str, text: [u8]) fails Problem {
   spec earlier = state_of(old @disk)
   spec had = earlier.namesakes(name)

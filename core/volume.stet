@@ -166,7 +166,7 @@ pub fn Volume.discard(edit self, edit disk: Disk, name: Str) fails Problem {
     succeeds or (fails :ejected and disk.is_ejected())
   }
 
-  if @find(disk, Key.of(on_desk(name))) is none { fail :not_found }
+  _ = @read_outgoing(disk, name)
   @displace(edit disk, name)
   @move(edit disk, on_desk(name), :wastebasket)
 }
@@ -202,8 +202,7 @@ pub fn Volume.revise(edit self, edit disk: Disk, name: Str, text: [u8]) fails Pr
   }
 
   // A repeat would only put a copy of the letter in its draft's place.
-  current = some(@read(disk, on_desk(name))) catch :damaged { none }
-  if current is some(bytes) and bytes == text { return }
+  if @read_outgoing(disk, name) is some(current) and current == text { return }
 
   // The draft only goes first if the text needs its clusters, and will then fit.
   shortfall = clusters_for(text.size) - @chains.free.size
@@ -213,6 +212,30 @@ pub fn Volume.revise(edit self, edit disk: Disk, name: Str, text: [u8]) fails Pr
   }
 
   @supersede(edit disk, name, text)
+}
+
+// Returns the text of a letter that's to go to the wastebasket, or none if it's damaged. It refuses
+// a damaged one that would displace a draft that reads.
+fn Volume.read_outgoing(self, disk: Disk, name: Str) -> List<u8>? fails Problem {
+  spec had = state_on(disk, @layout).namesakes(name)
+
+  proved require @is_mounted_on(disk)
+  claim never panics
+  claim match had.letter {
+    :whole(whole) => succeeds and result is some(text) and text == whole
+    :damaged(_) => if had.discarded is :whole(_) {
+      fails :damaged
+    } else {
+      succeeds and result is none
+    }
+    :missing => fails :not_found
+    :tangled => false
+  }
+
+  some(@read(disk, on_desk(name))) catch :damaged {
+    _ = @read(disk, in_wastebasket(name)) catch :damaged | :not_found { return none }
+    fail :damaged
+  }
 }
 
 // This walks the chain, since a damaged letter may hold fewer clusters than its size calls for.
@@ -232,7 +255,7 @@ fn Volume.supersede(edit self, edit disk: Disk, name: Str, text: [u8]) fails Pro
   spec had = earlier.namesakes(name)
 
   proved require @is_mounted_on(disk), clusters_for(text.size) <= @chains.free.size
-  proved require had.letter is not :missing
+  proved require had.letter is not :missing, not had.has_only_draft_whole()
   claim never panics except [Disk.count_write]
   claim fails or disk.is_still_in(old disk)
   claim @changes_only_name(old self, old disk, disk, name)
@@ -387,6 +410,7 @@ fn Volume.displace(edit self, edit disk: Disk, name: Str) fails Problem {
   spec earlier = state_on(old disk, old @layout)
 
   proved require @is_mounted_on(disk), earlier.namesakes(name).letter is not :missing
+  proved require not earlier.namesakes(name).has_only_draft_whole()
   claim never panics except [Disk.count_write]
   claim fails or disk.is_still_in(old disk)
   claim @survives(old self, old disk, disk)

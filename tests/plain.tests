@@ -73,6 +73,7 @@ pub fn PlainDrive.revise(edit self, name: Str, text: [u8]) fails Problem {
   }
 
   if @reads(name) and @read(name) == text { return }
+  if not @reads(name) and @reads(name, :discarded) { fail :damaged }
   displaced = @find(name, :discarded)
   room = @free.size + @links.count(link => link.owner == displaced)
   if text.size > room * 1024 { fail :disk_full }
@@ -115,6 +116,7 @@ pub fn PlainDrive.delete(edit self, name: Str, status: Status = :ordinary) fails
 pub fn PlainDrive.discard(edit self, name: Str) fails Problem {
   @check_mounted()
   slot = @find(name) else fail :not_found
+  if not @reads(name) and @reads(name, :discarded) { fail :damaged }
   if @find(name, :discarded) is not none { @delete(name, :discarded) }
   @write_status(slot, :discarded)
 }

@@ -316,6 +316,7 @@ test "a discarded letter's broken chain is cut and marked, and stays so as it go
   broken = drive.wastebasket()[0]
   for call in [Call.restore, Call.discard] {
     drive.restore("bank")
+    if call == :discard { drive.purge("bank") }  // It can't displace a draft that reads.
     make(edit drive, call)
     expect drive.wastebasket() == [broken]
   }
