@@ -10,6 +10,7 @@ pub table Problem | message: Str {
   damaged         | "the letter is damaged"
   bad_image       | "the image isn't a whole number of sectors, from 7 of them to 4 GiB"
   name_taken      | "another letter has that name"
+  bad_label       | "the disk isn't blank, but neither of its labels is right"
 }
 
 pub Problem is Shown {

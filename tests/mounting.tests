@@ -1,5 +1,7 @@
 import typewriter { Disk, Drive, MountReport }
+import ./drafts { with_draft }
 import ./helpers { mounted_drive, with_wiped }
+import ./wastebasket { bank_on }
 
 // A disk of ten clusters has its labels in sectors 0 and 25, its tables in 1 and 2, and its
 // directory in 3 and 4.
@@ -20,7 +22,47 @@ test "a disk that was never formatted is refused, and left alone" {
 
 test "an image that has lost its end is refused" {
   var drive = Drive.new(Disk.of_image(mounted_drive(10).disk.image()[..20 * 512]))
-  expect drive.mount() fails :unformatted
+  expect drive.mount() fails :bad_label
+}
+
+type Mishap = sector_short | sector_long | bit_in_each_label | filled
+
+test "a disk that isn't blank and has no right label is left alone, and can be formatted" {
+  var image = with_draft().disk.image()
+  match each(Mishap.all) {
+    :sector_short => image.truncate(2879 * 512)
+    :sector_long => image.grow_by(512, 0)
+    :bit_in_each_label => for number in [0, 2879] { image[number * 512 + 100] ^= 1 }
+    :filled => image.fill(0xe5)
+  }
+
+  var drive = Drive.new(Disk.of_image(image))
+  expect drive.mount() fails :bad_label
+  expect drive.disk.write_count == 0
+
+  drive.format()
+  expect drive.mount() == MountReport {} and drive.list() == [] and drive.wastebasket() == []
+}
+
+test "an image that has lost its last sector mounts once a blank one is added" {
+  var image = with_draft().disk.image()
+  image.truncate(2879 * 512)
+  image.grow_by(512, 0)
+  var drive = Drive.new(Disk.of_image(image))
+  expect drive.mount() == MountReport {} and bank_on(drive) == ("two", "one", 1331)
+}
+
+test "an ejected format of a healthy disk never leaves a bad label" {
+  start = with_draft()
+  var finished = copy start
+  finished.format()
+  for writes in 0..finished.disk.write_count - start.disk.write_count {
+    var drive = copy start
+    drive.eject_after(writes)
+    expect drive.format() fails :ejected
+    drive.reinsert()
+    _ = drive.mount() catch problem { expect problem == :unformatted }
+  }
 }
 
 test "a disk can only be used while it's in the drive and mounted" {
