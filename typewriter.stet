@@ -8,7 +8,7 @@ import ./core/directory { contents_on, in_wastebasket, on_desk }
 import ./core/disk
 import ./core/fat
 import ./core/handover { after_settling, is_settled }
-import ./core/label
+import ./core/label { has_blank_ends, has_spoiled_label }
 import ./core/layout { layout_of }
 import ./core/mount
 import ./core/problem
@@ -78,6 +78,11 @@ pub fn Drive.format(edit self) fails Problem {
       or (is_sound(@disk) and state_of(@disk).is_empty())
   }
 
+  // It only leaves a bad label if a label's sector was already neither right nor blank.
+  claim has_label(@disk)
+    or has_blank_ends(@disk)
+    or has_spoiled_label(old @disk, layout_of(old @disk))
+
   @volume = none
   @catalog = none
   mount.format(edit @disk)
@@ -96,8 +101,10 @@ pub fn Drive.mount(edit self) -> MountReport fails Problem {
     fails :ejected and @disk == old @disk
   } else if has_label(old @disk) {
     succeeds or (fails :ejected and @disk.is_ejected())
-  } else {
+  } else if has_blank_ends(old @disk) {
     fails :unformatted and @disk == old @disk
+  } else {
+    fails :bad_label and @disk == old @disk
   }
 
   // Wherever it's ejected, each letter keeps its text or what's left of it, unless it's tangled.

@@ -38,6 +38,7 @@ pub fn restore(edit disk: Disk, layout: Layout) fails Problem {
   claim layout.changes_only_labels(old disk, disk)
   claim if fails { fails :ejected and disk.is_ejected() }
   claim if succeeds or is_labeled(old disk, layout) { is_labeled(disk, layout) }
+  claim if has_spoiled_label(disk, layout) { has_spoiled_label(old disk, layout) }
 
   restore_copy(edit disk, layout, :first)
   restore_copy(edit disk, layout, :second)
@@ -55,6 +56,8 @@ fn restore_copy(edit disk: Disk, layout: Layout, twin: Twin) fails Problem {
     fails :ejected and disk.is_ejected() and disk.sectors == old disk.sectors
   }
 
+  claim if has_spoiled_label(disk, layout) { has_spoiled_label(old disk, layout) }
+
   if has_copy(disk, layout, twin) { return }
   disk.write(layout.label_sector(twin), encode(layout))
 }
@@ -65,6 +68,7 @@ pub fn erase(edit disk: Disk, layout: Layout) fails Problem {
   claim layout.changes_only_labels(old disk, disk)
   claim if fails { fails :ejected and disk.is_ejected() }
   claim if is_labeled(disk, layout) { fails and is_labeled(old disk, layout) }
+  claim if has_spoiled_label(disk, layout) { has_spoiled_label(old disk, layout) }
 
   disk.write(layout.label_sector(:first), blank_sector)
   disk.write(layout.label_sector(:second), blank_sector)
@@ -73,4 +77,18 @@ pub fn erase(edit disk: Disk, layout: Layout) fails Problem {
 pub spec fn is_labeled(disk: Disk, layout: Layout) -> Bool {
   layout.sectors_in(disk, :first_label)[0] == encode(layout)
     or layout.sectors_in(disk, :second_label)[0] == encode(layout)
+}
+
+pub spec fn has_blank_ends(disk: Disk) -> Bool {
+  disk.sectors[0] == [0; 512] and disk.sectors[disk.sectors.size - 1] == [0; 512]
+}
+
+// Whether the first or the last sector is neither a right label nor blank.
+pub spec fn has_spoiled_label(disk: Disk, layout: Layout) -> Bool {
+  is_spoiled(layout.sectors_in(disk, :first_label)[0], layout)
+    or is_spoiled(layout.sectors_in(disk, :second_label)[0], layout)
+}
+
+spec fn is_spoiled(sector: Sector, layout: Layout) -> Bool {
+  sector != encode(layout) and sector != blank_sector
 }

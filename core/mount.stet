@@ -9,7 +9,7 @@ import ./fat { Link, TableChoice, are_storable, links_on, table_on }
 import ./handover {
   after_settling, is_settled, nothing_is_left_to_settle, settle, settled_contents,
 }
-import ./label { is_labeled }
+import ./label { has_blank_ends, has_spoiled_label, is_labeled }
 import ./layout { Cluster, Layout, Slot, clusters_for, layout_of }
 import ./names { Filed, are_in, have_one_slot_each }
 import ./problem { Problem }
@@ -59,6 +59,8 @@ pub fn format(edit disk: Disk) fails Problem {
       or (has_sound_table(disk, shape, :first) and state_on(disk, shape).is_empty())
   }
 
+  claim if has_spoiled_label(disk, shape) { has_spoiled_label(old disk, shape) }
+
   layout = Layout.of(disk.sectors.size)
   label.erase(edit disk, layout)
   fat.clear(edit disk, layout)
@@ -81,8 +83,10 @@ pub fn mount(edit disk: Disk, take known: Catalog?) -> (Volume, MountReport) fai
   claim disk.follows(old disk) and is_labeled(disk, shape) == is_labeled(old disk, shape)
   claim if is_labeled(old disk, shape) {
     succeeds or (fails :ejected and disk.is_ejected())
-  } else {
+  } else if has_blank_ends(old disk) {
     fails :unformatted and disk == old disk
+  } else {
+    fails :bad_label and disk == old disk
   }
 
   claim if succeeds { result.0.layout == shape and result.0.is_mounted_on(disk) }
