@@ -32,6 +32,7 @@
 13. Wherever a revise that fits in the free clusters is ejected, I get back both the letter and its draft as
     they were, or else the finished revise. Repeating it then leaves just what one finished revise would.
 14. A draft that reads is never displaced by a letter that doesn't.
+15. A disk is never called `:unformatted` unless its first and last sectors are blank.
 
 ## Other rules
 - Names are compared byte for byte, so case and spaces matter. Any UTF-8 is allowed.
@@ -56,8 +57,9 @@
 - A mount that's ejected and tried again rescues the same letters, with the same names, bytes and marks.
 - A bad slot with no cluster is cleared. `lost_entries` counts just those, so it includes unreadable ones
   that may have been vacant. After an ejected mount it may be too low, but not 0 if a slot was cleared.
-- A mount writes nothing to a healthy disk, or to one that has no label. Either label is enough.
-- An interrupted format leaves the old letters, an unformatted disk or an empty one.
+- A mount writes nothing to a healthy disk.
+- An interrupted format leaves the old letters, an unformatted disk or an empty one. It only leaves
+  `:bad_label` if a label's sector was already neither right nor blank.
 - Deleting, purging and formatting free clusters without wiping them, so old text stays in the disk's image.
 - A save takes the clusters that were freed last, and a new letter the slot that was vacated last. After
   a mount, the lowest go first. This decides how many writes a save makes, and so where `eject_after`

@@ -50,11 +50,16 @@ demo/main.stet ejects a save at each of its writes. Build and run it with
 | `eject()`, `eject_after(writes)` | Pull the disk out, now or just before a later write. |
 | `reinsert()` | Pushes it back in. Mount it afterward. |
 
-Every failure is a `Problem`: `:ejected`, `:unformatted`, `:not_mounted`, `:bad_name`, `:not_found`,
-`:name_taken`, `:disk_full`, `:directory_full`, `:damaged` or `:bad_image`. A call that fails with
-`:ejected` may or may not have taken effect, so mount and look. Any other failure writes nothing.
+Every failure is a `Problem`: `:ejected`, `:unformatted`, `:bad_label`, `:not_mounted`, `:bad_name`,
+`:not_found`, `:name_taken`, `:disk_full`, `:directory_full`, `:damaged` or `:bad_image`. A call that fails
+with `:ejected` may or may not have taken effect, so mount and look. Any other failure writes nothing.
 A size outside the range of `Disk.blank` or `sectors_for`, or a `disk.write` past the end, is the caller's
 mistake, and panics.
+
+A mount needs a right label in the first sector or the last. With neither, it fails with `:unformatted` if
+both sectors are all zeros, and otherwise with `:bad_label`, as for an image that's a sector short or long.
+Such a disk may still have letters, so ask before you format it, which works on any disk. Only those two
+sectors are looked at, so a disk with both ends zeroed still looks blank, whatever is between them.
 
 ## The wastebasket
 It holds at most one discarded letter for each name. If a letter has that name too, the discarded one is
@@ -276,8 +281,10 @@ call. Otherwise a rescue may keep the wrong chain, as "Getting a rescued letter 
   `salvage` returns what the letter's own chain holds, up to its size. `list` has just the ordinary
   letters, `wastebasket` has just the discarded ones, and `free_clusters` counts the free ones.
 - No call but a format makes a slot bad, wherever it's ejected, if none was bad before.
-- A format that finishes leaves a sound and empty disk. One that's ejected leaves that, an unformatted
-  disk, or the old one with nothing but a label changed.
+- A format that finishes leaves a sound and empty disk. One that's ejected leaves that, a disk with no
+  label, or the old one with nothing but a label changed. It only leaves `:bad_label` if a label's sector
+  was already neither right nor blank.
+- A mount fails with `:unformatted` only if the first and last sectors are all zeros.
 - A mount, save, delete, rename, read, salvage or list always ends, as does each of the wastebasket's
   calls. None panics, whatever is on the disk, unless the disk's count of writes passes 2^56.
 

@@ -72,7 +72,7 @@ pub fn Drive.format(edit self) fails Problem {
     fails :ejected and @disk.is_ejected()
   }
 
-  // Wherever it's ejected, it leaves the old letters, an unformatted disk or an empty one.
+  // Wherever it's ejected, it leaves the old letters, a disk with no label or an empty one.
   claim if has_label(@disk) {
     (has_label(old @disk) and layout_of(old @disk).changes_only_labels(old @disk, @disk))
       or (is_sound(@disk) and state_of(@disk).is_empty())
@@ -90,6 +90,8 @@ pub fn Drive.format(edit self) fails Problem {
 
 // Picks a sound table, finishes or undoes an ejected revise or restore, rescues the letters whose
 // entries are bad, sweeps the chains and repairs the tables. It's safe to eject the disk meanwhile.
+// With no right label, it fails with :unformatted if the first and last sectors are blank, and
+// otherwise with :bad_label.
 pub fn Drive.mount(edit self) -> MountReport fails Problem {
   spec unrescued = after_settling(rules.trusted_state(old @disk, layout_of(old @disk)))
   spec found = found_on(old @disk)

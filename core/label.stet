@@ -24,11 +24,25 @@ fn has_copy(disk: Disk, layout: Layout, twin: Twin) -> Bool {
   disk.sectors[layout.label_sector(twin)] == encode(layout)
 }
 
-pub fn is_present(disk: Disk, layout: Layout) -> Bool {
+// Refuses a disk that has neither copy. A caller may format one that's :unformatted, so that's only
+// said if both copies' sectors are blank.
+pub fn check(disk: Disk, layout: Layout) fails Problem {
   proved require layout.fits(disk)
-  claim result == is_labeled(disk, layout)
+  claim if is_labeled(disk, layout) {
+    succeeds
+  } else if has_blank_ends(disk) {
+    fails :unformatted
+  } else {
+    fails :bad_label
+  }
 
-  has_copy(disk, layout, :first) or has_copy(disk, layout, :second)
+  if has_copy(disk, layout, :first) or has_copy(disk, layout, :second) { return }
+  if is_blank(disk, layout, :first) and is_blank(disk, layout, :second) { fail :unformatted }
+  fail :bad_label
+}
+
+fn is_blank(disk: Disk, layout: Layout, twin: Twin) -> Bool {
+  disk.sectors[layout.label_sector(twin)] == blank_sector
 }
 
 // Writes each copy that's missing.

@@ -124,7 +124,7 @@ pub fn mount(edit disk: Disk, take known: Catalog?) -> (Volume, MountReport) fai
   proof only_lost_slots_are_rescued(rescued.links, settled.contents)
   proof partial_rescue_is_on_way(settled, settled.contents)
   layout = Layout.of(disk.sectors.size)
-  if not label.is_present(disk, layout) { fail Problem.unformatted }
+  label.check(disk, layout)
   label.restore(edit disk, layout)
 
   var lost_slots = List<Slot>()

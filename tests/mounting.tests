@@ -44,6 +44,33 @@ test "a disk that isn't blank and has no right label is left alone, and can be f
   expect drive.mount() == MountReport {} and drive.list() == [] and drive.wastebasket() == []
 }
 
+type End = right | blank | spoiled
+
+test "with no right label, a disk is only unformatted if both ends are blank, even mid-format" {
+  ends = [each(End.all), each(End.all)]
+  var disk = copy mounted_drive(10).disk
+  for at, number in [0, 25] {
+    var sector = if ends[at] == :right { copy disk.sectors[number] } else { [0; 512] }
+    if ends[at] == :spoiled { sector[511] = 1 }
+    disk.write(number, sector)
+  }
+
+  // A format blanks the first label, and then the last.
+  var drive = Drive.new(disk)
+  writes = each(0..=2)
+  drive.eject_after(writes)
+  expect drive.format() fails :ejected
+  drive.reinsert()
+  left = ends[writes..]
+  if left.has(:right) {
+    expect drive.mount() == MountReport {}
+  } else if left.has(:spoiled) {
+    expect drive.mount() fails :bad_label
+  } else {
+    expect drive.mount() fails :unformatted
+  }
+}
+
 test "an image that has lost its last sector mounts once a blank one is added" {
   var image = with_draft().disk.image()
   image.truncate(2879 * 512)

@@ -43,7 +43,7 @@ test "whatever is on a labeled disk, it mounts and all its space can be had" (
   scribbles: List<Scribble>,
 ) {
   var drive = scribbled(scribbles)
-  _ = drive.mount() catch :unformatted {
+  _ = drive.mount() catch :bad_label {
     label = mounted_drive(cluster_count).disk.sectors[0]
     expect drive.disk.sectors[0] != label and drive.disk.sectors[20] != label
     return

@@ -181,7 +181,8 @@ pub fn PlainDrive.free_clusters(self) -> Size fails Problem {
 pub fn PlainDrive.mount(edit self) -> MountReport fails Problem {
   if @disk.is_ejected() { fail :ejected }
   @is_mounted = false
-  if not @label_sectors().any(number => @disk.sectors[number] == @label()) { fail :unformatted }
+  if @label_sectors().all(number => @disk.sectors[number] == [0; 512]) { fail :unformatted }
+  if not @label_sectors().any(number => @disk.sectors[number] == @label()) { fail :bad_label }
   @restore_labels()
 
   table_used: TableChoice = if @is_table_sound(0) {
