@@ -93,11 +93,24 @@ or a revise of that name fails with `:damaged` and writes nothing, whether or no
 
 ### Making room on a full disk
 A discarded letter keeps its clusters and its directory slot, and nothing leaves the wastebasket by
-itself. Purge what you no longer need:
+itself. This purges the largest letters first, and stops once the save fits. If it can't be sure of making
+enough room, it purges nothing, and the save fails again. Import `cluster_size` from the package for it:
 
 ```stet
 drive.save("novel", text) catch :disk_full | :directory_full {
-  for letter in drive.wastebasket() { drive.purge(letter.name) }
+  needed = text.size.ceil_div(cluster_size)
+
+  // A marked letter may have lost clusters, so it's counted as freeing none, and comes last.
+  letters = drive.wastebasket().sorted_by(letter => (letter.damage is not none, -letter.size))
+  unmarked = letters.filter(letter => letter.damage is none)
+  held = unmarked.sum(letter => letter.size.ceil_div(cluster_size))
+  if needed <= drive.free_clusters() + held {
+    for letter in letters {
+      drive.purge(letter.name)  // This frees a slot too.
+      if needed <= drive.free_clusters() { break }
+    }
+  }
+
   drive.save("novel", text)
 }
 ```
@@ -336,6 +349,7 @@ the first time. The gate doesn't try that, so run slow/importer.sh after changin
 - That after an ejection, one sound copy of each table sector is enough to keep every letter.
 - That a letter keeps its mark and its listed size as it goes in and out of the wastebasket.
 - That a mount writes nothing to a healthy disk.
+- That the example in "Making room on a full disk" purges only what it needs, and only if it then saves.
 - That a drive which has kept its index makes the same writes and reports as a new one.
 - That a whole mount's time is in proportion to the disk's size, apart from sorting the damaged letters'
   names. It's timed on a full disk, on seven that would take careless code quadratic time, such as one

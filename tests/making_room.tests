@@ -1,5 +1,5 @@
 // README.md's way to make room on a full disk.
-import typewriter { Disk, Drive, Listing }
+import typewriter { Disk, Drive, Listing, cluster_size }
 import ./helpers { mounted_drive, sample_text }
 import ./inspector { Inspector, nothing }
 
@@ -8,7 +8,19 @@ const this_file: Str = embed "making_room.tests"
 
 fn save_novel(edit drive: Drive, text: [u8]) {
   drive.save("novel", text) catch :disk_full | :directory_full {
-    for letter in drive.wastebasket() { drive.purge(letter.name) }
+    needed = text.size.ceil_div(cluster_size)
+
+    // A marked letter may have lost clusters, so it's counted as freeing none, and comes last.
+    letters = drive.wastebasket().sorted_by(letter => (letter.damage is not none, -letter.size))
+    unmarked = letters.filter(letter => letter.damage is none)
+    held = unmarked.sum(letter => letter.size.ceil_div(cluster_size))
+    if needed <= drive.free_clusters() + held {
+      for letter in letters {
+        drive.purge(letter.name)  // This frees a slot too.
+        if needed <= drive.free_clusters() { break }
+      }
+    }
+
     drive.save("novel", text)
   }
 }
