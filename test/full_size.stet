@@ -194,6 +194,25 @@ fn disk_of_revisions(cluster_count: ClusterCount) {
   Console.print("revised, restored, discarded and purged them in {Clock.monotonic() - start}")
 }
 
+// A letter, its draft and the next text fill the disk. That revise is ejected and then made twice.
+fn disk_of_long_drafts(cluster_count: ClusterCount) {
+  third = cluster_count / 3
+  var drive = empty_drive(cluster_count)
+  for version in 0..2 { drive.revise("novel", text_of(version, third)) }
+  text = text_of(2, third)
+  drive.eject_after(third)
+  drive.revise("novel", text) catch :ejected {}
+  check(timed_mount(edit drive, cluster_count, "long drafts") == MountReport {}, "nothing is wrong")
+  check(drive.read_discarded("novel") == text_of(0, third), "the ejected revise keeps the draft")
+
+  start = Clock.monotonic()
+  for _ in 0..2 { drive.revise("novel", text) }
+  check(drive.read_discarded("novel") == text_of(1, third), "the repeat keeps the draft")
+  drive.discard("novel")
+  check(drive.read_discarded("novel") == text, "the discard displaces the draft")
+  Console.print("revised it twice and discarded it in {Clock.monotonic() - start}")
+}
+
 // Every letter of a full disk is renamed, with its discarded one, which reverses their order.
 fn disk_of_renamed_letters(cluster_count: ClusterCount) {
   half = cluster_count / 2
@@ -282,6 +301,7 @@ fn main() {
   disk_without_directory(valid_count)
   disk_of_taken_names(valid_count)
   disk_of_revisions(valid_count)
+  disk_of_long_drafts(valid_count)
   disk_of_renamed_letters(valid_count)
   disk_of_leaving_letters(valid_count)
 }
