@@ -1,10 +1,7 @@
 # Notes
 
 ## Open questions
-- What should a rename do if the wastebasket has a letter of the old name *and* one of the new? The ticket
-  has the first take the new name, which it calls free. But the wastebasket holds one letter for each name,
-  so the second would be lost, against rule 9. For now, just that rename fails with `:name_taken` and
-  writes nothing, and works once either is purged. Should it displace the second instead?
+None.
 
 ## Rules that must always hold
 1. Wherever the disk is ejected, the letter that I was saving comes back entirely old or entirely

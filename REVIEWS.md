@@ -1,4 +1,6 @@
 # Reviews
+The owner has decided all sixteen cases below. Cases 2, 6, 10, 11, 12 and 14 led to changes, and README.md
+says what happens now. The others stay as they're described.
 
 ## 2027-01-07, after `rename`
 **I found no bug.** All of this went through a program that imports the package:
