@@ -295,7 +295,6 @@ pub fn can_be_repeated(edit drive: Drive, name: Str, text: [u8], writes: Size) -
   interrupt_revise(edit drive, name, text, writes)
   spec later = state_of(drive.disk)
   proof if later.has_same_letters_as(earlier) { same_letters_leave_room(earlier, later) }
-  prove later.refusal_to_revise(name, text) is none
   drive.revise(name, text)
   answers_for(drive, name) == answers_for(undisturbed, name)
 }

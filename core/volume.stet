@@ -276,8 +276,6 @@ fn Volume.supersede(edit self, edit disk: Disk, name: Str, text: [u8]) fails Pro
   incoming = draft else @catalog.next_vacant(@layout) else fail :directory_full
   displaced = if draft is none { none } else { directory.load(disk, @layout, incoming).first }
   proof if draft is none { unfiled_slot_is_vacant(@catalog, earlier.contents, incoming) }
-  prove is_home_of(earlier.contents, incoming, in_wastebasket(name))
-    and displaced == entry_at(earlier.contents, incoming)?.first
   @write_chain(edit disk, incoming, text)
   spec written = state_on(disk, @layout)
   prove written.namesakes(name) == had

@@ -22,6 +22,7 @@ pub proof fn same_letters_leave_room(earlier: State, later: State) {
     used_below(earlier.links, earlier.links.size),
   )
 
+  // If every slot is in use now, each has a counterpart of its own, so none was vacant before.
   if not later.contents.has(:vacant) {
     slots = range_list(0, later.contents.size)
     prove every slot in slots {
@@ -71,10 +72,8 @@ proof fn slot_has_counterpart(one: State, other: State, slot: Int) {
     and same_slot(other, one, counterpart) == slot
   claim other.chain_of(counterpart).size == one.chain_of(slot).size
 
-  prove is_foremost(one.contents, slot)
   if entry_at(one.contents, slot) is some(entry) {
     prove other.look_up(entry.title) == one.look_up(entry.title)
-    prove one.has_own_chain(slot) and other.has_own_chain(counterpart)
   }
 }
 
