@@ -161,6 +161,9 @@ finds a leaving letter discards it if an ordinary letter has its name, and other
 again. So the second of those writes makes the whole change. A revise writes its new entry over any
 draft's, and only then frees the draft's chain, unless it needed those clusters for the text.
 
+A rename writes the entry of any discarded letter, and then the letter's own, each in the slot that it
+had. A mount doesn't finish or undo one that was ejected between the two.
+
 ## Damage
 Ejections never damage a letter, but a decayed or tampered disk can.
 - **Letters whose chains share a cluster** are all reported as `:cross_linked`. Each link names its
@@ -311,9 +314,9 @@ a letter whose chain is whole in the other table. Rescued letters count like any
 - A mount that finishes marks a letter `:cross_linked` if its chain leads to a used cluster that another's
   does. Otherwise an earlier mark stays, or a chain that's tangled or too short gets `:broken_chain`. No
   other letter is marked, and the report has just the ordinary letters that have a mark.
-- A mount rescues just the bad slots that have a cluster, with the start, size and name that NOTES.md
-  gives. If it's ejected among those writes, the next rescues the rest in the same way. A rescue changes
-  no other letter's name or text, and no rescued letter reads as whole.
+- A mount rescues just the bad slots that have a cluster, with the name given above and the chain that
+  NOTES.md gives. If it's ejected among those writes, the next rescues the rest in the same way. A rescue
+  changes no other letter's name or text, and no rescued letter reads as whole.
 - `lost_entries` is above 0 just when a bad slot had no cluster. If that mount is ejected, the next to
   finish still has it above 0. (If the first table had decayed and no slot was cleared yet, it's only
   proved that the next mount finds a bad slot, which it may rescue.)

@@ -113,7 +113,7 @@ pub fn is_salvaged(
   answer_for(drive, new_name) is :remains(remains) and remains.starts_with(text)
 }
 
-// Rule 8. A change is ejected after any number of writes, and then anything else is done but to
+// Rule 7. A change is ejected after any number of writes, and then anything else is done but to
 // that name. The letter is entirely old, or else it's entirely new and a restore brings the old one
 // back.
 pub fn can_be_taken_back(
@@ -155,7 +155,7 @@ fn interrupt(edit drive: Drive, name: Str, change: Change, writes: Size, steps: 
   carry_on(edit drive, name, steps)
 }
 
-// Rule 9. A discarded letter outlasts anything but a purge or a change of that name.
+// Rule 8. A discarded letter outlasts anything but a purge or a change of that name.
 pub fn stays_in_wastebasket(edit drive: Drive, name: Str, steps: [Step]) -> Bool {
   proved require leave_discarded(steps, name)
   claim succeeds and result
@@ -165,7 +165,7 @@ pub fn stays_in_wastebasket(edit drive: Drive, name: Str, steps: [Step]) -> Bool
   drive.read_discarded(name) == text
 }
 
-// Rule 10. A letter's entry goes bad. The discarded one stays discarded, and nothing reads as the
+// Rule 9. A letter's entry goes bad. The discarded one stays discarded, and nothing reads as the
 // letter.
 pub fn stays_discarded(healthy: Drive, name: Str, take worn: Disk) -> Bool {
   spec earlier = state_of(healthy.disk)
@@ -189,7 +189,7 @@ pub fn stays_discarded(healthy: Drive, name: Str, take worn: Disk) -> Bool {
   drive.read_discarded(name) == text and answer_for(drive, name) is not :text(_)
 }
 
-// Rule 11. A rename to a free name is ejected after any number of writes. After a mount, just one
+// Rule 10. A rename to a free name is ejected after any number of writes. After a mount, just one
 // of the two names has the letter, as it was.
 pub fn has_one_name(edit drive: Drive, name: Str, new_name: Str, writes: Size) -> Bool {
   proved require drive.is_mounted()
@@ -218,7 +218,7 @@ pub fn can_be_finished(edit drive: Drive, name: Str, new_name: Str, writes: Size
     and (draft is none or draft == drive.read_discarded(new_name))
 }
 
-// Rule 9, for any rename at all. A discarded letter is never lost, though it may follow its letter.
+// Rule 8, for any rename at all. A discarded letter is never lost, though it may follow its letter.
 pub fn outlasts_rename(
   edit drive: Drive,
   kept: Str,
@@ -254,7 +254,7 @@ fn interrupt_rename(edit drive: Drive, name: Str, new_name: Str, writes: Size) f
   _ = drive.mount()
 }
 
-// Rule 13. A revise that fits in the free clusters is ejected after any number of writes, and then
+// Rule 7. A revise that fits in the free clusters is ejected after any number of writes, and then
 // anything else is done but to that name. The letter and its draft are both as they were, or both
 // as they'd be with no ejection.
 pub fn is_all_or_nothing(
@@ -280,7 +280,7 @@ pub fn is_all_or_nothing(
   later == earlier or later == answers_for(undisturbed, name)
 }
 
-// Rule 13, for a repeat. Whether or not the revise was ejected, the same one after a mount leaves
+// Rule 7, for a repeat. Whether or not the revise was ejected, the same one after a mount leaves
 // the letter and its draft as a single one would.
 pub fn can_be_repeated(edit drive: Drive, name: Str, text: [u8], writes: Size) -> Bool {
   spec earlier = state_of(old drive.disk)
@@ -316,7 +316,7 @@ fn interrupt_revise(edit drive: Drive, name: Str, text: [u8], writes: Size) fail
   _ = drive.mount()
 }
 
-// Rule 14. A draft reads, and its letter doesn't. Any change is ejected after any number of writes,
+// Rule 8. A draft reads, and its letter doesn't. Any change is ejected after any number of writes,
 // and then anything else is done but to that name. The draft's text is still there to be read.
 pub fn outlasts_ruined_letter(
   edit drive: Drive,
