@@ -1,19 +1,11 @@
 // A letter's draft is the discarded letter of its name. These are the times when it has to be kept.
 import crc
-import typewriter { Disk, Drive, Listing }
+import typewriter { Drive, Listing }
+import ./fixtures {
+  Triple, bank_on, cluster_count, damaged, forger_of, original, recover, with_draft,
+}
 import ./helpers { mounted_drive }
 import ./inspector { nothing }
-import ./wastebasket { Triple, bank_on, cluster_count, damaged, forger_of, original, recover }
-
-// The draft has slot 0 and cluster 0, and the letter has slot 1 and cluster 1.
-pub fn with_draft() -> Drive {
-  var drive = Drive.new(Disk.blank(2880))
-  drive.format()
-  _ = drive.mount()
-  drive.save("bank", "one")
-  drive.revise("bank", "two")
-  drive
-}
 
 // Ejects a revise of bank at each of its writes, and mounts. The last drive's wasn't ejected.
 fn ejected_everywhere(start: Drive, text: Str, clusters: Int = cluster_count) -> List<Drive> {

@@ -1,8 +1,14 @@
+// Helpers that suit a disk of any size.
 import typewriter { Disk, Drive, MountReport, sector_size, sectors_for }
 
-pub fn mounted_drive(cluster_count: Int) -> Drive {
-  var drive = Drive.new(Disk.blank(sectors_for(cluster_count)))
+pub fn formatted_drive(sector_count: Int) -> Drive {
+  var drive = Drive.new(Disk.blank(sector_count))
   drive.format()
+  drive
+}
+
+pub fn mounted_drive(cluster_count: Int) -> Drive {
+  var drive = formatted_drive(sectors_for(cluster_count))
   _ = drive.mount()
   drive
 }

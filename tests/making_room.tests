@@ -1,5 +1,6 @@
 // README.md's way to make room on a full disk.
-import typewriter { Disk, Drive, Listing, cluster_size }
+import typewriter { Drive, Listing, cluster_size }
+import ./fixtures { empty_drive }
 import ./helpers { mounted_drive, sample_text }
 import ./inspector { Inspector, nothing }
 
@@ -33,9 +34,7 @@ test "the body of save_novel is the README's example" {
 }
 
 test "the example purges nothing for a text that won't fit, and no more than it must" {
-  var drive = Drive.new(Disk.blank(2880))
-  drive.format()
-  _ = drive.mount()
+  var drive = empty_drive()
   drive.save("novel", sample_text(700_000))
   for name in ["tax", "vat"] {
     drive.save(name, "x")

@@ -1,14 +1,12 @@
 import typewriter { Disk, Drive, MountReport }
-import ./drafts { with_draft }
-import ./helpers { mounted_drive, with_wiped }
-import ./wastebasket { bank_on }
+import ./fixtures { bank_on, with_draft }
+import ./helpers { formatted_drive, mounted_drive, with_wiped }
 
 // A disk of ten clusters has its labels in sectors 0 and 25, its tables in 1 and 2, and its
 // directory in 3 and 4.
 
 test "a freshly formatted disk is all free, and mounts without a write" {
-  var drive = Drive.new(Disk.blank(2880))
-  drive.format()
+  var drive = formatted_drive(2880)
   drive.eject_after(0)
   expect drive.mount() == MountReport {}
   expect drive.free_clusters() == 1333

@@ -1,8 +1,8 @@
 // Renaming a letter, and the discarded one that goes with it.
 import typewriter { Drive, Listing, MountReport }
+import ./fixtures { cluster_count, forger_of, four_letters, original, with_bad_entry, with_mistake }
 import ./helpers { mounted_drive, remount }
 import ./inspector { faults_of, nothing }
-import ./wastebasket { cluster_count, forger_of, four_letters, original, with_mistake }
 
 fn names_on(drive: Drive) -> List<Text> { drive.list().map(letter => letter.name) }
 
@@ -110,9 +110,7 @@ test "an ejected rename is finished by the same rename again" {
 }
 
 test "a rescued letter is still a rescued one under its new name" {
-  var forger = forger_of(four_letters())
-  forger.flip_entry_bit(1, 0)
-  var drive = Drive.new(forger.disk)
+  var drive = with_bad_entry(four_letters(), 1)
   _ = drive.mount()
   drive.rename("rescued-1", "bank")
   rescued = Listing { name: "bank", size: 3072, damage: :lost_entry }

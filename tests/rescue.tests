@@ -1,36 +1,8 @@
 // Letters whose entries go bad, and how a mount rescues them.
-import typewriter { Damage, Disk, Drive, Listing, MountReport }
+import typewriter { Damage, Drive, Listing, MountReport }
+import ./fixtures { cluster_count, forger_of, four_letters, letters, with_bad_entry }
 import ./helpers { mounted_drive, remount, sample_text, with_wiped }
-import ./inspector { Inspector, faults_of, nothing }
-
-// That's what a disk of 2,880 sectors has.
-const cluster_count = 1333
-
-// Their slots are 0 to 3. Aunt has cluster 0, bank has 1 to 3, and tax has 4.
-const letters: List<(Text, Text)> = [
-  ("aunt", "Dear Aunt"),
-  ("bank", "b".repeat(2500)),
-  ("note", ""),
-  ("tax", "t".repeat(1024)),
-]
-
-fn four_letters() -> Drive {
-  var drive = Drive.new(Disk.blank(2880))
-  drive.format()
-  _ = drive.mount()
-  for (name, text) in letters { drive.save(name, text) }
-  drive
-}
-
-fn forger_of(drive: Drive) -> Inspector {
-  Inspector { disk: Drive.new(drive.disk).disk, cluster_count }
-}
-
-fn with_bad_entry(drive: Drive, slot: Int, bit: Int = 0) -> Drive {
-  var forger = forger_of(drive)
-  forger.flip_entry_bit(slot, bit)
-  Drive.new(forger.disk)
-}
+import ./inspector { faults_of, nothing }
 
 fn rescued(name: Str, size: Size, damage: Damage = :lost_entry) -> Listing {
   Listing { name, size, damage }

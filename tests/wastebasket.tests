@@ -1,58 +1,13 @@
 // Discarded letters: what they hold on to, and what becomes of them in ejections and damage.
-import typewriter { Disk, Drive, Listing, MountReport, Problem }
+import typewriter { Drive, Listing, MountReport, Problem }
+import ./fixtures {
+  Triple, bank_on, cluster_count, forger_of, four_letters, letters, original, recover, tax,
+  with_bad_entry, with_mistake,
+}
 import ./helpers { mounted_drive, remount }
-import ./inspector { Inspector, faults_of, nothing }
-
-// That's what a disk of 2,880 sectors has.
-pub const cluster_count = 1333
-pub const original = "b".repeat(2500)
-const tax = "t".repeat(1024)
-
-// Their slots are 0 to 3. Aunt has cluster 0, bank has 1 to 3, and tax has 4.
-const letters: List<(Text, Text)> = [
-  ("aunt", "Dear Aunt"),
-  ("bank", original),
-  ("note", ""),
-  ("tax", tax),
-]
-
-// What bank reads, what the discarded bank reads, and the free clusters.
-pub type Triple = (Text?, Text?, Int)
-
-// Stands in a triple for a read that fails with :damaged.
-pub const damaged = "(damaged)"
+import ./inspector { nothing }
 
 type Call = discard | revise | restore | purge
-
-pub fn four_letters() -> Drive {
-  var drive = Drive.new(Disk.blank(2880))
-  drive.format()
-  _ = drive.mount()
-  for (name, text) in letters { drive.save(name, text) }
-  drive
-}
-
-// The mistake has slot 4 and cluster 5.
-pub fn with_mistake() -> Drive {
-  var drive = four_letters()
-  drive.revise("bank", "Oops")
-  drive
-}
-
-pub fn bank_on(drive: Drive) -> Triple {
-  letter = reading(() => drive.read("bank"))
-  (letter, reading(() => drive.read_discarded("bank")), drive.free_clusters())
-}
-
-fn reading(call: fn() -> List<u8> fails Problem) -> Text? {
-  some(call().utf8_lossy()) catch problem {
-    match problem {
-      :not_found => none
-      :damaged => damaged
-      else => fail problem
-    }
-  }
-}
 
 fn make(edit drive: Drive, call: Call, name: Str = "bank") {
   match call {
@@ -61,10 +16,6 @@ fn make(edit drive: Drive, call: Call, name: Str = "bank") {
     :restore => drive.restore(name)
     :purge => drive.purge(name)
   }
-}
-
-pub fn forger_of(drive: Drive) -> Inspector {
-  Inspector { disk: Drive.new(drive.disk).disk, cluster_count }
 }
 
 test "a discarded letter is only in the wastebasket, in any drive, until it's restored" {
@@ -200,24 +151,6 @@ fn stages_of(call: Call) -> List<Triple> {
   }
 }
 
-// Mounts the disk, and checks that a mount which is ejected and tried again comes to the same end.
-pub fn recover(edit drive: Drive, clusters: Int = cluster_count) -> MountReport {
-  ejected = copy drive
-  report = remount(edit drive)
-  for writes in 0..drive.disk.write_count - ejected.disk.write_count {
-    var again = copy ejected
-    again.reinsert()
-    again.eject_after(writes)
-    expect again.mount() fails :ejected
-    later = remount(edit again)
-    expect later.damaged == report.damaged and later.lost_entries == report.lost_entries
-    expect again.disk.sectors == drive.disk.sectors and bank_on(again) == bank_on(drive)
-  }
-
-  expect faults_of(drive.disk, clusters) == []
-  report
-}
-
 test "an ejected call has happened entirely or not at all, but for what a discard displaces" {
   call = each(Call.all)
   start = with_mistake()
@@ -245,9 +178,7 @@ test "a bad entry is rescued as an ordinary letter, and its namesake stays where
   rescued = Listing { name: "rescued-{slot}", size, damage: :lost_entry }
   healthy = with_mistake()
   for bit in 0..512 {
-    var forger = forger_of(healthy)
-    forger.flip_entry_bit(slot, bit)
-    var drive = Drive.new(forger.disk)
+    var drive = with_bad_entry(healthy, slot, bit)
     expect drive.mount() == MountReport { damaged: [rescued] } and bank_on(drive) == left
     expect drive.salvage(rescued.name).starts_with(text)
 
@@ -267,9 +198,7 @@ test "an entry that goes bad after an ejected call has been mounted moves no oth
   (letter, discarded, _) = bank_on(drive)
 
   slot = each(1, 4)
-  var forger = forger_of(drive)
-  forger.flip_entry_bit(slot, 0)
-  drive = Drive.new(forger.disk)
+  drive = with_bad_entry(drive, slot)
   _ = drive.mount()
   is_letter_bad = (slot == 4) == (letter == "Oops")
   expect bank_on(drive).0 == if is_letter_bad { none } else { letter }
@@ -281,9 +210,7 @@ test "an entry that goes bad in the middle of a restore loses neither text" {
   drive.eject_after(each(1, 2))
   expect drive.restore("bank") fails :ejected
   (slot, lost, kept) = each((1, original[..], "Oops"), (4, "Oops", original[..]))
-  var forger = forger_of(drive)
-  forger.flip_entry_bit(slot, 0)
-  drive = Drive.new(forger.disk)
+  drive = with_bad_entry(drive, slot)
   expect recover(edit drive).damaged.size == 1
   expect drive.salvage("rescued-{slot}").starts_with(lost)
   expect (bank_on(drive).0 else bank_on(drive).1) == kept
