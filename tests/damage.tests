@@ -1,6 +1,6 @@
 // Damage that no ejection can cause, and what a mount makes of it.
 import typewriter { Damage, Drive, Listing, MountReport }
-import ./helpers { mounted_drive, remount, sample_text, with_wiped }
+import ./helpers { ejected_at_each_write, mounted_drive, remount, sample_text, with_wiped }
 import ./inspector { Inspector, faults_of, nothing }
 
 const cluster_count = 70
@@ -140,11 +140,11 @@ test "an entry that's unreadable or repeats a name is replaced, and its clusters
 
 test "a lost letter is reported even if the first mount to find it is ejected" {
   forger = three_letters()
-  var drive = with_wiped(Drive.new(forger.disk), [forger.directory_sector(0)])
+  wiped = with_wiped(Drive.new(forger.disk), [forger.directory_sector(0)])
+  drives = ejected_at_each_write(wiped, (edit drive) => { _ = drive.mount() })
 
   // Each of the sector's slots takes a write.
-  drive.eject_after(each(0..8))
-  expect drive.mount() fails :ejected
+  var drive = copy drives[each(0..8)]
   expect remount(edit drive).lost_entries > 0
   expect drive.list().map(letter => letter.name) == ["rescued-0", "rescued-1", "rescued-2"]
   expect faults_of(drive.disk, cluster_count) == []

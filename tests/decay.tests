@@ -1,7 +1,7 @@
 // Wears out the labels, tables and directory of a disk whose tables take several sectors, and
 // ejects the mount that follows at every write.
 import typewriter { Disk, Drive }
-import ./helpers { mounted_drive, sample_text }
+import ./helpers { ejected_at_each_write, mounted_drive, sample_text }
 import ./inspector { Inspector }
 
 const cluster_count = 130
@@ -54,15 +54,12 @@ test "an ejected mount of a worn disk hides no loss, and ends as one that wasn't
   save_writes: Writes,
   harms: Harms,
 ) {
-  disk = harmed(used_disk(save_writes), harms)
-  var undisturbed = Drive.new(disk)
+  var undisturbed = Drive.new(harmed(used_disk(save_writes), harms))
+  var drives = ejected_at_each_write(undisturbed, (edit drive) => { _ = drive.mount() })
   expected = undisturbed.mount()
 
-  for writes in 0..undisturbed.disk.write_count - disk.write_count {
-    var drive = Drive.new(disk)
-    drive.eject_after(writes)
-    expect drive.mount() fails :ejected
-
+  // These checks are quicker than `recover`, which leaves time to try more disks.
+  for edit drive in drives {
     drive.reinsert()
     report = drive.mount()
     expect (report.lost_entries > 0) == (expected.lost_entries > 0)

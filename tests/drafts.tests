@@ -1,25 +1,22 @@
 // A letter's draft is the discarded letter of its name. These are the times when it has to be kept.
 import crc
 import typewriter { Drive, Listing }
-import ./fixtures {
-  Triple, bank_on, cluster_count, damaged, forger_of, original, recover, with_draft,
-}
-import ./helpers { mounted_drive }
+import ./fixtures { Triple, bank_on, cluster_count, damaged, forger_of, original, with_draft }
+import ./helpers { ejected_at_each_write, mounted_drive, recover }
 import ./inspector { nothing }
 
-// Ejects a revise of bank at each of its writes, and mounts. The last drive's wasn't ejected.
-fn ejected_everywhere(start: Drive, text: Str, clusters: Int = cluster_count) -> List<Drive> {
-  var drives = List<Drive>()
-  loop {
-    var drive = copy start
-    drive.eject_after(drives.size)
-    drive.revise("bank", text) catch :ejected {}
-    is_finished = not drive.disk.is_ejected()
+// What a revise of bank leaves after a mount, for each ejection, and last for none.
+fn after_revises(start: Drive, text: Str, clusters: Int = cluster_count) -> List<Drive> {
+  var drives = ejected_at_each_write(start, (edit drive) => drive.revise("bank", text))
+  var finished = copy start
+  finished.revise("bank", text)
+  drives.push(finished)
+  for edit drive in drives {
     report = recover(edit drive, clusters)
     expect report.damaged == [] and report.lost_entries == 0
-    drives.push(drive)
-    if is_finished { return drives }
   }
+
+  drives
 }
 
 fn stages_in(drives: [Drive]) -> List<Triple> {
@@ -29,17 +26,17 @@ fn stages_in(drives: [Drive]) -> List<Triple> {
 }
 
 test "an ejected revise keeps the draft unless it has taken effect" {
-  drives = ejected_everywhere(with_draft(), original)
+  drives = after_revises(with_draft(), original)
   expect stages_in(drives) == [("two", "one", 1331), (original, "two", 1329)]
 }
 
 test "on a nearly full disk, only a revise that needs the draft's cluster can lose it" {
   var drive = with_draft()
   drive.save("big", "x".repeat(1_361_920))
-  expect stages_in(ejected_everywhere(drive, "three")) == [("two", "one", 1), ("three", "two", 1)]
+  expect stages_in(after_revises(drive, "three")) == [("two", "one", 1), ("three", "two", 1)]
 
   text = "x".repeat(1025)
-  expect stages_in(ejected_everywhere(drive, text))
+  expect stages_in(after_revises(drive, text))
     == [("two", "one", 1), ("two", none, 2), (text, "two", 0)]
 
   drive.eject_after(0)
@@ -53,12 +50,12 @@ test "an ejected revise keeps the draft even in a full directory" {
   drive.revise("bank", "two")
   expect drive.disk.sectors.size == 11
   expect drive.save("g", "") fails :directory_full
-  expect stages_in(ejected_everywhere(drive, "three", clusters: 3))
+  expect stages_in(after_revises(drive, "three", clusters: 3))
     == [("two", "one", 1), ("three", "two", 1)]
 }
 
 test "wherever a revise was ejected, the same one again leaves what a single one would" {
-  var drives = ejected_everywhere(with_draft(), original)
+  var drives = after_revises(with_draft(), original)
   for edit drive in drives { drive.revise("bank", original) }
   expect stages_in(drives) == [(original, "two", 1329)]
 }

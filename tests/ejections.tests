@@ -1,7 +1,7 @@
 // Ejects the disk at every write of a save, a delete or a format, and at every write of the mount
 // that follows.
 import typewriter { Drive, MountReport }
-import ./helpers { mounted_drive, remount, sample_text }
+import ./helpers { ejected_at_each_write, mounted_drive, remount, sample_text }
 import ./inspector { faults_of }
 
 const cluster_count = 70
@@ -34,21 +34,6 @@ fn letters_on(drive: Drive) -> Letters {
   drive.list().map(letter => (letter.name, drive.read(letter.name)))
 }
 
-// Returns the drive as the change leaves it for each place that an ejection can fall.
-fn interrupted(start: Drive, change: Change) -> List<Drive> {
-  var drives = List<Drive>()
-  loop {
-    var drive = copy start
-    drive.eject_after(drives.size)
-    make(edit drive, change) catch :ejected {
-      drives.push(drive)
-      continue
-    }
-
-    return drives
-  }
-}
-
 test "wherever an ejection falls, the letters come back entirely old or entirely new" {
   change = each(Change.all)
   start = drive_in_use()
@@ -56,7 +41,7 @@ test "wherever an ejection falls, the letters come back entirely old or entirely
   make(edit finished, change)
 
   var outcomes = List<Bool>()
-  var drives = interrupted(start, change)
+  var drives = ejected_at_each_write(start, (edit drive) => make(edit drive, change))
   for edit drive in drives {
     _ = remount(edit drive)
     is_new = letters_on(drive) == letters_on(finished)
@@ -73,7 +58,8 @@ test "wherever an ejection falls, the letters come back entirely old or entirely
 }
 
 test "a mount that's ejected again and again ends as one that wasn't" {
-  var drives = interrupted(drive_in_use(), each(Change.all))
+  change = each(Change.all)
+  var drives = ejected_at_each_write(drive_in_use(), (edit drive) => make(edit drive, change))
   for edit drive in drives {
     var undisturbed = copy drive
     _ = remount(edit undisturbed)
@@ -118,14 +104,9 @@ test "after an ejection, nothing can be done until the disk is mounted again" {
 
 test "an interrupted format leaves every letter, no file system, or an empty one" {
   start = drive_in_use()
-  var finished = copy start
-  finished.format()
-  write_count = finished.disk.write_count - start.disk.write_count
-
-  for writes in 0..write_count {
-    var drive = copy start
-    drive.eject_after(writes)
-    expect drive.format() fails :ejected
+  var drives = ejected_at_each_write(start, (edit drive) => drive.format())
+  write_count = drives.size
+  for writes, edit drive in drives {
     if 2 <= writes < write_count - 1 {
       expect remount(edit drive) fails :unformatted
     } else {

@@ -1,8 +1,8 @@
 // The disks of 2,880 sectors that several files' tests start from, and ways to damage them and to
 // see what became of the letter called bank.
-import typewriter { Drive, MountReport, Problem }
-import ./helpers { formatted_drive, remount }
-import ./inspector { Inspector, faults_of }
+import typewriter { Drive, Problem }
+import ./helpers { formatted_drive }
+import ./inspector { Inspector }
 
 pub const cluster_count = 1333
 pub const original = "b".repeat(2500)
@@ -75,22 +75,4 @@ fn reading(call: fn() -> List<u8> fails Problem) -> Text? {
       else => fail problem
     }
   }
-}
-
-// Mounts the disk, and checks that a mount which is ejected and tried again comes to the same end.
-pub fn recover(edit drive: Drive, clusters: Int = cluster_count) -> MountReport {
-  ejected = copy drive
-  report = remount(edit drive)
-  for writes in 0..drive.disk.write_count - ejected.disk.write_count {
-    var again = copy ejected
-    again.reinsert()
-    again.eject_after(writes)
-    expect again.mount() fails :ejected
-    later = remount(edit again)
-    expect later.damaged == report.damaged and later.lost_entries == report.lost_entries
-    expect again.disk.sectors == drive.disk.sectors and bank_on(again) == bank_on(drive)
-  }
-
-  expect faults_of(drive.disk, clusters) == []
-  report
 }

@@ -1,5 +1,6 @@
 // Helpers that suit a disk of any size.
-import typewriter { Disk, Drive, MountReport, sector_size, sectors_for }
+import typewriter { Disk, Drive, MountReport, Problem, sector_size, sectors_for }
+import ./inspector { faults_of }
 
 pub fn formatted_drive(sector_count: Int) -> Drive {
   var drive = Drive.new(Disk.blank(sector_count))
@@ -38,4 +39,49 @@ pub fn remount(edit drive: Drive) -> MountReport {
   expect stranger.list() == drive.list() and stranger.wastebasket() == drive.wastebasket()
   expect drive.list().all(letter => stranger.salvage(letter.name) == drive.salvage(letter.name))
   report
+}
+
+// Returns what's left of the drive when the call is ejected after no write, after one, and so on up
+// to all but its last.
+pub fn ejected_at_each_write(start: Drive, call: fn(edit Drive) fails Problem) -> List<Drive> {
+  var drives = List<Drive>()
+  loop {
+    var drive = copy start
+    drive.eject_after(drives.size)
+    call(edit drive) catch :ejected {
+      drives.push(drive)
+      continue
+    }
+
+    // It has finished, so it needed just this many writes.
+    expect drive.disk.write_count == start.disk.write_count + drives.size
+    expect not drive.disk.is_ejected()
+    return drives
+  }
+}
+
+// Like `remount`, but also checks that the disk is left in order, and that a mount which is ejected
+// at any write and tried again comes to the same end. That may count fewer lost entries, but it
+// can't hide them all.
+pub fn recover(edit drive: Drive, cluster_count: Int) -> MountReport {
+  var start = copy drive
+  start.reinsert()
+  report = remount(edit drive)
+  expect faults_of(drive.disk, cluster_count) == []
+
+  var ejected = ejected_at_each_write(start, (edit again) => { _ = again.mount() })
+  for edit again in ejected {
+    later = remount(edit again)
+    expect later.damaged == report.damaged and again.disk.sectors == drive.disk.sectors
+    expect min(report.lost_entries, 1) <= later.lost_entries <= report.lost_entries
+    expect again.free_clusters() == drive.free_clusters()
+    expect discarded_texts(again) == discarded_texts(drive)
+  }
+
+  report
+}
+
+// What each discarded letter reads, or none if it's damaged.
+fn discarded_texts(drive: Drive) -> List<List<u8>?> {
+  drive.wastebasket().map(letter => some(drive.read_discarded(letter.name)) catch :damaged { none })
 }

@@ -1,6 +1,6 @@
 import typewriter { Disk, Drive, MountReport }
 import ./fixtures { bank_on, with_draft }
-import ./helpers { formatted_drive, mounted_drive, with_wiped }
+import ./helpers { ejected_at_each_write, formatted_drive, mounted_drive, with_wiped }
 
 // A disk of ten clusters has its labels in sectors 0 and 25, its tables in 1 and 2, and its
 // directory in 3 and 4.
@@ -78,13 +78,8 @@ test "an image that has lost its last sector mounts once a blank one is added" {
 }
 
 test "an ejected format of a healthy disk never leaves a bad label" {
-  start = with_draft()
-  var finished = copy start
-  finished.format()
-  for writes in 0..finished.disk.write_count - start.disk.write_count {
-    var drive = copy start
-    drive.eject_after(writes)
-    expect drive.format() fails :ejected
+  var drives = ejected_at_each_write(with_draft(), (edit drive) => drive.format())
+  for edit drive in drives {
     drive.reinsert()
     _ = drive.mount() catch problem { expect problem == :unformatted }
   }

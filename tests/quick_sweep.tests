@@ -4,7 +4,7 @@ import typewriter { Disk, Drive, MountReport }
 import ../core/catalog
 import ../core/layout { Layout }
 import ../core/quick_sweep { Found }
-import ./helpers { mounted_drive, remount, sample_text }
+import ./helpers { ejected_at_each_write, mounted_drive, remount, sample_text }
 import ./inspector { Inspector, faults_of, nothing }
 
 const cluster_count = 700
@@ -25,13 +25,11 @@ fn swept(disk: Disk) -> Found? {
 }
 
 test "no ejection leaves a disk that needs the general sweep" {
-  start = many_letters()
+  var drives = ejected_at_each_write(many_letters(), (edit drive) => drive.save("31", "text"))
 
   // The text takes one write, the new chain two, the entry one, and the old chain four.
   for writes, lost_count in [0, 0, 1, 1, 2, 1, 0, 0] {
-    var drive = copy start
-    drive.eject_after(writes)
-    expect drive.save("31", "text") fails :ejected
+    edit drive = drives[writes]
     expect swept(drive.disk)?.lost_count == lost_count
     expect remount(edit drive) == MountReport { reclaimed_clusters: lost_count }
     expect faults_of(drive.disk, cluster_count) == []

@@ -1,7 +1,7 @@
 // Renaming a letter, and the discarded one that goes with it.
 import typewriter { Drive, Listing, MountReport }
 import ./fixtures { cluster_count, forger_of, four_letters, original, with_bad_entry, with_mistake }
-import ./helpers { mounted_drive, remount }
+import ./helpers { ejected_at_each_write, mounted_drive, remount }
 import ./inspector { faults_of, nothing }
 
 fn names_on(drive: Drive) -> List<Text> { drive.list().map(letter => letter.name) }
@@ -94,10 +94,10 @@ test "a rename works on a full disk with a full directory" {
 }
 
 test "an ejected rename is finished by the same rename again" {
-  var drive = with_mistake(), finished = with_mistake()
+  var finished = with_mistake()
   finished.rename("bank", "loan")
-  drive.eject_after(each(0..finished.disk.write_count - drive.disk.write_count))
-  expect drive.rename("bank", "loan") fails :ejected
+  drives = ejected_at_each_write(with_mistake(), (edit drive) => drive.rename("bank", "loan"))
+  var drive = copy drives[each(0..drives.size)]
   if each(false, true) { drive = Drive.new(drive.disk) }
   expect remount(edit drive) == MountReport {} and drive.free_clusters() == 1327
   expect names_on(drive) == ["aunt", "bank", "note", "tax"] and drive.read("bank") == "Oops"

@@ -1,7 +1,7 @@
 // Letters whose entries go bad, and how a mount rescues them.
 import typewriter { Damage, Drive, Listing, MountReport }
 import ./fixtures { cluster_count, forger_of, four_letters, letters, with_bad_entry }
-import ./helpers { mounted_drive, remount, sample_text, with_wiped }
+import ./helpers { mounted_drive, recover, remount, sample_text, with_wiped }
 import ./inspector { faults_of, nothing }
 
 fn rescued(name: Str, size: Size, damage: Damage = :lost_entry) -> Listing {
@@ -43,23 +43,15 @@ test "a rescued letter can be put back under its old name" {
 }
 
 test "a wiped directory sector costs only its empty letter, wherever the mount is ejected" {
-  wiped = with_wiped(four_letters(), [45])
+  var drive = with_wiped(four_letters(), [45])
   three: List<Listing> = [
     rescued("rescued-0", 1024),
     rescued("rescued-1", 3072),
     rescued("rescued-3", 1024),
   ]
-  var undisturbed = copy wiped
-  expect undisturbed.mount() == MountReport { damaged: three, lost_entries: 5 }
-  expect undisturbed.list() == three
-  expect undisturbed.salvage("rescued-0") == padded("Dear Aunt", 1015)
-
-  var drive = copy wiped
-  drive.eject_after(each(0..undisturbed.disk.write_count))
-  expect drive.mount() fails :ejected
-  report = remount(edit drive)
-  expect report.damaged == three and 1 <= report.lost_entries <= 5
-  expect three.all(letter => drive.salvage(letter.name) == undisturbed.salvage(letter.name))
+  expect recover(edit drive, cluster_count) == MountReport { damaged: three, lost_entries: 5 }
+  expect drive.list() == three
+  expect drive.salvage("rescued-0") == padded("Dear Aunt", 1015)
 }
 
 test "a rescued letter doesn't take a name that's in use" {

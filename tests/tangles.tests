@@ -1,7 +1,7 @@
 // Tangles a disk at random, and compares the mount with a plain version that tries every pair of
 // letters.
 import typewriter { Disk, Drive }
-import ./helpers { mounted_drive, remount, sample_text }
+import ./helpers { mounted_drive, recover, sample_text }
 import ./inspector { Inspector, faults_of, nothing }
 import ./plain { PlainDrive, Status }
 
@@ -72,17 +72,8 @@ test "any tangle is undone, and the letters that it didn't change are kept" (for
 }
 
 test "an ejection during the repairs doesn't change how they end" (forgeries: Forgeries) {
-  disk = tangled(forgeries).disk
-  var undisturbed = Drive.new(disk)
-  report = undisturbed.mount()
-
-  for writes in 0..undisturbed.disk.write_count - disk.write_count {
-    var drive = Drive.new(disk)
-    drive.eject_after(writes)
-    expect drive.mount() fails :ejected
-    expect remount(edit drive).damaged == report.damaged
-    expect drive.disk.sectors == undisturbed.disk.sectors
-  }
+  var drive = Drive.new(tangled(forgeries).disk)
+  _ = recover(edit drive, cluster_count)
 }
 
 // A letter that's renamed may repeat another's name, or be in the way of a rescue.
@@ -129,17 +120,7 @@ test "any three letters of one name are sorted out as the plain version does" {
 }
 
 fn expect_plain_mount(disk: Disk) {
-  var undisturbed = Drive.new(disk), plain = PlainDrive.new(disk, cluster_count)
-  expected = plain.mount()
-  expect undisturbed.mount() == expected and undisturbed.disk.sectors == plain.disk.sectors
-  expect faults_of(undisturbed.disk, cluster_count) == []
-
-  for writes in 0..undisturbed.disk.write_count - disk.write_count {
-    var drive = Drive.new(disk)
-    drive.eject_after(writes)
-    expect drive.mount() fails :ejected
-    report = remount(edit drive)
-    expect report.damaged == expected.damaged and drive.disk.sectors == plain.disk.sectors
-    expect min(expected.lost_entries, 1) <= report.lost_entries <= expected.lost_entries
-  }
+  var drive = Drive.new(disk), plain = PlainDrive.new(disk, cluster_count)
+  expect recover(edit drive, cluster_count) == plain.mount()
+  expect drive.disk.sectors == plain.disk.sectors
 }

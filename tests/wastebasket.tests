@@ -1,10 +1,10 @@
 // Discarded letters: what they hold on to, and what becomes of them in ejections and damage.
 import typewriter { Drive, Listing, MountReport, Problem }
 import ./fixtures {
-  Triple, bank_on, cluster_count, forger_of, four_letters, letters, original, recover, tax,
-  with_bad_entry, with_mistake,
+  Triple, bank_on, cluster_count, forger_of, four_letters, letters, original, tax, with_bad_entry,
+  with_mistake,
 }
-import ./helpers { mounted_drive, remount }
+import ./helpers { ejected_at_each_write, mounted_drive, recover, remount }
 import ./inspector { nothing }
 
 type Call = discard | revise | restore | purge
@@ -153,14 +153,11 @@ fn stages_of(call: Call) -> List<Triple> {
 
 test "an ejected call has happened entirely or not at all, but for what a discard displaces" {
   call = each(Call.all)
-  start = with_mistake()
-  var finished = copy start, stages = List<Triple>()
+  var finished = with_mistake(), stages = List<Triple>()
   make(edit finished, call)
-  for writes in 0..finished.disk.write_count - start.disk.write_count {
-    var drive = copy start
-    drive.eject_after(writes)
-    expect make(edit drive, call) fails :ejected
-    report = recover(edit drive)
+  var drives = ejected_at_each_write(with_mistake(), (edit drive) => make(edit drive, call))
+  for edit drive in drives {
+    report = recover(edit drive, cluster_count)
     expect report.damaged == [] and report.lost_entries == 0
     expect letters.all(((name, text)) => name == "bank" or drive.read(name) == text.bytes)
     stages.push(bank_on(drive))
@@ -191,9 +188,9 @@ test "a bad entry is rescued as an ordinary letter, and its namesake stays where
 test "an entry that goes bad after an ejected call has been mounted moves no other letter" {
   // Either call leaves the outgoing letter in slot 4, and the other in slot 1.
   (call, write_count) = each((Call.revise, 8), (Call.restore, 3))
-  var drive = with_mistake()
-  drive.eject_after(each(0..write_count))
-  expect make(edit drive, call) fails :ejected
+  drives = ejected_at_each_write(with_mistake(), (edit drive) => make(edit drive, call))
+  expect drives.size == write_count
+  var drive = copy drives[each(0..write_count)]
   _ = remount(edit drive)
   (letter, discarded, _) = bank_on(drive)
 
@@ -211,7 +208,8 @@ test "an entry that goes bad in the middle of a restore loses neither text" {
   expect drive.restore("bank") fails :ejected
   (slot, lost, kept) = each((1, original[..], "Oops"), (4, "Oops", original[..]))
   drive = with_bad_entry(drive, slot)
-  expect recover(edit drive).damaged.size == 1
+  report = recover(edit drive, cluster_count)
+  expect report.damaged.size == 1 and report.lost_entries == 0
   expect drive.salvage("rescued-{slot}").starts_with(lost)
   expect (bank_on(drive).0 else bank_on(drive).1) == kept
 }
@@ -224,7 +222,7 @@ test "a discarded letter's cross-link is marked, and reported of the other lette
   drive = Drive.new(forger.disk)
   crossed_bank = Listing { name: "bank", size: 2500, damage: :cross_linked }
   crossed_tax = Listing { name: "tax", size: 1024, damage: :cross_linked }
-  expect recover(edit drive) == MountReport { damaged: [crossed_tax] }
+  expect recover(edit drive, cluster_count) == MountReport { damaged: [crossed_tax] }
   expect bank_on(drive) == (none, original, 1328) and drive.read("tax") == tax.bytes
   expect drive.wastebasket() == [crossed_bank]
 
