@@ -157,23 +157,51 @@ fn Pair.recover(edit self) {
   @mount()
 }
 
-fn Pair.step(edit self, can_scribble: Bool, can_discard: Bool) {
-  match @rng.below(if can_discard { 60 } else { 40 }) {
-    0..=19 => @save()
-    20..=24 => @delete()
-    25..=29 => @read()
-    30..=33 => @eject_soon()
-    34 => @mount()
-    35 => if @rng.below(8) == 0 {
+// What a step can do. The higher an action's weight, the more often it's picked.
+table Action      | weight: Int {
+  save            | 20
+  delete          | 5
+  read            | 5
+  eject_soon      | 4
+  mount           | 1
+  maybe_format    | 1
+  recover         | 1
+  scribble        | 3
+  use_wastebasket | 20
+}
+
+// The calls that a session makes. Each mix has those of the one before it.
+type Mix = letters | wastebasket | renames
+
+fn Pair.pick_action(edit self, mix: Mix) -> Action {
+  actions = Action.all.filter(action => action != :use_wastebasket or mix != :letters)
+  var ticket = @rng.below(actions.sum(action => action.weight))
+  for action in actions {
+    if ticket < action.weight { return action }
+    ticket -= action.weight
+  }
+
+  panic("a ticket is less than the sum of the weights")
+}
+
+fn Pair.step(edit self, mix: Mix, can_scribble: Bool) {
+  if mix == :renames { @rename() }
+  match @pick_action(mix) {
+    :save => @save()
+    :delete => @delete()
+    :read => @read()
+    :eject_soon => @eject_soon()
+    :mount => @mount()
+    :maybe_format => if @rng.below(8) == 0 {
       @format()
       @mount()
     }
-    36 => @recover()
-    40..=59 => @use_wastebasket()
-    else => if can_scribble {
+    :recover => @recover()
+    :scribble => if can_scribble {
       for _ in 0..=@rng.below(3) { @scribble() }
       @recover()
     }
+    :use_wastebasket => @use_wastebasket()
   }
 
   while @plain.disk.is_ejected() { @recover() }
@@ -184,59 +212,44 @@ fn Pair.step(edit self, can_scribble: Bool, can_discard: Bool) {
   }
 }
 
-fn run_session(
-  seed: Int,
-  steps: Int,
-  cluster_count: Int,
-  name_count: Int,
-  can_scribble: Bool,
-  can_discard: Bool = false,
-  can_rename: Bool = false,
-) {
-  var pair = Pair.new(seed, cluster_count, name_count)
-  for _ in 0..steps {
-    if can_rename { pair.rename() }
-    pair.step(can_scribble, can_discard)
-  }
-
-  pair.read()
+fn Pair.run(edit self, steps: Int, mix: Mix, can_scribble: Bool) {
+  for _ in 0..steps { @step(mix, can_scribble) }
+  @read()
 }
 
 // Tables of one sector, of exactly one, of one and a bit, and of several.
 const cluster_counts = [1, 9, 63, 64, 200]
 
-test "a session matches the plain version" (seed: u32, size: u8, can_scribble: Bool) {
-  run_session(seed, 40, cluster_counts[Int(size) % cluster_counts.size], 14, can_scribble)
+// Each mix has a test of its own, so that it gets a full share of the generated inputs.
+data Draw { seed: u32, size: u8, can_scribble: Bool }
+
+fn Draw.run(self, mix: Mix, steps: Int, name_count: Int) {
+  var pair = Pair.new(@seed, cluster_counts[Int(@size) % cluster_counts.size], name_count)
+  pair.run(steps, mix, @can_scribble)
+}
+
+test "a session matches the plain version" (draw: Draw) {
+  draw.run(:letters, steps: 40, name_count: 14)
+}
+
+test "a session that uses the wastebasket matches the plain version" (draw: Draw) {
+  draw.run(:wastebasket, steps: 80, name_count: 8)
+}
+
+test "a session with renames matches the plain version" (draw: Draw) {
+  draw.run(:renames, steps: 80, name_count: 8)
 }
 
 test "a long session, which leaves the chains scattered, matches the plain version" {
   set_time_limit(120s)
-  run_session(each(0..3), 600, 260, 100, can_scribble: each(false, true))
-}
+  (mix, steps, cluster_count, name_count) = each(
+    (Mix.letters, 600, 260, 100),
+    (Mix.wastebasket, 900, 8, 12),
+    (Mix.wastebasket, 900, 260, 60),
+    (Mix.renames, 900, 8, 12),
+    (Mix.renames, 900, 260, 60),
+  )
 
-test "a session that uses the wastebasket matches the plain version" (
-  seed: u32,
-  size: u8,
-  can_scribble: Bool,
-) {
-  cluster_count = cluster_counts[Int(size) % cluster_counts.size]
-  run_session(seed, 80, cluster_count, 8, can_scribble, can_discard: true)
-}
-
-test "a long session that uses the wastebasket matches the plain version" {
-  set_time_limit(120s)
-  (cluster_count, name_count) = each((8, 12), (260, 60))
-  run_session(each(0..3), 900, cluster_count, name_count, each(false, true), can_discard: true)
-}
-
-test "a session with renames matches the plain version" (seed: u32, size: u8, can_scribble: Bool) {
-  cluster_count = cluster_counts[Int(size) % cluster_counts.size]
-  run_session(seed, 80, cluster_count, 8, can_scribble, can_discard: true, can_rename: true)
-}
-
-test "a long session with renames matches the plain version" {
-  set_time_limit(120s)
-  (clusters, names) = each((8, 12), (260, 60))
-  can_scribble = each(false, true)
-  run_session(each(0..3), 900, clusters, names, can_scribble, can_discard: true, can_rename: true)
+  var pair = Pair.new(each(0..3), cluster_count, name_count)
+  pair.run(steps, mix, can_scribble: each(false, true))
 }
