@@ -1,7 +1,10 @@
 // A letter's draft is the discarded letter of its name. These are the times when it has to be kept.
 import crc
-import typewriter { Drive, Listing }
-import ./fixtures { Triple, bank_on, cluster_count, damaged, forger_of, original, with_draft }
+import typewriter { Drive, Listing, MountReport }
+import ./fixtures {
+  Triple, bank_on, cluster_count, damaged, empty_drive, forger_of, original, with_bad_entry,
+  with_draft,
+}
 import ./helpers { ejected_at_each_write, mounted_drive, recover }
 import ./inspector { nothing }
 
@@ -54,6 +57,22 @@ test "an ejected revise keeps the draft even in a full directory" {
     == [("two", "one", 1), ("three", "two", 1)]
 }
 
+test "on the smallest disk, the one cluster can go from the draft to the letter" {
+  (a, c) = ("a".repeat(1024), "c".repeat(1024))
+  var drive = mounted_drive(1)
+  expect drive.disk.sectors.size == 7
+  drive.save("bank", a)
+  writes = drive.disk.write_count
+  expect drive.save("bank", "x") fails :disk_full
+  expect drive.revise("bank", "x") fails :disk_full
+  expect drive.disk.write_count == writes
+
+  drive.revise("bank", "")
+  expect bank_on(drive) == ("", a, 0)
+  drive.revise("bank", c)
+  expect bank_on(drive) == (c, "", 0)
+}
+
 test "wherever a revise was ejected, the same one again leaves what a single one would" {
   var drives = after_revises(with_draft(), original)
   for edit drive in drives { drive.revise("bank", original) }
@@ -92,12 +111,13 @@ test "a revise to the letter's own text leaves its mark, which a save clears" {
   expect drive.list() == [Listing { name: "bank", size: 3 }]
 }
 
-// Flips a bit of the text in this cluster, and mounts the disk in a new drive.
+// Flips a bit of the text in this cluster, and mounts the disk in a new drive, which sees nothing.
 fn with_decay(healthy: Drive, cluster: Int) -> Drive {
   var forger = forger_of(healthy)
   forger.flip_text_bit(cluster)
   var drive = Drive.new(forger.disk)
-  _ = drive.mount()
+  marked = healthy.list().filter(letter => letter.damage is not none)
+  expect drive.mount() == MountReport { damaged: marked }
   drive
 }
 
@@ -147,4 +167,31 @@ test "a broken letter can only displace a draft that doesn't read either" {
   drive = with_decay(drive, 0)
   drive.revise("bank", "three")
   expect bank_on(drive) == ("three", damaged, 1332)
+}
+
+test "a rescued letter can't displace a draft that reads, but can change places with it" {
+  var drive = with_bad_entry(with_draft(), 1)
+  rescued = Listing { name: "rescued-1", size: 1024, damage: :lost_entry }
+  expect drive.mount() == MountReport { damaged: [rescued] }
+  drive.rename("rescued-1", "bank")
+  expect bank_on(drive) == (damaged, "one", 1331)
+
+  writes = drive.disk.write_count
+  expect drive.discard("bank") fails :damaged
+  expect drive.revise("bank", "two") fails :damaged
+  expect drive.disk.write_count == writes
+
+  drive.restore("bank")
+  expect bank_on(drive) == ("one", damaged, 1331)
+  expect drive.wastebasket() == [Listing { ..rescued, name: "bank" }]
+}
+
+test "a revise of a decayed letter to the text that it had isn't taken for a repeat" {
+  var drive = empty_drive()
+  drive.save("bank", "one")
+  drive = with_decay(drive, 0)
+  expect bank_on(drive) == (damaged, none, 1332)
+  drive.revise("bank", "one")
+  expect bank_on(drive) == ("one", damaged, 1331)
+  expect drive.wastebasket() == [Listing { name: "bank", size: 3 }]
 }
