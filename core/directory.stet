@@ -52,50 +52,69 @@ pub fn Entry.moved_to(self, place: Place) -> Entry {
   Entry { ..self, title: Title { name: @title.name, place } }
 }
 
-pub fn Entry.renamed(self, name: [u8]) -> Entry {
-  require 1 <= name.size <= max_name_size
-
-  Entry { ..self, title: Title { name, place: @title.place } }
-}
-
 pub type Contents =
   | vacant
   | letter(Entry)
-  // A letter from the desk that's being replaced, as handover.stet explains.
+  // A letter that's being replaced, as handover.stet explains. Its place is still the desk.
   | leaving(Entry)
   | unreadable
 
 type Record = [u8; entry_size]
 
-// The code also says whether there's a checksum, as that has to outlast a note of a cross-link.
+// One byte holds two codes. The damage code also says whether there's a checksum, as that has to
+// outlast a note of a cross-link.
+const unmarked_code = 0
+const cross_linked_code = 1
+const broken_chain_code = 2
+const rescued_code = 3
+const rescued_cross_linked_code = 4
+const last_damage_code = rescued_cross_linked_code
+
+// The place code is multiplied by `place_code_unit`, and added to that.
+const desk_code = 0
+const wastebasket_code = 1
+const leaving_code = 2
+const last_place_code = leaving_code
+const place_code_unit = 16
+
 table damage_code(damage: Damage?, checksum: u32?) -> u8 {
-  none                | _       => 0
-  some(:cross_linked) | some(_) => 1
-  some(:broken_chain) | _       => 2
-  some(:lost_entry)   | _       => 3
-  some(:cross_linked) | none    => 4
+  none                | _       => unmarked_code
+  some(:cross_linked) | some(_) => cross_linked_code
+  some(:broken_chain) | _       => broken_chain_code
+  some(:lost_entry)   | _       => rescued_code
+  some(:cross_linked) | none    => rescued_cross_linked_code
 }
 
-table place_code(place: Place, is_leaving: Bool) -> u8 {
-  :desk        | false => 0
-  :wastebasket | false => 1
-  _            | true  => 2
+inline table damage_for(code: u8) -> Damage? {
+  directory.unmarked_code             => none
+  directory.cross_linked_code         => :cross_linked
+  directory.broken_chain_code         => :broken_chain
+  directory.rescued_cross_linked_code => :cross_linked
+  else                                => :lost_entry
+}
+
+inline fn place_code(contents: Contents) -> u8 {
+  match contents {
+    :leaving(_) => leaving_code
+    :letter(entry) if entry.title.place == :wastebasket => wastebasket_code
+    else => desk_code
+  }
 }
 
 // A vacant slot is sealed too, so that a wiped sector isn't mistaken for eight vacant slots.
-fn encode(entry: Entry?, slot: Slot, is_leaving: Bool = false) -> Record {
-  claim if is_storable(entry) { contents_in(result, slot) == contents_for(entry, is_leaving) }
+fn encode(contents: Contents, slot: Slot) -> Record {
+  claim if is_storable(contents) { contents_in(result, slot) == contents }
 
   var record: Record = [0; entry_size]
-  if entry is some(letter) {
-    name = letter.title.name
+  if contents is :letter(entry) | :leaving(entry) {
+    name = entry.title.name
     record[0] = u8(name.size)
     record[name_start..name_start + name.size].copy_from(name)
     record[codes_at] =
-      16 * place_code(letter.title.place, is_leaving) + damage_code(letter.damage, letter.checksum)
-    record.store_le32(first_at, letter.first else no_cluster)
-    record.store_le32(size_at, letter.size)
-    record.store_le32(checksum_at, letter.checksum else 0)
+      place_code(contents) * place_code_unit + damage_code(entry.damage, entry.checksum)
+    record.store_le32(first_at, entry.first else no_cluster)
+    record.store_le32(size_at, entry.size)
+    record.store_le32(checksum_at, entry.checksum else 0)
   }
 
   seal(edit record, slot)
@@ -110,40 +129,40 @@ inline fn decode(record: [u8], slot: Slot) -> Contents {
 
   if not is_sealed(record, slot) { return :unreadable }
   if record[0] == 0 { return :vacant }
-  if record[0] > max_name_size or damage_code_in(record) > 4 or place_code_in(record) > 2 {
-    return :unreadable
-  }
-
+  if record[0] > max_name_size or not has_known_codes(record) { return :unreadable }
   if name_in(record).utf8() is none { return :unreadable }
-  if place_code_in(record) == 2 { :leaving(entry_in(record)) } else { :letter(entry_in(record)) }
+
+  entry = entry_in(record)
+  if place_code_in(record) == leaving_code { :leaving(entry) } else { :letter(entry) }
 }
 
 inline fn name_in(record: [u8]) -> [u8] { record[name_start..name_start + Int(record[0])] }
 
-inline fn damage_code_in(record: [u8]) -> u8 { record[codes_at] % 16 }
+inline fn damage_code_in(record: [u8]) -> u8 { record[codes_at] % place_code_unit }
 
-inline fn place_code_in(record: [u8]) -> u8 { record[codes_at] / 16 }
+inline fn place_code_in(record: [u8]) -> u8 { record[codes_at] / place_code_unit }
+
+inline fn has_known_codes(record: [u8]) -> Bool {
+  damage_code_in(record) <= last_damage_code and place_code_in(record) <= last_place_code
+}
 
 inline fn title_in(record: [u8]) -> Title {
   Title {
     name: name_in(record),
-    place: if place_code_in(record) == 1 { :wastebasket } else { :desk },
+    place: if place_code_in(record) == wastebasket_code { :wastebasket } else { :desk },
   }
 }
 
 inline fn entry_in(record: [u8]) -> Entry {
   first = record.load_le32(first_at)
+  code = damage_code_in(record)
+  is_rescued = code == rescued_code or code == rescued_cross_linked_code
   Entry {
     title: title_in(record),
     first: if first == no_cluster { none } else { first },
     size: record.load_le32(size_at),
-    checksum: if damage_code_in(record) is 3 | 4 { none } else { record.load_le32(checksum_at) },
-    damage: match damage_code_in(record) {
-      0 => none
-      1 | 4 => :cross_linked
-      2 => :broken_chain
-      else => :lost_entry
-    },
+    checksum: if is_rescued { none } else { record.load_le32(checksum_at) },
+    damage: damage_for(code),
   }
 }
 
@@ -153,15 +172,12 @@ fn sector_of(layout: Layout, slot: Slot) -> Size {
 
 fn offset_of(slot: Slot) -> Size { Int(slot) % entries_per_sector * entry_size }
 
-fn put(edit sector: Sector, slot: Slot, entry: Entry?, is_leaving: Bool = false) {
-  claim if is_storable(entry) {
-    contents_in(record_in(sector, slot), slot) == contents_for(entry, is_leaving)
-  }
-
+fn put(edit sector: Sector, slot: Slot, contents: Contents) {
+  claim if is_storable(contents) { contents_in(record_in(sector, slot), slot) == contents }
   claim every at in 0..512 { at / 64 == slot % 8 or sector[at] == (old sector)[at] }
 
   at = offset_of(slot)
-  sector[at..at + entry_size].copy_from(encode(entry, slot, is_leaving))
+  sector[at..at + entry_size].copy_from(encode(contents, slot))
 }
 
 inline fn record_at(disk: Disk, layout: Layout, slot: Slot) -> [u8] {
@@ -202,21 +218,19 @@ pub inline fn prefetch(disk: Disk, layout: Layout, slot: Slot) {
   record_at(disk, layout, slot).prefetch(0)
 }
 
-// Puts an entry in a slot, or makes the slot vacant, in a single write.
-pub fn store(edit disk: Disk, layout: Layout, slot: Slot, entry: Entry?, is_leaving: Bool = false)
-    fails Problem {
-  proved require layout.fits(disk), slot < layout.slot_count(), is_storable(entry)
+// Changes what a slot holds, in a single write.
+pub fn store(edit disk: Disk, layout: Layout, slot: Slot, contents: Contents) fails Problem {
+  proved require layout.fits(disk), slot < layout.slot_count(), is_storable(contents)
   claim layout.changes_only(old disk, disk, :directory)
   claim if fails { disk.sectors == old disk.sectors and fails :ejected }
   claim fails == disk.is_ejected()
 
-  // The slot holds the entry, and every other slot is as it was.
+  // Every other slot is as it was.
   claim if succeeds {
-    contents_on(disk, layout)
-      == contents_on(old disk, layout).with_item_at(slot, contents_for(entry, is_leaving))
+    contents_on(disk, layout) == contents_on(old disk, layout).with_item_at(slot, contents)
   }
 
-  disk.rewrite(sector_of(layout, slot), (edit sector) => put(edit sector, slot, entry, is_leaving))
+  disk.rewrite(sector_of(layout, slot), (edit sector) => put(edit sector, slot, contents))
   proof one_record_changes(
     layout.sectors_in(old disk, :directory),
     layout.sectors_in(disk, :directory),
@@ -240,43 +254,42 @@ pub fn amend(edit disk: Disk, layout: Layout, slot: Slot, first: Cluster?, damag
 
   proof record_is_read(disk, layout, slot)
   record = copy record_at(disk, layout, slot)
-  store(edit disk, layout, slot, Entry { ..entry_in(record), first, damage })
+  store(edit disk, layout, slot, :letter(Entry { ..entry_in(record), first, damage }))
 }
 
-// Rewrites an entry with nothing changed but its place.
-pub fn move(edit disk: Disk, layout: Layout, slot: Slot, place: Place, is_leaving: Bool = false)
-    fails Problem {
+// Rewrites an entry with nothing changed but its name or its place. If it was leaving, that's over.
+pub fn retitle(edit disk: Disk, layout: Layout, slot: Slot, title: Title) fails Problem {
   spec was = contents_on(old disk, layout)
 
   proved require layout.fits(disk), has_letter(was, slot) or leaver_at(was, slot) is not none
+  proved require 1 <= title.name.size <= max_name_size, is_utf8(title.name)
   claim layout.changes_only(old disk, disk, :directory)
   claim if fails { disk.sectors == old disk.sectors and fails :ejected }
   claim fails == disk.is_ejected()
   claim if succeeds and (entry_at(was, slot) else leaver_at(was, slot)) is some(entry) {
-    contents_on(disk, layout)
-      == was.with_item_at(slot, contents_for(entry.moved_to(place), is_leaving))
+    contents_on(disk, layout) == was.with_item_at(slot, :letter(Entry { ..entry, title }))
   }
 
   proof record_is_read(disk, layout, slot)
-  record = copy record_at(disk, layout, slot)
-  store(edit disk, layout, slot, entry_in(record).moved_to(place), is_leaving)
+  Entry { first, size, checksum, damage, .. } = entry_in(record_at(disk, layout, slot))
+  store(edit disk, layout, slot, :letter(Entry { title, first, size, checksum, damage }))
 }
 
-// Rewrites an entry with nothing changed but its name.
-pub fn rename(edit disk: Disk, layout: Layout, slot: Slot, name: Str) fails Problem {
+// Rewrites the entry of a letter on the desk, to say that it's leaving.
+pub fn mark_leaving(edit disk: Disk, layout: Layout, slot: Slot) fails Problem {
   spec was = contents_on(old disk, layout)
 
-  proved require layout.fits(disk), has_letter(was, slot), 1 <= name.size <= max_name_size
+  proved require layout.fits(disk), entry_at(was, slot)?.title.place == :desk
   claim layout.changes_only(old disk, disk, :directory)
   claim if fails { disk.sectors == old disk.sectors and fails :ejected }
   claim fails == disk.is_ejected()
   claim if succeeds and entry_at(was, slot) is some(entry) {
-    contents_on(disk, layout) == was.with_item_at(slot, :letter(entry.renamed(name)))
+    contents_on(disk, layout) == was.with_item_at(slot, :leaving(entry))
   }
 
   proof record_is_read(disk, layout, slot)
   record = copy record_at(disk, layout, slot)
-  store(edit disk, layout, slot, entry_in(record).renamed(name))
+  store(edit disk, layout, slot, :leaving(entry_in(record)))
 }
 
 pub fn store_all_vacant(edit disk: Disk, layout: Layout) fails Problem {
@@ -304,7 +317,7 @@ fn vacant_sector(index: Size) -> Sector {
 
   var sector = blank_sector
   for offset in 0..entries_per_sector {
-    put(edit sector, u32(index * entries_per_sector + offset), none)
+    put(edit sector, u32(index * entries_per_sector + offset), :vacant)
   }
 
   sector
@@ -369,23 +382,22 @@ spec fn contents_in(record: [u8], slot: Int) -> Contents {
   if record[47] / 16 == 2 { :leaving(entry) } else { :letter(entry) }
 }
 
-pub spec fn contents_for(entry: Entry?, is_leaving: Bool) -> Contents {
-  letter = entry else return :vacant
-  if is_leaving { :leaving(letter.moved_to(:desk)) } else { :letter(letter) }
+spec fn is_well_formed(contents: Contents) -> Bool {
+  contents is :unreadable or is_storable(contents)
 }
 
-spec fn is_well_formed(contents: Contents) -> Bool {
+// Whether it would read back as it's written.
+pub spec fn is_storable(contents: Contents) -> Bool {
   match contents {
-    :letter(entry) | :leaving(entry) => is_storable(entry)
-    :vacant | :unreadable => true
+    :vacant => true
+    :letter(entry) => is_encodable(entry)
+    :leaving(entry) => is_encodable(entry) and entry.title.place == :desk
+    :unreadable => false
   }
 }
 
-pub spec fn is_storable(entry: Entry?) -> Bool {
-  letter = entry else return true
-  is_utf8(letter.title.name)
-    and letter.first != no_cluster
-    and has_code(letter.damage, letter.checksum)
+spec fn is_encodable(entry: Entry) -> Bool {
+  is_utf8(entry.title.name) and entry.first != no_cluster and has_code(entry.damage, entry.checksum)
 }
 
 // A rescued letter is always marked, as :lost_entry or :cross_linked.

@@ -13,7 +13,8 @@ part proofs/handover
 import ./catalog { are_rising }
 import ./chains { is_on }
 import ./directory {
-  Contents, Entry, Place, contents_on, entry_at, is_storable, leaver_at, on_desk,
+  Contents, Entry, Place, Title, contents_on, entry_at, in_wastebasket, is_storable, leaver_at,
+  on_desk,
 }
 import ./disk { Disk }
 import ./layout { Layout, Slot }
@@ -29,7 +30,7 @@ pub fn hand_over(edit disk: Disk, layout: Layout, outgoing: Slot, incoming: Slot
   spec done = handed_over(was, outgoing, incoming, entry)
 
   proved require layout.fits(disk),
-    is_storable(entry),
+    is_storable(:letter(entry)),
     can_hand_over(was, outgoing, incoming, entry)
   claim never panics except [Disk.count_write]
   claim fails or disk.is_still_in(old disk)
@@ -45,9 +46,9 @@ pub fn hand_over(edit disk: Disk, layout: Layout, outgoing: Slot, incoming: Slot
     or (fails and settled_contents(contents_on(disk, layout)) == was)
 
   proof second_write_decides(was, outgoing, incoming, entry)
-  directory.move(edit disk, layout, outgoing, :desk, is_leaving: true)
-  directory.store(edit disk, layout, incoming, entry)
-  directory.move(edit disk, layout, outgoing, :wastebasket)
+  directory.mark_leaving(edit disk, layout, outgoing)
+  directory.store(edit disk, layout, incoming, :letter(entry))
+  directory.retitle(edit disk, layout, outgoing, in_wastebasket(entry.title.name))
 }
 
 // Gives each leaving letter in these slots its place for good, and returns whether there were any.
@@ -99,7 +100,8 @@ pub fn settle(edit disk: Disk, layout: Layout, taken: Names, slots: [Slot]) -> B
     is_replaced = seen.has(name) or taken.find(disk, layout, Key.of(on_desk(name))) is not none
     prove seen.has(name) == (first_leaver(was, name) != Int(slot))
     prove is_replaced == (place_due(was, slot, name) == :wastebasket)
-    directory.move(edit disk, layout, slot, if is_replaced { :wastebasket } else { :desk })
+    place: Place = if is_replaced { :wastebasket } else { :desk }
+    directory.retitle(edit disk, layout, slot, Title { name, place })
     seen.add(name)
   }
 

@@ -481,7 +481,7 @@ fn clear_slots(edit disk: Disk, layout: Layout, slots: [Slot]) fails Problem {
       contents_on(disk, layout)[slots[later]] == was[slots[later]]
     }
 
-    directory.store(edit disk, layout, slot, none)
+    directory.store(edit disk, layout, slot, :vacant)
   }
 }
 

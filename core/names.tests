@@ -7,7 +7,12 @@ const forty = Layout.of(sectors_for(40))
 fn filed(titles: [Title]) -> (Disk, Names) {
   var disk = Disk.blank(forty.sector_count), names = Names.new(0)
   for slot, title in titles {
-    directory.store(edit disk, forty, u32(slot), Entry { title, first: none, size: 0, checksum: 0 })
+    directory.store(
+      edit disk,
+      forty,
+      u32(slot),
+      :letter(Entry { title, first: none, size: 0, checksum: 0 }),
+    )
     names.add(Key.of(title), u32(slot), none)
   }
 

@@ -56,7 +56,7 @@ pub fn rescue(edit disk: Disk, layout: Layout, taken: Names, lost_slots: [Slot])
     size = u32(chain.size * cluster_size)
     entry = Entry { title: on_desk(name), first, size, checksum: none, damage: :lost_entry }
     prove entry == rescued_entry(links, was, slot)
-    directory.store(edit disk, layout, slot, entry)
+    directory.store(edit disk, layout, slot, :letter(entry))
   }
 }
 

@@ -13,8 +13,8 @@ import ./chains {
   Chains, are_distinct, chain_from, is_chain, is_free_list, is_on, is_path, is_split,
 }
 import ./directory {
-  Contents, Damage, Entry, Place, Title, contents_for, contents_on, covers_damage, entry_at,
-  has_letter, in_wastebasket, is_storable, max_name_size, on_desk,
+  Contents, Damage, Entry, Place, Title, contents_on, covers_damage, entry_at, has_letter,
+  in_wastebasket, is_storable, max_name_size, on_desk,
 }
 import ./disk { Disk }
 import ./fat { Link, links_on, tables_agree }
@@ -94,7 +94,7 @@ pub fn Volume.save(edit self, edit disk: Disk, name: Str, text: [u8]) fails Prob
   // This one write turns the old letter into the new one.
   first = @chains.chain.first()
   entry = Entry { title: key.title, first, size: u32(text.size), checksum }
-  directory.store(edit disk, @layout, slot, entry)
+  directory.store(edit disk, @layout, slot, :letter(entry))
   proof switch_is_whole(written, state_on(disk, @layout), slot, title, @chains.chain)
   proof others_stay_untouched(earlier, written, state_on(disk, @layout), slot, title)
   prove state_on(disk, @layout).look_up(title) == :whole(text)
@@ -135,7 +135,7 @@ pub fn Volume.delete(edit self, edit disk: Disk, title: Title) fails Problem {
   key = Key.of(title)
   slot = @find(disk, key) else fail :not_found
   first = directory.load(disk, @layout, slot).first
-  directory.store(edit disk, @layout, slot, none)
+  directory.store(edit disk, @layout, slot, :vacant)
   proof switch_is_whole(earlier, state_on(disk, @layout), slot, title, [])
   proof others_stay_untouched(earlier, earlier, state_on(disk, @layout), slot, title)
   @catalog.remove(key, slot)
@@ -310,7 +310,7 @@ fn Volume.enter_revision(
   }
 
   proved require @knows(disk),
-    is_storable(entry),
+    is_storable(:letter(entry)),
     can_hand_over(earlier.contents, outgoing, incoming, entry)
   proved require @catalog.names.filed.get(outgoing) == entry.title
   proved require if has_draft {
@@ -449,7 +449,7 @@ fn Volume.move(edit self, edit disk: Disk, title: Title, place: Place) fails Pro
   key = Key.of(title)
   slot = @find(disk, key) else fail :not_found
   first = directory.load(disk, @layout, slot).first
-  directory.move(edit disk, @layout, slot, place)
+  directory.retitle(edit disk, @layout, slot, Title { ..title, place })
   proof move_is_whole(earlier, state_on(disk, @layout), slot, title, to, [])
   @catalog.move(key, Key.of(Title { ..title, place }), slot, first)
 }
@@ -513,7 +513,7 @@ fn Volume.rename_entry(edit self, edit disk: Disk, title: Title, name: Str) fail
   key = Key.of(title)
   slot = @find(disk, key) else fail :not_found
   first = directory.load(disk, @layout, slot).first
-  directory.rename(edit disk, @layout, slot, name)
+  directory.retitle(edit disk, @layout, slot, Title { ..title, name })
   proof move_is_whole(earlier, state_on(disk, @layout), slot, title, to, [])
   @catalog.rename(key, Key.of(Title { ..title, name }), slot, first)
 }
