@@ -247,16 +247,23 @@ pub fn Catalog.update(edit self, key: Key, slot: Slot, first: Cluster?) {
   @names.set_first(key, slot, first)
 }
 
-// Notes that a letter has changed places. It keeps its name, and so its position in the order.
-pub fn Catalog.move(edit self, from: Key, to: Key, slot: Slot, first: Cluster?) {
+// Notes that a letter's entry has a new name or place. It keeps its slot.
+pub fn Catalog.retitle(edit self, from: Key, to: Key, slot: Slot, first: Cluster?) {
   proved require @is_valid(), from.is_right(), @names.filed.get(slot) == from.title
-  proved require is_new(to, @names.filed), to.title.name == from.title.name
+  proved require is_new(to, @names.filed)
   claim never panics
   claim is_added(old @names.filed, @names.filed, slot, to.title) and @takes_over_from(old self)
-  claim identical(self, Catalog { ..old self, names: @names })
+  claim if to.title.name == from.title.name {
+    identical(self, Catalog { ..old self, names: @names })
+  }
 
   @names.remove(from, slot)
   @names.add(to, slot, first)
+
+  // Only a new name needs a new position in the order.
+  if to.title.name == from.title.name { return }
+  if @states[slot] == :placed { @newcomers.push(slot) }
+  @states[slot] = :new
 }
 
 // Notes that a letter and the discarded one of its name have changed places.
@@ -287,19 +294,6 @@ pub fn Catalog.exchange(
   @names.remove(discarded, incoming)
   @names.add(discarded, outgoing, outgoing_first)
   @names.add(current, incoming, incoming_first)
-}
-
-// Notes that a letter's entry has a new name. It keeps its slot, but has to be placed afresh.
-pub fn Catalog.rename(edit self, from: Key, to: Key, slot: Slot, first: Cluster?) {
-  proved require @is_valid(), from.is_right(), @names.filed.get(slot) == from.title
-  proved require is_new(to, @names.filed)
-  claim never panics
-  claim is_added(old @names.filed, @names.filed, slot, to.title) and @takes_over_from(old self)
-
-  @names.remove(from, slot)
-  @names.add(to, slot, first)
-  if @states[slot] == :placed { @newcomers.push(slot) }
-  @states[slot] = :new
 }
 
 // Notes that a letter's entry has been cleared.

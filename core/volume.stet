@@ -166,9 +166,10 @@ pub fn Volume.discard(edit self, edit disk: Disk, name: Str) fails Problem {
     succeeds or (fails :ejected and disk.is_ejected())
   }
 
+  slot = @find(disk, Key.of(on_desk(name))) else fail :not_found
   _ = @read_outgoing(disk, name)
   @displace(edit disk, name)
-  @move(edit disk, on_desk(name), :wastebasket)
+  @retitle(edit disk, slot, on_desk(name), in_wastebasket(name))
 }
 
 // After an ejection, the catalog may be behind the directory.
@@ -339,7 +340,7 @@ fn Volume.enter_revision(
   if has_draft {
     @catalog.exchange(entry.title.name, outgoing, outgoing_first, incoming, entry.first)
   } else {
-    @catalog.move(key, Key.of(in_wastebasket(entry.title.name)), outgoing, outgoing_first)
+    @catalog.retitle(key, Key.of(in_wastebasket(entry.title.name)), outgoing, outgoing_first)
     prove @catalog.next_vacant(@layout) == incoming
     @catalog.add(disk, @layout, key, entry.first)
   }
@@ -367,7 +368,7 @@ pub fn Volume.restore(edit self, edit disk: Disk, name: Str) fails Problem {
   if @find(disk, Key.of(on_desk(name))) is some(outgoing) {
     @exchange(edit disk, name, outgoing, incoming)
   } else {
-    @move(edit disk, in_wastebasket(name), :desk)
+    @retitle(edit disk, incoming, in_wastebasket(name), on_desk(name))
   }
 }
 
@@ -413,6 +414,7 @@ fn Volume.displace(edit self, edit disk: Disk, name: Str) fails Problem {
   claim fails or disk.is_still_in(old disk)
   claim @survives(old self, old disk, disk)
     and state_on(disk, @layout).leaves_other_names_in(earlier, name)
+    and state_on(disk, @layout).leaves_others_in(earlier, in_wastebasket(name))
   claim state_on(disk, @layout).namesakes(name).at_most_displaces(earlier.namesakes(name))
   claim if succeeds {
     @is_mounted_on(disk)
@@ -427,31 +429,6 @@ fn Volume.displace(edit self, edit disk: Disk, name: Str) fails Problem {
   }
 
   @delete(edit disk, in_wastebasket(name)) catch :not_found {}
-}
-
-// Moves a letter to a place that has none of its name, in one write.
-fn Volume.move(edit self, edit disk: Disk, title: Title, place: Place) fails Problem {
-  spec earlier = state_on(old disk, old @layout)
-  spec to = Title { ..title, place }
-
-  proved require @is_mounted_on(disk),
-    earlier.look_up(title) is not :missing,
-    earlier.look_up(to) is :missing
-  claim never panics except [Disk.count_write]
-  claim fails or disk.is_still_in(old disk)
-  claim @survives(old self, old disk, disk)
-  claim if succeeds {
-    @is_mounted_on(disk) and has_moved(earlier, state_on(disk, @layout), title, to)
-  } else {
-    fails :ejected and disk.is_ejected() and state_on(disk, @layout) == earlier
-  }
-
-  key = Key.of(title)
-  slot = @find(disk, key) else fail :not_found
-  first = directory.load(disk, @layout, slot).first
-  directory.retitle(edit disk, @layout, slot, Title { ..title, place })
-  proof move_is_whole(earlier, state_on(disk, @layout), slot, title, to, [])
-  @catalog.move(key, Key.of(Title { ..title, place }), slot, first)
 }
 
 pub fn Volume.rename(edit self, edit disk: Disk, name: Str, new_name: Str) fails Problem {
@@ -478,44 +455,45 @@ pub fn Volume.rename(edit self, edit disk: Disk, name: Str, new_name: Str) fails
     succeeds or (fails :ejected and disk.is_ejected())
   }
 
-  if not @has(disk, on_desk(name)) { fail :not_found }
+  slot = @find(disk, Key.of(on_desk(name))) else fail :not_found
   if not (1 <= new_name.size <= max_name_size) { fail :bad_name }
   if new_name == name { return }
   if @has(disk, on_desk(new_name)) { fail :name_taken }
 
   // The discarded letter goes first, so the rename is complete once the letter has its new name.
-  if @has(disk, in_wastebasket(name)) {
+  if @find(disk, Key.of(in_wastebasket(name))) is some(draft) {
     // Two discarded letters can't share the name, and neither may be lost.
     if @has(disk, in_wastebasket(new_name)) { fail :name_taken }
-    @rename_entry(edit disk, in_wastebasket(name), new_name)
+    @retitle(edit disk, draft, in_wastebasket(name), in_wastebasket(new_name))
   }
 
-  @rename_entry(edit disk, on_desk(name), new_name)
+  @retitle(edit disk, slot, on_desk(name), on_desk(new_name))
 }
 
-// Gives a letter a name that no other in its place has, in one write.
-fn Volume.rename_entry(edit self, edit disk: Disk, title: Title, name: Str) fails Problem {
+// Gives the letter in this slot a title that no other has, in one write.
+fn Volume.retitle(edit self, edit disk: Disk, slot: Slot, from: Title, to: Title) fails Problem {
   spec earlier = state_on(old disk, old @layout)
-  spec to = Title { ..title, name }
 
-  proved require @is_mounted_on(disk), 1 <= name.size <= max_name_size
-  proved require earlier.look_up(title) is not :missing, earlier.look_up(to) is :missing
+  proved require @is_mounted_on(disk), 1 <= to.name.size <= max_name_size, is_utf8(to.name)
+  proved require is_titled(earlier.contents, slot, from), earlier.look_up(to) is :missing
   claim never panics except [Disk.count_write]
   claim fails or disk.is_still_in(old disk)
   claim @survives(old self, old disk, disk)
-    and state_on(disk, @layout).at_most_renames(earlier, title.name, name)
+  claim if to.place == from.place {
+    state_on(disk, @layout).at_most_renames(earlier, from.name, to.name)
+  }
+
   claim if succeeds {
-    @is_mounted_on(disk) and has_moved(earlier, state_on(disk, @layout), title, to)
+    @is_mounted_on(disk) and has_moved(earlier, state_on(disk, @layout), from, to)
   } else {
     fails :ejected and disk.is_ejected() and state_on(disk, @layout) == earlier
   }
 
-  key = Key.of(title)
-  slot = @find(disk, key) else fail :not_found
+  prove is_home_of(earlier.contents, slot, from) and @catalog.names.filed.get(slot) == from
   first = directory.load(disk, @layout, slot).first
-  directory.retitle(edit disk, @layout, slot, Title { ..title, name })
-  proof move_is_whole(earlier, state_on(disk, @layout), slot, title, to, [])
-  @catalog.rename(key, Key.of(Title { ..title, name }), slot, first)
+  directory.retitle(edit disk, @layout, slot, to)
+  proof move_is_whole(earlier, state_on(disk, @layout), slot, from, to, [])
+  @catalog.retitle(Key.of(from), Key.of(to), slot, first)
 }
 
 pub fn Volume.read(self, disk: Disk, title: Title) -> List<u8> fails Problem {
