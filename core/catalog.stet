@@ -226,6 +226,28 @@ pub fn Catalog.next_vacant(self, layout: Layout) -> Slot? {
   if @states.size < layout.slot_count() { u32(@states.size) } else { none }
 }
 
+// Notes that a letter's entry has been written to the slot that's meant for its title.
+pub inline fn Catalog.enter(
+  edit self,
+  disk: Disk,
+  layout: Layout,
+  key: Key,
+  slot: Slot,
+  first: Cluster?,
+) {
+  proved require layout.fits(disk), @is_ready(layout.slot_count()), key.is_right()
+  proved require are_in(@names.filed, contents_on(disk, layout)), key.title.name.size <= 46
+  proved require @is_meant_for(layout, slot, key.title)
+  claim never panics
+  claim @is_ready(layout.slot_count()) and is_added(old @names.filed, @names.filed, slot, key.title)
+
+  if @next_vacant(layout) == slot {
+    @add(disk, layout, key, first)
+  } else {
+    @update(key, slot, first)
+  }
+}
+
 // Notes a new letter, whose entry has been written to the next vacant slot.
 pub fn Catalog.add(edit self, disk: Disk, layout: Layout, key: Key, first: Cluster?) {
   proved require layout.fits(disk), @is_ready(layout.slot_count()), @next_vacant(layout) is not none
@@ -240,7 +262,7 @@ pub fn Catalog.add(edit self, disk: Disk, layout: Layout, key: Key, first: Clust
 }
 
 // Notes that a letter's entry now leads to another chain.
-pub fn Catalog.update(edit self, key: Key, slot: Slot, first: Cluster?) {
+fn Catalog.update(edit self, key: Key, slot: Slot, first: Cluster?) {
   proved require @is_valid(), key.is_right(), @names.filed.get(slot) == key.title
   claim @names.filed == old @names.filed and @takes_over_from(old self)
 
@@ -354,6 +376,15 @@ pub spec fn Catalog.agrees_with(self, contents: [Contents]) -> Bool {
   @is_ready(contents.size) and are_in(@names.filed, contents) and every slot in 0..contents.size {
     @names.filed.has(u32.wrap(slot)) or contents[slot] is :vacant
   }
+}
+
+// Whether a new entry of this title goes in this slot. That's the one which has the title or, if
+// none does, the next vacant one.
+pub spec fn Catalog.is_meant_for(self, layout: Layout, slot: Slot, title: Title) -> Bool {
+  require @is_ready(layout.slot_count())
+
+  @names.filed.get(slot) == title
+    or (@next_vacant(layout) == slot and not has_title(@names.filed, title))
 }
 
 // Whether it's valid for a directory of this size, and can hand out each slot that isn't filed.

@@ -18,7 +18,7 @@ import ./directory {
 }
 import ./disk { Disk }
 import ./fat { Link, links_on, tables_agree }
-import ./handover { after_settling, can_hand_over, hand_over, handed_over, is_settled }
+import ./handover { after_settling, can_hand_over, handed_over, is_settled }
 import ./links
 import ./layout { Cluster, Layout, Slot, cluster_size, clusters_for }
 import ./names { Filed, Key, are_in, has_title, have_one_slot_each }
@@ -78,32 +78,16 @@ pub fn Volume.save(edit self, edit disk: Disk, name: Str, text: [u8]) fails Prob
   if not (1 <= name.size <= max_name_size) { fail :bad_name }
   if clusters_for(text.size) > @chains.free.size { fail :disk_full }
   key = Key.of(on_desk(name))
-  @catalog.names.prefetch(key)
-  @prefetch_free(disk, 3)
-  checksum = crc.crc32(0, text)
-  found = @find(disk, key)
-  slot = found else @catalog.next_vacant(@layout) else fail :directory_full
-  replaced = if found is none { none } else { directory.load(disk, @layout, slot).first }
-
-  prove is_home_of(earlier.contents, slot, title)
-    and replaced == entry_at(earlier.contents, slot)?.first
-  @write_chain(edit disk, slot, text)
+  Pending { slot, entry, replaced } = @write_text(edit disk, key, text)
   spec written = state_on(disk, @layout)
   proof nothing_shows_yet(earlier, written, title)
 
   // This one write turns the old letter into the new one.
-  first = @chains.chain.first()
-  entry = Entry { title: key.title, first, size: u32(text.size), checksum }
   directory.store(edit disk, @layout, slot, :letter(entry))
   proof switch_is_whole(written, state_on(disk, @layout), slot, title, @chains.chain)
   proof others_stay_untouched(earlier, written, state_on(disk, @layout), slot, title)
   prove state_on(disk, @layout).look_up(title) == :whole(text)
-  if found is none {
-    @catalog.add(disk, @layout, key, first)
-  } else {
-    @catalog.update(key, slot, first)
-  }
-
+  @catalog.enter(disk, @layout, key, slot, entry.first)
   prove @knows(disk)
   @release(edit disk, replaced)
   @prefetch_free(disk, 0)
@@ -167,7 +151,9 @@ pub fn Volume.discard(edit self, edit disk: Disk, name: Str) fails Problem {
   }
 
   slot = @find(disk, Key.of(on_desk(name))) else fail :not_found
-  _ = @read_outgoing(disk, name)
+
+  // A damaged letter mustn't displace the only good copy.
+  if not @reads(disk, on_desk(name)) and @reads(disk, in_wastebasket(name)) { fail :damaged }
   @displace(edit disk, name)
   @retitle(edit disk, slot, on_desk(name), in_wastebasket(name))
 }
@@ -197,13 +183,18 @@ pub fn Volume.revise(edit self, edit disk: Disk, name: Str, text: [u8]) fails Pr
 
   proof agreement_leaves_none_lost(@catalog, earlier.contents)
   proof free_list_counts_free_links(@chains.free, earlier.links)
-  if @find(disk, Key.of(on_desk(name))) is none {
+  outgoing = @find(disk, Key.of(on_desk(name))) else {
     @save(edit disk, name, text)
     return
   }
 
-  // A repeat would only put a copy of the letter in its draft's place.
-  if @read_outgoing(disk, name) is some(current) and current == text { return }
+  // A repeat would only put a copy of the letter in its draft's place. As in a discard, a damaged
+  // letter mustn't displace the only good copy.
+  if @whole_text(disk, on_desk(name)) is some(current) {
+    if current == text { return }
+  } else if @reads(disk, in_wastebasket(name)) {
+    fail :damaged
+  }
 
   // The draft only goes first if the text needs its clusters, and will then fit.
   shortfall = clusters_for(text.size) - @chains.free.size
@@ -212,31 +203,24 @@ pub fn Volume.revise(edit self, edit disk: Disk, name: Str, text: [u8]) fails Pr
     @displace(edit disk, name)
   }
 
-  @supersede(edit disk, name, text)
-}
-
-// Returns the text of a letter that's to go to the wastebasket, or none if it's damaged. It refuses
-// a damaged one that would displace a draft that reads.
-fn Volume.read_outgoing(self, disk: Disk, name: Str) -> List<u8>? fails Problem {
-  spec had = state_on(disk, @layout).namesakes(name)
-
-  proved require @is_mounted_on(disk)
-  claim never panics
-  claim match had.letter {
-    :whole(whole) => succeeds and result is some(text) and text == whole
-    :damaged(_) => if had.discarded is :whole(_) {
-      fails :damaged
-    } else {
-      succeeds and result is none
-    }
-    :missing => fails :not_found
-    :tangled => false
+  // The new entry is written over that of any draft, so the one write that makes the change is also
+  // what displaces that.
+  spec ready = state_on(disk, @layout)
+  proof agreement_leaves_none_lost(@catalog, ready.contents)
+  prove is_home_of(ready.contents, outgoing, on_desk(name))
+  Pending { slot, entry, replaced } = @write_text(edit disk, Key.of(in_wastebasket(name)), text)
+  revision = entry.moved_to(:desk)
+  spec written = state_on(disk, @layout)
+  spec revised = State {
+    ..written,
+    contents: handed_over(written.contents, outgoing, slot, revision),
   }
 
-  some(@read(disk, on_desk(name))) catch :damaged {
-    _ = @read(disk, in_wastebasket(name)) catch :damaged | :not_found { return none }
-    fail :damaged
-  }
+  prove written.namesakes(name) == ready.namesakes(name)
+  proof revision_is_whole(written, outgoing, slot, revision, @chains.chain)
+  prove has_replaced(ready, revised, name, :whole(text))
+  @hand_over(edit disk, outgoing, slot, revision)
+  @release(edit disk, replaced)
 }
 
 // This walks the chain, since a damaged letter may hold fewer clusters than its size calls for.
@@ -249,61 +233,10 @@ fn Volume.clusters_held(self, disk: Disk, title: Title) -> Size {
   chains.length_from(disk, @layout, directory.load(disk, @layout, slot).first)
 }
 
-// Saves a text, and moves the letter of its name to the wastebasket. The new entry is written over
-// that of any draft, so the one write that makes the change is also what displaces that.
-fn Volume.supersede(edit self, edit disk: Disk, name: Str, text: [u8]) fails Problem {
-  spec earlier = state_on(old disk, old @layout)
-  spec had = earlier.namesakes(name)
-
-  proved require @is_mounted_on(disk), clusters_for(text.size) <= @chains.free.size
-  proved require had.letter is not :missing, not had.has_only_draft_whole()
-  claim never panics except [Disk.count_write]
-  claim fails or disk.is_still_in(old disk)
-  claim @changes_only_name(old self, old disk, disk, name)
-  claim if succeeds { @is_mounted_on(disk) and @survives(old self, old disk, disk) }
-  claim @namesakes_due(disk, name) == had.replaced_by(:whole(text))
-    or (fails and @namesakes_due(disk, name) == had)
-  claim if had.discarded is not :missing or earlier.contents.has(:vacant) {
-    succeeds or (fails :ejected and disk.is_ejected())
-  } else {
-    fails :directory_full and disk == old disk and identical(self, old self)
-  }
-
-  proof agreement_leaves_none_lost(@catalog, earlier.contents)
-  proof free_list_counts_free_links(@chains.free, earlier.links)
-  key = Key.of(on_desk(name))
-  outgoing = @find(disk, key) else fail :not_found
-  draft = @find(disk, Key.of(in_wastebasket(name)))
-  incoming = draft else @catalog.next_vacant(@layout) else fail :directory_full
-  displaced = if draft is none { none } else { directory.load(disk, @layout, incoming).first }
-  proof if draft is none { unfiled_slot_is_vacant(@catalog, earlier.contents, incoming) }
-  @write_chain(edit disk, incoming, text)
-  spec written = state_on(disk, @layout)
-  prove written.namesakes(name) == had
-
-  first = @chains.chain.first()
-  entry = Entry { title: key.title, first, size: u32(text.size), checksum: crc.crc32(0, text) }
-  spec revised = State {
-    ..written,
-    contents: handed_over(written.contents, outgoing, incoming, entry),
-  }
-
-  proof revision_is_whole(written, outgoing, incoming, entry, @chains.chain)
-  prove has_replaced(earlier, revised, name, :whole(text))
-  @enter_revision(edit disk, outgoing, incoming, entry, has_draft: draft is not none)
-  @release(edit disk, displaced)
-}
-
-// Hands the letter's name over to a new entry, in its draft's slot or else the next vacant one, and
-// tells the catalog.
-fn Volume.enter_revision(
-  edit self,
-  edit disk: Disk,
-  outgoing: Slot,
-  incoming: Slot,
-  entry: Entry,
-  has_draft: Bool,
-) fails Problem {
+// Discards the letter in the outgoing slot, and puts `entry` on the desk in its stead. That goes in
+// the slot that's meant for the draft.
+fn Volume.hand_over(edit self, edit disk: Disk, outgoing: Slot, incoming: Slot, entry: Entry)
+    fails Problem {
   spec earlier = state_on(old disk, old @layout)
   spec revised = State {
     ..earlier,
@@ -314,13 +247,7 @@ fn Volume.enter_revision(
     is_storable(:letter(entry)),
     can_hand_over(earlier.contents, outgoing, incoming, entry)
   proved require @catalog.names.filed.get(outgoing) == entry.title
-  proved require if has_draft {
-    @catalog.names.filed.get(incoming) == in_wastebasket(entry.title.name)
-  } else {
-    @catalog.next_vacant(@layout) == incoming
-      and slot_titled(earlier.contents, in_wastebasket(entry.title.name)) is none
-  }
-
+  proved require @catalog.is_meant_for(@layout, incoming, in_wastebasket(entry.title.name))
   claim never panics except [Disk.count_write]
   claim fails or disk.is_still_in(old disk)
   claim identical(self, Volume { ..old self, catalog: @catalog })
@@ -334,15 +261,16 @@ fn Volume.enter_revision(
   claim after_settling(state_on(disk, @layout)) == revised
     or (fails and after_settling(state_on(disk, @layout)) == earlier)
 
-  key = Key.of(entry.title)
+  name = entry.title.name
   outgoing_first = directory.load(disk, @layout, outgoing).first
-  hand_over(edit disk, @layout, outgoing, incoming, entry)
-  if has_draft {
-    @catalog.exchange(entry.title.name, outgoing, outgoing_first, incoming, entry.first)
-  } else {
-    @catalog.retitle(key, Key.of(in_wastebasket(entry.title.name)), outgoing, outgoing_first)
+  handover.hand_over(edit disk, @layout, outgoing, incoming, entry)
+  if @catalog.next_vacant(@layout) == incoming {
+    key = Key.of(entry.title)
+    @catalog.retitle(key, Key.of(in_wastebasket(name)), outgoing, outgoing_first)
     prove @catalog.next_vacant(@layout) == incoming
     @catalog.add(disk, @layout, key, entry.first)
+  } else {
+    @catalog.exchange(name, outgoing, outgoing_first, incoming, entry.first)
   }
 }
 
@@ -395,13 +323,10 @@ fn Volume.exchange(edit self, edit disk: Disk, name: Str, outgoing: Slot, incomi
   proof agreement_leaves_none_lost(@catalog, earlier.contents)
   prove is_home_of(earlier.contents, outgoing, on_desk(name))
     and is_home_of(earlier.contents, incoming, in_wastebasket(name))
-  outgoing_first = directory.load(disk, @layout, outgoing).first
   Entry { first, size, checksum, damage, .. } = directory.load(disk, @layout, incoming)
   entry = Entry { title: on_desk(name), first, size, checksum, damage }
   proof exchange_is_whole(earlier, outgoing, incoming, entry, [])
-  hand_over(edit disk, @layout, outgoing, incoming, entry)
-  @catalog.exchange(name, outgoing, outgoing_first, incoming, first)
-  prove @knows(disk)
+  @hand_over(edit disk, outgoing, incoming, entry)
 }
 
 // Purges the discarded letter of this name, if there's one.
@@ -511,6 +436,23 @@ pub fn Volume.read(self, disk: Disk, title: Title) -> List<u8> fails Problem {
   @prefetch_free(disk, 2)
   if text.size != entry.size or crc.crc32(0, text) != entry.checksum { fail :damaged }
   text
+}
+
+// Returns none where `read` would fail.
+fn Volume.whole_text(self, disk: Disk, title: Title) -> List<u8>? {
+  proved require @is_mounted_on(disk)
+  claim never panics
+  claim match state_on(disk, @layout).look_up(title) {
+    :whole(whole) => result is some(text) and text == whole
+    :damaged(_) | :missing => result is none
+    :tangled => false
+  }
+
+  some(@read(disk, title)) catch _ { none }
+}
+
+inline fn Volume.reads(self, disk: Disk, title: Title) -> Bool {
+  @whole_text(disk, title) is not none
 }
 
 pub fn Volume.salvage(self, disk: Disk, title: Title) -> List<u8> fails Problem {
@@ -636,6 +578,64 @@ fn listing_of(entry: Entry) -> Listing {
   Listing { name, size: entry.size, damage: entry.damage }
 }
 
+// A text's entry, which has yet to be written, and the slot that it's for. `replaced` starts the
+// chain of any letter that's there now.
+data Pending { slot: Slot, entry: Entry, replaced: Cluster? }
+
+// The first half of a save or a revise, which changes no letter. It picks the slot that has this
+// title, or else a vacant one, and writes the text for that.
+inline fn Volume.write_text(edit self, edit disk: Disk, key: Key, text: [u8]) -> Pending
+    fails Problem {
+  spec earlier = state_on(old disk, old @layout)
+
+  proved require @is_mounted_on(disk), clusters_for(text.size) <= @chains.free.size
+  proved require key.is_right(), 1 <= key.title.name.size <= max_name_size
+  claim never panics except [Disk.count_write]
+  claim fails or disk.is_still_in(old disk)
+  claim @is_unseen(old self, old disk, disk)
+  claim every cluster in 0..@layout.cluster_count {
+    (old @chains).free.has(u32(cluster))
+      or is_cluster_unchanged(earlier.sectors, data_on(disk, @layout), cluster)
+  }
+
+  claim if earlier.look_up(key.title) is :missing and not earlier.contents.has(:vacant) {
+    fails :directory_full and disk == old disk and identical(self, old self)
+  } else {
+    succeeds or (fails :ejected and disk.is_ejected())
+  }
+
+  claim if succeeds {
+    is_home_of(earlier.contents, result.slot, key.title)
+      and @catalog.is_meant_for(@layout, result.slot, key.title)
+      and result.replaced == entry_at(earlier.contents, result.slot)?.first
+  }
+
+  claim if succeeds {
+    result.entry == Entry {
+      title: key.title,
+      first: @chains.chain.first(),
+      size: u32.wrap(text.size),
+      checksum: crc32_of(0, text),
+    }
+      and result.entry.size == text.size
+      and @has_loose_text(disk, result.slot, text)
+  }
+
+  proof nothing_shows_yet(earlier, earlier, key.title)
+  proof free_list_counts_free_links(@chains.free, earlier.links)
+  @catalog.names.prefetch(key)
+  @prefetch_free(disk, 3)
+  checksum = crc.crc32(0, text)
+  found = @find(disk, key)
+  slot = found else @catalog.next_vacant(@layout) else fail :directory_full
+  replaced = if found is none { none } else { directory.load(disk, @layout, slot).first }
+  proof if found is none { unfiled_slot_is_vacant(@catalog, earlier.contents, slot) }
+
+  @write_chain(edit disk, slot, text)
+  entry = Entry { title: key.title, first: @chains.chain.first(), size: u32(text.size), checksum }
+  Pending { slot, entry, replaced }
+}
+
 // Puts a text in a new chain for this slot. No entry leads to it yet.
 fn Volume.write_chain(edit self, edit disk: Disk, slot: Slot, text: [u8]) fails Problem {
   spec earlier = state_on(old disk, old @layout)
@@ -654,10 +654,7 @@ fn Volume.write_chain(edit self, edit disk: Disk, slot: Slot, text: [u8]) fails 
   }
 
   claim if succeeds {
-    @is_in_order_but_for(disk, @chains.chain)
-      and is_chain(links_on(disk, @layout), slot, @chains.chain.first(), @chains.chain)
-      and @chains.chain.size == clusters_for(text.size)
-      and text_in(data_on(disk, @layout), @chains.chain, text.size) == text
+    @has_loose_text(disk, slot, text)
   } else {
     fails :ejected and disk.is_ejected()
   }

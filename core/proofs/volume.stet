@@ -15,6 +15,14 @@ spec fn Volume.is_in_order_but_for(self, disk: Disk, loose: [Cluster]) -> Bool {
     and is_free_list(@chains.free, links_on(disk, @layout))
 }
 
+// Whether the loose chain is the one that was last allocated, and holds this text for this slot.
+spec fn Volume.has_loose_text(self, disk: Disk, slot: Slot, text: [u8]) -> Bool {
+  @is_in_order_but_for(disk, @chains.chain)
+    and is_chain(links_on(disk, @layout), slot, @chains.chain.first(), @chains.chain)
+    and @chains.chain.size == clusters_for(text.size)
+    and text_in(data_on(disk, @layout), @chains.chain, text.size) == text
+}
+
 // Whether nothing has changed that a letter or the next mount depends on.
 spec fn Volume.is_unseen(self, earlier: Volume, was: Disk, disk: Disk) -> Bool {
   identical(self, Volume { ..earlier, chains: @chains })
