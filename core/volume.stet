@@ -90,7 +90,7 @@ pub fn Volume.save(edit self, edit disk: Disk, name: Str, text: [u8]) fails Prob
   @catalog.enter(disk, @layout, key, slot, entry.first)
   prove @knows(disk)
   @release(edit disk, replaced)
-  @prefetch_free(disk, 0)
+  @prefetch_free(disk, :save_ends)
 }
 
 pub fn Volume.delete(edit self, edit disk: Disk, title: Title) fails Problem {
@@ -433,7 +433,7 @@ pub fn Volume.read(self, disk: Disk, title: Title) -> List<u8> fails Problem {
 
   entry = @entry_of(disk, title)
   text = texts.load(disk, @layout, entry)
-  @prefetch_free(disk, 2)
+  @prefetch_free(disk, :read_checks_text)
   if text.size != entry.size or crc.crc32(0, text) != entry.checksum { fail :damaged }
   text
 }
@@ -488,7 +488,7 @@ fn Volume.find(self, disk: Disk, key: Key) -> Slot? {
   if @catalog.names.guess(@layout, key) is some((slot, first)) {
     directory.prefetch(disk, @layout, slot)
     links.prefetch_next(disk, @layout, first)
-    @prefetch_free(disk, 4)
+    @prefetch_free(disk, :name_is_sought)
   }
 
   @catalog.names.find(disk, @layout, key)
@@ -511,7 +511,7 @@ fn Volume.entry_of(self, disk: Disk, title: Title) -> Entry fails Problem {
 
   key = Key.of(title)
   @catalog.names.prefetch(key)
-  @prefetch_free(disk, 1)
+  @prefetch_free(disk, :read_starts)
   if @catalog.names.guess(@layout, key) is some((slot, first)) {
     directory.prefetch(disk, @layout, slot)
     texts.prefetch_start(disk, @layout, first)
@@ -624,7 +624,7 @@ inline fn Volume.write_text(edit self, edit disk: Disk, key: Key, text: [u8]) ->
   proof nothing_shows_yet(earlier, earlier, key.title)
   proof free_list_counts_free_links(@chains.free, earlier.links)
   @catalog.names.prefetch(key)
-  @prefetch_free(disk, 3)
+  @prefetch_free(disk, :save_starts)
   checksum = crc.crc32(0, text)
   found = @find(disk, key)
   slot = found else @catalog.next_vacant(@layout) else fail :directory_full
@@ -699,13 +699,27 @@ fn Volume.release(edit self, edit disk: Disk, first: Cluster?) fails Problem {
   proof freed_chain_is_gone(earlier, state_on(disk, @layout), old @chains.free, @chains.free, loose)
 }
 
-// Starts to fetch the cluster at this place in the next chain to be allocated. It's called, with a
-// different place each time, wherever memory would otherwise be idle or fetching a single line.
-inline fn Volume.prefetch_free(self, disk: Disk, place: Size) {
+// The moments between one save's text and the next's when memory would otherwise be idle, or
+// fetching a single line. They're in the order of a save, a read and another save. Each is used to
+// fetch the cluster at a different position in the next chain to be allocated.
+table Lull         | position: Size {
+  save_ends        | 0
+  read_starts      | 1
+  read_checks_text | 2
+  save_starts      | 3
+  name_is_sought   | 4
+}
+
+inline fn Volume.prefetch_free(self, disk: Disk, lull: Lull) {
   proved require every cluster in @chains.free { cluster < @layout.cluster_count }
   claim never panics
 
-  texts.prefetch(disk, @layout, @chains.free.get(@chains.free.size - 1 - place), cluster_size)
+  texts.prefetch(
+    disk,
+    @layout,
+    @chains.free.get(@chains.free.size - 1 - lull.position),
+    cluster_size,
+  )
 }
 
 // Whether its catalog agrees with the disk's directory. That holds even after an ejection.
