@@ -10,6 +10,7 @@ import ./core/fat
 import ./core/handover { after_settling, is_settled }
 import ./core/label { has_blank_ends, has_spoiled_label }
 import ./core/layout { layout_of }
+import ./core/listing
 import ./core/mount
 import ./core/problem
 import ./core/rescue { after_rescues }
@@ -19,7 +20,7 @@ import ./core/volume { Volume }
 pub type ClusterCount = layout.ClusterCount
 pub type Damage = directory.Damage
 pub type Disk = disk.Disk
-pub type Listing = volume.Listing
+pub type Listing = listing.Listing
 pub type Lookup = rules.Lookup
 pub type MountReport = mount.MountReport
 pub type Problem = problem.Problem
@@ -131,7 +132,7 @@ pub fn Drive.mount(edit self) -> MountReport fails Problem {
   // It notes just the letters that are cross-linked or broken, and reports each that has a note.
   claim if succeeds {
     rules.notes_damage_of(found, state_of(@disk).contents)
-      and volume.lists_damaged(result.damaged, state_of(@disk).contents)
+      and listing.lists_damaged(result.damaged, state_of(@disk).contents)
   }
 
   // No entry is lost without notice. A mount that can't report the loss leaves it for the next.
@@ -290,7 +291,7 @@ pub fn Drive.list(self) -> List<Listing> fails Problem {
   claim terminates
   claim succeeds == @is_mounted()
   claim if succeeds {
-    volume.lists_letters(result, state_of(@disk).contents, :desk)
+    listing.lists_letters(result, state_of(@disk).contents, :desk)
   }
 
   @mounted().list(@disk, :desk)
@@ -443,7 +444,7 @@ pub fn Drive.wastebasket(self) -> List<Listing> fails Problem {
   claim terminates
   claim succeeds == @is_mounted()
   claim if succeeds {
-    volume.lists_letters(result, state_of(@disk).contents, :wastebasket)
+    listing.lists_letters(result, state_of(@disk).contents, :wastebasket)
   }
 
   @mounted().list(@disk, :wastebasket)

@@ -11,6 +11,7 @@ import ./handover {
 }
 import ./label { has_blank_ends, has_spoiled_label, is_labeled }
 import ./layout { Cluster, Layout, Slot, clusters_for, layout_of }
+import ./listing { Listing, list_damaged, lists_damaged }
 import ./names { Filed, are_in, have_one_slot_each }
 import ./problem { Problem }
 import ./quick_sweep
@@ -23,7 +24,7 @@ import ./rules {
   length_of, notes_damage_of, spares_entries, spares_links, state_on, trusted_state,
 }
 import ./sweep { Head, Kept, Swept, find_cross_links, meets_another, sound_chain_is_kept, sweep }
-import ./volume { Listing, Volume, agreement_leaves_none_lost, list_damaged, lists_damaged }
+import ./volume { Volume, agreement_leaves_none_lost }
 
 // What a mount found.
 pub data MountReport {

@@ -13,15 +13,16 @@ import ./chains {
   Chains, are_distinct, chain_from, is_chain, is_free_list, is_on, is_path, is_split,
 }
 import ./directory {
-  Contents, Damage, Entry, Place, Title, contents_on, covers_damage, entry_at, has_letter,
-  in_wastebasket, is_storable, max_name_size, on_desk,
+  Contents, Entry, Place, Title, contents_on, entry_at, has_letter, in_wastebasket, is_storable,
+  max_name_size, on_desk,
 }
 import ./disk { Disk }
 import ./fat { Link, links_on, tables_agree }
 import ./handover { after_settling, can_hand_over, handed_over, is_settled }
 import ./links
 import ./layout { Cluster, Layout, Slot, cluster_size, clusters_for }
-import ./names { Filed, Key, are_in, has_title, have_one_slot_each }
+import ./listing { Listing, listings_of, lists_letters }
+import ./names { Filed, Key, are_in, has_title }
 import ./problem { Problem }
 import ./rules {
   Lookup, Namesakes, State, has_lost_entry, has_sound_table, is_in_order, is_titled, length_of,
@@ -30,9 +31,6 @@ import ./rules {
 import ./texts { data_on, differ_only_on, is_cluster_unchanged, text_in }
 
 pub data Volume { layout: Layout, chains: Chains, catalog: Catalog }
-
-// A letter's name, its size in bytes when it was saved, and any damage that a mount has found.
-pub data Listing { name: Text, size: Size, damage: Damage? = none }
 
 pub fn Volume.save(edit self, edit disk: Disk, name: Str, text: [u8]) fails Problem {
   spec title = on_desk(name)
@@ -530,54 +528,6 @@ pub fn Volume.list(self, disk: Disk, place: Place) -> List<Listing> {
   @catalog.with_sorted(disk, @layout, slots => listings_of(disk, @layout, slots, place))
 }
 
-inline fn listings_of(disk: Disk, layout: Layout, slots: [Slot], place: Place) -> List<Listing> {
-  spec contents = contents_on(disk, layout)
-
-  proved require layout.fits(disk), every slot in slots { has_letter(contents, slot) }
-  claim every listing in result {
-    any slot in slots { describes(listing, contents[slot], place) }
-  }
-
-  claim every slot in slots { is_listed(result, contents[slot], place) }
-
-  var listings = List<Listing>()
-  listings.reserve_exact(slots.size)
-  for slot in slots {
-    entry = directory.load(disk, layout, slot)
-    if entry.title.place == place { listings.push(listing_of(entry)) }
-  }
-
-  listings
-}
-
-pub fn list_damaged(disk: Disk, layout: Layout, slots: [Slot]) -> List<Listing> {
-  spec contents = contents_on(disk, layout)
-
-  proved require layout.fits(disk), covers_damage(slots, contents)
-  claim lists_damaged(result, contents)
-
-  var listings = List<Listing>()
-  for at, slot in slots {
-    invariant every done in 0..at {
-      entry_at(contents, slots[done])?.damage is none
-        or is_listed(listings, contents[slots[done]], :desk)
-    }
-
-    entry = directory.load(disk, layout, slot)
-    if entry.damage is not none and entry.title.place == :desk { listings.push(listing_of(entry)) }
-  }
-
-  listings.sort_by(listing => listing.name[..])
-  listings
-}
-
-fn listing_of(entry: Entry) -> Listing {
-  claim describes(result, :letter(entry), entry.title.place)
-
-  name = entry.title.name.utf8() else panic("a name is checked before it's filed")
-  Listing { name, size: entry.size, damage: entry.damage }
-}
-
 // A text's entry, which has yet to be written, and the slot that it's for. `replaced` starts the
 // chain of any letter that's there now.
 data Pending { slot: Slot, entry: Entry, replaced: Cluster? }
@@ -779,38 +729,5 @@ spec fn has_moved(earlier: State, later: State, from: Title, to: Title) -> Bool 
     and later.look_up(to) == earlier.look_up(from)
     and every other: Title {
       other == from or other == to or later.look_up(other) == earlier.look_up(other)
-    }
-}
-
-pub spec fn describes(listing: Listing, contents: Contents, place: Place) -> Bool {
-  contents is :letter(entry)
-    and entry.title.place == place
-    and listing.name == entry.title.name
-    and listing.size == entry.size
-    and listing.damage == entry.damage
-}
-
-// Whether the slot's letter is listed, if it has one in this place.
-spec fn is_listed(listings: [Listing], contents: Contents, place: Place) -> Bool {
-  if contents is :letter(entry) and entry.title.place == place {
-    any listing in listings { describes(listing, contents, place) }
-  }
-}
-
-// Whether each letter in this place is listed, and nothing else is.
-pub spec fn lists_letters(listings: [Listing], contents: [Contents], place: Place) -> Bool {
-  (every listing in listings {
-    any each in contents { describes(listing, each, place) }
-  }) and every each in contents { is_listed(listings, each, place) }
-}
-
-// Whether each letter on the desk that has a note of damage is listed, and nothing else is.
-pub spec fn lists_damaged(listings: [Listing], contents: [Contents]) -> Bool {
-  opaque
-  (every listing in listings {
-    listing.damage is not none and any each in contents { describes(listing, each, :desk) }
-  })
-    and every slot, each in contents {
-      entry_at(contents, slot)?.damage is none or is_listed(listings, each, :desk)
     }
 }
