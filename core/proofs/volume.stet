@@ -1,5 +1,8 @@
-// Why a save or a delete is safe between any two writes. There's at most one loose chain, which
-// has links but no entry: first the new one, and after the entry is switched, the old one.
+// Why each of a volume's calls is safe between any two writes.
+//
+// In a save, a delete or a revise, there's at most one loose chain, which has links but no entry:
+// first the new one, and after the entry is switched, the old one. The other changes only move
+// titles, and the second half is about those.
 part of volume
 
 spec fn is_tidy_but_for(state: State, loose: [Cluster]) -> Bool {
