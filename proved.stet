@@ -5,7 +5,7 @@ import ./core/directory { Title, on_desk }
 import ./core/handover { after_settling }
 import ./core/layout { layout_of }
 import ./core/rescue { rescued_name, whole_text_is_rescued }
-import ./core/rules { State, is_lost, same_letters_leave_room, slot_titled, state_on }
+import ./core/rules { State, is_bad_slot, same_letters_leave_room, slot_titled, state_on }
 import ./core/volume { bad_entry_moves_nothing }
 import ./typewriter {
   Disk, Drive, Problem, cluster_size, discarded_on, is_sound, is_sound_but_for_entries, letter_due,
@@ -100,7 +100,7 @@ pub fn is_salvaged(
 
   proved require healthy.is_mounted(), is_sound_but_for_entries(worn)
   proved require later == State { ..earlier, contents: later.contents }
-  proved require is_lost(later.contents, slot), new_name == rescued_name(later.contents, slot)
+  proved require is_bad_slot(later.contents, slot), new_name == rescued_name(later.contents, slot)
   claim succeeds and result
 
   text = healthy.read(name) catch _ { return true }

@@ -14,7 +14,7 @@ import ./core/listing
 import ./core/mount
 import ./core/problem
 import ./core/rescue { after_rescues }
-import ./core/rules { State, clears_a_slot, has_lost_entry, has_sound_table, state_on }
+import ./core/rules { State, clears_a_slot, has_bad_slot, has_sound_table, state_on }
 import ./core/volume { Volume }
 
 pub type ClusterCount = layout.ClusterCount
@@ -136,15 +136,15 @@ pub fn Drive.mount(edit self) -> MountReport fails Problem {
   }
 
   // No entry is lost without notice. A mount that can't report the loss leaves it for the next.
-  claim if succeeds { (result.lost_entries > 0) == has_lost_entry(found.contents) }
-  claim if fails and has_lost_entry(found.contents) { has_lost_entry(state_of(@disk).contents) }
+  claim if succeeds { (result.lost_entries > 0) == has_bad_slot(found.contents) }
+  claim if fails and has_bad_slot(found.contents) { has_bad_slot(state_of(@disk).contents) }
 
   // If it has cleared a slot, the next one has another to count, and not just one to rescue.
   claim if fails
-      and has_lost_entry(found.contents)
+      and has_bad_slot(found.contents)
       and (is_sound_but_for_entries(old @disk)
         or clears_a_slot(found.contents, state_of(@disk).contents)) {
-    is_sound_but_for_entries(@disk) and has_lost_entry(found_on(@disk).contents)
+    is_sound_but_for_entries(@disk) and has_bad_slot(found_on(@disk).contents)
   }
 
   if @disk.is_ejected() { fail :ejected }
@@ -502,7 +502,7 @@ pub spec fn discarded_on(disk: Disk, name: [u8]) -> Lookup {
 // Whether it has a label, a sound first table and no bad entry. Only a format or outside damage
 // takes those away.
 pub spec fn is_sound(disk: Disk) -> Bool {
-  is_sound_but_for_entries(disk) and not has_lost_entry(state_of(disk).contents)
+  is_sound_but_for_entries(disk) and not has_bad_slot(state_of(disk).contents)
 }
 
 pub spec fn is_sound_but_for_entries(disk: Disk) -> Bool {
@@ -530,7 +530,7 @@ spec fn state_of(disk: Disk) -> State { after_settling(state_on(disk, layout_of(
 // What a mount has to sweep: the links that it trusts, and the directory after its rescues.
 spec fn found_on(disk: Disk) -> State {
   claim if is_sound(disk) { result == state_of(disk) } by {
-    rescue.only_lost_slots_are_rescued(state_of(disk).links, state_of(disk).contents)
+    rescue.only_bad_slots_are_rescued(state_of(disk).links, state_of(disk).contents)
   }
 
   after_rescues(after_settling(rules.trusted_state(disk, layout_of(disk))))

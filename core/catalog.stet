@@ -4,7 +4,7 @@
 part proofs/catalog
 
 import ./chains { are_distinct, is_on }
-import ./directory { Contents, Title, contents_on, entry_at, has_letter, in_wastebasket, on_desk }
+import ./directory { Contents, Title, contents_on, has_letter, in_wastebasket, on_desk }
 import ./disk { Disk }
 import ./layout { Cluster, Layout, Slot }
 import ./names { Filed, Key, Names, are_in, has_title }
@@ -31,20 +31,22 @@ pub type Catalog {
   newcomers: List<Slot> = [],
 }
 
-// Checks every entry, and lists the slots that are unreadable, are leaving or repeat a title. Those
-// count as vacant, though they've yet to be dealt with on the disk.
-pub fn scan(disk: Disk, layout: Layout, edit lost_slots: List<Slot>) -> Catalog {
+// Checks every entry, and also returns the slots that it couldn't file: the leaving ones, and the
+// bad ones, which are unreadable or repeat a title. Those count as vacant, though they've yet to be
+// dealt with on the disk.
+pub fn scan(disk: Disk, layout: Layout) -> (Catalog, List<Slot>) {
   spec contents = contents_on(disk, layout)
 
-  proved require layout.fits(disk), lost_slots.is_empty()
+  proved require layout.fits(disk)
   claim never panics
-  claim result.is_ready(contents.size) and are_in(result.names.filed, contents)
-  claim are_lost(lost_slots, result.names.filed, contents, contents.size) and are_rising(lost_slots)
+  claim result.0.is_ready(contents.size) and are_in(result.0.names.filed, contents)
+  claim are_unfiled(result.1, result.0.names.filed, contents, contents.size)
+    and are_rising(result.1)
 
-  var catalog = Catalog { names: Names.new(0) }
+  var catalog = Catalog { names: Names.new(0) }, unfiled = List<Slot>()
   for number in 0..layout.slot_count() {
     invariant catalog.is_valid() and catalog.vacant.is_empty() and catalog.states.size <= number
-    invariant are_lost(lost_slots, catalog.names.filed, contents, number) and are_rising(lost_slots)
+    invariant are_unfiled(unfiled, catalog.names.filed, contents, number) and are_rising(unfiled)
 
     slot = u32(number)
     match directory.check(disk, layout, slot) {
@@ -53,10 +55,10 @@ pub fn scan(disk: Disk, layout: Layout, edit lost_slots: List<Slot>) -> Catalog 
         if catalog.names.find(disk, layout, key) is none {
           catalog.file(disk, layout, key, slot, entry.first)
         } else {
-          lost_slots.push(slot)
+          unfiled.push(slot)
         }
       }
-      :unreadable | :leaving(_) => lost_slots.push(slot)
+      :unreadable | :leaving(_) => unfiled.push(slot)
       :vacant => {}
     }
   }
@@ -76,7 +78,7 @@ pub fn scan(disk: Disk, layout: Layout, edit lost_slots: List<Slot>) -> Catalog 
     if not state.is_filed() { catalog.vacant.push(u32(slot)) }
   }
 
-  catalog
+  (catalog, unfiled)
 }
 
 // Readies the catalog for another mount.
@@ -453,13 +455,13 @@ pub spec fn has_slots_of(slots: [Slot], filed: Filed) -> Bool {
 
 // Whether, of the first `count` slots, these are the ones that are neither filed nor vacant. Each
 // is unreadable or leaving, or repeats the title of a lower slot that's filed.
-pub spec fn are_lost(lost: [Slot], filed: Filed, contents: [Contents], count: Int) -> Bool {
+pub spec fn are_unfiled(slots: [Slot], filed: Filed, contents: [Contents], count: Int) -> Bool {
   count <= contents.size
-    and are_distinct(lost)
+    and are_distinct(slots)
     and (every slot in 0..count {
-      filed.has(u32.wrap(slot)) or contents[slot] is :vacant or is_on(lost, slot)
+      filed.has(u32.wrap(slot)) or contents[slot] is :vacant or is_on(slots, slot)
     })
-    and every slot in lost {
+    and every slot in slots {
       slot < count and not filed.has(slot) and match contents[slot] {
         :vacant => false
         :unreadable | :leaving(_) => true

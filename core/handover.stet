@@ -18,7 +18,7 @@ import ./directory {
 }
 import ./disk { Disk }
 import ./layout { Layout, Slot }
-import ./names { Key, Names, are_in }
+import ./names { Key, Names }
 import ./problem { Problem }
 import ./rescue { has_titles_of }
 import ./rules { State, is_titled, slot_titled }

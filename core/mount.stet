@@ -1,11 +1,11 @@
 // Formatting a disk, and mounting one.
 part proofs/mount
 
-import ./catalog { Catalog, are_lost, are_slots_of }
-import ./chains { Chains, are_distinct, free_clusters_of, is_chain, is_free_list, is_on }
+import ./catalog { Catalog, are_unfiled, are_slots_of }
+import ./chains { Chains, are_distinct, free_clusters_of, is_chain, is_on }
 import ./directory { Contents, Damage, contents_on, entry_at, has_letter }
 import ./disk { Disk }
-import ./fat { Link, TableChoice, are_storable, links_on, table_on }
+import ./fat { Link, TableChoice, are_storable }
 import ./handover {
   after_settling, is_settled, nothing_is_left_to_settle, settle, settled_contents,
 }
@@ -17,14 +17,14 @@ import ./problem { Problem }
 import ./quick_sweep
 import ./rescue {
   after_rescues, has_titles_of, has_nothing_to_rescue, is_partly_rescued, nothing_is_left_to_rescue,
-  only_lost_slots_are_rescued, other_rescues_are_unchanged, rescue,
+  only_bad_slots_are_rescued, other_rescues_are_unchanged, rescue,
 }
 import ./rules {
-  State, clears_a_slot, has_lost_entry, has_sound_table, is_foremost, is_in_order, is_lost,
+  State, clears_a_slot, has_bad_slot, has_sound_table, is_foremost, is_in_order, is_bad_slot,
   length_of, notes_damage_of, spares_entries, spares_links, state_on, trusted_state,
 }
 import ./sweep { Head, Kept, Swept, find_cross_links, meets_another, sound_chain_is_kept, sweep }
-import ./volume { Volume, agreement_leaves_none_lost }
+import ./volume { Volume, agreement_leaves_none_bad }
 
 // What a mount found.
 pub data MountReport {
@@ -98,17 +98,17 @@ pub fn mount(edit disk: Disk, take known: Catalog?) -> (Volume, MountReport) fai
   }
 
   claim if succeeds {
-    (result.1.lost_entries > 0) == has_lost_entry(rescued.contents)
-      and not has_lost_entry(contents_on(disk, shape))
+    (result.1.lost_entries > 0) == has_bad_slot(rescued.contents)
+      and not has_bad_slot(contents_on(disk, shape))
       and is_settled(contents_on(disk, shape))
   }
 
-  claim if fails and has_lost_entry(rescued.contents) {
-    has_lost_entry(settled_contents(contents_on(disk, shape)))
+  claim if fails and has_bad_slot(rescued.contents) {
+    has_bad_slot(settled_contents(contents_on(disk, shape)))
   }
 
-  claim has_lost_entry(settled.contents)
-    or not has_lost_entry(settled_contents(contents_on(disk, shape)))
+  claim has_bad_slot(settled.contents)
+    or not has_bad_slot(settled_contents(contents_on(disk, shape)))
 
   // Only a tangled letter is cut, even if the mount is ejected. If the first table has decayed,
   // that holds of a mount that finishes or gets as far as clearing a slot.
@@ -117,43 +117,46 @@ pub fn mount(edit disk: Disk, take known: Catalog?) -> (Volume, MountReport) fai
       or clears_a_slot(rescued.contents, settled_contents(contents_on(disk, shape))) {
     has_sound_table(disk, shape, :first)
       and after_rescues(after_settling(state_on(disk, shape))).keeps_letters_of(rescued)
-      and if fails and has_lost_entry(rescued.contents) {
-        has_lost_entry(after_rescues(after_settling(state_on(disk, shape))).contents)
+      and if fails and has_bad_slot(rescued.contents) {
+        has_bad_slot(after_rescues(after_settling(state_on(disk, shape))).contents)
       }
   }
 
-  proof only_lost_slots_are_rescued(rescued.links, settled.contents)
+  proof only_bad_slots_are_rescued(rescued.links, settled.contents)
   proof partial_rescue_is_on_way(settled, settled.contents)
   layout = Layout.of(disk.sectors.size)
   label.check(disk, layout)
   label.restore(edit disk, layout)
 
-  var lost_slots = List<Slot>()
-  proof if known is some(kept) { agreement_leaves_none_lost(kept, contents_on(disk, layout)) }
-  letters = known else read_directory(edit disk, layout, edit lost_slots)
+  proof if known is some(kept) { agreement_leaves_none_bad(kept, contents_on(disk, layout)) }
+  (letters, lost_slots) = if take known is some(kept) {
+    (kept, List<Slot>())
+  } else {
+    read_directory(edit disk, layout)
+  }
+
   prove trusted_state(disk, layout) == rescued
   proof nothing_is_left_to_rescue(rescued.links, settled.contents)
   sweep_and_repair(edit disk, layout, letters, lost_slots)
 }
 
-// Checks every entry, settles the leaving ones, rescues the lost ones that it can, and lists the
-// rest.
-fn read_directory(edit disk: Disk, layout: Layout, edit lost_slots: List<Slot>) -> Catalog
-    fails Problem {
+// Checks every entry, settles the leaving letters and rescues the bad slots that have a cluster. It
+// also returns the other bad slots, which are the report's lost entries.
+fn read_directory(edit disk: Disk, layout: Layout) -> (Catalog, List<Slot>) fails Problem {
   spec earlier = after_settling(trusted_state(old disk, layout))
 
-  proved require layout.fits(disk), lost_slots.is_empty()
+  proved require layout.fits(disk)
   claim never panics except [Disk.count_write]
   claim fails or disk.is_still_in(old disk)
   claim layout.changes_only(old disk, disk, :directory)
   claim if succeeds {
     contents_on(disk, layout) == after_rescues(earlier).contents
       and is_settled(contents_on(disk, layout))
-      and is_scan_of(contents_on(disk, layout), result, lost_slots)
+      and is_scan_of(contents_on(disk, layout), result.0, result.1)
   } else {
     fails :ejected
       and disk.is_ejected()
-      and (has_lost_entry(earlier.contents)
+      and (has_bad_slot(earlier.contents)
         or settled_contents(contents_on(disk, layout)) == earlier.contents)
   }
 
@@ -166,38 +169,37 @@ fn read_directory(edit disk: Disk, layout: Layout, edit lost_slots: List<Slot>) 
 
   proof nothing_is_left_to_settle(contents_on(disk, layout))
   proof rescues_unsettle_nothing(earlier, after_rescues(earlier).contents)
-  letters = scan_and_settle(edit disk, layout, edit lost_slots)
-  proof scan_finds_lost_slots(earlier.contents, letters.names.filed, lost_slots)
-  if lost_slots.is_empty() { return letters }
+  (letters, bad_slots) = scan_and_settle(edit disk, layout)
+  proof scan_finds_bad_slots(earlier.contents, letters.names.filed, bad_slots)
+  if bad_slots.is_empty() { return (letters, bad_slots) }
 
-  rescue(edit disk, layout, letters.names, lost_slots)
-  lost_slots.clear()
-  catalog.scan(disk, layout, edit lost_slots)
+  rescue(edit disk, layout, letters.names, bad_slots)
+  catalog.scan(disk, layout)
 }
 
-fn scan_and_settle(edit disk: Disk, layout: Layout, edit lost_slots: List<Slot>) -> Catalog
-    fails Problem {
+// Once no letter is leaving, the slots that a scan can't file are just the bad ones.
+fn scan_and_settle(edit disk: Disk, layout: Layout) -> (Catalog, List<Slot>) fails Problem {
   spec settled = settled_contents(contents_on(old disk, layout))
 
-  proved require layout.fits(disk), lost_slots.is_empty()
+  proved require layout.fits(disk)
   claim never panics except [Disk.count_write]
   claim fails or disk.is_still_in(old disk)
   claim layout.changes_only(old disk, disk, :directory)
   claim settled_contents(contents_on(disk, layout)) == settled
   claim if succeeds {
-    contents_on(disk, layout) == settled and is_scan_of(settled, result, lost_slots)
+    contents_on(disk, layout) == settled and is_scan_of(settled, result.0, result.1)
   } else {
     fails :ejected and disk.is_ejected()
   }
 
-  letters = catalog.scan(disk, layout, edit lost_slots)
-  if not settle(edit disk, layout, letters.names, lost_slots) { return letters }
+  (letters, unfiled) = catalog.scan(disk, layout)
+  if not settle(edit disk, layout, letters.names, unfiled) { return (letters, unfiled) }
 
-  lost_slots.clear()
-  catalog.scan(disk, layout, edit lost_slots)
+  catalog.scan(disk, layout)
 }
 
-// The rest of a mount, once there's nothing left to rescue.
+// The rest of a mount, once there's nothing left to rescue. The lost slots are the bad ones that
+// had no cluster.
 fn sweep_and_repair(
   edit disk: Disk,
   layout: Layout,
@@ -216,7 +218,7 @@ fn sweep_and_repair(
       and result.0.is_mounted_on(disk)
       and notes_damage_of(earlier, contents_on(disk, layout))
       and lists_damaged(result.1.damaged, contents_on(disk, layout))
-      and (result.1.lost_entries > 0) == has_lost_entry(earlier.contents)
+      and (result.1.lost_entries > 0) == has_bad_slot(earlier.contents)
   } else {
     fails :ejected and disk.is_ejected()
   }
@@ -225,9 +227,8 @@ fn sweep_and_repair(
     repairs_unsettle_nothing(earlier, contents_on(disk, layout))
   }
 
-  claim has_lost_entry(contents_on(disk, layout))
-      == (fails and has_lost_entry(earlier.contents)) by {
-    no_more_slots_are_lost(earlier, contents_on(disk, layout))
+  claim has_bad_slot(contents_on(disk, layout)) == (fails and has_bad_slot(earlier.contents)) by {
+    no_more_slots_are_bad(earlier, contents_on(disk, layout))
   }
 
   claim if succeeds
@@ -257,7 +258,7 @@ fn sweep_and_repair(
     letters.names.filed,
     slots,
   )
-  proof agreement_leaves_none_lost(letters, contents_on(disk, layout))
+  proof agreement_leaves_none_bad(letters, contents_on(disk, layout))
   (Volume { layout, chains: Chains.new(free), catalog: letters }, report)
 }
 
@@ -326,8 +327,8 @@ fn mend(
     fails :ejected and disk.is_ejected()
   }
 
-  claim if fails and not lost_slots.is_empty() { has_lost_entry(contents_on(disk, layout)) } by {
-    uncleared_slots_stay_lost(earlier, contents_on(disk, layout), lost_slots)
+  claim if fails and not lost_slots.is_empty() { has_bad_slot(contents_on(disk, layout)) } by {
+    uncleared_slots_stay_bad(earlier, contents_on(disk, layout), lost_slots)
   }
 
   table_used = fat.choose(disk, layout)

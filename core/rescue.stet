@@ -1,4 +1,4 @@
-// Keeps the chain of a slot whose entry is lost, by giving the slot a new entry under a made-up
+// Keeps the chain of a slot whose entry is bad, by giving the slot a new entry under a made-up
 // name.
 //
 // A mount does this before it sweeps, and then treats a rescued letter like any other. A rescue is
@@ -15,22 +15,22 @@ import ./layout { Cluster, Layout, Slot, cluster_size }
 import ./names { Filed, Key, Names, are_in, has_title }
 import ./problem { Problem }
 import ./rules {
-  State, has_lost_entry, is_foremost, is_kept_or_damaged, is_lost, is_titled, notes_damage_of,
+  State, has_bad_slot, is_foremost, is_kept_or_damaged, is_bad_slot, is_titled, notes_damage_of,
   slot_titled,
 }
 import ./sweep { Head, Kept, have_distinct_owners, sweep }
 import ./texts
 
 // Rescues each of these slots that has a cluster. `taken` has the names of the other letters.
-pub fn rescue(edit disk: Disk, layout: Layout, taken: Names, lost_slots: [Slot]) fails Problem {
+pub fn rescue(edit disk: Disk, layout: Layout, taken: Names, bad_slots: [Slot]) fails Problem {
   spec was = contents_on(old disk, layout)
   spec links = trusted_links(old disk, layout)
   spec rescued = rescued_contents(links, was)
 
   proved require layout.fits(disk), taken.is_valid(), has_titles_of(taken.filed, was)
-  proved require are_distinct(lost_slots),
-    every slot in lost_slots { is_lost(was, slot) and not taken.filed.has(slot) }
-  proved require every slot in 0..was.size { is_on(lost_slots, slot) or not is_lost(was, slot) }
+  proved require are_distinct(bad_slots),
+    every slot in bad_slots { is_bad_slot(was, slot) and not taken.filed.has(slot) }
+  proved require every slot in 0..was.size { is_on(bad_slots, slot) or not is_bad_slot(was, slot) }
   claim never panics except [Disk.count_write]
   claim fails or disk.is_still_in(old disk)
   claim layout.changes_only(old disk, disk, :directory)
@@ -42,11 +42,11 @@ pub fn rescue(edit disk: Disk, layout: Layout, taken: Names, lost_slots: [Slot])
   }
 
   found = fat.load(disk, layout, fat.choose(disk, layout))
-  kept = find_chains(found, layout.slot_count(), lost_slots)
-  for at, slot in lost_slots {
+  kept = find_chains(found, layout.slot_count(), bad_slots)
+  for at, slot in bad_slots {
     invariant is_partly_rescued(links, was, contents_on(disk, layout))
     invariant every done in 0..at {
-      contents_on(disk, layout)[lost_slots[done]] == rescued[lost_slots[done]]
+      contents_on(disk, layout)[bad_slots[done]] == rescued[bad_slots[done]]
     }
 
     chain = kept[at].chain
@@ -160,7 +160,7 @@ fn unused_name(
 
 // The claims about rescues are written in these terms.
 
-// What a disk says once each of its lost slots that has a cluster has been rescued.
+// What a disk says once each of its bad slots that has a cluster has been rescued.
 pub spec fn after_rescues(state: State) -> State {
   State { ..state, contents: rescued_contents(state.links, state.contents) }
 }
@@ -186,7 +186,7 @@ spec fn rescued_slot(links: [Link?], contents: [Contents], slot: Int) -> Content
 
 // Every directory is within this size, which shows that a made-up name fits in an entry.
 pub spec fn is_rescuable(links: [Link?], contents: [Contents], slot: Int) -> Bool {
-  contents.size < 1 << 32 and is_lost(contents, slot) and start_of(links, slot) is not none
+  contents.size < 1 << 32 and is_bad_slot(contents, slot) and start_of(links, slot) is not none
 }
 
 pub spec fn has_nothing_to_rescue(links: [Link?], contents: [Contents]) -> Bool {

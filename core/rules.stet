@@ -146,13 +146,13 @@ pub spec fn is_foremost(contents: [Contents], slot: Int) -> Bool {
 
 // Whether the slot is unreadable or repeats a title, so that a mount has to rescue or clear it. A
 // leaving letter would count too, so this is asked once those have been settled.
-pub spec fn is_lost(contents: [Contents], slot: Int) -> Bool {
+pub spec fn is_bad_slot(contents: [Contents], slot: Int) -> Bool {
   0 <= slot < contents.size and contents[slot] is not :vacant and not is_foremost(contents, slot)
 }
 
-pub spec fn has_lost_entry(contents: [Contents]) -> Bool {
+pub spec fn has_bad_slot(contents: [Contents]) -> Bool {
   opaque
-  any slot in 0..contents.size { is_lost(contents, slot) }
+  any slot in 0..contents.size { is_bad_slot(contents, slot) }
 }
 
 pub spec fn clears_a_slot(was: [Contents], now: [Contents]) -> Bool {

@@ -25,7 +25,7 @@ import ./listing { Listing, listings_of, lists_letters }
 import ./names { Filed, Key, are_in, has_title }
 import ./problem { Problem }
 import ./rules {
-  Lookup, Namesakes, State, has_lost_entry, has_sound_table, is_in_order, is_titled, length_of,
+  Lookup, Namesakes, State, has_bad_slot, has_sound_table, is_in_order, is_titled, length_of,
   slot_titled, spares_others, state_on,
 }
 import ./texts { data_on, differ_only_on, is_cluster_unchanged, text_in }
@@ -93,9 +93,9 @@ pub spec fn Volume.is_mounted_on(self, disk: Disk) -> Bool {
 // leaves that, and so does an ejected one, unless it's a revise or a restore.
 pub spec fn Volume.survives(self, earlier: Volume, was: Disk, disk: Disk) -> Bool {
   claim if result {
-    not has_lost_entry(contents_on(disk, @layout)) and is_settled(contents_on(disk, @layout))
+    not has_bad_slot(contents_on(disk, @layout)) and is_settled(contents_on(disk, @layout))
   } by {
-    agreement_leaves_none_lost(@catalog, contents_on(disk, @layout))
+    agreement_leaves_none_bad(@catalog, contents_on(disk, @layout))
   }
 
   @layout == earlier.layout

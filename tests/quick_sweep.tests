@@ -20,8 +20,8 @@ fn many_letters() -> Drive {
 
 fn swept(disk: Disk) -> Found? {
   layout = Layout.of(disk.sectors.size)
-  var lost_slots = List<u32>()
-  quick_sweep.sweep(disk, layout, catalog.scan(disk, layout, edit lost_slots).slots())
+  (letters, _) = catalog.scan(disk, layout)
+  quick_sweep.sweep(disk, layout, letters.slots())
 }
 
 test "no ejection leaves a disk that needs the general sweep" {

@@ -17,10 +17,10 @@ spec fn keeps_owners(was: [Link?], now: [Link?]) -> Bool {
     and every cluster, link in now { link is none or link?.owner == was[cluster]?.owner }
 }
 
-spec fn is_scan_of(contents: [Contents], letters: Catalog, lost: [Slot]) -> Bool {
+spec fn is_scan_of(contents: [Contents], letters: Catalog, unfiled: [Slot]) -> Bool {
   letters.is_ready(contents.size)
     and are_in(letters.names.filed, contents)
-    and are_lost(lost, letters.names.filed, contents, contents.size)
+    and are_unfiled(unfiled, letters.names.filed, contents, contents.size)
 }
 
 // Whether `slots` has the first letter of each title, once, and `lost` has all else that isn't
@@ -29,7 +29,7 @@ spec fn are_sorted_out(contents: [Contents], slots: [Slot], lost: [Slot]) -> Boo
   are_distinct(slots)
     and (every slot in slots { is_foremost(contents, slot) })
     and are_distinct(lost)
-    and (every slot in lost { is_lost(contents, slot) })
+    and (every slot in lost { is_bad_slot(contents, slot) })
     and every slot in 0..contents.size {
       is_on(slots, slot) or is_on(lost, slot) or contents[slot] is :vacant
     }
@@ -37,9 +37,9 @@ spec fn are_sorted_out(contents: [Contents], slots: [Slot], lost: [Slot]) -> Boo
 
 proof fn scan_sorts_out_slots(contents: [Contents], filed: Filed, slots: [Slot], lost: [Slot]) {
   require contents.size <= 1 << 32, have_one_slot_each(filed), are_in(filed, contents)
-  require are_slots_of(slots, filed), are_lost(lost, filed, contents, contents.size)
+  require are_slots_of(slots, filed), are_unfiled(lost, filed, contents, contents.size)
   claim are_sorted_out(contents, slots, lost)
-  claim has_lost_entry(contents) == (lost.size > 0)
+  claim has_bad_slot(contents) == (lost.size > 0)
 }
 
 // Whether these slots have kept their titles and checksums, and every other is vacant.
@@ -65,12 +65,12 @@ proof fn catalog_still_agrees(was: [Contents], now: [Contents], filed: Filed, sl
 
 // Before and after the rescues.
 
-proof fn scan_finds_lost_slots(contents: [Contents], filed: Filed, lost: [Slot]) {
+proof fn scan_finds_bad_slots(contents: [Contents], filed: Filed, unfiled: [Slot]) {
   require contents.size <= 1 << 32, have_one_slot_each(filed), are_in(filed, contents)
-  require are_lost(lost, filed, contents, contents.size)
-  claim every slot in lost { is_lost(contents, slot) }
-  claim every slot in 0..contents.size { is_on(lost, slot) or not is_lost(contents, slot) }
-  claim has_lost_entry(contents) == (lost.size > 0)
+  require are_unfiled(unfiled, filed, contents, contents.size)
+  claim every slot in unfiled { is_bad_slot(contents, slot) }
+  claim every slot in 0..contents.size { is_on(unfiled, slot) or not is_bad_slot(contents, slot) }
+  claim has_bad_slot(contents) == (unfiled.size > 0)
   claim has_titles_of(filed, contents)
 }
 
@@ -78,7 +78,7 @@ proof fn scan_finds_lost_slots(contents: [Contents], filed: Filed, lost: [Slot])
 spec fn is_on_way_to(rescued: State, contents: [Contents]) -> Bool {
   after_rescues(State { ..rescued, contents }) == rescued
     and not clears_a_slot(rescued.contents, contents)
-    and (has_lost_entry(contents) or not has_lost_entry(rescued.contents))
+    and (has_bad_slot(contents) or not has_bad_slot(rescued.contents))
 }
 
 proof fn partial_rescue_is_on_way(earlier: State, contents: [Contents]) {
@@ -100,10 +100,13 @@ proof fn repairs_unsettle_nothing(earlier: State, now: [Contents]) {
   claim is_settled(now)
 }
 
-proof fn no_more_slots_are_lost(earlier: State, now: [Contents]) {
+proof fn no_more_slots_are_bad(earlier: State, now: [Contents]) {
   require spares_entries(earlier, now)
-  claim every slot in 0..now.size { is_lost(earlier.contents, slot) or not is_lost(now, slot) }
-  claim has_lost_entry(earlier.contents) or not has_lost_entry(now)
+  claim every slot in 0..now.size {
+    is_bad_slot(earlier.contents, slot) or not is_bad_slot(now, slot)
+  }
+
+  claim has_bad_slot(earlier.contents) or not has_bad_slot(now)
 }
 
 proof fn repairs_leave_nothing_to_rescue(earlier: State, later: State) {
@@ -111,8 +114,8 @@ proof fn repairs_leave_nothing_to_rescue(earlier: State, later: State) {
   require spares_entries(earlier, later.contents), keeps_owners(earlier.links, later.links)
   claim after_rescues(later) == later
 
-  // A slot that's lost now was lost before, when it had no cluster, and it has gained none.
-  no_more_slots_are_lost(earlier, later.contents)
+  // A slot that's bad now was bad before, when it had no cluster, and it has gained none.
+  no_more_slots_are_bad(earlier, later.contents)
   prove has_nothing_to_rescue(later.links, later.contents)
 }
 
@@ -312,10 +315,10 @@ spec fn leaves_one_of(slots: [Slot], was: [Contents], now: [Contents]) -> Bool {
 }
 
 // A repeated title still repeats, since the first letter of that name is kept.
-proof fn uncleared_slots_stay_lost(earlier: State, now: [Contents], lost: [Slot]) {
-  require spares_entries(earlier, now), every slot in lost { is_lost(earlier.contents, slot) }
+proof fn uncleared_slots_stay_bad(earlier: State, now: [Contents], lost: [Slot]) {
+  require spares_entries(earlier, now), every slot in lost { is_bad_slot(earlier.contents, slot) }
   require leaves_one_of(lost, earlier.contents, now)
-  claim has_lost_entry(now)
+  claim has_bad_slot(now)
 }
 
 proof fn plan_is_tidy(earlier: State, later: State, slots: [Slot], lost: [Slot], kept: [Kept]) {

@@ -102,11 +102,11 @@ pub spec fn is_partly_rescued(links: [Link?], was: [Contents], now: [Contents]) 
   }
 }
 
-// Whether only lost slots have changed, each to a letter with the name that its rescue gives it.
+// Whether only bad slots have changed, each to a letter with the name that its rescue gives it.
 spec fn adds_only_names(was: [Contents], now: [Contents]) -> Bool {
   now.size == was.size and was.size < 1 << 32 and every slot in 0..was.size {
     now[slot] == was[slot]
-      or (is_lost(was, slot) and is_titled(now, slot, rescued_title(was, slot)))
+      or (is_bad_slot(was, slot) and is_titled(now, slot, rescued_title(was, slot)))
   }
 }
 
@@ -135,10 +135,10 @@ proof fn no_other_slot_takes_name(was: [Contents], now: [Contents], slot: Int, a
 proof fn slot_is_rescued_or_waits(was: [Contents], now: [Contents], slot: Int) {
   require adds_only_names(was, now), 0 <= slot < was.size
   claim if now[slot] == was[slot] {
-    is_lost(now, slot) == is_lost(was, slot)
+    is_bad_slot(now, slot) == is_bad_slot(was, slot)
       and rescued_title(now, slot) == rescued_title(was, slot)
   } else {
-    slot_titled(now, rescued_title(was, slot)) == slot and not is_lost(now, slot)
+    slot_titled(now, rescued_title(was, slot)) == slot and not is_bad_slot(now, slot)
   }
 
   no_other_slot_takes_name(was, now, slot, unused_attempt(was, slot, 1))
@@ -171,8 +171,8 @@ pub proof fn nothing_is_left_to_rescue(links: [Link?], was: [Contents]) {
   }
 }
 
-pub proof fn only_lost_slots_are_rescued(links: [Link?], contents: [Contents]) {
-  claim has_lost_entry(contents) or has_nothing_to_rescue(links, contents)
+pub proof fn only_bad_slots_are_rescued(links: [Link?], contents: [Contents]) {
+  claim has_bad_slot(contents) or has_nothing_to_rescue(links, contents)
   claim if has_nothing_to_rescue(links, contents) { rescued_contents(links, contents) == contents }
 }
 
@@ -181,7 +181,7 @@ pub proof fn rescues_do_no_harm(earlier: State, later: State) {
   spec rescued = after_rescues(earlier)
 
   require later.keeps_letters_of(rescued), notes_damage_of(rescued, later.contents)
-  require not has_lost_entry(later.contents), earlier.contents.size < 1 << 32
+  require not has_bad_slot(later.contents), earlier.contents.size < 1 << 32
 
   claim later.adds_only_damaged_to(earlier)
 
@@ -194,7 +194,7 @@ pub proof fn rescues_do_no_harm(earlier: State, later: State) {
       if slot_titled(earlier.contents, title) is none {
         prove is_foremost(rescued.contents, slot)
           and entry_at(rescued.contents, slot)?.checksum is none
-        prove not is_lost(later.contents, slot)
+        prove not is_bad_slot(later.contents, slot)
         prove slot_titled(later.contents, title) == slot and later.text_of(slot) is none
       }
     }
@@ -219,13 +219,13 @@ proof fn own_chain_is_rescued(state: State, slot: Int) {
   whole_walk_is_rescued(state.links, slot, chain)
 }
 
-// `worn` is the healthy state with any other directory in which this letter's slot is lost.
+// `worn` is the healthy state with any other directory in which this letter's slot is bad.
 pub proof fn whole_text_is_rescued(healthy: State, worn: State, slot: Int, text: [u8]) {
   spec rescued = after_rescues(worn)
   spec title = rescued_title(worn.contents, slot)
 
   require healthy.is_tidy(), healthy.text_of(slot) == text, text.size > 0
-  require worn == State { ..healthy, contents: worn.contents }, is_lost(worn.contents, slot)
+  require worn == State { ..healthy, contents: worn.contents }, is_bad_slot(worn.contents, slot)
   require worn.links.size < 1 << 22, worn.contents.size < 1 << 32
 
   claim rescued.look_up(title) is :damaged(remains) and text.is_prefix_of(remains)

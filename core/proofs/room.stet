@@ -40,8 +40,8 @@ pub proof fn same_letters_leave_room(earlier: State, later: State) {
 pub spec fn hold_same_letters(one: State, other: State) -> Bool {
   one.is_tidy()
     and other.is_tidy()
-    and not has_lost_entry(one.contents)
-    and not has_lost_entry(other.contents)
+    and not has_bad_slot(one.contents)
+    and not has_bad_slot(other.contents)
     and one.has_same_letters_as(other)
 }
 

@@ -51,9 +51,9 @@ proof fn index_has_every_title(filed: Filed, contents: [Contents]) {
   }
 }
 
-pub proof fn agreement_leaves_none_lost(letters: Catalog, contents: [Contents]) {
+pub proof fn agreement_leaves_none_bad(letters: Catalog, contents: [Contents]) {
   require contents.size <= 1 << 32, letters.agrees_with(contents)
-  claim not has_lost_entry(contents) and is_settled(contents)
+  claim not has_bad_slot(contents) and is_settled(contents)
 }
 
 pub proof fn free_list_counts_free_links(free: [Cluster], table: [Link?]) {
@@ -261,11 +261,11 @@ proof fn exchange_is_whole(
   }
 
   require can_hand_over(earlier.contents, outgoing, incoming, entry)
-  require is_tidy_but_for(earlier, loose), not has_lost_entry(earlier.contents)
+  require is_tidy_but_for(earlier, loose), not has_bad_slot(earlier.contents)
   require is_home_of(earlier.contents, incoming, in_wastebasket(name)),
     entry_at(earlier.contents, incoming) == entry.moved_to(:wastebasket)
 
-  claim is_tidy_but_for(later, loose) and not has_lost_entry(later.contents)
+  claim is_tidy_but_for(later, loose) and not has_bad_slot(later.contents)
   claim has_replaced(earlier, later, name, earlier.namesakes(name).discarded)
 
   rules.moves_change_no_text(earlier, later)
@@ -302,14 +302,14 @@ proof fn revision_is_whole(
   }
 
   require can_hand_over(written.contents, outgoing, incoming, entry)
-  require is_tidy_but_for(written, chain), not has_lost_entry(written.contents)
+  require is_tidy_but_for(written, chain), not has_bad_slot(written.contents)
   require is_home_of(written.contents, incoming, in_wastebasket(name))
   require is_chain(written.links, incoming, entry.first, chain),
     chain.size == length_of(entry),
     crc32_of(0, text) == entry.checksum
 
   claim is_tidy_but_for(later, loose) and is_path(later.links, displaced, loose)
-  claim not has_lost_entry(later.contents)
+  claim not has_bad_slot(later.contents)
   claim has_replaced(written, later, name, :whole(text))
 
   switched = State {
@@ -325,7 +325,7 @@ proof fn revision_is_whole(
 
 pub proof fn bad_entry_moves_nothing(healthy: State, worn: State, slot: Int, title: Title) {
   require healthy.have_own_chains(),
-    not has_lost_entry(healthy.contents),
+    not has_bad_slot(healthy.contents),
     slot_titled(healthy.contents, title) == slot
   require worn == State { ..healthy, contents: healthy.contents.with_item_at(slot, :unreadable) }
   claim worn.look_up(title) is :missing and worn.leaves_others_in(healthy, title)

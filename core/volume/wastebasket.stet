@@ -55,7 +55,7 @@ pub fn Volume.revise(edit self, edit disk: Disk, name: Str, text: [u8]) fails Pr
     succeeds or (fails :ejected and disk.is_ejected())
   }
 
-  proof agreement_leaves_none_lost(@catalog, earlier.contents)
+  proof agreement_leaves_none_bad(@catalog, earlier.contents)
   proof free_list_counts_free_links(@chains.free, earlier.links)
   outgoing = @find(disk, Key.of(on_desk(name))) else {
     @save(edit disk, name, text)
@@ -80,7 +80,7 @@ pub fn Volume.revise(edit self, edit disk: Disk, name: Str, text: [u8]) fails Pr
   // The new entry is written over that of any draft, so the one write that makes the change is also
   // what displaces that.
   spec ready = state_on(disk, @layout)
-  proof agreement_leaves_none_lost(@catalog, ready.contents)
+  proof agreement_leaves_none_bad(@catalog, ready.contents)
   prove is_home_of(ready.contents, outgoing, on_desk(name))
   Pending { slot, entry, replaced } = @write_text(edit disk, Key.of(in_wastebasket(name)), text)
   revision = entry.moved_to(:desk)
@@ -114,7 +114,7 @@ pub fn Volume.restore(edit self, edit disk: Disk, name: Str) fails Problem {
     succeeds or (fails :ejected and disk.is_ejected())
   }
 
-  proof agreement_leaves_none_lost(@catalog, contents_on(disk, @layout))
+  proof agreement_leaves_none_bad(@catalog, contents_on(disk, @layout))
   incoming = @find(disk, Key.of(in_wastebasket(name))) else fail :not_found
   if @find(disk, Key.of(on_desk(name))) is some(outgoing) {
     @exchange(edit disk, name, outgoing, incoming)
@@ -143,7 +143,7 @@ fn Volume.exchange(edit self, edit disk: Disk, name: Str, outgoing: Slot, incomi
     fails :ejected and disk.is_ejected()
   }
 
-  proof agreement_leaves_none_lost(@catalog, earlier.contents)
+  proof agreement_leaves_none_bad(@catalog, earlier.contents)
   prove is_home_of(earlier.contents, outgoing, on_desk(name))
     and is_home_of(earlier.contents, incoming, in_wastebasket(name))
   Entry { first, size, checksum, damage, .. } = directory.load(disk, @layout, incoming)
@@ -242,7 +242,7 @@ pub spec fn Volume.changes_only_name(
   @layout == earlier.layout
     and @layout.keeps_labels(was, disk)
     and has_sound_table(disk, @layout, :first)
-    and not has_lost_entry(due.contents)
+    and not has_bad_slot(due.contents)
     and due.leaves_other_names_in(state_on(was, @layout), name)
 }
 
