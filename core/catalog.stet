@@ -14,9 +14,9 @@ const max_log = 22
 
 // A letter is placed once its slot is in `order`. That's put off until a mount, so a save never
 // sorts. A slot that's dropped is vacant, but is still in `newcomers`.
-type State = vacant | dropped | new | placed
+type SlotState = vacant | dropped | new | placed
 
-fn State.is_filed(self) -> Bool { self is :new | :placed }
+fn SlotState.is_filed(self) -> Bool { self is :new | :placed }
 
 // `states` stops after the highest slot that has been used, and `vacant` is a stack of the vacant
 // slots below that. `order` has the placed slots by name, and `newcomers` has the new ones. Both
@@ -25,7 +25,7 @@ fn State.is_filed(self) -> Bool { self is :new | :placed }
 pub type Catalog {
   pub readonly names: Names,
   letter_count: Size = 0,
-  states: List<State> = [],
+  states: List<SlotState> = [],
   vacant: List<Slot> = [],
   order: List<Slot> = [],
   newcomers: List<Slot> = [],

@@ -164,7 +164,7 @@ pub fn repair(edit disk: Disk, layout: Layout, choice: TableChoice, links: [Link
     }
 
     invariant every done in 0..index {
-      is_settled(disk, layout, done, links) or any each in stale { each == done }
+      needs_no_repair(disk, layout, done, links) or any each in stale { each == done }
     }
 
     sector = encode_sector(links, index)
@@ -176,7 +176,7 @@ pub fn repair(edit disk: Disk, layout: Layout, choice: TableChoice, links: [Link
 
   spec repairs = stale.map(index => (index, encode_sector(links, index)))
 
-  restore(
+  apply_repairs(
     edit disk,
     layout,
     choice,
@@ -204,7 +204,7 @@ pub fn clear(edit disk: Disk, layout: Layout) fails Problem {
   spec repairs = range_list(0, layout.table_size())
     .map(index => (Size(index), free_sector(free_links, layout, index)))
 
-  restore(
+  apply_repairs(
     edit disk,
     layout,
     :first,
@@ -226,7 +226,7 @@ fn free_sector(free_links: [Link?], layout: Layout, index: Size) -> Sector {
 
 // Makes both tables hold `links`, by way of `count` repairs, writing only the sectors that differ.
 // `wanted` gives each sector with its index, in order.
-pub fn restore(
+pub fn apply_repairs(
   edit disk: Disk,
   layout: Layout,
   choice: TableChoice,
@@ -255,12 +255,12 @@ pub fn restore(
   }
 
   [favorite, other] = trust_order(choice)
-  restore_twin(edit disk, layout, favorite, repairs, count, wanted)
-  restore_twin(edit disk, layout, other, repairs, count, wanted)
-  proof all_repairs_settle_tables(links, repairs, layout, old disk, disk)
+  apply_to_twin(edit disk, layout, favorite, repairs, count, wanted)
+  apply_to_twin(edit disk, layout, other, repairs, count, wanted)
+  proof all_repairs_make_tables_hold(links, repairs, layout, old disk, disk)
 }
 
-inline fn restore_twin(
+inline fn apply_to_twin(
   edit disk: Disk,
   layout: Layout,
   twin: Twin,
@@ -426,7 +426,7 @@ pub spec fn encodes(sector: Sector, index: Int, links: [Link?]) -> Bool {
 }
 
 // Whether the sectors at this index of the tables need no repair.
-pub spec fn is_settled(disk: Disk, layout: Layout, index: Int, links: [Link?]) -> Bool {
+pub spec fn needs_no_repair(disk: Disk, layout: Layout, index: Int, links: [Link?]) -> Bool {
   require 0 <= index < layout.table_size()
 
   sector = table_on(disk, layout, :first)[index]

@@ -46,7 +46,7 @@ fn is_blank(disk: Disk, layout: Layout, twin: Twin) -> Bool {
 }
 
 // Writes each copy that's missing.
-pub fn restore(edit disk: Disk, layout: Layout) fails Problem {
+pub fn write_missing(edit disk: Disk, layout: Layout) fails Problem {
   proved require layout.fits(disk)
   claim fails or disk.is_still_in(old disk)
   claim layout.changes_only_labels(old disk, disk)
@@ -54,11 +54,11 @@ pub fn restore(edit disk: Disk, layout: Layout) fails Problem {
   claim if succeeds or is_labeled(old disk, layout) { is_labeled(disk, layout) }
   claim if has_spoiled_label(disk, layout) { has_spoiled_label(old disk, layout) }
 
-  restore_copy(edit disk, layout, :first)
-  restore_copy(edit disk, layout, :second)
+  write_if_missing(edit disk, layout, :first)
+  write_if_missing(edit disk, layout, :second)
 }
 
-fn restore_copy(edit disk: Disk, layout: Layout, twin: Twin) fails Problem {
+fn write_if_missing(edit disk: Disk, layout: Layout, twin: Twin) fails Problem {
   spec area = if twin == :first { Area.first_label } else { Area.second_label }
 
   proved require layout.fits(disk)

@@ -66,7 +66,7 @@ pub fn format(edit disk: Disk) fails Problem {
   label.erase(edit disk, layout)
   fat.clear(edit disk, layout)
   directory.store_all_vacant(edit disk, layout)
-  label.restore(edit disk, layout)
+  label.write_missing(edit disk, layout)
 }
 
 // `known` is the catalog from this drive's last mount of the disk, if that mount finished.
@@ -126,7 +126,7 @@ pub fn mount(edit disk: Disk, take known: Catalog?) -> (Volume, MountReport) fai
   proof partial_rescue_is_on_way(settled, settled.contents)
   layout = Layout.of(disk.sectors.size)
   label.check(disk, layout)
-  label.restore(edit disk, layout)
+  label.write_missing(edit disk, layout)
 
   proof if known is some(kept) { agreement_leaves_none_bad(kept, contents_on(disk, layout)) }
   (letters, lost_slots) = if take known is some(kept) {
@@ -199,7 +199,7 @@ fn scan_and_settle(edit disk: Disk, layout: Layout) -> (Catalog, List<Slot>) fai
 }
 
 // The rest of a mount, once there's nothing left to rescue. The lost slots are the bad ones that
-// had no cluster.
+// had no cluster. It takes the quick way if it can, and otherwise the general one.
 fn sweep_and_repair(
   edit disk: Disk,
   layout: Layout,
@@ -247,9 +247,9 @@ fn sweep_and_repair(
   proof scan_sorts_out_slots(contents_on(disk, layout), letters.names.filed, slots, lost_slots)
   swept = if lost_slots.is_empty() { quick_sweep.sweep(disk, layout, slots) } else { none }
   (free, report) = if take swept is some(found) {
-    reclaim(edit disk, layout, found)
+    quick_repair(edit disk, layout, found)
   } else {
-    mend(edit disk, layout, slots, lost_slots)
+    general_repair(edit disk, layout, slots, lost_slots)
   }
 
   proof catalog_still_agrees(
@@ -262,8 +262,9 @@ fn sweep_and_repair(
   (Volume { layout, chains: Chains.new(free), catalog: letters }, report)
 }
 
-// Finishes the mount of a disk whose letters are all whole, and returns its free clusters.
-fn reclaim(
+// The quick way, for a disk on which the quick sweep found every chain whole. Only the tables can
+// need repair. It returns the free clusters.
+fn quick_repair(
   edit disk: Disk,
   layout: Layout,
   take found: quick_sweep.Found,
@@ -284,7 +285,7 @@ fn reclaim(
 
   proof held_links_spare_letters(earlier)
   proof whole_chains_are_undamaged(earlier)
-  fat.restore(
+  fat.apply_repairs(
     edit disk,
     layout,
     :first,
@@ -298,8 +299,8 @@ fn reclaim(
   (found.free, MountReport { reclaimed_clusters: found.lost_count, damaged })
 }
 
-// Sweeps and repairs a disk in any state, and returns its free clusters.
-fn mend(
+// The general way, which sweeps and repairs a disk in any state. It returns the free clusters.
+fn general_repair(
   edit disk: Disk,
   layout: Layout,
   slots: [Slot],

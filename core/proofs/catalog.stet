@@ -30,7 +30,7 @@ pub proof fn order_has_every_letter(catalog: Catalog) {
   lists_have_letters(catalog)
 }
 
-spec fn filed_below(states: [State], count: Int) -> [Slot] {
+spec fn filed_below(states: [SlotState], count: Int) -> [Slot] {
   require 0 <= count <= states.size <= 1 << max_log
   claim result.size == states[..count].count(state => state.is_filed()) and are_distinct(result)
   claim every slot in result { slot < count and states[slot].is_filed() }

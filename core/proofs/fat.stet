@@ -106,7 +106,7 @@ proof fn some_repairs_move_toward(
   }
 }
 
-proof fn all_repairs_settle_tables(
+proof fn all_repairs_make_tables_hold(
   links: [Link?],
   repairs: [Repair],
   layout: Layout,
