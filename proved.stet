@@ -1,6 +1,6 @@
 // The rules that take several calls to state. Each function makes those calls on a real Drive, and
 // its claims are proved for any mounted drive, any names and texts, and any places for the
-// ejections.
+// ejections. They come in the order of the rules in NOTES.md, and have its numbers.
 import ./core/directory { Title, on_desk }
 import ./core/handover { after_settling }
 import ./core/layout { layout_of }
@@ -30,6 +30,8 @@ pub type Change = discard | revise(List<u8>) | restore
 
 // What `read` says or, for a damaged letter, `salvage`.
 pub type Answer = text(List<u8>) | remains(List<u8>) | refused(Problem)
+
+// Saves and deletes.
 
 // Rule 1. A save is ejected after any number of writes, and then anything else is done but to that
 // letter, such as mounts that are ejected too. The letter is entirely old or entirely new.
@@ -85,6 +87,8 @@ pub fn stays_deleted(edit drive: Drive, name: Str, steps: [Step]) -> Bool {
   answer_for(drive, name) == :refused(:not_found)
 }
 
+// Rescues.
+
 // Rule 6. A letter's entry goes bad, and mounts are then ejected after these numbers of writes.
 // Unless the letter was empty, all of its text can still be salvaged.
 pub fn is_salvaged(
@@ -113,6 +117,8 @@ pub fn is_salvaged(
   answer_for(drive, new_name) is :remains(remains) and remains.starts_with(text)
 }
 
+// Discards, revises and restores.
+
 // Rule 7. A change is ejected after any number of writes, and then anything else is done but to
 // that name. The letter is entirely old, or else it's entirely new and a restore brings the old one
 // back.
@@ -127,136 +133,15 @@ pub fn can_be_taken_back(
   claim succeeds and result
 
   earlier = answer_for(drive, name)
-  interrupt(edit drive, name, change, writes, steps)
+  interrupt_change(edit drive, name, change, writes, steps)
   if earlier == :refused(:not_found) or answer_for(drive, name) == earlier { return true }
   drive.restore(name)
   answer_for(drive, name) == earlier
 }
 
-fn interrupt(edit drive: Drive, name: Str, change: Change, writes: Size, steps: [Step])
-    fails Problem {
-  spec earlier = letter_on(old drive.disk, name)
-
-  proved require drive.is_mounted(), leave_alone(steps, name), leave_discarded(steps, name)
-  claim succeeds and drive.is_mounted() and drive.disk.stays_in()
-  claim letter_on(drive.disk, name) == earlier or match change {
-    :discard => letter_on(drive.disk, name) is :missing
-    :revise(text) => letter_on(drive.disk, name) == :whole(text)
-    :restore => letter_on(drive.disk, name) == discarded_on(old drive.disk, name)
-  }
-
-  claim earlier is :missing
-    or letter_on(drive.disk, name) == earlier
-    or discarded_on(drive.disk, name) == earlier
-
-  prove earlier is not :tangled and discarded_on(drive.disk, name) is not :tangled
-  drive.eject_after(writes)
-  make(edit drive, name, change) catch _ {}
-  carry_on(edit drive, name, steps)
-}
-
-// Rule 8. A discarded letter outlasts anything but a purge or a change of that name.
-pub fn stays_in_wastebasket(edit drive: Drive, name: Str, steps: [Step]) -> Bool {
-  proved require leave_discarded(steps, name)
-  claim succeeds and result
-
-  text = drive.read_discarded(name) catch _ { return true }
-  carry_on(edit drive, name, steps)
-  drive.read_discarded(name) == text
-}
-
-// Rule 9. A letter's entry goes bad. The discarded one stays discarded, and nothing reads as the
-// letter.
-pub fn stays_discarded(healthy: Drive, name: Str, take worn: Disk) -> Bool {
-  spec earlier = state_of(healthy.disk)
-  spec later = state_of(old worn)
-  spec slot = slot_titled(earlier.contents, on_desk(name)) else -1
-
-  proved require healthy.is_mounted(), is_sound_but_for_entries(worn), slot >= 0
-  proved require later
-    == State { ..earlier, contents: earlier.contents.with_item_at(slot, :unreadable) }
-  claim succeeds and result
-
-  text = healthy.read_discarded(name) catch _ { return true }
-  proof bad_entry_moves_nothing(earlier, later, slot, on_desk(name))
-  prove discarded_on(worn, name) == :whole(text) and letter_on(worn, name) is :missing
-
-  var drive = Drive.new(worn)
-  prove state_of(drive.disk) == later
-  _ = drive.mount()
-  prove discarded_on(drive.disk, name) == :whole(text)
-  prove letter_on(drive.disk, name) is not :whole(_)
-  drive.read_discarded(name) == text and answer_for(drive, name) is not :text(_)
-}
-
-// Rule 10. A rename to a free name is ejected after any number of writes. After a mount, just one
-// of the two names has the letter, as it was.
-pub fn has_one_name(edit drive: Drive, name: Str, new_name: Str, writes: Size) -> Bool {
-  proved require drive.is_mounted()
-  claim succeeds and result
-
-  nothing = Answer.refused(:not_found)
-  earlier = answer_for(drive, name)
-  if answer_for(drive, new_name) != nothing { return true }
-  interrupt_rename(edit drive, name, new_name, writes)
-  (answer_for(drive, name) == earlier and answer_for(drive, new_name) == nothing)
-    or (answer_for(drive, name) == nothing and answer_for(drive, new_name) == earlier)
-}
-
-// If an ejected rename leaves the letter its old name, the same rename again finishes the job.
-// Either way, the discarded letter then has the new name too.
-pub fn can_be_finished(edit drive: Drive, name: Str, new_name: Str, writes: Size) -> Bool {
-  proved require drive.is_mounted(), new_name != name
-  proved require state_of(drive.disk).refusal_to_rename(name, new_name) is none
-  claim succeeds and result
-
-  earlier = answer_for(drive, name)
-  draft = some(drive.read_discarded(name)) catch _ { none }
-  interrupt_rename(edit drive, name, new_name, writes)
-  if answer_for(drive, name) == earlier { drive.rename(name, new_name) }
-  answer_for(drive, new_name) == earlier
-    and (draft is none or draft == drive.read_discarded(new_name))
-}
-
-// Rule 8, for any rename at all. A discarded letter is never lost, though it may follow its letter.
-pub fn outlasts_rename(
-  edit drive: Drive,
-  kept: Str,
-  name: Str,
-  new_name: Str,
-  writes: Size,
-) -> Bool {
-  claim succeeds and result
-
-  text = drive.read_discarded(kept) catch _ { return true }
-  interrupt_rename(edit drive, name, new_name, writes)
-  later = drive.read_discarded(kept) catch _ {
-    return kept == name and drive.read_discarded(new_name) == text
-  }
-
-  later == text
-}
-
-fn interrupt_rename(edit drive: Drive, name: Str, new_name: Str, writes: Size) fails Problem {
-  spec earlier = state_of(old drive.disk)
-
-  proved require drive.is_mounted()
-  claim succeeds and drive.is_mounted() and drive.disk.stays_in()
-  claim state_of(drive.disk).has_same_letters_as(earlier)
-    or (earlier.refusal_to_rename(name, new_name) is none
-      and (state_of(drive.disk).has_renamed(earlier, name, new_name, [:wastebasket])
-        or state_of(drive.disk).has_renamed(earlier, name, new_name, [:wastebasket, :desk])))
-
-  prove every title: Title { earlier.look_up(title) is not :tangled }
-  drive.eject_after(writes)
-  drive.rename(name, new_name) catch _ {}
-  drive.reinsert()
-  _ = drive.mount()
-}
-
-// Rule 7. A revise that fits in the free clusters is ejected after any number of writes, and then
-// anything else is done but to that name. The letter and its draft are both as they were, or both
-// as they'd be with no ejection.
+// Rule 7, for a revise that fits in the free clusters. It's ejected after any number of writes, and
+// then anything else is done but to that name. The letter and its draft are both as they were, or
+// both as they'd be with no ejection.
 pub fn is_all_or_nothing(
   edit drive: Drive,
   name: Str,
@@ -299,25 +184,39 @@ pub fn can_be_repeated(edit drive: Drive, name: Str, text: [u8], writes: Size) -
   answers_for(drive, name) == answers_for(undisturbed, name)
 }
 
-fn interrupt_revise(edit drive: Drive, name: Str, text: [u8], writes: Size) fails Problem {
-  spec earlier = state_of(old drive.disk)
+// What a discarded letter outlasts.
 
-  proved require drive.is_mounted(), earlier.has_room_for(text)
-  claim succeeds and drive.is_mounted() and drive.disk.stays_in()
-  claim drive.disk.sectors.size == (old drive.disk).sectors.size
-  claim state_of(drive.disk).has_same_letters_as(earlier)
-    or state_of(drive.disk).namesakes(name) == earlier.namesakes(name).revised_to(text)
+// Rule 8. A discarded letter outlasts anything but a purge or a change of that name.
+pub fn stays_in_wastebasket(edit drive: Drive, name: Str, steps: [Step]) -> Bool {
+  proved require leave_discarded(steps, name)
+  claim succeeds and result
 
-  prove every title: Title { earlier.look_up(title) is not :tangled }
-  drive.eject_after(writes)
-  drive.revise(name, text) catch _ {}
-  prove is_sound(drive.disk)
-  drive.reinsert()
-  _ = drive.mount()
+  text = drive.read_discarded(name) catch _ { return true }
+  carry_on(edit drive, name, steps)
+  drive.read_discarded(name) == text
 }
 
-// Rule 8. A draft reads, and its letter doesn't. Any change is ejected after any number of writes,
-// and then anything else is done but to that name. The draft's text is still there to be read.
+// Rule 8, for any rename at all. A discarded letter is never lost, though it may follow its letter.
+pub fn outlasts_rename(
+  edit drive: Drive,
+  kept: Str,
+  name: Str,
+  new_name: Str,
+  writes: Size,
+) -> Bool {
+  claim succeeds and result
+
+  text = drive.read_discarded(kept) catch _ { return true }
+  interrupt_rename(edit drive, name, new_name, writes)
+  later = drive.read_discarded(kept) catch _ {
+    return kept == name and drive.read_discarded(new_name) == text
+  }
+
+  later == text
+}
+
+// Rule 8, for a draft that reads when its letter doesn't. Any change is ejected after any number of
+// writes, and then anything else is done but to that name. The draft's text can still be read.
 pub fn outlasts_ruined_letter(
   edit drive: Drive,
   name: Str,
@@ -335,6 +234,120 @@ pub fn outlasts_ruined_letter(
   carry_on(edit drive, name, steps)
   (letter, draft) = answers_for(drive, name)
   draft == :text(text) or (change is :restore and letter == :text(text))
+}
+
+// Rule 9. A letter's entry goes bad. The discarded one stays discarded, and nothing reads as the
+// letter.
+pub fn stays_discarded(healthy: Drive, name: Str, take worn: Disk) -> Bool {
+  spec earlier = state_of(healthy.disk)
+  spec later = state_of(old worn)
+  spec slot = slot_titled(earlier.contents, on_desk(name)) else -1
+
+  proved require healthy.is_mounted(), is_sound_but_for_entries(worn), slot >= 0
+  proved require later
+    == State { ..earlier, contents: earlier.contents.with_item_at(slot, :unreadable) }
+  claim succeeds and result
+
+  text = healthy.read_discarded(name) catch _ { return true }
+  proof bad_entry_moves_nothing(earlier, later, slot, on_desk(name))
+  prove discarded_on(worn, name) == :whole(text) and letter_on(worn, name) is :missing
+
+  var drive = Drive.new(worn)
+  prove state_of(drive.disk) == later
+  _ = drive.mount()
+  prove discarded_on(drive.disk, name) == :whole(text)
+  prove letter_on(drive.disk, name) is not :whole(_)
+  drive.read_discarded(name) == text and answer_for(drive, name) is not :text(_)
+}
+
+// Renames.
+
+// Rule 10. A rename to a free name is ejected after any number of writes. After a mount, just one
+// of the two names has the letter, as it was.
+pub fn has_one_name(edit drive: Drive, name: Str, new_name: Str, writes: Size) -> Bool {
+  proved require drive.is_mounted()
+  claim succeeds and result
+
+  nothing = Answer.refused(:not_found)
+  earlier = answer_for(drive, name)
+  if answer_for(drive, new_name) != nothing { return true }
+  interrupt_rename(edit drive, name, new_name, writes)
+  (answer_for(drive, name) == earlier and answer_for(drive, new_name) == nothing)
+    or (answer_for(drive, name) == nothing and answer_for(drive, new_name) == earlier)
+}
+
+// If an ejected rename leaves the letter its old name, the same rename again finishes the job.
+// Either way, the discarded letter then has the new name too.
+pub fn can_be_finished(edit drive: Drive, name: Str, new_name: Str, writes: Size) -> Bool {
+  proved require drive.is_mounted(), new_name != name
+  proved require state_of(drive.disk).refusal_to_rename(name, new_name) is none
+  claim succeeds and result
+
+  earlier = answer_for(drive, name)
+  draft = some(drive.read_discarded(name)) catch _ { none }
+  interrupt_rename(edit drive, name, new_name, writes)
+  if answer_for(drive, name) == earlier { drive.rename(name, new_name) }
+  answer_for(drive, new_name) == earlier
+    and (draft is none or draft == drive.read_discarded(new_name))
+}
+
+// The laws above share these steps. Each `interrupt_` ejects a call, and ends with the disk
+// mounted.
+
+fn interrupt_change(edit drive: Drive, name: Str, change: Change, writes: Size, steps: [Step])
+    fails Problem {
+  spec earlier = letter_on(old drive.disk, name)
+
+  proved require drive.is_mounted(), leave_alone(steps, name), leave_discarded(steps, name)
+  claim succeeds and drive.is_mounted() and drive.disk.stays_in()
+  claim letter_on(drive.disk, name) == earlier or match change {
+    :discard => letter_on(drive.disk, name) is :missing
+    :revise(text) => letter_on(drive.disk, name) == :whole(text)
+    :restore => letter_on(drive.disk, name) == discarded_on(old drive.disk, name)
+  }
+
+  claim earlier is :missing
+    or letter_on(drive.disk, name) == earlier
+    or discarded_on(drive.disk, name) == earlier
+
+  prove earlier is not :tangled and discarded_on(drive.disk, name) is not :tangled
+  drive.eject_after(writes)
+  make(edit drive, name, change) catch _ {}
+  carry_on(edit drive, name, steps)
+}
+
+fn interrupt_revise(edit drive: Drive, name: Str, text: [u8], writes: Size) fails Problem {
+  spec earlier = state_of(old drive.disk)
+
+  proved require drive.is_mounted(), earlier.has_room_for(text)
+  claim succeeds and drive.is_mounted() and drive.disk.stays_in()
+  claim drive.disk.sectors.size == (old drive.disk).sectors.size
+  claim state_of(drive.disk).has_same_letters_as(earlier)
+    or state_of(drive.disk).namesakes(name) == earlier.namesakes(name).revised_to(text)
+
+  prove every title: Title { earlier.look_up(title) is not :tangled }
+  drive.eject_after(writes)
+  drive.revise(name, text) catch _ {}
+  prove is_sound(drive.disk)
+  drive.reinsert()
+  _ = drive.mount()
+}
+
+fn interrupt_rename(edit drive: Drive, name: Str, new_name: Str, writes: Size) fails Problem {
+  spec earlier = state_of(old drive.disk)
+
+  proved require drive.is_mounted()
+  claim succeeds and drive.is_mounted() and drive.disk.stays_in()
+  claim state_of(drive.disk).has_same_letters_as(earlier)
+    or (earlier.refusal_to_rename(name, new_name) is none
+      and (state_of(drive.disk).has_renamed(earlier, name, new_name, [:wastebasket])
+        or state_of(drive.disk).has_renamed(earlier, name, new_name, [:wastebasket, :desk])))
+
+  prove every title: Title { earlier.look_up(title) is not :tangled }
+  drive.eject_after(writes)
+  drive.rename(name, new_name) catch _ {}
+  drive.reinsert()
+  _ = drive.mount()
 }
 
 inline fn make(edit drive: Drive, name: Str, change: Change) fails Problem {
@@ -407,11 +420,14 @@ fn answer_for(drive: Drive, name: Str) -> Answer {
   :text(drive.read(name) catch _ { return :remains(remains) })
 }
 
-// The same for the letter and for its draft.
+// The letter's answer, and then its draft's. A draft can't be salvaged, so a damaged one gives
+// `:refused(:damaged)`, whatever is left of it.
 fn answers_for(drive: Drive, name: Str) -> (Answer, Answer) {
   letter = answer_for(drive, name)
   (letter, :text(drive.read_discarded(name) catch problem { return (letter, :refused(problem)) }))
 }
+
+// The laws' conditions and the steps' claims are written in these terms.
 
 pub spec fn leave_alone(steps: [Step], name: [u8]) -> Bool {
   every step in steps { leaves_alone(step, name) }
