@@ -11,7 +11,7 @@
 part proofs/directory
 
 import ./disk { Disk, Sector, blank_sector }
-import ./layout { Cluster, Layout, Slot, entries_per_sector, write_stays_in_area }
+import ./layout { Cluster, Layout, Slot, entries_per_sector }
 import ./problem { Problem }
 import ./seal { has_seal, is_sealed, seal }
 

@@ -6,7 +6,7 @@
 part proofs/fat
 
 import ./disk { Disk, Sector, blank_sector }
-import ./layout { Cluster, Layout, Slot, Twin, links_per_sector, write_stays_in_area }
+import ./layout { Cluster, Layout, Slot, Twin, links_per_sector }
 import ./problem { Problem }
 import ./seal { is_sector_sealed, is_sound_sector, seal_sector }
 

@@ -1,7 +1,7 @@
 // The label says that a disk has been formatted, so that a mount never "repairs" anything else.
 // It's kept in the first sector and the last, and either copy is enough.
 import ./disk { Disk, Sector, blank_sector }
-import ./layout { Area, Layout, Twin, write_stays_in_area }
+import ./layout { Area, Layout, Twin }
 import ./problem { Problem }
 
 const signature = "TYPEWRITER DISK 1"

@@ -8,9 +8,7 @@ import ./chains { are_distinct, chain_from, is_on, is_path }
 import ./directory { Entry }
 import ./disk { Disk, Sector, sector_size }
 import ./fat { links_on }
-import ./layout {
-  Cluster, Layout, cluster_size, clusters_for, sectors_per_cluster, write_stays_in_area,
-}
+import ./layout { Cluster, Layout, cluster_size, clusters_for, sectors_per_cluster }
 import ./links
 import ./problem { Problem }
 

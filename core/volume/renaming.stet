@@ -37,6 +37,8 @@ pub fn Volume.rename(edit self, edit disk: Disk, name: Str, new_name: Str) fails
     @retitle(edit disk, draft, in_wastebasket(name), in_wastebasket(new_name))
   }
 
+  // Without this step, the proof takes a long search.
+  prove is_titled(contents_on(disk, @layout), slot, on_desk(name))
   @retitle(edit disk, slot, on_desk(name), on_desk(new_name))
 }
 
@@ -54,7 +56,11 @@ fn Volume.retitle(edit self, edit disk: Disk, slot: Slot, from: Title, to: Title
   }
 
   claim if succeeds {
-    @is_mounted_on(disk) and has_moved(earlier, state_on(disk, @layout), from, to)
+    @is_mounted_on(disk)
+      and has_moved(earlier, state_on(disk, @layout), from, to)
+      and every other in 0..earlier.contents.size {
+        other == slot or contents_on(disk, @layout)[other] == earlier.contents[other]
+      }
   } else {
     fails :ejected and disk.is_ejected() and state_on(disk, @layout) == earlier
   }
