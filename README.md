@@ -1,43 +1,120 @@
 # typewriter
-A cluster-chain file system for an electronic typewriter whose owner keeps pulling the disk out. It
-saves, reads, lists, renames and deletes letters on a simulated disk. Wherever an ejection falls, the
-letter being saved comes back entirely old or entirely new, and every finished save reads back as written.
-A wastebasket lets the owner take back a mistake.
+This Stet package is a file system for an electronic typewriter whose owner keeps pulling the disk out.
+It saves, reads, lists, renames and deletes letters on a simulated disk, and has a wastebasket for taking
+back a mistake. Wherever the disk is ejected, the letter being saved comes back entirely old or entirely
+new, and every finished save reads back as written.
 
-Add it to a program with `stet add PATH_TO_THIS_FOLDER office/typewriter`.
+The next two sections are enough to get started. Read [Limits](#limits) before you rely on it, and look
+up the rest when you need it.
+
+## Saving and reading a letter across an ejection
+Run these commands in the package's folder. They create a program beside it, which imports the package.
+
+```sh
+package=$PWD
+stet new ../letters tool empty
+cd ../letters
+stet add "$package" office/typewriter
+```
+
+Put this in the new program's src/main.stet.
 
 ```stet
 import office/typewriter { Disk, Drive }
 
 fn main() {
-  var drive = Drive.new(Disk.blank(2880))  // 2,880 sectors of 512 bytes
+  var drive = Drive.new(Disk.blank(2880))  // The disk has 2,880 sectors of 512 bytes.
   drive.format()
   _ = drive.mount()
-  drive.save("aunt", "Dear Aunt, thank you for the socks.")
+  drive.save("aunt", "Thank you for the socks.")
 
-  drive.eject_after(2)  // The disk pops out after two more sector writes.
-  drive.save("aunt", "Dear Aunt, about those socks.") catch :ejected {}
+  drive.eject_after(2)  // The disk pops out after two more sectors are written.
+  drive.save("aunt", "About those socks.") catch :ejected { Console.print("The disk popped out.") }
 
   drive.reinsert()
-  report = drive.mount()
-  for letter in report.damaged { Console.print("{letter.name} is damaged") }
-  Console.print(drive.read("aunt").utf8_lossy())  // Dear Aunt, thank you for the socks.
+  report = drive.mount()  // This clears up what the unfinished save left.
+  Console.print("Damaged letters: {report.damaged.size}")
+  Console.print("The letter says: {drive.read("aunt").utf8_lossy()}")
+
+  drive.save("aunt", "About those socks.")
+  Console.print("Now it says: {drive.read("aunt").utf8_lossy()}")
 }
 ```
 
-demo/main.stet ejects a save at each of its writes. Build and run it with
-`stet build demo/main.stet -o tmp/demo && tmp/demo`.
+Then run it.
+
+```sh
+stet run
+```
+
+It prints these lines. The ejected save didn't get far enough, so the old letter is still whole.
+
+```text
+The disk popped out.
+Damaged letters: 0
+The letter says: Thank you for the socks.
+Now it says: About those socks.
+```
+
+To see a save ejected at each of its writes, run `stet run demo/main.stet` in the package's folder.
+
+## What's proved, and what's only tested
+The compiler proves these for any names and texts, on a disk of any size. The first two assume that only
+the drive changes the disk.
+- An ejected save, discard, revise or restore leaves the letter entirely old or entirely new, and an
+  ejected rename leaves it under exactly one name.
+- A finished save reads back as written, after any ejections, mounts and calls about other names.
+- After a mount of any disk, however damaged, the two allocation tables agree, each cluster is free or
+  belongs to exactly one letter, and every cross-linked letter is marked.
+- `read` only returns a text that has its recorded size and checksum. That's checked on every call.
+
+Tests alone check that a mount's time is in proportion to the disk's size, that lists are in order, that a
+disk's image keeps every byte, and that an ejected mount of a damaged disk comes to the same end when it's
+tried again. They also compare every answer and byte with a plain version of the file system.
+[The checks in full](#the-checks-in-full) has both lists, with their conditions.
+
+Run the checks in the package's folder.
+
+```sh
+stet prove --thorough           # This takes three to six minutes the first time.
+stet test --thorough --scripts  # This takes a minute or two.
+slow/importer.sh                # This takes about a minute.
+```
+
+A program that imports the package proves part of it again, which takes about a minute the first time.
+Only slow/importer.sh tries that, so run it after you change a claim or a lemma.
+
+## Limits
+- A disk has 7 to 2^23 sectors (4 GiB), and a name has 1 to 46 bytes.
+- A save needs room for the new text beside the old one.
+- [The wastebasket](#the-wastebasket) only goes back one step, and nothing leaves it by itself.
+- A sector is assumed to be written whole or not at all.
+- Decay that happens to keep a text's CRC-32 isn't noticed.
+
+No ejection damages a letter. But a disk that decays, loses a write or is tampered with can lose text in
+these ways, and [a rescue has limits](#getting-a-rescued-letter-back) too.
+- **An outdated first table wins over a right second one,** if its checksums are sound. A letter that was
+  saved since is cut short, perhaps to nothing, and reported as `:broken_chain`. The mount then
+  overwrites the second table's good chain.
+- **A sector that's bad in both tables costs the rest of each letter whose links it held.** The later
+  clusters are reclaimed even if their links are sound, so `salvage` may give nothing.
+- **An outdated directory sector loses a finished save,** whose clusters are reclaimed. A letter that it
+  replaced is reported as `:broken_chain`, and `salvage` may give nothing. A new letter just vanishes, with
+  no damage or lost entry reported.
+- **One right label is trusted, even if the other is for a disk of another size.** If a small disk's image
+  is copied over the start of a larger one, as when a file isn't truncated, the mount takes it for the
+  larger disk and writes over it. The small disk then fails to mount with `:bad_label`.
 
 ## Calls
 | Call | What it does |
 |-|-|
-| `Disk.blank(sectors)` | Makes a disk of 7 to 2^23 sectors (4 GiB). `sectors_for(clusters)` gives a size. |
+| `Disk.blank(sectors)` | Makes a blank disk. `sectors_for(clusters)` gives a size. |
 | `disk.image()`, `Disk.of_image(bytes)` | Turn a disk into bytes and back, as for keeping it in a file. |
 | `disk.sectors`, `disk.write(number, sector)` | Read and write sectors directly, as for simulating damage. |
 | `Drive.new(disk)` | Puts a disk in a drive, which owns it. `drive.disk` can be read or copied. |
 | `format()` | Erases the disk, including its wastebasket. Mount it afterward. |
 | `mount()` | Picks a sound table, rescues letters whose entries are bad, sweeps the chains, repairs the tables and returns a `MountReport`. |
-| `save(name, text)` | Saves any bytes under a name of 1 to 46 bytes. A new text has to fit beside the old one. |
+| `save(name, text)` | Saves any bytes under a name, in place of any letter that has it. |
 | `read(name)` | Returns the text, or fails with `:damaged` if its size or checksum is wrong, or it's a rescued letter. |
 | `salvage(name)` | Returns what's left of the text, unchecked. |
 | `list()`, `delete(name)`, `free_clusters()` | List the letters by name, delete one, and count the free clusters. |
@@ -74,8 +151,8 @@ Console.print(drive.read("bank").utf8_lossy())  // Please close my account.
 Console.print(drive.read_discarded("bank").utf8_lossy())  // Dear Aunt,
 ```
 
-A second restore undoes the first. You can only go back one step, since a discard or a revise that moves
-a letter there *displaces* any draft, which is purged.
+A second restore undoes the first. A discard or a revise that moves a letter to the wastebasket *displaces*
+any draft, which is purged.
 
 After the next mount, an ejected call has happened entirely or not at all, draft included. The exceptions
 are a discard, and a revise whose text doesn't fit in the free clusters. Those may lose the draft and do
@@ -92,9 +169,9 @@ or a revise of that name fails with `:damaged` and writes nothing, whether or no
 - `purge` the draft if you don't want it, after which a discard or a revise works.
 
 ### Making room on a full disk
-A discarded letter keeps its clusters and its directory slot, and nothing leaves the wastebasket by
-itself. This purges the largest letters first, and stops once the save fits. If it can't be sure of making
-enough room, it purges nothing, and the save fails again. Import `cluster_size` from the package for it:
+A discarded letter keeps its clusters and its directory slot. This example purges the largest letters
+first, and stops once the save fits. If it can't be sure of making enough room, it purges nothing, and the
+save fails again. Import `cluster_size` from the package for it:
 
 ```stet
 drive.save("novel", text) catch :disk_full | :directory_full {
@@ -136,36 +213,8 @@ own name succeeds and writes nothing. After `:ejected` and `:not_mounted`, it ch
 If a rename is ejected, mount and look. If the letter has the new name, the rename is complete. If it has
 the old one, its discarded letter may have either, and the same rename again finishes the job.
 
-## The disk
-    label | first table | second table | directory | clusters | spare sectors | label
-
-A cluster is two sectors, and a disk has as many as fit. Numbers are 32 bits and little-endian, and
-0xffffffff means "none".
-- **A table sector** has 63 links, each the directory slot that owns the cluster and then the next
-  cluster. A free cluster has no owner. The last four bytes are a CRC-32 of the rest, started from
-  the sector's index in its table.
-- **A directory sector** has eight entries of 64 bytes, and there's a slot for every cluster. An entry
-  has the name's size (at 0), the name (1), a damage code (47), the first cluster (48), the text's size
-  (52), the text's CRC-32 (56), and its own CRC-32 started from its slot (60). The codes are 0 for no
-  damage, 1 for `:cross_linked` and 2 for `:broken_chain`. A rescued letter has 3 for `:lost_entry` or 4
-  for `:cross_linked`, and its text has no CRC-32. A discarded letter adds 16 to its code, and a
-  *leaving* one adds 32. Disks from before the wastebasket have neither, and mount as they are.
-
-A save fills free clusters, writes their links to the first table and then the second, and switches
-the directory entry with one write. Only then does it free the old chain. So an ejection can leave
-nothing worse than tables that differ and a chain with no entry, and the next mount mends both.
-
-A revise, or a restore that changes two letters' places, has two entries to write. It marks the old
-letter as leaving, writes the new one's entry, and then marks the old one as discarded. A mount that
-finds a leaving letter discards it if an ordinary letter has its name, and otherwise makes it ordinary
-again. So the second of those writes makes the whole change. A revise writes its new entry over any
-draft's, and only then frees the draft's chain, unless it needed those clusters for the text.
-
-A rename writes the entry of any discarded letter, and then the letter's own, each in the slot that it
-had. A mount doesn't finish or undo one that was ejected between the two.
-
 ## Damage
-Ejections never damage a letter, but a decayed or tampered disk can.
+A disk that has decayed or been tampered with can damage a letter in these ways.
 - **Letters whose chains share a cluster** are all reported as `:cross_linked`. Each link names its
   owner, so the letter whose text is really there keeps it, and the others are cut off before it.
 - **A chain that ends early, runs on, loops or leads astray** is reported as `:broken_chain`, and cut
@@ -204,160 +253,154 @@ A rescue has limits:
   the old chain and the new, or part of one. The one that starts at the lower cluster is kept.
 - **An empty letter can't be rescued,** as it has no cluster. It counts in `lost_entries`.
 
+## The disk
+    label | first table | second table | directory | clusters | spare sectors | label
+
+A cluster is two sectors, and a disk has as many as fit. Numbers are 32 bits and little-endian, and
+0xffffffff means "none".
+- **A table sector** has 63 links, each the directory slot that owns the cluster and then the next
+  cluster. A free cluster has no owner. The last four bytes are a CRC-32 of the rest, started from
+  the sector's index in its table.
+- **A directory sector** has eight entries of 64 bytes, and there's a slot for every cluster. An entry
+  has the name's size (at 0), the name (1), a damage code (47), the first cluster (48), the text's size
+  (52), the text's CRC-32 (56), and its own CRC-32 started from its slot (60). The codes are 0 for no
+  damage, 1 for `:cross_linked` and 2 for `:broken_chain`. A rescued letter has 3 for `:lost_entry` or 4
+  for `:cross_linked`, and its text has no CRC-32. A discarded letter adds 16 to its code, and a
+  *leaving* one adds 32.
+
+A save fills free clusters, writes their links to the first table and then the second, and switches
+the directory entry with one write. Only then does it free the old chain. So an ejection can leave
+nothing worse than tables that differ and a chain with no entry, and the next mount mends both.
+
+A revise, or a restore that changes two letters' places, has two entries to write. It marks the old
+letter as leaving, writes the new one's entry, and then marks the old one as discarded. A mount that
+finds a leaving letter discards it if an ordinary letter has its name, and otherwise makes it ordinary
+again. So the second of those writes makes the whole change. A revise writes its new entry over any
+draft's, and only then frees the draft's chain, unless it needed those clusters for the text.
+
+A rename writes the entry of any discarded letter, and then the letter's own, each in the slot that it
+had. A mount doesn't finish or undo one that was ejected between the two.
+
 ## Speed
-test/life.stet runs the working life of a disk of 60,000 clusters: 6,000 letters, 200,000 saves and
-as many reads, and 1,000 ejections, each followed by a mount and a list. To time it, run
-`stet build test/life.stet -o tmp/life && tmp/life`. These times are from one core of a shared
-machine, and vary by a fifth from run to run.
+These times are from one core of a shared machine, and vary by a fifth from run to run.
 
-| | Saves and reads | Mounts | Lists | In all | Peak memory |
-|-|-|-|-|-|-|
-| Before tuning | 2.4 s | 3.8 s | 0.51 s | 6.7 s | 70.6 MB |
-| Now | 0.95 s | 0.23 s | 0.19 s | 1.4 s | 66.6 MB |
+test/life.stet gives a disk of 60,000 clusters and 6,000 letters 200,000 saves, as many reads, and 1,000
+ejections, each followed by a mount and a list. That takes 1.1 s and 67 MB, of which the disk is 65 MB.
+To time it, run `stet build test/life.stet -o tmp/life && tmp/life`.
 
-The disk itself is 64.7 MB of that. Saves and reads mostly wait for its clusters to come from memory.
-- Links and entries are read and changed where they lie on the disk. Beside it, a drive keeps only its
-  free clusters and an index of the names.
-- Every mount checks the tables and walks every chain. If the first table is sound and every chain is
-  whole, as after any ejection, a quick sweep does that. Any other disk gets the general sweep.
-- A discard or a revise reads the letter, and then its draft if the letter is damaged.
-- A drive checks the directory's entries at its first mount, and keeps its index across ejections. It
-  owns the disk, so only its own writes can change them. A disk in a new drive is checked afresh, and so
-  is one that was ejected during a revise or a restore.
+test/full_size.stet measured these mounts of full disks.
 
-test/full_size.stet measured these mounts.
+| Clusters | Ejected mid-save | The same, in a new drive | Every letter cross-linked | Directory wiped | Half discarded, and a restore ejected |
+|-:|-:|-:|-:|-:|-:|
+| 60,000 | 0.3 ms | 1.4 ms | 10 ms | 16 ms | 10 ms |
+| 600,000 | 3 ms | 15 ms | 170 ms | 290 ms | 290 ms |
+| 3,889,472, the most | 20 ms | 140 ms | 1.2 s | 1.9 s | 2 s |
 
-| Clusters | A full disk, ejected mid-save | The same, in a new drive | Every letter cross-linked into one long chain |
-|-:|-|-|-|
-| 60,000 | 0.3 ms, for 4,999 letters | 1.4 ms | 10 ms, for 30,001 letters |
-| 600,000 | 3 ms, for 49,999 | 15 ms | 170 ms, for 300,001 |
-| 3,889,472, the most | 25 ms, for 324,121 | 145 ms | 1.1 s, for 1,944,737 |
+Every mount checks the tables and walks every chain. A quick sweep does that if the first table is sound
+and every chain is whole, as after any ejection. Any other disk gets the general sweep. A drive only checks
+the directory at its first mount, and after an ejected revise or restore. A discard or a revise reads the
+whole letter, and then its draft if the letter is damaged.
 
-With the whole directory wiped and a letter to rescue in every cluster, those three disks took 34 ms,
-520 ms and 2.5 s, on a day when the other mounts took about 1.7 times as long as above.
-With half of all the letters discarded and a restore ejected, they took 10 ms, 290 ms and 2 s.
+## The checks in full
+The claims are about the disk's bytes. A letter is *whole* if its chain is its own, has the right length,
+and holds a text with its entry's checksum. It's *tangled* if its chain loops, runs on or leads to a cluster
+that isn't its own. The rules about clusters and mounts cover discarded and rescued letters too, and a
+leaving letter counts as being where the next mount will put it.
 
-## What's proved
-These are about the disk's bytes, and hold for any names and texts, on a disk of any size.
-- A letter is *whole* if its chain is its own, has the right length, and holds a text with its entry's
-  checksum.
-- It's *tangled* if its chain loops, runs on or leads to a cluster that isn't its own. A mounted disk has
-  no tangled letter.
-- The rules about clusters and mounts cover discarded letters too. A letter that an ejected revise or
-  restore left half moved counts as being where the next mount will put it.
+core/rules.stet, core/rescue.stet and core/handover.stet define the claims' words, and core/proofs/ has
+their lemmas. There, an ordinary letter is *on the desk*, and a *title* is a name with its place.
 
-**Ejections** (proved.stet, which makes the real calls)
+The proofs take Stet's own library on trust, and assume that memory doesn't run out. The claims and the
+code share the sizes of the disk's areas and the label's bytes.
 
-These assume that only the drive changes the disk, so they don't cover one that also decays meanwhile.
-- Wherever a save is ejected, the letter comes back entirely old or entirely new. After an ejected
-  delete it's as it was or gone. That goes for a letter that was damaged already, too.
-- A finished save reads back as written, and a finished delete stays done.
-- Wherever a discard, revise or restore is ejected, the letter comes back entirely old or entirely new.
-  If it's new, a restore brings back any text that it had, or what was left of that.
-- Wherever a revise that fits in the free clusters is ejected, the letter and its draft come back both as
-  they were, or both as they'd be with no ejection.
-- Those four rules still hold after any calls about other names, more ejections, ejected mounts and
+### Proved of ejections
+proved.stet makes the real calls. These rules don't cover a disk that also decays meanwhile.
+- An ejected save leaves the letter entirely old or entirely new, and an ejected delete leaves it as it was
+  or gone, even if it was damaged. A finished save reads back as written, and a finished delete stays done.
+- An ejected discard, revise or restore leaves the letter entirely old or entirely new. If it's new, a
+  restore brings back what it had.
+- An ejected revise that fits in the free clusters leaves the letter and its draft both as they were, or
+  both as they'd be with no ejection.
+- Those three rules still hold after any calls about other names, more ejections, ejected mounts and
   moves to a new drive. A mount that isn't ejected then always succeeds.
-- A discarded letter keeps its text through those same events, and through saves and deletes of its name.
-  But a discard or a revise of its name can displace it.
-- If a draft reads and its letter doesn't, no discard or revise displaces it, wherever that's ejected.
-- If a revise fits in the free clusters and isn't refused, then wherever it's ejected, the same one after
-  a mount succeeds, and leaves the letter and its draft as a single one would.
-- Wherever a rename is ejected, the next mount has the letter under exactly one of the two names, with the
-  text that it had, or what was left of that. If that's the old name, the same rename finishes the job.
-  No rename loses a discarded letter's text.
+- A discarded letter keeps its text through those same events, through any rename, and through saves and
+  deletes of its name. If it reads and its letter doesn't, no discard or revise displaces it either.
+- If a revise fits in the free clusters and isn't refused, repeating it after an ejection and a mount
+  succeeds, and leaves what a single one would. Neither rule about such a revise compares what's left of a
+  damaged draft.
+- An ejected rename leaves the letter, as it was, under exactly one of the two names. If that's the old
+  one, the same rename finishes the job.
 
-**A bad entry** (proved.stet)
-
-These assume that nothing else is wrong with the disk, and that it has been mounted since any ejected
-call. Otherwise a rescue may keep the wrong chain, as "Getting a rescued letter back" says.
+### Proved of a bad entry
+These are in proved.stet too. They assume that nothing else is wrong with the disk, and that it has been
+mounted since any ejected call.
 - If a whole letter's entry goes bad, and the letter wasn't empty, `salvage` of the rescued letter starts
   with all of its text, and `read` fails. That holds however many mounts are ejected first.
 - If a letter's entry becomes unreadable, a whole discarded letter of that name is still discarded after
   the next mount, and `read` of the name fails.
 
-**Each call** (typewriter.stet and core/volume.stet)
+### Proved of each call
+These are in typewriter.stet and core/.
 - While a disk is mounted, its tables are sound and the same byte for byte, each cluster is free or is
-  on exactly one letter's chain, and each chain ends. The drive knows just which clusters are free.
-- What a drive remembers of the letters' names agrees with the disk, even across an ejection.
-- A save, a delete or a purge, finished or not, leaves every other letter's entry, links and clusters as
-  they were, discarded or not. A save writes text only to free clusters, and the other two write none.
-- A discard, revise, restore or purge that finishes leaves the texts where "Calls" says. An ejected one
-  has happened entirely or not at all, except that a discard, or a revise that doesn't fit in the free
-  clusters, may have lost the draft. Either way, every other name keeps its texts.
-- A revise to the text that `read` gives succeeds and writes nothing.
-- A rename that finishes gives the new name to the letter and any discarded one of its name. An ejected
-  one has renamed at most the discarded one. Either way, no other name changes, and no text, size, mark or
-  link. A rename to the letter's own name succeeds and writes nothing.
+  on exactly one letter's chain, and no letter is tangled. The drive knows just which clusters are free.
+  What it remembers of the names agrees with the disk, even across an ejection.
+- A save, delete or purge, finished or not, leaves every other letter's entry, links and clusters as they
+  were. A save writes text only to free clusters, and the other two write none.
 - A save writes the text, the first table, the second table and the entry in that order. A save or a
   delete frees a chain only after it has written the entry.
-- A save, delete, discard, revise, restore, purge, rename or mount is refused only for the reason that it
-  gives, and then writes nothing. Otherwise it fails only if the disk is ejected.
+- A discard, revise, restore or purge moves the texts as "Calls" and "The wastebasket" say, ejected or not,
+  and every other name keeps its texts. A revise to the text that `read` gives succeeds and writes nothing.
+- A finished rename gives the new name to the letter and any draft, and an ejected one at most to the
+  draft. Nothing else changes. A rename to the letter's own name succeeds and writes nothing.
+- A mount, or a call that changes a letter, is refused only for the reason that it gives, and then writes
+  nothing. Otherwise it fails only if the disk is ejected. A mount only says `:unformatted` if both ends
+  are all zeros.
 - `read` and `read_discarded` return the text of a whole letter, and fail with `:damaged` for any other.
   `salvage` returns what the letter's own chain holds, up to its size. `list` has just the ordinary
   letters, `wastebasket` has just the discarded ones, and `free_clusters` counts the free ones.
 - No call but a format makes a slot bad, wherever it's ejected, if none was bad before.
-- A format that finishes leaves a sound and empty disk. One that's ejected leaves that, a disk with no
-  label, or the old one with nothing but a label changed. It only leaves `:bad_label` if a label's sector
-  was already neither right nor blank.
-- A mount fails with `:unformatted` only if the first and last sectors are all zeros.
-- A mount, save, delete, rename, read, salvage or list always ends, as does each of the wastebasket's
-  calls. None panics, whatever is on the disk, unless the disk's count of writes passes 2^56.
+- A finished format leaves a sound and empty disk. An ejected one leaves that, a disk with no label, or the
+  old one with nothing but a label changed. It only leaves `:bad_label` if a label's sector was already
+  neither right nor blank.
+- A mount always ends, as does each call that changes, reads or lists letters, other than a format. None of
+  those panics, whatever is on the disk, unless the disk's count of writes passes 2^56.
+- Every write changes one sector or, if the disk is ejected, nothing.
 
-**Mounting any disk, however damaged** (typewriter.stet and core/mount.stet)
-
+### Proved of mounting any disk
 A mount judges each letter by the table that it trusts, which is the first if that's sound. So it can cut
-a letter whose chain is whole in the other table. Rescued letters count like any other here.
-- A mount that finishes cuts only tangled letters. Any other keeps its text or, if it's damaged, stays so
-  and keeps what's left. An ejected mount does no more harm, if the first table was sound, as ejections
+a letter whose chain is whole in the other table.
+- A finished mount cuts only tangled letters. Any other keeps its text or, if it's damaged, stays so and
+  keeps what's left. An ejected mount does no more harm, if the first table was sound, as ejections
   leave it.
-- A mount that finishes marks a letter `:cross_linked` if its chain leads to a used cluster that another's
+- A finished mount marks a letter `:cross_linked` if its chain leads to a used cluster that another's
   does. Otherwise an earlier mark stays, or a chain that's tangled or too short gets `:broken_chain`. No
   other letter is marked, and the report has just the ordinary letters that have a mark.
 - A mount rescues just the bad slots that have a cluster, with the name given above and the chain that
   NOTES.md gives. If it's ejected among those writes, the next rescues the rest in the same way. A rescue
   changes no other letter's name or text, and no rescued letter reads as whole.
 - `lost_entries` is above 0 just when a bad slot had no cluster. If that mount is ejected, the next to
-  finish still has it above 0. (If the first table had decayed and no slot was cleared yet, it's only
-  proved that the next mount finds a bad slot, which it may rescue.)
-
-**Underneath** (core/)
-- Every write, whether a drive's or `Disk.write`, changes one sector or, if the disk is ejected, nothing.
+  finish still has it above 0. But if the first table had decayed and no slot was cleared yet, it's only
+  proved that the next mount finds a bad slot, which it may rescue.
 - A sweep takes no more steps along the chains than the disk has clusters, and nor does the search for
-  cross-links. Those steps are counted by hand in the code, and the rest of a mount's time is only tested.
+  cross-links. Those steps are counted by hand in the code.
 
-core/rules.stet, core/rescue.stet and core/handover.stet define the words that the claims use, and
-core/proofs/ has their lemmas. There, a letter that isn't discarded is *on the desk*, and a *title* is a
-name with its place.
-
-The proofs take Stet's own library on trust, and assume that memory doesn't run out. The claims and the
-code share the sizes of the disk's areas and the label's bytes. Proving it all afresh takes three to
-six minutes. A program that imports the package proves part of it again, which takes about a minute
-the first time. The gate doesn't try that, so run slow/importer.sh after changing a claim or a lemma.
-
-## What's only tested
-- That every answer, and every byte of the disk, is what a plain version of the file system gives. The
-  two run side by side in random sessions, with ejections and damage. That and a separate reader of the
-  bytes are what check the layout above. test/life.stet also checks its answers and its disk against
-  those from before the tuning.
-- That `image` and `Disk.of_image` keep every byte, so that the rules above carry over to a disk that's
-  kept in a file, and that `eject_after` lets just that many writes through.
-- That lists are in order with no letter twice, and a report's `table_used`, `reclaimed_clusters` and
+### Only tested
+- Every answer and every byte of the disk is what a plain version of the file system gives, in random
+  sessions with ejections and damage. That and a separate reader of the bytes check the layout above.
+- `image` and `Disk.of_image` keep every byte, so the rules above carry over to a disk that's kept in a
+  file. `eject_after` lets just that many writes through.
+- Lists are in order, with no letter twice. A report has the right `table_used`, `reclaimed_clusters` and
   exact count of `lost_entries`.
-- That a tangled letter keeps the start of its chain on the disk. That's proved of the sweep's answer,
-  but not of the whole mount. It goes for a rescued chain that loops or leads astray, too.
-- That no ejection gets a letter noted as damaged, or leaves a disk that needs the general sweep.
-- That the mount of a damaged disk comes to the same end if it's ejected and tried again, so that no
-  cross-link goes unreported and rescued letters get the same marks. The tests eject it at every write.
-- That after an ejection, one sound copy of each table sector is enough to keep every letter.
-- That a letter keeps its mark and its listed size as it goes in and out of the wastebasket.
-- That a mount writes nothing to a healthy disk.
-- That the example in "Making room on a full disk" purges only what it needs, and only if it then saves.
-- That a drive which has kept its index makes the same writes and reports as a new one.
-- That a whole mount's time is in proportion to the disk's size, apart from sorting the damaged letters'
-  names. It's timed on a full disk, on seven that would take careless code quadratic time, such as one
-  with its whole directory wiped, on one that has the most names to sort, on a full wastebasket, and
-  after every letter has been renamed.
-
-A text's size and checksum are checked at run time, on every `read`. Decay that happens to keep a
-text's CRC-32 isn't noticed.
+- A tangled letter keeps the start of its chain on the disk, as does a rescued chain that loops or leads
+  astray. That's proved of the sweep's answer, but not of the whole mount.
+- No ejection gets a letter marked as damaged, or leaves a disk that needs the general sweep. After one, a
+  single sound copy of each table sector is enough to keep every letter.
+- The mount of a damaged disk comes to the same end if it's ejected at any write and tried again, so no
+  cross-link goes unreported, and rescued letters get the same marks.
+- A letter keeps its mark and its listed size as it goes in and out of the wastebasket.
+- A mount writes nothing to a healthy disk, and a drive that has kept its index makes the same writes and
+  reports as a new one.
+- The first example above prints what's shown. The one for making room purges only what it needs, and only
+  if it then saves.
+- A whole mount's time is in proportion to the disk's size, apart from sorting the damaged letters' names.
+  It's timed on full disks, and on seven that would take careless code quadratic time.
