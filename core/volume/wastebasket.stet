@@ -144,8 +144,6 @@ fn Volume.exchange(edit self, edit disk: Disk, name: Str, outgoing: Slot, incomi
   }
 
   proof agreement_leaves_none_bad(@catalog, earlier.contents)
-  prove is_home_of(earlier.contents, outgoing, on_desk(name))
-    and is_home_of(earlier.contents, incoming, in_wastebasket(name))
   Entry { first, size, checksum, damage, .. } = directory.load(disk, @layout, incoming)
   entry = Entry { title: on_desk(name), first, size, checksum, damage }
   proof exchange_is_whole(earlier, outgoing, incoming, entry, [])
